@@ -1,0 +1,3 @@
+# Back Up the Baggage
+
+A terminal game about reversing an airport tractor and its luggage carts.

@@ -1,0 +1,44 @@
+// The tractor's wheel and gear lever. A terminal doesn't say when a key is released, so each stays
+// where it's put.
+
+pub const tick = 50ms
+
+pub const full_lock = 6
+
+// The wheel's notch. Negative is left.
+pub type Wheel = Int where -full_lock <= it <= full_lock
+
+// In centimeters for each tick. Negative is backward.
+pub type Speed = Int where -18 <= it <= 32
+
+const acceleration = 3
+
+pub table Gear | speed: Speed | faster: Gear  | slower: Gear {
+  fast_reverse | -18          | :reverse      | :fast_reverse
+  reverse      | -9           | :stop         | :fast_reverse
+  stop         | 0            | :forward      | :reverse
+  forward      | 16           | :fast_forward | :stop
+  fast_forward | 32           | :fast_forward | :forward
+}
+
+pub type Command = left | right | center | gear_up | gear_down | brake
+
+pub data Controls { wheel: Wheel = 0, gear: Gear = :stop }
+
+pub fn Controls.apply(edit self, command: Command) {
+  match command {
+    :left => @wheel = max(@wheel - 1, -full_lock)
+    :right => @wheel = min(@wheel + 1, full_lock)
+    :center => @wheel = 0
+    :gear_up => @gear = @gear.faster
+    :gear_down => @gear = @gear.slower
+    :brake => @gear = :stop
+  }
+}
+
+// Returns the speed one tick later, which is closer to the gear's.
+pub fn Gear.next_speed(self, speed: Speed) -> Speed {
+  @speed.clamp(speed - acceleration, speed + acceleration)
+}
+
+pub fn meters_per_tick(speed: Speed) -> F64 { F64(speed) / 100.0 }

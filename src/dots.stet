@@ -1,0 +1,52 @@
+// Draws shapes on the ground in Braille characters. A cell has two dots across and four down, so
+// the dots are about square, and a cart can be seen at any angle.
+import extra/tui { Color, Frame, Style }
+import ./geometry { Point, Rectangle, point }
+
+const blank_braille = 0x2800
+
+// Each dot's bit in a Braille character, by row and column.
+const dot_bits: [[u8; 2]; 4] = [[0x01, 0x08], [0x02, 0x10], [0x04, 0x20], [0x40, 0x80]]
+
+type Cell { bits: u8 = 0, color: Color = :usual }
+
+pub type Dots { columns: Size, rows: Size, dots_per_meter: F64, cells: List<Cell> }
+
+pub fn Dots.new(columns: Size, rows: Size, dots_per_meter: F64) -> Dots {
+  Dots { columns, rows, dots_per_meter, cells: List.filled(columns * rows, Cell {}) }
+}
+
+// Returns the column and row of the dot at this place, which may be outside the picture.
+fn Dots.dot_at(self, place: Point) -> (Int, Int) {
+  scaled = place * @dots_per_meter
+  (scaled.x.floor().to_int_clamped(), scaled.y.floor().to_int_clamped())
+}
+
+// A cell has one color, which is that of the last dot in it.
+fn Dots.set(edit self, x: Int, y: Int, color: Color) {
+  if not (0 <= x < @columns * 2 and 0 <= y < @rows * 4) { return }
+  edit cell = @cells[y / 4 * @columns + x / 2]
+  cell = Cell { bits: cell.bits | dot_bits[y % 4][x % 2], color }
+}
+
+pub fn Dots.fill(edit self, shape: Rectangle, color: Color) {
+  extent = point(shape.reach(point(1.0, 0.0)), shape.reach(point(0.0, 1.0)))
+  (left, top) = @dot_at(shape.center - extent)
+  (right, bottom) = @dot_at(shape.center + extent)
+  for y in top..=bottom {
+    for x in left..=right {
+      if shape.has(point(F64(x) + 0.5, F64(y) + 0.5) / @dots_per_meter) { @set(x, y, color) }
+    }
+  }
+}
+
+pub fn Dots.to_frame(self, background: Color) -> Frame {
+  var frame = Frame.new((@columns, @rows))
+  for index, cell in @cells {
+    glyph = Char.of(blank_braille + u32(cell.bits)) else panic("Braille has all 256 patterns")
+    text: Text = if cell.bits == 0 { " " } else { "{glyph}" }
+    frame.put(index % @columns, index / @columns, text, Style { color: cell.color, background })
+  }
+
+  frame
+}

@@ -1,0 +1,41 @@
+// A Session runs the view with no terminal.
+
+const up = "\x1b[A"
+const down = "\x1b[B"
+const left = "\x1b[D"
+
+type Game { shift: Shift, session: ui.Session }
+
+fn Game.new() -> Game {
+  var game = Game { shift: Shift.new(), session: ui.Session.new((80, 24)) }
+  _ = game.screen()
+  game
+}
+
+fn Game.screen(edit self) -> Text {
+  @session.render((edit provider) => with ui.View = edit provider { show(edit @shift) }).text()
+}
+
+// Types the keys, lets some ticks pass, and returns the screen.
+fn Game.play(edit self, keys: Str, ticks: Int = 0) -> Text {
+  @session.send_keys(keys)
+  var screen = @screen()
+  for _ in 0..ticks {
+    @session.advance(tick)
+    screen = @screen()
+  }
+
+  screen
+}
+
+test "the dashboard shows the gear and the wheel" {
+  var game = Game.new()
+  expect game.play("{down}{left}{left}").contains("REV 1  L────●─┼──────R")
+  expect game.play(" c").contains("STOP   L──────●──────R")
+}
+
+test "the tractor moves on the screen once it's in gear" {
+  var game = Game.new()
+  before = game.play(up)
+  expect game.play("", ticks: 10) != before
+}
