@@ -10,7 +10,15 @@ const dot_bits: [[u8; 2]; 4] = [[0x01, 0x08], [0x02, 0x10], [0x04, 0x20], [0x40,
 
 type Cell { bits: u8 = 0, color: Color = :usual }
 
-pub type Dots { columns: Size, rows: Size, dots_per_meter: F64, cells: List<Cell> }
+type Label { column: Int, row: Int, text: Text, style: Style }
+
+pub type Dots {
+  columns: Size,
+  rows: Size,
+  dots_per_meter: F64,
+  cells: List<Cell>,
+  labels: List<Label> = [],
+}
 
 pub fn Dots.new(columns: Size, rows: Size, dots_per_meter: F64) -> Dots {
   Dots { columns, rows, dots_per_meter, cells: List.filled(columns * rows, Cell {}) }
@@ -27,6 +35,21 @@ fn Dots.set(edit self, x: Int, y: Int, color: Color) {
   if not (0 <= x < @columns * 2 and 0 <= y < @rows * 4) { return }
   edit cell = @cells[y / 4 * @columns + x / 2]
   cell = Cell { bits: cell.bits | dot_bits[y % 4][x % 2], color }
+}
+
+pub fn Dots.line(edit self, from: Point, to: Point, color: Color) {
+  steps = max(((to - from).max_abs_component() * @dots_per_meter).ceil().to_int_clamped(), 1)
+  for step in 0..=steps {
+    (x, y) = @dot_at(from.mix(to, F64(step) / F64(steps)))
+    @set(x, y, color)
+  }
+}
+
+// Writes text over the dots, centered on a place.
+pub fn Dots.label(edit self, place: Point, text: Str, style: Style) {
+  (x, y) = @dot_at(place)
+  column = x.floor_div(2) - text.char_count() / 2
+  @labels.push(Label { column, row: y.floor_div(4), text, style })
 }
 
 pub fn Dots.fill(edit self, shape: Rectangle, color: Color) {
@@ -48,5 +71,6 @@ pub fn Dots.to_frame(self, background: Color) -> Frame {
     frame.put(index % @columns, index / @columns, text, Style { color: cell.color, background })
   }
 
+  for label in @labels { frame.put(label.column, label.row, label.text, label.style) }
   frame
 }

@@ -11,3 +11,10 @@ test "a shape is filled to the dot, and cut off at the edge" {
   expect filled(-5.0, 50.0) == "⠛⠛⠛"
   expect filled(-5.0, -1.0) == ""
 }
+
+test "a line has no gaps, and a label covers it" {
+  var dots = Dots.new(5, 1, 1.0)
+  dots.line(point(0.5, 3.5), point(9.5, 3.5), :red)
+  dots.label(point(5.0, 2.0), "abc", Style {})
+  expect dots.to_frame(:usual).text().trim_end() == "⣀abc⣀"
+}

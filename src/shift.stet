@@ -10,7 +10,7 @@ pub type Shift {
 }
 
 pub fn Shift.new() -> Shift {
-  Shift { train: Train.new(Pose { position: point(26.0, 13.0), heading: east }) }
+  Shift { train: Train.new(Pose { position: point(26.0, 13.0), heading: east }, 4) }
 }
 
 pub fn Shift.apply(edit self, command: Command) { @controls.apply(command) }

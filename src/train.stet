@@ -1,19 +1,91 @@
-// The tractor, and how it moves.
+// The tractor and its string of carts, and how they move.
 import ./controls { Wheel, full_lock }
-import ./geometry { Pose, Rectangle }
+import ./gates { CartCount, Gate }
+import ./geometry { Heading, Point, Pose, Rectangle }
+
+// From one vehicle's coupling to the next one's, in meters.
+pub const pitch = 4.0
 
 const tightest_turn_radius = 5.0
+
+// In reverse a cart swings half as fast as one on perfect wheels, and its tires scrub. Without
+// this, a string of four buckles faster than anyone can catch it.
+const reverse_swing = 0.5
 
 // How far the tractor goes in one move, in meters. Negative is backward.
 pub type Step = F64 where it.abs() <= 0.5
 
+pub data Cart { gate: Gate, pose: Pose }
+
 pub fn body(vehicle: Pose) -> Rectangle { vehicle.rectangle(0.2, 3.0, 1.9) }
 
-pub type Train { pub readonly tractor: Pose }
+// The two couplings are four meters apart, to well within a millimeter.
+spec fn is_hitched(leader: Point, follower: Point) -> Bool {
+  dx = leader.x - follower.x
+  dy = leader.y - follower.y
+  (dx * dx + dy * dy - 16.0).abs() <= 1e-6
+}
 
-pub fn Train.new(tractor: Pose) -> Train { Train { tractor } }
+spec fn is_strung(tractor: Pose, carts: [Cart]) -> Bool {
+  every i in 0..carts.size {
+    is_hitched(last_coupling(tractor, carts, i), carts[i].pose.position)
+  }
+}
+
+// The coupling at the tail of the first `count` carts.
+spec fn last_coupling(tractor: Pose, carts: [Cart], count: Int) -> Point {
+  if 0 < count <= carts.size { carts[count - 1].pose.position } else { tractor.position }
+}
+
+pub type Train { pub readonly tractor: Pose, pub readonly carts: List<Cart> }
+  // The carts are always A, B, C and D in that order, as far as the string goes.
+  claim @carts.size <= 4
+  claim every i, cart in @carts { Int(cart.gate) == i }
+  // Each is always the same distance behind the vehicle that pulls it.
+  claim is_strung(@tractor, @carts)
+
+// Returns a straight string behind the tractor.
+pub fn Train.new(tractor: Pose, count: CartCount) -> Train {
+  claim result.carts.size == count
+
+  var carts = List<Cart>(), leader = tractor
+  for i in 0..count {
+    leader = hitched_to(leader.position, tractor.heading)
+    carts.push(Cart { gate: Gate.all[i], pose: leader })
+  }
+
+  Train { tractor, carts }
+}
+
+// A cart is placed afresh from its leader on every move, so rounding can't stretch the string.
+fn hitched_to(coupling: Point, heading: Heading) -> Pose {
+  require coupling.x.abs() <= 1e4, coupling.y.abs() <= 1e4
+  claim is_hitched(coupling, result.position)
+
+  Pose { position: coupling - heading.forward() * pitch, heading }
+}
+
+// Returns a cart's heading once the end of its drawbar has moved by `pull`.
+fn swung(heading: Heading, pull: Point, step: Step) -> Heading {
+  swing = if step < 0.0 { reverse_swing } else { 1.0 }
+  heading.turned(swing * pull.dot(heading.right()) / pitch)
+}
 
 pub fn Train.moved(self, step: Step, wheel: Wheel) -> Train {
+  claim result.carts.size == @carts.size
+
   heading = @tractor.heading.turned(step * F64(wheel) / (F64(full_lock) * tightest_turn_radius))
-  Train { tractor: Pose { position: @tractor.position + heading.forward() * step, heading } }
+  tractor = Pose { position: @tractor.position + heading.forward() * step, heading }
+
+  var carts = List<Cart>(), leader = tractor, pull = tractor.position - @tractor.position
+  for done, cart in @carts {
+    invariant carts.size == done and is_strung(tractor, carts)
+    invariant identical(leader.position, last_coupling(tractor, carts, done))
+
+    leader = hitched_to(leader.position, swung(cart.pose.heading, pull, step))
+    pull = leader.position - cart.pose.position
+    carts.push(Cart { ..cart, pose: leader })
+  }
+
+  Train { tractor, carts }
 }
