@@ -13,8 +13,8 @@ type Cell { bits: u8 = 0, color: Color = :usual }
 type Label { column: Int, row: Int, text: Text, style: Style }
 
 pub type Dots {
-  columns: Size,
-  rows: Size,
+  pub readonly columns: Size,
+  pub readonly rows: Size,
   dots_per_meter: F64,
   cells: List<Cell>,
   labels: List<Label> = [],
@@ -28,6 +28,11 @@ pub fn Dots.new(columns: Size, rows: Size, dots_per_meter: F64) -> Dots {
 fn Dots.dot_at(self, place: Point) -> (Int, Int) {
   scaled = place * @dots_per_meter
   (scaled.x.floor().to_int_clamped(), scaled.y.floor().to_int_clamped())
+}
+
+pub fn Dots.cell_at(self, place: Point) -> (Int, Int) {
+  (x, y) = @dot_at(place)
+  (x.floor_div(2), y.floor_div(4))
 }
 
 // A cell has one color, which is that of the last dot in it.
@@ -47,9 +52,8 @@ pub fn Dots.line(edit self, from: Point, to: Point, color: Color) {
 
 // Writes text over the dots, centered on a place.
 pub fn Dots.label(edit self, place: Point, text: Str, style: Style) {
-  (x, y) = @dot_at(place)
-  column = x.floor_div(2) - text.char_count() / 2
-  @labels.push(Label { column, row: y.floor_div(4), text, style })
+  (column, row) = @cell_at(place)
+  @labels.push(Label { column: column - text.char_count() / 2, row, text, style })
 }
 
 pub fn Dots.fill(edit self, shape: Rectangle, color: Color) {

@@ -74,3 +74,9 @@ pub fn Rectangle.has(self, place: Point) -> Bool {
 pub fn Rectangle.reach(self, axis: Point) -> F64 {
   axis.dot(@heading.forward()).abs() * @half_length + axis.dot(@heading.right()).abs() * @half_width
 }
+
+// Two rectangles are apart only if there's a gap between them along one of their four axes.
+pub fn Rectangle.overlaps(self, other: Rectangle) -> Bool {
+  axes = [@heading.forward(), @heading.right(), other.heading.forward(), other.heading.right()]
+  axes.all(axis => (other.center - @center).dot(axis).abs() < @reach(axis) + other.reach(axis))
+}

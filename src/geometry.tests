@@ -12,3 +12,20 @@ test "a rectangle turns with its pose" {
   expect not rectangle.has(point(11.1, 7.0)) and not rectangle.has(point(10.0, 9.1))
   expect rectangle.reach(west.forward()) == 1.0 and rectangle.reach(south.forward()) == 2.0
 }
+
+fn plank(x: F64, y: F64, heading: Heading) -> Rectangle {
+  Pose { position: point(x, y), heading }.rectangle(-3.0, 3.0, 1.0)
+}
+
+test "rectangles that cross overlap, though neither has a corner in the other" {
+  expect plank(0.0, 0.0, east).overlaps(plank(0.0, 0.0, north))
+}
+
+test "rectangles that only touch, or lie side by side on a slant, don't overlap" {
+  slant = east.turned(1.0)
+  expect not plank(0.0, 0.0, east).overlaps(plank(6.0, 0.0, east))
+  expect not plank(0.0, 0.0, slant).overlaps(plank(1.5, 0.0, slant))
+  expect plank(0.0, 0.0, slant).overlaps(plank(1.3, 0.0, slant))
+  expect not plank(0.0, 0.0, east).overlaps(plank(4.5, 0.0, slant))
+  expect not plank(4.5, 0.0, slant).overlaps(plank(0.0, 0.0, east))
+}

@@ -30,7 +30,7 @@ fn run_on_screen(edit shift: Shift) -> ui.Ending {
 
 fn main() -> u8 {
   _ = cli.read<Options>("baggage") catch e { return cli.report(e) }
-  var shift = Shift.new()
+  var shift = Shift.new(4)
   ending = run_on_screen(edit shift) catch e {
     return io.report(1, "baggage: can't use the terminal: {e}")
   }

@@ -1,30 +1,30 @@
 // The picture of the yard, from above.
-import extra/tui { Color, Frame, Style }
+import extra/tui { Color, Frame }
 import ./dots { Dots }
 import ./gates { Gate }
+import ./scenery { badge_style, gate_color, wall_columns, wall_rows }
 import ./shift { Shift }
 import ./train { Train, body, pitch }
+import ./yard
 
-const asphalt: Color = :numbered(233)
 const tractor_color: Color = :numbered(220)
-
 const steel: Color = :numbered(250)
 
-pub table gate_color(gate: Gate) -> Color {
-  :a => :numbered(45)
-  :b => :numbered(213)
-  :c => :numbered(83)
-  :d => :numbered(208)
-}
+// The apron is twice as wide as it's deep, so it takes four columns for each row.
+const columns_per_row = 4
 
-pub fn badge_style(gate: Gate) -> Style {
-  Style { color: :numbered(16), background: gate_color(gate), bold: true }
-}
-
+// Draws the yard as large as the frame allows, in the middle of it.
 pub fn draw(edit frame: Frame, shift: Shift) {
-  var dots = Dots.new(frame.columns, frame.rows, 3.0)
+  rows = min(frame.rows - 2 * wall_rows, (frame.columns - 2 * wall_columns) / columns_per_row)
+  if rows < 1 { return }
+
+  var dots = Dots.new(rows * columns_per_row, rows, F64(rows * 4) / yard.height)
+  for gate in Gate.all { scenery.draw_bay(edit dots, gate, gate_color(gate)) }
+  scenery.draw_stacks(edit dots)
   draw_train(edit dots, shift.train)
-  frame.put_frame(0, 0, dots.to_frame(asphalt))
+
+  picture = scenery.with_building(dots)
+  frame.put_frame((frame.columns - picture.columns) / 2, (frame.rows - picture.rows) / 2, picture)
 }
 
 fn draw_train(edit dots: Dots, train: Train) {

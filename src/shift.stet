@@ -1,7 +1,8 @@
 // One shift at the wheel, a tick at a time.
 import ./controls { Command, Controls, Speed, meters_per_tick }
-import ./geometry { Pose, east, point }
+import ./gates { CartCount }
 import ./train { Train }
+import ./yard
 
 pub type Shift {
   pub readonly train: Train,
@@ -9,15 +10,28 @@ pub type Shift {
   pub readonly speed: Speed = 0,
 }
 
-pub fn Shift.new() -> Shift {
-  Shift { train: Train.new(Pose { position: point(26.0, 13.0), heading: east }, 4) }
-}
+pub fn Shift.new(count: CartCount) -> Shift { Shift { train: yard.starting_train(count) } }
 
 pub fn Shift.apply(edit self, command: Command) { @controls.apply(command) }
 
 pub fn Shift.advance(edit self) {
   @speed = @controls.gear.next_speed(@speed)
-  if @speed != 0 {
-    @train = @train.moved(meters_per_tick(@speed), @controls.wheel)
+  if @speed == 0 { return }
+
+  moved = @train.moved(meters_per_tick(@speed), @controls.wheel)
+  if obstacle_for(moved) is none {
+    @train = moved
+  } else {
+    @speed = 0
+    @controls.apply(:brake)
   }
+}
+
+pub type Obstacle = wall | own_string
+
+// Returns what keeps the train from standing here, if anything does.
+fn obstacle_for(train: Train) -> Obstacle? {
+  if not train.bodies().all(body => yard.has_room_for(body)) { return :wall }
+  if train.is_jackknifed() { return :own_string }
+  none
 }

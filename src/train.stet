@@ -89,3 +89,18 @@ pub fn Train.moved(self, step: Step, wheel: Wheel) -> Train {
 
   Train { tractor, carts }
 }
+
+// The tractor's body, and then each cart's.
+pub fn Train.bodies(self) -> List<Rectangle> {
+  [body(@tractor)] + @carts.map(cart => body(cart.pose))
+}
+
+// Neighbors touch when their hitch folds a little past a right angle.
+pub fn Train.is_jackknifed(self) -> Bool {
+  bodies = @bodies()
+  for i, one in bodies {
+    if bodies[..i].any(other => other.overlaps(one)) { return true }
+  }
+
+  false
+}

@@ -7,7 +7,7 @@ const left = "\x1b[D"
 type Game { shift: Shift, session: ui.Session }
 
 fn Game.new() -> Game {
-  var game = Game { shift: Shift.new(), session: ui.Session.new((80, 24)) }
+  var game = Game { shift: Shift.new(4), session: ui.Session.new((80, 24)) }
   _ = game.screen()
   game
 }
@@ -38,4 +38,10 @@ test "the tractor moves on the screen once it's in gear" {
   var game = Game.new()
   before = game.play(up)
   expect game.play("", ticks: 10) != before
+}
+
+test "a screen of any size can be drawn" (columns: u8, rows: u8) {
+  var game = Game.new()
+  game.session.resize((Int(columns), Int(rows)))
+  _ = game.play(down, ticks: 1)
 }

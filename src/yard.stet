@@ -1,0 +1,44 @@
+// The apron, its bays and what stands on it. Its northwest corner is at (0, 0).
+import ./gates { CartCount, Gate }
+import ./geometry { Heading, Pose, Rectangle, east, north, point, south, west }
+import ./train { Train, pitch }
+
+pub const width = 52.0
+pub const height = 26.0
+
+pub const bay_depth = 4.8
+pub const bay_width = 4.0
+
+fn pose(x: F64, y: F64, heading: Heading) -> Pose { Pose { position: point(x, y), heading } }
+
+// The end of a gate's loading belt, facing out of its bay. The longer strings get the long axis of
+// the apron.
+pub table belt(gate: Gate) -> Pose {
+  :a => pose(28.0, 0.0, south)
+  :b => pose(22.0, height, north)
+  :c => pose(width, 7.0, west)
+  :d => pose(0.0, 19.0, east)
+}
+
+pub fn bay(gate: Gate) -> Rectangle { belt(gate).rectangle(0.0, bay_depth, bay_width) }
+
+// Stacks of containers stand on both sides of bay A.
+pub const stacks = [
+  pose(23.5, 0.0, south).rectangle(0.0, 2.8, 2.8),
+  pose(32.5, 0.0, south).rectangle(0.0, 2.8, 2.8),
+]
+
+// A shift starts with its last cart facing away from its bay, but too far to one side to back
+// straight in.
+pub fn starting_train(count: CartCount) -> Train {
+  claim result.carts.size == count
+
+  first_belt = belt(Gate.all[count - 1])
+  position = first_belt.at(10.0 + F64(count) * pitch, right: -2.0)
+  Train.new(Pose { ..first_belt, position }, count)
+}
+
+pub fn has_room_for(body: Rectangle) -> Bool {
+  body.corners().all(corner => 0.0 <= corner.x <= width and 0.0 <= corner.y <= height)
+    and not stacks.any(stack => stack.overlaps(body))
+}
