@@ -1,7 +1,8 @@
 // The tractor's wheel and gear lever. A terminal doesn't say when a key is released, so each stays
 // where it's put.
 
-pub const tick = 50ms
+pub const ticks_per_second = 20
+pub const tick = 1s / ticks_per_second
 
 pub const full_lock = 6
 

@@ -8,6 +8,7 @@ import ./train { Train, body, pitch }
 import ./yard
 
 const tractor_color: Color = :numbered(220)
+const idle_paint: Color = :numbered(239)
 const steel: Color = :numbered(250)
 
 // The apron is twice as wide as it's deep, so it takes four columns for each row.
@@ -19,12 +20,18 @@ pub fn draw(edit frame: Frame, shift: Shift) {
   if rows < 1 { return }
 
   var dots = Dots.new(rows * columns_per_row, rows, F64(rows * 4) / yard.height)
-  for gate in Gate.all { scenery.draw_bay(edit dots, gate, gate_color(gate)) }
+  for gate in Gate.all { scenery.draw_bay(edit dots, gate, bay_color(shift, gate)) }
   scenery.draw_stacks(edit dots)
   draw_train(edit dots, shift.train)
 
   picture = scenery.with_building(dots)
   frame.put_frame((frame.columns - picture.columns) / 2, (frame.rows - picture.rows) / 2, picture)
+}
+
+// Only the bay that the last cart needs is lit. It turns white when the cart is lined up in it.
+fn bay_color(shift: Shift, gate: Gate) -> Color {
+  if shift.status() != :under_way(gate) { return idle_paint }
+  if yard.fit(shift.train.carts[Int(gate)]) is :parked { :numbered(231) } else { gate_color(gate) }
 }
 
 fn draw_train(edit dots: Dots, train: Train) {

@@ -1,20 +1,82 @@
 // One shift at the wheel, a tick at a time.
 import ./controls { Command, Controls, Speed, meters_per_tick }
-import ./gates { CartCount }
+import ./gates { CartCount, Gate }
+import ./load { Load }
 import ./train { Train }
 import ./yard
 
+pub type Status = under_way(next: Gate) | finished | missed(Gate)
+
 pub type Shift {
+  pub readonly cart_count: CartCount,
   pub readonly train: Train,
+  // One for each cart that the shift began with, in the order of their gates.
+  pub readonly loads: List<Load>,
   pub readonly controls: Controls = Controls {},
   pub readonly speed: Speed = 0,
+  pub readonly ticks: Size = 0,
+}
+  claim @train.carts.size <= @loads.size and @loads.size == @cart_count
+  // A cart is hitched if and only if it hasn't been delivered.
+  claim every i, load in @loads { (load.delivery_tick is none) == (i < @train.carts.size) }
+
+pub fn Shift.new(cart_count: CartCount) -> Shift {
+  Shift {
+    cart_count,
+    train: yard.starting_train(cart_count),
+    loads: List.filled(cart_count, Load.new()),
+  }
 }
 
-pub fn Shift.new(count: CartCount) -> Shift { Shift { train: yard.starting_train(count) } }
+pub fn Shift.load_for(self, gate: Gate) -> Load { @loads[Int(gate)] }
 
-pub fn Shift.apply(edit self, command: Command) { @controls.apply(command) }
+pub fn Shift.ticks_left(self, gate: Gate) -> Int { gate.closing_tick(@cart_count) - @ticks }
+
+pub fn Shift.status(self) -> Status {
+  last = @train.carts.last() else return :finished
+  if @ticks_left(last.gate) > 0 { :under_way(last.gate) } else { :missed(last.gate) }
+}
+
+pub fn Shift.is_over(self) -> Bool { @status() is not :under_way(_) }
+
+pub fn Shift.apply(edit self, command: Command) {
+  claim identical(self, Shift { ..old self, controls: @controls })
+
+  @controls.apply(command)
+}
+
+// The last cart is stopped and lined up in its own bay, and its flight is still open.
+spec fn is_delivery_due(shift: Shift) -> Bool {
+  shift.train.carts.last() is some(last)
+    and shift.speed == 0
+    and yard.fit(last) is :parked
+    and shift.ticks < last.gate.closing_tick(shift.cart_count)
+}
 
 pub fn Shift.advance(edit self) {
+  claim @train.carts.size == old @train.carts.size - if is_delivery_due(old self) { 1 } else { 0 }
+
+  :under_way(gate) = @status() else return
+  if @speed == 0 and yard.fit(@train.carts[Int(gate)]) is :parked {
+    @deliver(gate)
+  } else {
+    @drive()
+  }
+
+  @ticks += 1
+}
+
+fn Shift.deliver(edit self, gate: Gate) {
+  require Int(gate) == @train.carts.size - 1
+
+  @loads[Int(gate)].deliver(@ticks)
+  @train.unhook()
+
+  // Otherwise the rest of the string might carry on backing into the belt.
+  @controls.apply(:brake)
+}
+
+fn Shift.drive(edit self) {
   @speed = @controls.gear.next_speed(@speed)
   if @speed == 0 { return }
 

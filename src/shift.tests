@@ -1,3 +1,5 @@
+import ./geometry { Pose }
+
 fn Shift.play(edit self, commands: [Command], ticks: Int) {
   for command in commands { @apply(command) }
   for _ in 0..ticks { @advance() }
@@ -40,4 +42,50 @@ test "whatever is pressed, no vehicle is in a wall or in another" (
       }
     }
   }
+}
+
+// A shift whose last cart is straight out from a gate's belt, this many meters away.
+fn lined_up_at(gate: Gate, count: CartCount, meters: F64) -> Shift {
+  belt = yard.belt(gate)
+  tractor = Pose { ..belt, position: belt.at(meters + 4.0 * F64(count)) }
+  Shift { ..Shift.new(count), train: Train.new(tractor, count) }
+}
+
+test "a cart is delivered once it stops in its bay, and not while it rolls" {
+  var shift = lined_up_at(:d, 4, 3.0)
+  shift.play([:gear_down], 25)
+  expect yard.fit(shift.train.carts[3]) is :parked and shift.status() == :under_way(:d)
+
+  shift.play([:brake], 4)
+  expect shift.status() == :under_way(:c)
+  expect shift.train.carts.map(cart => cart.gate) == [:a, :b, :c]
+  expect shift.load_for(:d).delivered == 12 and shift.load_for(:d).delivery_tick == 28
+  expect shift.load_for(:c).aboard == 12
+}
+
+test "creeping back until the belt stops the cart delivers it too" {
+  var shift = lined_up_at(:a, 1, 3.0)
+  shift.play([:gear_down], 60)
+  expect shift.status() is :finished and shift.load_for(:a).delivered == 12
+}
+
+test "the wrong cart isn't delivered" {
+  var shift = lined_up_at(:c, 4, 0.5)
+  shift.play([], 20)
+  expect shift.train.carts.size == 4
+}
+
+test "a delivery counts on the flight's last tick, and not on the next" {
+  parked = lined_up_at(:a, 1, 0.5)
+  var just_in = Shift { ..parked, ticks: 999 }, too_late = Shift { ..parked, ticks: 1000 }
+  just_in.advance()
+  too_late.advance()
+  expect just_in.status() is :finished
+  expect too_late.status() == :missed(:a) and too_late.load_for(:a).aboard == 12
+}
+
+test "the shift stops when a flight closes" {
+  var shift = Shift.new(2)
+  shift.play([], 5000)
+  expect shift.status() == :missed(:b) and shift.ticks == 1200
 }

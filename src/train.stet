@@ -90,6 +90,13 @@ pub fn Train.moved(self, step: Step, wheel: Wheel) -> Train {
   Train { tractor, carts }
 }
 
+pub fn Train.unhook(edit self) {
+  require @carts.size > 0
+  claim @carts.size == old @carts.size - 1
+
+  @carts.truncate(@carts.size - 1)
+}
+
 // The tractor's body, and then each cart's.
 pub fn Train.bodies(self) -> List<Rectangle> {
   [body(@tractor)] + @carts.map(cart => body(cart.pose))

@@ -30,8 +30,8 @@ fn Game.play(edit self, keys: Str, ticks: Int = 0) -> Text {
 
 test "the dashboard shows the gear and the wheel" {
   var game = Game.new()
-  expect game.play("{down}{left}{left}").contains("REV 1  L────●─┼──────R")
-  expect game.play(" c").contains("STOP   L──────●──────R")
+  expect game.play("{down}{left}{left}").contains("REV 1 L────●─┼──────R")
+  expect game.play(" c").contains("STOP  L──────●──────R")
 }
 
 test "the tractor moves on the screen once it's in gear" {
@@ -44,4 +44,10 @@ test "a screen of any size can be drawn" (columns: u8, rows: u8) {
   var game = Game.new()
   game.session.resize((Int(columns), Int(rows)))
   _ = game.play(down, ticks: 1)
+}
+
+test "the board counts down to each flight" {
+  var game = Game.new()
+  board = game.play(up, ticks: 21).lines()[0]
+  expect board.words().list().join(" ") == "D Dublin 1:19 C Cairo 2:39 B Bogota 3:39 A Athens 4:29"
 }

@@ -1,13 +1,16 @@
 // The apron, its bays and what stands on it. Its northwest corner is at (0, 0).
 import ./gates { CartCount, Gate }
 import ./geometry { Heading, Pose, Rectangle, east, north, point, south, west }
-import ./train { Train, pitch }
+import ./train { Cart, Train, body, pitch }
 
 pub const width = 52.0
 pub const height = 26.0
 
 pub const bay_depth = 4.8
 pub const bay_width = 4.0
+
+// The cosine of 15 degrees, which is as far from straight as a parked cart may be.
+const lined_up_cosine = 0.9659
 
 fn pose(x: F64, y: F64, heading: Heading) -> Pose { Pose { position: point(x, y), heading } }
 
@@ -38,7 +41,17 @@ pub fn starting_train(count: CartCount) -> Train {
   Train.new(Pose { ..first_belt, position }, count)
 }
 
-pub fn has_room_for(body: Rectangle) -> Bool {
-  body.corners().all(corner => 0.0 <= corner.x <= width and 0.0 <= corner.y <= height)
-    and not stacks.any(stack => stack.overlaps(body))
+pub fn has_room_for(shape: Rectangle) -> Bool {
+  shape.corners().all(corner => 0.0 <= corner.x <= width and 0.0 <= corner.y <= height)
+    and not stacks.any(stack => stack.overlaps(shape))
+}
+
+pub type Fit = outside | crooked | parked
+
+// Says how a cart stands in its own bay. It's inside only if all four corners are.
+pub fn fit(cart: Cart) -> Fit {
+  own_bay = bay(cart.gate)
+  if not body(cart.pose).corners().all(corner => own_bay.has(corner)) { return :outside }
+  cosine = cart.pose.heading.forward().dot(own_bay.heading.forward())
+  if cosine >= lined_up_cosine { :parked } else { :crooked }
 }

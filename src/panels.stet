@@ -1,0 +1,74 @@
+// The lines of text above and below the yard.
+import extra/term_ui as ui
+import extra/tui { Style }
+import ./controls { Gear, full_lock, ticks_per_second }
+import ./gates { Gate, route }
+import ./scenery { badge_style, gate_color }
+import ./shift { Shift }
+import ./yard
+
+pub const muted = Style { dim: true }
+pub const alarm = Style { color: :red, bold: true }
+pub const good = Style { color: :green, bold: true }
+
+const last_call_ticks = 15 * ticks_per_second
+
+// A countdown is rounded up, so that it shows 0:00 only once the flight has closed.
+fn countdown(ticks: Int) -> Text {
+  seconds = max(ticks, 0).ceil_div(ticks_per_second)
+  "{seconds / 60}:{(seconds % 60).zero_pad(2)}"
+}
+
+pub fn departures(shift: Shift) {
+  ui.row(
+    () => for gate in route(shift.cart_count) {
+      ui.label(" {gate.letter} ", style: badge_style(gate))
+      (text, style) = flight_status(shift, gate)
+      ui.label(" {gate.city} {text}", style: style, width: :fixed(17))
+    }
+  )
+}
+
+fn flight_status(shift: Shift, gate: Gate) -> (Text, Style) {
+  ticks = shift.ticks_left(gate)
+  if shift.load_for(gate).delivery_tick is not none { return ("loaded", muted) }
+  if ticks <= 0 { return ("CLOSED", alarm) }
+  (
+    countdown(ticks),
+    if ticks <= last_call_ticks { alarm } else { Style { color: gate_color(gate) } },
+  )
+}
+
+table gear_label(gear: Gear) -> Str {
+  :fast_reverse => "REV 2"
+  :reverse      => "REV 1"
+  :stop         => "STOP "
+  :forward      => "FWD 1"
+  :fast_forward => "FWD 2"
+}
+
+pub fn dashboard(shift: Shift) {
+  var gauge = ""
+  for notch in -full_lock..=full_lock {
+    gauge.add(if notch == shift.controls.wheel { "●" } else if notch == 0 { "┼" } else { "─" })
+  }
+
+  (message, style) = advice(shift)
+  ui.row(gap: 2, () => {
+    ui.label(" {gear_label(shift.controls.gear)} L{gauge}R", style: Style { bold: true })
+    ui.label(message, style: style, width: :fill)
+    ui.label("{shift.loads.sum(load => load.aboard)} aboard ")
+  })
+}
+
+fn advice(shift: Shift) -> (Text, Style) {
+  match shift.status() {
+    :finished => ("Every cart is in.", good)
+    :missed(gate) => ("The {gate.city} flight has closed.", alarm)
+    :under_way(gate) => match yard.fit(shift.train.carts[Int(gate)]) {
+      :outside => ("Back cart {gate.letter} into bay {gate.letter}.", Style {})
+      :crooked => ("Crooked. Pull out and line up.", Style { color: :yellow })
+      :parked => ("Lined up. Stop here!", good)
+    }
+  }
+}
