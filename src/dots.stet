@@ -35,6 +35,11 @@ pub fn Dots.cell_at(self, place: Point) -> (Int, Int) {
   (x.floor_div(2), y.floor_div(4))
 }
 
+pub fn Dots.has_dots_at(self, place: Point) -> Bool {
+  (column, row) = @cell_at(place)
+  0 <= column < @columns and 0 <= row < @rows and @cells[row * @columns + column].bits != 0
+}
+
 // A cell has one color, which is that of the last dot in it.
 fn Dots.set(edit self, x: Int, y: Int, color: Color) {
   if not (0 <= x < @columns * 2 and 0 <= y < @rows * 4) { return }

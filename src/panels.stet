@@ -4,13 +4,15 @@ import extra/tui { Style }
 import ./controls { Gear, full_lock, ticks_per_second }
 import ./gates { Gate, route }
 import ./scenery { badge_style, gate_color }
-import ./shift { Shift }
+import ./shift { News, Shift }
 import ./yard
 
 pub const muted = Style { dim: true }
 pub const alarm = Style { color: :red, bold: true }
+const warning = Style { color: :yellow }
 pub const good = Style { color: :green, bold: true }
 
+const news_ticks = 2 * ticks_per_second
 const last_call_ticks = 15 * ticks_per_second
 
 // A countdown is rounded up, so that it shows 0:00 only once the flight has closed.
@@ -53,22 +55,37 @@ pub fn dashboard(shift: Shift) {
     gauge.add(if notch == shift.controls.wheel { "●" } else if notch == 0 { "┼" } else { "─" })
   }
 
+  bags = shift.bags()
   (message, style) = advice(shift)
   ui.row(gap: 2, () => {
     ui.label(" {gear_label(shift.controls.gear)} L{gauge}R", style: Style { bold: true })
     ui.label(message, style: style, width: :fill)
-    ui.label("{shift.loads.sum(load => load.aboard)} aboard ")
+    ui.label("{bags.aboard} aboard  {bags.spilled} spilled ")
   })
 }
 
+// Returns the most urgent thing to tell the driver.
 fn advice(shift: Shift) -> (Text, Style) {
-  match shift.status() {
-    :finished => ("Every cart is in.", good)
-    :missed(gate) => ("The {gate.city} flight has closed.", alarm)
-    :under_way(gate) => match yard.fit(shift.train.carts[Int(gate)]) {
-      :outside => ("Back cart {gate.letter} into bay {gate.letter}.", Style {})
-      :crooked => ("Crooked. Pull out and line up.", Style { color: :yellow })
-      :parked => ("Lined up. Stop here!", good)
-    }
+  gate = match shift.status() {
+    :finished => return ("Every cart is in.", good)
+    :missed(missed) => return ("The {missed.city} flight has closed.", alarm)
+    :under_way(next) => next
+  }
+
+  if shift.news is some((tick, news)) and shift.ticks - tick < news_ticks { return headline(news) }
+  if shift.train.has_fold(:sharp) { return ("Sharp fold! Bags will spill.", alarm) }
+  match yard.fit(shift.train.carts[Int(gate)]) {
+    :parked => ("Lined up. Stop here!", good)
+    :crooked => ("Crooked. Pull out and line up.", warning)
+    :outside if shift.train.has_fold(:tight) => ("Folding. Straighten up.", warning)
+    :outside => ("Back cart {gate.letter} into bay {gate.letter}.", Style {})
+  }
+}
+
+fn headline(news: News) -> (Text, Style) {
+  match news {
+    :delivered(gate) => ("Cart {gate.letter} is on the {gate.city} belt!", good)
+    :bumped(:wall) => ("Bump!", warning)
+    :bumped(:own_string) => ("Jackknifed! Go the other way.", alarm)
   }
 }

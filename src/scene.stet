@@ -1,15 +1,14 @@
 // The picture of the yard, from above.
-import extra/tui { Color, Frame }
+import extra/tui { Color, Frame, Style }
 import ./dots { Dots }
-import ./gates { Gate }
-import ./scenery { badge_style, gate_color, wall_columns, wall_rows }
+import ./gates { Gate, route }
+import ./scenery { asphalt, badge_style, gate_color, wall_columns, wall_rows }
 import ./shift { Shift }
-import ./train { Train, body, pitch }
+import ./train { Fold, Train, body, pitch }
 import ./yard
 
 const tractor_color: Color = :numbered(220)
 const idle_paint: Color = :numbered(239)
-const steel: Color = :numbered(250)
 
 // The apron is twice as wide as it's deep, so it takes four columns for each row.
 const columns_per_row = 4
@@ -23,6 +22,7 @@ pub fn draw(edit frame: Frame, shift: Shift) {
   for gate in Gate.all { scenery.draw_bay(edit dots, gate, bay_color(shift, gate)) }
   scenery.draw_stacks(edit dots)
   draw_train(edit dots, shift.train)
+  draw_spills(edit dots, shift)
 
   picture = scenery.with_building(dots)
   frame.put_frame((frame.columns - picture.columns) / 2, (frame.rows - picture.rows) / 2, picture)
@@ -34,13 +34,29 @@ fn bay_color(shift: Shift, gate: Gate) -> Color {
   if yard.fit(shift.train.carts[Int(gate)]) is :parked { :numbered(231) } else { gate_color(gate) }
 }
 
+fn draw_spills(edit dots: Dots, shift: Shift) {
+  for gate in route(shift.cart_count) {
+    style = Style { color: gate_color(gate), background: asphalt }
+    for place in shift.load_for(gate).spilled {
+      if not dots.has_dots_at(place) { dots.label(place, "▪", style) }
+    }
+  }
+}
+
+table hitch_color(fold: Fold) -> Color {
+  :easy  => :numbered(250)
+  :tight => :numbered(226)
+  :sharp => :numbered(196)
+}
+
 fn draw_train(edit dots: Dots, train: Train) {
-  for cart in train.carts {
-    dots.line(cart.pose.at(pitch / 2.0), cart.pose.at(pitch), steel)
+  for i, cart in train.carts {
+    dots.line(cart.pose.at(pitch / 2.0), cart.pose.at(pitch), hitch_color(train.fold(i)))
   }
 
-  for cart in train.carts {
-    dots.fill(body(cart.pose), gate_color(cart.gate))
+  for i, cart in train.carts {
+    color = if train.fold(i) is :sharp { hitch_color(:sharp) } else { gate_color(cart.gate) }
+    dots.fill(body(cart.pose), color)
     dots.label(body(cart.pose).center, cart.gate.letter, badge_style(cart.gate))
   }
 

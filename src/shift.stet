@@ -1,11 +1,18 @@
 // One shift at the wheel, a tick at a time.
-import ./controls { Command, Controls, Speed, meters_per_tick }
+import ./controls { Command, Controls, Gear, Speed, meters_per_tick }
 import ./gates { CartCount, Gate }
 import ./load { Load }
-import ./train { Train }
+import ./train { Cart, Train }
 import ./yard
 
+// While the string rolls, each sharply folded cart loses a bag this often.
+const ticks_between_spills = 12
+
+pub type News = delivered(Gate) | bumped(Obstacle)
+
 pub type Status = under_way(next: Gate) | finished | missed(Gate)
+
+pub data Bags { delivered: Size = 0, aboard: Size = 0, spilled: Size = 0 }
 
 pub type Shift {
   pub readonly cart_count: CartCount,
@@ -15,6 +22,9 @@ pub type Shift {
   pub readonly controls: Controls = Controls {},
   pub readonly speed: Speed = 0,
   pub readonly ticks: Size = 0,
+  // The last thing worth telling the driver, and its tick.
+  pub readonly news: (Size, News)? = none,
+  next_spill_tick: Size = 0,
 }
   claim @train.carts.size <= @loads.size and @loads.size == @cart_count
   // A cart is hitched if and only if it hasn't been delivered.
@@ -29,6 +39,21 @@ pub fn Shift.new(cart_count: CartCount) -> Shift {
 }
 
 pub fn Shift.load_for(self, gate: Gate) -> Load { @loads[Int(gate)] }
+
+pub fn Shift.bags(self) -> Bags {
+  claim result.delivered + result.aboard + result.spilled == 12 * @cart_count
+
+  var bags = Bags {}
+  for done, load in @loads {
+    invariant bags.delivered + bags.aboard + bags.spilled == 12 * done
+
+    bags.delivered += load.delivered
+    bags.aboard += load.aboard
+    bags.spilled += load.spilled.size
+  }
+
+  bags
+}
 
 pub fn Shift.ticks_left(self, gate: Gate) -> Int { gate.closing_tick(@cart_count) - @ticks }
 
@@ -71,22 +96,48 @@ fn Shift.deliver(edit self, gate: Gate) {
 
   @loads[Int(gate)].deliver(@ticks)
   @train.unhook()
+  @news = (@ticks, :delivered(gate))
 
   // Otherwise the rest of the string might carry on backing into the belt.
   @controls.apply(:brake)
 }
 
 fn Shift.drive(edit self) {
+  claim @train.carts.size == old @train.carts.size
+
   @speed = @controls.gear.next_speed(@speed)
   if @speed == 0 { return }
 
   moved = @train.moved(meters_per_tick(@speed), @controls.wheel)
-  if obstacle_for(moved) is none {
-    @train = moved
-  } else {
-    @speed = 0
-    @controls.apply(:brake)
+  if obstacle_for(moved) is some(obstacle) { return @bump(obstacle) }
+  @train = moved
+  @spill_at_folds()
+}
+
+fn Shift.bump(edit self, obstacle: Obstacle) {
+  is_hard = @speed.abs() > Gear.forward.speed
+  if is_hard and @train.carts.last() is some(last) { spill(edit @loads[Int(last.gate)], last) }
+  @news = (@ticks, :bumped(obstacle))
+  @speed = 0
+  @controls.apply(:brake)
+}
+
+fn Shift.spill_at_folds(edit self) {
+  claim identical(@train, old @train)
+
+  if @ticks < @next_spill_tick { return }
+  for i, cart in @train.carts {
+    if @train.fold(i) is :sharp {
+      spill(edit @loads[i], cart)
+      @next_spill_tick = @ticks + ticks_between_spills
+    }
   }
+}
+
+// The bags fall to either side in turn, and from different places along the cart.
+fn spill(edit load: Load, cart: Cart) {
+  side = if load.aboard % 2 == 0 { 1.8 } else { -1.8 }
+  load.spill(cart.pose.at(0.6 + F64(load.aboard % 3), side))
 }
 
 pub type Obstacle = wall | own_string

@@ -89,3 +89,42 @@ test "the shift stops when a flight closes" {
   shift.play([], 5000)
   expect shift.status() == :missed(:b) and shift.ticks == 1200
 }
+
+test "a sharp fold spills bags from that cart, but only while it rolls" {
+  var shift = Shift.new(2)
+  shift.play(List.filled(6, Command.left) + [:gear_down], 0)
+  while not shift.train.has_fold(:sharp) {
+    expect shift.bags().spilled == 0
+    shift.advance()
+  }
+
+  expect shift.load_for(:a).spilled.size == 1
+  shift.play([], 12)
+  expect shift.bags() == Bags { aboard: 22, spilled: 2 } and shift.load_for(:b).aboard == 12
+
+  shift.play([:brake], 100)
+  expect shift.train.has_fold(:sharp) and shift.bags().spilled == 2
+}
+
+test "a cart that's rocked in a fold runs out of bags" {
+  var shift = Shift.new(1)
+  shift.play(List.filled(6, Command.left) + [:gear_down], 60)
+  for _ in 0..30 {
+    shift.play([:brake, :gear_up], 6)
+    shift.play([:brake, :gear_down], 14)
+  }
+
+  expect shift.bags() == Bags { spilled: 12 }
+}
+
+test "a bump in second gear spills a bag, which is then not delivered" {
+  var shift = lined_up_at(:a, 1, 3.0)
+  shift.play([:gear_down, :gear_down], 60)
+  expect shift.bags() == Bags { delivered: 11, spilled: 1 }
+}
+
+test "a bump in first gear spills nothing" {
+  var shift = Shift.new(4)
+  shift.play([:gear_up], 200)
+  expect shift.news is some((_, :bumped(:wall))) and shift.bags().spilled == 0
+}

@@ -12,6 +12,13 @@ const tightest_turn_radius = 5.0
 // this, a string of four buckles faster than anyone can catch it.
 const reverse_swing = 0.5
 
+// The cosines of 45 and 60 degrees.
+const tight_cosine = 0.707
+const sharp_cosine = 0.5
+
+// How far a hitch is bent. A tight one is only a warning, and a sharp one spills bags.
+pub type Fold = easy | tight | sharp
+
 // How far the tractor goes in one move, in meters. Negative is backward.
 pub type Step = F64 where it.abs() <= 0.5
 
@@ -95,6 +102,19 @@ pub fn Train.unhook(edit self) {
   claim @carts.size == old @carts.size - 1
 
   @carts.truncate(@carts.size - 1)
+}
+
+// Returns the fold at the hitch in front of a cart.
+pub fn Train.fold(self, index: Size) -> Fold {
+  require index < @carts.size
+
+  leader = if index == 0 { @tractor } else { @carts[index - 1].pose }
+  cosine = leader.heading.forward().dot(@carts[index].pose.heading.forward())
+  if cosine < sharp_cosine { :sharp } else if cosine < tight_cosine { :tight } else { :easy }
+}
+
+pub fn Train.has_fold(self, fold: Fold) -> Bool {
+  @carts.any(cart => @fold(Int(cart.gate)) == fold)
 }
 
 // The tractor's body, and then each cart's.

@@ -51,3 +51,10 @@ test "each drawbar ends on the coupling ahead of it" (moves: List<(i8, Wheel)>) 
     }
   }
 }
+
+test "a fold is tight past 45 degrees and sharp past 60" {
+  train = straight(2).driven(each(-6..=0), each(-6..=6))
+  angle = train.first_angle()
+  expect train.fold(0)
+    == if angle > 60.0 { Fold.sharp } else if angle > 45.0 { :tight } else { :easy }
+}

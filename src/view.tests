@@ -51,3 +51,11 @@ test "the board counts down to each flight" {
   board = game.play(up, ticks: 21).lines()[0]
   expect board.words().list().join(" ") == "D Dublin 1:19 C Cairo 2:39 B Bogota 3:39 A Athens 4:29"
 }
+
+test "a fold is warned of, and then spills bags and jackknifes" {
+  var game = Game.new()
+  expect game.play(left.repeat(6) + down, ticks: 40).contains("Folding")
+  expect game.play("", ticks: 10).contains("Sharp fold!")
+  screen = game.play("", ticks: 30)
+  expect screen.contains("Jackknifed!") and screen.contains("46 aboard  2 spilled")
+}
