@@ -8,7 +8,11 @@ const blank_braille = 0x2800
 // Each dot's bit in a Braille character, by row and column.
 const dot_bits: [[u8; 2]; 4] = [[0x01, 0x08], [0x02, 0x10], [0x04, 0x20], [0x40, 0x80]]
 
-type Cell { bits: u8 = 0, color: Color = :usual }
+// Faint dots give way to solid ones, since they would otherwise take their color and blur the
+// shape.
+pub data Ink { color: Color, is_faint: Bool = false }
+
+type Cell { bits: u8 = 0, ink: Ink = Ink { color: :usual, is_faint: true } }
 
 type Label { column: Int, row: Int, text: Text, style: Style }
 
@@ -35,24 +39,33 @@ pub fn Dots.cell_at(self, place: Point) -> (Int, Int) {
   (x.floor_div(2), y.floor_div(4))
 }
 
-pub fn Dots.has_dots_at(self, place: Point) -> Bool {
+pub fn Dots.is_solid_at(self, place: Point) -> Bool {
   (column, row) = @cell_at(place)
-  0 <= column < @columns and 0 <= row < @rows and @cells[row * @columns + column].bits != 0
+  0 <= column < @columns and 0 <= row < @rows and not @cells[row * @columns + column].ink.is_faint
 }
 
 // A cell has one color, which is that of the last dot in it.
-fn Dots.set(edit self, x: Int, y: Int, color: Color) {
+fn Dots.set(edit self, x: Int, y: Int, ink: Ink) {
   if not (0 <= x < @columns * 2 and 0 <= y < @rows * 4) { return }
   edit cell = @cells[y / 4 * @columns + x / 2]
-  cell = Cell { bits: cell.bits | dot_bits[y % 4][x % 2], color }
+  if ink.is_faint and not cell.ink.is_faint { return }
+  kept = if ink.is_faint == cell.ink.is_faint { cell.bits } else { 0 }
+  cell = Cell { bits: kept | dot_bits[y % 4][x % 2], ink }
 }
 
-pub fn Dots.line(edit self, from: Point, to: Point, color: Color) {
+pub fn Dots.plot(edit self, place: Point, ink: Ink) {
+  (x, y) = @dot_at(place)
+  @set(x, y, ink)
+}
+
+pub fn Dots.line(edit self, from: Point, to: Point, ink: Ink) {
   steps = max(((to - from).max_abs_component() * @dots_per_meter).ceil().to_int_clamped(), 1)
-  for step in 0..=steps {
-    (x, y) = @dot_at(from.mix(to, F64(step) / F64(steps)))
-    @set(x, y, color)
-  }
+  for step in 0..=steps { @plot(from.mix(to, F64(step) / F64(steps)), ink) }
+}
+
+pub fn Dots.outline(edit self, shape: Rectangle, ink: Ink) {
+  corners = shape.corners()
+  for i, corner in corners { @line(corner, corners[(i + 1) % 4], ink) }
 }
 
 // Writes text over the dots, centered on a place.
@@ -67,7 +80,9 @@ pub fn Dots.fill(edit self, shape: Rectangle, color: Color) {
   (right, bottom) = @dot_at(shape.center + extent)
   for y in top..=bottom {
     for x in left..=right {
-      if shape.has(point(F64(x) + 0.5, F64(y) + 0.5) / @dots_per_meter) { @set(x, y, color) }
+      if shape.has(point(F64(x) + 0.5, F64(y) + 0.5) / @dots_per_meter) {
+        @set(x, y, Ink { color })
+      }
     }
   }
 }
@@ -77,7 +92,7 @@ pub fn Dots.to_frame(self, background: Color) -> Frame {
   for index, cell in @cells {
     glyph = Char.of(blank_braille + u32(cell.bits)) else panic("Braille has all 256 patterns")
     text: Text = if cell.bits == 0 { " " } else { "{glyph}" }
-    frame.put(index % @columns, index / @columns, text, Style { color: cell.color, background })
+    frame.put(index % @columns, index / @columns, text, Style { color: cell.ink.color, background })
   }
 
   for label in @labels { frame.put(label.column, label.row, label.text, label.style) }

@@ -14,7 +14,15 @@ test "a shape is filled to the dot, and cut off at the edge" {
 
 test "a line has no gaps, and a label covers it" {
   var dots = Dots.new(5, 1, 1.0)
-  dots.line(point(0.5, 3.5), point(9.5, 3.5), :red)
+  dots.line(point(0.5, 3.5), point(9.5, 3.5), Ink { color: :red })
   dots.label(point(5.0, 2.0), "abc", Style {})
   expect dots.to_frame(:usual).text().trim_end() == "⣀abc⣀"
+}
+
+test "a faint dot never shares a cell with a solid one" {
+  var dots = Dots.new(3, 1, 1.0)
+  dots.plot(point(0.5, 0.5), Ink { color: :red })
+  dots.line(point(0.5, 3.5), point(5.5, 3.5), Ink { color: :blue, is_faint: true })
+  dots.plot(point(4.5, 0.5), Ink { color: :red })
+  expect dots.to_frame(:usual).text().trim_end() == "⠁⣀⠁"
 }

@@ -1,14 +1,13 @@
 // The picture of the yard, from above.
 import extra/tui { Color, Frame, Style }
-import ./dots { Dots }
+import ./dots { Dots, Ink }
 import ./gates { Gate, route }
-import ./scenery { asphalt, badge_style, gate_color, wall_columns, wall_rows }
+import ./scenery { asphalt, badge_style, gate_color, idle_paint, wall_columns, wall_rows }
 import ./shift { Shift }
 import ./train { Fold, Train, body, pitch }
 import ./yard
 
 const tractor_color: Color = :numbered(220)
-const idle_paint: Color = :numbered(239)
 
 // The apron is twice as wide as it's deep, so it takes four columns for each row.
 const columns_per_row = 4
@@ -21,6 +20,11 @@ pub fn draw(edit frame: Frame, shift: Shift) {
   var dots = Dots.new(rows * columns_per_row, rows, F64(rows * 4) / yard.height)
   for gate in Gate.all { scenery.draw_bay(edit dots, gate, bay_color(shift, gate)) }
   scenery.draw_stacks(edit dots)
+  if shift.status() is :under_way(gate) {
+    scenery.draw_lead_in(edit dots, gate)
+    draw_marks(edit dots, shift.train, shift.forecast())
+  }
+
   draw_train(edit dots, shift.train)
   draw_spills(edit dots, shift)
 
@@ -34,11 +38,32 @@ fn bay_color(shift: Shift, gate: Gate) -> Color {
   if yard.fit(shift.train.carts[Int(gate)]) is :parked { :numbered(231) } else { gate_color(gate) }
 }
 
+table mark_color(gate: Gate) -> Color {
+  :a => :numbered(31)
+  :b => :numbered(133)
+  :c => :numbered(28)
+  :d => :numbered(130)
+}
+
+// Traces the path of each cart's tail, in red where it would spill, and outlines where it ends up.
+fn draw_marks(edit dots: Dots, train: Train, forecast: [Train]) {
+  for i, cart in train.carts {
+    var pose = cart.pose, ink = Ink { color: mark_color(cart.gate), is_faint: true }
+    for later in forecast {
+      if later.fold(i) is :sharp { ink.color = hitch_color(:sharp) }
+      dots.line(pose.position, later.carts[i].pose.position, ink)
+      pose = later.carts[i].pose
+    }
+
+    if not forecast.is_empty() { dots.outline(body(pose), ink) }
+  }
+}
+
 fn draw_spills(edit dots: Dots, shift: Shift) {
   for gate in route(shift.cart_count) {
     style = Style { color: gate_color(gate), background: asphalt }
     for place in shift.load_for(gate).spilled {
-      if not dots.has_dots_at(place) { dots.label(place, "▪", style) }
+      if not dots.is_solid_at(place) { dots.label(place, "▪", style) }
     }
   }
 }
@@ -51,7 +76,9 @@ table hitch_color(fold: Fold) -> Color {
 
 fn draw_train(edit dots: Dots, train: Train) {
   for i, cart in train.carts {
-    dots.line(cart.pose.at(pitch / 2.0), cart.pose.at(pitch), hitch_color(train.fold(i)))
+    dots.line(cart.pose.at(pitch / 2.0), cart.pose.at(pitch), Ink {
+      color: hitch_color(train.fold(i)),
+    })
   }
 
   for i, cart in train.carts {

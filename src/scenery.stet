@@ -1,10 +1,11 @@
 // The terminal building around the apron, and what's painted on the ground.
 import extra/tui { Color, Frame, Style }
-import ./dots { Dots }
+import ./dots { Dots, Ink }
 import ./gates { Gate }
 import ./yard
 
 pub const asphalt: Color = :numbered(233)
+pub const idle_paint: Color = :numbered(239)
 const building = Style { color: :numbered(101), background: :numbered(238) }
 const container_color: Color = :numbered(66)
 
@@ -31,7 +32,18 @@ pub fn draw_stacks(edit dots: Dots) {
 pub fn draw_bay(edit dots: Dots, gate: Gate, color: Color) {
   belt = yard.belt(gate)
   for side in [-yard.bay_width / 2.0, yard.bay_width / 2.0] {
-    dots.line(belt.at(0.0, side), belt.at(yard.bay_depth, side), color)
+    dots.line(belt.at(0.0, side), belt.at(yard.bay_depth, side), Ink { color })
+  }
+}
+
+// A dashed line leads straight out from a belt, to line the string up on.
+pub fn draw_lead_in(edit dots: Dots, gate: Gate) {
+  belt = yard.belt(gate)
+  for meters in 1..22 by 3 {
+    dots.line(belt.at(F64(meters)), belt.at(F64(meters + 1)), Ink {
+      color: idle_paint,
+      is_faint: true,
+    })
   }
 }
 

@@ -8,6 +8,8 @@ import ./yard
 // While the string rolls, each sharply folded cart loses a bag this often.
 const ticks_between_spills = 12
 
+const forecast_steps = 14
+
 pub type News = delivered(Gate) | bumped(Obstacle)
 
 pub type Status = under_way(next: Gate) | finished | missed(Gate)
@@ -138,6 +140,20 @@ fn Shift.spill_at_folds(edit self) {
 fn spill(edit load: Load, cart: Cart) {
   side = if load.aboard % 2 == 0 { 1.8 } else { -1.8 }
   load.spill(cart.pose.at(0.6 + F64(load.aboard % 3), side))
+}
+
+// Returns where the string will be if the wheel stays as it is, every half meter until it would hit
+// something. It looks backward unless the tractor is in a forward gear.
+pub fn Shift.forecast(self) -> List<Train> {
+  step = if @controls.gear.speed > 0 { 0.5 } else { -0.5 }
+  var forecast = List<Train>(), train = @train
+  for _ in 0..forecast_steps {
+    train = train.moved(step, @controls.wheel)
+    if obstacle_for(train) is not none { break }
+    forecast.push(train)
+  }
+
+  forecast
 }
 
 pub type Obstacle = wall | own_string

@@ -128,3 +128,23 @@ test "a bump in first gear spills nothing" {
   shift.play([:gear_up], 200)
   expect shift.news is some((_, :bumped(:wall))) and shift.bags().spilled == 0
 }
+
+test "the marks show where every cart really goes" {
+  var shift = Shift.new(4)
+  turn = List.filled(each(0..=3), each(Command.left, Command.right))
+  shift.play(turn + [each(Command.gear_up, Command.gear_down)], 0)
+  forecast = shift.forecast()
+  expect forecast.size == 14
+
+  var meters = 0.0
+  while meters < 7.0 {
+    shift.advance()
+    meters += meters_per_tick(shift.speed).abs()
+  }
+
+  for i, cart in shift.train.carts {
+    expect (cart.pose.position - forecast[13].carts[i].pose.position).length() < 0.5
+  }
+}
+
+test "the marks end at the belt" { expect lined_up_at(:b, 2, 2.1).forecast().size == 4 }
