@@ -22,6 +22,8 @@ pub fn Heading.forward(self) -> Point { point(@x, @y) }
 
 pub fn Heading.right(self) -> Point { point(-@y, @x) }
 
+pub fn Heading.reversed(self) -> Heading { Heading { x: -@x, y: -@y } }
+
 // Turns right by the angle whose tangent is given, or left if that's negative.
 pub fn Heading.turned(self, tangent: F64) -> Heading {
   require tangent.abs() <= 1.0

@@ -86,6 +86,7 @@ fn headline(news: News) -> (Text, Style) {
   match news {
     :delivered(gate) => ("Cart {gate.letter} is on the {gate.city} belt!", good)
     :bumped(:wall) => ("Bump!", warning)
+    :bumped(:truck) => ("You hit a truck!", alarm)
     :bumped(:own_string) => ("Jackknifed! Go the other way.", alarm)
   }
 }

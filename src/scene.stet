@@ -4,10 +4,12 @@ import ./dots { Dots, Ink }
 import ./gates { Gate, route }
 import ./scenery { asphalt, badge_style, gate_color, idle_paint, wall_columns, wall_rows }
 import ./shift { Shift }
+import ./traffic { Truck }
 import ./train { Fold, Train, body, pitch }
 import ./yard
 
 const tractor_color: Color = :numbered(220)
+const truck_color: Color = :numbered(252)
 
 // The apron is twice as wide as it's deep, so it takes four columns for each row.
 const columns_per_row = 4
@@ -25,6 +27,7 @@ pub fn draw(edit frame: Frame, shift: Shift) {
     draw_marks(edit dots, shift.train, shift.forecast())
   }
 
+  for truck in shift.traffic.trucks { draw_truck(edit dots, truck) }
   draw_train(edit dots, shift.train)
   draw_spills(edit dots, shift)
 
@@ -57,6 +60,15 @@ fn draw_marks(edit dots: Dots, train: Train, forecast: [Train]) {
 
     if not forecast.is_empty() { dots.outline(body(pose), ink) }
   }
+}
+
+// A truck honks while it waits for the way to clear.
+fn draw_truck(edit dots: Dots, truck: Truck) {
+  dots.fill(truck.body(), truck_color)
+  is_honking = truck.ticks_waited % 14 >= 7
+  text: Text = if is_honking { "HONK" } else { truck.service.name }
+  background = if is_honking { hitch_color(:tight) } else { truck_color }
+  dots.label(truck.pose.position, text, Style { color: :numbered(16), background })
 }
 
 fn draw_spills(edit dots: Dots, shift: Shift) {

@@ -2,6 +2,7 @@
 import ./controls { Command, Controls, Gear, Speed, meters_per_tick }
 import ./gates { CartCount, Gate }
 import ./load { Load }
+import ./traffic { Traffic }
 import ./train { Cart, Train }
 import ./yard
 
@@ -21,6 +22,7 @@ pub type Shift {
   pub readonly train: Train,
   // One for each cart that the shift began with, in the order of their gates.
   pub readonly loads: List<Load>,
+  pub readonly traffic: Traffic = Traffic.new(),
   pub readonly controls: Controls = Controls {},
   pub readonly speed: Speed = 0,
   pub readonly ticks: Size = 0,
@@ -90,6 +92,7 @@ pub fn Shift.advance(edit self) {
     @drive()
   }
 
+  @traffic.advance(gate, @ticks_left(gate), @train.bodies())
   @ticks += 1
 }
 
@@ -111,7 +114,7 @@ fn Shift.drive(edit self) {
   if @speed == 0 { return }
 
   moved = @train.moved(meters_per_tick(@speed), @controls.wheel)
-  if obstacle_for(moved) is some(obstacle) { return @bump(obstacle) }
+  if obstacle_for(moved, @traffic) is some(obstacle) { return @bump(obstacle) }
   @train = moved
   @spill_at_folds()
 }
@@ -149,18 +152,20 @@ pub fn Shift.forecast(self) -> List<Train> {
   var forecast = List<Train>(), train = @train
   for _ in 0..forecast_steps {
     train = train.moved(step, @controls.wheel)
-    if obstacle_for(train) is not none { break }
+    if obstacle_for(train, @traffic) is not none { break }
     forecast.push(train)
   }
 
   forecast
 }
 
-pub type Obstacle = wall | own_string
+pub type Obstacle = wall | truck | own_string
 
 // Returns what keeps the train from standing here, if anything does.
-fn obstacle_for(train: Train) -> Obstacle? {
-  if not train.bodies().all(body => yard.has_room_for(body)) { return :wall }
+fn obstacle_for(train: Train, traffic: Traffic) -> Obstacle? {
+  bodies = train.bodies()
+  if not bodies.all(body => yard.has_room_for(body)) { return :wall }
+  if bodies.any(body => traffic.is_in_the_way(body)) { return :truck }
   if train.is_jackknifed() { return :own_string }
   none
 }

@@ -26,7 +26,7 @@ test "a jackknife stops the tractor, and pulling forward frees it" {
   expect shift.speed > 0
 }
 
-test "whatever is pressed, no vehicle is in a wall or in another" (
+test "whatever is pressed, no vehicle is in a wall, a truck or another" (
   count: CartCount,
   turns: List<(Command, u8)>,
 ) {
@@ -35,6 +35,7 @@ test "whatever is pressed, no vehicle is in a wall or in another" (
     shift.play([command], Int(ticks) / 4)
     bodies = shift.train.bodies()
     for i, body in bodies {
+      expect not shift.traffic.is_in_the_way(body)
       for corner in body.corners() {
         expect 0.0 <= corner.x <= 52.0 and 0.0 <= corner.y <= 26.0
         expect not yard.stacks.any(stack => stack.has(corner))
@@ -148,3 +149,20 @@ test "the marks show where every cart really goes" {
 }
 
 test "the marks end at the belt" { expect lined_up_at(:b, 2, 2.1).forecast().size == 4 }
+
+test "the string can't be driven through a truck" {
+  var shift = lined_up_at(:d, 1, 8.5)
+  shift = Shift { ..shift, traffic: traffic_crossing(:d, at: 17.5) }
+  shift.play([:gear_up], 12)
+  expect shift.news is some((_, :bumped(:truck))) and shift.speed == 0
+}
+
+// Traffic whose first truck has come this far south, on the outermost lane of a gate.
+fn traffic_crossing(gate: Gate, at: F64) -> Traffic {
+  var traffic = Traffic.new()
+  while not traffic.trucks.any(truck => truck.pose.position.y >= at) {
+    traffic.advance(gate, 1200, [])
+  }
+
+  traffic
+}

@@ -1,0 +1,45 @@
+fn Traffic.run(edit self, gate: Gate, seconds: Int, string: [Rectangle]) {
+  for _ in 0..seconds * ticks_per_second { @advance(gate, 1200, string) }
+}
+
+test "the lanes close in on the bay, but stay out of it and clear of the stacks" {
+  gate = each(Gate.all)
+  belt = yard.belt(gate)
+  var traffic = Traffic.new(), lanes = List<F64>()
+  for ticks_left in reverse 1..=1200 {
+    traffic.advance(gate, ticks_left, [])
+    for truck in traffic.trucks {
+      expect not truck.body().overlaps(yard.bay(gate))
+      expect not yard.stacks.any(stack => stack.overlaps(truck.body()))
+      lanes.push_unique((truck.pose.position - belt.position).dot(belt.heading.forward()))
+    }
+  }
+
+  expect lanes == [17.0, 13.5, 10.0, 7.0]
+}
+
+test "a truck stops short of the string, waits, and goes back the way it came" {
+  string = [Pose { position: point(0.0, 10.0), heading: east }.rectangle(0.0, 30.0, 2.0)]
+  var traffic = Traffic.new()
+  traffic.run(:d, 5, string)
+  expect traffic.trucks[0].ticks_waited > 0
+  expect 7.8 <= traffic.trucks[0].pose.at(truck_length / 2.0).y <= 8.1
+
+  traffic.run(:d, 2, string)
+  expect traffic.trucks[0].pose.heading.y == -1.0
+
+  traffic.run(:d, 3, string)
+  expect traffic.trucks.is_empty()
+}
+
+test "trucks never run into each other, even as the lanes change" (stages: List<(Gate, u8)>) {
+  var traffic = Traffic.new()
+  for (gate, time) in stages {
+    for _ in 0..100 {
+      traffic.advance(gate, Int(time) * 5, [])
+      for i, truck in traffic.trucks {
+        expect not traffic.trucks[..i].any(other => other.body().overlaps(truck.body()))
+      }
+    }
+  }
+}
