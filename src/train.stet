@@ -8,9 +8,12 @@ pub const pitch = 4.0
 
 const tightest_turn_radius = 5.0
 
-// In reverse a cart swings half as fast as one on perfect wheels, and its tires scrub. Without
-// this, a string of four buckles faster than anyone can catch it.
-const reverse_swing = 0.5
+// On free hitches, a string of four buckles in reverse faster than anyone can catch it. So in
+// reverse the hitches between carts are sprung, and hold a gentle bend but give way to a hard one.
+// The first cart also swings more slowly for each cart that it has to shove around.
+const spring_stiffness = 3.0
+const spring_limit = 0.4
+const drag_per_cart = 0.3
 
 // The cosines of 45 and 60 degrees.
 const tight_cosine = 0.707
@@ -73,9 +76,17 @@ fn hitched_to(coupling: Point, heading: Heading) -> Pose {
 }
 
 // Returns a cart's heading once the end of its drawbar has moved by `pull`.
-fn swung(heading: Heading, pull: Point, step: Step) -> Heading {
-  swing = if step < 0.0 { reverse_swing } else { 1.0 }
-  heading.turned(swing * pull.dot(heading.right()) / pitch)
+fn Train.swung(self, index: Size, leader: Heading, pull: Point, step: Step) -> Heading {
+  heading = @carts[index].pose.heading
+  free_swing = pull.dot(heading.right()) / pitch
+  if step >= 0.0 { return heading.turned(free_swing) }
+  if index == 0 {
+    return heading.turned(free_swing / (1.0 + drag_per_cart * F64(@carts.size - 1)))
+  }
+
+  bend = leader.forward().dot(heading.right())
+  spring = (spring_stiffness * bend).clamp(-spring_limit, spring_limit)
+  heading.turned(free_swing + spring * step.abs() / pitch)
 }
 
 pub fn Train.moved(self, step: Step, wheel: Wheel) -> Train {
@@ -89,7 +100,7 @@ pub fn Train.moved(self, step: Step, wheel: Wheel) -> Train {
     invariant carts.size == done and is_strung(tractor, carts)
     invariant identical(leader.position, last_coupling(tractor, carts, done))
 
-    leader = hitched_to(leader.position, swung(cart.pose.heading, pull, step))
+    leader = hitched_to(leader.position, @swung(done, leader.heading, pull, step))
     pull = leader.position - cart.pose.position
     carts.push(Cart { ..cart, pose: leader })
   }

@@ -10,9 +10,11 @@ fn Train.driven(self, meters: Int, wheel: Wheel) -> Train {
   train
 }
 
-// The angle at the first hitch, in degrees.
-fn Train.first_angle(self) -> F64 {
-  @tractor.heading.forward().dot(@carts[0].pose.heading.forward()).acos().to_degrees()
+// The angle at the hitch in front of a cart, in degrees.
+fn Train.angle_at(self, index: Size) -> F64 {
+  bodies = @bodies()
+  (leader, cart) = (bodies[index].heading.forward(), bodies[index + 1].heading.forward())
+  leader.cross(cart).atan2(leader.dot(cart)).abs().to_degrees()
 }
 
 test "full right lock drives a circle of five meters" {
@@ -32,12 +34,19 @@ test "on a steady turn, each cart runs on the smaller circle that Pythagoras giv
 
 test "a kink grows in reverse, and pulling forward takes it out" {
   kinked = straight(1).driven(1, 6)
-  expect kinked.driven(-8, 0).first_angle() > 2.0 * kinked.first_angle()
-  expect kinked.driven(8, 0).first_angle() < 0.2 * kinked.first_angle()
+  expect kinked.driven(-8, 0).angle_at(0) > 2.0 * kinked.angle_at(0)
+  expect kinked.driven(8, 0).angle_at(0) < 0.2 * kinked.angle_at(0)
 }
 
-test "reversing with the wheel to the right swings the cart's tail to the left" {
-  expect straight(1).driven(-3, 6).carts[0].pose.heading.y > 0.0
+test "reversing with the wheel to the right sends the tail left, however long the string is" {
+  count = each(1..=4)
+  expect straight(count).driven(-each(4..=8), 2).carts[count - 1].pose.position.y < -0.1
+}
+
+test "the springs hold a gentle bend, and a hard one buckles the string" {
+  gentle = straight(4).driven(-5, 1)
+  expect gentle.angle_at(1) < 5.0 and gentle.angle_at(2) < 5.0 and gentle.angle_at(3) < 5.0
+  expect straight(4).driven(-10, 2).angle_at(3) > 25.0
 }
 
 test "each drawbar ends on the coupling ahead of it" (moves: List<(i8, Wheel)>) {
@@ -54,7 +63,7 @@ test "each drawbar ends on the coupling ahead of it" (moves: List<(i8, Wheel)>) 
 
 test "a fold is tight past 45 degrees and sharp past 60" {
   train = straight(2).driven(each(-6..=0), each(-6..=6))
-  angle = train.first_angle()
+  angle = train.angle_at(0)
   expect train.fold(0)
     == if angle > 60.0 { Fold.sharp } else if angle > 45.0 { :tight } else { :easy }
 }
