@@ -22,14 +22,19 @@ pub fn Heading.forward(self) -> Point { point(@x, @y) }
 
 pub fn Heading.right(self) -> Point { point(-@y, @x) }
 
-pub fn Heading.reversed(self) -> Heading { Heading { x: -@x, y: -@y } }
+pub fn Heading.reversed(self) -> Heading { along(-@x, -@y) }
 
 // Turns right by the angle whose tangent is given, or left if that's negative.
 pub fn Heading.turned(self, tangent: F64) -> Heading {
   require tangent.abs() <= 1.0
 
-  x = @x - tangent * @y
-  y = @y + tangent * @x
+  along(@x - tangent * @y, @y + tangent * @x)
+}
+
+// Scales a vector to one meter, so that rounding never builds up in a heading.
+fn along(x: F64, y: F64) -> Heading {
+  proved require x.abs() <= 3.0, y.abs() <= 3.0, x * x + y * y >= 0.5
+
   length = (x * x + y * y).sqrt()
   Heading { x: x / length, y: y / length }
 }
@@ -56,13 +61,13 @@ pub data Rectangle { center: Point, heading: Heading, half_length: F64, half_wid
 
 // The corners go around the rectangle, from the front left.
 pub fn Rectangle.corners(self) -> [Point; 4] {
-  along = @heading.forward() * @half_length
+  ahead = @heading.forward() * @half_length
   across = @heading.right() * @half_width
   [
-    @center + along - across,
-    @center + along + across,
-    @center - along + across,
-    @center - along - across,
+    @center + ahead - across,
+    @center + ahead + across,
+    @center - ahead + across,
+    @center - ahead - across,
   ]
 }
 
