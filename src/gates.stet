@@ -6,10 +6,10 @@ import ./controls { ticks_per_second }
 //
 // A flight closes `seconds` after the one before it, so time that's saved carries over.
 pub table Gate | letter: Str | city: Str | seconds: u8 {
-  a            | "A"         | "Athens"  | 50
-  b            | "B"         | "Bogota"  | 60
-  c            | "C"         | "Cairo"   | 80
-  d            | "D"         | "Dublin"  | 80
+  a            | "A"         | "Athens"  | 45
+  b            | "B"         | "Bogota"  | 50
+  c            | "C"         | "Cairo"   | 60
+  d            | "D"         | "Dublin"  | 50
 }
 
 // How many carts a shift starts with.
@@ -25,6 +25,6 @@ pub fn Gate.closing_tick(self, count: CartCount) -> Size {
 }
 
 test "the flights close one after another, starting with the last cart's" {
-  expect route(4).map(gate => gate.closing_tick(4) / ticks_per_second) == [80, 160, 220, 270]
-  expect route(2).map(gate => gate.closing_tick(2) / ticks_per_second) == [60, 110]
+  expect route(4).map(gate => gate.closing_tick(4) / ticks_per_second) == [50, 110, 160, 205]
+  expect route(2).map(gate => gate.closing_tick(2) / ticks_per_second) == [50, 95]
 }

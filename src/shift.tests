@@ -17,8 +17,8 @@ test "a wall stops the tractor and knocks it out of gear, and it can back away" 
 
 test "a jackknife stops the tractor, and pulling forward frees it" {
   var shift = Shift.new(1)
-  shift.play(List.filled(6, Command.left) + [:gear_down], 200)
-  expect shift.speed == 0
+  shift.play(List.filled(6, Command.left) + [:gear_down], 80)
+  expect shift.speed == 0 and shift.news is some((_, :bumped(:own_string)))
   expect shift.train.tractor.heading.forward().dot(shift.train.carts[0].pose.heading.forward())
     < 0.0
 
@@ -78,7 +78,7 @@ test "the wrong cart isn't delivered" {
 
 test "a delivery counts on the flight's last tick, and not on the next" {
   parked = lined_up_at(:a, 1, 0.5)
-  var just_in = Shift { ..parked, ticks: 999 }, too_late = Shift { ..parked, ticks: 1000 }
+  var just_in = Shift { ..parked, ticks: 899 }, too_late = Shift { ..parked, ticks: 900 }
   just_in.advance()
   too_late.advance()
   expect just_in.status() is :finished
@@ -88,7 +88,7 @@ test "a delivery counts on the flight's last tick, and not on the next" {
 test "the shift stops when a flight closes" {
   var shift = Shift.new(2)
   shift.play([], 5000)
-  expect shift.status() == :missed(:b) and shift.ticks == 1200
+  expect shift.status() == :missed(:b) and shift.ticks == 1000
 }
 
 test "a sharp fold spills bags from that cart, but only while it rolls" {

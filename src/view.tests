@@ -49,7 +49,7 @@ test "a screen of any size can be drawn" (columns: u8, rows: u8) {
 test "the board counts down to each flight" {
   var game = Game.new()
   board = game.play(up, ticks: 21).lines()[0]
-  expect board.words().list().join(" ") == "D Dublin 1:19 C Cairo 2:39 B Bogota 3:39 A Athens 4:29"
+  expect board.words().list().join(" ") == "D Dublin 0:49 C Cairo 1:49 B Bogota 2:39 A Athens 3:24"
 }
 
 test "a fold is warned of, and then spills bags and jackknifes" {

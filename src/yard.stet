@@ -37,7 +37,7 @@ pub fn starting_train(count: CartCount) -> Train {
   claim result.carts.size == count
 
   first_belt = belt(Gate.all[count - 1])
-  position = first_belt.at(10.0 + F64(count) * pitch, right: -2.0)
+  position = first_belt.at(12.0 + F64(count) * pitch, right: -2.5)
   Train.new(Pose { ..first_belt, position }, count)
 }
 

@@ -1,0 +1,138 @@
+// A driver for tests, who has only a player's means: the keys, and a couple of decisions a second.
+// It shows that the shifts can be won, and supplies whole games to replay.
+import ./controls { Command, Gear, full_lock }
+import ./gates { CartCount, Gate, route }
+import ./geometry { Heading, Point, point }
+import ./shift { Shift }
+import ./train { Train }
+import ./yard
+
+// `pace` is how many ticks pass between decisions. Each press is listed with its tick.
+pub data Driver { shift: Shift, pace: Int, presses: List<(Size, Command)> = [] }
+
+// The way from the bay before, which ends facing away from this one.
+fn waypoints(gate: Gate) -> List<Point> {
+  match gate {
+    :d => []
+    :c => [point(34.0, 22.0), point(44.0, 21.0), point(48.0, 13.0), point(43.0, 6.5)]
+    :b => [point(36.0, 12.0), point(33.0, 20.0), point(27.0, 23.0), point(21.5, 19.0)]
+    :a => [point(13.0, 15.0), point(21.0, 6.0), point(29.0, 9.0)]
+  }
+}
+
+pub fn drive_shift(count: CartCount, pace: Int = 8) -> Driver {
+  var driver = Driver { shift: Shift.new(count), pace }
+  for i, gate in route(count) {
+    if i > 0 {
+      for waypoint in waypoints(gate) { driver.drive_to(waypoint) }
+    }
+
+    while driver.shift.status() == :under_way(gate) {
+      driver.pull_out(gate)
+      driver.back_in(gate)
+    }
+  }
+
+  driver
+}
+
+fn Driver.press(edit self, command: Command) {
+  @presses.push((@shift.ticks, command))
+  @shift.apply(command)
+}
+
+// Selects a gear, turns the wheel by up to three notches, and drives until the next decision.
+fn Driver.hold(edit self, gear: Gear, wheel: Int) {
+  while @shift.controls.gear != gear {
+    @press(if @shift.controls.gear.speed < gear.speed { :gear_up } else { :gear_down })
+  }
+
+  change = wheel - @shift.controls.wheel
+  for _ in 0..min(change.abs(), 3) {
+    @press(if change < 0 { :left } else { :right })
+  }
+
+  for _ in 0..@pace { @shift.advance() }
+}
+
+fn Driver.is_blocked(self) -> Bool {
+  @shift.controls.gear is :stop and @shift.news is not some((_, :bumped(:truck)))
+}
+
+// In radians, to the right.
+fn angle_from(heading: Heading, vector: Point) -> F64 {
+  vector.dot(heading.right()).atan2(vector.dot(heading.forward()))
+}
+
+fn Driver.steer_toward(edit self, target: Point) {
+  tractor = @shift.train.tractor
+  angle = angle_from(tractor.heading, target - tractor.position)
+  @hold(:forward, (angle * 9.0).round().to_int_clamped(-5, 5))
+}
+
+fn Driver.drive_to(edit self, target: Point) {
+  while not @shift.is_over() and (target - @shift.train.tractor.position).length() > 4.0 {
+    @steer_toward(target)
+    if @is_blocked() {
+      for _ in 0..4 { @hold(:reverse, 0) }
+    }
+  }
+}
+
+// How far the last cart's tail is out from the belt and to its right, and the sine of its slant.
+fn tail(train: Train, gate: Gate) -> (F64, F64, F64) {
+  belt = yard.belt(gate)
+  pose = train.carts[Int(gate)].pose
+  offset = pose.position - belt.position
+  right = belt.heading.right()
+  (offset.dot(belt.heading.forward()), offset.dot(right), pose.heading.forward().dot(right))
+}
+
+// Drives out along the bay's center line until the last cart is nearly on it.
+fn Driver.pull_out(edit self, gate: Gate) {
+  belt = yard.belt(gate)
+  while not @shift.is_over() {
+    out = (@shift.train.tractor.position - belt.position).dot(belt.heading.forward())
+    @steer_toward(belt.at(out + 5.0))
+    (tail_out, right, slant) = tail(@shift.train, gate)
+    is_straight = tail_out > 8.0 and right.abs() + 2.0 * slant.abs() * tail_out < 2.8
+    if is_straight or @is_blocked() { return }
+  }
+}
+
+// Reverses until the cart is delivered, or until it's plain that it won't be on this try.
+fn Driver.back_in(edit self, gate: Gate) {
+  while @shift.status() == :under_way(gate) {
+    if yard.fit(@shift.train.carts[Int(gate)]) is :parked {
+      @hold(:stop, @shift.controls.wheel)
+    } else {
+      @hold(:reverse, reversing_wheel(@shift.train, gate))
+      is_parked = @shift.train.carts.any(cart => yard.fit(cart) is :parked)
+      if not is_parked and (@is_blocked() or @shift.train.has_fold(:sharp)) { return }
+    }
+  }
+}
+
+// Treats the string as one long trailer: picks the fold that would aim it at the belt, and turns
+// the wheel to get that fold.
+fn reversing_wheel(train: Train, gate: Gate) -> Int {
+  (_, right, _) = tail(train, gate)
+  string = train.tractor.position - train.carts[Int(gate)].pose.position
+  aim = angle_from(yard.belt(gate).heading, string) - right.atan2(5.0 + F64(train.carts.size))
+  wanted = (1.5 * aim).clamp(-0.5, 0.5)
+  fold = angle_from(train.carts[0].pose.heading, train.tractor.heading.forward())
+  (22.0 * fold - 16.0 * wanted).round().to_int_clamped(-full_lock, full_lock)
+}
+
+test "every shift can be won in time, with two or three decisions a second" {
+  shift = drive_shift(each(1..=4), pace: each(6, 8, 10)).shift
+  expect shift.status() is :finished
+  expect shift.bags().aboard == 0 and shift.bags().spilled <= 3
+}
+
+test "no shift can be won by just backing straight" {
+  var shift = Shift.new(each(1..=4))
+  shift.apply(:gear_down)
+  while not shift.is_over() { shift.advance() }
+  expect shift.bags().delivered == 0
+}
