@@ -2,6 +2,7 @@
 import ./controls { Command, Controls, Gear, Speed, meters_per_tick }
 import ./gates { CartCount, Gate }
 import ./load { Load }
+import ./movement { Obstacle, attempt }
 import ./traffic { Traffic }
 import ./train { Cart, Train }
 import ./yard
@@ -113,10 +114,13 @@ fn Shift.drive(edit self) {
   @speed = @controls.gear.next_speed(@speed)
   if @speed == 0 { return }
 
-  moved = @train.moved(meters_per_tick(@speed), @controls.wheel)
-  if obstacle_for(moved, @traffic) is some(obstacle) { return @bump(obstacle) }
-  @train = moved
-  @spill_at_folds()
+  match attempt(@train, meters_per_tick(@speed), @controls.wheel, @traffic) {
+    :blocked(obstacle) => @bump(obstacle)
+    :moved(train) => {
+      @train = train
+      @spill_at_folds()
+    }
+  }
 }
 
 fn Shift.bump(edit self, obstacle: Obstacle) {
@@ -151,21 +155,10 @@ pub fn Shift.forecast(self) -> List<Train> {
   step = if @controls.gear.speed > 0 { 0.5 } else { -0.5 }
   var forecast = List<Train>(), train = @train
   for _ in 0..forecast_steps {
-    train = train.moved(step, @controls.wheel)
-    if obstacle_for(train, @traffic) is not none { break }
+    :moved(next) = attempt(train, step, @controls.wheel, @traffic) else break
+    train = next
     forecast.push(train)
   }
 
   forecast
-}
-
-pub type Obstacle = wall | truck | own_string
-
-// Returns what keeps the train from standing here, if anything does.
-fn obstacle_for(train: Train, traffic: Traffic) -> Obstacle? {
-  bodies = train.bodies()
-  if not bodies.all(body => yard.has_room_for(body)) { return :wall }
-  if bodies.any(body => traffic.is_in_the_way(body)) { return :truck }
-  if train.is_jackknifed() { return :own_string }
-  none
 }

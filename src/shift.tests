@@ -148,7 +148,10 @@ test "the marks show where every cart really goes" {
   }
 }
 
-test "the marks end at the belt" { expect lined_up_at(:b, 2, 2.1).forecast().size == 4 }
+test "the marks end at the belt" {
+  forecast = lined_up_at(:b, 2, 2.1).forecast()
+  expect forecast.size == 5 and 25.9 < forecast[4].carts[1].pose.at(0.2).y <= 26.0
+}
 
 test "the string can't be driven through a truck" {
   var shift = lined_up_at(:d, 1, 8.5)

@@ -1,7 +1,7 @@
 // The tractor and its string of carts, and how they move.
 import ./controls { Wheel, full_lock }
 import ./gates { CartCount, Gate }
-import ./geometry { Heading, Point, Pose, Rectangle }
+import ./geometry { Heading, Point, Pose, Rectangle, point }
 
 // From one vehicle's coupling to the next one's, in meters.
 pub const pitch = 4.0
@@ -14,6 +14,15 @@ const tightest_turn_radius = 5.0
 const spring_stiffness = 3.0
 const spring_limit = 0.4
 const drag_per_cart = 0.3
+
+// A hitch is at its stop from 80 degrees. A cart that's dragged by one turns by this many more
+// radians for each meter.
+const stop_cosine = 0.174
+const stop_drag = 0.5
+
+// How the tires give way when the string can't just roll. A skid slides all of it by some distance,
+// and in a drag, each hitch that's at its stop hauls its cart around.
+pub type Slip = rolling | skid(Point) | drag
 
 // The cosines of 45 and 60 degrees.
 const tight_cosine = 0.707
@@ -76,32 +85,37 @@ fn hitched_to(coupling: Point, heading: Heading) -> Pose {
 }
 
 // Returns a cart's heading once the end of its drawbar has moved by `pull`.
-fn Train.swung(self, index: Size, leader: Heading, pull: Point, step: Step) -> Heading {
+fn Train.swung(self, index: Size, leader: Heading, pull: Point, step: Step, slip: Slip) -> Heading {
   heading = @carts[index].pose.heading
   free_swing = pull.dot(heading.right()) / pitch
-  if step >= 0.0 { return heading.turned(free_swing) }
+  bend = leader.forward().dot(heading.right())
+  if step >= 0.0 {
+    is_dragged = slip is :drag and leader.forward().dot(heading.forward()) < stop_cosine
+    return heading.turned(free_swing + if is_dragged { bend * step * stop_drag } else { 0.0 })
+  }
+
   if index == 0 {
     return heading.turned(free_swing / (1.0 + drag_per_cart * F64(@carts.size - 1)))
   }
 
-  bend = leader.forward().dot(heading.right())
   spring = (spring_stiffness * bend).clamp(-spring_limit, spring_limit)
   heading.turned(free_swing + spring * step.abs() / pitch)
 }
 
-pub fn Train.moved(self, step: Step, wheel: Wheel) -> Train {
+pub fn Train.moved(self, step: Step, wheel: Wheel, slip: Slip = :rolling) -> Train {
   claim result.carts.size == @carts.size
 
+  skid = if slip is :skid(offset) { offset } else { point(0.0, 0.0) }
   heading = @tractor.heading.turned(step * F64(wheel) / (F64(full_lock) * tightest_turn_radius))
-  tractor = Pose { position: @tractor.position + heading.forward() * step, heading }
+  tractor = Pose { position: @tractor.position + heading.forward() * step + skid, heading }
 
-  var carts = List<Cart>(), leader = tractor, pull = tractor.position - @tractor.position
+  var carts = List<Cart>(), leader = tractor, pull = heading.forward() * step
   for done, cart in @carts {
     invariant carts.size == done and is_strung(tractor, carts)
     invariant identical(leader.position, last_coupling(tractor, carts, done))
 
-    leader = hitched_to(leader.position, @swung(done, leader.heading, pull, step))
-    pull = leader.position - cart.pose.position
+    leader = hitched_to(leader.position, @swung(done, leader.heading, pull, step, slip))
+    pull = leader.position - cart.pose.position - skid
     carts.push(Cart { ..cart, pose: leader })
   }
 

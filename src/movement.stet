@@ -1,0 +1,47 @@
+// Whether the string can make a move, given all that's around it.
+import ./controls { Wheel }
+import ./geometry { east, north, south, west }
+import ./traffic { Traffic }
+import ./train { Slip, Step, Train }
+import ./yard
+
+// How far the string may skid off a wall, for each meter that it's driven. This lets it scrape
+// along at up to 30 degrees.
+const skid_ratio = 0.5
+
+pub type Obstacle = wall | truck | own_string
+
+// Returns what keeps the train from standing here, if anything does.
+fn obstacle_for(train: Train, traffic: Traffic) -> Obstacle? {
+  bodies = train.bodies()
+  if not bodies.all(body => yard.has_room_for(body)) { return :wall }
+  if bodies.any(body => traffic.is_in_the_way(body)) { return :truck }
+  if train.is_jackknifed() { return :own_string }
+  none
+}
+
+pub type Attempt = moved(Train) | blocked(Obstacle)
+
+// The ways that the string may get past an obstacle. Without them it could be wedged for good:
+// along a wall, where steering away swings some corner in, or with two hitches at their stops.
+fn slips_past(obstacle: Obstacle, step: Step) -> List<Slip> {
+  match obstacle {
+    :wall =>
+      [north, east, south, west].map(away => Slip.skid(away.forward() * (step.abs() * skid_ratio)))
+    :own_string if step > 0.0 => [:drag]
+    :own_string | :truck => []
+  }
+}
+
+pub fn attempt(train: Train, step: Step, wheel: Wheel, traffic: Traffic) -> Attempt {
+  claim if result is :moved(after) { after.carts.size == train.carts.size }
+
+  rolled = train.moved(step, wheel)
+  obstacle = obstacle_for(rolled, traffic) else return :moved(rolled)
+  for slip in slips_past(obstacle, step) {
+    slipped = train.moved(step, wheel, slip)
+    if obstacle_for(slipped, traffic) is none { return :moved(slipped) }
+  }
+
+  :blocked(obstacle)
+}
