@@ -6,7 +6,7 @@ import io
 import screen_io { ScreenIo }
 import terminal
 import extra/term_ui as ui
-import ./shift { Shift }
+import ./app { App }
 import ./view
 
 // Reverse a string of luggage carts into their bays before the flights close.
@@ -16,9 +16,9 @@ data Options is cli.Cli {}
 const time_to_stop = 5s
 
 // Takes over the terminal, runs the view until it ends, and then puts the terminal back.
-fn run_on_screen(edit shift: Shift) -> ui.Ending {
+fn run_on_screen(edit app: App) -> ui.Ending {
   (ending, received) = terminal.full_screen(time_to_stop, screen => with ScreenIo = screen.io() {
-    ui.run(edit shift, (edit draft, edit provider) => with ui.View = edit provider {
+    ui.run(edit app, (edit draft, edit provider) => with ui.View = edit provider {
       view.show(edit draft)
     })
   })
@@ -30,8 +30,8 @@ fn run_on_screen(edit shift: Shift) -> ui.Ending {
 
 fn main() -> u8 {
   _ = cli.read<Options>("baggage") catch e { return cli.report(e) }
-  var shift = Shift.new(4)
-  ending = run_on_screen(edit shift) catch e {
+  var app = App {}
+  ending = run_on_screen(edit app) catch e {
     return io.report(1, "baggage: can't use the terminal: {e}")
   }
 

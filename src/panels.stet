@@ -1,6 +1,7 @@
 // The lines of text above and below the yard.
 import extra/term_ui as ui
 import extra/tui { Style }
+import ./app { Race }
 import ./controls { Gear, full_lock, ticks_per_second }
 import ./gates { Gate, route }
 import ./scenery { badge_style, gate_color }
@@ -19,6 +20,12 @@ const last_call_ticks = 15 * ticks_per_second
 fn countdown(ticks: Int) -> Text {
   seconds = max(ticks, 0).ceil_div(ticks_per_second)
   "{seconds / 60}:{(seconds % 60).zero_pad(2)}"
+}
+
+// A tick is a twentieth of a second, so this is exact.
+pub fn stopwatch(ticks: Size) -> Text {
+  hundredths = ticks * 100 / ticks_per_second
+  "{hundredths / 6000}:{(hundredths / 100 % 60).zero_pad(2)}.{(hundredths % 100).zero_pad(2)}"
 }
 
 pub fn departures(shift: Shift) {
@@ -49,14 +56,20 @@ table gear_label(gear: Gear) -> Str {
   :fast_forward => "FWD 2"
 }
 
-pub fn dashboard(shift: Shift) {
+pub fn dashboard(race: Race) {
+  shift = race.shift
   var gauge = ""
   for notch in -full_lock..=full_lock {
     gauge.add(if notch == shift.controls.wheel { "●" } else if notch == 0 { "┼" } else { "─" })
   }
 
   bags = shift.bags()
-  (message, style) = advice(shift)
+  (message, style) = match race.pace {
+    :waiting => ("Press ↓ to start reversing.", good)
+    :paused => ("Paused. Press p to go on.", warning)
+    :running => advice(shift)
+  }
+
   ui.row(gap: 2, () => {
     ui.label(" {gear_label(shift.controls.gear)} L{gauge}R", style: Style { bold: true })
     ui.label(message, style: style, width: :fill)
@@ -89,4 +102,10 @@ fn headline(news: News) -> (Text, Style) {
     :bumped(:truck) => ("You hit a truck!", alarm)
     :bumped(:own_string) => ("Jackknifed! Go the other way.", alarm)
   }
+}
+
+test stopwatch {
+  0    => "0:00.00"
+  155  => "0:07.75"
+  1201 => "1:00.05"
 }

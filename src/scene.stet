@@ -8,7 +8,7 @@ import ./traffic { Truck }
 import ./train { Fold, Train, body, pitch }
 import ./yard
 
-const tractor_color: Color = :numbered(220)
+pub const tractor_color: Color = :numbered(220)
 const truck_color: Color = :numbered(252)
 
 // The apron is twice as wide as it's deep, so it takes four columns for each row.

@@ -1,19 +1,21 @@
 // A Session runs the view with no terminal.
+import ./driver { Driver, drive_shift }
 
 const up = "\x1b[A"
 const down = "\x1b[B"
 const left = "\x1b[D"
 
-type Game { shift: Shift, session: ui.Session }
+type Game { app: App, session: ui.Session }
 
-fn Game.new() -> Game {
-  var game = Game { shift: Shift.new(4), session: ui.Session.new((80, 24)) }
-  _ = game.screen()
+// Returns a game in which these keys have been typed at the menu.
+fn Game.new(keys: Str = "4") -> Game {
+  var game = Game { app: App {}, session: ui.Session.new((80, 24)) }
+  _ = game.play(keys)
   game
 }
 
 fn Game.screen(edit self) -> Text {
-  @session.render((edit provider) => with ui.View = edit provider { show(edit @shift) }).text()
+  @session.render((edit provider) => with ui.View = edit provider { show(edit @app) }).text()
 }
 
 // Types the keys, lets some ticks pass, and returns the screen.
@@ -41,7 +43,7 @@ test "the tractor moves on the screen once it's in gear" {
 }
 
 test "a screen of any size can be drawn" (columns: u8, rows: u8) {
-  var game = Game.new()
+  var game = Game.new(each("", "4"))
   game.session.resize((Int(columns), Int(rows)))
   _ = game.play(down, ticks: 1)
 }
@@ -58,4 +60,88 @@ test "a fold is warned of, and then spills bags and jackknifes" {
   expect game.play("", ticks: 10).contains("Sharp fold!")
   screen = game.play("", ticks: 30)
   expect screen.contains("Jackknifed!") and screen.contains("46 aboard  2 spilled")
+}
+
+table key_for(command: Command) -> Str {
+  :left      => left
+  :right     => "\x1b[C"
+  :gear_up   => up
+  :gear_down => down
+  :brake     => " "
+  :center    => "c"
+}
+
+// Types what a driver pressed, each key at its tick, and returns the last screen.
+fn Game.follow(edit self, driver: Driver) -> Text {
+  var now = 0
+  for (pressed_at, command) in driver.presses {
+    _ = @play("", ticks: pressed_at - now)
+    _ = @play(key_for(command))
+    now = pressed_at
+  }
+
+  @play("", ticks: driver.shift.ticks - now)
+}
+
+// Returns the first line that has `text`, with its borders and padding taken out.
+fn line_with(screen: Str, text: Str) -> Text {
+  line = screen.lines().first_where(each_line => each_line.contains(text)) else return ""
+  line.split_text("│")
+      .first_where(part => part.contains(text))
+      .map(part => part.words().list().join(" "))
+    else ""
+}
+
+test "the menu starts the shift that's chosen" {
+  var game = Game.new("{up}{down}{down}")
+  expect game.screen().contains("▶ 3 Evening rush")
+  screen = game.play("\r")
+  expect screen.contains("Cairo 1:00") and not screen.contains("Dublin")
+  expect game.play("m{down}{down}").contains("▶ 4 Tonight")
+}
+
+test "the clock waits for a gear, stops in a pause, and goes back at a restart" {
+  var game = Game.new()
+  expect game.play("{left}p", ticks: 30).contains("Dublin 0:50")
+  expect game.play(down, ticks: 20).contains("Dublin 0:49")
+
+  paused = game.play("p")
+  expect paused.contains("Paused") and game.play("{left}{up}", ticks: 30) == paused
+  expect game.play("p", ticks: 20).contains("Dublin 0:48")
+  expect game.play("r") == Game.new().play("")
+}
+
+test "a finished shift shows its time and bags, and leads on to one with another cart" {
+  var game = Game.new("1")
+  driver = drive_shift(1)
+  time = panels.stopwatch(driver.shift.load_for(:a).delivery_tick else panic("the driver won"))
+  screen = game.follow(driver)
+  expect screen.contains("Every cart made its flight.")
+  expect line_with(screen, "A Athens") == "A Athens {time} 12 0 0"
+  expect game.play(" {down}") == screen
+  expect game.play("\r").contains("Bogota 0:50")
+}
+
+test "a missed flight ends the shift with its bags aboard" {
+  var game = Game.new("1")
+  _ = game.play("{up} ")
+  for _ in 0..899 { game.app.advance() }
+  expect game.screen().contains("Athens 0:01")
+
+  screen = game.play("", ticks: 1)
+  expect screen.contains("The Athens flight closed") and line_with(screen, "Bags") == "Bags 0 0 12"
+  expect game.play("\r").contains("Athens 0:45")
+}
+
+test "no keys break the screen" (steps: List<(u8, Bool)>) {
+  var game = Game.new("")
+  for (choice, waits) in steps {
+    events = game.session.active_events()
+    game.session.send_event(events[choice % events.size])
+    if waits {
+      for _ in 0..300 { game.app.advance() }
+    }
+
+    expect not game.screen().is_blank()
+  }
 }

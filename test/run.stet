@@ -28,6 +28,8 @@ fn main() {
   :started(child) = exec.start(program, options) else panic("it didn't start")
   terminal = Exec.stream(child, :input) else panic("it has no terminal")
   var screen = tui.Pane.new(80, 24, 0)
+  wait_for(terminal, edit screen, "Tonight")
+  terminal.add("4".bytes)
   wait_for(terminal, edit screen, "STOP")
   terminal.add("\x1b[B".bytes)
   wait_for(terminal, edit screen, "REV 1")

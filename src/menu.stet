@@ -1,0 +1,67 @@
+// The first screen, which explains the game and offers the four shifts.
+import extra/term_ui as ui
+import extra/tui { Run, Style }
+import ./app { App }
+import ./gates { CartCount, route }
+import ./panels { muted }
+import ./scene { tractor_color }
+import ./scenery { badge_style }
+
+const title = [
+  "█▀▄ ▄▀▄ ▄▀▀ █ █   █ █ █▀▄   ▀█▀ █ █ █▀▀   █▀▄ ▄▀▄ ▄▀▀ ▄▀▀ ▄▀▄ ▄▀▀ █▀▀",
+  "█▀▄ █▀█ █   █▀▄   █ █ █▀     █  █▀█ █▀    █▀▄ █▀█ █ █ █ █ █▀█ █ █ █▀ ",
+  "▀▀  ▀ ▀  ▀▀ ▀ ▀    ▀  ▀      ▀  ▀ ▀ ▀▀▀   ▀▀  ▀ ▀  ▀▀  ▀▀ ▀ ▀  ▀▀ ▀▀▀",
+]
+
+const instructions = """
+  Back the last cart into its bay, line it up and stop, before its flight closes. Each delivery unhooks a cart. Sharp folds spill bags.
+  
+  The faint marks show where the carts are heading. In reverse, turn away from where you want the tail to go, and then turn back to follow it. If the string starts to fold, pull forward.
+  """
+
+table shift_name(count: CartCount) -> Str {
+  1 => "Learner"
+  2 => "Day shift"
+  3 => "Evening rush"
+  4 => "Tonight"
+}
+
+pub fn show(edit app: App) {
+  ui.row(() => {
+    ui.spacer()
+    ui.column(width: :fixed(74), gap: 1, padding: (2, 0), () => {
+      ui.spacer()
+      ui.column(() => for line in title { ui.label(line, style: Style { color: tractor_color }) })
+      ui.text(instructions)
+      ui.column(gap: 1, () => for count in 1..=4 { shift_row(app, count) })
+      ui.label("↑↓ choose  Enter start  1-4 start that shift  q quit", style: muted)
+      ui.spacer()
+    })
+
+    ui.spacer()
+  })
+
+  if ui.is_pressed(:up) { app.select_by(-1) }
+  if ui.is_pressed(:down) { app.select_by(1) }
+  if ui.is_pressed(:enter) or ui.is_pressed(:char(' ')) { app.start(app.selected) }
+  for index, digit in "1234".char_list() {
+    if ui.is_pressed(:char(digit)) { app.start(index + 1) }
+  }
+}
+
+fn shift_row(app: App, count: CartCount) {
+  is_selected = count == app.selected
+  name = "{if is_selected { "▶" } else { " " }} {count} {shift_name(count)}"
+  var runs: List<Run> = [
+    Run { text: name.pad_end(17), style: Style { bold: is_selected, dim: not is_selected } },
+    Run { text: "    ".repeat(4 - count) },
+  ]
+
+  for gate in route(count) {
+    runs.push(Run { text: " {gate.letter} ", style: badge_style(gate) })
+    runs.push(Run { text: "─" })
+  }
+
+  runs.push(Run { text: "▟█▄", style: Style { color: tractor_color } })
+  ui.styled_text(runs)
+}
