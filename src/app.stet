@@ -1,21 +1,27 @@
-// The state of the game around a shift: the menu, pausing and starting again.
+// The state of the game around a shift: the menu, pausing, and the ghost to race.
 import ./controls { Command }
-import ./gates { CartCount }
+import ./gates { CartCount, Gate }
+import ./ghost { Ghost, Press, Recording }
+import ./records { Record, Records }
 import ./shift { Shift }
 
 // A shift's clock waits until the driver first selects a gear.
 pub type Pace = waiting | running | paused
 
-pub data Race { shift: Shift, pace: Pace = :waiting }
+// `record` is the best run as it stood when the race began, and `ghost` is that run under way.
+pub data Rival { record: Record, ghost: Ghost }
+
+pub data Race { shift: Shift, recording: Recording, rival: Rival?, pace: Pace = :waiting }
 
 // The menu is showing while there's no race.
-pub data App { selected: CartCount = 1, race: Race? = none }
+pub data App { selected: CartCount = 1, race: Race? = none, records: Records = Records.new() }
 
 pub fn App.select_by(edit self, rows: Int) { @selected = (@selected + rows).clamp(1, 4) }
 
 pub fn App.start(edit self, count: CartCount) {
   @selected = count
-  @race = Race { shift: Shift.new(count) }
+  rival = @records.best(count).map(record => Rival { record, ghost: Ghost.new(record.recording) })
+  @race = Race { shift: Shift.new(count), recording: Recording { cart_count: count }, rival }
 }
 
 // A shift that was finished leads on to the next, which has another cart.
@@ -25,7 +31,14 @@ pub fn next_shift(shift: Shift) -> CartCount? {
 
 pub fn Race.press(edit self, command: Command) {
   if @pace is :paused or @shift.is_over() { return }
+  before = @shift.controls
   @shift.apply(command)
+
+  // A key that's held repeats, long after the wheel or the lever has reached its stop.
+  if @shift.controls != before {
+    @recording.presses.push(Press { tick: @shift.ticks, command })
+  }
+
   if @shift.controls.gear is not :stop { @pace = :running }
 }
 
@@ -41,5 +54,14 @@ pub fn Race.is_running(self) -> Bool { @pace is :running and not @shift.is_over(
 
 pub fn App.advance(edit self) {
   edit race = @race else return
-  if race.is_running() { race.shift.advance() }
+  if not race.is_running() { return }
+  race.shift.advance()
+  if edit race.rival is some(rival) { rival.ghost.advance() }
+  if race.shift.is_over() { @records.offer(Record.of(race.recording)) }
+}
+
+// How many ticks later than the ghost the driver made this delivery, if they both made it.
+pub fn Race.gap(self, gate: Gate) -> Int? {
+  rival = try @rival
+  (try @shift.load_for(gate).delivery_tick) - (try rival.record.ending.load_for(gate).delivery_tick)
 }

@@ -3,12 +3,13 @@
 import ./controls { Command, Gear, full_lock }
 import ./gates { CartCount, Gate, route }
 import ./geometry { Heading, Point, point }
+import ./ghost { Press, Recording }
 import ./shift { Shift }
 import ./train { Train }
 import ./yard
 
-// `pace` is how many ticks pass between decisions. Each press is listed with its tick.
-pub data Driver { shift: Shift, pace: Int, presses: List<(Size, Command)> = [] }
+// `pace` is how many ticks pass between decisions.
+pub data Driver { shift: Shift, pace: Int, recording: Recording }
 
 // The way from the bay before, which ends facing away from this one.
 fn waypoints(gate: Gate) -> List<Point> {
@@ -21,7 +22,7 @@ fn waypoints(gate: Gate) -> List<Point> {
 }
 
 pub fn drive_shift(count: CartCount, pace: Int = 8) -> Driver {
-  var driver = Driver { shift: Shift.new(count), pace }
+  var driver = Driver { shift: Shift.new(count), pace, recording: Recording { cart_count: count } }
   for i, gate in route(count) {
     if i > 0 {
       for waypoint in waypoints(gate) { driver.drive_to(waypoint) }
@@ -37,7 +38,7 @@ pub fn drive_shift(count: CartCount, pace: Int = 8) -> Driver {
 }
 
 fn Driver.press(edit self, command: Command) {
-  @presses.push((@shift.ticks, command))
+  @recording.presses.push(Press { tick: @shift.ticks, command })
   @shift.apply(command)
 }
 

@@ -4,6 +4,7 @@ import extra/tui { Run, Style }
 import ./app { App }
 import ./gates { CartCount, route }
 import ./panels { muted }
+import ./report
 import ./scene { tractor_color }
 import ./scenery { badge_style }
 
@@ -63,5 +64,9 @@ fn shift_row(app: App, count: CartCount) {
   }
 
   runs.push(Run { text: "▟█▄", style: Style { color: tractor_color } })
+  if app.records.best(count) is some(best) {
+    runs.push(Run { text: "  {report.summary(best.score)}", style: muted })
+  }
+
   ui.styled_text(runs)
 }

@@ -28,17 +28,26 @@ pub fn stopwatch(ticks: Size) -> Text {
   "{hundredths / 6000}:{(hundredths / 100 % 60).zero_pad(2)}.{(hundredths % 100).zero_pad(2)}"
 }
 
-pub fn departures(shift: Shift) {
+pub fn gap_text(ticks: Int) -> Text {
+  "{if ticks < 0 { "-" } else { "+" }}{(F64(ticks.abs()) / F64(ticks_per_second)).to_fixed(2)}"
+}
+
+pub fn departures(race: Race) {
   ui.row(
-    () => for gate in route(shift.cart_count) {
+    () => for gate in route(race.shift.cart_count) {
       ui.label(" {gate.letter} ", style: badge_style(gate))
-      (text, style) = flight_status(shift, gate)
+      (text, style) = flight_status(race, gate)
       ui.label(" {gate.city} {text}", style: style, width: :fixed(17))
     }
   )
 }
 
-fn flight_status(shift: Shift, gate: Gate) -> (Text, Style) {
+fn flight_status(race: Race, gate: Gate) -> (Text, Style) {
+  if race.gap(gate) is some(gap) {
+    return (gap_text(gap), if gap < 0 { good } else { warning })
+  }
+
+  shift = race.shift
   ticks = shift.ticks_left(gate)
   if shift.load_for(gate).delivery_tick is not none { return ("loaded", muted) }
   if ticks <= 0 { return ("CLOSED", alarm) }

@@ -9,13 +9,14 @@ import ./train { Fold, Train, body, pitch }
 import ./yard
 
 pub const tractor_color: Color = :numbered(220)
+const ghost_ink = Ink { color: :numbered(103), is_faint: true }
 const truck_color: Color = :numbered(252)
 
 // The apron is twice as wide as it's deep, so it takes four columns for each row.
 const columns_per_row = 4
 
 // Draws the yard as large as the frame allows, in the middle of it.
-pub fn draw(edit frame: Frame, shift: Shift) {
+pub fn draw(edit frame: Frame, shift: Shift, ghost: Shift?) {
   rows = min(frame.rows - 2 * wall_rows, (frame.columns - 2 * wall_columns) / columns_per_row)
   if rows < 1 { return }
 
@@ -30,6 +31,7 @@ pub fn draw(edit frame: Frame, shift: Shift) {
   for truck in shift.traffic.trucks { draw_truck(edit dots, truck) }
   draw_train(edit dots, shift.train)
   draw_spills(edit dots, shift)
+  if ghost is some(other) and not other.is_over() { draw_ghost(edit dots, other.train) }
 
   picture = scenery.with_building(dots)
   frame.put_frame((frame.columns - picture.columns) / 2, (frame.rows - picture.rows) / 2, picture)
@@ -59,6 +61,14 @@ fn draw_marks(edit dots: Dots, train: Train, forecast: [Train]) {
     }
 
     if not forecast.is_empty() { dots.outline(body(pose), ink) }
+  }
+}
+
+fn draw_ghost(edit dots: Dots, train: Train) {
+  for shape in train.bodies() { dots.outline(shape, ghost_ink) }
+  place = body(train.tractor).center
+  if not dots.is_solid_at(place) {
+    dots.label(place, "G", Style { color: ghost_ink.color, background: asphalt })
   }
 }
 

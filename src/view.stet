@@ -36,8 +36,10 @@ fn common_keys(edit app: App) {
 }
 
 fn show_race(edit race: Race) {
-  panels.departures(race.shift)
-  ui.canvas((edit frame) => scene.draw(edit frame, race.shift))
+  panels.departures(race)
+  ui.canvas(
+    (edit frame) => scene.draw(edit frame, race.shift, race.rival.map(rival => rival.ghost.shift))
+  )
   panels.dashboard(race)
   ui.label(
     " ←→ steer  ↑↓ gear  Space brake  c center  p pause  r restart  m menu  q quit",
@@ -54,12 +56,12 @@ fn show_race(edit race: Race) {
 // No driving key closes this, since the driver may still be pressing them when it opens.
 fn end_of_shift(edit app: App, race: Race) {
   ui.dialog("report", "End of shift", width: :fixed(66), gap: 1, () => {
-    report.show(race.shift)
+    report.show(race)
     if next_shift(race.shift) is some(count) {
-      ui.label("Enter add a cart  r drive again  m menu  q quit", style: muted)
+      ui.label("Enter add a cart  r race the ghost  m menu  q quit", style: muted)
       if ui.is_pressed(:enter) { app.start(count) }
     } else {
-      ui.label("Enter drive again  m menu  q quit", style: muted)
+      ui.label("Enter race the ghost  m menu  q quit", style: muted)
       if ui.is_pressed(:enter) { app.start(app.selected) }
     }
 

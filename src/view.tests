@@ -74,10 +74,10 @@ table key_for(command: Command) -> Str {
 // Types what a driver pressed, each key at its tick, and returns the last screen.
 fn Game.follow(edit self, driver: Driver) -> Text {
   var now = 0
-  for (pressed_at, command) in driver.presses {
-    _ = @play("", ticks: pressed_at - now)
-    _ = @play(key_for(command))
-    now = pressed_at
+  for press in driver.recording.presses {
+    _ = @play("", ticks: press.tick - now)
+    _ = @play(key_for(press.command))
+    now = press.tick
   }
 
   @play("", ticks: driver.shift.ticks - now)
@@ -117,7 +117,7 @@ test "a finished shift shows its time and bags, and leads on to one with another
   time = panels.stopwatch(driver.shift.load_for(:a).delivery_tick else panic("the driver won"))
   screen = game.follow(driver)
   expect screen.contains("Every cart made its flight.")
-  expect line_with(screen, "A Athens") == "A Athens {time} 12 0 0"
+  expect line_with(screen, "A Athens") == "A Athens {time} - 12 0 0"
   expect game.play(" {down}") == screen
   expect game.play("\r").contains("Bogota 0:50")
 }
@@ -144,4 +144,27 @@ test "no keys break the screen" (steps: List<(u8, Bool)>) {
 
     expect not game.screen().is_blank()
   }
+}
+
+test "a run becomes the ghost, which a quicker run beats and a tie doesn't" {
+  (slow, quick) = (drive_shift(1, pace: 12), drive_shift(1))
+  gap = panels.gap_text(quick.shift.ticks - slow.shift.ticks)
+  var game = Game.new("1")
+  expect game.follow(slow).contains("This run is now the ghost")
+
+  _ = game.play("r")
+  screen = game.follow(quick)
+  expect screen.contains("You beat the ghost") and gap.starts_with("-")
+  expect screen.lines()[0].contains("Athens {gap}") and line_with(screen, "A Athens").contains(gap)
+
+  _ = game.play("r")
+  expect game.follow(quick).contains("The ghost keeps its place, with 1 cart, 12 bags in 0:07.75.")
+  expect line_with(game.play("m"), "Learner").ends_with("1 cart, 12 bags in 0:07.75")
+}
+
+test "the ghost is seen driving off while the player stands still" {
+  var game = Game.new("1")
+  _ = game.follow(drive_shift(1))
+  expect not game.play("r").contains("G")
+  expect game.play("{up} ", ticks: 100).contains("G")
 }

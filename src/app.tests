@@ -1,0 +1,41 @@
+import ./geometry { Pose }
+
+test "the ghost drives just as I did, whatever I press while it does" (
+  count: CartCount,
+  first: List<(Command, u8)>,
+  second: List<Command>,
+) {
+  var app = App {}, poses = List<Pose>()
+  app.start(count)
+  for (command, ticks) in first + [(:gear_up, 0), (:gear_up, 0)] {
+    app.with_race(race => race.press(command))
+    if ticks % 5 == 4 { app.with_race(race => race.toggle_pause()) }
+    for _ in 0..ticks % 32 { app.advance_noting(edit poses) }
+    app.with_race(race => if race.pace is :paused { race.toggle_pause() })
+  }
+
+  while app.current().is_running() { app.advance_noting(edit poses) }
+  expect app.records.best(count)?.ending == app.current().shift
+
+  app.start(count)
+  app.with_race(race => race.press(:gear_up))
+  for i, pose in poses {
+    if not app.current().is_running() { break }
+    if second.get(i) is some(command) { app.with_race(race => race.press(command)) }
+    app.advance()
+    expect app.current().rival.map(rival => rival.ghost.shift.train.tractor) == pose
+  }
+}
+
+fn App.current(self) -> Race { @race else panic("a race has been started") }
+
+fn App.with_race(edit self, change: fn(edit Race)) {
+  if edit @race is some(race) { change(edit race) }
+}
+
+// Lets a tick pass, and notes where the tractor is if the clock was running.
+fn App.advance_noting(edit self, edit poses: List<Pose>) {
+  was_running = @current().is_running()
+  @advance()
+  if was_running { poses.push(@current().shift.train.tractor) }
+}

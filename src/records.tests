@@ -1,0 +1,36 @@
+import ./driver { drive_shift }
+
+test Score.beats {
+  Score { carts: 2, bags: 9, tick: 900 }, Score { carts: 1, bags: 12, tick: 100 }  => true
+  Score { carts: 2, bags: 24, tick: 900 }, Score { carts: 2, bags: 23, tick: 100 } => true
+  Score { carts: 2, bags: 24, tick: 899 }, Score { carts: 2, bags: 24, tick: 900 } => true
+  Score { carts: 2, bags: 24, tick: 900 }, Score { carts: 2, bags: 24, tick: 900 } => false
+}
+
+test "a recording replays to the very shift that was driven, and is scored by it" {
+  driver = drive_shift(each(1..=4))
+  record = Record.of(driver.recording)
+  expect record.ending == driver.shift
+  expect record.score.carts == driver.shift.cart_count
+  expect record.score.tick == driver.shift.ticks - 1
+  expect record.score.bags == 12 * driver.shift.cart_count - driver.shift.bags().spilled
+}
+
+test "each shift keeps its own best run" {
+  idle = Record.of(Recording { cart_count: 1 })
+  quick = Record.of(drive_shift(1).recording)
+  slow = Record.of(drive_shift(1, pace: 10).recording)
+  expect idle.score == Score { carts: 0, bags: 0, tick: 0 } and quick.score.tick < slow.score.tick
+
+  var records = Records.new()
+  for (offered, kept) in [
+    (idle, idle),
+    (slow, slow),
+    (quick, quick),
+    (slow, quick),
+    (idle, quick),
+  ] {
+    records.offer(offered)
+    expect records.best(1)?.recording == kept.recording and records.best(2) is none
+  }
+}
