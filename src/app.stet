@@ -13,8 +13,16 @@ pub data Rival { record: Record, ghost: Ghost }
 
 pub data Race { shift: Shift, recording: Recording, rival: Rival?, pace: Pace = :waiting }
 
+// Whether the records have changed since they were last saved.
+pub type Saving = up_to_date | due | failed
+
 // The menu is showing while there's no race.
-pub data App { selected: CartCount = 1, race: Race? = none, records: Records = Records.new() }
+pub data App {
+  selected: CartCount = 1,
+  race: Race? = none,
+  records: Records = Records.new(),
+  saving: Saving = :up_to_date,
+}
 
 pub fn App.select_by(edit self, rows: Int) { @selected = (@selected + rows).clamp(1, 4) }
 
@@ -57,7 +65,10 @@ pub fn App.advance(edit self) {
   if not race.is_running() { return }
   race.shift.advance()
   if edit race.rival is some(rival) { rival.ghost.advance() }
-  if race.shift.is_over() { @records.offer(Record.of(race.recording)) }
+  if race.shift.is_over() {
+    @records.offer(Record.of(race.recording))
+    @saving = :due
+  }
 }
 
 // How many ticks later than the ghost the driver made this delivery, if they both made it.

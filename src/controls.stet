@@ -1,6 +1,8 @@
 // The tractor's wheel and gear lever. A terminal doesn't say when a key is released, so each stays
 // where it's put.
 
+import json { Json }
+
 pub const ticks_per_second = 20
 pub const tick = 1s / ticks_per_second
 
@@ -23,6 +25,8 @@ pub table Gear | speed: Speed | faster: Gear  | slower: Gear {
 }
 
 pub type Command = left | right | center | gear_up | gear_down | brake
+
+pub Command is Json
 
 pub data Controls { wheel: Wheel = 0, gear: Gear = :stop }
 

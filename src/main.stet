@@ -1,4 +1,4 @@
-// baggage
+// baggage [FILE]
 //
 // Back Up the Baggage, a game for the terminal.
 import cli
@@ -7,20 +7,37 @@ import screen_io { ScreenIo }
 import terminal
 import extra/term_ui as ui
 import ./app { App }
+import ./storage
 import ./view
 
 // Reverse a string of luggage carts into their bays before the flights close.
-data Options is cli.Cli {}
+data Options {
+  file: cli.File?,  // keep the ghosts in this file from one game to the next
+}
+
+Options is cli.Cli { file as "FILE" }
 
 // How long the program has to finish after a signal such as SIGTERM.
 const time_to_stop = 5s
 
+// A failure doesn't stop the game. The save is tried again after the next shift and at the end,
+// where the reason is printed.
+fn save_ghosts(edit app: App, path: Path) {
+  app.saving = :up_to_date
+  storage.save(path, app.records) catch _ { app.saving = :failed }
+}
+
 // Takes over the terminal, runs the view until it ends, and then puts the terminal back.
-fn run_on_screen(edit app: App) -> ui.Ending {
+fn run_on_screen(edit app: App, file: Path?) -> ui.Ending {
   (ending, received) = terminal.full_screen(time_to_stop, screen => with ScreenIo = screen.io() {
-    ui.run(edit app, (edit draft, edit provider) => with ui.View = edit provider {
-      view.show(edit draft)
-    })
+    ui.run(
+      edit app,
+      ui.Options { uses_mouse: false },
+      (edit draft, edit provider) => with ui.View = edit provider {
+        view.show(edit draft)
+        if file is some(path) and draft.saving is :due { save_ghosts(edit draft, path) }
+      },
+    )
   })
 
   // If a signal stopped the program, it exits by that signal once main has returned.
@@ -29,10 +46,23 @@ fn run_on_screen(edit app: App) -> ui.Ending {
 }
 
 fn main() -> u8 {
-  _ = cli.read<Options>("baggage") catch e { return cli.report(e) }
+  options = cli.read<Options>("baggage") catch e { return cli.report(e) }
+  file = options.file?.path()
   var app = App {}
-  ending = run_on_screen(edit app) catch e {
+  if file is some(path) {
+    app.records = storage.load(path) catch e {
+      return io.report(1, "baggage: can't read the ghosts: {e}")
+    }
+  }
+
+  ending = run_on_screen(edit app, file) catch e {
     return io.report(1, "baggage: can't use the terminal: {e}")
+  }
+
+  if file is some(path) and app.saving is not :up_to_date {
+    storage.save(path, app.records) catch e {
+      return io.report(1, "baggage: can't save the ghosts: {e}")
+    }
   }
 
   match ending {

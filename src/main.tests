@@ -1,9 +1,10 @@
 // These tests run the real main on a fake terminal. Time is simulated, so waiting takes no time.
 import sockets { FakeSignals }
-import system { FakeEnv, FakeLog, FakeStdin, FakeStdout }
+import system { FakeDisk, FakeEnv, FakeLog, FakeStdin, FakeStdout }
 import unix { FakeTerminal }
 
 with Env = FakeEnv.new(),
+  Fs, Disk, FileInfo, FileControl = FakeDisk.new(),
   Log = FakeLog.new(),
   Signals = FakeSignals.new(),
   Stdin = FakeStdin { input: [], stays_open: true },
@@ -35,4 +36,43 @@ test "the terminal is put back after SIGTERM" {
 test "it says so if there's no terminal" {
   Terminal.attached = false
   expect main() == 1 and Log.lines.any(line => line.contains("can't use the terminal"))
+}
+
+// Starts the first shift, and lets its flight close.
+fn miss_a_flight() {
+  run_as_written()
+  Stdin.after(1s, "1\x1b[A ")
+}
+
+test "without a file, nothing is saved" {
+  miss_a_flight()
+  Stdin.after(50s, "q")
+  expect main() == 0 and Stdout.out.contains("End of shift") and Fs.files.is_empty()
+}
+
+test "a ghost is saved when its shift ends, and is there in the next game" {
+  Env.arguments = ["ghosts.json"]
+  miss_a_flight()
+  Signals.after(50s, :term)
+  _ = main()
+  expect not Stdout.out.contains("no deliveries")
+
+  Stdin.after(1s, "q")
+  expect main() == 0 and Stdout.out.contains("no deliveries")
+}
+
+test "a save that fails is reported, on the screen and at the end" {
+  Env.arguments = ["ghosts.json"]
+  Fs.free_bytes = 0
+  miss_a_flight()
+  Stdin.after(50s, "q")
+  expect main() == 1 and Stdout.out.contains("couldn't be saved")
+  expect Log.lines.any(line => line.contains("can't save the ghosts"))
+}
+
+test "a damaged file stops the game before it starts" {
+  run_as_written()
+  Env.arguments = ["ghosts.json"]
+  Fs.files["ghosts.json"] = copy "shopping list".bytes
+  expect main() == 1 and Log.lines.any(line => line.contains("can't read the ghosts"))
 }

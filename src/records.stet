@@ -36,6 +36,8 @@ pub fn Records.new() -> Records { Records {} }
 
 pub fn Records.best(self, count: CartCount) -> Record? { @by_cart_count.get(count) }
 
+pub fn Records.all(self) -> List<Record> { @by_cart_count.values() }
+
 spec fn is_no_worse(after: Score, before: Score) -> Bool {
   after.carts >= before.carts
     and (after.carts > before.carts or after.bags >= before.bags)

@@ -57,6 +57,10 @@ fn show_race(edit race: Race) {
 fn end_of_shift(edit app: App, race: Race) {
   ui.dialog("report", "End of shift", width: :fixed(66), gap: 1, () => {
     report.show(race)
+    if app.saving is :failed {
+      ui.label("The ghosts couldn't be saved.", style: panels.alarm)
+    }
+
     if next_shift(race.shift) is some(count) {
       ui.label("Enter add a cart  r race the ghost  m menu  q quit", style: muted)
       if ui.is_pressed(:enter) { app.start(count) }

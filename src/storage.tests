@@ -1,0 +1,42 @@
+import system { FakeDisk, FakeLog }
+import tasks
+import ./driver { drive_shift }
+import ./gates { CartCount }
+
+with Fs, Disk, FileInfo, FileControl = FakeDisk.new(), Log = FakeLog.new()
+
+fn records_of(recording: Recording) -> Records {
+  var records = Records.new()
+  records.offer(Record.of(recording))
+  records
+}
+
+fn saved_recording(count: CartCount) -> Recording? { load("ghosts.json").best(count)?.recording }
+
+test "a ghost comes back from the file, and a worse run doesn't overwrite it" {
+  expect saved_recording(1) is none
+
+  won = drive_shift(1).recording
+  save("ghosts.json", records_of(won))
+  save("ghosts.json", records_of(Recording { cart_count: 1 }))
+  expect saved_recording(1) == won
+}
+
+test "games that save at the same time keep each other's best runs" {
+  won = drive_shift(1).recording
+  runs = [Recording { cart_count: 1 }, won, Recording { cart_count: 2 }]
+  _ = tasks.map(runs, recording => save("ghosts.json", records_of(recording)))
+  expect saved_recording(1) == won and saved_recording(2) == Recording { cart_count: 2 }
+}
+
+test "a file that isn't ghosts is refused, and left alone" {
+  contents = each("shopping list", "", `{"ghosts":[{"cart_count":5}]}`)
+  Fs.files["ghosts.json"] = copy contents.bytes
+  expect load("ghosts.json") fails json.Error { .. }
+  expect save("ghosts.json", Records.new()) fails json.Error { .. }
+  expect Fs.files["ghosts.json"] == contents
+}
+
+test "any recording replays to an end, even with its presses out of order" (recording: Recording) {
+  expect Record.of(recording).ending.is_over()
+}
