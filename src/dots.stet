@@ -74,15 +74,19 @@ pub fn Dots.label(edit self, place: Point, text: Str, style: Style) {
   @labels.push(Label { column: column - text.char_count() / 2, row, text, style })
 }
 
-pub fn Dots.fill(edit self, shape: Rectangle, color: Color) {
+pub fn Dots.fill(edit self, shape: Rectangle, color: Color) { @cover(shape, Ink { color }, 1) }
+
+// Sets every other dot, like a checkerboard.
+pub fn Dots.shade(edit self, shape: Rectangle, ink: Ink) { @cover(shape, ink, 2) }
+
+fn Dots.cover(edit self, shape: Rectangle, ink: Ink, spacing: Int) {
   extent = point(shape.reach(point(1.0, 0.0)), shape.reach(point(0.0, 1.0)))
   (left, top) = @dot_at(shape.center - extent)
   (right, bottom) = @dot_at(shape.center + extent)
   for y in top..=bottom {
     for x in left..=right {
-      if shape.has(point(F64(x) + 0.5, F64(y) + 0.5) / @dots_per_meter) {
-        @set(x, y, Ink { color })
-      }
+      middle = point(F64(x) + 0.5, F64(y) + 0.5) / @dots_per_meter
+      if (x + y) % spacing == 0 and shape.has(middle) { @set(x, y, ink) }
     }
   }
 }

@@ -26,3 +26,12 @@ test "a faint dot never shares a cell with a solid one" {
   dots.plot(point(4.5, 0.5), Ink { color: :red })
   expect dots.to_frame(:usual).text().trim_end() == "⠁⣀⠁"
 }
+
+test "shading sets every other dot" {
+  var dots = Dots.new(2, 1, 1.0)
+  dots.shade(Pose { position: point(0.0, 2.0), heading: east }.rectangle(0.0, 4.0, 4.0), Ink {
+    color: :red,
+  })
+
+  expect dots.to_frame(:usual).text().trim_end() == "⢕⢕"
+}

@@ -14,7 +14,6 @@ const warning = Style { color: :yellow }
 pub const good = Style { color: :green, bold: true }
 
 const news_ticks = 2 * ticks_per_second
-const last_call_ticks = 15 * ticks_per_second
 
 // A countdown is rounded up, so that it shows 0:00 only once the flight has closed.
 fn countdown(ticks: Int) -> Text {
@@ -53,7 +52,7 @@ fn flight_status(race: Race, gate: Gate) -> (Text, Style) {
   if ticks <= 0 { return ("CLOSED", alarm) }
   (
     countdown(ticks),
-    if ticks <= last_call_ticks { alarm } else { Style { color: gate_color(gate) } },
+    if shift.is_last_call(gate) { alarm } else { Style { color: gate_color(gate) } },
   )
 }
 
@@ -100,13 +99,14 @@ fn advice(shift: Shift) -> (Text, Style) {
     :parked => ("Lined up. Stop here!", good)
     :crooked => ("Crooked. Pull out and line up.", warning)
     :outside if shift.train.has_fold(:tight) => ("Folding. Straighten up.", warning)
+    :outside if shift.is_last_call(gate) => ("Last call for {gate.city}!", alarm)
     :outside => ("Back cart {gate.letter} into bay {gate.letter}.", Style {})
   }
 }
 
 fn headline(news: News) -> (Text, Style) {
   match news {
-    :delivered(gate) => ("Cart {gate.letter} is on the {gate.city} belt!", good)
+    :delivered(cart) => ("Cart {cart.gate.letter} is on the {cart.gate.city} belt!", good)
     :bumped(:wall) => ("Bump!", warning)
     :bumped(:truck) => ("You hit a truck!", alarm)
     :bumped(:own_string) => ("Jackknifed! Go the other way.", alarm)

@@ -2,6 +2,7 @@
 import extra/tui { Color, Frame, Style }
 import ./dots { Dots, Ink }
 import ./gates { Gate, route }
+import ./geometry { Pose }
 import ./scenery { asphalt, badge_style, gate_color, idle_paint, wall_columns, wall_rows }
 import ./shift { Shift }
 import ./traffic { Truck }
@@ -9,8 +10,11 @@ import ./train { Fold, Train, body, pitch }
 import ./yard
 
 pub const tractor_color: Color = :numbered(220)
+const danger: Color = :numbered(196)
 const ghost_ink = Ink { color: :numbered(103), is_faint: true }
 const truck_color: Color = :numbered(252)
+
+const belt_meters_per_tick = 0.12
 
 // The apron is twice as wide as it's deep, so it takes four columns for each row.
 const columns_per_row = 4
@@ -23,24 +27,41 @@ pub fn draw(edit frame: Frame, shift: Shift, ghost: Shift?) {
   var dots = Dots.new(rows * columns_per_row, rows, F64(rows * 4) / yard.height)
   for gate in Gate.all { scenery.draw_bay(edit dots, gate, bay_color(shift, gate)) }
   scenery.draw_stacks(edit dots)
-  if shift.status() is :under_way(gate) {
-    scenery.draw_lead_in(edit dots, gate)
-    draw_marks(edit dots, shift.train, shift.forecast())
-  }
-
+  draw_delivery(edit dots, shift)
   for truck in shift.traffic.trucks { draw_truck(edit dots, truck) }
   draw_train(edit dots, shift.train)
   draw_spills(edit dots, shift)
-  if ghost is some(other) and not other.is_over() { draw_ghost(edit dots, other.train) }
+
+  // What's faint goes around what's solid. The marks are last, so the ghost can't hide their
+  // colors.
+  if shift.status() is :under_way(gate) {
+    scenery.draw_lead_in(edit dots, gate)
+    if ghost is some(other) and not other.is_over() { draw_ghost(edit dots, other.train) }
+    draw_marks(edit dots, shift.train, shift.forecast())
+  }
 
   picture = scenery.with_building(dots)
   frame.put_frame((frame.columns - picture.columns) / 2, (frame.rows - picture.rows) / 2, picture)
 }
 
-// Only the bay that the last cart needs is lit. It turns white when the cart is lined up in it.
+// Only the bay that the last cart needs is lit. It turns white when the cart is lined up in it, and
+// otherwise flashes red during the last call.
 fn bay_color(shift: Shift, gate: Gate) -> Color {
   if shift.status() != :under_way(gate) { return idle_paint }
-  if yard.fit(shift.train.carts[Int(gate)]) is :parked { :numbered(231) } else { gate_color(gate) }
+  if yard.fit(shift.train.carts[Int(gate)]) is :parked { return :numbered(231) }
+  if shift.is_last_call(gate) and shift.ticks % 20 < 10 { danger } else { gate_color(gate) }
+}
+
+// A cart that has just been unhooked is drawn up its belt, into the building.
+fn draw_delivery(edit dots: Dots, shift: Shift) {
+  if shift.news is some((tick, :delivered(cart))) {
+    travel =
+      yard.belt(cart.gate).heading.forward() * (F64(shift.ticks - tick) * belt_meters_per_tick)
+    dots.fill(
+      body(Pose { ..cart.pose, position: cart.pose.position - travel }),
+      gate_color(cart.gate),
+    )
+  }
 }
 
 table mark_color(gate: Gate) -> Color {
@@ -55,7 +76,7 @@ fn draw_marks(edit dots: Dots, train: Train, forecast: [Train]) {
   for i, cart in train.carts {
     var pose = cart.pose, ink = Ink { color: mark_color(cart.gate), is_faint: true }
     for later in forecast {
-      if later.fold(i) is :sharp { ink.color = hitch_color(:sharp) }
+      if later.fold(i) is :sharp { ink.color = danger }
       dots.line(pose.position, later.carts[i].pose.position, ink)
       pose = later.carts[i].pose
     }
@@ -65,7 +86,7 @@ fn draw_marks(edit dots: Dots, train: Train, forecast: [Train]) {
 }
 
 fn draw_ghost(edit dots: Dots, train: Train) {
-  for shape in train.bodies() { dots.outline(shape, ghost_ink) }
+  for shape in train.bodies() { dots.shade(shape, ghost_ink) }
   place = body(train.tractor).center
   if not dots.is_solid_at(place) {
     dots.label(place, "G", Style { color: ghost_ink.color, background: asphalt })
@@ -93,7 +114,7 @@ fn draw_spills(edit dots: Dots, shift: Shift) {
 table hitch_color(fold: Fold) -> Color {
   :easy  => :numbered(250)
   :tight => :numbered(226)
-  :sharp => :numbered(196)
+  :sharp => danger
 }
 
 fn draw_train(edit dots: Dots, train: Train) {
@@ -104,7 +125,7 @@ fn draw_train(edit dots: Dots, train: Train) {
   }
 
   for i, cart in train.carts {
-    color = if train.fold(i) is :sharp { hitch_color(:sharp) } else { gate_color(cart.gate) }
+    color = if train.fold(i) is :sharp { danger } else { gate_color(cart.gate) }
     dots.fill(body(cart.pose), color)
     dots.label(body(cart.pose).center, cart.gate.letter, badge_style(cart.gate))
   }

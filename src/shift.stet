@@ -1,5 +1,5 @@
 // One shift at the wheel, a tick at a time.
-import ./controls { Command, Controls, Gear, Speed, meters_per_tick }
+import ./controls { Command, Controls, Gear, Speed, meters_per_tick, ticks_per_second }
 import ./gates { CartCount, Gate }
 import ./load { Load }
 import ./movement { Obstacle, attempt }
@@ -10,9 +10,12 @@ import ./yard
 // While the string rolls, each sharply folded cart loses a bag this often.
 const ticks_between_spills = 12
 
+const last_call_ticks = 15 * ticks_per_second
+
+// The marks look seven meters ahead.
 const forecast_steps = 14
 
-pub type News = delivered(Gate) | bumped(Obstacle)
+pub type News = delivered(Cart) | bumped(Obstacle)
 
 pub type Status = under_way(next: Gate) | finished | missed(Gate)
 
@@ -62,6 +65,8 @@ pub fn Shift.bags(self) -> Bags {
 
 pub fn Shift.ticks_left(self, gate: Gate) -> Int { gate.closing_tick(@cart_count) - @ticks }
 
+pub fn Shift.is_last_call(self, gate: Gate) -> Bool { @ticks_left(gate) <= last_call_ticks }
+
 pub fn Shift.status(self) -> Status {
   last = @train.carts.last() else return :finished
   if @ticks_left(last.gate) > 0 { :under_way(last.gate) } else { :missed(last.gate) }
@@ -101,8 +106,8 @@ fn Shift.deliver(edit self, gate: Gate) {
   require Int(gate) == @train.carts.size - 1
 
   @loads[Int(gate)].deliver(@ticks)
+  @news = (@ticks, :delivered(@train.carts[Int(gate)]))
   @train.unhook()
-  @news = (@ticks, :delivered(gate))
 
   // Otherwise the rest of the string might carry on backing into the belt.
   @controls.apply(:brake)

@@ -168,3 +168,11 @@ test "the ghost is seen driving off while the player stands still" {
   expect not game.play("r").contains("G")
   expect game.play("{up} ", ticks: 100).contains("G")
 }
+
+test "the last fifteen seconds are a last call" {
+  var game = Game.new("1")
+  _ = game.play("{up} ")
+  for _ in 0..599 { game.app.advance() }
+  expect not game.screen().contains("Last call")
+  expect game.play("", ticks: 1).contains("Last call for Athens!")
+}
