@@ -48,8 +48,26 @@ pub fn has_room_for(shape: Rectangle) -> Bool {
 
 pub type Fit = outside | crooked | parked
 
+// The prover needs some range to follow the rounding.
+spec fn is_within_10_km(cart: Pose) -> Bool {
+  cart.position.x.abs() <= 1e4 and cart.position.y.abs() <= 1e4
+}
+
+spec fn is_at_belt(cart: Pose, own_belt: Pose) -> Bool {
+  (cart.position.x - own_belt.position.x).abs() <= 6.0
+    and (cart.position.y - own_belt.position.y).abs() <= 6.0
+    and cart.heading.x * own_belt.heading.x + cart.heading.y * own_belt.heading.y >= 0.96
+}
+
 // Says how a cart stands in its own bay. It's inside only if all four corners are.
 pub fn fit(cart: Cart) -> Fit {
+  // A cart never counts as parked from across the apron, sideways or nose first.
+  claim if result is :parked and is_within_10_km(cart.pose) {
+    is_at_belt(cart.pose, belt(cart.gate))
+  } by {
+    cases cart.gate
+  }
+
   own_bay = bay(cart.gate)
   if not body(cart.pose).corners().all(corner => own_bay.has(corner)) { return :outside }
   cosine = cart.pose.heading.forward().dot(own_bay.heading.forward())
