@@ -1,3 +1,5 @@
+import ./referee { meet, outline }
+
 test "a right turn from east is toward the south" {
   turned = east.turned(1.0)
   expect (turned.forward() - point(1.0, 1.0) / F64(2).sqrt()).length() < 1e-12
@@ -28,4 +30,26 @@ test "rectangles that only touch, or lie side by side on a slant, don't overlap"
   expect plank(0.0, 0.0, slant).overlaps(plank(1.3, 0.0, slant))
   expect not plank(0.0, 0.0, east).overlaps(plank(4.5, 0.0, slant))
   expect not plank(4.5, 0.0, slant).overlaps(plank(0.0, 0.0, east))
+}
+
+fn east_turned_by(turns: [i8; 4]) -> Heading {
+  var heading = east
+  for turn in turns { heading = heading.turned(F64(turn) / 128.0) }
+  heading
+}
+
+test "rectangles overlap just when the referee says that their outlines meet" (
+  first_turns: [i8; 4],
+  second_turns: [i8; 4],
+) {
+  cart = Pose { position: point(0.0, 0.0), heading: east_turned_by(first_turns) }
+  for x in -12..=12 {
+    for y in -12..=12 {
+      // The odd offsets keep the two from just touching, where rounding would decide.
+      position = point(F64(x) / 2.0 + 0.0137, F64(y) / 2.0 + 0.0291)
+      truck = Pose { position, heading: east_turned_by(second_turns) }
+      expect cart.rectangle(0.2, 3.0, 1.9).overlaps(truck.rectangle(-2.4, 2.4, 2.2))
+        == meet(outline(cart, 0.2, 3.0, 1.9), outline(truck, -2.4, 2.4, 2.2))
+    }
+  }
 }

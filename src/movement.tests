@@ -1,4 +1,5 @@
 import ./geometry { Heading, Pose, point }
+import ./referee { is_crash }
 
 fn string_at(x: F64, y: F64, heading: Heading) -> Train {
   Train.new(Pose { position: point(x, y), heading }, 2)
@@ -34,4 +35,48 @@ test "going forward, a hitch at its stop drags its cart and doesn't jam" {
   for _ in 0..300 { rolled = rolled.moved(0.1, 6) }
   expect rolled.is_jackknifed()
   expect stopped_by(start, 6) is none
+}
+
+// Traffic whose only truck has come this far south, on the lane that's 17 meters from the west
+// wall.
+fn truck_at(y: F64) -> Traffic {
+  var traffic = Traffic.new()
+  while not traffic.trucks.any(truck => truck.pose.position.y >= y) {
+    traffic.advance(:d, 1200, [])
+  }
+
+  traffic
+}
+
+test "a string that's scraping along a wall doesn't skid into a truck" {
+  traffic = truck_at(24.5)
+  var train = string_at(9.0, 24.0, east.turned(0.3))
+  while attempt(train, 0.1, 0, traffic) is :moved(next) {
+    train = next
+    expect not is_crash(train, traffic)
+  }
+
+  // With no truck there, the next move would have been a skid.
+  expect obstacle_for(train.moved(0.1, 0), traffic) == :wall
+  expect attempt(train, 0.1, 0, Traffic.new()) is :moved(_)
+}
+
+test "a folded cart isn't dragged into a truck" {
+  traffic = truck_at(11.0)
+  var train = string_at(19.0, 9.0, east), refused_drags = 0
+
+  // The string circles as if the truck weren't there, and tries each move again with it.
+  for _ in 0..600 {
+    if obstacle_for(train, traffic) is none {
+      match attempt(train, 0.1, 6, traffic) {
+        :moved(next) => expect not is_crash(next, traffic)
+        :blocked(obstacle) => if obstacle is :own_string { refused_drags += 1 }
+      }
+    }
+
+    :moved(next) = attempt(train, 0.1, 6, Traffic.new()) else panic("the circle is clear")
+    train = next
+  }
+
+  expect refused_drags > 0
 }

@@ -1,4 +1,5 @@
 import ./geometry { Pose }
+import ./referee { is_crash }
 
 fn Shift.play(edit self, commands: [Command], ticks: Int) {
   for command in commands { @apply(command) }
@@ -42,6 +43,8 @@ test "whatever is pressed, no vehicle is in a wall, a truck or another" (
         for j, other in bodies { expect i == j or not other.has(corner) }
       }
     }
+
+    expect not is_crash(shift.train, shift.traffic)
   }
 }
 

@@ -1,0 +1,73 @@
+// Says whether things have run into each other. It has its own measurements and its own geometry,
+// so that it doesn't share a mistake with the game.
+import arrays
+import ./geometry { Point, Pose, east, point }
+import ./traffic { Traffic }
+import ./train { Train }
+
+pub type Outline = [Point; 4]
+
+// Rounding decides whether things that only touch overlap, so each outline is drawn in by this
+// much.
+const slack = 1e-6
+
+// A rectangle on the pose's center line, which starts and ends this far ahead of it.
+pub fn outline(pose: Pose, from: F64, to: F64, width: F64) -> Outline {
+  (back, front, side) = (from + slack, to - slack, width / 2.0 - slack)
+  (x, y, heading) = (pose.position.x, pose.position.y, pose.heading)
+  arrays.map(
+    [(front, -side), (front, side), (back, side), (back, -side)],
+    ((ahead, right)) => point(
+      x + ahead * heading.x - right * heading.y,
+      y + ahead * heading.y + right * heading.x,
+    ),
+  )
+}
+
+fn is_right_of(place: Point, from: Point, to: Point) -> Bool {
+  (to.x - from.x) * (place.y - from.y) > (to.y - from.y) * (place.x - from.x)
+}
+
+fn surrounds(shape: Outline, place: Point) -> Bool {
+  [0, 1, 2, 3].all(i => is_right_of(place, shape[i], shape[(i + 1) % 4]))
+}
+
+// Two outlines meet if their edges cross, or if one is inside the other.
+pub fn meet(one: Outline, other: Outline) -> Bool {
+  for i in 0..4 {
+    for j in 0..4 {
+      (a, b, c, d) = (one[i], one[(i + 1) % 4], other[j], other[(j + 1) % 4])
+      if is_right_of(c, a, b) != is_right_of(d, a, b)
+          and is_right_of(a, c, d) != is_right_of(b, c, d) {
+        return true
+      }
+    }
+  }
+
+  surrounds(one, other[0]) or surrounds(other, one[0])
+}
+
+fn stack_at(x: F64) -> Outline {
+  outline(Pose { position: point(x, 1.4), heading: east }, -1.4, 1.4, 2.8)
+}
+
+// Whether a vehicle of the string is off the apron, or any two things are in the same place.
+pub fn is_crash(train: Train, traffic: Traffic) -> Bool {
+  string =
+    ([train.tractor] + train.carts.map(cart => cart.pose)).map(pose => outline(pose, 0.2, 3.0, 1.9))
+  for vehicle in string {
+    if not vehicle.all(corner => 0.0 <= corner.x <= 52.0 and 0.0 <= corner.y <= 26.0) {
+      return true
+    }
+  }
+
+  trucks = traffic.trucks.map(truck => outline(truck.pose, -2.4, 2.4, 2.2))
+  things = string + trucks + [stack_at(23.5), stack_at(32.5)]
+  for i, thing in things {
+    if things[..i].any(other => (other[0] - thing[0]).length() < 11.0 and meet(thing, other)) {
+      return true
+    }
+  }
+
+  false
+}
