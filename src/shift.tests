@@ -94,6 +94,39 @@ test "the shift stops when a flight closes" {
   expect shift.status() == :missed(:b) and shift.ticks == 1000
 }
 
+// Stands still until a flight closes, and expects the trucks to pass its belt ever more closely.
+fn Shift.expect_traffic_to_close_in(edit self, gate: Gate) {
+  belt = yard.belt(gate)
+  var lanes = List<F64>(), seconds_left = List<Int>()
+  while not @is_over() {
+    @advance()
+    expect not is_crash(@train, @traffic)
+    for truck in @traffic.trucks {
+      expect truck.pose.heading.forward().dot(belt.heading.forward()) == 0.0
+      lane = (truck.pose.position - belt.position).dot(belt.heading.forward())
+      if not lanes.has(lane) {
+        lanes.push(lane)
+        seconds_left.push(@ticks_left(gate) / 20)
+      }
+    }
+  }
+
+  expect @status() == :missed(gate) and lanes == [17.0, 13.5, 10.0, 7.0]
+  expect seconds_left[0] >= 45 and seconds_left[1..].map(seconds => seconds / 15) == [2, 1, 0]
+}
+
+test "the traffic closes in on the first bay as its time runs out" {
+  (count, gate) = each((2, Gate.b), (3, Gate.c), (4, Gate.d))
+  var shift = Shift.new(count)
+  shift.expect_traffic_to_close_in(gate)
+}
+
+test "after a delivery, the traffic starts on the next bay, by that flight's clock" {
+  count = each(2..=4)
+  var shift = lined_up_at(Gate.all[count - 1], count, 0.5)
+  shift.expect_traffic_to_close_in(Gate.all[count - 2])
+}
+
 test "a sharp fold spills bags from that cart, but only while it rolls" {
   var shift = Shift.new(2)
   shift.play(List.filled(6, Command.left) + [:gear_down], 0)

@@ -18,6 +18,28 @@ test "the lanes close in on the bay, but stay out of it and clear of the stacks"
   expect lanes == [17.0, 13.5, 10.0, 7.0]
 }
 
+test "trucks come more often as the flight nears closing, from each end in turn" {
+  var traffic = Traffic.new(), dispatches = List<(Int, F64, Bool)>()
+  for ticks_left in reverse 1..=1200 {
+    traffic.advance(:d, ticks_left, [])
+    if traffic.dispatched > dispatches.size and traffic.trucks.last() is some(truck) {
+      dispatches.push((ticks_left / 20, truck.pose.position.x, truck.pose.heading == south))
+    }
+  }
+
+  expect dispatches == [
+    (57, 17.0, true),
+    (45, 17.0, false),
+    (34, 13.5, true),
+    (26, 10.0, false),
+    (20, 10.0, true),
+    (14, 7.0, false),
+    (10, 7.0, true),
+    (6, 7.0, false),
+    (2, 7.0, true),
+  ]
+}
+
 test "a truck stops short of the string, waits, and goes back the way it came" {
   string = [Pose { position: point(0.0, 10.0), heading: east }.rectangle(0.0, 30.0, 2.0)]
   var traffic = Traffic.new()
