@@ -143,6 +143,64 @@ test "a sharp fold spills bags from that cart, but only while it rolls" {
   expect shift.train.has_fold(:sharp) and shift.bags().spilled == 2
 }
 
+// The angle at the hitch in front of each cart, in degrees.
+fn fold_angles(train: Train) -> List<F64> {
+  headings =
+    [train.tractor.heading.forward()] + train.carts.map(cart => cart.pose.heading.forward())
+  List.filled_by(train.carts.size, i => {
+    headings[i].cross(headings[i + 1]).atan2(headings[i].dot(headings[i + 1])).abs().to_degrees()
+  })
+}
+
+// Plays each command for its number of ticks, and returns what each cart has spilled. After every
+// tick, it checks that against the rules in NOTES.md.
+fn checked_spills(count: CartCount, turns: [(Command, Int)]) -> List<Int> {
+  var shift = Shift.new(count), spilled = List.filled(count, 0), last_fold_tick = -100
+  for (command, ticks) in turns {
+    shift.apply(command)
+    for _ in 0..ticks {
+      (now, was_at, speed) =
+        (shift.ticks, shift.train.tractor, shift.controls.gear.next_speed(shift.speed))
+      shift.advance()
+      if shift.train.tractor != was_at and now - last_fold_tick >= 12 {
+        for i, angle in fold_angles(shift.train) {
+          if angle > 60.0 {
+            spilled[i] += 1
+            last_fold_tick = now
+          }
+        }
+      }
+
+      if shift.news is some((tick, :bumped(_))) and tick == now and speed.abs() > 16 {
+        spilled[shift.train.carts.size - 1] += 1
+      }
+
+      expect shift.spills() == spilled.map(bags => min(bags, 12))
+    }
+  }
+
+  shift.spills()
+}
+
+fn Shift.spills(self) -> List<Int> { @loads.map(load => load.spilled.size) }
+
+test "whatever is pressed, each cart spills just what its folds and the bumps call for" (
+  count: CartCount,
+  turns: List<(Command, u8)>,
+) {
+  _ = checked_spills(count, turns.map(((command, ticks)) => (command, Int(ticks) / 4)))
+}
+
+test "every hitch spills from its own cart, going forward and in reverse" {
+  circle = List.filled(5, (Command.left, 0)) + [(:gear_up, 300), (:brake, 10)]
+  expect checked_spills(4, circle) == [0, 0, 6, 3]
+  expect checked_spills(4, circle + [(:center, 0), (:gear_down, 200)]) == [4, 0, 9, 9]
+
+  tighter = List.filled(6, (Command.left, 0)) + [(:gear_up, 140), (:brake, 10)]
+  expect checked_spills(4, tighter) == [0, 4, 2, 0]
+  expect checked_spills(4, tighter + [(:center, 0), (:gear_down, 200)]) == [4, 8, 4, 0]
+}
+
 test "a cart that's rocked in a fold runs out of bags" {
   var shift = Shift.new(1)
   shift.play(List.filled(6, Command.left) + [:gear_down], 60)
@@ -158,6 +216,22 @@ test "a bump in second gear spills a bag, which is then not delivered" {
   var shift = lined_up_at(:a, 1, 3.0)
   shift.play([:gear_down, :gear_down], 60)
   expect shift.bags() == Bags { delivered: 11, spilled: 1 }
+}
+
+test "a hard bump spills from the last cart, whichever way the string was going" {
+  count = each(1..=4)
+  gear = each(Command.gear_up, Command.gear_down)
+  var shift = Shift.new(count)
+  shift.play([gear, gear], 0)
+  while shift.news is none { shift.advance() }
+  expect shift.spills() == List.filled(count - 1, 0) + [1]
+}
+
+test "after a delivery, a hard bump spills from the cart that's now last" {
+  var shift = lined_up_at(:d, 4, 0.5)
+  shift.advance()
+  shift.play([:gear_down, :gear_down], 60)
+  expect shift.news is some((_, :bumped(:wall))) and shift.spills() == [0, 0, 1, 0]
 }
 
 test "a bump in first gear spills nothing" {
