@@ -73,6 +73,14 @@ test "creeping back until the belt stops the cart delivers it too" {
   expect shift.status() is :finished and shift.load_for(:a).delivered == 12
 }
 
+test "a delivery puts the lever at stop, so the rest of the string stays where it is" {
+  var shift = lined_up_at(:d, 4, 0.5)
+  before = shift.train
+  shift.play([:left, each(Command.gear_up, Command.gear_down)], 20)
+  expect shift.controls == Controls { wheel: -1, gear: :stop }
+  expect shift.train.tractor == before.tractor and shift.train.carts == before.carts[..3]
+}
+
 test "the wrong cart isn't delivered" {
   var shift = lined_up_at(:c, 4, 0.5)
   shift.play([], 20)
@@ -261,6 +269,15 @@ test "the marks show where every cart really goes" {
 test "the marks end at the belt" {
   forecast = lined_up_at(:b, 2, 2.1).forecast()
   expect forecast.size == 5 and 25.9 < forecast[4].carts[1].pose.at(0.2).y <= 26.0
+}
+
+test "the marks end at a truck, ahead of the string or behind it" {
+  // Either way, the truck's side is 1.4 meters from the string.
+  (meters, command) = each((7.5, Command.gear_up), (19.3, Command.gear_down))
+  var shift = Shift { ..lined_up_at(:d, 1, meters), traffic: traffic_crossing(:d, at: 19.0) }
+  shift.apply(command)
+  forecast = shift.forecast()
+  expect forecast.size == 2 and not forecast.any(train => is_crash(train, shift.traffic))
 }
 
 test "the string can't be driven through a truck" {
