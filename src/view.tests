@@ -122,6 +122,23 @@ test "a finished shift shows its time and bags, and leads on to one with another
   expect game.play("\r").contains("Bogota 0:50")
 }
 
+// If a change to the handling breaks this, test/delivery.stet needs new legs too.
+test "the legs that test/delivery.stet drives end in a delivery, even if each starts late" {
+  late_ticks = each(0, 1, 5, 35)
+  var game = Game.new("1")
+  for keys in [up, left.repeat(5) + down, "c{left}{up}", "c\x1b[C\x1b[C{down}"] {
+    for _ in 0..late_ticks { game.app.advance() }
+    _ = game.play(keys)
+    while game.app.race is some(race)
+        and race.is_running()
+        and race.shift.controls.gear is not :stop {
+      game.app.advance()
+    }
+  }
+
+  expect game.play("", ticks: 1).contains("Every cart made its flight.")
+}
+
 test "a missed flight ends the shift with its bags aboard" {
   var game = Game.new("1")
   _ = game.play("{up} ")
