@@ -18,8 +18,20 @@ pub type CartCount = Int where 1 <= it <= 4
 // The gates that a shift serves, in the order that their flights close.
 pub fn route(count: CartCount) -> List<Gate> { Gate.all[..count].reversed() }
 
+// The second at which each flight of a shift closes, from gate A on.
+spec fn timetable(count: CartCount) -> [Int] {
+  match count {
+    1 => [45]
+    2 => [95, 50]
+    3 => [155, 110, 60]
+    4 => [205, 160, 110, 50]
+  }
+}
+
 // The first tick of the shift at which this gate's flight is closed.
 pub fn Gate.closing_tick(self, count: CartCount) -> Size {
+  claim if Int(self) < count { result == 20 * timetable(count)[Int(self)] }
+
   Gate.all[..count].sum(gate => if Int(gate) >= Int(self) { Int(gate.seconds) } else { 0 })
     * ticks_per_second
 }

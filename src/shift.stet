@@ -88,8 +88,20 @@ spec fn is_delivery_due(shift: Shift) -> Bool {
     and shift.ticks < last.gate.closing_tick(shift.cart_count)
 }
 
+// The last cart is stopped, and parked by the bay's own measurements, before its flight closes.
+spec fn has_stopped_in_bay(shift: Shift, slack: F64) -> Bool {
+  shift.train.carts.last() is some(last)
+    and shift.speed == 0
+    and yard.is_parked(last, slack)
+    and shift.ticks < last.gate.closing_tick(shift.cart_count)
+}
+
 pub fn Shift.advance(edit self) {
   claim @train.carts.size == old @train.carts.size - if is_delivery_due(old self) { 1 } else { 0 }
+
+  // Only a cart that has stopped in its bay is unhooked, and such a cart always is.
+  claim if @train.carts.size < old @train.carts.size { has_stopped_in_bay(old self, 1e-4) }
+  claim if has_stopped_in_bay(old self, -1e-4) { @train.carts.size == old @train.carts.size - 1 }
 
   :under_way(gate) = @status() else return
   if @speed == 0 and yard.fit(@train.carts[Int(gate)]) is :parked {

@@ -56,12 +56,18 @@ spec fn last_coupling(tractor: Pose, carts: [Cart], count: Int) -> Point {
   if 0 < count <= carts.size { carts[count - 1].pose.position } else { tractor.position }
 }
 
+// The prover needs some range to follow the rounding.
+pub spec fn is_on_airfield(pose: Pose) -> Bool {
+  pose.position.x.abs() <= 2e4 and pose.position.y.abs() <= 2e4
+}
+
 pub type Train { pub readonly tractor: Pose, pub readonly carts: List<Cart> }
   // The carts are always A, B, C and D in that order, as far as the string goes.
   claim @carts.size <= 4
   claim every i, cart in @carts { Int(cart.gate) == i }
   // Each is always the same distance behind the vehicle that pulls it.
   claim is_strung(@tractor, @carts)
+  claim every cart in @carts { is_on_airfield(cart.pose) }
 
 // Returns a straight string behind the tractor.
 pub fn Train.new(tractor: Pose, count: CartCount) -> Train {
@@ -79,7 +85,7 @@ pub fn Train.new(tractor: Pose, count: CartCount) -> Train {
 // A cart is placed afresh from its leader on every move, so rounding can't stretch the string.
 fn hitched_to(coupling: Point, heading: Heading) -> Pose {
   require coupling.x.abs() <= 1e4, coupling.y.abs() <= 1e4
-  claim is_hitched(coupling, result.position)
+  claim is_hitched(coupling, result.position) and is_on_airfield(result)
 
   Pose { position: coupling - heading.forward() * pitch, heading }
 }

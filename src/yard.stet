@@ -1,7 +1,9 @@
 // The apron, its bays and what stands on it. Its northwest corner is at (0, 0).
 import ./gates { CartCount, Gate }
-import ./geometry { Heading, Pose, Rectangle, east, north, point, south, west }
-import ./train { Cart, Train, body, pitch }
+import ./geometry { Heading, Point, Pose, Rectangle, east, north, point, south, west }
+import ./train { Cart, Train, body, is_on_airfield, pitch }
+
+part proofs/yard
 
 pub const width = 52.0
 pub const height = 26.0
@@ -48,26 +50,55 @@ pub fn has_room_for(shape: Rectangle) -> Bool {
 
 pub type Fit = outside | crooked | parked
 
-// The prover needs some range to follow the rounding.
-spec fn is_within_10_km(cart: Pose) -> Bool {
-  cart.position.x.abs() <= 1e4 and cart.position.y.abs() <= 1e4
+// The edges of each bay, written out afresh so that a slip in `belt` or `bay` can't move them.
+spec fn is_in_bay(gate: Gate, x: F64, y: F64, slack: F64) -> Bool {
+  match gate {
+    :a => 26.0 - slack <= x <= 30.0 + slack and 0.0 - slack <= y <= 4.8 + slack
+    :b => 20.0 - slack <= x <= 24.0 + slack and 21.2 - slack <= y <= 26.0 + slack
+    :c => 47.2 - slack <= x <= 52.0 + slack and 5.0 - slack <= y <= 9.0 + slack
+    :d => 0.0 - slack <= x <= 4.8 + slack and 17.0 - slack <= y <= 21.0 + slack
+  }
 }
 
-spec fn is_at_belt(cart: Pose, own_belt: Pose) -> Bool {
-  (cart.position.x - own_belt.position.x).abs() <= 6.0
-    and (cart.position.y - own_belt.position.y).abs() <= 6.0
-    and cart.heading.x * own_belt.heading.x + cart.heading.y * own_belt.heading.y >= 0.96
+// Whether the point of a cart that's this far ahead of its coupling and to its right is in its bay.
+spec fn has_in_bay(cart: Cart, ahead: F64, right: F64, slack: F64) -> Bool {
+  x = cart.pose.position.x + ahead * cart.pose.heading.x - right * cart.pose.heading.y
+  y = cart.pose.position.y + ahead * cart.pose.heading.y + right * cart.pose.heading.x
+  is_in_bay(cart.gate, x, y, slack)
+}
+
+// The cosine of the angle between the way that a cart faces and the way out of its bay.
+spec fn straightness(cart: Cart) -> F64 {
+  match cart.gate {
+    :a => cart.pose.heading.y
+    :b => -cart.pose.heading.y
+    :c => -cart.pose.heading.x
+    :d => cart.pose.heading.x
+  }
+}
+
+spec fn is_inside(cart: Cart, slack: F64) -> Bool {
+  has_in_bay(cart, 3.0, -0.95, slack)
+    and has_in_bay(cart, 3.0, 0.95, slack)
+    and has_in_bay(cart, 0.2, 0.95, slack)
+    and has_in_bay(cart, 0.2, -0.95, slack)
+}
+
+// All four corners of the cart are in its own bay, and it's within 15 degrees of straight, tail
+// first. `slack` allows for rounding: it loosens both limits, or tightens them if it's negative.
+pub spec fn is_parked(cart: Cart, slack: F64) -> Bool {
+  is_inside(cart, slack) and straightness(cart) >= 0.965926 - slack
 }
 
 // Says how a cart stands in its own bay. It's inside only if all four corners are.
 pub fn fit(cart: Cart) -> Fit {
-  // A cart never counts as parked from across the apron, sideways or nose first.
-  claim if result is :parked and is_within_10_km(cart.pose) {
-    is_at_belt(cart.pose, belt(cart.gate))
-  } by {
-    cases cart.gate
-  }
+  // It's parked exactly when it's inside its bay and lined up, give or take a tenth of a
+  // millimeter.
+  claim if is_on_airfield(cart.pose) and result is :parked { is_parked(cart, 1e-4) }
+  claim if is_on_airfield(cart.pose) and is_parked(cart, -1e-4) { result is :parked }
 
+  proof if is_on_airfield(cart.pose) { inside_is_judged_right(cart) }
+  proof straightness_is_the_cosine(cart)
   own_bay = bay(cart.gate)
   if not body(cart.pose).corners().all(corner => own_bay.has(corner)) { return :outside }
   cosine = cart.pose.heading.forward().dot(own_bay.heading.forward())
