@@ -11,8 +11,18 @@ const skid_ratio = 0.5
 
 pub type Obstacle = wall | truck | own_string
 
+// No vehicle of the string is in a wall, a stack, a truck or another of its vehicles.
+pub spec fn is_clear(train: Train, traffic: Traffic) -> Bool {
+  train.is_untangled() and every i in 0..=train.carts.size {
+    yard.has_room_for(train.vehicle(i))
+      and every truck in traffic.trucks { not truck.body().overlaps(train.vehicle(i)) }
+  }
+}
+
 // Returns what keeps the train from standing here, if anything does.
 fn obstacle_for(train: Train, traffic: Traffic) -> Obstacle? {
+  claim (result is none) == is_clear(train, traffic)
+
   bodies = train.bodies()
   if not bodies.all(body => yard.has_room_for(body)) { return :wall }
   if bodies.any(body => traffic.is_in_the_way(body)) { return :truck }
@@ -35,6 +45,14 @@ fn slips_past(obstacle: Obstacle, step: Step) -> List<Slip> {
 
 pub fn attempt(train: Train, step: Step, wheel: Wheel, traffic: Traffic) -> Attempt {
   claim if result is :moved(after) { after.carts.size == train.carts.size }
+
+  // However the string rolls, skids or drags, it ends up clear of everything.
+  claim if result is :moved(after) { is_clear(after, traffic) }
+
+  // If it can just roll, it does.
+  claim if is_clear(train.moved(step, wheel), traffic) {
+    result is :moved(after) and identical(after, train.moved(step, wheel))
+  }
 
   rolled = train.moved(step, wheel)
   obstacle = obstacle_for(rolled, traffic) else return :moved(rolled)

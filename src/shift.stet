@@ -2,7 +2,7 @@
 import ./controls { Command, Controls, Gear, Speed, meters_per_tick, ticks_per_second }
 import ./gates { CartCount, Gate }
 import ./load { Load }
-import ./movement { Obstacle, attempt }
+import ./movement { Obstacle, attempt, is_clear }
 import ./traffic { Traffic }
 import ./train { Cart, Train }
 import ./yard
@@ -169,6 +169,8 @@ fn spill(edit load: Load, cart: Cart) {
 // Returns where the string will be if the wheel stays as it is, every half meter until it would hit
 // something. It looks backward unless the tractor is in a forward gear.
 pub fn Shift.forecast(self) -> List<Train> {
+  claim every later in result { is_clear(later, @traffic) }
+
   step = if @controls.gear.speed > 0 { 0.5 } else { -0.5 }
   var forecast = List<Train>(), train = @train
   for _ in 0..forecast_steps {

@@ -148,13 +148,30 @@ pub fn Train.has_fold(self, fold: Fold) -> Bool {
   @carts.any(cart => @fold(Int(cart.gate)) == fold)
 }
 
+// Vehicle 0 is the tractor, and the carts follow.
+pub spec fn Train.vehicle(self, index: Int) -> Rectangle {
+  body(if 0 < index <= @carts.size { @carts[index - 1].pose } else { @tractor })
+}
+
+// No vehicle overlaps another.
+pub spec fn Train.is_untangled(self) -> Bool {
+  every i in 0..=@carts.size {
+    every j in 0..i { not @vehicle(j).overlaps(@vehicle(i)) }
+  }
+}
+
 // The tractor's body, and then each cart's.
 pub fn Train.bodies(self) -> List<Rectangle> {
+  claim result.size == @carts.size + 1
+  claim every i, shape in result { identical(shape, @vehicle(i)) }
+
   [body(@tractor)] + @carts.map(cart => body(cart.pose))
 }
 
 // Neighbors touch when their hitch folds a little past a right angle.
 pub fn Train.is_jackknifed(self) -> Bool {
+  claim result == not @is_untangled()
+
   bodies = @bodies()
   for i, one in bodies {
     if bodies[..i].any(other => other.overlaps(one)) { return true }
