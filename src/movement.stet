@@ -20,7 +20,7 @@ pub spec fn is_clear(train: Train, traffic: Traffic) -> Bool {
 }
 
 // Returns what keeps the train from standing here, if anything does.
-fn obstacle_for(train: Train, traffic: Traffic) -> Obstacle? {
+pub fn obstacle_for(train: Train, traffic: Traffic) -> Obstacle? {
   claim (result is none) == is_clear(train, traffic)
 
   bodies = train.bodies()

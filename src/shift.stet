@@ -2,7 +2,7 @@
 import ./controls { Command, Controls, Gear, Speed, meters_per_tick, ticks_per_second }
 import ./gates { CartCount, Gate }
 import ./load { Load }
-import ./movement { Obstacle, attempt, is_clear }
+import ./movement { Obstacle, attempt, is_clear, obstacle_for }
 import ./traffic { Traffic }
 import ./train { Cart, Train }
 import ./yard
@@ -37,13 +37,13 @@ pub type Shift {
   claim @train.carts.size <= @loads.size and @loads.size == @cart_count
   // A cart is hitched if and only if it hasn't been delivered.
   claim every i, load in @loads { (load.delivery_tick is none) == (i < @train.carts.size) }
+  // No vehicle of the string is ever in a wall, a truck or another.
+  claim is_clear(@train, @traffic)
 
 pub fn Shift.new(cart_count: CartCount) -> Shift {
-  Shift {
-    cart_count,
-    train: yard.starting_train(cart_count),
-    loads: List.filled(cart_count, Load.new()),
-  }
+  train = yard.starting_train(cart_count)
+  if obstacle_for(train, Traffic.new()) is not none { panic("the four starting places are clear") }
+  Shift { cart_count, train, loads: List.filled(cart_count, Load.new()) }
 }
 
 pub fn Shift.load_for(self, gate: Gate) -> Load { @loads[Int(gate)] }

@@ -131,6 +131,7 @@ pub fn Train.moved(self, step: Step, wheel: Wheel, slip: Slip = :rolling) -> Tra
 pub fn Train.unhook(edit self) {
   require @carts.size > 0
   claim @carts.size == old @carts.size - 1
+  claim identical(@tractor, old @tractor) and identical(@carts, (old @carts)[..@carts.size])
 
   @carts.truncate(@carts.size - 1)
 }
