@@ -96,12 +96,55 @@ spec fn has_stopped_in_bay(shift: Shift, slack: F64) -> Bool {
     and shift.ticks < last.gate.closing_tick(shift.cart_count)
 }
 
+// Whether a tick of driving shakes a bag off this cart: the last one, if the string was stopped
+// short from above first gear's speed, or one that rolls in a sharp fold when a spill is due.
+spec fn is_shaken(before: Shift, after: Shift, index: Size) -> Bool {
+  if after.speed == 0 {
+    index == before.train.carts.size - 1
+      and before.controls.gear.next_speed(before.speed).abs() > 16
+  } else {
+    before.ticks >= before.next_spill_tick
+      and index < after.train.carts.size
+      and after.train.fold(index) is :sharp
+  }
+}
+
+spec fn has_spilled(before: Load, after: Load, is_shaken_off: Bool) -> Bool {
+  after.aboard == (if is_shaken_off { max(before.aboard - 1, 0) } else { before.aboard })
+    and after.delivered == before.delivered
+    and after.delivery_tick == before.delivery_tick
+}
+
 pub fn Shift.advance(edit self) {
   claim @train.carts.size == old @train.carts.size - if is_delivery_due(old self) { 1 } else { 0 }
 
   // Only a cart that has stopped in its bay is unhooked, and such a cart always is.
   claim if @train.carts.size < old @train.carts.size { has_stopped_in_bay(old self, 1e-4) }
   claim if has_stopped_in_bay(old self, -1e-4) { @train.carts.size == old @train.carts.size - 1 }
+
+  // A delivery puts all of that cart's bags on the belt and the lever at stop, and moves nothing.
+  claim if is_delivery_due(old self) {
+    @loads[@train.carts.size].delivered == (old @loads)[@train.carts.size].aboard
+      and @loads[@train.carts.size].delivery_tick == old @ticks
+      and @controls.gear is :stop
+      and every i, load in @loads { i == @train.carts.size or identical(load, (old @loads)[i]) }
+  }
+
+  // Otherwise a cart loses a bag exactly when its own hitch or a hard bump shakes one off.
+  claim if not (old self).is_over() and not is_delivery_due(old self) {
+    every i, load in @loads {
+      has_spilled((old @loads)[i], load, is_shaken(old self, self, i))
+    }
+  }
+
+  // A speed of 0 means that the string really is standing still.
+  claim if @speed == 0 {
+    identical(@train.tractor, old @train.tractor)
+      and identical(@train.carts, (old @train.carts)[..@train.carts.size])
+  }
+
+  // The clock runs until the shift is over, and then nothing changes.
+  claim if (old self).is_over() { identical(self, old self) } else { @ticks == old @ticks + 1 }
 
   :under_way(gate) = @status() else return
   if @speed == 0 and yard.fit(@train.carts[Int(gate)]) is :parked {
@@ -149,10 +192,21 @@ fn Shift.bump(edit self, obstacle: Obstacle) {
 }
 
 fn Shift.spill_at_folds(edit self) {
-  claim identical(@train, old @train)
+  claim identical(self, Shift { ..old self, loads: @loads, next_spill_tick: @next_spill_tick })
+  claim every i, load in @loads {
+    has_spilled(
+      (old @loads)[i],
+      load,
+      @ticks >= old @next_spill_tick and i < @train.carts.size and @train.fold(i) is :sharp,
+    )
+  }
 
   if @ticks < @next_spill_tick { return }
   for i, cart in @train.carts {
+    invariant every j, load in @loads {
+      has_spilled((old @loads)[j], load, j < i and @train.fold(j) is :sharp)
+    }
+
     if @train.fold(i) is :sharp {
       spill(edit @loads[i], cart)
       @next_spill_tick = @ticks + ticks_between_spills
