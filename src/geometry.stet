@@ -4,6 +4,8 @@
 // the same keys always give the same drive.
 import vectors
 
+part proofs/geometry
+
 pub type Point = vectors.Vec2<F64>
 
 pub fn point(x: F64, y: F64) -> Point { Point { x, y } }
@@ -82,8 +84,34 @@ pub fn Rectangle.reach(self, axis: Point) -> F64 {
   axis.dot(@heading.forward()).abs() * @half_length + axis.dot(@heading.right()).abs() * @half_width
 }
 
+// The point is at least a millimeter inside the rectangle. The prover needs some range to follow
+// the rounding, so this is only for rectangles of up to 200 meters, on the airfield.
+pub spec fn Rectangle.has_well_inside(self, place: Point) -> Bool {
+  dx = place.x - @center.x
+  dy = place.y - @center.y
+  @center.x.abs() <= 3e4
+    and @center.y.abs() <= 3e4
+    and place.x.abs() <= 3e4
+    and place.y.abs() <= 3e4
+    and 0.0 <= @half_length <= 100.0
+    and 0.0 <= @half_width <= 100.0
+    and (dx * @heading.x + dy * @heading.y).abs() <= @half_length - 1e-3
+    and (dy * @heading.x - dx * @heading.y).abs() <= @half_width - 1e-3
+}
+
 // Two rectangles are apart only if there's a gap between them along one of their four axes.
 pub fn Rectangle.overlaps(self, other: Rectangle) -> Bool {
   axes = [@heading.forward(), @heading.right(), other.heading.forward(), other.heading.right()]
   axes.all(axis => (other.center - @center).dot(axis).abs() < @reach(axis) + other.reach(axis))
+}
+
+// `overlaps` never misses two rectangles that stand on the same ground.
+pub proof fn shared_ground_overlaps(one: Rectangle, other: Rectangle, place: Point) {
+  require one.has_well_inside(place), other.has_well_inside(place)
+  claim one.overlaps(other)
+
+  no_gap_along(one, other, place, one.heading.forward())
+  no_gap_along(one, other, place, one.heading.right())
+  no_gap_along(one, other, place, other.heading.forward())
+  no_gap_along(one, other, place, other.heading.right())
 }

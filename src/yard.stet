@@ -44,6 +44,14 @@ pub fn starting_train(count: CartCount) -> Train {
 }
 
 pub fn has_room_for(shape: Rectangle) -> Bool {
+  claim if result {
+    every corner in shape.corners() { 0.0 <= corner.x <= 52.0 and 0.0 <= corner.y <= 26.0 }
+  }
+
+  claim if result {
+    every stack in stacks { not stack.overlaps(shape) }
+  }
+
   shape.corners().all(corner => 0.0 <= corner.x <= width and 0.0 <= corner.y <= height)
     and not stacks.any(stack => stack.overlaps(shape))
 }
