@@ -1,3 +1,4 @@
+import ./driver { drive_shift }
 import ./geometry { Pose }
 
 test "the ghost drives just as I did, whatever I press while it does" (
@@ -38,4 +39,30 @@ fn App.advance_noting(edit self, edit poses: List<Pose>) {
   was_running = @current().is_running()
   @advance()
   if was_running { poses.push(@current().shift.train.tractor) }
+}
+
+test "a shift that's abandoned leaves no ghost" {
+  var app = App {}
+  app.start(1)
+  app.with_race(race => race.press(:gear_down))
+  for _ in 0..100 { app.advance() }
+  app.start(1)
+  expect app.current().rival is none and app.records.all().is_empty() and app.saving is :up_to_date
+}
+
+test "a finished shift leads on to one with another cart, as far as four" {
+  (count, next) = each((1, some(2)), (2, some(3)), (3, some(4)), (4, none))
+  expect next_shift(drive_shift(count).shift) == next
+}
+
+test "each delivery is timed against the ghost's delivery of the same cart" {
+  (mine, ghosts) = (drive_shift(2, pace: 10), drive_shift(2))
+  var app = App {}
+  app.records.offer(Record.of(ghosts.recording))
+  app.start(2)
+  race = Race { ..app.current(), shift: mine.shift }
+  for gate in [Gate.a, :b] {
+    ticks = [mine, ghosts].filter_map(driver => driver.shift.load_for(gate).delivery_tick)
+    expect race.gap(gate) == ticks[0] - ticks[1]
+  }
 }

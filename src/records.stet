@@ -7,6 +7,11 @@ import ./shift { Shift }
 pub data Score { carts: Size, bags: Size, tick: Size }
 
 pub fn score(shift: Shift) -> Score {
+  claim result.carts == shift.loads.count(load => load.delivery_tick is not none)
+  claim result.bags == shift.loads.sum(load => load.delivered)
+  claim every load in shift.loads { (load.delivery_tick else 0) <= result.tick }
+  claim result.tick == 0 or any load in shift.loads { load.delivery_tick == result.tick }
+
   ticks = shift.loads.filter_map(load => load.delivery_tick)
   Score { carts: ticks.size, bags: shift.bags().delivered, tick: ticks.max() else 0 }
 }
@@ -24,6 +29,7 @@ pub type Record {
   pub readonly ending: Shift,
   pub readonly score: Score,
 }
+  claim @score == score(@ending)
 
 pub fn Record.of(recording: Recording) -> Record {
   ending = recording.replay()
@@ -54,6 +60,14 @@ pub fn Records.offer(edit self, record: Record) {
   // A better run is never turned away.
   claim @by_cart_count.get(record.recording.cart_count) is some(kept)
     and is_no_worse(kept.score, record.score)
+
+  // It's kept whole if it's better, and otherwise nothing changes, even in a tie.
+  claim if (old @by_cart_count).get(record.recording.cart_count) is some(before)
+      and is_no_worse(before.score, record.score) {
+    identical(self, old self)
+  } else {
+    @by_cart_count.get(record.recording.cart_count) is some(kept) and identical(kept, record)
+  }
 
   count = record.recording.cart_count
   if @by_cart_count.get(count) is some(best) and not record.score.beats(best.score) { return }

@@ -34,3 +34,12 @@ test "each shift keeps its own best run" {
     expect records.best(1)?.recording == kept.recording and records.best(2) is none
   }
 }
+
+test "a missed flight's run is scored by what it did deliver" {
+  driver = drive_shift(2)
+  first_delivery = driver.shift.load_for(:b).delivery_tick else panic("the driver won")
+  presses = driver.recording.presses.filter(press => press.tick <= first_delivery)
+  record = Record.of(Recording { cart_count: 2, presses })
+  expect record.ending.status() == :missed(:a)
+  expect record.score == Score { carts: 1, bags: 12, tick: first_delivery }
+}

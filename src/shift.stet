@@ -50,10 +50,14 @@ pub fn Shift.load_for(self, gate: Gate) -> Load { @loads[Int(gate)] }
 
 pub fn Shift.bags(self) -> Bags {
   claim result.delivered + result.aboard + result.spilled == 12 * @cart_count
+  claim result.delivered == @loads.sum(load => load.delivered)
+  claim result.aboard == @loads.sum(load => load.aboard)
 
   var bags = Bags {}
   for done, load in @loads {
     invariant bags.delivered + bags.aboard + bags.spilled == 12 * done
+    invariant bags.delivered == @loads[..done].sum(each => each.delivered)
+    invariant bags.aboard == @loads[..done].sum(each => each.aboard)
 
     bags.delivered += load.delivered
     bags.aboard += load.aboard
