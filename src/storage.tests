@@ -22,6 +22,16 @@ test "a ghost comes back from the file, and a worse run doesn't overwrite it" {
   expect saved_recording(1) == won
 }
 
+const saved_tonight: [u8] = embed "golden/tonight.json"
+
+// If this fails, the change alters how players' saved ghosts drive.
+test "a ghost that an earlier version saved still makes its four deliveries, to the tick" {
+  Fs.files["ghosts.json"] = copy saved_tonight
+  best = load("ghosts.json").best(4) else panic("the file has a ghost")
+  expect best.ending.loads.filter_map(cart => cart.delivery_tick) == [1891, 1251, 827, 155]
+  expect best.ending.loads.map(cart => cart.delivered) == [10, 12, 12, 12]
+}
+
 test "games that save at the same time keep each other's best runs" {
   won = drive_shift(1).recording
   runs = [Recording { cart_count: 1 }, won, Recording { cart_count: 2 }]
