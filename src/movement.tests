@@ -23,6 +23,19 @@ test "a string scrapes along a wall that it meets at a glance, but not one that 
   expect stopped_by(string_at(10.0, 20.0, east.turned(1.0)), 0) == :wall
 }
 
+test "a string scrapes along each of the four walls" {
+  (x, y, along) =
+    each((10.0, 25.0, east), (1.0, 10.0, south), (12.0, 1.0, west), (51.0, 16.0, north))
+  var train = string_at(x, y, along)
+  for _ in 0..60 {
+    :moved(next) = attempt(train, 0.1, 1, Traffic.new()) else panic("it was stopped")
+    train = next
+    expect not is_crash(train, Traffic.new())
+  }
+
+  expect obstacle_for(train.moved(0.1, 1), Traffic.new()) == :wall
+}
+
 test "a string that's flat against a wall can steer away from it" {
   flat = string_at(10.0, 25.04, east)
   expect stopped_by(flat, -1) is none

@@ -65,6 +65,7 @@ test "a cart is delivered once it stops in its bay, and not while it rolls" {
   expect shift.train.carts.map(cart => cart.gate) == [:a, :b, :c]
   expect shift.load_for(:d).delivered == 12 and shift.load_for(:d).delivery_tick == 28
   expect shift.load_for(:c).aboard == 12
+  expect shift.news is some((28, :delivered(cart))) and cart.gate is :d
 }
 
 test "creeping back until the belt stops the cart delivers it too" {
@@ -161,7 +162,7 @@ fn fold_angles(train: Train) -> List<F64> {
 }
 
 // Plays each command for its number of ticks, and returns what each cart has spilled. After every
-// tick, it checks that against the rules in NOTES.md.
+// tick, it checks that against the rules in NOTES.md, and that each bag fell beside its own cart.
 fn checked_spills(count: CartCount, turns: [(Command, Int)]) -> List<Int> {
   var shift = Shift.new(count), spilled = List.filled(count, 0), last_fold_tick = -100
   for (command, ticks) in turns {
@@ -169,6 +170,7 @@ fn checked_spills(count: CartCount, turns: [(Command, Int)]) -> List<Int> {
     for _ in 0..ticks {
       (now, was_at, speed) =
         (shift.ticks, shift.train.tractor, shift.controls.gear.next_speed(shift.speed))
+      had_spilled = shift.spills()
       shift.advance()
       if shift.train.tractor != was_at and now - last_fold_tick >= 12 {
         for i, angle in fold_angles(shift.train) {
@@ -184,6 +186,10 @@ fn checked_spills(count: CartCount, turns: [(Command, Int)]) -> List<Int> {
       }
 
       expect shift.spills() == spilled.map(bags => min(bags, 12))
+      for i, cart in shift.train.carts {
+        fallen = shift.loads[i].spilled[had_spilled[i]..]
+        expect fallen.all(place => (place - cart.pose.at(1.6)).length() < 2.2)
+      }
     }
   }
 
@@ -266,6 +272,15 @@ test "the marks show where every cart really goes" {
   }
 }
 
+test "the marks are the same in both gears of a direction" {
+  var shift = Shift.new(2)
+  gear = each(Command.gear_up, Command.gear_down)
+  shift.play([:left, gear], 0)
+  in_first_gear = shift.forecast()
+  shift.apply(gear)
+  expect shift.forecast() == in_first_gear
+}
+
 test "the marks end at the belt" {
   forecast = lined_up_at(:b, 2, 2.1).forecast()
   expect forecast.size == 5 and 25.9 < forecast[4].carts[1].pose.at(0.2).y <= 26.0
@@ -285,6 +300,7 @@ test "the string can't be driven through a truck" {
   shift = Shift { ..shift, traffic: traffic_crossing(:d, at: 17.5) }
   shift.play([:gear_up], 12)
   expect shift.news is some((_, :bumped(:truck))) and shift.speed == 0
+  expect shift.controls.gear is :stop
 }
 
 // Traffic whose first truck has come this far south, on the outermost lane of a gate.

@@ -40,6 +40,30 @@ test "trucks come more often as the flight nears closing, from each end in turn"
   ]
 }
 
+test "on an open lane, every truck crosses the whole apron and then leaves" {
+  gate = each(Gate.all)
+  across = if gate is :a | :b { 52.0 } else { 26.0 }
+  var traffic = Traffic { dispatched: each(0, 1) }
+  traffic.dispatch(gate, 1200, [])
+  traffic.ticks_to_dispatch = 1000
+  start = traffic.trucks[0].pose.position
+  var last_seen = start
+  for _ in 0..300 {
+    traffic.advance(gate, 1200, [])
+    if traffic.trucks.first() is some(truck) { last_seen = truck.pose.position }
+  }
+
+  expect traffic.trucks.is_empty() and (last_seen - start).length() >= across + truck_length
+}
+
+test "a truck that's let through goes on, and is as patient the next time" {
+  string = [Pose { position: point(0.0, 10.0), heading: east }.rectangle(0.0, 30.0, 2.0)]
+  var traffic = Traffic.new()
+  traffic.run(:d, 5, string)
+  traffic.run(:d, 1, [])
+  expect traffic.trucks[0].pose.position.y > 10.0 and traffic.trucks[0].ticks_waited == 0
+}
+
 test "a truck stops short of the string, waits, and goes back the way it came" {
   string = [Pose { position: point(0.0, 10.0), heading: east }.rectangle(0.0, 30.0, 2.0)]
   var traffic = Traffic.new()

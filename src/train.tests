@@ -67,3 +67,10 @@ test "a fold is tight past 45 degrees and sharp past 60" {
   expect train.fold(0)
     == if angle > 60.0 { Fold.sharp } else if angle > 45.0 { :tight } else { :easy }
 }
+
+test "a fold is found at any hitch" {
+  train = straight(4).driven(each(0..=40), 5)
+  angles = List.filled_by(4, i => train.angle_at(i))
+  expect train.has_fold(:sharp) == angles.any(angle => angle > 60.0)
+  expect train.has_fold(:tight) == angles.any(angle => 45.0 < angle <= 60.0)
+}
