@@ -37,6 +37,12 @@ pub fn drive_shift(count: CartCount, pace: Int = 8) -> Driver {
   driver
 }
 
+// A run whose cart enters its bay crooked, and swings straight just before the belt stops it.
+pub fn swerve() -> Recording {
+  start = (List.filled(2, Command.left) + [:gear_down]).map(command => Press { tick: 0, command })
+  Recording { cart_count: 1, presses: start + List.filled(5, Press { tick: 35, command: :right }) }
+}
+
 fn Driver.press(edit self, command: Command) {
   @recording.presses.push(Press { tick: @shift.ticks, command })
   @shift.apply(command)

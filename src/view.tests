@@ -108,6 +108,7 @@ test "the clock waits for a gear, stops in a pause, and goes back at a restart" 
   paused = game.play("p")
   expect paused.contains("Paused") and game.play("{left}{up}", ticks: 30) == paused
   expect game.play("p", ticks: 20).contains("Dublin 0:48")
+  expect game.play("\x1b", ticks: 5).contains("Paused")
   expect game.play("r") == Game.new().play("")
 }
 
@@ -120,6 +121,21 @@ test "a finished shift shows its time and bags, and leads on to one with another
   expect line_with(screen, "A Athens") == "A Athens {time} - 12 0 0"
   expect game.play(" {down}") == screen
   expect game.play("\r").contains("Bogota 0:50")
+}
+
+test "the report gives each cart its own time and bags" {
+  var game = Game.new("4")
+  driver = drive_shift(4)
+  game.app.race = Race { shift: driver.shift, recording: driver.recording, rival: none }
+  screen = game.screen()
+  expect ["D Dublin", "C Cairo", "B Bogota", "A Athens", "Bags"].map(row => line_with(screen, row))
+    == [
+      "D Dublin 0:07.75 - 12 0 0",
+      "C Cairo 0:41.35 - 12 0 0",
+      "B Bogota 1:02.55 - 12 0 0",
+      "A Athens 1:34.55 - 10 2 0",
+      "Bags 46 2 0",
+    ]
 }
 
 // If a change to the handling breaks this, test/delivery.stet needs new legs too.

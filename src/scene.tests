@@ -1,0 +1,55 @@
+import ./controls { Command }
+import ./driver { swerve }
+import ./ghost { Ghost }
+
+// Returns all that's drawn in one color.
+fn drawn_in(shift: Shift, color: Color) -> Text {
+  var frame = Frame.new((160, 48)), text = ""
+  draw(edit frame, shift, none)
+  for row in frame.runs() {
+    for run in row {
+      if run.style.color == color { text.add(run.text.trim()) }
+    }
+  }
+
+  text
+}
+
+fn Shift.after(take self, commands: [Command], ticks: Int) -> Shift {
+  for command in commands { @apply(command) }
+  for _ in 0..ticks { @advance() }
+  self
+}
+
+test "every cart has its marks, which are red only if it's heading for a spill" {
+  straight = Shift.new(4)
+  expect Gate.all.all(gate => drawn_in(straight, mark_color(gate)) != "")
+  expect drawn_in(straight, danger) == ""
+
+  // In reverse it's the first hitch that will fold, and on a forward circle it's the second.
+  folding = each(
+    straight.after(List.filled(6, Command.left), 0),
+    straight.after(List.filled(6, Command.left) + [:gear_up], 80),
+  )
+  expect not folding.train.has_fold(:sharp) and drawn_in(folding, danger) != ""
+}
+
+test "trucks and spilled bags are drawn" {
+  start = Shift.new(1)
+  expect drawn_in(start, truck_color) == "" and not drawn_in(start, gate_color(:a)).contains("▪")
+
+  later = start.after(List.filled(6, Command.left) + [:gear_down], 80).after([:gear_up], 20)
+  expect drawn_in(later, truck_color) != "" and drawn_in(later, gate_color(:a)).contains("▪")
+}
+
+test "the bay is white just while the cart is inside it and lined up" {
+  var ghost = Ghost.new(swerve()), fits = List<yard.Fit>()
+  while not ghost.shift.is_over() {
+    fit = yard.fit(ghost.shift.train.carts[0])
+    fits.push_unique(fit)
+    expect (bay_color(ghost.shift, :a) == :numbered(231)) == (fit is :parked)
+    ghost.advance()
+  }
+
+  expect fits == [:outside, :crooked, :parked]
+}
