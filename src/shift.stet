@@ -173,7 +173,11 @@ fn Shift.deliver(edit self, gate: Gate) {
 }
 
 fn Shift.drive(edit self) {
-  claim @train.carts.size == old @train.carts.size
+  claim @train.carts.size == old @train.carts.size and @ticks == old @ticks
+  claim if @speed == 0 { identical(@train, old @train) }
+  claim every i, load in @loads {
+    has_spilled((old @loads)[i], load, is_shaken(old self, self, i))
+  }
 
   @speed = @controls.gear.next_speed(@speed)
   if @speed == 0 { return }
