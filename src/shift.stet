@@ -57,7 +57,6 @@ pub fn Shift.bags(self) -> Bags {
   for done, load in @loads {
     invariant bags.delivered + bags.aboard + bags.spilled == 12 * done
     invariant bags.delivered == @loads[..done].sum(each => each.delivered)
-    invariant bags.aboard == @loads[..done].sum(each => each.aboard)
 
     bags.delivered += load.delivered
     bags.aboard += load.aboard

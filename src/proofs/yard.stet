@@ -64,7 +64,5 @@ proof fn inside_is_judged_right(cart: Cart) {
 proof fn straightness_is_the_cosine(cart: Cart) {
   claim (
     cart.pose.heading.forward().dot(bay(cart.gate).heading.forward()) - straightness(cart)
-  ).abs() <= 1e-9 by {
-    cases cart.gate
-  }
+  ).abs() <= 1e-9
 }
