@@ -21,14 +21,16 @@
 - A cart is inside its bay when all four corners are, and lined up within 15 degrees, tail first.
 - The clock starts when a gear is first selected. The flights are 50 (D), 60 (C), 50 (B) and 45 (A)
   seconds apart, so time that's saved carries over.
-- A cart that's folded past 60 degrees spills a bag every 0.6 seconds while the string rolls. A bump
-  in either second gear, at speed, spills one from the last cart. Spilled bags can't be picked up, and
-  an empty cart still has to be delivered.
+- A cart that's folded past 60 degrees spills a bag every 0.6 seconds while the string rolls, and
+  carts that are folded at once spill together. A bump or a jackknife at more than first gear's forward
+  speed spills one from the last cart. Spilled bags can't be picked up, and an empty cart still has to
+  be delivered.
 - A bump, a jackknife or a delivery puts the lever at stop. A glancing touch scrapes along a wall.
 - In reverse, the hitches between carts are sprung, so a gentle bend holds and a hard one buckles.
 - A long string can still, rarely, be wedged so that it can't move either way. Restarting is the way
   out.
 - Trucks never hit the string. They stop, honk for two seconds and turn back. Nothing is random.
+- Trucks come and go through the building, at the ends of their lanes.
 - The best run has the most carts, then the most bags, then the earliest last delivery. A tie keeps
   the old ghost. A missed flight still leaves a ghost, but a shift that's abandoned doesn't.
 - A ghost is its key presses, so a change to the handling or the yard changes how saved ghosts do.

@@ -24,19 +24,41 @@ The faint marks show where each cart will go if you leave the wheel alone, and t
 would spill. The bay turns white when the cart is inside and lined up, and then you only have to stop.
 
 ## What's proved
-- Each hitched cart is four meters behind the vehicle that pulls it, to within a millimeter, and the
-  carts are always in the order A, B, C, D.
-- Each cart's twelve bags are always aboard, delivered or spilled, and a shift's totals add up.
-- A cart is hitched until it's delivered, and none of its bags counts as delivered before that.
-- A tick delivers the last cart exactly when it's stopped, it's judged to be parked and its flight is
-  open. No cart on the airfield is judged parked unless it's near its own belt and points its tail at
-  it. The exact edges of the bay, the 15 degrees and the closing times are only tested.
-- Offering a run to the records never loses a ghost or swaps it for one with a worse score, and a
-  better score is never turned away. Working out the score is only tested.
+- **The string.** Each hitched cart's coupling is four meters from the one that pulls it, to within a
+  millimeter, and the carts are always in the order A, B, C, D. Which way a cart swings is only tested.
+- **Bags.** Each cart's twelve bags are always aboard, delivered or spilled, and a shift's totals add
+  up. A cart is hitched until it's delivered, and none of its bags counts as delivered before that.
+- **Deliveries.** A tick delivers the last cart exactly when it's standing still, all four of its
+  corners are in its own bay, it's within 15 degrees of straight, tail first, and its flight is open.
+  The claims give the bays' edges and the closing times as plain numbers. Within a tenth of a
+  millimeter of an edge, or a thirtieth of a degree of the limit, it may go either way. A delivery puts
+  all that the cart has aboard on the belt and the lever at stop, and leaves the rest of the string
+  where it is.
+- **Collisions.** After every tick, the tractor and the carts are inside the walls, and none of them
+  overlaps a stack, a truck or another. The same goes for each place that the marks show. This holds
+  because every move, of the string or of a truck, is checked before it's made, and that check is
+  proved to miss no point that's a millimeter inside both things. The drawbars don't count. The sizes
+  of the trucks and stacks, that an open way isn't refused, and that trucks keep clear of each other
+  and of the stacks are only tested.
+- **Spills.** A cart that has bags loses one exactly when it rolls with its own hitch sharply folded
+  and a spill is due, or when it's last and the string is stopped short from above first gear's forward
+  speed. The 60 degrees, the 0.6 seconds between spills and where the bags land are only tested.
+- **Records.** A run's score is its deliveries, their bags and the tick of the last one. Offering a run
+  to the records keeps it if it's the first of its shift or has a better score, and otherwise changes
+  nothing. No ghost is lost or swapped for a worse one. That each shift is offered when it ends is
+  only tested.
 
 ## What's only tested
-How the string steers, when bags spill, the marks, the traffic, and that nothing drives through
-anything else. That a ghost repeats its run exactly. That every shift can be won, by a scripted
-driver who makes two or three decisions a second. The screen, the keys and the ghost file.
+- How the string steers, and that the marks show where it really goes.
+- That the traffic closes in on the next flight's bay, by that flight's clock.
+- That a ghost repeats its run exactly, and that one saved by an earlier version still does.
+- That every shift can be won, by a scripted driver who makes two or three decisions a second.
+- The screen, the keys and the ghost file. Scripts play the built program to a delivery and to a
+  missed flight.
 
-That coordinates and turns stay in the range that the proofs need is checked at run time.
+The tests judge collisions with geometry of their own (src/referee.tests), and count spills against a
+plain model.
+
+## What's checked at run time
+That coordinates and turns stay in the range that the proofs need, and that a shift's starting place
+is clear. The program would panic otherwise. The tests try all four starting places.
