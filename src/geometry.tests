@@ -38,10 +38,8 @@ fn east_turned_by(turns: [i8; 4]) -> Heading {
   heading
 }
 
-test "rectangles overlap just when the referee says that their outlines meet" (
-  first_turns: [i8; 4],
-  second_turns: [i8; 4],
-) {
+// Tries a truck all around a cart.
+fn expect_referee_to_agree(first_turns: [i8; 4], second_turns: [i8; 4]) {
   cart = Pose { position: point(0.0, 0.0), heading: east_turned_by(first_turns) }
   for x in -12..=12 {
     for y in -12..=12 {
@@ -52,4 +50,15 @@ test "rectangles overlap just when the referee says that their outlines meet" (
         == meet(outline(cart, 0.2, 3.0, 1.9), outline(truck, -2.4, 2.4, 2.2))
     }
   }
+}
+
+test "rectangles overlap just when the referee says that their outlines meet" (
+  first_turns: [i8; 4],
+  second_turns: [i8; 4],
+) {
+  expect_referee_to_agree(first_turns, second_turns)
+}
+
+test "an overlap of less than a micrometer is found" {
+  expect_referee_to_agree([1, 1, 1, 1], [12, 11, 2, 8])
 }

@@ -1,27 +1,33 @@
 // Says whether things have run into each other. It has its own measurements and its own geometry,
 // so that it doesn't share a mistake with the game.
-import arrays
 import ./geometry { Point, Pose, east, point }
 import ./traffic { Traffic }
 import ./train { Train }
 
 pub type Outline = [Point; 4]
 
-// Rounding decides whether things that only touch overlap, so each outline is drawn in by this
-// much.
-const slack = 1e-6
+fn corner_of(pose: Pose, ahead: F64, right: F64) -> Point {
+  point(
+    pose.position.x + ahead * pose.heading.x - right * pose.heading.y,
+    pose.position.y + ahead * pose.heading.y + right * pose.heading.x,
+  )
+}
 
 // A rectangle on the pose's center line, which starts and ends this far ahead of it.
 pub fn outline(pose: Pose, from: F64, to: F64, width: F64) -> Outline {
-  (back, front, side) = (from + slack, to - slack, width / 2.0 - slack)
-  (x, y, heading) = (pose.position.x, pose.position.y, pose.heading)
-  arrays.map(
-    [(front, -side), (front, side), (back, side), (back, -side)],
-    ((ahead, right)) => point(
-      x + ahead * heading.x - right * heading.y,
-      y + ahead * heading.y + right * heading.x,
-    ),
-  )
+  side = width / 2.0
+  [
+    corner_of(pose, to, -side),
+    corner_of(pose, to, side),
+    corner_of(pose, from, side),
+    corner_of(pose, from, -side),
+  ]
+}
+
+// In a game, things can just touch, and then rounding decides whether they overlap. So each is
+// drawn in by a micrometer.
+fn drawn_in(pose: Pose, from: F64, to: F64, width: F64) -> Outline {
+  outline(pose, from + 1e-6, to - 1e-6, width - 2e-6)
 }
 
 fn is_right_of(place: Point, from: Point, to: Point) -> Bool {
@@ -48,20 +54,21 @@ pub fn meet(one: Outline, other: Outline) -> Bool {
 }
 
 fn stack_at(x: F64) -> Outline {
-  outline(Pose { position: point(x, 1.4), heading: east }, -1.4, 1.4, 2.8)
+  drawn_in(Pose { position: point(x, 1.4), heading: east }, -1.4, 1.4, 2.8)
 }
 
 // Whether a vehicle of the string is off the apron, or any two things are in the same place.
 pub fn is_crash(train: Train, traffic: Traffic) -> Bool {
-  string =
-    ([train.tractor] + train.carts.map(cart => cart.pose)).map(pose => outline(pose, 0.2, 3.0, 1.9))
+  string = ([train.tractor] + train.carts.map(cart => cart.pose)).map(
+    pose => drawn_in(pose, 0.2, 3.0, 1.9)
+  )
   for vehicle in string {
     if not vehicle.all(corner => 0.0 <= corner.x <= 52.0 and 0.0 <= corner.y <= 26.0) {
       return true
     }
   }
 
-  trucks = traffic.trucks.map(truck => outline(truck.pose, -2.4, 2.4, 2.2))
+  trucks = traffic.trucks.map(truck => drawn_in(truck.pose, -2.4, 2.4, 2.2))
   things = string + trucks + [stack_at(23.5), stack_at(32.5)]
   for i, thing in things {
     if things[..i].any(other => (other[0] - thing[0]).length() < 11.0 and meet(thing, other)) {
