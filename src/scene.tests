@@ -34,6 +34,23 @@ test "every cart has its marks, which are red only if it's heading for a spill" 
   expect not folding.train.has_fold(:sharp) and drawn_in(folding, danger) != ""
 }
 
+test "the marks warn of a spill that's beyond a passing truck" {
+  at_stack = Shift.new(2).after([:gear_up], 140)
+  backing = at_stack.after(List.filled(4, Command.left) + [:gear_down], 0)
+
+  // Sixty ticks take it little more than five meters.
+  expect backing.bags().spilled == 0 and backing.after([], 60).bags().spilled > 0
+  expect drawn_in(backing, danger) != ""
+}
+
+test "the marks warn of a spill that comes of a slight kink growing" {
+  backing = Shift.new(1).after([:right, :right, :gear_up], 60).after([:center, :gear_down], 0)
+
+  // Seventy-nine ticks take it seven meters.
+  expect backing.bags().spilled == 0 and backing.after([], 79).bags().spilled > 0
+  expect drawn_in(backing, danger) != ""
+}
+
 test "trucks and spilled bags are drawn" {
   start = Shift.new(1)
   expect drawn_in(start, truck_color) == "" and not drawn_in(start, gate_color(:a)).contains("▪")
