@@ -272,6 +272,32 @@ test "the marks show where every cart really goes" {
   }
 }
 
+// Leaves the controls alone for seven meters, or until something stops the string, and returns the
+// shift as it is after each tick. A lever that's at stop is first put into reverse.
+fn Shift.played_on(self) -> List<Shift> {
+  var later = self, ticks = List<Shift>(), centimeters = 0
+  if later.controls.gear is :stop { later.apply(:gear_down) }
+  while centimeters < 700 and later.controls.gear is not :stop and not later.is_over() {
+    later.advance()
+    if later.train.carts.size == @train.carts.size { ticks.push(later) }
+    centimeters += later.speed.abs()
+  }
+
+  ticks
+}
+
+test "whatever is pressed, the marks are just where the string will go" (
+  count: CartCount,
+  turns: List<(Command, u8)>,
+) {
+  var shift = Shift.new(count)
+  for (command, ticks) in turns {
+    shift.apply(command)
+    expect shift.forecast() == shift.played_on().map(later => later.train)
+    shift.play([], Int(ticks) / 4)
+  }
+}
+
 test "the marks are the same in both gears of a direction" {
   var shift = Shift.new(2)
   gear = each(Command.gear_up, Command.gear_down)
