@@ -26,6 +26,8 @@
   speed spills one from the last cart. Spilled bags can't be picked up, and an empty cart still has to
   be delivered.
 - A bump, a jackknife or a delivery puts the lever at stop. A glancing touch scrapes along a wall.
+- The marks play the next seven meters in advance, trucks and all, and end early at a bump, a delivery
+  or the flight's closing. While the lever is at stop, they show what first reverse gear would do.
 - In reverse, the hitches between carts are sprung, so a gentle bend holds and a hard one buckles.
 - A long string can still, rarely, be wedged so that it can't move either way. Restarting is the way
   out.

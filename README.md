@@ -35,11 +35,11 @@ would spill. The bay turns white when the cart is inside and lined up, and then 
   all that the cart has aboard on the belt and the lever at stop, and leaves the rest of the string
   where it is.
 - **Collisions.** After every tick, the tractor and the carts are inside the walls, and none of them
-  overlaps a stack, a truck or another. The same goes for each place that the marks show. This holds
-  because every move, of the string or of a truck, is checked before it's made, and that check is
-  proved to miss no point that's a millimeter inside both things. The drawbars don't count. The sizes
-  of the trucks and stacks, that an open way isn't refused, and that trucks keep clear of each other
-  and of the stacks are only tested.
+  overlaps a stack, a truck or another. The same goes for each place that the marks show, with the
+  trucks where they'll be by then. This holds because every move, of the string or of a truck, is
+  checked before it's made, and that check is proved to miss no point that's a millimeter inside both
+  things. The drawbars don't count. The sizes of the trucks and stacks, that an open way isn't refused,
+  and that trucks keep clear of each other and of the stacks are only tested.
 - **Spills.** A cart that has bags loses one exactly when it rolls with its own hitch sharply folded
   and a spill is due, or when it's last and the string is stopped short from above first gear's forward
   speed. The 60 degrees, the 0.6 seconds between spills and where the bags land are only tested.

@@ -72,13 +72,13 @@ table mark_color(gate: Gate) -> Color {
 }
 
 // Traces the path of each cart's tail, in red where it would spill, and outlines where it ends up.
-fn draw_marks(edit dots: Dots, train: Train, forecast: [Train]) {
+fn draw_marks(edit dots: Dots, train: Train, forecast: [Shift]) {
   for i, cart in train.carts {
     var pose = cart.pose, ink = Ink { color: mark_color(cart.gate), is_faint: true }
     for later in forecast {
-      if later.fold(i) is :sharp { ink.color = danger }
-      dots.line(pose.position, later.carts[i].pose.position, ink)
-      pose = later.carts[i].pose
+      if later.train.fold(i) is :sharp { ink.color = danger }
+      dots.line(pose.position, later.train.carts[i].pose.position, ink)
+      pose = later.train.carts[i].pose
     }
 
     if not forecast.is_empty() { dots.outline(body(pose), ink) }

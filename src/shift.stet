@@ -12,8 +12,8 @@ const ticks_between_spills = 12
 
 const last_call_ticks = 15 * ticks_per_second
 
-// The marks look seven meters ahead.
-const forecast_steps = 14
+// How far ahead the marks look.
+const forecast_centimeters = 700
 
 pub type News = delivered(Cart) | bumped(Obstacle)
 
@@ -227,17 +227,20 @@ fn spill(edit load: Load, cart: Cart) {
   load.spill(cart.pose.at(0.6 + F64(load.aboard % 3), side))
 }
 
-// Returns where the string will be if the wheel stays as it is, every half meter until it would hit
-// something. It looks backward unless the tractor is in a forward gear.
-pub fn Shift.forecast(self) -> List<Train> {
-  claim every later in result { is_clear(later, @traffic) }
+// Returns the shift as it will be after each tick if the controls stay as they are, as far as a
+// bump, a delivery or the flight's closing. A lever that's at stop counts as being in reverse.
+pub fn Shift.forecast(self) -> List<Shift> {
+  claim every later in result { later.train.carts.size == @train.carts.size }
 
-  step = if @controls.gear.speed > 0 { 0.5 } else { -0.5 }
-  var forecast = List<Train>(), train = @train
-  for _ in 0..forecast_steps {
-    :moved(next) = attempt(train, step, @controls.wheel, @traffic) else break
-    train = next
-    forecast.push(train)
+  var future = self, forecast = List<Shift>(), centimeters = 0
+  if future.controls.gear is :stop { future.apply(:gear_down) }
+  while centimeters < forecast_centimeters
+      and future.controls.gear is not :stop
+      and not future.is_over() {
+    future.advance()
+    if future.train.carts.size != @train.carts.size { break }
+    forecast.push(future)
+    centimeters += future.speed.abs()
   }
 
   forecast

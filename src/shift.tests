@@ -258,19 +258,18 @@ test "the marks show where every cart really goes" {
   var shift = Shift.new(4)
   turn = List.filled(each(0..=3), each(Command.left, Command.right))
   shift.play(turn + [each(Command.gear_up, Command.gear_down)], 0)
-  forecast = shift.forecast()
-  expect forecast.size == 14
+  end = shift.last_mark()
 
-  var meters = 0.0
-  while meters < 7.0 {
+  var centimeters = 0
+  while centimeters < 700 {
     shift.advance()
-    meters += meters_per_tick(shift.speed).abs()
+    centimeters += shift.speed.abs()
   }
 
-  for i, cart in shift.train.carts {
-    expect (cart.pose.position - forecast[13].carts[i].pose.position).length() < 0.5
-  }
+  expect shift.train == end.train
 }
+
+fn Shift.last_mark(self) -> Shift { @forecast().last() else panic("there are marks") }
 
 // Leaves the controls alone for seven meters, or until something stops the string, and returns the
 // shift as it is after each tick. A lever that's at stop is first put into reverse.
@@ -293,32 +292,51 @@ test "whatever is pressed, the marks are just where the string will go" (
   var shift = Shift.new(count)
   for (command, ticks) in turns {
     shift.apply(command)
-    expect shift.forecast() == shift.played_on().map(later => later.train)
+    expect shift.forecast() == shift.played_on()
     shift.play([], Int(ticks) / 4)
   }
 }
 
-test "the marks are the same in both gears of a direction" {
+test "the marks go as far in both gears of a direction, and to nearly the same place" {
   var shift = Shift.new(2)
   gear = each(Command.gear_up, Command.gear_down)
   shift.play([:left, gear], 0)
-  in_first_gear = shift.forecast()
+  in_first_gear = shift.last_mark().train.tractor.position
   shift.apply(gear)
-  expect shift.forecast() == in_first_gear
+  expect (shift.last_mark().train.tractor.position - in_first_gear).length() < 0.32
 }
 
 test "the marks end at the belt" {
-  forecast = lined_up_at(:b, 2, 2.1).forecast()
-  expect forecast.size == 5 and 25.9 < forecast[4].carts[1].pose.at(0.2).y <= 26.0
+  end = lined_up_at(:b, 2, 2.1).last_mark()
+  expect end.news is some((_, :bumped(:wall)))
+  expect 25.9 < end.train.carts[1].pose.at(0.2).y <= 26.0
 }
 
-test "the marks end at a truck, ahead of the string or behind it" {
-  // Either way, the truck's side is 1.4 meters from the string.
+test "the marks end in the bay if changing direction there will deliver the cart" {
+  var shift = lined_up_at(:d, 4, 3.0)
+  shift.play([:gear_down], 25)
+  shift.play([:gear_up, :gear_up], 0)
+  expect shift.forecast().map(later => later.speed) == [-6, -3, 0]
+}
+
+test "the marks end when the flight closes" {
+  expect Shift { ..Shift.new(1), ticks: 890 }.forecast().size == 10
+}
+
+test "the marks end at a truck that will be in the way, ahead of the string or behind it" {
+  // Either way, the truck's side will be 1.4 meters from the string.
   (meters, command) = each((7.5, Command.gear_up), (19.3, Command.gear_down))
-  var shift = Shift { ..lined_up_at(:d, 1, meters), traffic: traffic_crossing(:d, at: 19.0) }
+  var shift = Shift { ..lined_up_at(:d, 1, meters), traffic: traffic_crossing(:d, at: 15.5) }
   shift.apply(command)
-  forecast = shift.forecast()
-  expect forecast.size == 2 and not forecast.any(train => is_crash(train, shift.traffic))
+  end = shift.last_mark()
+  expect end.news is some((_, :bumped(:truck)))
+  expect 1.24 < (end.train.tractor.position - shift.train.tractor.position).length() <= 1.4
+  expect not shift.forecast().any(later => is_crash(later.train, later.traffic))
+}
+
+test "the marks go on past a truck that will have gone by" {
+  shift = Shift { ..lined_up_at(:d, 1, 19.3), traffic: traffic_crossing(:d, at: 19.0) }
+  expect shift.last_mark().news is none
 }
 
 test "the string can't be driven through a truck" {
