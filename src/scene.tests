@@ -51,6 +51,13 @@ test "the marks warn of a spill that comes of a slight kink growing" {
   expect drawn_in(backing, danger) != ""
 }
 
+test "the marks warn of the spill from backing hard into a stack, but a soft bump is no spill" {
+  (taps, spills) = each((1, 0), (2, 1))
+  backing = Shift.new(1).after(List.filled(taps, Command.gear_down), 0).after([], 80 / taps)
+  expect backing.bags().spilled == 0 and backing.after([], 70).bags().spilled == spills
+  expect (drawn_in(backing, danger) != "") == (spills > 0)
+}
+
 test "trucks and spilled bags are drawn" {
   start = Shift.new(1)
   expect drawn_in(start, truck_color) == "" and not drawn_in(start, gate_color(:a)).contains("▪")
