@@ -1,6 +1,6 @@
 // A driver for tests, who has only a player's means: the keys, and a couple of decisions a second.
 // It shows that the shifts can be won, and supplies whole games to replay.
-import ./controls { Command, Gear, full_lock }
+import ./controls { Command, Controls, Gear, full_lock }
 import ./gates { CartCount, Gate, route }
 import ./geometry { Heading, Point, point }
 import ./ghost { Press, Recording }
@@ -41,6 +41,25 @@ pub fn drive_shift(count: CartCount, pace: Int = 8) -> Driver {
 pub fn swerve() -> Recording {
   start = (List.filled(2, Command.left) + [:gear_down]).map(command => Press { tick: 0, command })
   Recording { cart_count: 1, presses: start + List.filled(5, Press { tick: 35, command: :right }) }
+}
+
+// Returns the keys that set the wheel and the lever like this, wherever they were.
+pub fn keys_for(wanted: Controls) -> List<Command> {
+  var keys: List<Command> = [:brake, :center], controls = Controls {}
+  while controls != wanted {
+    key: Command = if controls.wheel != wanted.wheel {
+      if wanted.wheel < 0 { :left } else { :right }
+    } else if wanted.gear.speed < 0 {
+      :gear_down
+    } else {
+      :gear_up
+    }
+
+    controls.apply(key)
+    keys.push(key)
+  }
+
+  keys
 }
 
 fn Driver.press(edit self, command: Command) {

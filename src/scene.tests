@@ -1,5 +1,6 @@
-import ./controls { Command }
-import ./driver { swerve }
+import ./controls { Command, Controls, Gear, Wheel }
+import ./driver { keys_for, swerve }
+import ./gates { CartCount }
 import ./ghost { Ghost }
 
 // Returns all that's drawn in one color.
@@ -56,6 +57,22 @@ test "the marks warn of the spill from backing hard into a stack, but a soft bum
   backing = Shift.new(1).after(List.filled(taps, Command.gear_down), 0).after([], 80 / taps)
   expect backing.bags().spilled == 0 and backing.after([], 70).bags().spilled == spills
   expect (drawn_in(backing, danger) != "") == (spills > 0)
+}
+
+// The marks are drawn alone here, so that nothing solid hides them.
+test "whatever is pressed, the marks are red just when a spill or a sharp fold lies ahead" (
+  count: CartCount,
+  legs: List<(Gear, Wheel, u8)>,
+) {
+  var shift = Shift.new(count)
+  for (gear, wheel, ticks) in legs {
+    shift = shift.after(keys_for(Controls { gear, wheel }), Int(ticks) / 4)
+    var dots = Dots.new(104, 26, 4.0)
+    draw_marks(edit dots, shift.train, shift.forecast())
+    is_red = dots.to_frame(asphalt).runs().any(row => row.any(run => run.style.color == danger))
+    expect is_red == shift.forecast()
+      .any(later => later.bags().spilled > shift.bags().spilled or later.train.has_fold(:sharp))
+  }
 }
 
 test "trucks and spilled bags are drawn" {
