@@ -37,7 +37,7 @@ pub fn draw(edit frame: Frame, shift: Shift, ghost: Shift?) {
   if shift.status() is :under_way(gate) {
     scenery.draw_lead_in(edit dots, gate)
     if ghost is some(other) and not other.is_over() { draw_ghost(edit dots, other.train) }
-    draw_marks(edit dots, shift.train, shift.forecast())
+    draw_marks(edit dots, shift)
   }
 
   picture = scenery.with_building(dots)
@@ -72,11 +72,13 @@ table mark_color(gate: Gate) -> Color {
 }
 
 // Traces the path of each cart's tail, in red where it would spill, and outlines where it ends up.
-fn draw_marks(edit dots: Dots, train: Train, forecast: [Shift]) {
-  for i, cart in train.carts {
+fn draw_marks(edit dots: Dots, shift: Shift) {
+  forecast = shift.forecast()
+  for i, cart in shift.train.carts {
     var pose = cart.pose, ink = Ink { color: mark_color(cart.gate), is_faint: true }
     for later in forecast {
-      if later.train.fold(i) is :sharp { ink.color = danger }
+      has_spilled = later.loads[i].aboard < shift.loads[i].aboard
+      if has_spilled or later.train.fold(i) is :sharp { ink.color = danger }
       dots.line(pose.position, later.train.carts[i].pose.position, ink)
       pose = later.train.carts[i].pose
     }

@@ -68,10 +68,12 @@ test "whatever is pressed, the marks are red just when a spill or a sharp fold l
   for (gear, wheel, ticks) in legs {
     shift = shift.after(keys_for(Controls { gear, wheel }), Int(ticks) / 4)
     var dots = Dots.new(104, 26, 4.0)
-    draw_marks(edit dots, shift.train, shift.forecast())
+    draw_marks(edit dots, shift)
     is_red = dots.to_frame(asphalt).runs().any(row => row.any(run => run.style.color == danger))
-    expect is_red == shift.forecast()
-      .any(later => later.bags().spilled > shift.bags().spilled or later.train.has_fold(:sharp))
+    forecast = shift.forecast()
+    expect is_red == forecast.any(
+      later => later.bags().spilled > shift.bags().spilled or later.train.has_fold(:sharp)
+    )
   }
 }
 
