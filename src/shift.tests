@@ -1,3 +1,4 @@
+import ./driver { keys_for }
 import ./geometry { Pose }
 import ./referee { is_crash }
 
@@ -287,11 +288,11 @@ fn Shift.played_on(self) -> List<Shift> {
 
 test "whatever is pressed, the marks are just where the string will go" (
   count: CartCount,
-  turns: List<(Command, u8)>,
+  legs: List<(Controls, u8)>,
 ) {
   var shift = Shift.new(count)
-  for (command, ticks) in turns {
-    shift.apply(command)
+  for (controls, ticks) in legs {
+    shift.play(keys_for(controls), 0)
     expect shift.forecast() == shift.played_on()
     shift.play([], Int(ticks) / 4)
   }
