@@ -1,4 +1,5 @@
-import ./driver { swerve }
+import ./controls { Controls }
+import ./driver { keys_for, swerve }
 import ./ghost { Ghost }
 
 test "the advice follows the cart into its bay" {
@@ -16,4 +17,26 @@ test "the advice follows the cart into its bay" {
     "Bump!",
     "Every cart is in.",
   ]
+}
+
+fn Shift.drive_leg(edit self, controls: Controls, ticks: Int) {
+  for key in keys_for(controls) { @apply(key) }
+  for _ in 0..ticks { @advance() }
+}
+
+// Three carts, folded up in the middle of the apron.
+fn wedged_shift() -> Shift {
+  var shift = Shift.new(3)
+  shift.drive_leg(Controls { wheel: -4, gear: :forward }, 160)
+  shift.drive_leg(Controls { wheel: -6, gear: :reverse }, 120)
+  shift.drive_leg(Controls { wheel: 6, gear: :reverse }, 80)
+  shift
+}
+
+test "a string that can't go either way is called wedged, and not sent the other way" {
+  var shift = wedged_shift()
+  before = shift.train
+  shift.drive_leg(Controls { gear: each(Gear.forward, :reverse) }, each(5, 100))
+  expect shift.train == before
+  expect advice(shift).0 == "Wedged! Press r to restart."
 }
