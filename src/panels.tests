@@ -1,6 +1,8 @@
+import random
 import ./controls { Controls }
 import ./driver { keys_for, swerve }
 import ./ghost { Ghost }
+import ./train { Train }
 
 test "the advice follows the cart into its bay" {
   var ghost = Ghost.new(swerve()), messages = List<Text>()
@@ -39,4 +41,48 @@ test "a string that can't go either way is called wedged, and not sent the other
   shift.drive_leg(Controls { gear: each(Gear.forward, :reverse) }, each(5, 100))
   expect shift.train == before
   expect advice(shift).0 == "Wedged! Press r to restart."
+}
+
+// Whether any gear and wheel get the string moving, or a cart is about to be delivered.
+fn Shift.can_go_on(self) -> Bool {
+  for gear in Gear.all {
+    for wheel in -6..=6 {
+      var tried = copy self
+      tried.drive_leg(Controls { wheel, gear }, 1)
+      if tried.train != @train { return true }
+    }
+  }
+
+  false
+}
+
+fn Shift.has_truck_near(self) -> Bool {
+  @traffic.trucks.any(
+    truck => @train.bodies().any(body => (body.center - truck.pose.position).length() < 5.0)
+  )
+}
+
+// Few games end wedged, so this plays more and longer ones than a generated test would.
+test "a player is told to restart just when the string will never move again" {
+  var rng = random.new(1), wedged_games = 0
+  for game in 0..2000 {
+    var shift = Shift.new(3 + game % 2), wedged: Train? = none
+    while not shift.is_over() {
+      if advice(shift).0.contains("restart") {
+        wedged = wedged else shift.train
+      } else if shift.speed == 0 and not shift.has_truck_near() {
+        expect shift.can_go_on()
+      }
+
+      controls = Controls { wheel: rng.below(13) - 6, gear: Gear.all[rng.below(5)] }
+      shift.drive_leg(controls, 1 + rng.below(50))
+    }
+
+    if wedged is some(train) {
+      wedged_games += 1
+      expect shift.train == train
+    }
+  }
+
+  expect wedged_games > 0
 }
