@@ -29,8 +29,8 @@
 - The marks play the next seven meters in advance, trucks and all, and end early at a bump, a delivery
   or the flight's closing. While the lever is at stop, they show what first reverse gear would do.
 - In reverse, the hitches between carts are sprung, so a gentle bend holds and a hard one buckles.
-- A long string can still, rarely, be wedged so that it can't move either way. Restarting is the way
-  out.
+- A string of three or four carts can be wedged so that it can't move either way. The dashboard then
+  says to restart. It says nothing of a string that can still rock a little but can't get free.
 - Trucks never hit the string. They stop, honk for two seconds and turn back. Nothing is random.
 - Trucks come and go through the building, at the ends of their lanes.
 - The best run has the most carts, then the most bags, then the earliest last delivery. A tie keeps

@@ -93,6 +93,7 @@ fn advice(shift: Shift) -> (Text, Style) {
     :under_way(next) => next
   }
 
+  if shift.is_wedged() { return ("Wedged! Press r to restart.", alarm) }
   if shift.news is some((tick, news)) and shift.ticks - tick < news_ticks { return headline(news) }
   if shift.train.has_fold(:sharp) { return ("Sharp fold! Bags will spill.", alarm) }
   match yard.fit(shift.train.carts[Int(gate)]) {

@@ -1,5 +1,5 @@
 // One shift at the wheel, a tick at a time.
-import ./controls { Command, Controls, Gear, Speed, meters_per_tick, ticks_per_second }
+import ./controls { Command, Controls, Gear, Speed, full_lock, meters_per_tick, ticks_per_second }
 import ./gates { CartCount, Gate }
 import ./load { Load }
 import ./movement { Obstacle, attempt, is_clear, obstacle_for }
@@ -76,6 +76,21 @@ pub fn Shift.status(self) -> Status {
 }
 
 pub fn Shift.is_over(self) -> Bool { @status() is not :under_way(_) }
+
+// Whether the string is stuck for good: no gear and wheel can start it, even once the trucks have
+// gone, and no delivery is about to shorten it.
+pub fn Shift.is_wedged(self) -> Bool {
+  last = @train.carts.last() else return false
+  if @speed != 0 or yard.fit(last) is :parked { return false }
+  for gear in [Gear.forward, :reverse] {
+    step = meters_per_tick(gear.next_speed(0))
+    for wheel in -full_lock..=full_lock {
+      if attempt(@train, step, wheel, Traffic.new()) is :moved(_) { return false }
+    }
+  }
+
+  true
+}
 
 pub fn Shift.apply(edit self, command: Command) {
   claim identical(self, Shift { ..old self, controls: @controls })
