@@ -145,6 +145,7 @@ pub fn Shift.advance(edit self) {
     @loads[@train.carts.size].delivered == (old @loads)[@train.carts.size].aboard
       and @loads[@train.carts.size].delivery_tick == old @ticks
       and @controls.gear is :stop
+      and @speed == 0
       and every i, load in @loads { i == @train.carts.size or identical(load, (old @loads)[i]) }
   }
 
