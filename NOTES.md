@@ -6,6 +6,19 @@
   shifts can be played at once.
 - **The spec doesn't say what follows a missed flight.** Only a delivery unhooks a cart, so the
   missed cart would block the others. The shift ends there, and what's on the carts counts as aboard.
+- **Should a wedged string be freed, at the cost of some saved ghosts?** About one random game in a
+  hundred with three or four carts ends wedged, mostly on open ground. In the evening rush, drive
+  forward for 8 seconds at four notches left, reverse for 6 at full left, and then at full right. Today
+  the player is told to restart. Letting a hitch at its stop haul its cart would end the wedges on open
+  ground, though not those at walls. It would also change over a fifth of random games with three or
+  four carts, and the ghosts of such games.
+- **Should a ghost outlive a change to the handling?** Today it's driven again by the new rules and
+  scored afresh, so a best run could become a poor one and be replaced, with no warning. The file could
+  hold the ghost's path and score, or the version of the rules that it was driven by.
+- **Should drawbars be solid?** Today the corner of a stack or a truck can cross one by about a quarter
+  of a meter, as it does in about one random game in fifty. Stopping that would change saved ghosts too.
+- **Should the game refuse to start if the ghost file's folder is missing?** Today it starts, says after
+  each shift that the ghosts couldn't be saved, and gives the reason only on quitting, when they're lost.
 
 ## What must always hold
 1. Hitched carts always stay the same distance apart.
@@ -13,7 +26,7 @@
 3. A delivery counts exactly when the last cart is stopped inside its own bay and lined up, before
    its flight closes.
 4. Every bag is delivered, aboard or spilled. None appears or vanishes.
-5. Nothing drives through a wall, a truck or the string.
+5. No vehicle drives through a wall, a truck or the string.
 6. The ghost drives just as I did, and a worse shift never replaces it.
 7. Every shift can be finished in time.
 

@@ -45,11 +45,13 @@ would spill. The bay turns white when the cart is inside and lined up, and then 
   speed. The 60 degrees, the 0.6 seconds between spills and where the bags land are only tested.
 - **Records.** A run's score is its deliveries, their bags and the tick of the last one. Offering a run
   to the records keeps it if it's the first of its shift or has a better score, and otherwise changes
-  nothing. No ghost is lost or swapped for a worse one. That each shift is offered when it ends is
-  only tested.
+  nothing. So while the game runs, no ghost is lost or swapped for a worse one. That each shift is
+  offered when it ends, that its replay gets the score that you did, and that the file keeps the best
+  runs are only tested.
 
 ## What's only tested
-- How the string steers, and that the marks show where it really goes.
+- How the string steers, that the marks show where it really goes, and when they turn red.
+- That you're told to restart just when the string is wedged for good.
 - That the traffic closes in on the next flight's bay, by that flight's clock.
 - That a ghost repeats its run exactly, and that one saved by an earlier version still does.
 - That every shift can be won, by a scripted driver who makes two or three decisions a second.
