@@ -7,6 +7,20 @@ fn Shift.play(edit self, commands: [Command], ticks: Int) {
   for _ in 0..ticks { @advance() }
 }
 
+test "a second in each gear takes the tractor its own distance, and up to its own speed" {
+  (gear, meters, meters_per_second) = each(
+    (Gear.fast_forward, 4.85, 6.4),
+    (Gear.forward, 2.85, 3.2),
+    (Gear.reverse, -1.71, -1.8),
+    (Gear.fast_reverse, -3.15, -3.6),
+  )
+  var shift = Shift.new(1)
+  start = shift.train.tractor
+  shift.play(keys_for(Controls { gear }), ticks_per_second)
+  expect (shift.train.tractor.position - start.at(meters)).length() < 1e-9
+  expect (meters_per_tick(shift.speed) * F64(ticks_per_second) - meters_per_second).abs() < 1e-9
+}
+
 test "a wall stops the tractor and knocks it out of gear, and it can back away" {
   var shift = Shift.new(4)
   shift.play([:gear_up], 200)
