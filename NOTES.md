@@ -1,11 +1,6 @@
 # Notes
 
 ## Open questions
-- **The spec has a string that grows, and a delivery that unhooks a cart.** Here the string grows
-  from shift to shift, from one cart to tonight's four, and shrinks within a shift. Any of the four
-  shifts can be played at once.
-- **The spec doesn't say what follows a missed flight.** Only a delivery unhooks a cart, so the
-  missed cart would block the others. The shift ends there, and what's on the carts counts as aboard.
 - **Should a wedged string be freed, at the cost of some saved ghosts?** About one random game in a
   hundred with three or four carts ends wedged, mostly on open ground. In the evening rush, drive
   forward for 8 seconds at four notches left, reverse for 6 at full left, and then at full right. Today
@@ -15,8 +10,6 @@
 - **Should a ghost outlive a change to the handling?** Today it's driven again by the new rules and
   scored afresh, so a best run could become a poor one and be replaced, with no warning. The file could
   hold the ghost's path and score, or the version of the rules that it was driven by.
-- **Should drawbars be solid?** Today the corner of a stack or a truck can cross one by about a quarter
-  of a meter, as it does in about one random game in fifty. Stopping that would change saved ghosts too.
 - **Should the game refuse to start if the ghost file's folder is missing?** Today it starts, says after
   each shift that the ghosts couldn't be saved, and gives the reason only on quitting, when they're lost.
 
@@ -31,6 +24,10 @@
 7. Every shift can be finished in time.
 
 ## Other rules
+- The string grows from shift to shift, from one cart to tonight's four, and shrinks within a shift.
+  Any of the four shifts can be played at once.
+- A missed flight ends the shift, and what's on the carts counts as aboard.
+- Drawbars aren't solid, so the corner of a stack or a truck can cross one.
 - A cart is inside its bay when all four corners are, and lined up within 15 degrees, tail first.
 - The clock starts when a gear is first selected. The flights are 50 (D), 60 (C), 50 (B) and 45 (A)
   seconds apart, so time that's saved carries over.
