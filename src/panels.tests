@@ -26,6 +26,25 @@ fn Shift.drive_leg(edit self, controls: Controls, ticks: Int) {
   for _ in 0..ticks { @advance() }
 }
 
+test "a string that's folded up in the middle of the apron pulls forward out of it" {
+  var shift = Shift.new(3)
+  shift.drive_leg(Controls { wheel: -4, gear: :forward }, 160)
+  shift.drive_leg(Controls { wheel: -6, gear: :reverse }, 120)
+  shift.drive_leg(Controls { wheel: 6, gear: :reverse }, 60)
+  expect shift.speed == 0 and shift.bags().aboard == 18 and shift.bags().spilled == 18
+  expect not advice(shift).0.contains("restart")
+
+  shift.drive_leg(Controls { gear: :forward }, 0)
+  folded = shift
+  shift.drive_leg(Controls { gear: :forward }, 60)
+  expect shift.news == folded.news and not shift.train.has_fold(:sharp)
+  expect (shift.train.tractor.position - folded.train.tractor.at(9.25)).length() < 1e-9
+
+  // It spills on the way out, and the marks show that, for their whole seven meters.
+  marks = folded.forecast()
+  expect shift.bags().spilled > 18 and marks.size == 46 and marks[45].bags().spilled > 18
+}
+
 // Three carts, folded up in the middle of the apron.
 fn wedged_shift() -> Shift {
   var shift = Shift.new(3)
