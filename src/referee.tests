@@ -1,6 +1,7 @@
 // Says whether things have run into each other. It has its own measurements and its own geometry,
 // so that it doesn't share a mistake with the game.
 import ./geometry { Point, Pose, east, point }
+import ./movement { Obstacle }
 import ./traffic { Traffic }
 import ./train { Train }
 
@@ -57,16 +58,35 @@ fn stack_at(x: F64) -> Outline {
   drawn_in(Pose { position: point(x, 1.4), heading: east }, -1.4, 1.4, 2.8)
 }
 
+fn poses(train: Train) -> List<Pose> { [train.tractor] + train.carts.map(cart => cart.pose) }
+
+fn is_on_apron(shape: Outline) -> Bool {
+  shape.all(corner => 0.0 <= corner.x <= 52.0 and 0.0 <= corner.y <= 26.0)
+}
+
+// Whether such an obstacle is within about this many meters of a vehicle. Two vehicles that are
+// hitched to each other don't count.
+pub fn is_near(obstacle: Obstacle, train: Train, traffic: Traffic, meters: F64) -> Bool {
+  string = poses(train)
+  for i, vehicle in string {
+    around = outline(vehicle, 0.2 - meters, 3.0 + meters, 1.9 + 2.0 * meters)
+    is_found = match obstacle {
+      :wall => not is_on_apron(around) or [23.5, 32.5].any(x => meet(around, stack_at(x)))
+      :truck => traffic.trucks.any(truck => meet(around, outline(truck.pose, -2.4, 2.4, 2.2)))
+      :own_string =>
+        string[..max(i - 1, 0)].any(other => meet(around, outline(other, 0.2, 3.0, 1.9)))
+    }
+
+    if is_found { return true }
+  }
+
+  false
+}
+
 // Whether a vehicle of the string is off the apron, or any two things are in the same place.
 pub fn is_crash(train: Train, traffic: Traffic) -> Bool {
-  string = ([train.tractor] + train.carts.map(cart => cart.pose)).map(
-    pose => drawn_in(pose, 0.2, 3.0, 1.9)
-  )
-  for vehicle in string {
-    if not vehicle.all(corner => 0.0 <= corner.x <= 52.0 and 0.0 <= corner.y <= 26.0) {
-      return true
-    }
-  }
+  string = poses(train).map(pose => drawn_in(pose, 0.2, 3.0, 1.9))
+  if not string.all(is_on_apron) { return true }
 
   trucks = traffic.trucks.map(truck => drawn_in(truck.pose, -2.4, 2.4, 2.2))
   things = string + trucks + [stack_at(23.5), stack_at(32.5)]

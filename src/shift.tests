@@ -1,6 +1,7 @@
+import random
 import ./driver { keys_for }
 import ./geometry { Pose }
-import ./referee { is_crash }
+import ./referee { is_crash, is_near }
 
 fn Shift.play(edit self, commands: [Command], ticks: Int) {
   for command in commands { @apply(command) }
@@ -60,6 +61,26 @@ test "whatever is pressed, no vehicle is in a wall, a truck or another" (
     }
 
     expect not is_crash(shift.train, shift.traffic)
+  }
+}
+
+// Few games fold the string hard beside a wall or a truck, so this plays more and longer ones than
+// a generated test would.
+test "going forward, the string is stopped only by something in its way, which the bump names" {
+  var rng = random.new(2)
+  for game in 0..600 {
+    var shift = Shift.new(1 + game % 4)
+    while not shift.is_over() {
+      shift.play(keys_for(Controls { wheel: rng.below(13) - 6, gear: Gear.all[rng.below(5)] }), 0)
+      for _ in 0..=rng.below(50) {
+        (now, step) = (shift.ticks, meters_per_tick(shift.controls.gear.next_speed(shift.speed)))
+        traffic = shift.traffic
+        shift.advance()
+        if step > 0.0 and shift.news is some((tick, :bumped(obstacle))) and tick == now {
+          expect is_near(obstacle, shift.train, traffic, 3.0 * step)
+        }
+      }
+    }
   }
 }
 

@@ -1,4 +1,7 @@
 import ./geometry { east, point }
+import ./movement { attempt }
+import ./referee { is_crash, is_near }
+import ./traffic { Traffic }
 
 fn straight(count: CartCount) -> Train {
   Train.new(Pose { position: point(0.0, 0.0), heading: east }, count)
@@ -73,4 +76,59 @@ test "a fold is found at any hitch" {
   angles = List.filled_by(4, i => train.angle_at(i))
   expect train.has_fold(:sharp) == angles.any(angle => angle > 60.0)
   expect train.has_fold(:tight) == angles.any(angle => 45.0 < angle <= 60.0)
+}
+
+// A string whose tractor faces east, with its hitches bent by these angles.
+fn folded(degrees: [F64], y: F64 = 15.0) -> Train {
+  tractor = Pose { position: point(18.0, y), heading: east }
+  var carts = List<Cart>(), leader = tractor
+  for i, angle in degrees {
+    third = (angle / 3.0).to_radians().tan()
+    leader = hitched_to(leader.position, leader.heading.turned(third).turned(third).turned(third))
+    carts.push(Cart { gate: Gate.all[i], pose: leader })
+  }
+
+  Train { tractor, carts }
+}
+
+// Neighbors touch at 92.94 degrees.
+const bends = [-92.93, -85.0, -40.0, 0.0, 70.0, 92.0, 92.93]
+
+test "however the string is folded, it pulls forward until it's straight or something is in its way" {
+  (step, wheel, first) = (each(0.16, 0.32), each(-6, 0, 6), each(bends))
+  for rest in 0..7 * 7 * 7 {
+    train = folded([first, bends[rest % 7], bends[rest / 7 % 7], bends[rest / 49]])
+    if not is_crash(train, Traffic.new()) { expect_to_pull_out(train, step, wheel) }
+  }
+}
+
+// Drives for 30 meters, and centers the wheel after the first two.
+fn expect_to_pull_out(take train: Train, step: Step, wheel: Wheel) {
+  var meters = 0.0
+  while meters < 30.0 {
+    notch = if meters < 2.0 { wheel } else { 0 }
+    match attempt(train, step, notch, Traffic.new()) {
+      :blocked(obstacle) => {
+        expect is_near(obstacle, train, Traffic.new(), 2.0 * step)
+        return
+      }
+      :moved(next) => {
+        expect not is_crash(next, Traffic.new())
+        train = next
+      }
+    }
+
+    meters += step
+  }
+
+  expect not train.has_fold(:sharp) and not train.has_fold(:tight)
+}
+
+test "a folded string scrapes along a wall while its hitches haul" {
+  var train = folded([92.93, 92.93, -92.93], y: 25.049)
+  for _ in 0..20 {
+    :moved(next) = attempt(train, 0.16, 1, Traffic.new()) else panic("it was stopped")
+    expect not is_crash(next, Traffic.new())
+    train = next
+  }
 }
