@@ -1,12 +1,6 @@
 # Notes
 
 ## Open questions
-- **Should a wedged string be freed, at the cost of some saved ghosts?** About one random game in a
-  hundred with three or four carts ends wedged, mostly on open ground. In the evening rush, drive
-  forward for 8 seconds at four notches left, reverse for 6 at full left, and then at full right. Today
-  the player is told to restart. Letting a hitch at its stop haul its cart would end the wedges on open
-  ground, though not those at walls. It would also change over a fifth of random games with three or
-  four carts, and the ghosts of such games.
 - **Should a ghost outlive a change to the handling?** Today it's driven again by the new rules and
   scored afresh, so a best run could become a poor one and be replaced, with no warning. The file could
   hold the ghost's path and score, or the version of the rules that it was driven by.
@@ -22,6 +16,7 @@
 5. No vehicle drives through a wall, a truck or the string.
 6. The ghost drives just as I did, and a worse shift never replaces it.
 7. Every shift can be finished in time.
+8. With nothing in its way, the string can always be pulled forward out of a fold.
 
 ## Other rules
 - The string grows from shift to shift, from one cart to tonight's four, and shrinks within a shift.
@@ -39,8 +34,11 @@
 - The marks play the next seven meters in advance, trucks and all, and end early at a bump, a delivery
   or the flight's closing. While the lever is at stop, they show what first reverse gear would do.
 - In reverse, the hitches between carts are sprung, so a gentle bend holds and a hard one buckles.
-- A string of three or four carts can be wedged so that it can't move either way. The dashboard then
-  says to restart. It says nothing of a string that can still rock a little but can't get free.
+- A hitch's stop is at about 93 degrees. In reverse that's a jackknife. Going forward, the hitch hauls
+  its cart round, and only a wall, a stack, a truck or two vehicles that aren't hitched to each other
+  stop the string. The bump is named for what the hauled string would hit.
+- A string of three or four carts can be wedged against an obstacle so that it can't move either way.
+  The dashboard then says to restart. It says nothing of a string that can still rock a little.
 - Trucks never hit the string. They stop, honk for two seconds and turn back. Nothing is random.
 - Trucks come and go through the building, at the ends of their lanes.
 - The best run has the most carts, then the most bags, then the earliest last delivery. A tie keeps

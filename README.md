@@ -51,6 +51,8 @@ would spill. The bay turns white when the cart is inside and lined up, and then 
 
 ## What's only tested
 - How the string steers, that the marks show where it really goes, and when they turn red.
+- That a hitch never stops the string going forward, so that it pulls out of any fold unless
+  something is in its way.
 - That you're told to restart just when the string is wedged for good.
 - That the traffic closes in on the next flight's bay, by that flight's clock.
 - That a ghost repeats its run exactly, and that one saved by an earlier version still does.

@@ -32,8 +32,8 @@ pub fn obstacle_for(train: Train, traffic: Traffic) -> Obstacle? {
 
 pub type Attempt = moved(Train) | blocked(Obstacle)
 
-// The ways that the string may get past an obstacle. Without them it could be wedged for good:
-// along a wall, where steering away swings some corner in, or with two hitches at their stops.
+// The ways that the string may get past an obstacle. Without a skid it could be wedged for good
+// along a wall, where steering away swings some corner in.
 fn slips_past(obstacle: Obstacle, step: Step) -> List<Slip> {
   match obstacle {
     :wall =>
@@ -46,7 +46,7 @@ fn slips_past(obstacle: Obstacle, step: Step) -> List<Slip> {
 pub fn attempt(train: Train, step: Step, wheel: Wheel, traffic: Traffic) -> Attempt {
   claim if result is :moved(after) { after.carts.size == train.carts.size }
 
-  // However the string rolls, skids or drags, it ends up clear of everything.
+  // However the string rolls, skids, drags or hauls, it ends up clear of everything.
   claim if result is :moved(after) { is_clear(after, traffic) }
 
   // If it can just roll, it does.
@@ -54,10 +54,18 @@ pub fn attempt(train: Train, step: Step, wheel: Wheel, traffic: Traffic) -> Atte
     result is :moved(after) and identical(after, train.moved(step, wheel))
   }
 
-  rolled = train.moved(step, wheel)
+  // Going forward, a hitch never stops the string. A haul is the last resort, since saved ghosts
+  // depend on each drag and skid that gets by without one.
+  unhauled = roll_or_slip(train, step, wheel, traffic, hauls: false)
+  if unhauled is :moved(_) or step <= 0.0 { return unhauled }
+  roll_or_slip(train, step, wheel, traffic, hauls: true)
+}
+
+fn roll_or_slip(train: Train, step: Step, wheel: Wheel, traffic: Traffic, hauls: Bool) -> Attempt {
+  rolled = train.moved(step, wheel, :rolling, hauls)
   obstacle = obstacle_for(rolled, traffic) else return :moved(rolled)
   for slip in slips_past(obstacle, step) {
-    slipped = train.moved(step, wheel, slip)
+    slipped = train.moved(step, wheel, slip, hauls)
     if obstacle_for(slipped, traffic) is none { return :moved(slipped) }
   }
 

@@ -42,7 +42,7 @@ test "a string that's flat against a wall can steer away from it" {
   expect attempt(flat, -0.1, -6, Traffic.new()) is :moved(_)
 }
 
-test "going forward, a hitch at its stop drags its cart and doesn't jam" {
+test "going forward, a hitch near its stop drags its cart and doesn't jam" {
   start = string_at(26.0, 9.0, east)
   var rolled = start
   for _ in 0..300 { rolled = rolled.moved(0.1, 6) }
@@ -83,7 +83,12 @@ test "a folded cart isn't dragged into a truck" {
     if obstacle_for(train, traffic) is none {
       match attempt(train, 0.1, 6, traffic) {
         :moved(next) => expect not is_crash(next, traffic)
-        :blocked(obstacle) => if obstacle is :own_string { refused_drags += 1 }
+        :blocked(obstacle) => expect obstacle is :truck
+      }
+
+      if obstacle_for(train.moved(0.1, 6), traffic) == :own_string
+          and obstacle_for(train.moved(0.1, 6, :drag), traffic) == :truck {
+        refused_drags += 1
       }
     }
 

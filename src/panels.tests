@@ -1,5 +1,5 @@
 import random
-import ./controls { Controls }
+import ./controls { Controls, Wheel }
 import ./driver { keys_for, swerve }
 import ./ghost { Ghost }
 import ./train { Train }
@@ -45,12 +45,25 @@ test "a string that's folded up in the middle of the apron pulls forward out of 
   expect shift.bags().spilled > 18 and marks.size == 46 and marks[45].bags().spilled > 18
 }
 
-// Three carts, folded up in the middle of the apron.
+// Three carts, folded up against a stack.
 fn wedged_shift() -> Shift {
+  legs: List<(Wheel, Gear, Int)> = [
+    (5, :fast_reverse, 10),
+    (-6, :fast_forward, 30),
+    (-1, :fast_reverse, 60),
+    (6, :fast_reverse, 60),
+    (-2, :fast_forward, 10),
+    (5, :reverse, 60),
+    (-6, :forward, 60),
+    (1, :reverse, 60),
+    (-2, :reverse, 60),
+    (-5, :fast_forward, 60),
+    (5, :fast_forward, 60),
+    (-6, :fast_reverse, 40),
+    (1, :forward, 60),
+  ]
   var shift = Shift.new(3)
-  shift.drive_leg(Controls { wheel: -4, gear: :forward }, 160)
-  shift.drive_leg(Controls { wheel: -6, gear: :reverse }, 120)
-  shift.drive_leg(Controls { wheel: 6, gear: :reverse }, 80)
+  for (wheel, gear, ticks) in legs { shift.drive_leg(Controls { wheel, gear }, ticks) }
   shift
 }
 
@@ -83,6 +96,7 @@ fn Shift.has_truck_near(self) -> Bool {
 
 // Few games end wedged, so this plays more and longer ones than a generated test would.
 test "a player is told to restart just when the string will never move again" {
+  set_time_limit(120s)
   var rng = random.new(1), wedged_games = 0
   for game in 0..2000 {
     var shift = Shift.new(3 + game % 2), wedged: Train? = none

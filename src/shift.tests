@@ -243,8 +243,8 @@ test "whatever is pressed, each cart spills just what its folds and the bumps ca
 
 test "every hitch spills from its own cart, going forward and in reverse" {
   circle = List.filled(5, (Command.left, 0)) + [(:gear_up, 300), (:brake, 10)]
-  expect checked_spills(4, circle) == [0, 0, 6, 3]
-  expect checked_spills(4, circle + [(:center, 0), (:gear_down, 200)]) == [4, 0, 9, 9]
+  expect checked_spills(4, circle) == [0, 4, 12, 10]
+  expect checked_spills(4, circle + [(:center, 0), (:gear_down, 200)]) == [4, 7, 12, 12]
 
   tighter = List.filled(6, (Command.left, 0)) + [(:gear_up, 140), (:brake, 10)]
   expect checked_spills(4, tighter) == [0, 4, 2, 0]

@@ -15,13 +15,16 @@ const spring_stiffness = 3.0
 const spring_limit = 0.4
 const drag_per_cart = 0.3
 
-// A hitch is at its stop from 80 degrees. A cart that's dragged by one turns by this many more
-// radians for each meter.
-const stop_cosine = 0.174
-const stop_drag = 0.5
+// A hitch can drag its cart from 80 degrees, which turns it by this many more radians for each
+// meter.
+const drag_cosine = 0.174
+const drag_swing = 0.5
+
+// A hitch's stop is this far past a right angle, which is just short of where its vehicles touch.
+const stop_tangent = 0.05
 
 // How the tires give way when the string can't just roll. A skid slides all of it by some distance,
-// and in a drag, each hitch that's at its stop hauls its cart around.
+// and in a drag, each hitch that's near its stop swings its cart a little faster.
 pub type Slip = rolling | skid(Point) | drag
 
 // The cosines of 45 and 60 degrees.
@@ -90,14 +93,23 @@ fn hitched_to(coupling: Point, heading: Heading) -> Pose {
   Pose { position: coupling - heading.forward() * pitch, heading }
 }
 
+// A cart that would fold into its leader is hauled round instead, with its hitch at the stop.
+fn hauled(leader: Pose, heading: Heading) -> Heading {
+  if not body(leader).overlaps(body(hitched_to(leader.position, heading))) { return heading }
+
+  // A tangent of 1 is half of a right angle.
+  side = if heading.forward().dot(leader.heading.right()) < 0.0 { -1.0 } else { 1.0 }
+  leader.heading.turned(side).turned(side).turned(side * stop_tangent)
+}
+
 // Returns a cart's heading once the end of its drawbar has moved by `pull`.
 fn Train.swung(self, index: Size, leader: Heading, pull: Point, step: Step, slip: Slip) -> Heading {
   heading = @carts[index].pose.heading
   free_swing = pull.dot(heading.right()) / pitch
   bend = leader.forward().dot(heading.right())
   if step >= 0.0 {
-    is_dragged = slip is :drag and leader.forward().dot(heading.forward()) < stop_cosine
-    return heading.turned(free_swing + if is_dragged { bend * step * stop_drag } else { 0.0 })
+    is_dragged = slip is :drag and leader.forward().dot(heading.forward()) < drag_cosine
+    return heading.turned(free_swing + if is_dragged { bend * step * drag_swing } else { 0.0 })
   }
 
   if index == 0 {
@@ -108,7 +120,13 @@ fn Train.swung(self, index: Size, leader: Heading, pull: Point, step: Step, slip
   heading.turned(free_swing + spring * step.abs() / pitch)
 }
 
-pub fn Train.moved(self, step: Step, wheel: Wheel, slip: Slip = :rolling) -> Train {
+pub fn Train.moved(
+  self,
+  step: Step,
+  wheel: Wheel,
+  slip: Slip = :rolling,
+  hauls: Bool = false,
+) -> Train {
   claim result.carts.size == @carts.size
 
   skid = if slip is :skid(offset) { offset } else { point(0.0, 0.0) }
@@ -120,7 +138,8 @@ pub fn Train.moved(self, step: Step, wheel: Wheel, slip: Slip = :rolling) -> Tra
     invariant carts.size == done and is_strung(tractor, carts)
     invariant identical(leader.position, last_coupling(tractor, carts, done))
 
-    leader = hitched_to(leader.position, @swung(done, leader.heading, pull, step, slip))
+    swung = @swung(done, leader.heading, pull, step, slip)
+    leader = hitched_to(leader.position, if hauls { hauled(leader, swung) } else { swung })
     pull = leader.position - cart.pose.position - skid
     carts.push(Cart { ..cart, pose: leader })
   }

@@ -107,6 +107,12 @@ fn expect_to_pull_out(take train: Train, step: Step, wheel: Wheel) {
   var meters = 0.0
   while meters < 30.0 {
     notch = if meters < 2.0 { wheel } else { 0 }
+
+    // A haul doesn't make a cart jump. Each hitch swings the tail behind it by at most a step more.
+    for i, cart in train.moved(step, notch, hauls: true).carts {
+      expect (cart.pose.position - train.carts[i].pose.position).length() < F64(i + 2) * step
+    }
+
     match attempt(train, step, notch, Traffic.new()) {
       :blocked(obstacle) => {
         expect is_near(obstacle, train, Traffic.new(), 2.0 * step)
