@@ -1,5 +1,6 @@
 import system { FakeDisk, FakeLog }
 import tasks
+import ./controls { Command }
 import ./driver { drive_shift }
 import ./gates { CartCount }
 
@@ -30,6 +31,19 @@ test "a ghost that an earlier version saved still makes its four deliveries, to 
   best = load("ghosts.json").best(4) else panic("the file has a ghost")
   expect best.ending.loads.filter_map(cart => cart.delivery_tick) == [1891, 1251, 827, 155]
   expect best.ending.loads.map(cart => cart.delivered) == [10, 12, 12, 12]
+}
+
+// To a saved ghost, a change to the handling is just like a change to what its keys do.
+fn change_key(from: Command, to: Command) {
+  Fs.files["ghosts.json"] = Fs.files["ghosts.json"].replace(from.name, to.name)
+}
+
+test "a best run keeps its score when the handling changes, and a worse run doesn't replace it" {
+  best = drive_shift(1).recording
+  save("ghosts.json", records_of(best))
+  change_key(:gear_down, :brake)
+  save("ghosts.json", records_of(drive_shift(1, pace: 10).recording))
+  expect load("ghosts.json").best(1)?.score == Record.of(best).score
 }
 
 test "games that save at the same time keep each other's best runs" {
