@@ -3,6 +3,7 @@ import tasks
 import ./controls { Command }
 import ./driver { drive_shift }
 import ./gates { CartCount }
+import ./records { Score }
 
 with Fs, Disk, FileInfo, FileControl = FakeDisk.new(), Log = FakeLog.new()
 
@@ -44,6 +45,28 @@ test "a best run keeps its score when the handling changes, and a worse run does
   change_key(:gear_down, :brake)
   save("ghosts.json", records_of(drive_shift(1, pace: 10).recording))
   expect load("ghosts.json").best(1)?.score == Record.of(best).score
+}
+
+// A winning run that's left to itself from some tick on, and so may deliver only some of its carts.
+fn partial_run(count: CartCount, pace: u8, length: u8) -> Recording {
+  presses = drive_shift(count, pace: 6 + pace % 5).recording.presses
+  Recording { cart_count: count, presses: presses.filter(press => press.tick < 10 * Int(length)) }
+}
+
+test "whatever becomes of its keys, a saved run keeps its score until a better one is saved" (
+  count: CartCount,
+  games: [(u8, u8, Command, Command); 3],
+) {
+  var best = Score { carts: 0, bags: 0, tick: 0 }
+  for (pace, length, from, to) in games {
+    run = partial_run(count, pace, length)
+    save("ghosts.json", records_of(run))
+    score = Record.of(run).score
+    if score.beats(best) { best = score }
+
+    change_key(from, to)
+    expect load("ghosts.json").best(count)?.score == best
+  }
 }
 
 test "games that save at the same time keep each other's best runs" {
