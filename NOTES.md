@@ -1,9 +1,6 @@
 # Notes
 
 ## Open questions
-- **Should a ghost outlive a change to the handling?** Today it's driven again by the new rules and
-  scored afresh, so a best run could become a poor one and be replaced, with no warning. The file could
-  hold the ghost's path and score, or the version of the rules that it was driven by.
 - **Should the game refuse to start if the ghost file's folder is missing?** Today it starts, says after
   each shift that the ghosts couldn't be saved, and gives the reason only on quitting, when they're lost.
 
@@ -17,6 +14,8 @@
 6. The ghost drives just as I did, and a worse shift never replaces it.
 7. Every shift can be finished in time.
 8. With nothing in its way, the string can always be pulled forward out of a fold.
+9. A best run that's saved with its result keeps that score until it's beaten, and any ghost that's
+   seen drives to its saved result.
 
 ## Other rules
 - The string grows from shift to shift, from one cart to tonight's four, and shrinks within a shift.
@@ -43,6 +42,9 @@
 - Trucks come and go through the building, at the ends of their lanes.
 - The best run has the most carts, then the most bags, then the earliest last delivery. A tie keeps
   the old ghost. A missed flight still leaves a ghost, but a shift that's abandoned doesn't.
-- A ghost is its key presses, so a change to the handling or the yard changes how saved ghosts do.
+- A run has old rules if its keys now give any cart another time or other bags, even at the same score.
+- A saved result is damaged unless it has each of the shift's carts, with twelve bags each, none of
+  them aboard a delivered cart or delivered from a hitched one. Its deliveries have to run from the last
+  cart forward, at rising times, each before its flight closes. No time is refused as too quick.
 - A ghost file that can't be read stops the game from starting, and is left alone. Games that share
   a file keep each other's better runs.

@@ -23,6 +23,14 @@ It needs a terminal of 80 by 24 or more, whose font has Braille. A larger one gi
 The faint marks show where each cart will go if you leave the wheel alone, and turn red where it
 would spill. The bay turns white when the cart is inside and lined up, and then you only have to stop.
 
+Each ghost is saved with its keys and its result: each cart's delivery time, and its bags delivered,
+spilled and aboard. If a change to the game means that the keys no longer give that result, no ghost
+drives, but the result stays your best until you beat it, and your deliveries are timed against it.
+
+A file from before results were saved still opens, but each of its ghosts takes the result that it now
+drives to, which may be worse than the one you got. The next save writes that, and from then on those
+earlier versions refuse the file.
+
 ## What's proved
 - **The string.** Each hitched cart's coupling is four meters from the one that pulls it, to within a
   millimeter, and the carts are always in the order A, B, C, D. Which way a cart swings is only tested.
@@ -45,9 +53,11 @@ would spill. The bay turns white when the cart is inside and lined up, and then 
   speed. The 60 degrees, the 0.6 seconds between spills and where the bags land are only tested.
 - **Records.** A run's score is its deliveries, their bags and the tick of the last one. Offering a run
   to the records keeps it if it's the first of its shift or has a better score, and otherwise changes
-  nothing. So while the game runs, no ghost is lost or swapped for a worse one. That each shift is
-  offered when it ends, that its replay gets the score that you did, and that the file keeps the best
-  runs are only tested.
+  nothing. So while the game runs, no best run is lost or swapped for a worse one. A run that comes with
+  a saved result is scored by it, and has a ghost exactly when replaying its keys gives that result.
+  That each shift is offered when it ends, that its replay gets the result that you did, that the ghost
+  on the screen follows that replay, and that the file keeps the best runs with their results and
+  refuses impossible ones are only tested.
 
 ## What's only tested
 - How the string steers, that the marks show where it really goes, and when they turn red.
@@ -55,7 +65,8 @@ would spill. The bay turns white when the cart is inside and lined up, and then 
   something is in its way.
 - That you're told to restart just when the string is wedged for good.
 - That the traffic closes in on the next flight's bay, by that flight's clock.
-- That a ghost repeats its run exactly, and that one saved by an earlier version still does.
+- That a ghost repeats its run exactly, and that runs from an earlier version still end as they did, in
+  every gear, if no hitch stopped them going forward.
 - That every shift can be won, by a scripted driver who makes two or three decisions a second.
 - The screen, the keys and the ghost file. Scripts play the built program to a delivery and to a
   missed flight.

@@ -8,8 +8,9 @@ import ./shift { Shift }
 // A shift's clock waits until the driver first selects a gear.
 pub type Pace = waiting | running | paused
 
-// `record` is the best run as it stood when the race began, and `ghost` is that run under way.
-pub data Rival { record: Record, ghost: Ghost }
+// `record` is the best run as it stood when the race began, and `ghost` is that run under way,
+// unless it has old rules.
+pub data Rival { record: Record, ghost: Ghost? }
 
 pub data Race { shift: Shift, recording: Recording, rival: Rival?, pace: Pace = :waiting }
 
@@ -28,7 +29,7 @@ pub fn App.select_by(edit self, rows: Int) { @selected = (@selected + rows).clam
 
 pub fn App.start(edit self, count: CartCount) {
   @selected = count
-  rival = @records.best(count).map(record => Rival { record, ghost: Ghost.new(record.recording) })
+  rival = @records.best(count).map(record => Rival { record, ghost: record.ghost() })
   @race = Race { shift: Shift.new(count), recording: Recording { cart_count: count }, rival }
 }
 
@@ -64,15 +65,15 @@ pub fn App.advance(edit self) {
   edit race = @race else return
   if not race.is_running() { return }
   race.shift.advance()
-  if edit race.rival is some(rival) { rival.ghost.advance() }
+  if edit race.rival is some(rival) and edit rival.ghost is some(ghost) { ghost.advance() }
   if race.shift.is_over() {
     @records.offer(Record.of(race.recording))
     @saving = :due
   }
 }
 
-// How many ticks later than the ghost the driver made this delivery, if they both made it.
+// How many ticks later than the best run the driver made this delivery, if they both made it.
 pub fn Race.gap(self, gate: Gate) -> Int? {
   rival = try @rival
-  (try @shift.load_for(gate).delivery_tick) - (try rival.record.ending.load_for(gate).delivery_tick)
+  (try @shift.load_for(gate).delivery_tick) - (try rival.record.result[Int(gate)].delivery_tick)
 }

@@ -16,7 +16,7 @@ test "the ghost drives just as I did, whatever I press while it does" (
   }
 
   while app.current().is_running() { app.advance_noting(edit poses) }
-  expect app.records.best(count)?.ending == app.current().shift
+  expect app.records.best(count)?.recording.replay() == app.current().shift
 
   app.start(count)
   app.with_race(race => race.press(:gear_up))
@@ -24,7 +24,7 @@ test "the ghost drives just as I did, whatever I press while it does" (
     if not app.current().is_running() { break }
     if second.get(i) is some(command) { app.with_race(race => race.press(command)) }
     app.advance()
-    expect app.current().rival.map(rival => rival.ghost.shift.train.tractor) == pose
+    expect app.current().rival?.ghost?.shift.train.tractor == pose
   }
 }
 

@@ -1,5 +1,4 @@
 // A shift is recorded as its key presses, and a ghost drives it again by the same rules.
-import json { Json }
 import ./controls { Command }
 import ./gates { CartCount }
 import ./shift { Shift }
@@ -7,8 +6,6 @@ import ./shift { Shift }
 pub data Press { tick: Size, command: Command }
 
 pub data Recording { cart_count: CartCount, presses: List<Press> = [] }
-
-pub Recording is Json
 
 // A ghost has its own shift, with its own traffic, so it and the player never touch.
 pub type Ghost { pub readonly shift: Shift, presses: List<Press>, pressed: Size = 0 }

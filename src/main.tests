@@ -73,6 +73,15 @@ test "a save that fails is reported, on the screen and at the end" {
 test "a damaged file stops the game before it starts" {
   run_as_written()
   Env.arguments = ["ghosts.json"]
-  Fs.files["ghosts.json"] = copy "shopping list".bytes
+  contents: Text = each(
+    "shopping list",
+    `{"ghosts":[{"cart_count":1,"result":[`
+      + `{"delivery_tick":156,"delivered":12,"spilled":1,"aboard":0}]}]}`,
+    `{"ghosts":[{"cart_count":2,"result":[`
+      + `{"delivery_tick":156,"delivered":12,"spilled":0,"aboard":0},`
+      + `{"delivered":0,"spilled":0,"aboard":12}]}]}`,
+  )
+  Fs.files["ghosts.json"] = copy contents.bytes
   expect main() == 1 and Log.lines.any(line => line.contains("can't read the ghosts"))
+  expect Fs.files["ghosts.json"] == contents
 }

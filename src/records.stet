@@ -1,19 +1,34 @@
 // The best run of each shift, which is the ghost to race.
 import ./gates { CartCount }
-import ./ghost { Recording }
+import ./ghost { Ghost, Recording }
+import ./load { bags_per_cart }
 import ./shift { Shift }
+
+pub type BagCount = Int where 0 <= it <= bags_per_cart
+
+// How one cart did. A run's result is a tally for each of its carts, from A on.
+pub data Tally { delivery_tick: Size?, delivered: BagCount, spilled: BagCount, aboard: BagCount }
+
+pub fn result_of(shift: Shift) -> List<Tally> {
+  shift.loads.map(load => Tally {
+    delivery_tick: load.delivery_tick,
+    delivered: load.delivered,
+    spilled: load.spilled.size,
+    aboard: load.aboard,
+  })
+}
 
 // What was delivered, and the tick of the last delivery, or 0 if there was none.
 pub data Score { carts: Size, bags: Size, tick: Size }
 
-pub fn score(shift: Shift) -> Score {
-  claim result.carts == shift.loads.count(load => load.delivery_tick is not none)
-  claim result.bags == shift.loads.sum(load => load.delivered)
-  claim every load in shift.loads { (load.delivery_tick else 0) <= result.tick }
-  claim result.tick == 0 or any load in shift.loads { load.delivery_tick == result.tick }
+pub fn score(tallies: [Tally]) -> Score {
+  claim result.carts == tallies.count(tally => tally.delivery_tick is not none)
+  claim result.bags == tallies.sum(tally => tally.delivered)
+  claim every tally in tallies { (tally.delivery_tick else 0) <= result.tick }
+  claim result.tick == 0 or any tally in tallies { tally.delivery_tick == result.tick }
 
-  ticks = shift.loads.filter_map(load => load.delivery_tick)
-  Score { carts: ticks.size, bags: shift.bags().delivered, tick: ticks.max() else 0 }
+  ticks = tallies.filter_map(tally => tally.delivery_tick)
+  Score { carts: ticks.size, bags: tallies.sum(tally => tally.delivered), tick: ticks.max() else 0 }
 }
 
 // More carts win, then more bags, and then the earlier time.
@@ -23,17 +38,31 @@ pub fn Score.beats(self, other: Score) -> Bool {
   @tick < other.tick
 }
 
-// `ending` and `score` come from replaying the recording, so they're what the ghost will do.
+// `result` is how the run did when it was driven. It has old rules if its keys no longer give that.
 pub type Record {
   pub readonly recording: Recording,
-  pub readonly ending: Shift,
+  pub readonly result: List<Tally>,
   pub readonly score: Score,
+  pub readonly has_old_rules: Bool,
 }
-  claim @score == score(@ending)
+  claim @score == score(@result)
+  claim @has_old_rules == (result_of(@recording.replay()) != @result)
 
-pub fn Record.of(recording: Recording) -> Record {
-  ending = recording.replay()
-  Record { recording, ending, score: score(ending) }
+// A run with no saved result takes the one that it drives to.
+pub fn Record.of(recording: Recording, saved: List<Tally>? = none) -> Record {
+  claim result.recording == recording
+  claim if saved is some(tallies) { result.result == tallies } else { not result.has_old_rules }
+
+  driven = result_of(recording.replay())
+  tallies = saved else driven
+  Record { recording, result: tallies, score: score(tallies), has_old_rules: driven != tallies }
+}
+
+pub fn Record.ghost(self) -> Ghost? {
+  // There's a ghost to watch just when its keys drive to the result that's being raced.
+  claim (result is not none) == (result_of(@recording.replay()) == @result)
+
+  if @has_old_rules { none } else { Ghost.new(@recording) }
 }
 
 pub type Records { by_cart_count: Map<Int, Record> = Map() }

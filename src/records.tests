@@ -10,7 +10,7 @@ test Score.beats {
 test "a recording replays to the very shift that was driven, and is scored by it" {
   driver = drive_shift(each(1..=4))
   record = Record.of(driver.recording)
-  expect record.ending == driver.shift
+  expect record.recording.replay() == driver.shift and record.result == result_of(driver.shift)
   expect record.score.carts == driver.shift.cart_count
   expect record.score.tick == driver.shift.ticks - 1
   expect record.score.bags == 12 * driver.shift.cart_count - driver.shift.bags().spilled
@@ -40,6 +40,6 @@ test "a missed flight's run is scored by what it did deliver" {
   first_delivery = driver.shift.load_for(:b).delivery_tick else panic("the driver won")
   presses = driver.recording.presses.filter(press => press.tick <= first_delivery)
   record = Record.of(Recording { cart_count: 2, presses })
-  expect record.ending.status() == :missed(:a)
+  expect record.recording.replay().status() == :missed(:a)
   expect record.score == Score { carts: 1, bags: 12, tick: first_delivery }
 }

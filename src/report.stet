@@ -4,7 +4,7 @@ import extra/tui { Style }
 import ./app { Race }
 import ./gates { route }
 import ./panels { alarm, gap_text, good, muted, stopwatch }
-import ./records { Score, score }
+import ./records { Score, result_of, score }
 import ./scenery { gate_color }
 
 fn table_row(flight: Str, cells: [Text]) -> Text {
@@ -44,7 +44,7 @@ pub fn show(race: Race) {
 
 fn verdict(race: Race) -> Text {
   rival = race.rival else return "This run is now the ghost to race."
-  if score(race.shift).beats(rival.record.score) {
+  if score(result_of(race.shift)).beats(rival.record.score) {
     return "You beat the ghost, and take its place!"
   }
 

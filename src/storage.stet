@@ -1,25 +1,67 @@
-// Keeps the ghosts in a file. It holds only key presses, and the scores come from replaying them.
+// Keeps the ghosts in a file. It holds each one's key presses and its result.
 import io
 import json { Json }
-import ./ghost { Recording }
-import ./records { Record, Records }
+import ./gates { CartCount, route }
+import ./ghost { Press, Recording }
+import ./load { bags_per_cart }
+import ./records { Record, Records, Tally }
 
-data GhostFile { ghosts: List<Recording> }
+// Earlier versions saved no result.
+data SavedGhost { cart_count: CartCount, presses: List<Press> = [], result: List<Tally>? }
+  where if result is some(tallies) { is_possible(tallies, cart_count) } else { true },
+    "has a result that no shift could have"
+
+SavedGhost is Json { null_is_none = false }
+
+data GhostFile { ghosts: List<SavedGhost> }
 
 GhostFile is Json { is_saved = true }
 
 // The screen stands still while a save waits for another game's to finish.
 const longest_wait = 2s
 
+// Whether a shift could end like this, whatever its handling.
+fn is_possible(tallies: [Tally], count: CartCount) -> Bool {
+  if tallies.size != count { return false }
+
+  // The first tick at which the next cart could be delivered. There's none while it isn't last.
+  var earliest: Int? = 0
+  for gate in route(count) {
+    tally = tallies[Int(gate)]
+    if tally.delivered + tally.spilled + tally.aboard != bags_per_cart { return false }
+    if tally.delivery_tick is some(tick) {
+      is_in_turn = earliest is some(first) and first <= tick < gate.closing_tick(count)
+      if not is_in_turn or tally.aboard > 0 { return false }
+    } else if tally.delivered > 0 {
+      return false
+    }
+
+    earliest = tally.delivery_tick.map(tick => tick + 1)
+  }
+
+  true
+}
+
 fn decode(contents: [u8]?) -> Records {
   var records = Records.new()
   if contents is some(bytes) {
-    for recording in json.decode_saved<GhostFile>(bytes).ghosts {
-      records.offer(Record.of(recording))
+    for saved in json.decode_saved<GhostFile>(bytes).ghosts {
+      recording = Recording { cart_count: saved.cart_count, presses: saved.presses }
+      records.offer(Record.of(recording, saved.result))
     }
   }
 
   records
+}
+
+fn encode(records: Records) -> List<u8> {
+  ghosts = records.all().map(record => SavedGhost {
+    cart_count: record.recording.cart_count,
+    presses: record.recording.presses,
+    result: record.result,
+  })
+
+  json.encode(GhostFile { ghosts }).into_bytes()
 }
 
 pub fn load(path: Path) -> Records {
@@ -32,6 +74,6 @@ pub fn save(path: Path, records: Records) {
   io.update(path, wait: longest_wait, f: contents => {
     var merged = decode(contents)
     for record in records.all() { merged.offer(record) }
-    json.encode(GhostFile { ghosts: merged.all().map(record => record.recording) }).into_bytes()
+    encode(merged)
   })
 }

@@ -2,8 +2,7 @@ import system { FakeDisk, FakeLog }
 import tasks
 import ./controls { Command }
 import ./driver { drive_shift }
-import ./gates { CartCount }
-import ./records { Score }
+import ./records { Score, result_of }
 
 with Fs, Disk, FileInfo, FileControl = FakeDisk.new(), Log = FakeLog.new()
 
@@ -30,8 +29,8 @@ const saved_tonight: [u8] = embed "golden/tonight.json"
 test "a ghost that an earlier version saved still makes its four deliveries, to the tick" {
   Fs.files["ghosts.json"] = copy saved_tonight
   best = load("ghosts.json").best(4) else panic("the file has a ghost")
-  expect best.ending.loads.filter_map(cart => cart.delivery_tick) == [1891, 1251, 827, 155]
-  expect best.ending.loads.map(cart => cart.delivered) == [10, 12, 12, 12]
+  expect best.result.filter_map(cart => cart.delivery_tick) == [1891, 1251, 827, 155]
+  expect best.result.map(cart => cart.delivered) == [10, 12, 12, 12]
 }
 
 // To a saved ghost, a change to the handling is just like a change to what its keys do.
@@ -65,7 +64,13 @@ test "whatever becomes of its keys, a saved run keeps its score until a better o
     if score.beats(best) { best = score }
 
     change_key(from, to)
-    expect load("ghosts.json").best(count)?.score == best
+    kept = load("ghosts.json").best(count) else panic("a run was saved")
+    expect kept.score == best
+    if kept.ghost() is some(start) {
+      var ghost = copy start
+      while not ghost.shift.is_over() { ghost.advance() }
+      expect result_of(ghost.shift) == kept.result
+    }
   }
 }
 
@@ -76,14 +81,117 @@ test "games that save at the same time keep each other's best runs" {
   expect saved_recording(1) == won and saved_recording(2) == Recording { cart_count: 2 }
 }
 
+test "a file from before results were saved gets them at the next save" {
+  Fs.files["ghosts.json"] = copy saved_tonight
+  save("ghosts.json", records_of(drive_shift(1).recording))
+  expect json.decode_saved<GhostFile>(Fs.files["ghosts.json"]).ghosts.map(saved => saved.result)
+    == [
+      some([delivery(1891, 10), delivery(1251, 12), delivery(827, 12), delivery(155, 12)]),
+      some([delivery(155, 12)]),
+    ]
+  expect not load("ghosts.json").all().any(record => record.has_old_rules)
+}
+
+fn delivery(tick: Size, bags: Int) -> Tally {
+  Tally { delivery_tick: tick, delivered: bags, spilled: 12 - bags, aboard: 0 }
+}
+
+test "a run has old rules if any part of its result differs, even where its score doesn't" {
+  driven = Record.of(partial_run(3, 2, 90))
+  var tallies = driven.result
+  expect tallies.map(tally => tally.delivery_tick is none) == [true, false, false]
+  if each(true, false) {
+    tallies[0] = Tally { ..tallies[0], spilled: 11, aboard: 1 }
+  } else {
+    tallies[2].delivery_tick = 1
+  }
+
+  record = Record.of(driven.recording, tallies)
+  expect record.score == driven.score and record.has_old_rules and record.ghost() is none
+}
+
+test "games that share a file keep the keys and the result of a run with old rules" {
+  learner = `{"cart_count":1,"presses":[{"tick":0,"command":"gear_up"}],"result":[`
+    + `{"delivery_tick":156,"delivered":12,"spilled":0,"aboard":0}]}`
+  Fs.files["ghosts.json"] = concat([`{"ghosts":[`, learner, "]}"])
+  day_shift = drive_shift(2).recording
+  games = [day_shift, Recording { cart_count: 1 }].map(run => {
+    var game = load("ghosts.json")
+    game.offer(Record.of(run))
+    game
+  })
+
+  match each(0..3) {
+    0 => for game in games { save("ghosts.json", game) }
+    1 => for game in games.reversed() { save("ghosts.json", game) }
+    else => _ = tasks.map(games, game => save("ghosts.json", game))
+  }
+
+  expect saved_recording(2) == day_shift and Fs.files["ghosts.json"].contains(learner)
+}
+
 test "a file that isn't ghosts is refused, and left alone" {
-  contents = each("shopping list", "", `{"ghosts":[{"cart_count":5}]}`)
+  contents = each(
+    "shopping list",
+    "",
+    `{"ghosts":[{"cart_count":5}]}`,
+    `{"ghosts":[{"cart_count":1,"result":[]}]}`,
+    `{"ghosts":[{"cart_count":1,"result":null}]}`,
+  )
   Fs.files["ghosts.json"] = copy contents.bytes
   expect load("ghosts.json") fails json.Error { .. }
   expect save("ghosts.json", Records.new()) fails json.Error { .. }
   expect Fs.files["ghosts.json"] == contents
 }
 
+// Returns a file of one ghost. Each cart is its tick, and its bags delivered, spilled and aboard.
+fn file_with(count: CartCount, carts: [(Int?, Int, Int, Int)]) -> List<u8> {
+  tallies = carts.map(((tick, delivered, spilled, aboard)) => {
+    time: Text = if tick is some(at) { "\"delivery_tick\":{at}," } else { "" }
+    "\{{time}\"delivered\":{delivered},\"spilled\":{spilled},\"aboard\":{aboard}}"
+  })
+
+  concat([`{"ghosts":[{"cart_count":`, "{count}", `,"result":[`, tallies.join(","), "]}]}"])
+}
+
+fn opens(count: CartCount, carts: List<(Int?, Int, Int, Int)>) -> Bool {
+  _ = decode(file_with(count, carts)) catch json.Error { .. } { return false }
+  true
+}
+
+test opens {
+  1, [(156, 11, 1, 0)]                    => true
+  1, [(156, 0, 12, 0)]                    => true
+  1, [(none, 0, 5, 7)]                    => true
+  1, [(156, 12, 1, 0)]                    => false
+  1, [(156, 11, 0, 0)]                    => false
+  1, [(156, 13, -1, 0)]                   => false
+  1, [(156, 11, 0, 1)]                    => false
+  1, [(none, 1, 0, 11)]                   => false
+  1, [(-1, 12, 0, 0)]                     => false
+  1, [(899, 12, 0, 0)]                    => true
+  1, [(900, 12, 0, 0)]                    => false
+  1, []                                   => false
+  1, [(300, 12, 0, 0), (156, 12, 0, 0)]   => false
+  2, [(156, 12, 0, 0)]                    => false
+  2, [(none, 0, 0, 12), (156, 12, 0, 0)]  => true
+  2, [(156, 12, 0, 0), (none, 0, 0, 12)]  => false
+  2, [(156, 12, 0, 0), (156, 12, 0, 0)]   => false
+  2, [(156, 12, 0, 0), (300, 12, 0, 0)]   => false
+  2, [(1899, 12, 0, 0), (999, 12, 0, 0)]  => true
+  2, [(1899, 12, 0, 0), (1000, 12, 0, 0)] => false
+  3, [(900, 12, 0, 0), (none, 0, 0, 12), (156, 12, 0, 0)] => false
+}
+
+test "any run that's driven can be saved, and comes back as it was" (
+  count: CartCount,
+  pace: u8,
+  length: u8,
+) {
+  run = records_of(partial_run(count, pace, length))
+  expect decode(encode(run)).all() == run.all()
+}
+
 test "any recording replays to an end, even with its presses out of order" (recording: Recording) {
-  expect Record.of(recording).ending.is_over()
+  expect recording.replay().is_over()
 }

@@ -37,9 +37,7 @@ fn common_keys(edit app: App) {
 
 fn show_race(edit race: Race) {
   panels.departures(race)
-  ui.canvas(
-    (edit frame) => scene.draw(edit frame, race.shift, race.rival.map(rival => rival.ghost.shift))
-  )
+  ui.canvas((edit frame) => scene.draw(edit frame, race.shift, race.rival?.ghost?.shift))
   panels.dashboard(race)
   ui.label(
     " ←→ steer  ↑↓ gear  Space brake  c center  p pause  r restart  m menu  q quit",

@@ -34,7 +34,6 @@ fn main() {
 
   player.quit()
 
-  // The file has only the keys, so the next game gets this score by driving the run again.
   var next = Player("{program()} ghosts.json")
   _ = next.wait_for("1 cart, {delivered} bags in {time}")
   next.quit()

@@ -52,4 +52,6 @@ finally:
 with open("ghosts.json") as file:
     ghosts = json.load(file)["ghosts"]
 new_presses = [{"tick": 0, "command": "gear_up"}, {"tick": 0, "command": "brake"}]
-assert ghosts == busy_ghosts + [{"cart_count": 1, "presses": new_presses}], ghosts[3:]
+untouched = {"delivered": 0, "spilled": 0, "aboard": 12}
+runs = busy_ghosts + [{"cart_count": 1, "presses": new_presses}]
+assert ghosts == [{**run, "result": [untouched] * run["cart_count"]} for run in runs], ghosts[3:]
