@@ -24,8 +24,9 @@ The faint marks show where each cart will go if you leave the wheel alone, and t
 would spill. The bay turns white when the cart is inside and lined up, and then you only have to stop.
 
 Each ghost is saved with its keys and its result: each cart's delivery time, and its bags delivered,
-spilled and aboard. If a change to the game means that the keys no longer give that result, no ghost
-drives, but the result stays your best until you beat it, and your deliveries are timed against it.
+spilled and aboard. If a change to the game means that the keys no longer give that result, the menu
+says "old rules" and no ghost drives. The result stays your best until you beat it, and your deliveries
+are still timed against it.
 
 A file from before results were saved still opens, but each of its ghosts takes the result that it now
 drives to, which may be worse than the one you got. The next save writes that, and from then on those

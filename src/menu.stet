@@ -3,7 +3,7 @@ import extra/term_ui as ui
 import extra/tui { Run, Style }
 import ./app { App }
 import ./gates { CartCount, route }
-import ./panels { muted }
+import ./panels { muted, warning }
 import ./report
 import ./scene { tractor_color }
 import ./scenery { badge_style }
@@ -30,7 +30,7 @@ table shift_name(count: CartCount) -> Str {
 pub fn show(edit app: App) {
   ui.row(() => {
     ui.spacer()
-    ui.column(width: :fixed(74), gap: 1, padding: (2, 0), () => {
+    ui.column(width: :fixed(76), gap: 1, () => {
       ui.spacer()
       ui.column(() => for line in title { ui.label(line, style: Style { color: tractor_color }) })
       ui.text(instructions)
@@ -66,6 +66,7 @@ fn shift_row(app: App, count: CartCount) {
   runs.push(Run { text: "▟█▄", style: Style { color: tractor_color } })
   if app.records.best(count) is some(best) {
     runs.push(Run { text: "  {report.summary(best.score)}", style: muted })
+    if best.has_old_rules { runs.push(Run { text: "  old rules", style: warning }) }
   }
 
   ui.styled_text(runs)

@@ -10,7 +10,7 @@ import ./yard
 
 pub const muted = Style { dim: true }
 pub const alarm = Style { color: :red, bold: true }
-const warning = Style { color: :yellow }
+pub const warning = Style { color: :yellow }
 pub const good = Style { color: :green, bold: true }
 
 const news_ticks = 2 * ticks_per_second

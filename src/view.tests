@@ -1,5 +1,11 @@
 // A Session runs the view with no terminal.
+import system { FakeDisk, FakeLog }
 import ./driver { Driver, drive_shift }
+import ./ghost { Press, Recording }
+import ./records { BagCount, Record, Tally }
+import ./storage
+
+with Fs, Disk, FileInfo, FileControl = FakeDisk.new(), Log = FakeLog.new()
 
 const up = "\x1b[A"
 const down = "\x1b[B"
@@ -200,6 +206,83 @@ test "the ghost is seen driving off while the player stands still" {
   _ = game.follow(drive_shift(1))
   expect not game.play("r").contains("G")
   expect game.play("{up} ", ticks: 100).contains("G")
+}
+
+// Saves the ghosts, and returns a new game that has loaded them, at its menu.
+fn Game.started_again(self) -> Game {
+  storage.save("ghosts.json", @app.records)
+  var game = Game.new("")
+  game.app.records = storage.load("ghosts.json")
+  game
+}
+
+// A game whose saved Learner run delivered at 0:07.80, though its keys now just drive off.
+fn with_old_learner(bags: BagCount) -> Game {
+  keys = Recording { cart_count: 1, presses: [Press { tick: 0, command: :gear_up }] }
+  tally = Tally { delivery_tick: 156, delivered: bags, spilled: 12 - bags, aboard: 0 }
+  var game = Game.new("")
+  game.app.records.offer(Record.of(keys, [tally]))
+  game.started_again()
+}
+
+// Starts Learner's clock, and waits just long enough to deliver all twelve bags at this tick.
+fn delivering_at(delivery_tick: Size) -> Driver {
+  quick = drive_shift(1)
+  wait = delivery_tick + 1 - quick.shift.ticks
+  presses = [Press { tick: 0, command: :gear_up }, Press { tick: 0, command: :brake }]
+    + quick.recording.presses.map(press => Press { ..press, tick: press.tick + wait })
+  recording = Recording { cart_count: 1, presses }
+  Driver { ..quick, recording, shift: recording.replay() }
+}
+
+test "a best run with old rules is raced without a ghost, and a slower run or a tie leaves it" {
+  (delivery_tick, row) =
+    each((180, "A Athens 0:09.00 +1.20 12 0 0"), (156, "A Athens 0:07.80 +0.00 12 0 0"))
+  var game = with_old_learner(12)
+  (first_menu, file) = (game.screen(), Fs.files["ghosts.json"])
+  expect line_with(first_menu, "Learner").ends_with("1 cart, 12 bags in 0:07.80 old rules")
+  expect not game.play("1{up} ", ticks: 100).contains("G")
+
+  _ = game.play("r")
+  expect line_with(game.follow(delivering_at(delivery_tick)), "A Athens") == row
+
+  game = game.started_again()
+  expect game.screen() == first_menu and Fs.files["ghosts.json"] == file
+}
+
+test "a better run replaces one with old rules, and drives as the ghost" {
+  var game = with_old_learner(11)
+  _ = game.play("1")
+  expect game.follow(delivering_at(180)).contains("You beat the ghost")
+
+  if each(false, true) { game = game.started_again() }
+  expect line_with(game.play("m"), "Learner").ends_with("1 cart, 12 bags in 0:09.00")
+  expect game.play("1{up} ", ticks: 130).contains("G")
+}
+
+test "the menu has room for the longest score with old rules" {
+  tallies: List<Tally> = [4099, 3000, 2000, 900].map(at => Tally {
+    delivery_tick: at,
+    delivered: 12,
+    spilled: 0,
+    aboard: 0,
+  })
+
+  var game = Game.new("")
+  game.app.records.offer(Record.of(Recording { cart_count: 4 }, tallies))
+  screen = game.screen()
+  expect line_with(screen, "Tonight").ends_with("4 carts, 48 bags in 3:24.95 old rules")
+  expect screen.contains("pull forward.") and screen.contains("q quit")
+}
+
+const saved_tonight: [u8] = embed "golden/tonight.json"
+
+test "a ghost that was saved with no result doesn't have old rules, and drives" {
+  Fs.files["ghosts.json"] = copy saved_tonight
+  var game = Game.new("")
+  game.app.records = storage.load("ghosts.json")
+  expect line_with(game.screen(), "Tonight").ends_with("4 carts, 46 bags in 1:34.55")
+  expect game.play("4{up} ", ticks: 400).contains("G")
 }
 
 test "the last fifteen seconds are a last call" {
