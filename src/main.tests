@@ -70,6 +70,18 @@ test "a save that fails is reported, on the screen and at the end" {
   expect Log.lines.any(line => line.contains("can't save the ghosts"))
 }
 
+test "a missing folder stops the game before it starts, and once it's made the ghosts go there" {
+  Env.arguments = ["saves/ghosts.json"]
+  miss_a_flight()
+  Stdin.after(50s, "q")
+  expect main() == 1 and Stdout.out.is_empty()
+  expect Log.lines.any(line => line.contains(`"saves/ghosts.json": no such file or folder`))
+  expect Fs.files.is_empty() and not Fs.is_folder("saves")
+
+  io.make_folders("saves")
+  expect main() == 0 and storage.load("saves/ghosts.json").best(1) is not none
+}
+
 test "a damaged file stops the game before it starts" {
   run_as_written()
   Env.arguments = ["ghosts.json"]
