@@ -1,3 +1,4 @@
+import file_details
 import system { FakeDisk, FakeLog }
 import tasks
 import ./controls { Command }
@@ -21,6 +22,28 @@ test "a ghost comes back from the file, and a worse run doesn't overwrite it" {
   save("ghosts.json", records_of(won))
   save("ghosts.json", records_of(Recording { cart_count: 1 }))
   expect saved_recording(1) == won
+}
+
+test "a new file is accepted just when it can be saved, however its path gets there" {
+  io.make_folders("saves/old")
+  file_details.make_symlink("saves", "to_saves")
+  file_details.make_symlink("gone", "to_gone")
+  folders: List<Path> = [
+    ".", "saves", "saves/old", "to_saves", "gone", "saves/gone", "gone/old", "gone/..", "to_gone",
+  ]
+  var path: Path = "{folders[each(0..folders.size)]}/ghosts.json"
+  if each(false, true) {
+    file_details.make_symlink(path, "link.json")
+    path = "link.json"
+  }
+
+  changes = Fs.changes_tried
+  is_accepted = load(path).all().is_empty() catch _ { false }
+  expect Fs.changes_tried == changes
+
+  var is_saved = true
+  save(path, Records.new()) catch _ { is_saved = false }
+  expect is_accepted == is_saved
 }
 
 const saved_tonight: [u8] = embed "golden/tonight.json"
