@@ -1,8 +1,7 @@
 # Notes
 
 ## Open questions
-- **Should the game refuse to start if the ghost file's folder is missing?** Today it starts, says after
-  each shift that the ghosts couldn't be saved, and gives the reason only on quitting, when they're lost.
+None.
 
 ## What must always hold
 1. Hitched carts always stay the same distance apart.
@@ -48,3 +47,4 @@
   cart forward, at rising times, each before its flight closes. No time is refused as too quick.
 - A ghost file that can't be read stops the game from starting, and is left alone. Games that share
   a file keep each other's better runs.
+- If the ghost file is a link, it's the folder of its target that has to exist.

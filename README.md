@@ -9,6 +9,8 @@ race.
     tmp/main                # ghosts last until you quit
     tmp/main ghosts.json    # ghosts are kept in this file
 
+The file may be new, but the game won't start if its folder is missing.
+
 It needs a terminal of 80 by 24 or more, whose font has Braille. A larger one gives a finer picture.
 
 | Key | What it does |

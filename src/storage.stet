@@ -1,4 +1,5 @@
 // Keeps the ghosts in a file. It holds each one's key presses and its result.
+import file_details
 import io
 import json { Json }
 import ./gates { CartCount, route }
@@ -64,8 +65,22 @@ fn encode(records: Records) -> List<u8> {
   json.encode(GhostFile { ghosts }).into_bytes()
 }
 
+// A read that finds nothing doesn't say whether the folder is missing too. This fails if it is.
+fn check_folder(path: Path) {
+  if path.display().ends_with("/") { fail io.error(path, :missing) }
+
+  // A save follows a link, so the folder that matters is its target's.
+  if FileInfo.open_parent(file_details.resolve_link(path), :read) is :failed(reason) {
+    fail io.error(path, reason)
+  }
+}
+
 pub fn load(path: Path) -> Records {
-  bytes = io.read(path) catch io.Error { reason: :missing, .. } { return Records.new() }
+  bytes = io.read(path) catch io.Error { reason: :missing, .. } {
+    check_folder(path)
+    return Records.new()
+  }
+
   decode(bytes)
 }
 

@@ -46,6 +46,10 @@ test "a new file is accepted just when it can be saved, however its path gets th
   expect is_accepted == is_saved
 }
 
+test "a missing folder's own name isn't taken for a new file" {
+  expect load("saves/") fails io.Error { reason: :missing, .. }
+}
+
 const saved_tonight: [u8] = embed "golden/tonight.json"
 
 // If this fails, the change alters how players' saved ghosts drive.

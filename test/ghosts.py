@@ -1,6 +1,7 @@
 #!/usr/bin/env python3
 """Plays a whole shift of the built program, $PROGRAM, on a very large terminal, with a ghost file
-that has a key press on every tick. Checks that it keeps time, and that it saves the new ghost."""
+that has a key press on every tick. Checks that it keeps time, and that it saves the new ghost.
+First it checks that the program refuses a missing folder, under its real limits."""
 import fcntl
 import json
 import os
@@ -10,6 +11,12 @@ import struct
 import subprocess
 import termios
 import time
+
+refused = subprocess.run(
+    [os.environ["PROGRAM"], "saves/ghosts.json"], capture_output=True, text=True, timeout=20
+)
+assert (refused.returncode, refused.stdout) == (1, "") and not os.path.exists("saves"), refused
+assert '"saves/ghosts.json": no such file or folder' in refused.stderr, refused
 
 presses = [{"tick": tick, "command": ["left", "right"][tick % 2]} for tick in range(4100)]
 busy_ghosts = [{"cart_count": count, "presses": presses} for count in (2, 3, 4)]
