@@ -10,6 +10,14 @@ pub type BagCount = Int where 0 <= it <= bags_per_cart
 pub data Tally { delivery_tick: Size?, delivered: BagCount, spilled: BagCount, aboard: BagCount }
 
 pub fn result_of(shift: Shift) -> List<Tally> {
+  claim result.size == shift.cart_count
+  claim every i, tally in result {
+    tally.delivery_tick == shift.loads[i].delivery_tick
+      and tally.delivered == shift.loads[i].delivered
+      and tally.aboard == shift.loads[i].aboard
+      and tally.delivered + tally.spilled + tally.aboard == 12
+  }
+
   shift.loads.map(load => Tally {
     delivery_tick: load.delivery_tick,
     delivered: load.delivered,
