@@ -5,46 +5,70 @@ None.
 
 ## What must always hold
 1. Hitched carts always stay the same distance apart.
-2. The carts keep their order, and only a delivery unhooks one: the last.
-3. A delivery counts exactly when the last cart is stopped inside its own bay and lined up, before
-   its flight closes.
-4. Every bag is delivered, aboard or spilled. None appears or vanishes.
-5. No vehicle drives through a wall, a truck or the string.
+2. The carts keep the order that they were hitched in, and only a delivery unhooks one: the last.
+3. A delivery counts exactly when the last cart is stopped inside its own bay and lined up, while
+   no cart is waiting and no undelivered cart's flight has closed.
+4. Every bag is delivered, aboard or spilled. None appears or vanishes, even in a hitching.
+5. No vehicle drives through a wall, a truck, a waiting cart or the string.
 6. The ghost drives just as I did, and a worse shift never replaces it.
-7. Every shift can be finished in time.
+7. Every shift can be finished in time, and Red-eye with no spills, in at least two hitching orders.
 8. With nothing in its way, the string can always be pulled forward out of a fold.
 9. A best run that's saved with its result keeps that score until it's beaten, and any ghost that's
    seen drives to its saved result.
+10. A waiting cart joins the string exactly when I'm stopped in reach of it and it has room. Until
+    then it never moves or spills.
 
 ## Other rules
 - The string grows from shift to shift, from one cart to tonight's four, and shrinks within a shift.
-  Any of the four shifts can be played at once.
-- A missed flight ends the shift, and what's on the carts counts as aboard.
+  Any of the five shifts can be played at once. A win at Tonight doesn't lead on to Red-eye.
+- The shift ends when any undelivered cart's flight closes, and what's on the carts, hitched or
+  waiting, counts as aboard. The traffic and the last call follow the undelivered flight that closes
+  first. The lit bay is the last cart's, once none is waiting, and flashes only for its own flight.
 - Drawbars aren't solid, so the corner of a stack or a truck can cross one.
 - A cart is inside its bay when all four corners are, and lined up within 15 degrees, tail first.
 - The clock starts when a gear is first selected. The flights are 50 (D), 60 (C), 50 (B) and 45 (A)
-  seconds apart, so time that's saved carries over.
+  seconds apart, so time that's saved carries over. In Red-eye they close at 3:00 (C), 3:45 (D),
+  4:30 (A) and 5:15 (B).
 - A cart that's folded past 60 degrees spills a bag every 0.6 seconds while the string rolls, and
   carts that are folded at once spill together. A bump or a jackknife at more than first gear's forward
   speed spills one from the last cart. Spilled bags can't be picked up, and an empty cart still has to
   be delivered.
-- A bump, a jackknife or a delivery puts the lever at stop. A glancing touch scrapes along a wall.
-- The marks play the next seven meters in advance, trucks and all, and end early at a bump, a delivery
-  or the flight's closing. While the lever is at stop, they show what first reverse gear would do.
+- A bump, a jackknife, a hitching or a delivery puts the lever at stop. A glancing touch scrapes along
+  a wall, but not along a truck or a waiting cart.
+- The marks play the next seven meters in advance, trucks and all, and end early at a bump, a hitching,
+  a delivery or a flight's closing. While the lever is at stop, they show what first reverse gear would
+  do. The tractor has marks of its own only while it's bare.
 - In reverse, the hitches between carts are sprung, so a gentle bend holds and a hard one buckles.
 - A hitch's stop is at about 93 degrees. In reverse that's a jackknife. Going forward, the hitch hauls
-  its cart round, and only a wall, a stack, a truck or two vehicles that aren't hitched to each other
-  stop the string. The bump is named for what the hauled string would hit.
+  its cart round, and only a wall, a stack, a truck, a waiting cart or two vehicles that aren't
+  hitched to each other stop the string. The bump is named for what the hauled string would hit.
 - A string of three or four carts can be wedged against an obstacle so that it can't move either way.
   The dashboard then says to restart. It says nothing of a string that can still rock a little.
-- Trucks never hit the string. They stop, honk for two seconds and turn back. Nothing is random.
+- Trucks never hit the string or a waiting cart. They stop, honk for two seconds and turn back.
+  Nothing is random.
 - Trucks come and go through the building, at the ends of their lanes.
 - The best run has the most carts, then the most bags, then the earliest last delivery. A tie keeps
   the old ghost. A missed flight still leaves a ghost, but a shift that's abandoned doesn't.
 - A run has old rules if its keys now give any cart another time or other bags, even at the same score.
+  The report of a race against it says "best run" for "ghost" throughout, even if it was beaten.
+- A ghost's carts have their letters in lower case, except under what's drawn solid, which includes
+  drawbars and the bays' lines. Its waiting carts aren't drawn.
 - A saved result is damaged unless it has each of the shift's carts, with twelve bags each, none of
-  them aboard a delivered cart or delivered from a hitched one. Its deliveries have to run from the last
-  cart forward, at rising times, each before its flight closes. No time is refused as too quick.
+  them aboard a delivered cart or delivered from an undelivered one. No two deliveries are at once, and
+  none is made when a closing would have ended the shift. Except in Red-eye, they run from the last
+  cart forward. No time is refused as too quick.
 - A ghost file that can't be read stops the game from starting, and is left alone. Games that share
   a file keep each other's better runs.
 - If the ghost file is a link, it's the folder of its target that has to exist.
+
+## Red-eye
+- The tractor starts bare, and spills nothing while it is. The four carts wait on fixed stands outside
+  the bays, with 1.5 meters free around each. None can be reached by just backing straight.
+- A cart is in reach when the rearmost coupling is within 1.5 meters of its eye, which is four meters
+  ahead of its own coupling, and the rearmost vehicle faces within 30 degrees of its way.
+- A cart that's hitched slides to its distance and keeps its heading, and nothing else moves. It needs
+  room only where it ends up.
+- The dashboard has a second line, for how many carts are waiting. It says to hitch the rest whenever
+  the rearmost vehicle is inside any bay too early. That, and what it says of a cart in reach, come
+  before the news of a bump.
+- The hitching order isn't part of a saved result.
