@@ -285,6 +285,25 @@ test "a ghost that was saved with no result doesn't have old rules, and drives" 
   expect game.play("4{up} ", ticks: 400).contains("G")
 }
 
+// The last version before Red-eye saved this.
+const saved_four_shifts: [u8] = embed "golden/four_shifts.json"
+
+fn with_four_ghosts() -> Game {
+  Fs.files["ghosts.json"] = copy saved_four_shifts
+  var game = Game.new("")
+  game.app.records = storage.load("ghosts.json")
+  game
+}
+
+test "an earlier version's four ghosts open with their scores, and none has old rules" {
+  var game = with_four_ghosts()
+  screen = game.screen()
+  expect line_with(screen, "Learner").ends_with("1 cart, 12 bags in 0:14.15")
+  expect line_with(screen, "Day shift").ends_with("2 carts, 21 bags in 1:01.65")
+  expect line_with(screen, "Evening rush").ends_with("3 carts, 36 bags in 1:07.15")
+  expect line_with(screen, "Tonight").ends_with("4 carts, 48 bags in 1:45.65")
+}
+
 test "the last fifteen seconds are a last call" {
   var game = Game.new("1")
   _ = game.play("{up} ")
