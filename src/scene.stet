@@ -89,9 +89,16 @@ fn draw_marks(edit dots: Dots, shift: Shift) {
 
 fn draw_ghost(edit dots: Dots, train: Train) {
   for shape in train.bodies() { dots.shade(shape, ghost_ink) }
-  place = body(train.tractor).center
+  label_ghost(edit dots, train.tractor, "G")
+  for cart in train.carts {
+    label_ghost(edit dots, cart.pose, cart.gate.letter.lower_ascii())
+  }
+}
+
+fn label_ghost(edit dots: Dots, vehicle: Pose, letter: Str) {
+  place = body(vehicle).center
   if not dots.is_solid_at(place) {
-    dots.label(place, "G", Style { color: ghost_ink.color, background: asphalt })
+    dots.label(place, letter, Style { color: ghost_ink.color, background: asphalt })
   }
 }
 

@@ -4,9 +4,9 @@ import ./gates { CartCount }
 import ./ghost { Ghost }
 
 // Returns all that's drawn in one color.
-fn drawn_in(shift: Shift, color: Color) -> Text {
+fn drawn_in(shift: Shift, color: Color, ghost: Shift? = none) -> Text {
   var frame = Frame.new((160, 48)), text = ""
-  draw(edit frame, shift, none)
+  draw(edit frame, shift, ghost)
   for row in frame.runs() {
     for run in row {
       if run.style.color == color { text.add(run.text.trim()) }
@@ -95,4 +95,22 @@ test "the bay is white just while the cart is inside it and lined up" {
   }
 
   expect fits == [:outside, :crooked, :parked]
+}
+
+// Returns the letters on the ghost, in alphabetical order.
+fn ghost_letters(shift: Shift, ghost: Shift) -> Text {
+  drawn = drawn_in(shift, ghost_ink.color, ghost)
+  ["G", "a", "b", "c", "d"].filter(letter => drawn.contains(letter)).join("")
+}
+
+test "the ghost's carts have lower-case letters, over the marks but not under anything solid" {
+  start = Shift.new(4)
+  expect ghost_letters(start, start) == ""
+
+  // The ghost is two carts further back, so its last two are on the marks.
+  expect ghost_letters(start, start.after([:gear_down, :gear_down], 47)) == "cd"
+
+  // The player drives off, and then the first truck crosses the ghost's cart C.
+  expect ghost_letters(start.after([:gear_up], 130), start) == "Gabd"
+  expect ghost_letters(start.after([:gear_up], 170), start) == "Gabcd"
 }
