@@ -61,6 +61,8 @@ pub fn Race.toggle_pause(edit self) {
 
 pub fn Race.is_running(self) -> Bool { @pace is :running and not @shift.is_over() }
 
+pub fn Race.has_old_rules(self) -> Bool { @rival is some(rival) and rival.record.has_old_rules }
+
 pub fn App.advance(edit self) {
   edit race = @race else return
   if not race.is_running() { return }

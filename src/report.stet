@@ -7,12 +7,24 @@ import ./panels { alarm, gap_text, good, muted, stopwatch }
 import ./records { Score, result_of, score }
 import ./scenery { gate_color }
 
-fn table_row(flight: Str, cells: [Text]) -> Text {
-  flight.pad_end(10) + cells.map(cell => cell.pad_start(10)).join("")
+// With old rules there's no ghost to speak of.
+pub fn rival_name(race: Race) -> Str {
+  if race.has_old_rules() { "best run" } else { "ghost" }
+}
+
+fn table_row(flight: Str, cells: [Text], gap_width: Size) -> Text {
+  var row = flight.pad_end(10)
+  for i, cell in cells {
+    row.add(cell.pad_start(if i == 1 { gap_width } else { 10 }))
+  }
+
+  row
 }
 
 pub fn show(race: Race) {
   shift = race.shift
+  gap_heading = "vs {rival_name(race)}"
+  gap_width = gap_heading.size + 2
   if shift.status() is :missed(gate) {
     ui.label("The {gate.city} flight closed without its bags.", style: alarm)
   } else {
@@ -21,7 +33,7 @@ pub fn show(race: Race) {
 
   ui.column(() => {
     ui.label(
-      table_row("Flight", ["Time", "vs ghost", "Delivered", "Spilled", "Aboard"]),
+      table_row("Flight", ["Time", gap_heading, "Delivered", "Spilled", "Aboard"], gap_width),
       style: muted,
     )
     for gate in route(shift.cart_count) {
@@ -29,14 +41,14 @@ pub fn show(race: Race) {
       time: Text = if load.delivery_tick is some(tick) { stopwatch(tick) } else { "-" }
       gap = race.gap(gate).map(ticks => gap_text(ticks)) else "-"
       cells = [time, gap, "{load.delivered}", "{load.spilled.size}", "{load.aboard}"]
-      ui.label(table_row("{gate.letter} {gate.city}", cells), style: Style {
+      ui.label(table_row("{gate.letter} {gate.city}", cells, gap_width), style: Style {
         color: gate_color(gate),
       })
     }
 
     bags = shift.bags()
     totals = ["", "", "{bags.delivered}", "{bags.spilled}", "{bags.aboard}"]
-    ui.label(table_row("Bags", totals), style: Style { bold: true })
+    ui.label(table_row("Bags", totals, gap_width), style: Style { bold: true })
   })
 
   ui.label(verdict(race))
@@ -45,10 +57,10 @@ pub fn show(race: Race) {
 fn verdict(race: Race) -> Text {
   rival = race.rival else return "This run is now the ghost to race."
   if score(result_of(race.shift)).beats(rival.record.score) {
-    return "You beat the ghost, and take its place!"
+    return "You beat the {rival_name(race)}, and take its place!"
   }
 
-  "The ghost keeps its place, with {summary(rival.record.score)}."
+  "The {rival_name(race)} keeps its place, with {summary(rival.record.score)}."
 }
 
 pub fn summary(best: Score) -> Text {

@@ -53,17 +53,18 @@ fn show_race(edit race: Race) {
 
 // No driving key closes this, since the driver may still be pressing them when it opens.
 fn end_of_shift(edit app: App, race: Race) {
-  ui.dialog("report", "End of shift", width: :fixed(66), gap: 1, () => {
+  rival = report.rival_name(race)
+  ui.dialog("report", "End of shift", width: :fixed(61 + rival.size), gap: 1, () => {
     report.show(race)
     if app.saving is :failed {
-      ui.label("The ghosts couldn't be saved.", style: panels.alarm)
+      ui.label("The {rival}s couldn't be saved.", style: panels.alarm)
     }
 
     if next_shift(race.shift) is some(count) {
-      ui.label("Enter add a cart  r race the ghost  m menu  q quit", style: muted)
+      ui.label("Enter add a cart  r race the {rival}  m menu  q quit", style: muted)
       if ui.is_pressed(:enter) { app.start(count) }
     } else {
-      ui.label("Enter race the ghost  m menu  q quit", style: muted)
+      ui.label("Enter race the {rival}  m menu  q quit", style: muted)
       if ui.is_pressed(:enter) { app.start(app.selected) }
     }
 

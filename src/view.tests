@@ -253,14 +253,30 @@ test "a best run with old rules is raced without a ghost, and a slower run or a 
 test "a better run replaces one with old rules, and drives as the ghost" {
   var game = with_old_learner(11)
   _ = game.play("1")
-  expect game.follow(delivering_at(180)).contains("You beat the ghost")
+  expect game.follow(delivering_at(180)).contains("You beat the best run")
 
   if each(false, true) { game = game.started_again() }
   expect line_with(game.play("m"), "Learner").ends_with("1 cart, 12 bags in 0:09.00")
   expect game.play("1{up} ", ticks: 130).contains("G")
 }
 
-test "the menu has room for the longest score with old rules" {
+test "with old rules, the report says best run, and never ghost" {
+  (bags, verdict) = each(
+    (12, "The best run keeps its place, with 1 cart, 12 bags in 0:07.80."),
+    (11, "You beat the best run, and take its place!"),
+  )
+  var game = with_old_learner(bags)
+  _ = game.play("1")
+  _ = game.follow(delivering_at(180))
+  game.app.saving = :failed
+  screen = game.screen()
+  expect screen.contains(verdict) and not screen.contains("ghost")
+  expect line_with(screen, "Flight") == "Flight Time vs best run Delivered Spilled Aboard"
+  expect line_with(screen, "Enter") == "Enter add a cart r race the best run m menu q quit"
+  expect screen.contains("The best runs couldn't be saved.")
+}
+
+test "the menu and the report have room for the longest score with old rules" {
   tallies: List<Tally> = [4099, 3000, 2000, 900].map(at => Tally {
     delivery_tick: at,
     delivered: 12,
@@ -273,6 +289,10 @@ test "the menu has room for the longest score with old rules" {
   screen = game.screen()
   expect line_with(screen, "Tonight").ends_with("4 carts, 48 bags in 3:24.95 old rules")
   expect screen.contains("pull forward.") and screen.contains("q quit")
+
+  _ = game.play("4{up} ")
+  for _ in 0..1000 { game.app.advance() }
+  expect game.screen().contains("The best run keeps its place, with 4 carts, 48 bags in 3:24.95.")
 }
 
 const saved_tonight: [u8] = embed "golden/tonight.json"
