@@ -1,6 +1,6 @@
 // The state of the game around a shift: the menu, pausing, and the ghost to race.
 import ./controls { Command }
-import ./gates { CartCount, Gate }
+import ./gates { CartCount, Duty, Gate, duty_with }
 import ./ghost { Ghost, Press, Recording }
 import ./records { Record, Records }
 import ./shift { Shift }
@@ -19,23 +19,26 @@ pub type Saving = up_to_date | due | failed
 
 // The menu is showing while there's no race.
 pub data App {
-  selected: CartCount = 1,
+  selected: Duty = :learner,
   race: Race? = none,
   records: Records = Records.new(),
   saving: Saving = :up_to_date,
 }
 
-pub fn App.select_by(edit self, rows: Int) { @selected = (@selected + rows).clamp(1, 4) }
+pub fn App.select_by(edit self, rows: Int) {
+  @selected = Duty.all[(Int(@selected) + rows).clamp(0, Duty.all.size - 1)]
+}
 
-pub fn App.start(edit self, count: CartCount) {
-  @selected = count
-  rival = @records.best(count).map(record => Rival { record, ghost: record.ghost() })
-  @race = Race { shift: Shift.new(count), recording: Recording { cart_count: count }, rival }
+pub fn App.start(edit self, duty: Duty) {
+  @selected = duty
+  rival = @records.best(duty).map(record => Rival { record, ghost: record.ghost() })
+  @race = Race { shift: Shift.new(duty), recording: Recording { duty }, rival }
 }
 
 // A shift that was finished leads on to the next, which has another cart.
-pub fn next_shift(shift: Shift) -> CartCount? {
-  if shift.status() is :finished { CartCount.of(shift.cart_count + 1) } else { none }
+pub fn next_shift(shift: Shift) -> Duty? {
+  if shift.status() is not :finished { return none }
+  duty_with(try CartCount.of(shift.duty.cart_count + 1))
 }
 
 pub fn Race.press(edit self, command: Command) {

@@ -1,7 +1,7 @@
 // A driver for tests, who has only a player's means: the keys, and a couple of decisions a second.
 // It shows that the shifts can be won, and supplies whole games to replay.
 import ./controls { Command, Controls, Gear, full_lock }
-import ./gates { CartCount, Gate, route }
+import ./gates { Duty, Gate, duty_with, route }
 import ./geometry { Heading, Point, point }
 import ./ghost { Press, Recording }
 import ./shift { Shift }
@@ -21,9 +21,9 @@ fn waypoints(gate: Gate) -> List<Point> {
   }
 }
 
-pub fn drive_shift(count: CartCount, pace: Int = 8) -> Driver {
-  var driver = Driver { shift: Shift.new(count), pace, recording: Recording { cart_count: count } }
-  for i, gate in route(count) {
+pub fn drive_shift(duty: Duty, pace: Int = 8) -> Driver {
+  var driver = Driver { shift: Shift.new(duty), pace, recording: Recording { duty } }
+  for i, gate in route(duty) {
     if i > 0 {
       for waypoint in waypoints(gate) { driver.drive_to(waypoint) }
     }
@@ -40,7 +40,7 @@ pub fn drive_shift(count: CartCount, pace: Int = 8) -> Driver {
 // A run whose cart enters its bay crooked, and swings straight just before the belt stops it.
 pub fn swerve() -> Recording {
   start = (List.filled(2, Command.left) + [:gear_down]).map(command => Press { tick: 0, command })
-  Recording { cart_count: 1, presses: start + List.filled(5, Press { tick: 35, command: :right }) }
+  Recording { duty: :learner, presses: start + List.filled(5, Press { tick: 35, command: :right }) }
 }
 
 // Returns the keys that set the wheel and the lever like this, wherever they were.
@@ -151,13 +151,13 @@ fn reversing_wheel(train: Train, gate: Gate) -> Int {
 }
 
 test "every shift can be won in time, with two or three decisions a second" {
-  shift = drive_shift(each(1..=4), pace: each(6, 8, 10)).shift
+  shift = drive_shift(duty_with(each(1..=4)), pace: each(6, 8, 10)).shift
   expect shift.status() is :finished
   expect shift.bags().aboard == 0 and shift.bags().spilled <= 3
 }
 
 test "no shift can be won by just backing straight" {
-  var shift = Shift.new(each(1..=4))
+  var shift = Shift.new(duty_with(each(1..=4)))
   shift.apply(:gear_down)
   while not shift.is_over() { shift.advance() }
   expect shift.bags().delivered == 0

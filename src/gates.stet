@@ -1,4 +1,4 @@
-// The gates, and when their flights close.
+// The gates, the shifts that serve them, and when their flights close.
 import ./controls { ticks_per_second }
 
 // Each cart is bound for one gate, and is known by that gate's letter. The carts are hitched in
@@ -15,28 +15,42 @@ pub table Gate | letter: Str | city: Str | seconds: u8 {
 // How many carts a shift starts with.
 pub type CartCount = Int where 1 <= it <= 4
 
+// Which of the game's shifts is being worked.
+pub table Duty | title: Str     | cart_count: CartCount {
+  learner      | "Learner"      | 1
+  day_shift    | "Day shift"    | 2
+  evening_rush | "Evening rush" | 3
+  tonight      | "Tonight"      | 4
+}
+
+// The shift that starts with this many carts hitched.
+pub fn duty_with(count: CartCount) -> Duty { Duty.all[count - 1] }
+
 // The gates that a shift serves, in the order that their flights close.
-pub fn route(count: CartCount) -> List<Gate> { Gate.all[..count].reversed() }
+pub fn route(duty: Duty) -> List<Gate> { Gate.all[..duty.cart_count].reversed() }
 
 // The second at which each flight of a shift closes, from gate A on.
-spec fn timetable(count: CartCount) -> [Int] {
-  match count {
-    1 => [45]
-    2 => [95, 50]
-    3 => [155, 110, 60]
-    4 => [205, 160, 110, 50]
+spec fn timetable(duty: Duty) -> [Int] {
+  match duty {
+    :learner => [45]
+    :day_shift => [95, 50]
+    :evening_rush => [155, 110, 60]
+    :tonight => [205, 160, 110, 50]
   }
 }
 
 // The first tick of the shift at which this gate's flight is closed.
-pub fn Gate.closing_tick(self, count: CartCount) -> Size {
-  claim if Int(self) < count { result == 20 * timetable(count)[Int(self)] }
+pub fn Gate.closing_tick(self, duty: Duty) -> Size {
+  claim if Int(self) < duty.cart_count { result == 20 * timetable(duty)[Int(self)] }
 
-  Gate.all[..count].sum(gate => if Int(gate) >= Int(self) { Int(gate.seconds) } else { 0 })
-    * ticks_per_second
+  Gate.all[..duty.cart_count].sum(gate => if Int(gate) >= Int(self) {
+    Int(gate.seconds)
+  } else {
+    0
+  }) * ticks_per_second
 }
 
 test "the flights close one after another, starting with the last cart's" {
-  expect route(4).map(gate => gate.closing_tick(4) / ticks_per_second) == [50, 110, 160, 205]
-  expect route(2).map(gate => gate.closing_tick(2) / ticks_per_second) == [50, 95]
+  (duty, seconds): (Duty, List<Int>) = each((:tonight, [50, 110, 160, 205]), (:day_shift, [50, 95]))
+  expect route(duty).map(gate => gate.closing_tick(duty) / ticks_per_second) == seconds
 }

@@ -1,17 +1,17 @@
 // A shift is recorded as its key presses, and a ghost drives it again by the same rules.
 import ./controls { Command }
-import ./gates { CartCount }
+import ./gates { Duty }
 import ./shift { Shift }
 
 pub data Press { tick: Size, command: Command }
 
-pub data Recording { cart_count: CartCount, presses: List<Press> = [] }
+pub data Recording { duty: Duty, presses: List<Press> = [] }
 
 // A ghost has its own shift, with its own traffic, so it and the player never touch.
 pub type Ghost { pub readonly shift: Shift, presses: List<Press>, pressed: Size = 0 }
 
 pub fn Ghost.new(recording: Recording) -> Ghost {
-  Ghost { shift: Shift.new(recording.cart_count), presses: recording.presses }
+  Ghost { shift: Shift.new(recording.duty), presses: recording.presses }
 }
 
 pub fn Ghost.advance(edit self) {

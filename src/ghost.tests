@@ -1,11 +1,12 @@
 import random
 import ./controls { Controls, Gear }
 import ./driver { keys_for }
+import ./gates { duty_with }
 
 // Replays a minute of random driving. Returns where the last cart ends, in millimeters, and what
 // each cart has spilled.
 fn end_of_random_run(seed: u8) -> (Int, Int, List<Int>) {
-  var rng = random.new(seed), recording = Recording { cart_count: 1 + seed % 4 }, tick = 0
+  var rng = random.new(seed), recording = Recording { duty: duty_with(1 + seed % 4) }, tick = 0
   while tick < 1200 {
     controls = Controls { wheel: rng.below(13) - 6, gear: Gear.all[rng.below(5)] }
     for command in keys_for(controls) { recording.presses.push(Press { tick, command }) }

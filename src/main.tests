@@ -79,7 +79,7 @@ test "a missing folder stops the game before it starts, and once it's made the g
   expect Fs.files.is_empty() and not Fs.is_folder("saves")
 
   io.make_folders("saves")
-  expect main() == 0 and storage.load("saves/ghosts.json").best(1) is not none
+  expect main() == 0 and storage.load("saves/ghosts.json").best(:learner) is not none
 }
 
 test "a damaged file stops the game before it starts" {

@@ -2,7 +2,7 @@
 import extra/term_ui as ui
 import extra/tui { Run, Style }
 import ./app { App }
-import ./gates { CartCount, route }
+import ./gates { Duty, route }
 import ./panels { muted, warning }
 import ./report
 import ./scene { tractor_color }
@@ -20,13 +20,6 @@ const instructions = """
   The faint marks show where the carts are heading. In reverse, turn away from where you want the tail to go, and then turn back to follow it. If the string starts to fold, pull forward.
   """
 
-table shift_name(count: CartCount) -> Str {
-  1 => "Learner"
-  2 => "Day shift"
-  3 => "Evening rush"
-  4 => "Tonight"
-}
-
 pub fn show(edit app: App) {
   ui.row(() => {
     ui.spacer()
@@ -34,7 +27,7 @@ pub fn show(edit app: App) {
       ui.spacer()
       ui.column(() => for line in title { ui.label(line, style: Style { color: tractor_color }) })
       ui.text(instructions)
-      ui.column(gap: 1, () => for count in 1..=4 { shift_row(app, count) })
+      ui.column(gap: 1, () => for duty in Duty.all { shift_row(app, duty) })
       ui.label("↑↓ choose  Enter start  1-4 start that shift  q quit", style: muted)
       ui.spacer()
     })
@@ -46,25 +39,25 @@ pub fn show(edit app: App) {
   if ui.is_pressed(:down) { app.select_by(1) }
   if ui.is_pressed(:enter) or ui.is_pressed(:char(' ')) { app.start(app.selected) }
   for index, digit in "1234".char_list() {
-    if ui.is_pressed(:char(digit)) { app.start(index + 1) }
+    if ui.is_pressed(:char(digit)) { app.start(Duty.all[index]) }
   }
 }
 
-fn shift_row(app: App, count: CartCount) {
-  is_selected = count == app.selected
-  name = "{if is_selected { "▶" } else { " " }} {count} {shift_name(count)}"
+fn shift_row(app: App, duty: Duty) {
+  is_selected = duty == app.selected
+  name = "{if is_selected { "▶" } else { " " }} {Int(duty) + 1} {duty.title}"
   var runs: List<Run> = [
     Run { text: name.pad_end(17), style: Style { bold: is_selected, dim: not is_selected } },
-    Run { text: "    ".repeat(4 - count) },
+    Run { text: "    ".repeat(4 - duty.cart_count) },
   ]
 
-  for gate in route(count) {
+  for gate in route(duty) {
     runs.push(Run { text: " {gate.letter} ", style: badge_style(gate) })
     runs.push(Run { text: "─" })
   }
 
   runs.push(Run { text: "▟█▄", style: Style { color: tractor_color } })
-  if app.records.best(count) is some(best) {
+  if app.records.best(duty) is some(best) {
     runs.push(Run { text: "  {report.summary(best.score)}", style: muted })
     if best.has_old_rules { runs.push(Run { text: "  old rules", style: warning }) }
   }

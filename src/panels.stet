@@ -33,7 +33,7 @@ pub fn gap_text(ticks: Int) -> Text {
 
 pub fn departures(race: Race) {
   ui.row(
-    () => for gate in route(race.shift.cart_count) {
+    () => for gate in route(race.shift.duty) {
       ui.label(" {gate.letter} ", style: badge_style(gate))
       (text, style) = flight_status(race, gate)
       ui.label(" {gate.city} {text}", style: style, width: :fixed(17))

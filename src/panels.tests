@@ -1,6 +1,7 @@
 import random
 import ./controls { Controls, Wheel }
 import ./driver { keys_for, swerve }
+import ./gates { duty_with }
 import ./ghost { Ghost }
 import ./train { Train }
 
@@ -27,7 +28,7 @@ fn Shift.drive_leg(edit self, controls: Controls, ticks: Int) {
 }
 
 test "a string that's folded up in the middle of the apron pulls forward out of it" {
-  var shift = Shift.new(3)
+  var shift = Shift.new(:evening_rush)
   shift.drive_leg(Controls { wheel: -4, gear: :forward }, 160)
   shift.drive_leg(Controls { wheel: -6, gear: :reverse }, 120)
   shift.drive_leg(Controls { wheel: 6, gear: :reverse }, 60)
@@ -62,7 +63,7 @@ fn wedged_shift() -> Shift {
     (-6, :fast_reverse, 40),
     (1, :forward, 60),
   ]
-  var shift = Shift.new(3)
+  var shift = Shift.new(:evening_rush)
   for (wheel, gear, ticks) in legs { shift.drive_leg(Controls { wheel, gear }, ticks) }
   shift
 }
@@ -99,7 +100,7 @@ test "a player is told to restart just when the string will never move again" {
   set_time_limit(120s)
   var rng = random.new(1), wedged_games = 0
   for game in 0..2000 {
-    var shift = Shift.new(3 + game % 2), wedged: Train? = none
+    var shift = Shift.new(duty_with(3 + game % 2)), wedged: Train? = none
     while not shift.is_over() {
       if advice(shift).0.contains("restart") {
         wedged = wedged else shift.train

@@ -1,5 +1,5 @@
 // The best run of each shift, which is the ghost to race.
-import ./gates { CartCount }
+import ./gates { Duty }
 import ./ghost { Ghost, Recording }
 import ./load { bags_per_cart }
 import ./shift { Shift }
@@ -10,7 +10,7 @@ pub type BagCount = Int where 0 <= it <= bags_per_cart
 pub data Tally { delivery_tick: Size?, delivered: BagCount, spilled: BagCount, aboard: BagCount }
 
 pub fn result_of(shift: Shift) -> List<Tally> {
-  claim result.size == shift.cart_count
+  claim result.size == shift.duty.cart_count
   claim every i, tally in result {
     tally.delivery_tick == shift.loads[i].delivery_tick
       and tally.delivered == shift.loads[i].delivered
@@ -73,13 +73,13 @@ pub fn Record.ghost(self) -> Ghost? {
   if @has_old_rules { none } else { Ghost.new(@recording) }
 }
 
-pub type Records { by_cart_count: Map<Int, Record> = Map() }
+pub type Records { by_duty: Map<Duty, Record> = Map() }
 
 pub fn Records.new() -> Records { Records {} }
 
-pub fn Records.best(self, count: CartCount) -> Record? { @by_cart_count.get(count) }
+pub fn Records.best(self, duty: Duty) -> Record? { @by_duty.get(duty) }
 
-pub fn Records.all(self) -> List<Record> { @by_cart_count.values() }
+pub fn Records.all(self) -> List<Record> { @by_duty.values() }
 
 spec fn is_no_worse(after: Score, before: Score) -> Bool {
   after.carts >= before.carts
@@ -90,23 +90,22 @@ spec fn is_no_worse(after: Score, before: Score) -> Bool {
 // Keeps the run if it's the first of its shift, or beats the best so far.
 pub fn Records.offer(edit self, record: Record) {
   // No shift's ghost is ever lost, or replaced by a worse one.
-  claim every count, before in old @by_cart_count {
-    @by_cart_count.get(count) is some(after) and is_no_worse(after.score, before.score)
+  claim every duty, before in old @by_duty {
+    @by_duty.get(duty) is some(after) and is_no_worse(after.score, before.score)
   }
 
   // A better run is never turned away.
-  claim @by_cart_count.get(record.recording.cart_count) is some(kept)
-    and is_no_worse(kept.score, record.score)
+  claim @by_duty.get(record.recording.duty) is some(kept) and is_no_worse(kept.score, record.score)
 
   // It's kept whole if it's better, and otherwise nothing changes, even in a tie.
-  claim if (old @by_cart_count).get(record.recording.cart_count) is some(before)
+  claim if (old @by_duty).get(record.recording.duty) is some(before)
       and is_no_worse(before.score, record.score) {
     identical(self, old self)
   } else {
-    @by_cart_count.get(record.recording.cart_count) is some(kept) and identical(kept, record)
+    @by_duty.get(record.recording.duty) is some(kept) and identical(kept, record)
   }
 
-  count = record.recording.cart_count
-  if @by_cart_count.get(count) is some(best) and not record.score.beats(best.score) { return }
-  @by_cart_count[count] = record
+  duty = record.recording.duty
+  if @by_duty.get(duty) is some(best) and not record.score.beats(best.score) { return }
+  @by_duty[duty] = record
 }

@@ -1,4 +1,5 @@
 import ./driver { drive_shift }
+import ./gates { duty_with }
 
 test Score.beats {
   Score { carts: 2, bags: 9, tick: 900 }, Score { carts: 1, bags: 12, tick: 100 }  => true
@@ -8,18 +9,18 @@ test Score.beats {
 }
 
 test "a recording replays to the very shift that was driven, and is scored by it" {
-  driver = drive_shift(each(1..=4))
+  driver = drive_shift(duty_with(each(1..=4)))
   record = Record.of(driver.recording)
   expect record.recording.replay() == driver.shift and record.result == result_of(driver.shift)
-  expect record.score.carts == driver.shift.cart_count
+  expect record.score.carts == driver.shift.duty.cart_count
   expect record.score.tick == driver.shift.ticks - 1
-  expect record.score.bags == 12 * driver.shift.cart_count - driver.shift.bags().spilled
+  expect record.score.bags == 12 * driver.shift.duty.cart_count - driver.shift.bags().spilled
 }
 
 test "each shift keeps its own best run" {
-  idle = Record.of(Recording { cart_count: 1 })
-  quick = Record.of(drive_shift(1).recording)
-  slow = Record.of(drive_shift(1, pace: 10).recording)
+  idle = Record.of(Recording { duty: :learner })
+  quick = Record.of(drive_shift(:learner).recording)
+  slow = Record.of(drive_shift(:learner, pace: 10).recording)
   expect idle.score == Score { carts: 0, bags: 0, tick: 0 } and quick.score.tick < slow.score.tick
 
   var records = Records.new()
@@ -31,15 +32,15 @@ test "each shift keeps its own best run" {
     (idle, quick),
   ] {
     records.offer(offered)
-    expect records.best(1)?.recording == kept.recording and records.best(2) is none
+    expect records.best(:learner)?.recording == kept.recording and records.best(:day_shift) is none
   }
 }
 
 test "a missed flight's run is scored by what it did deliver" {
-  driver = drive_shift(2)
+  driver = drive_shift(:day_shift)
   first_delivery = driver.shift.load_for(:b).delivery_tick else panic("the driver won")
   presses = driver.recording.presses.filter(press => press.tick <= first_delivery)
-  record = Record.of(Recording { cart_count: 2, presses })
+  record = Record.of(Recording { duty: :day_shift, presses })
   expect record.recording.replay().status() == :missed(:a)
   expect record.score == Score { carts: 1, bags: 12, tick: first_delivery }
 }

@@ -36,7 +36,7 @@ pub fn show(race: Race) {
       table_row("Flight", ["Time", gap_heading, "Delivered", "Spilled", "Aboard"], gap_width),
       style: muted,
     )
-    for gate in route(shift.cart_count) {
+    for gate in route(shift.duty) {
       load = shift.load_for(gate)
       time: Text = if load.delivery_tick is some(tick) { stopwatch(tick) } else { "-" }
       gap = race.gap(gate).map(ticks => gap_text(ticks)) else "-"

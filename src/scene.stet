@@ -112,7 +112,7 @@ fn draw_truck(edit dots: Dots, truck: Truck) {
 }
 
 fn draw_spills(edit dots: Dots, shift: Shift) {
-  for gate in route(shift.cart_count) {
+  for gate in route(shift.duty) {
     style = Style { color: gate_color(gate), background: asphalt }
     for place in shift.load_for(gate).spilled {
       if not dots.is_solid_at(place) { dots.label(place, "▪", style) }

@@ -1,6 +1,6 @@
 import ./controls { Command, Controls, Gear, Wheel }
 import ./driver { keys_for, swerve }
-import ./gates { CartCount }
+import ./gates { Duty }
 import ./ghost { Ghost }
 
 // Returns all that's drawn in one color.
@@ -23,7 +23,7 @@ fn Shift.after(take self, commands: [Command], ticks: Int) -> Shift {
 }
 
 test "every cart has its marks, which are red only if it's heading for a spill" {
-  straight = Shift.new(4)
+  straight = Shift.new(:tonight)
   expect Gate.all.all(gate => drawn_in(straight, mark_color(gate)) != "")
   expect drawn_in(straight, danger) == ""
 
@@ -36,7 +36,7 @@ test "every cart has its marks, which are red only if it's heading for a spill" 
 }
 
 test "the marks warn of a spill that's beyond a passing truck" {
-  at_stack = Shift.new(2).after([:gear_up], 140)
+  at_stack = Shift.new(:day_shift).after([:gear_up], 140)
   backing = at_stack.after(List.filled(4, Command.left) + [:gear_down], 0)
 
   // Sixty ticks take it little more than five meters.
@@ -45,7 +45,8 @@ test "the marks warn of a spill that's beyond a passing truck" {
 }
 
 test "the marks warn of a spill that comes of a slight kink growing" {
-  backing = Shift.new(1).after([:right, :right, :gear_up], 60).after([:center, :gear_down], 0)
+  backing =
+    Shift.new(:learner).after([:right, :right, :gear_up], 60).after([:center, :gear_down], 0)
 
   // Seventy-nine ticks take it seven meters.
   expect backing.bags().spilled == 0 and backing.after([], 79).bags().spilled > 0
@@ -54,17 +55,17 @@ test "the marks warn of a spill that comes of a slight kink growing" {
 
 test "the marks warn of the spill from backing hard into a stack, but a soft bump is no spill" {
   (taps, spills) = each((1, 0), (2, 1))
-  backing = Shift.new(1).after(List.filled(taps, Command.gear_down), 0).after([], 80 / taps)
+  backing = Shift.new(:learner).after(List.filled(taps, Command.gear_down), 0).after([], 80 / taps)
   expect backing.bags().spilled == 0 and backing.after([], 70).bags().spilled == spills
   expect (drawn_in(backing, danger) != "") == (spills > 0)
 }
 
 // The marks are drawn alone here, so that nothing solid hides them.
 test "whatever is pressed, the marks are red just when a spill or a sharp fold lies ahead" (
-  count: CartCount,
+  duty: Duty,
   legs: List<(Gear, Wheel, u8)>,
 ) {
-  var shift = Shift.new(count)
+  var shift = Shift.new(duty)
   for (gear, wheel, ticks) in legs {
     shift = shift.after(keys_for(Controls { gear, wheel }), Int(ticks) / 4)
     var dots = Dots.new(104, 26, 4.0)
@@ -78,7 +79,7 @@ test "whatever is pressed, the marks are red just when a spill or a sharp fold l
 }
 
 test "trucks and spilled bags are drawn" {
-  start = Shift.new(1)
+  start = Shift.new(:learner)
   expect drawn_in(start, truck_color) == "" and not drawn_in(start, gate_color(:a)).contains("▪")
 
   later = start.after(List.filled(6, Command.left) + [:gear_down], 80).after([:gear_up], 20)
@@ -104,7 +105,7 @@ fn ghost_letters(shift: Shift, ghost: Shift) -> Text {
 }
 
 test "the ghost's carts have lower-case letters, over the marks but not under anything solid" {
-  start = Shift.new(4)
+  start = Shift.new(:tonight)
   expect ghost_letters(start, start) == ""
 
   // The ghost is two carts further back, so its last two are on the marks.

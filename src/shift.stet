@@ -1,6 +1,6 @@
 // One shift at the wheel, a tick at a time.
 import ./controls { Command, Controls, Gear, Speed, full_lock, meters_per_tick, ticks_per_second }
-import ./gates { CartCount, Gate }
+import ./gates { Duty, Gate }
 import ./load { Load }
 import ./movement { Obstacle, attempt, is_clear, obstacle_for }
 import ./traffic { Traffic }
@@ -22,7 +22,7 @@ pub type Status = under_way(next: Gate) | finished | missed(Gate)
 pub data Bags { delivered: Size = 0, aboard: Size = 0, spilled: Size = 0 }
 
 pub type Shift {
-  pub readonly cart_count: CartCount,
+  pub readonly duty: Duty,
   pub readonly train: Train,
   // One for each cart that the shift began with, in the order of their gates.
   pub readonly loads: List<Load>,
@@ -34,22 +34,22 @@ pub type Shift {
   pub readonly news: (Size, News)? = none,
   next_spill_tick: Size = 0,
 }
-  claim @train.carts.size <= @loads.size and @loads.size == @cart_count
+  claim @train.carts.size <= @loads.size and @loads.size == @duty.cart_count
   // A cart is hitched if and only if it hasn't been delivered.
   claim every i, load in @loads { (load.delivery_tick is none) == (i < @train.carts.size) }
   // No vehicle of the string is ever in a wall, a truck or another.
   claim is_clear(@train, @traffic)
 
-pub fn Shift.new(cart_count: CartCount) -> Shift {
-  train = yard.starting_train(cart_count)
+pub fn Shift.new(duty: Duty) -> Shift {
+  train = yard.starting_train(duty.cart_count)
   if obstacle_for(train, Traffic.new()) is not none { panic("the four starting places are clear") }
-  Shift { cart_count, train, loads: List.filled(cart_count, Load.new()) }
+  Shift { duty, train, loads: List.filled(duty.cart_count, Load.new()) }
 }
 
 pub fn Shift.load_for(self, gate: Gate) -> Load { @loads[Int(gate)] }
 
 pub fn Shift.bags(self) -> Bags {
-  claim result.delivered + result.aboard + result.spilled == 12 * @cart_count
+  claim result.delivered + result.aboard + result.spilled == 12 * @duty.cart_count
   claim result.delivered == @loads.sum(load => load.delivered)
   claim result.aboard == @loads.sum(load => load.aboard)
 
@@ -66,7 +66,7 @@ pub fn Shift.bags(self) -> Bags {
   bags
 }
 
-pub fn Shift.ticks_left(self, gate: Gate) -> Int { gate.closing_tick(@cart_count) - @ticks }
+pub fn Shift.ticks_left(self, gate: Gate) -> Int { gate.closing_tick(@duty) - @ticks }
 
 pub fn Shift.is_last_call(self, gate: Gate) -> Bool { @ticks_left(gate) <= last_call_ticks }
 
@@ -103,7 +103,7 @@ spec fn is_delivery_due(shift: Shift) -> Bool {
   shift.train.carts.last() is some(last)
     and shift.speed == 0
     and yard.fit(last) is :parked
-    and shift.ticks < last.gate.closing_tick(shift.cart_count)
+    and shift.ticks < last.gate.closing_tick(shift.duty)
 }
 
 // The last cart is stopped, and parked by the bay's own measurements, before its flight closes.
@@ -111,7 +111,7 @@ spec fn has_stopped_in_bay(shift: Shift, slack: F64) -> Bool {
   shift.train.carts.last() is some(last)
     and shift.speed == 0
     and yard.is_parked(last, slack)
-    and shift.ticks < last.gate.closing_tick(shift.cart_count)
+    and shift.ticks < last.gate.closing_tick(shift.duty)
 }
 
 // Whether a tick of driving shakes a bag off this cart: the last one, if the string was stopped

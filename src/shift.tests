@@ -1,5 +1,6 @@
 import random
 import ./driver { keys_for }
+import ./gates { CartCount, duty_with }
 import ./geometry { Pose }
 import ./referee { is_crash, is_near }
 
@@ -15,7 +16,7 @@ test "a second in each gear takes the tractor its own distance, and up to its ow
     (Gear.reverse, -1.71, -1.8),
     (Gear.fast_reverse, -3.15, -3.6),
   )
-  var shift = Shift.new(1)
+  var shift = Shift.new(:learner)
   start = shift.train.tractor
   shift.play(keys_for(Controls { gear }), ticks_per_second)
   expect (shift.train.tractor.position - start.at(meters)).length() < 1e-9
@@ -23,7 +24,7 @@ test "a second in each gear takes the tractor its own distance, and up to its ow
 }
 
 test "a wall stops the tractor and knocks it out of gear, and it can back away" {
-  var shift = Shift.new(4)
+  var shift = Shift.new(:tonight)
   shift.play([:gear_up], 200)
   expect shift.speed == 0 and shift.controls.gear is :stop
   expect 51.8 < shift.train.tractor.at(3.0).x <= 52.0
@@ -33,7 +34,7 @@ test "a wall stops the tractor and knocks it out of gear, and it can back away" 
 }
 
 test "a jackknife stops the tractor, and pulling forward frees it" {
-  var shift = Shift.new(1)
+  var shift = Shift.new(:learner)
   shift.play(List.filled(6, Command.left) + [:gear_down], 80)
   expect shift.speed == 0 and shift.news is some((_, :bumped(:own_string)))
   expect shift.train.tractor.heading.forward().dot(shift.train.carts[0].pose.heading.forward())
@@ -44,10 +45,10 @@ test "a jackknife stops the tractor, and pulling forward frees it" {
 }
 
 test "whatever is pressed, no vehicle is in a wall, a truck or another" (
-  count: CartCount,
+  duty: Duty,
   turns: List<(Command, u8)>,
 ) {
-  var shift = Shift.new(count)
+  var shift = Shift.new(duty)
   for (command, ticks) in turns {
     shift.play([command], Int(ticks) / 4)
     bodies = shift.train.bodies()
@@ -69,7 +70,7 @@ test "whatever is pressed, no vehicle is in a wall, a truck or another" (
 test "going forward, the string is stopped only by something in its way, which the bump names" {
   var rng = random.new(2)
   for game in 0..600 {
-    var shift = Shift.new(1 + game % 4)
+    var shift = Shift.new(duty_with(1 + game % 4))
     while not shift.is_over() {
       shift.play(keys_for(Controls { wheel: rng.below(13) - 6, gear: Gear.all[rng.below(5)] }), 0)
       for _ in 0..=rng.below(50) {
@@ -88,7 +89,7 @@ test "going forward, the string is stopped only by something in its way, which t
 fn lined_up_at(gate: Gate, count: CartCount, meters: F64) -> Shift {
   belt = yard.belt(gate)
   tractor = Pose { ..belt, position: belt.at(meters + 4.0 * F64(count)) }
-  Shift { ..Shift.new(count), train: Train.new(tractor, count) }
+  Shift { ..Shift.new(duty_with(count)), train: Train.new(tractor, count) }
 }
 
 test "a cart is delivered once it stops in its bay, and not while it rolls" {
@@ -134,7 +135,7 @@ test "a delivery counts on the flight's last tick, and not on the next" {
 }
 
 test "the shift stops when a flight closes" {
-  var shift = Shift.new(2)
+  var shift = Shift.new(:day_shift)
   shift.play([], 5000)
   expect shift.status() == :missed(:b) and shift.ticks == 1000
 }
@@ -161,8 +162,8 @@ fn Shift.expect_traffic_to_close_in(edit self, gate: Gate) {
 }
 
 test "the traffic closes in on the first bay as its time runs out" {
-  (count, gate) = each((2, Gate.b), (3, Gate.c), (4, Gate.d))
-  var shift = Shift.new(count)
+  (duty, gate) = each((Duty.day_shift, Gate.b), (Duty.evening_rush, Gate.c), (Duty.tonight, Gate.d))
+  var shift = Shift.new(duty)
   shift.expect_traffic_to_close_in(gate)
 }
 
@@ -173,7 +174,7 @@ test "after a delivery, the traffic starts on the next bay, by that flight's clo
 }
 
 test "a sharp fold spills bags from that cart, but only while it rolls" {
-  var shift = Shift.new(2)
+  var shift = Shift.new(:day_shift)
   shift.play(List.filled(6, Command.left) + [:gear_down], 0)
   while not shift.train.has_fold(:sharp) {
     expect shift.bags().spilled == 0
@@ -199,8 +200,8 @@ fn fold_angles(train: Train) -> List<F64> {
 
 // Plays each command for its number of ticks, and returns what each cart has spilled. After every
 // tick, it checks that against the rules in NOTES.md, and that each bag fell beside its own cart.
-fn checked_spills(count: CartCount, turns: [(Command, Int)]) -> List<Int> {
-  var shift = Shift.new(count), spilled = List.filled(count, 0), last_fold_tick = -100
+fn checked_spills(duty: Duty, turns: [(Command, Int)]) -> List<Int> {
+  var shift = Shift.new(duty), spilled = List.filled(duty.cart_count, 0), last_fold_tick = -100
   for (command, ticks) in turns {
     shift.apply(command)
     for _ in 0..ticks {
@@ -235,24 +236,24 @@ fn checked_spills(count: CartCount, turns: [(Command, Int)]) -> List<Int> {
 fn Shift.spills(self) -> List<Int> { @loads.map(load => load.spilled.size) }
 
 test "whatever is pressed, each cart spills just what its folds and the bumps call for" (
-  count: CartCount,
+  duty: Duty,
   turns: List<(Command, u8)>,
 ) {
-  _ = checked_spills(count, turns.map(((command, ticks)) => (command, Int(ticks) / 4)))
+  _ = checked_spills(duty, turns.map(((command, ticks)) => (command, Int(ticks) / 4)))
 }
 
 test "every hitch spills from its own cart, going forward and in reverse" {
   circle = List.filled(5, (Command.left, 0)) + [(:gear_up, 300), (:brake, 10)]
-  expect checked_spills(4, circle) == [0, 4, 12, 10]
-  expect checked_spills(4, circle + [(:center, 0), (:gear_down, 200)]) == [4, 7, 12, 12]
+  expect checked_spills(:tonight, circle) == [0, 4, 12, 10]
+  expect checked_spills(:tonight, circle + [(:center, 0), (:gear_down, 200)]) == [4, 7, 12, 12]
 
   tighter = List.filled(6, (Command.left, 0)) + [(:gear_up, 140), (:brake, 10)]
-  expect checked_spills(4, tighter) == [0, 4, 2, 0]
-  expect checked_spills(4, tighter + [(:center, 0), (:gear_down, 200)]) == [4, 8, 4, 0]
+  expect checked_spills(:tonight, tighter) == [0, 4, 2, 0]
+  expect checked_spills(:tonight, tighter + [(:center, 0), (:gear_down, 200)]) == [4, 8, 4, 0]
 }
 
 test "a cart that's rocked in a fold runs out of bags" {
-  var shift = Shift.new(1)
+  var shift = Shift.new(:learner)
   shift.play(List.filled(6, Command.left) + [:gear_down], 60)
   for _ in 0..30 {
     shift.play([:brake, :gear_up], 6)
@@ -271,7 +272,7 @@ test "a bump in second gear spills a bag, which is then not delivered" {
 test "a hard bump spills from the last cart, whichever way the string was going" {
   count = each(1..=4)
   gear = each(Command.gear_up, Command.gear_down)
-  var shift = Shift.new(count)
+  var shift = Shift.new(duty_with(count))
   shift.play([gear, gear], 0)
   while shift.news is none { shift.advance() }
   expect shift.spills() == List.filled(count - 1, 0) + [1]
@@ -285,13 +286,13 @@ test "after a delivery, a hard bump spills from the cart that's now last" {
 }
 
 test "a bump in first gear spills nothing" {
-  var shift = Shift.new(4)
+  var shift = Shift.new(:tonight)
   shift.play([:gear_up], 200)
   expect shift.news is some((_, :bumped(:wall))) and shift.bags().spilled == 0
 }
 
 test "the marks show where every cart really goes" {
-  var shift = Shift.new(4)
+  var shift = Shift.new(:tonight)
   turn = List.filled(each(0..=3), each(Command.left, Command.right))
   shift.play(turn + [each(Command.gear_up, Command.gear_down)], 0)
   end = shift.last_mark()
@@ -322,10 +323,10 @@ fn Shift.played_on(self) -> List<Shift> {
 }
 
 test "whatever is pressed, the marks are just where the string will go" (
-  count: CartCount,
+  duty: Duty,
   legs: List<(Controls, u8)>,
 ) {
-  var shift = Shift.new(count)
+  var shift = Shift.new(duty)
   for (controls, ticks) in legs {
     shift.play(keys_for(controls), 0)
     expect shift.forecast() == shift.played_on()
@@ -334,7 +335,7 @@ test "whatever is pressed, the marks are just where the string will go" (
 }
 
 test "the marks go as far in both gears of a direction, and to nearly the same place" {
-  var shift = Shift.new(2)
+  var shift = Shift.new(:day_shift)
   gear = each(Command.gear_up, Command.gear_down)
   shift.play([:left, gear], 0)
   in_first_gear = shift.last_mark().train.tractor.position
@@ -356,7 +357,7 @@ test "the marks end in the bay if changing direction there will deliver the cart
 }
 
 test "the marks end when the flight closes" {
-  expect Shift { ..Shift.new(1), ticks: 890 }.forecast().size == 10
+  expect Shift { ..Shift.new(:learner), ticks: 890 }.forecast().size == 10
 }
 
 test "the marks end at a truck that will be in the way, ahead of the string or behind it" {

@@ -2,14 +2,14 @@
 import file_details
 import io
 import json { Json }
-import ./gates { CartCount, route }
+import ./gates { CartCount, Duty, duty_with, route }
 import ./ghost { Press, Recording }
 import ./load { bags_per_cart }
 import ./records { Record, Records, Tally }
 
 // Earlier versions saved no result.
 data SavedGhost { cart_count: CartCount, presses: List<Press> = [], result: List<Tally>? }
-  where if result is some(tallies) { is_possible(tallies, cart_count) } else { true },
+  where if result is some(tallies) { is_possible(tallies, duty_with(cart_count)) } else { true },
     "has a result that no shift could have"
 
 SavedGhost is Json { null_is_none = false }
@@ -22,16 +22,16 @@ GhostFile is Json { is_saved = true }
 const longest_wait = 2s
 
 // Whether a shift could end like this, whatever its handling.
-fn is_possible(tallies: [Tally], count: CartCount) -> Bool {
-  if tallies.size != count { return false }
+fn is_possible(tallies: [Tally], duty: Duty) -> Bool {
+  if tallies.size != duty.cart_count { return false }
 
   // The first tick at which the next cart could be delivered. There's none while it isn't last.
   var earliest: Int? = 0
-  for gate in route(count) {
+  for gate in route(duty) {
     tally = tallies[Int(gate)]
     if tally.delivered + tally.spilled + tally.aboard != bags_per_cart { return false }
     if tally.delivery_tick is some(tick) {
-      is_in_turn = earliest is some(first) and first <= tick < gate.closing_tick(count)
+      is_in_turn = earliest is some(first) and first <= tick < gate.closing_tick(duty)
       if not is_in_turn or tally.aboard > 0 { return false }
     } else if tally.delivered > 0 {
       return false
@@ -47,7 +47,7 @@ fn decode(contents: [u8]?) -> Records {
   var records = Records.new()
   if contents is some(bytes) {
     for saved in json.decode_saved<GhostFile>(bytes).ghosts {
-      recording = Recording { cart_count: saved.cart_count, presses: saved.presses }
+      recording = Recording { duty: duty_with(saved.cart_count), presses: saved.presses }
       records.offer(Record.of(recording, saved.result))
     }
   }
@@ -57,7 +57,7 @@ fn decode(contents: [u8]?) -> Records {
 
 fn encode(records: Records) -> List<u8> {
   ghosts = records.all().map(record => SavedGhost {
-    cart_count: record.recording.cart_count,
+    cart_count: record.recording.duty.cart_count,
     presses: record.recording.presses,
     result: record.result,
   })

@@ -13,15 +13,15 @@ fn records_of(recording: Recording) -> Records {
   records
 }
 
-fn saved_recording(count: CartCount) -> Recording? { load("ghosts.json").best(count)?.recording }
+fn saved_recording(duty: Duty) -> Recording? { load("ghosts.json").best(duty)?.recording }
 
 test "a ghost comes back from the file, and a worse run doesn't overwrite it" {
-  expect saved_recording(1) is none
+  expect saved_recording(:learner) is none
 
-  won = drive_shift(1).recording
+  won = drive_shift(:learner).recording
   save("ghosts.json", records_of(won))
-  save("ghosts.json", records_of(Recording { cart_count: 1 }))
-  expect saved_recording(1) == won
+  save("ghosts.json", records_of(Recording { duty: :learner }))
+  expect saved_recording(:learner) == won
 }
 
 test "a new file is accepted just when it can be saved, however its path gets there" {
@@ -55,7 +55,7 @@ const saved_tonight: [u8] = embed "golden/tonight.json"
 // If this fails, the change alters how players' saved ghosts drive.
 test "a ghost that an earlier version saved still makes its four deliveries, to the tick" {
   Fs.files["ghosts.json"] = copy saved_tonight
-  best = load("ghosts.json").best(4) else panic("the file has a ghost")
+  best = load("ghosts.json").best(:tonight) else panic("the file has a ghost")
   expect best.result.filter_map(cart => cart.delivery_tick) == [1891, 1251, 827, 155]
   expect best.result.map(cart => cart.delivered) == [10, 12, 12, 12]
 }
@@ -66,32 +66,32 @@ fn change_key(from: Command, to: Command) {
 }
 
 test "a best run keeps its score when the handling changes, and a worse run doesn't replace it" {
-  best = drive_shift(1).recording
+  best = drive_shift(:learner).recording
   save("ghosts.json", records_of(best))
   change_key(:gear_down, :brake)
-  save("ghosts.json", records_of(drive_shift(1, pace: 10).recording))
-  expect load("ghosts.json").best(1)?.score == Record.of(best).score
+  save("ghosts.json", records_of(drive_shift(:learner, pace: 10).recording))
+  expect load("ghosts.json").best(:learner)?.score == Record.of(best).score
 }
 
 // A winning run that's left to itself from some tick on, and so may deliver only some of its carts.
-fn partial_run(count: CartCount, pace: u8, length: u8) -> Recording {
-  presses = drive_shift(count, pace: 6 + pace % 5).recording.presses
-  Recording { cart_count: count, presses: presses.filter(press => press.tick < 10 * Int(length)) }
+fn partial_run(duty: Duty, pace: u8, length: u8) -> Recording {
+  presses = drive_shift(duty, pace: 6 + pace % 5).recording.presses
+  Recording { duty, presses: presses.filter(press => press.tick < 10 * Int(length)) }
 }
 
 test "whatever becomes of its keys, a saved run keeps its score until a better one is saved" (
-  count: CartCount,
+  duty: Duty,
   games: [(u8, u8, Command, Command); 3],
 ) {
   var best = Score { carts: 0, bags: 0, tick: 0 }
   for (pace, length, from, to) in games {
-    run = partial_run(count, pace, length)
+    run = partial_run(duty, pace, length)
     save("ghosts.json", records_of(run))
     score = Record.of(run).score
     if score.beats(best) { best = score }
 
     change_key(from, to)
-    kept = load("ghosts.json").best(count) else panic("a run was saved")
+    kept = load("ghosts.json").best(duty) else panic("a run was saved")
     expect kept.score == best
     if kept.ghost() is some(start) {
       var ghost = copy start
@@ -102,15 +102,16 @@ test "whatever becomes of its keys, a saved run keeps its score until a better o
 }
 
 test "games that save at the same time keep each other's best runs" {
-  won = drive_shift(1).recording
-  runs = [Recording { cart_count: 1 }, won, Recording { cart_count: 2 }]
+  won = drive_shift(:learner).recording
+  runs = [Recording { duty: :learner }, won, Recording { duty: :day_shift }]
   _ = tasks.map(runs, recording => save("ghosts.json", records_of(recording)))
-  expect saved_recording(1) == won and saved_recording(2) == Recording { cart_count: 2 }
+  expect saved_recording(:learner) == won
+    and saved_recording(:day_shift) == Recording { duty: :day_shift }
 }
 
 test "a file from before results were saved gets them at the next save" {
   Fs.files["ghosts.json"] = copy saved_tonight
-  save("ghosts.json", records_of(drive_shift(1).recording))
+  save("ghosts.json", records_of(drive_shift(:learner).recording))
   expect json.decode_saved<GhostFile>(Fs.files["ghosts.json"]).ghosts.map(saved => saved.result)
     == [
       some([delivery(1891, 10), delivery(1251, 12), delivery(827, 12), delivery(155, 12)]),
@@ -124,7 +125,7 @@ fn delivery(tick: Size, bags: Int) -> Tally {
 }
 
 test "a run has old rules if any part of its result differs, even where its score doesn't" {
-  driven = Record.of(partial_run(3, 2, 90))
+  driven = Record.of(partial_run(:evening_rush, 2, 90))
   var tallies = driven.result
   expect tallies.map(tally => tally.delivery_tick is none) == [true, false, false]
   if each(true, false) {
@@ -141,8 +142,8 @@ test "games that share a file keep the keys and the result of a run with old rul
   learner = `{"cart_count":1,"presses":[{"tick":0,"command":"gear_up"}],"result":[`
     + `{"delivery_tick":156,"delivered":12,"spilled":0,"aboard":0}]}`
   Fs.files["ghosts.json"] = concat([`{"ghosts":[`, learner, "]}"])
-  day_shift = drive_shift(2).recording
-  games = [day_shift, Recording { cart_count: 1 }].map(run => {
+  day_shift = drive_shift(:day_shift).recording
+  games = [day_shift, Recording { duty: :learner }].map(run => {
     var game = load("ghosts.json")
     game.offer(Record.of(run))
     game
@@ -154,7 +155,7 @@ test "games that share a file keep the keys and the result of a run with old rul
     else => _ = tasks.map(games, game => save("ghosts.json", game))
   }
 
-  expect saved_recording(2) == day_shift and Fs.files["ghosts.json"].contains(learner)
+  expect saved_recording(:day_shift) == day_shift and Fs.files["ghosts.json"].contains(learner)
 }
 
 test "a file that isn't ghosts is refused, and left alone" {
@@ -211,11 +212,11 @@ test opens {
 }
 
 test "any run that's driven can be saved, and comes back as it was" (
-  count: CartCount,
+  duty: Duty,
   pace: u8,
   length: u8,
 ) {
-  run = records_of(partial_run(count, pace, length))
+  run = records_of(partial_run(duty, pace, length))
   expect decode(encode(run)).all() == run.all()
 }
 

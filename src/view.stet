@@ -60,9 +60,9 @@ fn end_of_shift(edit app: App, race: Race) {
       ui.label("The {rival}s couldn't be saved.", style: panels.alarm)
     }
 
-    if next_shift(race.shift) is some(count) {
+    if next_shift(race.shift) is some(next) {
       ui.label("Enter add a cart  r race the {rival}  m menu  q quit", style: muted)
-      if ui.is_pressed(:enter) { app.start(count) }
+      if ui.is_pressed(:enter) { app.start(next) }
     } else {
       ui.label("Enter race the {rival}  m menu  q quit", style: muted)
       if ui.is_pressed(:enter) { app.start(app.selected) }

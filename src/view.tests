@@ -120,7 +120,7 @@ test "the clock waits for a gear, stops in a pause, and goes back at a restart" 
 
 test "a finished shift shows its time and bags, and leads on to one with another cart" {
   var game = Game.new("1")
-  driver = drive_shift(1)
+  driver = drive_shift(:learner)
   time = panels.stopwatch(driver.shift.load_for(:a).delivery_tick else panic("the driver won"))
   screen = game.follow(driver)
   expect screen.contains("Every cart made its flight.")
@@ -131,7 +131,7 @@ test "a finished shift shows its time and bags, and leads on to one with another
 
 test "the report gives each cart its own time and bags" {
   var game = Game.new("4")
-  driver = drive_shift(4)
+  driver = drive_shift(:tonight)
   game.app.race = Race { shift: driver.shift, recording: driver.recording, rival: none }
   screen = game.screen()
   expect ["D Dublin", "C Cairo", "B Bogota", "A Athens", "Bags"].map(row => line_with(screen, row))
@@ -186,7 +186,7 @@ test "no keys break the screen" (steps: List<(u8, Bool)>) {
 }
 
 test "a run becomes the ghost, which a quicker run beats and a tie doesn't" {
-  (slow, quick) = (drive_shift(1, pace: 12), drive_shift(1))
+  (slow, quick) = (drive_shift(:learner, pace: 12), drive_shift(:learner))
   gap = panels.gap_text(quick.shift.ticks - slow.shift.ticks)
   var game = Game.new("1")
   expect game.follow(slow).contains("This run is now the ghost")
@@ -203,7 +203,7 @@ test "a run becomes the ghost, which a quicker run beats and a tie doesn't" {
 
 test "the ghost is seen driving off while the player stands still" {
   var game = Game.new("1")
-  _ = game.follow(drive_shift(1))
+  _ = game.follow(drive_shift(:learner))
   expect not game.play("r").contains("G")
   expect game.play("{up} ", ticks: 100).contains("G")
 }
@@ -218,7 +218,7 @@ fn Game.started_again(self) -> Game {
 
 // A game whose saved Learner run delivered at 0:07.80, though its keys now just drive off.
 fn with_old_learner(bags: BagCount) -> Game {
-  keys = Recording { cart_count: 1, presses: [Press { tick: 0, command: :gear_up }] }
+  keys = Recording { duty: :learner, presses: [Press { tick: 0, command: :gear_up }] }
   tally = Tally { delivery_tick: 156, delivered: bags, spilled: 12 - bags, aboard: 0 }
   var game = Game.new("")
   game.app.records.offer(Record.of(keys, [tally]))
@@ -227,11 +227,11 @@ fn with_old_learner(bags: BagCount) -> Game {
 
 // Starts Learner's clock, and waits just long enough to deliver all twelve bags at this tick.
 fn delivering_at(delivery_tick: Size) -> Driver {
-  quick = drive_shift(1)
+  quick = drive_shift(:learner)
   wait = delivery_tick + 1 - quick.shift.ticks
   presses = [Press { tick: 0, command: :gear_up }, Press { tick: 0, command: :brake }]
     + quick.recording.presses.map(press => Press { ..press, tick: press.tick + wait })
-  recording = Recording { cart_count: 1, presses }
+  recording = Recording { duty: :learner, presses }
   Driver { ..quick, recording, shift: recording.replay() }
 }
 
@@ -285,7 +285,7 @@ test "the menu and the report have room for the longest score with old rules" {
   })
 
   var game = Game.new("")
-  game.app.records.offer(Record.of(Recording { cart_count: 4 }, tallies))
+  game.app.records.offer(Record.of(Recording { duty: :tonight }, tallies))
   screen = game.screen()
   expect line_with(screen, "Tonight").ends_with("4 carts, 48 bags in 3:24.95 old rules")
   expect screen.contains("pull forward.") and screen.contains("q quit")
