@@ -28,7 +28,7 @@ pub fn drive_shift(duty: Duty, pace: Int = 8) -> Driver {
       for waypoint in waypoints(gate) { driver.drive_to(waypoint) }
     }
 
-    while driver.shift.status() == :under_way(gate) {
+    while driver.is_delivering(gate) {
       driver.pull_out(gate)
       driver.back_in(gate)
     }
@@ -81,6 +81,10 @@ fn Driver.hold(edit self, gear: Gear, wheel: Int) {
   for _ in 0..@pace { @shift.advance() }
 }
 
+fn Driver.is_delivering(self, gate: Gate) -> Bool {
+  not @shift.is_over() and @shift.cart_to_deliver()?.gate == gate
+}
+
 fn Driver.is_blocked(self) -> Bool {
   @shift.controls.gear is :stop and @shift.news is not some((_, :bumped(:truck)))
 }
@@ -128,7 +132,7 @@ fn Driver.pull_out(edit self, gate: Gate) {
 
 // Reverses until the cart is delivered, or until it's plain that it won't be on this try.
 fn Driver.back_in(edit self, gate: Gate) {
-  while @shift.status() == :under_way(gate) {
+  while @is_delivering(gate) {
     if yard.fit(@shift.train.carts[Int(gate)]) is :parked {
       @hold(:stop, @shift.controls.wheel)
     } else {

@@ -1,4 +1,4 @@
-// The first screen, which explains the game and offers the four shifts.
+// The first screen, which explains the game and offers the five shifts.
 import extra/term_ui as ui
 import extra/tui { Run, Style }
 import ./app { App }
@@ -28,7 +28,7 @@ pub fn show(edit app: App) {
       ui.column(() => for line in title { ui.label(line, style: Style { color: tractor_color }) })
       ui.text(instructions)
       ui.column(gap: 1, () => for duty in Duty.all { shift_row(app, duty) })
-      ui.label("↑↓ choose  Enter start  1-4 start that shift  q quit", style: muted)
+      ui.label("↑↓ choose  Enter start  1-5 start that shift  q quit", style: muted)
       ui.spacer()
     })
 
@@ -38,7 +38,7 @@ pub fn show(edit app: App) {
   if ui.is_pressed(:up) { app.select_by(-1) }
   if ui.is_pressed(:down) { app.select_by(1) }
   if ui.is_pressed(:enter) or ui.is_pressed(:char(' ')) { app.start(app.selected) }
-  for index, digit in "1234".char_list() {
+  for index, digit in "12345".char_list() {
     if ui.is_pressed(:char(digit)) { app.start(Duty.all[index]) }
   }
 }
@@ -53,7 +53,7 @@ fn shift_row(app: App, duty: Duty) {
 
   for gate in route(duty) {
     runs.push(Run { text: " {gate.letter} ", style: badge_style(gate) })
-    runs.push(Run { text: "─" })
+    runs.push(Run { text: if duty is :red_eye { " " } else { "─" } })
   }
 
   runs.push(Run { text: "▟█▄", style: Style { color: tractor_color } })

@@ -96,19 +96,22 @@ fn advice(shift: Shift) -> (Text, Style) {
   if shift.is_wedged() { return ("Wedged! Press r to restart.", alarm) }
   if shift.news is some((tick, news)) and shift.ticks - tick < news_ticks { return headline(news) }
   if shift.train.has_fold(:sharp) { return ("Sharp fold! Bags will spill.", alarm) }
-  match yard.fit(shift.train.carts[Int(gate)]) {
+  last = shift.cart_to_deliver()
+  match last.map(cart => yard.fit(cart)) else :outside {
     :parked => ("Lined up. Stop here!", good)
     :crooked => ("Crooked. Pull out and line up.", warning)
     :outside if shift.train.has_fold(:tight) => ("Folding. Straighten up.", warning)
     :outside if shift.is_last_call(gate) => ("Last call for {gate.city}!", alarm)
-    :outside => ("Back cart {gate.letter} into bay {gate.letter}.", Style {})
+    :outside if last is some(cart) =>
+      ("Back cart {cart.gate.letter} into bay {cart.gate.letter}.", Style {})
+    :outside => ("Back up to a waiting cart's eye.", Style {})
   }
 }
 
 fn headline(news: News) -> (Text, Style) {
   match news {
     :delivered(cart) => ("Cart {cart.gate.letter} is on the {cart.gate.city} belt!", good)
-    :bumped(:wall) => ("Bump!", warning)
+    :bumped(:wall | :waiting_cart) => ("Bump!", warning)
     :bumped(:truck) => ("You hit a truck!", alarm)
     :bumped(:own_string) => ("Jackknifed! Go the other way.", alarm)
   }

@@ -3,7 +3,7 @@
 import ./geometry { Point, Pose, east, point }
 import ./movement { Obstacle }
 import ./traffic { Traffic }
-import ./train { Train }
+import ./train { Cart, Train }
 
 pub type Outline = [Point; 4]
 
@@ -66,13 +66,20 @@ fn is_on_apron(shape: Outline) -> Bool {
 
 // Whether such an obstacle is within about this many meters of a vehicle. Two vehicles that are
 // hitched to each other don't count.
-pub fn is_near(obstacle: Obstacle, train: Train, traffic: Traffic, meters: F64) -> Bool {
+pub fn is_near(
+  obstacle: Obstacle,
+  train: Train,
+  traffic: Traffic,
+  meters: F64,
+  waiting: [Cart] = [],
+) -> Bool {
   string = poses(train)
   for i, vehicle in string {
     around = outline(vehicle, 0.2 - meters, 3.0 + meters, 1.9 + 2.0 * meters)
     is_found = match obstacle {
       :wall => not is_on_apron(around) or [23.5, 32.5].any(x => meet(around, stack_at(x)))
       :truck => traffic.trucks.any(truck => meet(around, outline(truck.pose, -2.4, 2.4, 2.2)))
+      :waiting_cart => waiting.any(cart => meet(around, outline(cart.pose, 0.2, 3.0, 1.9)))
       :own_string =>
         string[..max(i - 1, 0)].any(other => meet(around, outline(other, 0.2, 3.0, 1.9)))
     }
@@ -84,12 +91,13 @@ pub fn is_near(obstacle: Obstacle, train: Train, traffic: Traffic, meters: F64) 
 }
 
 // Whether a vehicle of the string is off the apron, or any two things are in the same place.
-pub fn is_crash(train: Train, traffic: Traffic) -> Bool {
+pub fn is_crash(train: Train, traffic: Traffic, waiting: [Cart] = []) -> Bool {
   string = poses(train).map(pose => drawn_in(pose, 0.2, 3.0, 1.9))
   if not string.all(is_on_apron) { return true }
 
   trucks = traffic.trucks.map(truck => drawn_in(truck.pose, -2.4, 2.4, 2.2))
-  things = string + trucks + [stack_at(23.5), stack_at(32.5)]
+  standing = waiting.map(cart => drawn_in(cart.pose, 0.2, 3.0, 1.9))
+  things = string + trucks + standing + [stack_at(23.5), stack_at(32.5)]
   for i, thing in things {
     if things[..i].any(other => (other[0] - thing[0]).length() < 11.0 and meet(thing, other)) {
       return true

@@ -34,8 +34,8 @@ pub fn draw(edit frame: Frame, shift: Shift, ghost: Shift?) {
 
   // What's faint goes around what's solid. The marks are last, so the ghost can't hide their
   // colors.
-  if shift.status() is :under_way(gate) {
-    scenery.draw_lead_in(edit dots, gate)
+  if not shift.is_over() {
+    if shift.cart_to_deliver() is some(last) { scenery.draw_lead_in(edit dots, last.gate) }
     if ghost is some(other) and not other.is_over() { draw_ghost(edit dots, other.train) }
     draw_marks(edit dots, shift)
   }
@@ -47,8 +47,8 @@ pub fn draw(edit frame: Frame, shift: Shift, ghost: Shift?) {
 // Only the bay that the last cart needs is lit. It turns white when the cart is lined up in it, and
 // otherwise flashes red during the last call.
 fn bay_color(shift: Shift, gate: Gate) -> Color {
-  if shift.status() != :under_way(gate) { return idle_paint }
-  if yard.fit(shift.train.carts[Int(gate)]) is :parked { return :numbered(231) }
+  if shift.is_over() or shift.cart_to_deliver()?.gate != gate { return idle_paint }
+  if shift.is_lined_up() { return :numbered(231) }
   if shift.is_last_call(gate) and shift.ticks % 20 < 10 { danger } else { gate_color(gate) }
 }
 

@@ -4,7 +4,7 @@ import ./gates { Duty, Gate }
 import ./load { Load }
 import ./movement { Obstacle, attempt, is_clear, obstacle_for }
 import ./traffic { Traffic }
-import ./train { Cart, Train }
+import ./train { Cart, Train, body }
 import ./yard
 
 // While the string rolls, each sharply folded cart loses a bag this often.
@@ -17,6 +17,7 @@ const forecast_centimeters = 700
 
 pub type News = delivered(Cart) | bumped(Obstacle)
 
+// `next` has the undelivered flight that closes first.
 pub type Status = under_way(next: Gate) | finished | missed(Gate)
 
 pub data Bags { delivered: Size = 0, aboard: Size = 0, spilled: Size = 0 }
@@ -24,7 +25,8 @@ pub data Bags { delivered: Size = 0, aboard: Size = 0, spilled: Size = 0 }
 pub type Shift {
   pub readonly duty: Duty,
   pub readonly train: Train,
-  // One for each cart that the shift began with, in the order of their gates.
+  pub readonly waiting: List<Cart>,
+  // One for each of the shift's carts, in the order of their gates.
   pub readonly loads: List<Load>,
   pub readonly traffic: Traffic = Traffic.new(),
   pub readonly controls: Controls = Controls {},
@@ -35,15 +37,22 @@ pub type Shift {
   next_spill_tick: Size = 0,
 }
   claim @train.carts.size <= @loads.size and @loads.size == @duty.cart_count
-  // A cart is hitched if and only if it hasn't been delivered.
-  claim every i, load in @loads { (load.delivery_tick is none) == (i < @train.carts.size) }
-  // No vehicle of the string is ever in a wall, a truck or another.
-  claim is_clear(@train, @traffic)
+  // A cart is hitched or waiting if and only if it hasn't been delivered.
+  claim every i, load in @loads {
+    (load.delivery_tick is none)
+      == (i < @train.carts.size or @waiting.any(cart => Int(cart.gate) == i))
+  }
+  // No vehicle of the string is ever in a wall, a truck, a waiting cart or another.
+  claim is_clear(@train, @traffic, @waiting)
 
 pub fn Shift.new(duty: Duty) -> Shift {
-  train = yard.starting_train(duty.cart_count)
-  if obstacle_for(train, Traffic.new()) is not none { panic("the four starting places are clear") }
-  Shift { duty, train, loads: List.filled(duty.cart_count, Load.new()) }
+  train = yard.starting_train(duty)
+  waiting: List<Cart> = if duty is :red_eye { copy yard.stands[..] } else { [] }
+  if obstacle_for(train, Traffic.new(), waiting) is not none {
+    panic("the starting places are clear")
+  }
+
+  Shift { duty, train, waiting, loads: List.filled(duty.cart_count, Load.new()) }
 }
 
 pub fn Shift.load_for(self, gate: Gate) -> Load { @loads[Int(gate)] }
@@ -71,8 +80,18 @@ pub fn Shift.ticks_left(self, gate: Gate) -> Int { gate.closing_tick(@duty) - @t
 pub fn Shift.is_last_call(self, gate: Gate) -> Bool { @ticks_left(gate) <= last_call_ticks }
 
 pub fn Shift.status(self) -> Status {
-  last = @train.carts.last() else return :finished
-  if @ticks_left(last.gate) > 0 { :under_way(last.gate) } else { :missed(last.gate) }
+  undelivered = Gate.all[..@loads.size].filter(gate => @loads[Int(gate)].delivery_tick is none)
+  next = undelivered.min_by(gate => gate.closing_tick(@duty)) else return :finished
+  if @ticks_left(next) > 0 { :under_way(next) } else { :missed(next) }
+}
+
+// The last cart, unless another is still waiting.
+pub fn Shift.cart_to_deliver(self) -> Cart? {
+  if @waiting.is_empty() { @train.carts.last() } else { none }
+}
+
+pub fn Shift.is_lined_up(self) -> Bool {
+  @cart_to_deliver() is some(last) and yard.fit(last) is :parked
 }
 
 pub fn Shift.is_over(self) -> Bool { @status() is not :under_way(_) }
@@ -80,12 +99,11 @@ pub fn Shift.is_over(self) -> Bool { @status() is not :under_way(_) }
 // Whether the string is stuck for good: no gear and wheel can start it, even once the trucks have
 // gone, and no delivery is about to shorten it.
 pub fn Shift.is_wedged(self) -> Bool {
-  last = @train.carts.last() else return false
-  if @speed != 0 or yard.fit(last) is :parked { return false }
+  if @speed != 0 or @status() is :finished or @is_lined_up() { return false }
   for gear in [Gear.forward, :reverse] {
     step = meters_per_tick(gear.next_speed(0))
     for wheel in -full_lock..=full_lock {
-      if attempt(@train, step, wheel, Traffic.new()) is :moved(_) { return false }
+      if attempt(@train, step, wheel, Traffic.new(), @waiting) is :moved(_) { return false }
     }
   }
 
@@ -166,13 +184,9 @@ pub fn Shift.advance(edit self) {
   claim if (old self).is_over() { identical(self, old self) } else { @ticks == old @ticks + 1 }
 
   :under_way(gate) = @status() else return
-  if @speed == 0 and yard.fit(@train.carts[Int(gate)]) is :parked {
-    @deliver(gate)
-  } else {
-    @drive()
-  }
+  if @speed == 0 and @is_lined_up() { @deliver(gate) } else { @drive() }
 
-  @traffic.advance(gate, @ticks_left(gate), @train.bodies())
+  @traffic.advance(gate, @ticks_left(gate), @train.bodies() + @waiting.map(cart => body(cart.pose)))
   @ticks += 1
 }
 
@@ -197,7 +211,7 @@ fn Shift.drive(edit self) {
   @speed = @controls.gear.next_speed(@speed)
   if @speed == 0 { return }
 
-  match attempt(@train, meters_per_tick(@speed), @controls.wheel, @traffic) {
+  match attempt(@train, meters_per_tick(@speed), @controls.wheel, @traffic, @waiting) {
     :blocked(obstacle) => @bump(obstacle)
     :moved(train) => {
       @train = train

@@ -61,7 +61,7 @@ test "whatever is pressed, no vehicle is in a wall, a truck or another" (
       }
     }
 
-    expect not is_crash(shift.train, shift.traffic)
+    expect not is_crash(shift.train, shift.traffic, shift.waiting)
   }
 }
 
@@ -69,8 +69,8 @@ test "whatever is pressed, no vehicle is in a wall, a truck or another" (
 // a generated test would.
 test "going forward, the string is stopped only by something in its way, which the bump names" {
   var rng = random.new(2)
-  for game in 0..600 {
-    var shift = Shift.new(duty_with(1 + game % 4))
+  for game in 0..630 {
+    var shift = Shift.new(if game < 600 { duty_with(1 + game % 4) } else { :red_eye })
     while not shift.is_over() {
       shift.play(keys_for(Controls { wheel: rng.below(13) - 6, gear: Gear.all[rng.below(5)] }), 0)
       for _ in 0..=rng.below(50) {
@@ -78,7 +78,7 @@ test "going forward, the string is stopped only by something in its way, which t
         traffic = shift.traffic
         shift.advance()
         if step > 0.0 and shift.news is some((tick, :bumped(obstacle))) and tick == now {
-          expect is_near(obstacle, shift.train, traffic, 3.0 * step)
+          expect is_near(obstacle, shift.train, traffic, 3.0 * step, shift.waiting)
         }
       }
     }
@@ -146,7 +146,7 @@ fn Shift.expect_traffic_to_close_in(edit self, gate: Gate) {
   var lanes = List<F64>(), seconds_left = List<Int>()
   while not @is_over() {
     @advance()
-    expect not is_crash(@train, @traffic)
+    expect not is_crash(@train, @traffic, @waiting)
     for truck in @traffic.trucks {
       expect truck.pose.heading.forward().dot(belt.heading.forward()) == 0.0
       lane = (truck.pose.position - belt.position).dot(belt.heading.forward())
@@ -218,8 +218,11 @@ fn checked_spills(duty: Duty, turns: [(Command, Int)]) -> List<Int> {
         }
       }
 
-      if shift.news is some((tick, :bumped(_))) and tick == now and speed.abs() > 16 {
-        spilled[shift.train.carts.size - 1] += 1
+      if shift.news is some((tick, :bumped(_)))
+          and tick == now
+          and speed.abs() > 16
+          and shift.train.carts.last() is some(last) {
+        spilled[Int(last.gate)] += 1
       }
 
       expect shift.spills() == spilled.map(bags => min(bags, 12))
@@ -392,4 +395,50 @@ fn traffic_crossing(gate: Gate, at: F64) -> Traffic {
   }
 
   traffic
+}
+
+// Red-eye, with the bare tractor's coupling this far ahead of a waiting cart's eye and to its
+// right.
+fn bare_at(gate: Gate, ahead: F64, right: F64 = 0.0, degrees: F64 = 0.0) -> Shift {
+  stand = yard.stands[Int(gate)].pose
+  half = (degrees / 2.0).to_radians().tan()
+  tractor = Pose {
+    position: stand.at(4.0 + ahead, right),
+    heading: stand.heading.turned(half).turned(half),
+  }
+
+  Shift { ..Shift.new(:red_eye), train: Train.new(tractor, 0) }
+}
+
+test "a waiting cart stops a bare tractor, and neither spills nor moves the cart" {
+  var shift = bare_at(each(Gate.all), 3.0, right: each(-1.6, 1.6))
+  shift.play(List.filled(each(1, 2), Command.gear_down), 80)
+  expect shift.news is some((_, :bumped(:waiting_cart))) and shift.controls.gear is :stop
+  expect is_near(:waiting_cart, shift.train, shift.traffic, 0.18, shift.waiting)
+  expect shift.waiting == yard.stands[..] and shift.bags() == Bags { aboard: 48 }
+}
+
+test "the marks stop at a waiting cart" {
+  end = bare_at(:d, 3.0, right: 1.6).last_mark()
+  expect end.news is some((_, :bumped(:waiting_cart)))
+}
+
+test "a truck whose lane meets a waiting cart stops, honks and turns back" {
+  var shift = Shift.new(:red_eye)
+  while not shift.traffic.trucks.any(truck => truck.ticks_waited > 0) { shift.advance() }
+  stopped = shift.traffic.trucks[0].pose
+  expect stopped.position.x == 35.0 and 17.0 < stopped.position.y < 19.0
+
+  shift.play([], 39)
+  expect shift.traffic.trucks[0].pose == stopped and shift.traffic.trucks[0].ticks_waited == 40
+
+  shift.play([], 2)
+  expect shift.traffic.trucks[0].pose.position.y < stopped.position.y
+  expect shift.waiting == yard.stands[..]
+}
+
+test "with every cart still waiting, the traffic closes in on Cairo, which ends Red-eye" {
+  var shift = Shift.new(:red_eye)
+  shift.expect_traffic_to_close_in(:c)
+  expect shift.ticks == 3600 and shift.bags() == Bags { aboard: 48 }
 }

@@ -7,10 +7,21 @@ import ./ghost { Press, Recording }
 import ./load { bags_per_cart }
 import ./records { Record, Records, Tally }
 
-// Earlier versions saved no result.
-data SavedGhost { cart_count: CartCount, presses: List<Press> = [], result: List<Tally>? }
-  where if result is some(tallies) { is_possible(tallies, duty_with(cart_count)) } else { true },
-    "has a result that no shift could have"
+// Red-eye is saved by name, and the other shifts by their carts. So a version without Red-eye
+// refuses a file that has it, and can't take its ghost for Tonight's. Earlier versions saved no
+// result.
+data SavedGhost {
+  cart_count: CartCount?,
+  shift: Duty?,
+  presses: List<Press> = [],
+  result: List<Tally>?,
+}
+  where duty_of(cart_count, shift) is not none, "must have either a cart_count or a shift",
+    if result is some(tallies) and duty_of(cart_count, shift) is some(duty) {
+      is_possible(tallies, duty)
+    } else {
+      true
+    }, "has a result that no shift could have"
 
 SavedGhost is Json { null_is_none = false }
 
@@ -20,6 +31,11 @@ GhostFile is Json { is_saved = true }
 
 // The screen stands still while a save waits for another game's to finish.
 const longest_wait = 2s
+
+fn duty_of(cart_count: CartCount?, shift: Duty?) -> Duty? {
+  count = cart_count else return shift
+  if shift is none { duty_with(count) } else { none }
+}
 
 // Whether a shift could end like this, whatever its handling.
 fn is_possible(tallies: [Tally], duty: Duty) -> Bool {
@@ -47,7 +63,8 @@ fn decode(contents: [u8]?) -> Records {
   var records = Records.new()
   if contents is some(bytes) {
     for saved in json.decode_saved<GhostFile>(bytes).ghosts {
-      recording = Recording { duty: duty_with(saved.cart_count), presses: saved.presses }
+      duty = duty_of(saved.cart_count, saved.shift) else panic("a SavedGhost says its shift")
+      recording = Recording { duty, presses: saved.presses }
       records.offer(Record.of(recording, saved.result))
     }
   }
@@ -56,10 +73,14 @@ fn decode(contents: [u8]?) -> Records {
 }
 
 fn encode(records: Records) -> List<u8> {
-  ghosts = records.all().map(record => SavedGhost {
-    cart_count: record.recording.duty.cart_count,
-    presses: record.recording.presses,
-    result: record.result,
+  ghosts = records.all().map(record => {
+    duty = record.recording.duty
+    SavedGhost {
+      cart_count: if duty is :red_eye { none } else { duty.cart_count },
+      shift: if duty is :red_eye { duty } else { none },
+      presses: record.recording.presses,
+      result: record.result,
+    }
   })
 
   json.encode(GhostFile { ghosts }).into_bytes()

@@ -163,6 +163,9 @@ test "a file that isn't ghosts is refused, and left alone" {
     "shopping list",
     "",
     `{"ghosts":[{"cart_count":5}]}`,
+    `{"ghosts":[{}]}`,
+    `{"ghosts":[{"shift":"weekend"}]}`,
+    `{"ghosts":[{"cart_count":4,"shift":"red_eye"}]}`,
     `{"ghosts":[{"cart_count":1,"result":[]}]}`,
     `{"ghosts":[{"cart_count":1,"result":null}]}`,
   )

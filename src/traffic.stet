@@ -35,9 +35,9 @@ pub fn Truck.body(self) -> Rectangle {
   @pose.rectangle(-truck_length / 2.0, truck_length / 2.0, truck_width)
 }
 
-fn Truck.hits(self, string: [Rectangle]) -> Bool {
+fn Truck.hits(self, vehicles: [Rectangle]) -> Bool {
   shape = @body()
-  string.any(vehicle => shape.overlaps(vehicle))
+  vehicles.any(vehicle => shape.overlaps(vehicle))
 }
 
 fn Truck.has_left(self) -> Bool {
@@ -84,21 +84,21 @@ pub fn Traffic.is_in_the_way(self, shape: Rectangle) -> Bool {
   @trucks.any(truck => truck.body().overlaps(shape))
 }
 
-pub spec fn Traffic.is_clear_of(self, string: [Rectangle]) -> Bool {
+pub spec fn Traffic.is_clear_of(self, vehicles: [Rectangle]) -> Bool {
   every truck in @trucks {
-    every vehicle in string { not truck.body().overlaps(vehicle) }
+    every vehicle in vehicles { not truck.body().overlaps(vehicle) }
   }
 }
 
-// Moves on by a tick. `gate` has the next flight, and `string` is the player's vehicles.
-pub fn Traffic.advance(edit self, gate: Gate, ticks_left: Int, string: [Rectangle]) {
-  // No truck drives, turns or enters into the string.
-  claim if (old self).is_clear_of(string) { @is_clear_of(string) }
+// Moves on by a tick. `gate` has the next flight, and `vehicles` are the string and waiting carts.
+pub fn Traffic.advance(edit self, gate: Gate, ticks_left: Int, vehicles: [Rectangle]) {
+  // No truck drives, turns or enters into one of them.
+  claim if (old self).is_clear_of(vehicles) { @is_clear_of(vehicles) }
 
   for i in 0..@trucks.size {
-    invariant if (old self).is_clear_of(string) { @is_clear_of(string) }
+    invariant if (old self).is_clear_of(vehicles) { @is_clear_of(vehicles) }
 
-    var others = copy string
+    var others = copy vehicles
     for j, truck in @trucks {
       if j != i { others.push(truck.body()) }
     }
@@ -106,16 +106,20 @@ pub fn Traffic.advance(edit self, gate: Gate, ticks_left: Int, string: [Rectangl
     // A truck's stopping gap should keep it well away, and this check makes that certain.
     var driven = @trucks[i]
     driven.drive(others)
-    if not driven.hits(string) { @trucks[i] = driven }
+    if not driven.hits(vehicles) { @trucks[i] = driven }
   }
 
   @trucks.retain(truck => not truck.has_left())
-  if @ticks_to_dispatch > 0 { @ticks_to_dispatch -= 1 } else { @dispatch(gate, ticks_left, string) }
+  if @ticks_to_dispatch > 0 {
+    @ticks_to_dispatch -= 1
+  } else {
+    @dispatch(gate, ticks_left, vehicles)
+  }
 }
 
 // If anything is in the entrance, this does nothing, and is tried again on the next tick.
-fn Traffic.dispatch(edit self, gate: Gate, ticks_left: Int, string: [Rectangle]) {
-  claim if (old self).is_clear_of(string) { @is_clear_of(string) }
+fn Traffic.dispatch(edit self, gate: Gate, ticks_left: Int, vehicles: [Rectangle]) {
+  claim if (old self).is_clear_of(vehicles) { @is_clear_of(vehicles) }
 
   now = pressure(ticks_left / ticks_per_second)
   truck = Truck {
@@ -123,7 +127,7 @@ fn Traffic.dispatch(edit self, gate: Gate, ticks_left: Int, string: [Rectangle])
     pose: lane_entrance(gate, now.meters, @dispatched % 2 == 1),
   }
 
-  if @is_in_the_way(truck.body()) or truck.hits(string) { return }
+  if @is_in_the_way(truck.body()) or truck.hits(vehicles) { return }
   @trucks.push(truck)
   @dispatched += 1
   @ticks_to_dispatch = now.seconds * ticks_per_second

@@ -1,6 +1,6 @@
 // The tractor and its string of carts, and how they move.
 import ./controls { Wheel, full_lock }
-import ./gates { CartCount, Gate }
+import ./gates { Gate }
 import ./geometry { Heading, Point, Pose, Rectangle, point }
 
 // From one vehicle's coupling to the next one's, in meters.
@@ -73,7 +73,8 @@ pub type Train { pub readonly tractor: Pose, pub readonly carts: List<Cart> }
   claim every cart in @carts { is_on_airfield(cart.pose) }
 
 // Returns a straight string behind the tractor.
-pub fn Train.new(tractor: Pose, count: CartCount) -> Train {
+pub fn Train.new(tractor: Pose, count: Size) -> Train {
+  require count <= 4
   claim result.carts.size == count
 
   var carts = List<Cart>(), leader = tractor

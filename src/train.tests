@@ -1,3 +1,4 @@
+import ./gates { CartCount }
 import ./geometry { east, point }
 import ./movement { attempt }
 import ./referee { is_crash, is_near }

@@ -49,15 +49,14 @@ test "the tractor moves on the screen once it's in gear" {
 }
 
 test "a screen of any size can be drawn" (columns: u8, rows: u8) {
-  var game = Game.new(each("", "4"))
+  var game = Game.new(each("", "4", "5"))
   game.session.resize((Int(columns), Int(rows)))
   _ = game.play(down, ticks: 1)
 }
 
 test "the board counts down to each flight" {
   var game = Game.new()
-  board = game.play(up, ticks: 21).lines()[0]
-  expect board.words().list().join(" ") == "D Dublin 0:49 C Cairo 1:49 B Bogota 2:39 A Athens 3:24"
+  expect board(game.play(up, ticks: 21)) == "D Dublin 0:49 C Cairo 1:49 B Bogota 2:39 A Athens 3:24"
 }
 
 test "a fold is warned of, and then spills bags and jackknifes" {
@@ -103,7 +102,8 @@ test "the menu starts the shift that's chosen" {
   expect game.screen().contains("▶ 3 Evening rush")
   screen = game.play("\r")
   expect screen.contains("Cairo 1:00") and not screen.contains("Dublin")
-  expect game.play("m{down}{down}").contains("▶ 4 Tonight")
+  expect game.play("m{down}").contains("▶ 4 Tonight")
+  expect game.play("{down}{down}").contains("▶ 5 Red-eye")
 }
 
 test "the clock waits for a gear, stops in a pause, and goes back at a restart" {
@@ -330,4 +330,32 @@ test "the last fifteen seconds are a last call" {
   for _ in 0..599 { game.app.advance() }
   expect not game.screen().contains("Last call")
   expect game.play("", ticks: 1).contains("Last call for Athens!")
+}
+
+// Returns the top line, without its padding.
+fn board(screen: Str) -> Text { screen.lines()[0].words().list().join(" ") }
+
+test "Red-eye starts on key 5, and ends with Cairo if nothing is hitched" {
+  var game = Game.new("")
+  first_menu = game.screen()
+  expect [
+    "1 Learner", "2 Day shift", "3 Evening rush", "4 Tonight", "5 Red-eye", "pull forward.",
+  ].all(text => first_menu.contains(text))
+  expect first_menu.contains("↑↓ choose  Enter start  1-5 start that shift  q quit")
+
+  start = game.play("5")
+  expect board(start) == "C Cairo 3:00 D Dublin 3:45 A Athens 4:30 B Bogota 5:15"
+  expect start.contains("48 aboard  0 spilled")
+
+  _ = game.play("{up} ")
+  for _ in 0..3599 { game.app.advance() }
+  expect game.screen().contains("Last call for Cairo!")
+
+  screen = game.play("", ticks: 1)
+  expect screen.contains("The Cairo flight closed") and line_with(screen, "Bags") == "Bags 0 0 48"
+
+  if each(false, true) { game = game.started_again() }
+  last_menu = game.play("m")
+  expect line_with(last_menu, "Red-eye").ends_with("no deliveries")
+  expect not line_with(last_menu, "Tonight").contains("deliveries")
 }

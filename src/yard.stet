@@ -1,5 +1,5 @@
 // The apron, its bays and what stands on it. Its northwest corner is at (0, 0).
-import ./gates { CartCount, Gate }
+import ./gates { Duty, Gate }
 import ./geometry { Heading, Point, Pose, Rectangle, east, north, point, south, west }
 import ./train { Cart, Train, body, is_on_airfield, pitch }
 
@@ -33,11 +33,22 @@ pub const stacks = [
   pose(32.5, 0.0, south).rectangle(0.0, 2.8, 2.8),
 ]
 
-// A shift starts with its last cart facing away from its bay, but too far to one side to back
-// straight in.
-pub fn starting_train(count: CartCount) -> Train {
-  claim result.carts.size == count
+// Where Red-eye's carts wait. They're parked at an angle around a counterclockwise lap of the
+// apron, so that each has room in front of it for a string that's already long.
+pub const stands = [
+  Cart { gate: :a, pose: pose(18.0, 3.0, west.turned(-0.7)) },
+  Cart { gate: :b, pose: pose(33.0, 23.0, east.turned(-0.7)) },
+  Cart { gate: :c, pose: pose(44.0, 3.0, west.turned(-0.3)) },
+  Cart { gate: :d, pose: pose(8.0, 23.0, east.turned(-0.3)) },
+]
 
+// A shift starts with its last cart facing away from its bay, but too far to one side to back
+// straight in. Red-eye's bare tractor is likewise off to one side of cart B.
+pub fn starting_train(duty: Duty) -> Train {
+  claim result.carts.size == if duty is :red_eye { 0 } else { duty.cart_count }
+
+  if duty is :red_eye { return Train.new(pose(44.0, 16.0, east), 0) }
+  count = duty.cart_count
   first_belt = belt(Gate.all[count - 1])
   position = first_belt.at(12.0 + F64(count) * pitch, right: -2.5)
   Train.new(Pose { ..first_belt, position }, count)

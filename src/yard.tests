@@ -1,6 +1,8 @@
+import ./referee { meet, outline }
+
 test "every bay and every starting place is clear" {
   expect has_room_for(bay(each(Gate.all)))
-  expect starting_train(each(1..=4)).bodies().all(vehicle => has_room_for(vehicle))
+  expect starting_train(each(Duty.all)).bodies().all(vehicle => has_room_for(vehicle))
 }
 
 test "there's no room in a wall or a stack" {
@@ -68,4 +70,16 @@ test "the fit agrees with trigonometry" (
   }
 
   expect fit(cart_near(gate, gate, 2.4 + ahead, right, angle)) == expected
+}
+
+test "each stand has a meter and a half free around its cart and drawbar, outside the bays" {
+  gate = each(Gate.all)
+  own = stands[Int(gate)]
+  expect own.gate == gate and has_room_for(own.pose.rectangle(-1.5, 5.5, 4.9))
+
+  around = outline(own.pose, -1.5, 5.5, 4.9)
+  others = stands.filter(cart => cart.gate != gate).map(cart => cart.pose)
+    + [starting_train(:red_eye).tractor]
+  expect not others.any(other => meet(around, outline(other, 0.0, 4.0, 1.9)))
+  expect not Gate.all.any(bay_gate => meet(around, outline(belt(bay_gate), 0.0, 4.8, 4.0)))
 }
