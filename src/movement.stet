@@ -56,7 +56,7 @@ pub fn attempt(
   traffic: Traffic,
   waiting: [Cart] = [],
 ) -> Attempt {
-  claim if result is :moved(after) { after.carts.size == train.carts.size }
+  claim if result is :moved(after) { after.has_order_of(train) }
 
   // However the string rolls, skids, drags or hauls, it ends up clear of everything.
   claim if result is :moved(after) { is_clear(after, traffic, waiting) }

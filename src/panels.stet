@@ -110,6 +110,7 @@ fn advice(shift: Shift) -> (Text, Style) {
 
 fn headline(news: News) -> (Text, Style) {
   match news {
+    :hitched(gate) => ("Cart {gate.letter} is hitched.", good)
     :delivered(cart) => ("Cart {cart.gate.letter} is on the {cart.gate.city} belt!", good)
     :bumped(:wall | :waiting_cart) => ("Bump!", warning)
     :bumped(:truck) => ("You hit a truck!", alarm)

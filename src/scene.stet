@@ -77,7 +77,7 @@ fn draw_marks(edit dots: Dots, shift: Shift) {
   for i, cart in shift.train.carts {
     var pose = cart.pose, ink = Ink { color: mark_color(cart.gate), is_faint: true }
     for later in forecast {
-      has_spilled = later.loads[i].aboard < shift.loads[i].aboard
+      has_spilled = later.load_for(cart.gate).aboard < shift.load_for(cart.gate).aboard
       if has_spilled or later.train.fold(i) is :sharp { ink.color = danger }
       dots.line(pose.position, later.train.carts[i].pose.position, ink)
       pose = later.train.carts[i].pose

@@ -15,7 +15,7 @@ const last_call_ticks = 15 * ticks_per_second
 // How far ahead the marks look.
 const forecast_centimeters = 700
 
-pub type News = delivered(Cart) | bumped(Obstacle)
+pub type News = hitched(Gate) | delivered(Cart) | bumped(Obstacle)
 
 // `next` has the undelivered flight that closes first.
 pub type Status = under_way(next: Gate) | finished | missed(Gate)
@@ -26,6 +26,8 @@ pub type Shift {
   pub readonly duty: Duty,
   pub readonly train: Train,
   pub readonly waiting: List<Cart>,
+  // Every cart that has been in the string, even if it's now delivered.
+  pub readonly hitching_order: List<Gate>,
   // One for each of the shift's carts, in the order of their gates.
   pub readonly loads: List<Load>,
   pub readonly traffic: Traffic = Traffic.new(),
@@ -39,11 +41,14 @@ pub type Shift {
   claim @train.carts.size <= @loads.size and @loads.size == @duty.cart_count
   // A cart is hitched or waiting if and only if it hasn't been delivered.
   claim every i, load in @loads {
-    (load.delivery_tick is none)
-      == (i < @train.carts.size or @waiting.any(cart => Int(cart.gate) == i))
+    (load.delivery_tick is none) == (has_cart(@train.carts, i) or has_cart(@waiting, i))
   }
   // No vehicle of the string is ever in a wall, a truck, a waiting cart or another.
   claim is_clear(@train, @traffic, @waiting)
+
+spec fn has_cart(carts: [Cart], gate_index: Int) -> Bool {
+  any cart in carts { Int(cart.gate) == gate_index }
+}
 
 pub fn Shift.new(duty: Duty) -> Shift {
   train = yard.starting_train(duty)
@@ -52,7 +57,8 @@ pub fn Shift.new(duty: Duty) -> Shift {
     panic("the starting places are clear")
   }
 
-  Shift { duty, train, waiting, loads: List.filled(duty.cart_count, Load.new()) }
+  hitching_order = train.carts.map(cart => cart.gate)
+  Shift { duty, train, waiting, hitching_order, loads: List.filled(duty.cart_count, Load.new()) }
 }
 
 pub fn Shift.load_for(self, gate: Gate) -> Load { @loads[Int(gate)] }
@@ -94,12 +100,26 @@ pub fn Shift.is_lined_up(self) -> Bool {
   @cart_to_deliver() is some(last) and yard.fit(last) is :parked
 }
 
+fn without(carts: [Cart], gate: Gate) -> List<Cart> { carts.filter(cart => cart.gate != gate) }
+
+// Returns what a waiting cart would overlap if it were hitched now, in this traffic.
+pub fn Shift.obstacle_to_hitching(self, cart: Cart, traffic: Traffic) -> Obstacle? {
+  obstacle_for(@train.with_cart(cart), traffic, without(@waiting, cart.gate))
+}
+
+fn Shift.cart_to_hitch(self, traffic: Traffic) -> Cart? {
+  @waiting.first_where(
+    cart => @train.can_reach(cart) and @obstacle_to_hitching(cart, traffic) is none
+  )
+}
+
 pub fn Shift.is_over(self) -> Bool { @status() is not :under_way(_) }
 
 // Whether the string is stuck for good: no gear and wheel can start it, even once the trucks have
-// gone, and no delivery is about to shorten it.
+// gone, and no delivery or hitching is about to change it.
 pub fn Shift.is_wedged(self) -> Bool {
   if @speed != 0 or @status() is :finished or @is_lined_up() { return false }
+  if @cart_to_hitch(Traffic.new()) is not none { return false }
   for gear in [Gear.forward, :reverse] {
     step = meters_per_tick(gear.next_speed(0))
     for wheel in -full_lock..=full_lock {
@@ -184,17 +204,32 @@ pub fn Shift.advance(edit self) {
   claim if (old self).is_over() { identical(self, old self) } else { @ticks == old @ticks + 1 }
 
   :under_way(gate) = @status() else return
-  if @speed == 0 and @is_lined_up() { @deliver(gate) } else { @drive() }
+  if @speed == 0 and @is_lined_up() {
+    @deliver()
+  } else if @speed == 0 and @cart_to_hitch(@traffic) is some(cart) {
+    @hitch(cart)
+  } else {
+    @drive()
+  }
 
   @traffic.advance(gate, @ticks_left(gate), @train.bodies() + @waiting.map(cart => body(cart.pose)))
   @ticks += 1
 }
 
-fn Shift.deliver(edit self, gate: Gate) {
-  require Int(gate) == @train.carts.size - 1
+fn Shift.hitch(edit self, cart: Cart) {
+  @train = @train.with_cart(cart)
+  @waiting = without(@waiting, cart.gate)
+  @hitching_order.push(cart.gate)
+  @news = (@ticks, :hitched(cart.gate))
+  @controls.apply(:brake)
+}
 
-  @loads[Int(gate)].deliver(@ticks)
-  @news = (@ticks, :delivered(@train.carts[Int(gate)]))
+fn Shift.deliver(edit self) {
+  require @train.carts.size > 0
+
+  last = @train.carts[@train.carts.size - 1]
+  @loads[Int(last.gate)].deliver(@ticks)
+  @news = (@ticks, :delivered(last))
   @train.unhook()
 
   // Otherwise the rest of the string might carry on backing into the belt.
@@ -245,7 +280,7 @@ fn Shift.spill_at_folds(edit self) {
     }
 
     if @train.fold(i) is :sharp {
-      spill(edit @loads[i], cart)
+      spill(edit @loads[Int(cart.gate)], cart)
       @next_spill_tick = @ticks + ticks_between_spills
     }
   }
@@ -258,7 +293,7 @@ fn spill(edit load: Load, cart: Cart) {
 }
 
 // Returns the shift as it will be after each tick if the controls stay as they are, as far as a
-// bump, a delivery or the flight's closing. A lever that's at stop counts as being in reverse.
+// bump, a hitching, a delivery or a closing. A lever that's at stop counts as being in reverse.
 pub fn Shift.forecast(self) -> List<Shift> {
   claim every later in result { later.train.carts.size == @train.carts.size }
 

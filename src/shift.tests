@@ -212,7 +212,7 @@ fn checked_spills(duty: Duty, turns: [(Command, Int)]) -> List<Int> {
       if shift.train.tractor != was_at and now - last_fold_tick >= 12 {
         for i, angle in fold_angles(shift.train) {
           if angle > 60.0 {
-            spilled[i] += 1
+            spilled[Int(shift.train.carts[i].gate)] += 1
             last_fold_tick = now
           }
         }
@@ -226,8 +226,8 @@ fn checked_spills(duty: Duty, turns: [(Command, Int)]) -> List<Int> {
       }
 
       expect shift.spills() == spilled.map(bags => min(bags, 12))
-      for i, cart in shift.train.carts {
-        fallen = shift.loads[i].spilled[had_spilled[i]..]
+      for cart in shift.train.carts {
+        fallen = shift.load_for(cart.gate).spilled[had_spilled[Int(cart.gate)]..]
         expect fallen.all(place => (place - cart.pose.at(1.6)).length() < 2.2)
       }
     }
@@ -441,4 +441,147 @@ test "with every cart still waiting, the traffic closes in on Cairo, which ends 
   var shift = Shift.new(:red_eye)
   shift.expect_traffic_to_close_in(:c)
   expect shift.ticks == 3600 and shift.bags() == Bags { aboard: 48 }
+}
+
+fn Shift.letters(self) -> Text { @train.carts.map(cart => cart.gate.letter).join("") }
+
+test "a cart in reach slides to its place and keeps its heading, and nothing else moves" {
+  gate = each(Gate.all)
+  (ahead, right, degrees) =
+    each((1.4, 0.0, 0.0), (-1.1, 0.0, 0.0), (0.0, -1.4, 0.0), (0.0, 0.0, 29.0), (0.0, 0.0, -29.0))
+  var shift = bare_at(gate, ahead, right, degrees)
+  (tractor, stand) = (shift.train.tractor, yard.stands[Int(gate)].pose)
+  shift.play([:left, each(Command.gear_up, :gear_down, :brake)], 10)
+
+  expect shift.letters() == gate.letter and shift.hitching_order == [gate]
+  expect (shift.train.carts[0].pose.position - stand.at(ahead, right)).length() < 1e-9
+  expect shift.train.carts[0].pose.heading == stand.heading
+  expect (fold_angles(shift.train)[0] - degrees.abs()).abs() < 1e-9
+  expect shift.train.tractor == tractor and shift.controls == Controls { wheel: -1, gear: :stop }
+  expect shift.waiting == yard.stands.filter(cart => cart.gate != gate)
+  expect shift.bags() == Bags { aboard: 48 }
+}
+
+fn hitches_b(ahead: F64, right: F64, degrees: F64) -> Bool {
+  var shift = bare_at(:b, ahead, right, degrees)
+  shift.play([], 10)
+  shift.letters() == "B"
+}
+
+test hitches_b {
+  1.499, 0.0, 0.0 => true
+  1.501, 0.0, 0.0 => false
+  1.6, 0.0, 0.0   => false
+  1.0, 1.1, 0.0   => true
+  1.1, -1.1, 0.0  => false
+  0.0, 0.0, 29.99 => true
+  0.0, 0.0, 30.01 => false
+  0.0, 0.0, 31.0  => false
+  0.0, 0.0, -31.0 => false
+}
+
+test "a cart isn't hitched while the tractor rolls in reach, and the marks end where it will be" {
+  var shift = bare_at(:b, 2.0)
+  shift.play([:gear_down], 20)
+  expect shift.train.can_reach(yard.stands[1]) and shift.letters() == ""
+
+  shift.apply(:gear_up)
+  shift.apply(:gear_up)
+  expect shift.forecast().map(later => later.speed) == [-6, -3, 0]
+
+  shift.play([], 4)
+  expect shift.letters() == "B" and shift.controls.gear is :stop
+}
+
+// Puts the string down straight, with its last coupling this far ahead of a place.
+fn Shift.put_at(edit self, place: Pose, meters: F64) {
+  var train =
+    Train.new(Pose { ..place, position: place.at(meters + 4.0 * F64(@train.carts.size)) }, 0)
+  for cart in @train.carts { train = train.with_cart(Cart { ..cart, pose: place }) }
+  self = Shift { ..self, train, traffic: Traffic.new() }
+}
+
+fn hitched_in_order(gates: [Gate]) -> Shift {
+  var shift = Shift.new(:red_eye)
+  for gate in gates {
+    shift.put_at(yard.stands[Int(gate)].pose, 4.0)
+    shift.advance()
+  }
+
+  shift
+}
+
+test "backing into a cart bumps it and then hitches it, and only my own last cart spills" {
+  (string, taps, spills): (List<Gate>, Int, List<Int>) = each(
+    ([:a], 1, [0, 0, 0, 0]),
+    ([:a], 2, [1, 0, 0, 0]),
+    ([], 2, [0, 0, 0, 0]),
+    ([:d, :b], 2, [0, 1, 0, 0]),
+  )
+  var shift = hitched_in_order(string)
+  stand = yard.stands[2].pose
+  shift.put_at(stand, 7.0)
+  shift.play(List.filled(taps, Command.gear_down), 0)
+  while shift.controls.gear is not :stop { shift.advance() }
+  past_eye = (stand.at(4.0) - shift.train.tail().position).dot(stand.heading.forward())
+  expect shift.news is some((_, :bumped(:waiting_cart)))
+  expect (if taps == 1 { 1.1 } else { 1.02 }) < past_eye <= 1.2
+
+  shift.advance()
+  expect shift.hitching_order == string + [:c] and shift.spills() == spills
+  expect (shift.train.tail().position - stand.at(-past_eye)).length() < 1e-9
+  expect shift.load_for(:c).aboard == 12 and shift.bags().aboard == 48 - spills.sum()
+}
+
+test "a cart that would slide into a truck waits, and is hitched once the truck is clear" {
+  var honked_at = Shift.new(:red_eye)
+  while not honked_at.traffic.trucks.any(truck => truck.ticks_waited > 0) { honked_at.advance() }
+  var shift = Shift { ..bare_at(:b, 1.1, right: -1.0), traffic: honked_at.traffic }
+  expect not is_crash(shift.train, shift.traffic, shift.waiting)
+  expect shift.obstacle_to_hitching(yard.stands[1], shift.traffic) == :truck
+
+  shift.play([], 40)
+  expect shift.letters() == "" and shift.waiting == yard.stands[..]
+
+  shift.play([], 10)
+  expect shift.letters() == "B" and not is_crash(shift.train, shift.traffic, shift.waiting)
+}
+
+// Stops the last cart lined up in a bay for a tick.
+fn Shift.park_in(edit self, gate: Gate) {
+  @put_at(yard.belt(gate), 0.5)
+  @advance()
+}
+
+test "no belt takes a cart while another is waiting" {
+  var shift = hitched_in_order([:b, :a])
+  shift.park_in(:a)
+  expect yard.fit(shift.train.carts[1]) is :parked
+  expect shift.letters() == "BA" and shift.bags() == Bags { aboard: 48 }
+}
+
+test "once all are hitched, the last hitched goes first, and only to its own bay" {
+  var shift = hitched_in_order([:b, :a, :d, :c])
+  shift.park_in(:d)
+  expect shift.letters() == "BADC"
+
+  for (gate, left) in [(Gate.c, "BAD"), (:d, "BA"), (:a, "B"), (:b, "")] {
+    shift.park_in(gate)
+    expect shift.letters() == left and shift.load_for(gate).delivered == 12
+  }
+
+  expect shift.status() is :finished and shift.hitching_order == [:b, :a, :d, :c]
+}
+
+test "Cairo's closing ends the shift and draws the traffic, wherever cart C is in the string" {
+  var shift = hitched_in_order([:c, :a, :b, :d])
+  shift.put_at(yard.belt(:d), 0.5)
+  var too_late = Shift { ..shift, ticks: 3600 }
+  too_late.advance()
+  expect too_late.status() == :missed(:c) and too_late.bags() == Bags { aboard: 48 }
+
+  shift = Shift { ..shift, ticks: 2600 }
+  shift.expect_traffic_to_close_in(:c)
+  expect shift.ticks == 3600 and shift.load_for(:d).delivery_tick == 2600
+  expect shift.bags() == Bags { delivered: 12, aboard: 36 }
 }

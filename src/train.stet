@@ -6,6 +6,10 @@ import ./geometry { Heading, Point, Pose, Rectangle, point }
 // From one vehicle's coupling to the next one's, in meters.
 pub const pitch = 4.0
 
+// How near the string's tail has to be to a cart's eye, and the cosine of 30 degrees.
+const reach_meters = 1.5
+const reach_cosine = 0.866025
+
 const tightest_turn_radius = 5.0
 
 // On free hitches, a string of four buckles in reverse faster than anyone can catch it. So in
@@ -39,6 +43,9 @@ pub type Step = F64 where it.abs() <= 0.5
 
 pub data Cart { gate: Gate, pose: Pose }
 
+// The tip of the cart's drawbar.
+pub fn Cart.eye(self) -> Point { @pose.at(pitch) }
+
 pub fn body(vehicle: Pose) -> Rectangle { vehicle.rectangle(0.2, 3.0, 1.9) }
 
 // The two couplings are four meters apart, to well within a millimeter.
@@ -65,17 +72,15 @@ pub spec fn is_on_airfield(pose: Pose) -> Bool {
 }
 
 pub type Train { pub readonly tractor: Pose, pub readonly carts: List<Cart> }
-  // The carts are always A, B, C and D in that order, as far as the string goes.
-  claim @carts.size <= 4
-  claim every i, cart in @carts { Int(cart.gate) == i }
-  // Each is always the same distance behind the vehicle that pulls it.
+  // Each cart is always the same distance behind the vehicle that pulls it.
   claim is_strung(@tractor, @carts)
   claim every cart in @carts { is_on_airfield(cart.pose) }
 
-// Returns a straight string behind the tractor.
+// Returns a straight string behind the tractor, from A on.
 pub fn Train.new(tractor: Pose, count: Size) -> Train {
   require count <= 4
   claim result.carts.size == count
+  claim every i, cart in result.carts { Int(cart.gate) == i }
 
   var carts = List<Cart>(), leader = tractor
   for i in 0..count {
@@ -121,6 +126,10 @@ fn Train.swung(self, index: Size, leader: Heading, pull: Point, step: Step, slip
   heading.turned(free_swing + spring * step.abs() / pitch)
 }
 
+pub spec fn Train.has_order_of(self, other: Train) -> Bool {
+  @carts.size == other.carts.size and every i, cart in @carts { cart.gate == other.carts[i].gate }
+}
+
 pub fn Train.moved(
   self,
   step: Step,
@@ -128,7 +137,7 @@ pub fn Train.moved(
   slip: Slip = :rolling,
   hauls: Bool = false,
 ) -> Train {
-  claim result.carts.size == @carts.size
+  claim result.has_order_of(self)
 
   skid = if slip is :skid(offset) { offset } else { point(0.0, 0.0) }
   heading = @tractor.heading.turned(step * F64(wheel) / (F64(full_lock) * tightest_turn_radius))
@@ -146,6 +155,22 @@ pub fn Train.moved(
   }
 
   Train { tractor, carts }
+}
+
+// The last cart, or the tractor if it's bare.
+pub fn Train.tail(self) -> Pose { @carts.last()?.pose else @tractor }
+
+pub fn Train.can_reach(self, cart: Cart) -> Bool {
+  tail = @tail()
+  gap = tail.position - cart.eye()
+  gap.dot(gap) <= reach_meters * reach_meters
+    and tail.heading.forward().dot(cart.pose.heading.forward()) >= reach_cosine
+}
+
+// Returns the string with one more cart, which slides to its place and keeps its heading.
+pub fn Train.with_cart(take self, cart: Cart) -> Train {
+  slid = Cart { ..cart, pose: hitched_to(@tail().position, cart.pose.heading) }
+  Train { tractor: @tractor, carts: @carts + [slid] }
 }
 
 pub fn Train.unhook(edit self) {
@@ -166,7 +191,11 @@ pub fn Train.fold(self, index: Size) -> Fold {
 }
 
 pub fn Train.has_fold(self, fold: Fold) -> Bool {
-  @carts.any(cart => @fold(Int(cart.gate)) == fold)
+  for i in 0..@carts.size {
+    if @fold(i) == fold { return true }
+  }
+
+  false
 }
 
 // Vehicle 0 is the tractor, and the carts follow.
