@@ -2,7 +2,7 @@
 import file_details
 import io
 import json { Json }
-import ./gates { CartCount, Duty, duty_with, route }
+import ./gates { CartCount, Duty, Gate, duty_with, route }
 import ./ghost { Press, Recording }
 import ./load { bags_per_cart }
 import ./records { Record, Records, Tally }
@@ -40,20 +40,28 @@ fn duty_of(cart_count: CartCount?, shift: Duty?) -> Duty? {
 // Whether a shift could end like this, whatever its handling.
 fn is_possible(tallies: [Tally], duty: Duty) -> Bool {
   if tallies.size != duty.cart_count { return false }
-
-  // The first tick at which the next cart could be delivered. There's none while it isn't last.
-  var earliest: Int? = 0
   for gate in route(duty) {
     tally = tallies[Int(gate)]
     if tally.delivered + tally.spilled + tally.aboard != bags_per_cart { return false }
     if tally.delivery_tick is some(tick) {
-      is_in_turn = earliest is some(first) and first <= tick < gate.closing_tick(duty)
-      if not is_in_turn or tally.aboard > 0 { return false }
+      if not is_in_turn(gate, tick, tallies, duty) or tally.aboard > 0 { return false }
     } else if tally.delivered > 0 {
       return false
     }
+  }
 
-    earliest = tally.delivery_tick.map(tick => tick + 1)
+  true
+}
+
+// Whether a cart could be delivered at this tick, given the carts that weren't delivered before it.
+fn is_in_turn(gate: Gate, tick: Size, tallies: [Tally], duty: Duty) -> Bool {
+  for other in route(duty) {
+    other_tick = tallies[Int(other)].delivery_tick
+    if other_tick is some(earlier) and earlier < tick { continue }
+
+    is_at_once = other != gate and other_tick == tick
+    is_behind = duty is not :red_eye and Int(other) > Int(gate)
+    if is_at_once or is_behind or tick >= other.closing_tick(duty) { return false }
   }
 
   true

@@ -176,18 +176,22 @@ test "a file that isn't ghosts is refused, and left alone" {
 }
 
 // Returns a file of one ghost. Each cart is its tick, and its bags delivered, spilled and aboard.
-fn file_with(count: CartCount, carts: [(Int?, Int, Int, Int)]) -> List<u8> {
+fn file_with(shift: Str, carts: [(Int?, Int, Int, Int)]) -> List<u8> {
   tallies = carts.map(((tick, delivered, spilled, aboard)) => {
     time: Text = if tick is some(at) { "\"delivery_tick\":{at}," } else { "" }
     "\{{time}\"delivered\":{delivered},\"spilled\":{spilled},\"aboard\":{aboard}}"
   })
 
-  concat([`{"ghosts":[{"cart_count":`, "{count}", `,"result":[`, tallies.join(","), "]}]}"])
+  concat([`{"ghosts":[{`, shift, `,"result":[`, tallies.join(","), "]}]}"])
+}
+
+fn is_readable(contents: [u8]) -> Bool {
+  _ = decode(contents) catch json.Error { .. } { return false }
+  true
 }
 
 fn opens(count: CartCount, carts: List<(Int?, Int, Int, Int)>) -> Bool {
-  _ = decode(file_with(count, carts)) catch json.Error { .. } { return false }
-  true
+  is_readable(file_with("\"cart_count\":{count}", carts))
 }
 
 test opens {
@@ -212,6 +216,42 @@ test opens {
   2, [(1899, 12, 0, 0), (999, 12, 0, 0)]  => true
   2, [(1899, 12, 0, 0), (1000, 12, 0, 0)] => false
   3, [(900, 12, 0, 0), (none, 0, 0, 12), (156, 12, 0, 0)] => false
+}
+
+const red_eye = `"shift":"red_eye"`
+
+// Takes the ticks at which A, B, C and D were delivered, with all their bags.
+fn opens_as(shift: Str, ticks: List<Int?>) -> Bool {
+  is_readable(file_with(shift, ticks.map(tick => if tick is none {
+    (tick, 0, 0, 12)
+  } else {
+    (tick, 12, 0, 0)
+  })))
+}
+
+test opens_as {
+  red_eye, [4200, 3600, 3000, 2400]        => true
+  red_eye, [1000, 2000, 3000, 4000]        => true
+  red_eye, [5399, 6299, 3599, 4499]        => true
+  red_eye, [5399, 6300, 3599, 4499]        => false
+  red_eye, [none, none, none, none]        => true
+  red_eye, [none, none, none]              => false
+  red_eye, [none, none, none, 3599]        => true
+  red_eye, [none, none, none, 3600]        => false
+  red_eye, [none, none, none, 3800]        => false
+  red_eye, [none, 4499, 3000, none]        => true
+  red_eye, [none, 4500, 3000, none]        => false
+  red_eye, [none, 5400, 3000, 3100]        => false
+  red_eye, [none, none, 2400, 2401]        => true
+  red_eye, [none, none, 2400, 2400]        => false
+  red_eye, [2400, 2000, 2200, 2400]        => false
+  `"cart_count":4`, [none, none, 500, 400] => true
+  `"cart_count":4`, [none, none, 400, 500] => false
+}
+
+test "a Red-eye result's bags are checked as any other's are" {
+  cart_a: (Int?, Int, Int, Int) = each((156, 12, 1, 0), (156, 11, 0, 1), (none, 1, 0, 11))
+  expect not is_readable(file_with(red_eye, [cart_a] + List.filled(3, (none, 0, 0, 12))))
 }
 
 test "any run that's driven can be saved, and comes back as it was" (
