@@ -2,7 +2,7 @@
 // It shows that the shifts can be won, and supplies whole games to replay.
 import ./controls { Command, Controls, Gear, full_lock }
 import ./gates { Duty, Gate, duty_with, route }
-import ./geometry { Heading, Point, point }
+import ./geometry { Heading, Point, Pose, point }
 import ./ghost { Press, Recording }
 import ./shift { Shift }
 import ./train { Train }
@@ -21,20 +21,77 @@ fn waypoints(gate: Gate) -> List<Point> {
   }
 }
 
+pub fn Driver.new(duty: Duty, pace: Int = 8) -> Driver {
+  Driver { shift: Shift.new(duty), pace, recording: Recording { duty } }
+}
+
 pub fn drive_shift(duty: Duty, pace: Int = 8) -> Driver {
-  var driver = Driver { shift: Shift.new(duty), pace, recording: Recording { duty } }
+  if duty is :red_eye { return drive_red_eye(plan_badc, pace) }
+
+  var driver = Driver.new(duty, pace)
   for i, gate in route(duty) {
     if i > 0 {
       for waypoint in waypoints(gate) { driver.drive_to(waypoint) }
     }
 
-    while driver.is_delivering(gate) {
-      driver.pull_out(gate)
-      driver.back_in(gate)
-    }
+    driver.deliver(gate)
   }
 
   driver
+}
+
+// A cart to hitch if it's waiting, or else to deliver, and the waypoints on the way there.
+pub type Errand = (Gate, List<(Int, Int)>)
+
+// These two win Red-eye.
+pub const plan_badc: List<Errand> = [
+  (:b, []),
+  (:a, [(16, 7)]),
+  (:d, [(20, 23)]),
+  (:c, []),
+  (:c, [(23, 6), (22, 4)]),
+  (:d, [(32, 9), (4, 10)]),
+  (:a, [(19, 10)]),
+  (:b, [(31, 20)]),
+]
+
+pub const plan_bacd: List<Errand> = [
+  (:b, []),
+  (:a, [(12, 7)]),
+  (:c, [(5, 5)]),
+  (:d, [(15, 14)]),
+  (:d, []),
+  (:c, [(48, 15)]),
+  (:a, []),
+  (:b, [(32, 12)]),
+]
+
+// This one buries Cairo's cart, and stops after its first delivery.
+pub const plan_cabd: List<Errand> = [
+  (:c, [(45, 9)]),
+  (:a, [(20, 8)]),
+  (:b, [(48, 15)]),
+  (:d, []),
+  (:d, []),
+]
+
+pub fn drive_red_eye(plan: [Errand], pace: Int = 8) -> Driver {
+  var driver = Driver.new(:red_eye, pace)
+  for errand in plan { driver.run(errand) }
+  driver
+}
+
+pub fn Driver.run(edit self, errand: Errand) {
+  (gate, way) = errand
+  for (x, y) in way { @drive_to(point(F64(x), F64(y))) }
+  if @is_fetching(gate) { @fetch(gate) } else { @deliver(gate) }
+}
+
+fn Driver.deliver(edit self, gate: Gate) {
+  while @is_delivering(gate) {
+    @pull_out(gate)
+    @back_in(gate)
+  }
 }
 
 // A run whose cart enters its bay crooked, and swings straight just before the belt stops it.
@@ -68,7 +125,7 @@ fn Driver.press(edit self, command: Command) {
 }
 
 // Selects a gear, turns the wheel by up to three notches, and drives until the next decision.
-fn Driver.hold(edit self, gear: Gear, wheel: Int) {
+pub fn Driver.hold(edit self, gear: Gear, wheel: Int) {
   while @shift.controls.gear != gear {
     @press(if @shift.controls.gear.speed < gear.speed { :gear_up } else { :gear_down })
   }
@@ -109,22 +166,26 @@ fn Driver.drive_to(edit self, target: Point) {
   }
 }
 
-// How far the last cart's tail is out from the belt and to its right, and the sine of its slant.
-fn tail(train: Train, gate: Gate) -> (F64, F64, F64) {
-  belt = yard.belt(gate)
-  pose = train.carts[Int(gate)].pose
-  offset = pose.position - belt.position
-  right = belt.heading.right()
-  (offset.dot(belt.heading.forward()), offset.dot(right), pose.heading.forward().dot(right))
+// How far the string's tail is out from a belt or an eye and to its right, and the sine of its
+// slant.
+fn tail(train: Train, target: Pose) -> (F64, F64, F64) {
+  pose = train.tail()
+  offset = pose.position - target.position
+  right = target.heading.right()
+  (offset.dot(target.heading.forward()), offset.dot(right), pose.heading.forward().dot(right))
+}
+
+fn Driver.steer_along(edit self, line: Pose) {
+  out = (@shift.train.tractor.position - line.position).dot(line.heading.forward())
+  @steer_toward(line.at(out + 5.0))
 }
 
 // Drives out along the bay's center line until the last cart is nearly on it.
 fn Driver.pull_out(edit self, gate: Gate) {
   belt = yard.belt(gate)
   while not @shift.is_over() {
-    out = (@shift.train.tractor.position - belt.position).dot(belt.heading.forward())
-    @steer_toward(belt.at(out + 5.0))
-    (tail_out, right, slant) = tail(@shift.train, gate)
+    @steer_along(belt)
+    (tail_out, right, slant) = tail(@shift.train, belt)
     is_straight = tail_out > 8.0 and right.abs() + 2.0 * slant.abs() * tail_out < 2.8
     if is_straight or @is_blocked() { return }
   }
@@ -133,22 +194,51 @@ fn Driver.pull_out(edit self, gate: Gate) {
 // Reverses until the cart is delivered, or until it's plain that it won't be on this try.
 fn Driver.back_in(edit self, gate: Gate) {
   while @is_delivering(gate) {
-    if yard.fit(@shift.train.carts[Int(gate)]) is :parked {
+    if @shift.is_lined_up() {
       @hold(:stop, @shift.controls.wheel)
     } else {
-      @hold(:reverse, reversing_wheel(@shift.train, gate))
+      @hold(:reverse, reversing_wheel(@shift.train, yard.belt(gate)))
       is_parked = @shift.train.carts.any(cart => yard.fit(cart) is :parked)
       if not is_parked and (@is_blocked() or @shift.train.has_fold(:sharp)) { return }
     }
   }
 }
 
-// Treats the string as one long trailer: picks the fold that would aim it at the belt, and turns
-// the wheel to get that fold.
-fn reversing_wheel(train: Train, gate: Gate) -> Int {
-  (_, right, _) = tail(train, gate)
-  string = train.tractor.position - train.carts[Int(gate)].pose.position
-  aim = angle_from(yard.belt(gate).heading, string) - right.atan2(5.0 + F64(train.carts.size))
+fn Driver.is_fetching(self, gate: Gate) -> Bool {
+  not @shift.is_over() and @shift.waiting.any(cart => cart.gate == gate)
+}
+
+// Pulls out along a waiting cart's line until the tail is nearly on it, backs up to the eye, and
+// stops as soon as the cart is in reach. If that fails, it pulls out again.
+fn Driver.fetch(edit self, gate: Gate) {
+  cart = yard.stands[Int(gate)]
+  eye = Pose { ..cart.pose, position: cart.eye() }
+  var is_backing = false
+  while @is_fetching(gate) {
+    (out, right, slant) = tail(@shift.train, eye)
+    if @shift.train.can_reach(cart) {
+      @hold(:stop, @shift.controls.wheel)
+    } else if is_backing {
+      @hold(:reverse, reversing_wheel(@shift.train, eye))
+      is_backing = not @is_blocked() and not @shift.train.has_fold(:tight) and out > -1.0
+    } else {
+      @steer_along(eye)
+      is_backing =
+        @is_blocked() or (out > 2.0 and (right - slant * out).abs() < 1.0 and slant.abs() < 0.4)
+    }
+  }
+}
+
+// Treats the string as one long trailer: picks the fold that would aim it at the target, and turns
+// the wheel to get that fold. A bare tractor is aimed directly.
+fn reversing_wheel(train: Train, target: Pose) -> Int {
+  (_, right, slant) = tail(train, target)
+  if train.carts.is_empty() {
+    return (12.0 * (slant - right.atan2(4.0))).round().to_int_clamped(-full_lock, full_lock)
+  }
+
+  string = train.tractor.position - train.tail().position
+  aim = angle_from(target.heading, string) - right.atan2(5.0 + F64(train.carts.size))
   wanted = (1.5 * aim).clamp(-0.5, 0.5)
   fold = angle_from(train.carts[0].pose.heading, train.tractor.heading.forward())
   (22.0 * fold - 16.0 * wanted).round().to_int_clamped(-full_lock, full_lock)
@@ -160,9 +250,18 @@ test "every shift can be won in time, with two or three decisions a second" {
   expect shift.bags().aboard == 0 and shift.bags().spilled <= 3
 }
 
-test "no shift can be won by just backing straight" {
-  var shift = Shift.new(duty_with(each(1..=4)))
+test "Red-eye can be won with no spills in two hitching orders, at that pace" {
+  (plan, order): (List<Errand>, List<Gate>) =
+    each((plan_badc, [:b, :a, :d, :c]), (plan_bacd, [:b, :a, :c, :d]))
+  shift = drive_red_eye(plan, pace: each(7, 8, 10)).shift
+  expect shift.status() is :finished and shift.hitching_order == order
+  expect shift.bags().delivered == 48
+}
+
+test "no shift can be won, and no cart hitched, by just backing straight" {
+  var shift = Shift.new(each(Duty.all))
+  waiting = shift.waiting
   shift.apply(:gear_down)
   while not shift.is_over() { shift.advance() }
-  expect shift.bags().delivered == 0
+  expect shift.bags().delivered == 0 and shift.waiting == waiting
 }

@@ -1,5 +1,4 @@
 import ./driver { drive_shift }
-import ./gates { duty_with }
 
 test Score.beats {
   Score { carts: 2, bags: 9, tick: 900 }, Score { carts: 1, bags: 12, tick: 100 }  => true
@@ -9,7 +8,7 @@ test Score.beats {
 }
 
 test "a recording replays to the very shift that was driven, and is scored by it" {
-  driver = drive_shift(duty_with(each(1..=4)))
+  driver = drive_shift(each(Duty.all))
   record = Record.of(driver.recording)
   expect record.recording.replay() == driver.shift and record.result == result_of(driver.shift)
   expect record.score.carts == driver.shift.duty.cart_count

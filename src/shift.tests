@@ -200,8 +200,8 @@ fn fold_angles(train: Train) -> List<F64> {
 
 // Plays each command for its number of ticks, and returns what each cart has spilled. After every
 // tick, it checks that against the rules in NOTES.md, and that each bag fell beside its own cart.
-fn checked_spills(duty: Duty, turns: [(Command, Int)]) -> List<Int> {
-  var shift = Shift.new(duty), spilled = List.filled(duty.cart_count, 0), last_fold_tick = -100
+fn checked_spills(take shift: Shift, turns: [(Command, Int)]) -> List<Int> {
+  var spilled = List.filled(shift.loads.size, 0), last_fold_tick = -100
   for (command, ticks) in turns {
     shift.apply(command)
     for _ in 0..ticks {
@@ -242,17 +242,19 @@ test "whatever is pressed, each cart spills just what its folds and the bumps ca
   duty: Duty,
   turns: List<(Command, u8)>,
 ) {
-  _ = checked_spills(duty, turns.map(((command, ticks)) => (command, Int(ticks) / 4)))
+  _ = checked_spills(Shift.new(duty), turns.map(((command, ticks)) => (command, Int(ticks) / 4)))
 }
 
 test "every hitch spills from its own cart, going forward and in reverse" {
   circle = List.filled(5, (Command.left, 0)) + [(:gear_up, 300), (:brake, 10)]
-  expect checked_spills(:tonight, circle) == [0, 4, 12, 10]
-  expect checked_spills(:tonight, circle + [(:center, 0), (:gear_down, 200)]) == [4, 7, 12, 12]
+  expect checked_spills(Shift.new(:tonight), circle) == [0, 4, 12, 10]
+  expect checked_spills(Shift.new(:tonight), circle + [(:center, 0), (:gear_down, 200)])
+    == [4, 7, 12, 12]
 
   tighter = List.filled(6, (Command.left, 0)) + [(:gear_up, 140), (:brake, 10)]
-  expect checked_spills(:tonight, tighter) == [0, 4, 2, 0]
-  expect checked_spills(:tonight, tighter + [(:center, 0), (:gear_down, 200)]) == [4, 8, 4, 0]
+  expect checked_spills(Shift.new(:tonight), tighter) == [0, 4, 2, 0]
+  expect checked_spills(Shift.new(:tonight), tighter + [(:center, 0), (:gear_down, 200)])
+    == [4, 8, 4, 0]
 }
 
 test "a cart that's rocked in a fold runs out of bags" {
@@ -584,4 +586,81 @@ test "Cairo's closing ends the shift and draws the traffic, wherever cart C is i
   shift.expect_traffic_to_close_in(:c)
   expect shift.ticks == 3600 and shift.load_for(:d).delivery_tick == 2600
   expect shift.bags() == Bags { delivered: 12, aboard: 36 }
+}
+
+// Random keys seldom find a waiting cart, so each game starts near an eye, with part of a string.
+test "near a waiting cart, it's hitched just when the tail is stopped in reach and it has room" {
+  var rng = random.new(3), hitchings = 0, refusals = 0
+  for _ in 0..400 {
+    var gates = copy Gate.all[..]
+    rng.shuffle(edit gates)
+    count = rng.below(4)
+    var shift = hitched_in_order(gates[..count])
+    stand = yard.stands[Int(gates[count])].pose
+    heading = stand.heading.turned(rng.float() * 1.4 - 0.7)
+    shift.put_at(
+      Pose { position: stand.at(3.5 + 3.0 * rng.float(), 3.0 * rng.float() - 1.5), heading },
+      0.0,
+    )
+    shift = Shift { ..shift, traffic: traffic_after(rng.below(200)) }
+    if is_crash(shift.train, shift.traffic, shift.waiting) { continue }
+
+    for _ in 0..10 {
+      for _ in 0..rng.below(20) {
+        before = shift
+        shift.advance()
+        in_reach =
+          before.waiting.filter(cart => before.speed == 0 and is_in_reach(before.train, cart.pose))
+        with_room = in_reach.filter(cart => has_room_to_slide(before, cart))
+        expect shift.hitching_order == before.hitching_order + with_room.map(cart => cart.gate)
+        expect shift.train.carts.map(cart => cart.gate) == shift.hitching_order
+        expect shift.waiting == before.waiting.filter(cart => not with_room.has(cart))
+        expect shift.waiting.all(cart => shift.load_for(cart.gate).aboard == 12)
+        expect not is_crash(shift.train, shift.traffic, shift.waiting)
+        hitchings += with_room.size
+        refusals += in_reach.size - with_room.size
+      }
+
+      shift.play(keys_for(Controls { wheel: rng.below(13) - 6, gear: Gear.all[rng.below(5)] }), 0)
+    }
+  }
+
+  expect hitchings > 100 and refusals > 0
+}
+
+// Red-eye's traffic after this many ticks, if the string keeps out of its way.
+fn traffic_after(ticks: Int) -> Traffic {
+  var shift = Shift.new(:red_eye)
+  shift.play([], ticks)
+  shift.traffic
+}
+
+fn is_in_reach(train: Train, stand: Pose) -> Bool {
+  tail = if train.carts.last() is some(last) { last.pose } else { train.tractor }
+  (own, other) = (tail.heading.forward(), stand.heading.forward())
+  (tail.position - stand.at(4.0)).length() <= 1.5
+    and own.cross(other).atan2(own.dot(other)).abs().to_degrees() <= 30.0
+}
+
+fn has_room_to_slide(shift: Shift, cart: Cart) -> Bool {
+  others = shift.waiting.filter(other => other != cart)
+  not is_crash(shift.train.with_cart(cart), shift.traffic, others)
+}
+
+test "in any hitching order, each cart spills just what its own folds and the bumps call for" (
+  order: u8,
+  turns: List<(Command, u8)>,
+) {
+  var gates = copy Gate.all[..], rng = random.new(order)
+  rng.shuffle(edit gates)
+  var shift = hitched_in_order(gates)
+  shift.put_at(Shift.new(:tonight).train.tail(), 0.0)
+  _ = checked_spills(shift, turns.map(((command, ticks)) => (command, Int(ticks) / 4)))
+}
+
+test "a string that's hitched backward spills from the same hitches as Tonight's" {
+  var shift = hitched_in_order([:d, :c, :b, :a])
+  shift.put_at(Shift.new(:tonight).train.tail(), 0.0)
+  tighter = List.filled(6, (Command.left, 0)) + [(:gear_up, 140), (:brake, 10)]
+  expect checked_spills(shift, tighter) == [0, 2, 4, 0]
 }
