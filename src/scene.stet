@@ -6,15 +6,21 @@ import ./geometry { Pose }
 import ./scenery { asphalt, badge_style, gate_color, idle_paint, wall_columns, wall_rows }
 import ./shift { Shift }
 import ./traffic { Truck }
-import ./train { Fold, Train, body, pitch }
+import ./train { Cart, Fold, Train, body, pitch }
 import ./yard
 
 pub const tractor_color: Color = :numbered(220)
 const danger: Color = :numbered(196)
+const ready: Color = :numbered(231)
+const tractor_mark_color: Color = :numbered(136)
 const ghost_ink = Ink { color: :numbered(103), is_faint: true }
 const truck_color: Color = :numbered(252)
 
 const belt_meters_per_tick = 0.12
+
+// How far the dashed lines run out from a belt, and from a waiting cart's eye.
+const lead_in_meters = 22
+const approach_meters = 12
 
 // The apron is twice as wide as it's deep, so it takes four columns for each row.
 const columns_per_row = 4
@@ -28,17 +34,25 @@ pub fn draw(edit frame: Frame, shift: Shift, ghost: Shift?) {
   for gate in Gate.all { scenery.draw_bay(edit dots, gate, bay_color(shift, gate)) }
   scenery.draw_stacks(edit dots)
   draw_delivery(edit dots, shift)
-  for truck in shift.traffic.trucks { draw_truck(edit dots, truck) }
+  for cart in shift.waiting { draw_waiting(edit dots, cart, shift.train.can_reach(cart)) }
+  for truck in shift.traffic.trucks { dots.fill(truck.body(), truck_color) }
   draw_train(edit dots, shift.train)
   draw_spills(edit dots, shift)
 
   // What's faint goes around what's solid. The marks are last, so the ghost can't hide their
   // colors.
   if not shift.is_over() {
-    if shift.cart_to_deliver() is some(last) { scenery.draw_lead_in(edit dots, last.gate) }
+    if shift.cart_to_deliver() is some(last) {
+      scenery.draw_lead_in(edit dots, yard.belt(last.gate), lead_in_meters)
+    }
+
+    for cart in shift.waiting { draw_approach(edit dots, cart) }
     if ghost is some(other) and not other.is_over() { draw_ghost(edit dots, other.train) }
     draw_marks(edit dots, shift)
   }
+
+  // A truck's name can be wider than the truck, and the ghost's letters mustn't break into it.
+  for truck in shift.traffic.trucks { label_truck(edit dots, truck) }
 
   picture = scenery.with_building(dots)
   frame.put_frame((frame.columns - picture.columns) / 2, (frame.rows - picture.rows) / 2, picture)
@@ -48,7 +62,7 @@ pub fn draw(edit frame: Frame, shift: Shift, ghost: Shift?) {
 // otherwise flashes red during the last call.
 fn bay_color(shift: Shift, gate: Gate) -> Color {
   if shift.is_over() or shift.cart_to_deliver()?.gate != gate { return idle_paint }
-  if shift.is_lined_up() { return :numbered(231) }
+  if shift.is_lined_up() { return ready }
   if shift.is_last_call(gate) and shift.ticks % 20 < 10 { danger } else { gate_color(gate) }
 }
 
@@ -71,9 +85,36 @@ table mark_color(gate: Gate) -> Color {
   :d => :numbered(130)
 }
 
+fn draw_waiting(edit dots: Dots, cart: Cart, is_in_reach: Bool) {
+  color = if is_in_reach { ready } else { gate_color(cart.gate) }
+  dots.line(cart.pose.at(pitch / 2.0), cart.eye(), Ink { color })
+  dots.fill(body(cart.pose), color)
+  dots.label(cart.eye(), "○", Style { color, background: asphalt, bold: true })
+  dots.label(body(cart.pose).center, cart.gate.letter, Style {
+    ..badge_style(cart.gate),
+    background: color,
+  })
+}
+
+fn draw_approach(edit dots: Dots, cart: Cart) {
+  scenery.draw_lead_in(edit dots, Pose { ..cart.pose, position: cart.eye() }, approach_meters)
+}
+
 // Traces the path of each cart's tail, in red where it would spill, and outlines where it ends up.
+// A bare tractor gets the same.
 fn draw_marks(edit dots: Dots, shift: Shift) {
   forecast = shift.forecast()
+  if shift.train.carts.is_empty() {
+    ink = Ink { color: tractor_mark_color, is_faint: true }
+    var pose = shift.train.tractor
+    for later in forecast {
+      dots.line(pose.position, later.train.tractor.position, ink)
+      pose = later.train.tractor
+    }
+
+    if not forecast.is_empty() { dots.outline(body(pose), ink) }
+  }
+
   for i, cart in shift.train.carts {
     var pose = cart.pose, ink = Ink { color: mark_color(cart.gate), is_faint: true }
     for later in forecast {
@@ -103,8 +144,7 @@ fn label_ghost(edit dots: Dots, vehicle: Pose, letter: Str) {
 }
 
 // A truck honks while it waits for the way to clear.
-fn draw_truck(edit dots: Dots, truck: Truck) {
-  dots.fill(truck.body(), truck_color)
+fn label_truck(edit dots: Dots, truck: Truck) {
   is_honking = truck.ticks_waited % 14 >= 7
   text: Text = if is_honking { "HONK" } else { truck.service.name }
   background = if is_honking { hitch_color(:tight) } else { truck_color }

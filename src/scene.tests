@@ -1,6 +1,7 @@
 import ./controls { Command, Controls, Gear, Wheel }
-import ./driver { keys_for, swerve }
+import ./driver { drive_red_eye, keys_for, plan_badc, plan_bacd, plan_cabd, swerve }
 import ./gates { Duty }
+import ./geometry { Point }
 import ./ghost { Ghost }
 
 // Returns all that's drawn in one color.
@@ -114,4 +115,76 @@ test "the ghost's carts have lower-case letters, over the marks but not under an
   // The player drives off, and then the first truck crosses the ghost's cart C.
   expect ghost_letters(start.after([:gear_up], 130), start) == "Gabd"
   expect ghost_letters(start.after([:gear_up], 170), start) == "Gabcd"
+}
+
+// Returns the text and the style in the cell that shows a place, on a screen of 80 by 24.
+fn cell_showing(place: Point, shift: Shift) -> (Char, Style) {
+  var frame = Frame.new((76, 20))
+  draw(edit frame, shift, none)
+  (column, row) = Dots.new(72, 18, 72.0 / yard.height).cell_at(place)
+  cells = frame.runs()[row + wall_rows]
+    .flat_map(run => run.text.char_list().map(glyph => (glyph, run.style)))
+  cells[column + wall_columns]
+}
+
+test "a waiting cart shows its letter, its eye and a line to back along" {
+  shift = Shift.new(:red_eye)
+  cart = shift.waiting[each(0..4)]
+  (letter, badge) = cell_showing(body(cart.pose).center, shift)
+  expect "{letter}" == cart.gate.letter and badge == badge_style(cart.gate)
+  expect cell_showing(cart.eye(), shift).0 == '○'
+
+  (dash, paint) = cell_showing(cart.pose.at(pitch + 1.5), shift)
+  expect dash != ' ' and paint.color == idle_paint
+}
+
+test "a waiting cart is white just while it's in reach, even if the tractor is rolling" {
+  var ghost = Ghost.new(drive_red_eye(plan_badc[..1]).recording), was_white_rolling = false
+  while ghost.shift.train.carts.is_empty() {
+    for cart in ghost.shift.waiting {
+      is_white = cell_showing(body(cart.pose).center, ghost.shift).1.background == ready
+      expect is_white == ghost.shift.train.can_reach(cart)
+      if is_white and ghost.shift.speed != 0 { was_white_rolling = true }
+    }
+
+    ghost.advance()
+  }
+
+  expect was_white_rolling and drawn_in(ghost.shift, ready) == ""
+}
+
+test "the tractor has marks along its own path, just while it's bare" {
+  bare = Shift.new(:red_eye).after([:left, :left, :gear_down], 0)
+  (mark, style) = cell_showing(bare.after([], each(30, 50, 78)).train.tractor.position, bare)
+  expect mark != ' ' and style.color == tractor_mark_color
+
+  towing = drive_red_eye(plan_badc[..1]).shift
+  expect drawn_in(towing, tractor_mark_color) == "" and drawn_in(towing, mark_color(:b)) != ""
+}
+
+fn lit_bays(shift: Shift) -> List<Gate> {
+  Gate.all.filter(gate => bay_color(shift, gate) != idle_paint)
+}
+
+test "no bay is lit until all are hitched, and then it's the last cart's, even in another's last call" {
+  expect lit_bays(drive_red_eye(plan_badc[..each(0..4)]).shift) == []
+  expect lit_bays(drive_red_eye(plan_badc[..4]).shift) == [:c]
+
+  buried = drive_red_eye(plan_cabd).shift
+  last_call = buried.after([], 3400 - buried.ticks)
+  expect lit_bays(last_call) == [:b] and bay_color(last_call, :b) == gate_color(:b)
+}
+
+test "the ghost's carts are drawn only while they're hitched" {
+  (errands, letters) = each((0, "G"), (1, "Gb"), (2, "Gab"), (3, "Gabc"))
+  ghost = drive_red_eye(plan_bacd[..errands]).shift
+
+  // The player has cleared the stands, so no cart hides the ghost's.
+  expect ghost_letters(drive_red_eye(plan_cabd[..4]).shift, ghost) == letters
+}
+
+test "a ghost's letter doesn't break into the name of a truck beside it" {
+  var frame = Frame.new((80, 20))
+  draw(edit frame, drive_red_eye(plan_cabd).shift, drive_red_eye(plan_bacd[..3]).shift)
+  expect frame.text().contains("fuel")
 }

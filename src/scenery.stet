@@ -2,6 +2,7 @@
 import extra/tui { Color, Frame, Style }
 import ./dots { Dots, Ink }
 import ./gates { Gate }
+import ./geometry { Pose }
 import ./yard
 
 pub const asphalt: Color = :numbered(233)
@@ -36,11 +37,10 @@ pub fn draw_bay(edit dots: Dots, gate: Gate, color: Color) {
   }
 }
 
-// A dashed line leads straight out from a belt, to line the string up on.
-pub fn draw_lead_in(edit dots: Dots, gate: Gate) {
-  belt = yard.belt(gate)
-  for meters in 1..22 by 3 {
-    dots.line(belt.at(F64(meters)), belt.at(F64(meters + 1)), Ink {
+// A dashed line leads straight out from a belt or an eye, to line the string up on.
+pub fn draw_lead_in(edit dots: Dots, from: Pose, length: Int) {
+  for meters in 1..length by 3 {
+    dots.line(from.at(F64(meters)), from.at(F64(meters + 1)), Ink {
       color: idle_paint,
       is_faint: true,
     })
