@@ -5,7 +5,7 @@ import ./gates { Duty, Gate, duty_with, route }
 import ./geometry { Heading, Point, Pose, point }
 import ./ghost { Press, Recording }
 import ./shift { Shift }
-import ./train { Train }
+import ./train { Cart, Train }
 import ./yard
 
 // `pace` is how many ticks pass between decisions.
@@ -87,6 +87,25 @@ pub fn Driver.run(edit self, errand: Errand) {
   if @is_fetching(gate) { @fetch(gate) } else { @deliver(gate) }
 }
 
+// Backs the last cart into a bay, whether or not it's wanted there, and stops.
+pub fn Driver.park_in(edit self, gate: Gate) {
+  belt = yard.belt(gate)
+  while not @shift.is_over() {
+    @pull_out(gate)
+    loop {
+      @hold(:reverse, reversing_wheel(@shift.train, belt))
+      if yard.fit(Cart { gate, pose: @shift.train.tail() }) is :parked { return @hold(:stop, 0) }
+      if @shift.is_over() or @is_blocked() or @shift.train.has_fold(:sharp) { break }
+    }
+  }
+}
+
+// Stands still until this tick.
+pub fn Driver.wait_until(edit self, tick: Size) {
+  @press(:brake)
+  while @shift.ticks < tick { @shift.advance() }
+}
+
 fn Driver.deliver(edit self, gate: Gate) {
   while @is_delivering(gate) {
     @pull_out(gate)
@@ -125,7 +144,7 @@ fn Driver.press(edit self, command: Command) {
 }
 
 // Selects a gear, turns the wheel by up to three notches, and drives until the next decision.
-pub fn Driver.hold(edit self, gear: Gear, wheel: Int) {
+fn Driver.hold(edit self, gear: Gear, wheel: Int) {
   while @shift.controls.gear != gear {
     @press(if @shift.controls.gear.speed < gear.speed { :gear_up } else { :gear_down })
   }

@@ -6,6 +6,7 @@ import ./controls { Gear, full_lock, ticks_per_second }
 import ./gates { Gate, route }
 import ./scenery { badge_style, gate_color }
 import ./shift { News, Shift }
+import ./train { Cart }
 import ./yard
 
 pub const muted = Style { dim: true }
@@ -78,11 +79,21 @@ pub fn dashboard(race: Race) {
     :running => advice(shift)
   }
 
+  if shift.duty is :red_eye { waiting_line(shift.waiting.size) }
   ui.row(gap: 2, () => {
     ui.label(" {gear_label(shift.controls.gear)} L{gauge}R", style: Style { bold: true })
     ui.label(message, style: style, width: :fill)
     ui.label("{bags.aboard} aboard  {bags.spilled} spilled ")
   })
+}
+
+// This stays when the last cart is hitched, so that the yard doesn't change size.
+fn waiting_line(count: Size) {
+  if count == 0 {
+    ui.label(" No cart is waiting.", style: muted)
+  } else {
+    ui.label(" {count.with_noun("cart", "carts")} still waiting. The last hitched goes first.")
+  }
 }
 
 // Returns the most urgent thing to tell the driver.
@@ -94,6 +105,7 @@ fn advice(shift: Shift) -> (Text, Style) {
   }
 
   if shift.is_wedged() { return ("Wedged! Press r to restart.", alarm) }
+  if hitching_advice(shift) is some(message) { return message }
   if shift.news is some((tick, news)) and shift.ticks - tick < news_ticks { return headline(news) }
   if shift.train.has_fold(:sharp) { return ("Sharp fold! Bags will spill.", alarm) }
   last = shift.cart_to_deliver()
@@ -104,8 +116,26 @@ fn advice(shift: Shift) -> (Text, Style) {
     :outside if shift.is_last_call(gate) => ("Last call for {gate.city}!", alarm)
     :outside if last is some(cart) =>
       ("Back cart {cart.gate.letter} into bay {cart.gate.letter}.", Style {})
-    :outside => ("Back up to a waiting cart's eye.", Style {})
+    :outside => ("Back up to a cart's eye (○).", Style {})
   }
+}
+
+// This comes before the news, since a truck may be gone by the time that a bump is old news.
+fn hitching_advice(shift: Shift) -> (Text, Style)? {
+  if shift.waiting.first_where(cart => shift.train.can_reach(cart)) is some(cart) {
+    letter = cart.gate.letter
+    obstacle = if shift.speed == 0 { shift.obstacle_to_hitching(cart, shift.traffic) } else { none }
+    return match obstacle {
+      none => ("Cart {letter} is in reach. Stop here!", good)
+      some(:own_string) => ("Your string is in cart {letter}'s way.", warning)
+      some(_) => ("Something is in cart {letter}'s way.", warning)
+    }
+  }
+
+  if shift.waiting.is_empty() { return none }
+  is_in_a_bay =
+    Gate.all.any(gate => yard.fit(Cart { gate, pose: shift.train.tail() }) is not :outside)
+  if is_in_a_bay { ("Hitch the rest first.", warning) } else { none }
 }
 
 fn headline(news: News) -> (Text, Style) {

@@ -1,6 +1,6 @@
 import random
 import ./controls { Controls, Wheel }
-import ./driver { keys_for, swerve }
+import ./driver { drive_red_eye, keys_for, plan_badc, swerve }
 import ./gates { duty_with }
 import ./ghost { Ghost }
 import ./train { Train }
@@ -22,9 +22,40 @@ test "the advice follows the cart into its bay" {
   ]
 }
 
+test "the advice follows the tractor to a waiting cart" {
+  var ghost = Ghost.new(drive_red_eye(plan_badc[..1]).recording), messages = List<Text>()
+  for _ in 0..300 {
+    ghost.advance()
+    messages.push(advice(ghost.shift).0)
+  }
+
+  messages.dedup()
+  expect messages == [
+    "Back up to a cart's eye (○).",
+    "Cart B is in reach. Stop here!",
+    "Cart B is hitched.",
+    "Back up to a cart's eye (○).",
+  ]
+}
+
 fn Shift.drive_leg(edit self, controls: Controls, ticks: Int) {
   for key in keys_for(controls) { @apply(key) }
   for _ in 0..ticks { @advance() }
+}
+
+test "a cart that a truck keeps from being hitched is said to wait, even just after a bump" {
+  var shift = Shift.new(:red_eye)
+  shift.drive_leg(Controls {}, 50)
+  for (wheel, ticks) in [(5, 30), (1, 50), (0, 25)] {
+    shift.drive_leg(Controls { wheel, gear: :reverse }, ticks)
+  }
+
+  shift.drive_leg(Controls {}, 10)
+  expect shift.news is some((tick, :bumped(_))) and shift.ticks - tick < news_ticks
+  expect shift.waiting.size == 4 and advice(shift).0 == "Something is in cart B's way."
+
+  shift.drive_leg(Controls {}, 25)
+  expect advice(shift).0 == "Cart B is hitched."
 }
 
 test "a string that's folded up in the middle of the apron pulls forward out of it" {
@@ -76,7 +107,8 @@ test "a string that can't go either way is called wedged, and not sent the other
   expect advice(shift).0 == "Wedged! Press r to restart."
 }
 
-// Whether any gear and wheel get the string moving, or a cart is about to be delivered.
+// Whether any gear and wheel get the string moving, or a cart is about to be delivered or
+// hitched.
 fn Shift.can_go_on(self) -> Bool {
   for gear in Gear.all {
     for wheel in -6..=6 {
@@ -99,8 +131,14 @@ fn Shift.has_truck_near(self) -> Bool {
 test "a player is told to restart just when the string will never move again" {
   set_time_limit(120s)
   var rng = random.new(1), wedged_games = 0
-  for game in 0..2000 {
-    var shift = Shift.new(duty_with(3 + game % 2)), wedged: Train? = none
+  for game in 0..2060 {
+    var shift = if game < 2000 {
+      Shift.new(duty_with(3 + game % 2))
+    } else {
+      drive_red_eye(plan_badc[..game % 4]).shift
+    }
+
+    var wedged: Train? = none
     while not shift.is_over() {
       if advice(shift).0.contains("restart") {
         wedged = wedged else shift.train

@@ -2,7 +2,7 @@
 import extra/term_ui as ui
 import extra/tui { Style }
 import ./app { Race }
-import ./gates { route }
+import ./gates { Gate, route }
 import ./panels { alarm, gap_text, good, muted, stopwatch }
 import ./records { Score, result_of, score }
 import ./scenery { gate_color }
@@ -51,7 +51,13 @@ pub fn show(race: Race) {
     ui.label(table_row("Bags", totals, gap_width), style: Style { bold: true })
   })
 
+  if shift.duty is :red_eye { ui.label(order_text(shift.hitching_order)) }
   ui.label(verdict(race))
+}
+
+fn order_text(order: [Gate]) -> Text {
+  if order.is_empty() { return "No cart was hitched." }
+  "Hitching order: {order.map(gate => gate.letter).join(", ")}"
 }
 
 fn verdict(race: Race) -> Text {

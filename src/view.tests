@@ -1,9 +1,12 @@
 // A Session runs the view with no terminal.
 import system { FakeDisk, FakeLog }
-import ./driver { Driver, drive_shift }
+import ./driver { Driver, Errand, drive_red_eye, drive_shift, plan_bacd, plan_badc, plan_cabd }
+import ./gates { Gate }
 import ./ghost { Press, Recording }
 import ./records { BagCount, Record, Tally }
+import ./shift { Shift }
 import ./storage
+import ./yard
 
 with Fs, Disk, FileInfo, FileControl = FakeDisk.new(), Log = FakeLog.new()
 
@@ -346,6 +349,7 @@ test "Red-eye starts on key 5, and ends with Cairo if nothing is hitched" {
   start = game.play("5")
   expect board(start) == "C Cairo 3:00 D Dublin 3:45 A Athens 4:30 B Bogota 5:15"
   expect start.contains("48 aboard  0 spilled")
+  expect start.contains("4 carts still waiting. The last hitched goes first.")
 
   _ = game.play("{up} ")
   for _ in 0..3599 { game.app.advance() }
@@ -353,9 +357,113 @@ test "Red-eye starts on key 5, and ends with Cairo if nothing is hitched" {
 
   screen = game.play("", ticks: 1)
   expect screen.contains("The Cairo flight closed") and line_with(screen, "Bags") == "Bags 0 0 48"
+  expect screen.contains("No cart was hitched.")
 
   if each(false, true) { game = game.started_again() }
   last_menu = game.play("m")
   expect line_with(last_menu, "Red-eye").ends_with("no deliveries")
   expect not line_with(last_menu, "Tonight").contains("deliveries")
+}
+
+// Presses what a driver did from now on, each key at its tick, and only draws the last screen.
+fn Game.catch_up(edit self, driver: Driver) -> Text {
+  start = @shift().ticks
+  for press in driver.recording.presses.filter(press => press.tick >= start) {
+    @wait_until(press.tick)
+    if edit @app.race is some(race) { race.press(press.command) }
+  }
+
+  @wait_until(driver.shift.ticks)
+  @screen()
+}
+
+fn Game.shift(self) -> Shift { @app.race?.shift else panic("a race has been started") }
+
+fn Game.wait_until(edit self, until: Size) {
+  for _ in @shift().ticks..until { @app.advance() }
+}
+
+test "a cart that's parked early isn't delivered, and the dashboard says to hitch the rest" {
+  var driver = drive_red_eye(plan_badc[..2]), game = Game.new("5")
+  driver.park_in(each(Gate.a, :d))
+  screen = game.catch_up(driver)
+  expect game.shift().speed == 0 and screen.contains("Hitch the rest first.")
+  expect screen.contains("2 carts still waiting.") and screen.contains("48 aboard")
+}
+
+test "a win at Red-eye lists its flights as they close, and gives the hitching order" {
+  (plan, order) = each((plan_badc, "B, A, D, C"), (plan_bacd, "B, A, C, D"))
+  var game = Game.new("5")
+  expect game.catch_up(drive_red_eye(plan[..3])).contains("1 cart still waiting.")
+  expect game.catch_up(drive_red_eye(plan[..4])).contains("No cart is waiting.")
+
+  screen = game.catch_up(drive_red_eye(plan))
+  expect screen.contains("Every cart made its flight.")
+  expect line_with(screen, "Hitching order") == "Hitching order: {order}"
+  rows = screen.lines()[1..]
+    .filter_map(line => Gate.all.first_where(gate => line.contains(gate.city))?.letter)
+  expect rows.join("") == "CDAB" and line_with(screen, "Bags") == "Bags 48 0 0"
+  expect board(game.play("\r")).starts_with("C Cairo 3:00")
+}
+
+// Drives a plan's errands, and waits before the last so that its delivery comes at this tick.
+fn ending_at(plan: [Errand], delivery_tick: Size) -> Driver {
+  (ready, last) = (drive_red_eye(plan[..plan.size - 1]), plan[plan.size - 1])
+  for start in reverse ready.shift.ticks..delivery_tick - 200 {
+    var driver = copy ready
+    driver.wait_until(start)
+    driver.run(last)
+    if driver.shift.load_for(last.0).delivery_tick == delivery_tick { return driver }
+  }
+
+  panic("the plan is too slow")
+}
+
+test "with cart C buried in the string, the last call is for Cairo, and its closing ends the shift" {
+  var game = Game.new("5")
+  _ = game.catch_up(ending_at(plan_cabd, 2600))
+  game.wait_until(3299)
+  expect game.screen().contains("Back cart B into bay B.")
+  expect game.play("", ticks: 1).contains("Last call for Cairo!")
+
+  game.wait_until(3600)
+  screen = game.screen()
+  expect screen.contains("The Cairo flight closed") and line_with(screen, "Bags") == "Bags 12 0 36"
+  expect line_with(game.play("m"), "Red-eye").ends_with("1 cart, 12 bags in 2:10.00")
+}
+
+test "each Red-eye delivery is timed against the same cart's in a best run of another order" {
+  carts = [4200, 3600, 3000, 2400].map(
+    at => "\{\"delivery_tick\":{at},\"delivered\":12,\"spilled\":0,\"aboard\":0}"
+  )
+  Fs.files["ghosts.json"] =
+    concat([`{"ghosts":[{"shift":"red_eye","result":[`, carts.join(","), "]}]}"])
+  var game = Game.new("")
+  game.app.records = storage.load("ghosts.json")
+  expect line_with(game.screen(), "Red-eye").ends_with("4 carts, 48 bags in 3:30.00 old rules")
+
+  _ = game.play("5")
+  expect board(game.catch_up(ending_at(plan_badc[..5], 2400))).starts_with("C Cairo -30.00 D")
+
+  game.wait_until(4500)
+  screen = game.screen()
+  expect screen.contains("The Dublin flight closed") and not screen.contains("ghost")
+  expect line_with(screen, "2:00.00") == "C Cairo 2:00.00 -30.00 12 0 0"
+  expect screen.contains("The best run keeps its place, with 4 carts, 48 bags in 3:30.00.")
+}
+
+test "Red-eye's ghost is saved with the other four, and hitches its own carts, never mine" {
+  var game = with_four_ghosts()
+  (four, won) = (game.app.records.all(), drive_red_eye(plan_badc))
+  _ = game.play("5")
+  _ = game.catch_up(won)
+  game = game.started_again()
+  expect game.app.records.all() == four + [Record.of(won.recording)]
+
+  _ = game.play("5")
+  _ = game.catch_up(drive_red_eye([(:a, [(30, 13)])]))
+  game.wait_until(won.shift.ticks)
+  ghost = game.app.race?.rival?.ghost?.shift else panic("the ghost drives")
+  expect ghost.hitching_order == [:b, :a, :d, :c] and ghost.loads == won.shift.loads
+  expect game.shift().hitching_order == [:a] and game.shift().waiting == yard.stands[1..]
 }
