@@ -38,13 +38,35 @@ pub type Shift {
   pub readonly news: (Size, News)? = none,
   next_spill_tick: Size = 0,
 }
-  claim @train.carts.size <= @loads.size and @loads.size == @duty.cart_count
+  claim @loads.size == @duty.cart_count
+  // The string is in the order that it was hitched in, and has no cart twice.
+  claim @train.carts.size <= @hitching_order.size
+  claim @waiting.is_empty() or @train.carts.size == @hitching_order.size
+  claim every i, cart in @train.carts {
+    cart.gate == @hitching_order[i] and Int(cart.gate) < @loads.size
+  }
+  claim every i, cart in @train.carts {
+    every j in 0..i { @train.carts[j].gate != cart.gate }
+  }
+  // Except in Red-eye, that order is A, B, C and D, and no cart waits.
+  claim @duty is :red_eye
+    or (@waiting.is_empty() and every i, cart in @train.carts { Int(cart.gate) == i })
+  // A waiting cart isn't in the string, and has all its bags.
+  claim every cart in @waiting {
+    not has_cart(@train.carts, Int(cart.gate))
+      and Int(cart.gate) < @loads.size
+      and @loads[Int(cart.gate)].aboard == 12
+  }
   // A cart is hitched or waiting if and only if it hasn't been delivered.
   claim every i, load in @loads {
     (load.delivery_tick is none) == (has_cart(@train.carts, i) or has_cart(@waiting, i))
   }
   // No vehicle of the string is ever in a wall, a truck, a waiting cart or another.
   claim is_clear(@train, @traffic, @waiting)
+  // No truck is ever in a waiting cart.
+  claim every truck in @traffic.trucks {
+    every cart in @waiting { not truck.body().overlaps(body(cart.pose)) }
+  }
 
 spec fn has_cart(carts: [Cart], gate_index: Int) -> Bool {
   any cart in carts { Int(cart.gate) == gate_index }
@@ -85,7 +107,33 @@ pub fn Shift.ticks_left(self, gate: Gate) -> Int { gate.closing_tick(@duty) - @t
 
 pub fn Shift.is_last_call(self, gate: Gate) -> Bool { @ticks_left(gate) <= last_call_ticks }
 
+// The flight of every cart that hasn't been delivered is still open.
+spec fn are_flights_open(shift: Shift) -> Bool {
+  every gate: Gate {
+    if is_undelivered(shift, gate) { shift.ticks < gate.closing_tick(shift.duty) }
+  }
+}
+
+spec fn is_undelivered(shift: Shift, gate: Gate) -> Bool {
+  Int(gate) < shift.loads.size and shift.loads[Int(gate)].delivery_tick is none
+}
+
+spec fn closes_first(shift: Shift, gate: Gate) -> Bool {
+  is_undelivered(shift, gate) and every other: Gate {
+    if is_undelivered(shift, other) {
+      gate.closing_tick(shift.duty) <= other.closing_tick(shift.duty)
+    }
+  }
+}
+
 pub fn Shift.status(self) -> Status {
+  // The shift is missed as soon as any undelivered cart's flight closes, wherever that cart is.
+  claim match result {
+    :under_way(gate) => closes_first(self, gate) and are_flights_open(self)
+    :missed(gate) => closes_first(self, gate) and @ticks >= gate.closing_tick(@duty)
+    :finished => every gate: Gate { not is_undelivered(self, gate) }
+  }
+
   undelivered = Gate.all[..@loads.size].filter(gate => @loads[Int(gate)].delivery_tick is none)
   next = undelivered.min_by(gate => gate.closing_tick(@duty)) else return :finished
   if @ticks_left(next) > 0 { :under_way(next) } else { :missed(next) }
@@ -136,20 +184,43 @@ pub fn Shift.apply(edit self, command: Command) {
   @controls.apply(command)
 }
 
-// The last cart is stopped and lined up in its own bay, and its flight is still open.
+// The last cart is stopped and lined up in its own bay, none is waiting, and no flight is missed.
 spec fn is_delivery_due(shift: Shift) -> Bool {
   shift.train.carts.last() is some(last)
     and shift.speed == 0
     and yard.fit(last) is :parked
-    and shift.ticks < last.gate.closing_tick(shift.duty)
+    and shift.waiting.is_empty()
+    and are_flights_open(shift)
 }
 
-// The last cart is stopped, and parked by the bay's own measurements, before its flight closes.
+// The same, but with the cart parked by the bay's own measurements.
 spec fn has_stopped_in_bay(shift: Shift, slack: F64) -> Bool {
   shift.train.carts.last() is some(last)
     and shift.speed == 0
     and yard.is_parked(last, slack)
-    and shift.ticks < last.gate.closing_tick(shift.duty)
+    and shift.waiting.is_empty()
+    and are_flights_open(shift)
+}
+
+// The string is stopped in reach of this cart, which has room, and no flight is missed.
+spec fn can_hitch(shift: Shift, cart: Cart) -> Bool {
+  shift.speed == 0
+    and shift.train.can_reach(cart)
+    and is_clear(shift.train.with_cart(cart), shift.traffic, without(shift.waiting, cart.gate))
+    and are_flights_open(shift)
+}
+
+spec fn is_hitching_due(shift: Shift) -> Bool {
+  any cart in shift.waiting { can_hitch(shift, cart) }
+}
+
+spec fn has_hitched(before: Shift, after: Shift, cart: Cart) -> Bool {
+  identical(after.train, before.train.with_cart(cart))
+    and identical(after.waiting, without(before.waiting, cart.gate))
+    and after.hitching_order == before.hitching_order + [cart.gate]
+    and identical(after.loads, before.loads)
+    and after.controls.gear is :stop
+    and after.speed == 0
 }
 
 // Whether a tick of driving shakes a bag off this cart: the last one, if the string was stopped
@@ -171,8 +242,35 @@ spec fn has_spilled(before: Load, after: Load, is_shaken_off: Bool) -> Bool {
     and after.delivery_tick == before.delivery_tick
 }
 
+// Each hitched cart has lost just what was shaken off it, and the other carts nothing.
+spec fn has_shaken_loads(before: Shift, after: Shift) -> Bool {
+  after.loads.size == before.loads.size
+    and (every i, cart in before.train.carts {
+      has_spilled(
+        before.loads[Int(cart.gate)],
+        after.loads[Int(cart.gate)],
+        is_shaken(before, after, i),
+      )
+    })
+    and every i, load in after.loads {
+      has_cart(before.train.carts, i) or identical(load, before.loads[i])
+    }
+}
+
 pub fn Shift.advance(edit self) {
-  claim @train.carts.size == old @train.carts.size - if is_delivery_due(old self) { 1 } else { 0 }
+  claim @train.carts.size
+    == old @train.carts.size
+      + if is_delivery_due(old self) { -1 } else if is_hitching_due(old self) { 1 } else { 0 }
+
+  // A hitching adds a cart that could be hitched, puts the lever at stop, and touches no bag.
+  // Nothing else changes the order, or the carts that are waiting.
+  claim if is_hitching_due(old self) {
+    any cart in old @waiting {
+      can_hitch(old self, cart) and has_hitched(old self, self, cart)
+    }
+  } else {
+    identical(@waiting, old @waiting) and @hitching_order == old @hitching_order
+  }
 
   // Only a cart that has stopped in its bay is unhooked, and such a cart always is.
   claim if @train.carts.size < old @train.carts.size { has_stopped_in_bay(old self, 1e-4) }
@@ -180,24 +278,26 @@ pub fn Shift.advance(edit self) {
 
   // A delivery puts all of that cart's bags on the belt and the lever at stop, and moves nothing.
   claim if is_delivery_due(old self) {
-    @loads[@train.carts.size].delivered == (old @loads)[@train.carts.size].aboard
-      and @loads[@train.carts.size].delivery_tick == old @ticks
+    own = Int((old @train.carts)[@train.carts.size].gate)
+    @loads[own].delivered == (old @loads)[own].aboard
+      and @loads[own].delivery_tick == old @ticks
       and @controls.gear is :stop
       and @speed == 0
-      and every i, load in @loads { i == @train.carts.size or identical(load, (old @loads)[i]) }
+      and every i, load in @loads { i == own or identical(load, (old @loads)[i]) }
   }
 
   // Otherwise a cart loses a bag exactly when its own hitch or a hard bump shakes one off.
-  claim if not (old self).is_over() and not is_delivery_due(old self) {
-    every i, load in @loads {
-      has_spilled((old @loads)[i], load, is_shaken(old self, self, i))
-    }
+  claim if not (old self).is_over()
+      and not is_delivery_due(old self)
+      and not is_hitching_due(old self) {
+    has_shaken_loads(old self, self)
   }
 
   // A speed of 0 means that the string really is standing still.
   claim if @speed == 0 {
+    kept = min(@train.carts.size, old @train.carts.size)
     identical(@train.tractor, old @train.tractor)
-      and identical(@train.carts, (old @train.carts)[..@train.carts.size])
+      and identical(@train.carts[..kept], (old @train.carts)[..kept])
   }
 
   // The clock runs until the shift is over, and then nothing changes.
@@ -212,11 +312,29 @@ pub fn Shift.advance(edit self) {
     @drive()
   }
 
-  @traffic.advance(gate, @ticks_left(gate), @train.bodies() + @waiting.map(cart => body(cart.pose)))
+  @move_traffic(gate)
   @ticks += 1
 }
 
+fn Shift.move_traffic(edit self, gate: Gate) {
+  claim identical(self, Shift { ..old self, traffic: @traffic })
+
+  vehicles = @train.bodies() + @waiting.map(cart => body(cart.pose))
+  prove every i in 0..=@train.carts.size { identical(vehicles[i], @train.vehicle(i)) }
+  prove every i, cart in @waiting {
+    identical(vehicles[@train.carts.size + 1 + i], body(cart.pose))
+  }
+
+  prove @traffic.is_clear_of(vehicles)
+  @traffic.advance(gate, @ticks_left(gate), vehicles)
+}
+
 fn Shift.hitch(edit self, cart: Cart) {
+  proved require @speed == 0
+  proved require any other in @waiting { identical(other, cart) }
+  proved require is_clear(@train.with_cart(cart), @traffic, without(@waiting, cart.gate))
+  claim has_hitched(old self, self, cart) and @ticks == old @ticks
+
   @train = @train.with_cart(cart)
   @waiting = without(@waiting, cart.gate)
   @hitching_order.push(cart.gate)
@@ -225,7 +343,7 @@ fn Shift.hitch(edit self, cart: Cart) {
 }
 
 fn Shift.deliver(edit self) {
-  require @train.carts.size > 0
+  require @train.carts.size > 0, @waiting.is_empty()
 
   last = @train.carts[@train.carts.size - 1]
   @loads[Int(last.gate)].deliver(@ticks)
@@ -237,11 +355,10 @@ fn Shift.deliver(edit self) {
 }
 
 fn Shift.drive(edit self) {
-  claim @train.carts.size == old @train.carts.size and @ticks == old @ticks
+  claim @train.has_order_of(old @train) and @ticks == old @ticks
+  claim identical(@waiting, old @waiting) and @hitching_order == old @hitching_order
   claim if @speed == 0 { identical(@train, old @train) }
-  claim every i, load in @loads {
-    has_spilled((old @loads)[i], load, is_shaken(old self, self, i))
-  }
+  claim has_shaken_loads(old self, self)
 
   @speed = @controls.gear.next_speed(@speed)
   if @speed == 0 { return }
@@ -265,18 +382,30 @@ fn Shift.bump(edit self, obstacle: Obstacle) {
 
 fn Shift.spill_at_folds(edit self) {
   claim identical(self, Shift { ..old self, loads: @loads, next_spill_tick: @next_spill_tick })
-  claim every i, load in @loads {
+  claim every i, cart in @train.carts {
     has_spilled(
-      (old @loads)[i],
-      load,
-      @ticks >= old @next_spill_tick and i < @train.carts.size and @train.fold(i) is :sharp,
+      (old @loads)[Int(cart.gate)],
+      @loads[Int(cart.gate)],
+      @ticks >= old @next_spill_tick and @train.fold(i) is :sharp,
     )
+  }
+
+  claim every i, load in @loads {
+    has_cart(@train.carts, i) or identical(load, (old @loads)[i])
   }
 
   if @ticks < @next_spill_tick { return }
   for i, cart in @train.carts {
+    invariant every j, other in @train.carts {
+      has_spilled(
+        (old @loads)[Int(other.gate)],
+        @loads[Int(other.gate)],
+        j < i and @train.fold(j) is :sharp,
+      )
+    }
+
     invariant every j, load in @loads {
-      has_spilled((old @loads)[j], load, j < i and @train.fold(j) is :sharp)
+      has_cart(@train.carts, j) or identical(load, (old @loads)[j])
     }
 
     if @train.fold(i) is :sharp {

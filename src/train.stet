@@ -160,7 +160,24 @@ pub fn Train.moved(
 // The last cart, or the tractor if it's bare.
 pub fn Train.tail(self) -> Pose { @carts.last()?.pose else @tractor }
 
+// The tail's coupling is within 1.5 meters of the point four meters ahead of the cart's, and the
+// two face within 30 degrees of each other. `slack` allows for rounding, as in a bay.
+spec fn is_in_reach(tail: Pose, cart: Pose, slack: F64) -> Bool {
+  dx = tail.position.x - (cart.position.x + 4.0 * cart.heading.x)
+  dy = tail.position.y - (cart.position.y + 4.0 * cart.heading.y)
+  dx * dx + dy * dy <= 2.25 + slack
+    and tail.heading.x * cart.heading.x + tail.heading.y * cart.heading.y >= 0.866025 - slack
+}
+
 pub fn Train.can_reach(self, cart: Cart) -> Bool {
+  claim if is_on_airfield(@tail()) and is_on_airfield(cart.pose) {
+    if result {
+      is_in_reach(@tail(), cart.pose, 1e-4)
+    } else {
+      not is_in_reach(@tail(), cart.pose, -1e-4)
+    }
+  }
+
   tail = @tail()
   gap = tail.position - cart.eye()
   gap.dot(gap) <= reach_meters * reach_meters
@@ -169,6 +186,13 @@ pub fn Train.can_reach(self, cart: Cart) -> Bool {
 
 // Returns the string with one more cart, which slides to its place and keeps its heading.
 pub fn Train.with_cart(take self, cart: Cart) -> Train {
+  claim result.carts.size == old @carts.size + 1
+  claim identical(result.tractor, old @tractor)
+    and identical(result.carts[..old @carts.size], old @carts)
+  claim result.carts.last() is some(last)
+    and last.gate == cart.gate
+    and identical(last.pose.heading, cart.pose.heading)
+
   slid = Cart { ..cart, pose: hitched_to(@tail().position, cart.pose.heading) }
   Train { tractor: @tractor, carts: @carts + [slid] }
 }

@@ -46,6 +46,7 @@ pub const stands = [
 // straight in. Red-eye's bare tractor is likewise off to one side of cart B.
 pub fn starting_train(duty: Duty) -> Train {
   claim result.carts.size == if duty is :red_eye { 0 } else { duty.cart_count }
+  claim every i, cart in result.carts { Int(cart.gate) == i }
 
   if duty is :red_eye { return Train.new(pose(44.0, 16.0, east), 0) }
   count = duty.cart_count
