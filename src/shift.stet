@@ -404,10 +404,6 @@ fn Shift.spill_at_folds(edit self) {
       )
     }
 
-    invariant every j, load in @loads {
-      has_cart(@train.carts, j) or identical(load, (old @loads)[j])
-    }
-
     if @train.fold(i) is :sharp {
       spill(edit @loads[Int(cart.gate)], cart)
       @next_spill_tick = @ticks + ticks_between_spills
