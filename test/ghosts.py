@@ -18,8 +18,9 @@ refused = subprocess.run(
 assert (refused.returncode, refused.stdout) == (1, "") and not os.path.exists("saves"), refused
 assert '"saves/ghosts.json": no such file or folder' in refused.stderr, refused
 
-presses = [{"tick": tick, "command": ["left", "right"][tick % 2]} for tick in range(4100)]
+presses = [{"tick": tick, "command": ["left", "right"][tick % 2]} for tick in range(6300)]
 busy_ghosts = [{"cart_count": count, "presses": presses} for count in (2, 3, 4)]
+busy_ghosts.append({"shift": "red_eye", "presses": presses})
 with open("ghosts.json", "w") as file:
     json.dump({"ghosts": busy_ghosts}, file)
 
@@ -61,4 +62,4 @@ with open("ghosts.json") as file:
 new_presses = [{"tick": 0, "command": "gear_up"}, {"tick": 0, "command": "brake"}]
 untouched = {"delivered": 0, "spilled": 0, "aboard": 12}
 runs = busy_ghosts + [{"cart_count": 1, "presses": new_presses}]
-assert ghosts == [{**run, "result": [untouched] * run["cart_count"]} for run in runs], ghosts[3:]
+assert ghosts == [{**run, "result": [untouched] * run.get("cart_count", 4)} for run in runs], ghosts[4:]

@@ -10,5 +10,9 @@ fn main() {
   _ = player.wait_for("STOP")
   player.press("\x1b[B")
   _ = player.wait_for("REV 1")
+  player.press("m")
+  _ = player.wait_for("Red-eye")
+  player.press("5")
+  _ = player.wait_for("4 carts still waiting")
   player.quit()
 }
