@@ -63,7 +63,7 @@ None.
 
 ## Red-eye
 - The tractor starts bare, and spills nothing while it is. The four carts wait on fixed stands outside
-  the bays, with 1.5 meters free around each. None can be reached by just backing straight.
+  the bays, with 1.5 meters free around each. Backing straight from the start reaches none.
 - A cart is in reach when the rearmost coupling is within 1.5 meters of its eye, which is four meters
   ahead of its own coupling, and the rearmost vehicle faces within 30 degrees of its way.
 - A cart that's hitched slides to its distance and keeps its heading, and nothing else moves. It needs

@@ -25,6 +25,11 @@ It needs a terminal of 80 by 24 or more, whose font has Braille. A larger one gi
 The faint marks show where each cart will go if you leave the wheel alone, and turn red where it
 would spill. The bay turns white when the cart is inside and lined up, and then you only have to stop.
 
+In Red-eye, the fifth shift, you start with a bare tractor and hitch the four carts yourself, in any
+order. Back along a cart's dashed line toward its eye (○), and stop once the cart turns white. No belt
+takes a cart until all four are hitched, and then the last hitched goes first. The shift ends when any
+undelivered cart's flight closes, so look at the top line before you choose your order.
+
 Each ghost is saved with its keys and its result: each cart's delivery time, and its bags delivered,
 spilled and aboard. If a change to the game means that the keys no longer give that result, the menu
 says "old rules" and no ghost drives. The result stays your best until you beat it, and your deliveries
@@ -32,28 +37,37 @@ are still timed against it.
 
 A file from before results were saved still opens, but each of its ghosts takes the result that it now
 drives to, which may be worse than the one you got. The next save writes that, and from then on those
-earlier versions refuse the file.
+earlier versions refuse the file. A version from before Red-eye refuses a file that has its ghost.
 
 ## What's proved
 - **The string.** Each hitched cart's coupling is four meters from the one that pulls it, to within a
-  millimeter, and the carts are always in the order A, B, C, D. Which way a cart swings is only tested.
+  millimeter, and the carts are always in the order that they were hitched in. Except in Red-eye,
+  that's A, B, C, D. Which way a cart swings is only tested.
+- **Hitching.** While the shift is on, a tick hitches a waiting cart exactly when the string is standing
+  still in reach of one that has room. In reach is within 1.5 meters of its eye and 30 degrees of its
+  way, give or take a tenth of a millimeter or a fiftieth of a degree. The cart goes last and keeps its
+  heading, the lever goes to stop, and no other vehicle of the string, waiting cart or bag moves. Until
+  then a waiting cart stays where it is, with all twelve bags.
 - **Bags.** Each cart's twelve bags are always aboard, delivered or spilled, and a shift's totals add
-  up. A cart is hitched until it's delivered, and none of its bags counts as delivered before that.
+  up. A cart is waiting or hitched until it's delivered, and none of its bags counts as delivered
+  before that.
 - **Deliveries.** A tick delivers the last cart exactly when it's standing still, all four of its
-  corners are in its own bay, it's within 15 degrees of straight, tail first, and its flight is open.
-  The claims give the bays' edges and the closing times as plain numbers. Within a tenth of a
-  millimeter of an edge, or a thirtieth of a degree of the limit, it may go either way. A delivery puts
-  all that the cart has aboard on the belt and the lever at stop, and leaves the rest of the string
-  where it is.
+  corners are in its own bay, it's within 15 degrees of straight, tail first, no cart is waiting, and
+  every undelivered cart's flight is open. The shift ends as soon as one of those closes. The claims
+  give the bays' edges and the closing times as plain numbers. Within a tenth of a millimeter of an
+  edge, or a thirtieth of a degree of the limit, it may go either way. A delivery puts all that the
+  cart has aboard on the belt and the lever at stop, and leaves the rest of the string where it is.
 - **Collisions.** After every tick, the tractor and the carts are inside the walls, and none of them
-  overlaps a stack, a truck or another. The same goes for each place that the marks show, with the
-  trucks where they'll be by then. This holds because every move, of the string or of a truck, is
-  checked before it's made, and that check is proved to miss no point that's a millimeter inside both
-  things. The drawbars don't count. The sizes of the trucks and stacks, that an open way isn't refused,
-  and that trucks keep clear of each other and of the stacks are only tested.
-- **Spills.** A cart that has bags loses one exactly when it rolls with its own hitch sharply folded
-  and a spill is due, or when it's last and the string is stopped short from above first gear's forward
-  speed. The 60 degrees, the 0.6 seconds between spills and where the bags land are only tested.
+  overlaps a stack, a truck, a waiting cart or another. No truck overlaps a waiting cart either. The
+  same goes for each place that the marks show, with the trucks where they'll be by then. This holds
+  because every move, of the string or of a truck, is checked before it's made, and that check is
+  proved to miss no point that's a millimeter inside both things. The drawbars don't count. The sizes
+  of the trucks and stacks, that an open way isn't refused, and that trucks keep clear of each other
+  and of the stacks are only tested.
+- **Spills.** A hitched cart that has bags loses one exactly when it rolls with its own hitch sharply
+  folded and a spill is due, or when it's last and the string is stopped short from above first gear's
+  forward speed. The 60 degrees, the 0.6 seconds between spills and where the bags land are only
+  tested.
 - **Records.** A run's score is its deliveries, their bags and the tick of the last one. Offering a run
   to the records keeps it if it's the first of its shift or has a better score, and otherwise changes
   nothing. So while the game runs, no best run is lost or swapped for a worse one. A run that comes with
@@ -70,7 +84,9 @@ earlier versions refuse the file.
 - That the traffic closes in on the next flight's bay, by that flight's clock.
 - That a ghost repeats its run exactly, and that runs from an earlier version still end as they did, in
   every gear, if no hitch stopped them going forward.
-- That every shift can be won, by a scripted driver who makes two or three decisions a second.
+- That every shift can be won, by a scripted driver who makes two or three decisions a second, and
+  Red-eye with no spills, in the orders B, A, D, C and B, A, C, D.
+- That Red-eye's stands are outside the bays, with 1.5 meters free around each.
 - The screen, the keys and the ghost file. Scripts play the built program to a delivery and to a
   missed flight.
 
@@ -79,4 +95,4 @@ plain model.
 
 ## What's checked at run time
 That coordinates and turns stay in the range that the proofs need, and that a shift's starting place
-is clear. The program would panic otherwise. The tests try all four starting places.
+is clear. The program would panic otherwise. The tests try all five starting places.
