@@ -4,7 +4,7 @@ import ./gates { Duty, Gate }
 import ./load { Load }
 import ./movement { Obstacle, attempt, is_clear, obstacle_for }
 import ./traffic { Traffic }
-import ./train { Cart, Train, body }
+import ./train { Cart, Train, body, is_on_airfield }
 import ./yard
 
 // While the string rolls, each sharply folded cart loses a bag this often.
@@ -61,6 +61,8 @@ pub type Shift {
   claim every i, load in @loads {
     (load.delivery_tick is none) == (has_cart(@train.carts, i) or has_cart(@waiting, i))
   }
+  // It's also within the range that the claim on what's in reach needs.
+  claim every cart in @waiting { is_on_airfield(cart.pose) }
   // No vehicle of the string is ever in a wall, a truck, a waiting cart or another.
   claim is_clear(@train, @traffic, @waiting)
   // No truck is ever in a waiting cart.
