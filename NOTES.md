@@ -17,6 +17,10 @@ None.
    seen drives to its saved result.
 10. A waiting cart joins the string exactly when I'm stopped in reach of it and it has room. Until
     then it never moves or spills.
+11. A bag is picked up only by a press of g, one for each press, and only within reach of the stopped
+    tractor.
+12. A bag never ends up on another cart than its own.
+13. A shift in which I never press g goes exactly as it did before there was a g.
 
 ## Other rules
 - The string grows from shift to shift, from one cart to tonight's four, and shrinks within a shift.
@@ -31,8 +35,7 @@ None.
   4:30 (A) and 5:15 (B).
 - A cart that's folded past 60 degrees spills a bag every 0.6 seconds while the string rolls, and
   carts that are folded at once spill together. A bump or a jackknife at more than first gear's forward
-  speed spills one from the last cart. Spilled bags can't be picked up, and an empty cart still has to
-  be delivered.
+  speed spills one from the last cart. An empty cart still has to be delivered.
 - A bump, a jackknife, a hitching or a delivery puts the lever at stop. A glancing touch scrapes along
   a wall, but not along a truck or a waiting cart.
 - The marks play the next seven meters in advance, trucks and all, and end early at a bump, a hitching,
@@ -60,6 +63,20 @@ None.
 - A ghost file that can't be read stops the game from starting, and is left alone. Games that share
   a file keep each other's better runs.
 - If the ghost file is a link, it's the folder of its target that has to exist.
+
+## Picking up bags
+- A bag is in reach within three meters of the middle of the tractor's body, whatever is in between.
+  The nearest goes first. A tie goes to the earlier letter, and then to the earlier spill.
+- Once a cart is delivered, its spilled bags stay down for good. They're never white, and g passes
+  over them for the nearest bag of a cart that's still hitched.
+- Standing still is a speed of 0, wherever the lever is. Before the clock starts, in a pause and once
+  the shift is over, g does nothing.
+- The dashboard's answer to g ranks with the news of a bump, and the later of the two is shown. So
+  "Wedged!" and Red-eye's advice on hitching come before it, though the bag is still picked up.
+- Every bag in reach is white, even while the string rolls or the game is paused, but none is once the
+  shift is over. A white bag shows over other bags and a ghost's letter. Like any bag, it's hidden by
+  what's drawn solid and by a truck's name.
+- A ghost picks up its own bags, never mine. A g that picks up nothing isn't saved with it.
 
 ## Red-eye
 - The tractor starts bare, and spills nothing while it is. The four carts wait on fixed stands outside
