@@ -32,3 +32,11 @@ pub fn Load.spill(edit self, place: Point) {
   @aboard -= 1
   @spilled.push(place)
 }
+
+// Puts one of the spilled bags back aboard. The rest stay in the order that they fell.
+pub fn Load.pick_up(edit self, index: Size) {
+  require @delivery_tick is none, index < @spilled.size
+
+  @spilled.remove(index)
+  @aboard += 1
+}

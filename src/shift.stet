@@ -3,6 +3,7 @@ import ./controls { Command, Controls, Gear, Speed, full_lock, meters_per_tick, 
 import ./gates { Duty, Gate }
 import ./load { Load }
 import ./movement { Obstacle, attempt, is_clear, obstacle_for }
+import ./pickup { Pickup, nearest_bag }
 import ./traffic { Traffic }
 import ./train { Cart, Train, body, is_on_airfield }
 import ./yard
@@ -184,6 +185,15 @@ pub fn Shift.apply(edit self, command: Command) {
   claim identical(self, Shift { ..old self, controls: @controls })
 
   @controls.apply(command)
+}
+
+// Puts the nearest bag in reach back on its own cart, if the string is standing still.
+pub fn Shift.pick_up(edit self) -> Pickup {
+  if @is_over() { return :no_bag }
+  if @speed != 0 { return :rolling }
+  bag = nearest_bag(@train.tractor, @loads) else return :no_bag
+  @loads[Int(bag.gate)].pick_up(bag.index)
+  :back_on(bag.gate)
 }
 
 // The last cart is stopped and lined up in its own bay, none is waiting, and no flight is missed.

@@ -1,7 +1,7 @@
 import random
 import ./driver { keys_for }
 import ./gates { CartCount, duty_with }
-import ./geometry { Pose }
+import ./geometry { Point, Pose, east, point }
 import ./referee { is_crash, is_near }
 
 fn Shift.play(edit self, commands: [Command], ticks: Int) {
@@ -663,4 +663,116 @@ test "a string that's hitched backward spills from the same hitches as Tonight's
   shift.put_at(Shift.new(:tonight).train.tail(), 0.0)
   tighter = List.filled(6, (Command.left, 0)) + [(:gear_up, 140), (:brake, 10)]
   expect checked_spills(shift, tighter) == [0, 2, 4, 0]
+}
+
+// Turns the wheel by some notches, and reverses until the string jackknifes.
+fn jackknifed(duty: Duty, turn: Command, notches: Int) -> Shift {
+  var shift = Shift.new(duty)
+  shift.play(List.filled(notches, turn) + [:gear_down], 0)
+  while shift.news is none { shift.advance() }
+  expect shift.news is some((_, :bumped(:own_string)))
+  shift
+}
+
+fn Shift.meters_to(self, place: Point) -> F64 { (place - @train.tractor.at(1.6)).length() }
+
+// How far each of a cart's spilled bags is from the tractor's middle, in the order that they fell.
+fn Shift.distances(self, gate: Gate) -> Text {
+  @load_for(gate).spilled.map(place => @meters_to(place).to_fixed(2)).join(" ")
+}
+
+test "a bag in reach goes back on its cart, and nothing else changes" {
+  var shift = jackknifed(:learner, :right, 6)
+  before = shift
+  expect shift.distances(:a) == "4.00 1.47"
+  expect shift.pick_up() == :back_on(:a) and shift.distances(:a) == "4.00"
+  expect shift.pick_up() == :no_bag and shift.bags() == Bags { aboard: 11, spilled: 1 }
+  expect shift == Shift { ..before, loads: shift.loads }
+}
+
+test "bags that are out of reach stay down" {
+  var shift = jackknifed(:learner, :left, 6)
+  before = shift
+  expect shift.distances(:a) == "3.64 3.52"
+  expect shift.pick_up() == :no_bag and shift == before
+}
+
+test "the nearest bag goes first, and one at a time" {
+  var shift = jackknifed(:day_shift, :left, 2)
+  expect shift.distances(:a) == "3.82 2.65 2.37"
+  expect shift.pick_up() == :back_on(:a) and shift.distances(:a) == "3.82 2.65"
+  expect shift.pick_up() == :back_on(:a) and shift.distances(:a) == "3.82"
+  expect shift.pick_up() == :no_bag and shift.loads.map(load => load.aboard) == [11, 12]
+}
+
+test "no bag is picked up while the string rolls, even with the lever at stop" {
+  var shift = jackknifed(:learner, :right, 6)
+  shift.play([:gear_up], 5)
+  expect shift.distances(:a) == "4.44 1.59"
+  if each(false, true) { shift.play([:brake], 4) }
+
+  before = shift
+  expect shift.pick_up() == :rolling and shift == before
+}
+
+test "a bag is picked up with the lever in gear, if the string hasn't started yet" {
+  var shift = jackknifed(:learner, :right, 6)
+  shift.apply(:gear_up)
+  expect shift.pick_up() == :back_on(:a) and shift.controls == Controls { wheel: 6, gear: :forward }
+}
+
+test "no bag is picked up once the flight has closed" {
+  var shift = Shift { ..jackknifed(:learner, :right, 6), ticks: 900 }
+  before = shift
+  expect shift.pick_up() == :no_bag and shift == before
+}
+
+// Drops one of a cart's bags at this offset from the tractor's middle.
+fn Shift.drop(edit self, gate: Gate, x: F64, y: F64) {
+  var loads = @loads
+  loads[Int(gate)].spill(body(@train.tractor).center + point(x, y))
+  self = Shift { ..self, loads }
+}
+
+test "with B and then A hitched, B's bag goes on B from 2.99 meters any way round, but not 3.01" {
+  (meters, pickup, aboard): (F64, Pickup, List<Int>) =
+    each((2.99, :back_on(:b), [12, 12, 12, 12]), (3.01, :no_bag, [12, 11, 12, 12]))
+  angle = F64(each(0..12) * 30).to_radians()
+  var shift = hitched_in_order([:b, :a])
+  shift.drop(:b, meters * angle.cos(), meters * angle.sin())
+  expect shift.distances(:b) == meters.to_fixed(2)
+  expect shift.pick_up() == pickup and shift.loads.map(load => load.aboard) == aboard
+}
+
+test "a tie goes to the earlier letter, and then to the earlier spill, in any hitching order" {
+  var shift = hitched_in_order([:d, :c, :b, :a])
+  shift.put_at(Pose { position: point(10.4, 13.0), heading: east }, 0.0)
+  for (gate, x, y) in [(Gate.c, 2.0, 0.0), (:b, 0.0, 2.0), (:b, 0.0, -2.0), (:d, 1.0, 0.0)] {
+    shift.drop(gate, x, y)
+  }
+
+  expect shift.pick_up() == :back_on(:d)
+  expect shift.pick_up() == :back_on(:b) and shift.load_for(:b).spilled == [point(28.0, 11.0)]
+  expect shift.pick_up() == :back_on(:b)
+  expect shift.pick_up() == :back_on(:c)
+}
+
+test "a delivered cart's bag stays down, and doesn't keep a farther one from being picked up" {
+  var shift = lined_up_at(:b, 2, 0.5)
+  shift.drop(:b, 1.5, 0.0)
+  shift.drop(:a, -2.5, 0.0)
+  shift.advance()
+  delivered = shift.load_for(:b)
+  expect shift.pick_up() == :back_on(:a)
+  expect shift.pick_up() == :no_bag and shift.load_for(:b) == delivered
+  expect shift.bags() == Bags { delivered: 11, aboard: 12, spilled: 1 }
+}
+
+test "a bag that was picked up can be spilled again, even from a cart that had run out" {
+  var shift = jackknifed(:learner, :right, 6)
+  for _ in 0..10 { shift.drop(:a, 5.0, 0.0) }
+  expect shift.pick_up() == :back_on(:a) and shift.bags() == Bags { aboard: 1, spilled: 11 }
+
+  shift.play([:gear_up], 15)
+  expect shift.bags() == Bags { spilled: 12 }
 }
