@@ -43,6 +43,7 @@ pub fn next_shift(shift: Shift) -> Duty? {
 
 pub fn Race.press(edit self, command: Command) {
   if @pace is :paused or @shift.is_over() { return }
+  if command is :pick_up { return @pick_up() }
   before = @shift.controls
   @shift.apply(command)
 
@@ -52,6 +53,14 @@ pub fn Race.press(edit self, command: Command) {
   }
 
   if @shift.controls.gear is not :stop { @pace = :running }
+}
+
+// A press that picks up nothing leaves the shift as it was, so the ghost has no need of it.
+fn Race.pick_up(edit self) {
+  if not @is_running() { return }
+  if @shift.pick_up() is :back_on(_) {
+    @recording.presses.push(Press { tick: @shift.ticks, command: :pick_up })
+  }
 }
 
 pub fn Race.toggle_pause(edit self) {

@@ -24,7 +24,7 @@ pub table Gear | speed: Speed | faster: Gear  | slower: Gear {
   fast_forward | 32           | :fast_forward | :forward
 }
 
-pub type Command = left | right | center | gear_up | gear_down | brake
+pub type Command = left | right | center | gear_up | gear_down | brake | pick_up
 
 pub Command is Json
 
@@ -38,6 +38,7 @@ pub fn Controls.apply(edit self, command: Command) {
     :gear_up => @gear = @gear.faster
     :gear_down => @gear = @gear.slower
     :brake => @gear = :stop
+    :pick_up => {}  // The wheel and the lever stay as they are.
   }
 }
 

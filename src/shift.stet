@@ -182,9 +182,9 @@ pub fn Shift.is_wedged(self) -> Bool {
 }
 
 pub fn Shift.apply(edit self, command: Command) {
-  claim identical(self, Shift { ..old self, controls: @controls })
+  claim command is :pick_up or identical(self, Shift { ..old self, controls: @controls })
 
-  @controls.apply(command)
+  if command is :pick_up { _ = @pick_up() } else { @controls.apply(command) }
 }
 
 // Puts the nearest bag in reach back on its own cart, if the string is standing still.

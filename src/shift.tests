@@ -200,10 +200,18 @@ fn fold_angles(train: Train) -> List<F64> {
 
 // Plays each command for its number of ticks, and returns what each cart has spilled. After every
 // tick, it checks that against the rules in NOTES.md, and that each bag fell beside its own cart.
+// After every command, it checks which bags are still down.
 fn checked_spills(take shift: Shift, turns: [(Command, Int)]) -> List<Int> {
   var spilled = List.filled(shift.loads.size, 0), last_fold_tick = -100
   for (command, ticks) in turns {
+    var on_the_ground = shift.loads.map(load => load.spilled)
+    if command is :pick_up and bag_to_take(shift) is some((cart, index)) {
+      on_the_ground[cart].remove(index)
+      spilled[cart] = on_the_ground[cart].size
+    }
+
     shift.apply(command)
+    expect shift.loads.map(load => load.spilled) == on_the_ground
     for _ in 0..ticks {
       (now, was_at, speed) =
         (shift.ticks, shift.train.tractor, shift.controls.gear.next_speed(shift.speed))
@@ -234,6 +242,20 @@ fn checked_spills(take shift: Shift, turns: [(Command, Int)]) -> List<Int> {
   }
 
   shift.spills()
+}
+
+// The cart and the spill that a press of g should take, as the rules say it.
+fn bag_to_take(shift: Shift) -> (Int, Int)? {
+  if shift.speed != 0 or shift.is_over() { return none }
+  var bags = List<(F64, Int, Int)>()
+  for cart in shift.train.carts {
+    for index, place in shift.load_for(cart.gate).spilled {
+      bags.push((shift.meters_to(place), Int(cart.gate), index))
+    }
+  }
+
+  (meters, cart, index) = try bags.min_by(bag => bag)
+  if meters <= 3.0 { (cart, index) } else { none }
 }
 
 fn Shift.spills(self) -> List<Int> { @loads.map(load => load.spilled.size) }
@@ -775,4 +797,33 @@ test "a bag that was picked up can be spilled again, even from a cart that had r
 
   shift.play([:gear_up], 15)
   expect shift.bags() == Bags { spilled: 12 }
+}
+
+// Generated keys seldom stop beside a bag, so this plays whole shifts, and often stops to try.
+test "in any order, g takes just the bag that the rules say, and the spills go on as before" {
+  var rng = random.new(4), pickups = 0
+  for game in 0..200 {
+    var shift = Shift.new(duty_with(1 + game % 4))
+    if game % 5 == 0 {
+      var gates = copy Gate.all[..]
+      rng.shuffle(edit gates)
+      shift = hitched_in_order(gates)
+      shift.put_at(Shift.new(:tonight).train.tail(), 0.0)
+    }
+
+    var turns = List<(Command, Int)>()
+    for _ in 0..30 {
+      controls = Controls { wheel: rng.below(13) - 6, gear: Gear.all[rng.below(5)] }
+      turns += keys_for(controls).map(key => (key, 0))
+      turns += [(:pick_up, rng.below(50)), (:brake, rng.below(8)), (:pick_up, rng.below(2))]
+    }
+
+    _ = checked_spills(shift, turns)
+    for (command, ticks) in turns {
+      if command is :pick_up and bag_to_take(shift) is not none { pickups += 1 }
+      shift.play([command], ticks)
+    }
+  }
+
+  expect pickups > 500
 }

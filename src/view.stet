@@ -15,6 +15,7 @@ const driving_keys: List<(Key, Command)> = [
   (:down, :gear_down),
   (:char(' '), :brake),
   (:char('c'), :center),
+  (:char('g'), :pick_up),
 ]
 
 // This runs again after every key or timer, so it changes the state only inside a handler.
@@ -40,7 +41,7 @@ fn show_race(edit race: Race) {
   ui.canvas((edit frame) => scene.draw(edit frame, race.shift, race.rival?.ghost?.shift))
   panels.dashboard(race)
   ui.label(
-    " ←→ steer  ↑↓ gear  Space brake  c center  p pause  r restart  m menu  q quit",
+    " ←→ steer  ↑↓ gear  Space stop  c center  g bag  p pause  r redo  m menu  q quit",
     style: muted,
   )
 

@@ -13,6 +13,7 @@ with Fs, Disk, FileInfo, FileControl = FakeDisk.new(), Log = FakeLog.new()
 const up = "\x1b[A"
 const down = "\x1b[B"
 const left = "\x1b[D"
+const right = "\x1b[C"
 
 type Game { app: App, session: ui.Session }
 
@@ -72,11 +73,12 @@ test "a fold is warned of, and then spills bags and jackknifes" {
 
 table key_for(command: Command) -> Str {
   :left      => left
-  :right     => "\x1b[C"
+  :right     => right
   :gear_up   => up
   :gear_down => down
   :brake     => " "
   :center    => "c"
+  :pick_up   => "g"
 }
 
 // Types what a driver pressed, each key at its tick, and returns the last screen.
@@ -466,4 +468,78 @@ test "Red-eye's ghost is saved with the other four, and hitches its own carts, n
   ghost = game.app.race?.rival?.ghost?.shift else panic("the ghost drives")
   expect ghost.hitching_order == [:b, :a, :d, :c] and ghost.loads == won.shift.loads
   expect game.shift().hitching_order == [:a] and game.shift().waiting == yard.stands[1..]
+}
+
+// Starts a shift, turns the wheel with these keys, and reverses until the string jackknifes.
+fn Game.jackknifed(keys: Str = "1" + right.repeat(6)) -> Game {
+  var game = Game.new("{keys}{down}")
+  while game.shift().news is none { game.app.advance() }
+  expect game.screen().contains("Jackknifed!")
+  game
+}
+
+test "g picks up a bag in reach, which the report counts as aboard" {
+  var game = Game.jackknifed()
+  expect game.screen().contains("10 aboard  2 spilled")
+  screen = game.play("g")
+  expect screen.contains("11 aboard  1 spilled") and screen.contains("STOP  L──────┼─────●R")
+  expect game.play("g").contains("11 aboard  1 spilled")
+
+  game.wait_until(900)
+  expect line_with(game.screen(), "Bags") == "Bags 0 1 11"
+}
+
+test "each press of g picks up one bag, even if they come in the same tick" {
+  (keys, aboard) = each(("g", 10), ("gg", 11), ("ggg", 11))
+  var game = Game.jackknifed("2{left}{left}")
+  _ = game.play(keys, ticks: 5)
+  expect game.shift().loads.map(load => load.aboard) == [aboard, 12]
+}
+
+test "g picks up nothing while the string rolls, and doesn't stop it" {
+  var game = Game.jackknifed()
+  _ = game.play(up, ticks: 5)
+  before = game.shift()
+  expect game.play("g").contains("FWD 1") and game.shift() == before
+}
+
+test "g does nothing before the clock starts" {
+  var game = Game.new("{each(1..=5)}")
+  (screen, before) = (game.screen(), game.app)
+  expect game.play("g", ticks: 30) == screen and game.app == before
+}
+
+test "g does nothing in a pause, or once the shift is over" {
+  var game = Game.jackknifed()
+  is_over = each(false, true)
+  if is_over { game.wait_until(900) }
+
+  (screen, before) = (game.screen(), game.app)
+  expect game.play(if is_over { "g" } else { "pgp" }) == screen and game.app == before
+  expect screen.contains("10 aboard  2 spilled")
+}
+
+test "a saved ghost picks up its bag at the tick that I did, and leaves mine alone" {
+  var game = Game.jackknifed()
+  _ = game.play("", ticks: 10)
+  _ = game.play("ggg")
+  picked_at = game.shift().ticks
+  game.wait_until(900)
+  game = game.started_again()
+  best = game.app.records.best(:learner) else panic("the run was saved")
+  expect best.recording.presses[7..] == [Press { tick: picked_at, command: :pick_up }]
+  expect best.result == [Tally { delivery_tick: none, delivered: 0, spilled: 1, aboard: 11 }]
+
+  _ = game.play("1" + right.repeat(6) + down)
+  for (until, aboard) in [(picked_at, 10), (picked_at + 1, 11)] {
+    game.wait_until(until)
+    expect game.app.race?.rival?.ghost?.shift.bags().aboard == aboard
+    expect game.shift().bags().aboard == 10
+  }
+}
+
+test "the line of keys shows them all at 80 by 24" {
+  var game = Game.new("{each(1..=5)}")
+  expect game.screen().lines()[23]
+    == " ←→ steer  ↑↓ gear  Space stop  c center  g bag  p pause  r redo  m menu  q quit"
 }
