@@ -2,6 +2,7 @@
 import ./controls { Command }
 import ./gates { CartCount, Duty, Gate, duty_with }
 import ./ghost { Ghost, Press, Recording }
+import ./pickup { Pickup }
 import ./records { Record, Records }
 import ./shift { Shift }
 
@@ -12,7 +13,15 @@ pub type Pace = waiting | running | paused
 // unless it has old rules.
 pub data Rival { record: Record, ghost: Ghost? }
 
-pub data Race { shift: Shift, recording: Recording, rival: Rival?, pace: Pace = :waiting }
+pub data Race {
+  shift: Shift,
+  recording: Recording,
+  rival: Rival?,
+  pace: Pace = :waiting,
+  // The last try at picking up a bag, and its tick. It's kept apart from the shift's news, which
+  // also carries a delivered cart up its belt.
+  last_pickup: (Size, Pickup)? = none,
+}
 
 // Whether the records have changed since they were last saved.
 pub type Saving = up_to_date | due | failed
@@ -58,7 +67,9 @@ pub fn Race.press(edit self, command: Command) {
 // A press that picks up nothing leaves the shift as it was, so the ghost has no need of it.
 fn Race.pick_up(edit self) {
   if not @is_running() { return }
-  if @shift.pick_up() is :back_on(_) {
+  pickup = @shift.pick_up()
+  @last_pickup = (@shift.ticks, pickup)
+  if pickup is :back_on(_) {
     @recording.presses.push(Press { tick: @shift.ticks, command: :pick_up })
   }
 }

@@ -4,6 +4,7 @@ import extra/tui { Style }
 import ./app { Race }
 import ./controls { Gear, full_lock, ticks_per_second }
 import ./gates { Gate, route }
+import ./pickup { Pickup }
 import ./scenery { badge_style, gate_color }
 import ./shift { News, Shift }
 import ./train { Cart }
@@ -76,7 +77,7 @@ pub fn dashboard(race: Race) {
   (message, style) = match race.pace {
     :waiting => ("Press ↓ to start reversing.", good)
     :paused => ("Paused. Press p to go on.", warning)
-    :running => advice(shift)
+    :running => advice(shift, race.last_pickup)
   }
 
   if shift.duty is :red_eye { waiting_line(shift.waiting.size) }
@@ -97,7 +98,7 @@ fn waiting_line(count: Size) {
 }
 
 // Returns the most urgent thing to tell the driver.
-fn advice(shift: Shift) -> (Text, Style) {
+fn advice(shift: Shift, last_pickup: (Size, Pickup)? = none) -> (Text, Style) {
   gate = match shift.status() {
     :finished => return ("Every cart is in.", good)
     :missed(missed) => return ("The {missed.city} flight has closed.", alarm)
@@ -106,7 +107,7 @@ fn advice(shift: Shift) -> (Text, Style) {
 
   if shift.is_wedged() { return ("Wedged! Press r to restart.", alarm) }
   if hitching_advice(shift) is some(message) { return message }
-  if shift.news is some((tick, news)) and shift.ticks - tick < news_ticks { return headline(news) }
+  if recent_news(shift, last_pickup) is some(message) { return message }
   if shift.train.has_fold(:sharp) { return ("Sharp fold! Bags will spill.", alarm) }
   last = shift.cart_to_deliver()
   match last.map(cart => yard.fit(cart)) else :outside {
@@ -136,6 +137,26 @@ fn hitching_advice(shift: Shift) -> (Text, Style)? {
   is_in_a_bay =
     Gate.all.any(gate => yard.fit(Cart { gate, pose: shift.train.tail() }) is not :outside)
   if is_in_a_bay { ("Hitch the rest first.", warning) } else { none }
+}
+
+// Returns the later of the two. A key is pressed before its tick is played, so a tie goes to the
+// shift's news.
+fn recent_news(shift: Shift, last_pickup: (Size, Pickup)?) -> (Text, Style)? {
+  var latest = shift.news.map(((tick, news)) => (tick, headline(news)))
+  if last_pickup is some((tick, pickup)) and (latest is not some((other, _)) or tick > other) {
+    latest = (tick, answer(pickup))
+  }
+
+  (since, message) = try latest
+  if shift.ticks - since < news_ticks { message } else { none }
+}
+
+fn answer(pickup: Pickup) -> (Text, Style) {
+  match pickup {
+    :back_on(gate) => ("A bag is back on cart {gate.letter}.", good)
+    :rolling => ("Stop before picking up a bag.", warning)
+    :no_bag => ("No bag to pick up.", warning)
+  }
 }
 
 fn headline(news: News) -> (Text, Style) {

@@ -158,3 +158,15 @@ test "a player is told to restart just when the string will never move again" {
 
   expect wedged_games > 0
 }
+
+test "the answer to g names its cart, and gives way to what a bump's news gives way to" {
+  towing = drive_red_eye(plan_badc[..2]).shift
+  expect advice(towing, (towing.ticks, :back_on(:b))).0 == "A bag is back on cart B."
+
+  var parked = drive_red_eye(plan_badc[..2])
+  parked.park_in(:a)
+  expect advice(parked.shift, (parked.shift.ticks, :no_bag)).0 == "Hitch the rest first."
+
+  wedged = wedged_shift()
+  expect advice(wedged, (wedged.ticks, :no_bag)).0 == "Wedged! Press r to restart."
+}

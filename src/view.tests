@@ -483,7 +483,10 @@ test "g picks up a bag in reach, which the report counts as aboard" {
   expect game.screen().contains("10 aboard  2 spilled")
   screen = game.play("g")
   expect screen.contains("11 aboard  1 spilled") and screen.contains("STOP  L──────┼─────●R")
-  expect game.play("g").contains("11 aboard  1 spilled")
+  expect screen.contains("A bag is back on cart A.")
+
+  again = game.play("g")
+  expect again.contains("No bag to pick up.") and again.contains("11 aboard  1 spilled")
 
   game.wait_until(900)
   expect line_with(game.screen(), "Bags") == "Bags 0 1 11"
@@ -500,7 +503,9 @@ test "g picks up nothing while the string rolls, and doesn't stop it" {
   var game = Game.jackknifed()
   _ = game.play(up, ticks: 5)
   before = game.shift()
-  expect game.play("g").contains("FWD 1") and game.shift() == before
+  screen = game.play("g")
+  expect screen.contains("Stop before picking up a bag.") and screen.contains("FWD 1")
+  expect game.shift() == before
 }
 
 test "g does nothing before the clock starts" {
@@ -542,4 +547,37 @@ test "the line of keys shows them all at 80 by 24" {
   var game = Game.new("{each(1..=5)}")
   expect game.screen().lines()[23]
     == " ←→ steer  ↑↓ gear  Space stop  c center  g bag  p pause  r redo  m menu  q quit"
+}
+
+test "the answer to g stays for two seconds" {
+  (keys, message) = each(("g", "A bag is back on cart A."), ("gg", "No bag to pick up."))
+  var game = Game.jackknifed()
+  expect game.play(keys, ticks: 39).contains(message)
+  expect game.play("", ticks: 1).contains("Sharp fold!")
+}
+
+test "a bump replaces the answer to g, even in the same tick" {
+  var game = Game.jackknifed()
+  bump_tick = game.shift().ticks - 1
+  _ = game.play("r" + right.repeat(6) + down)
+  game.wait_until(bump_tick)
+  expect game.play("g").contains("Stop before picking up a bag.")
+  expect game.play("", ticks: 1).contains("Jackknifed!")
+}
+
+test "g doesn't take a delivered cart off its belt" {
+  driver = drive_shift(:day_shift)
+  delivered_at = driver.shift.load_for(:b).delivery_tick else panic("the driver won")
+  presses = driver.recording.presses.filter(press => press.tick <= delivered_at)
+  var game = Game.new("2")
+  for press in presses {
+    game.wait_until(press.tick)
+    _ = game.play(key_for(press.command))
+  }
+
+  game.wait_until(delivered_at + 1)
+  before = game.screen()
+  after = game.play("g")
+  expect before.contains("Cart B is on the Bogota belt!") and after.contains("No bag to pick up.")
+  expect after.lines()[..22] == before.lines()[..22]
 }
