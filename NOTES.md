@@ -74,8 +74,8 @@ None.
 - The dashboard's answer to g ranks with the news of a bump, and the later of the two is shown. So
   "Wedged!" and Red-eye's advice on hitching come before it, though the bag is still picked up.
 - Every bag in reach is white, even while the string rolls or the game is paused, but none is once the
-  shift is over. A white bag shows over other bags and a ghost's letter. Like any bag, it's hidden by
-  what's drawn solid and by a truck's name.
+  shift is over. A white bag shows over other bags, a ghost's letter and a name that sticks out of its
+  truck. Like any bag, it's hidden by what's drawn solid, which includes drawbars and the bays' lines.
 - A ghost picks up its own bags, never mine. A g that picks up nothing isn't saved with it.
 
 ## Red-eye

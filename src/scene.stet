@@ -2,7 +2,8 @@
 import extra/tui { Color, Frame, Style }
 import ./dots { Dots, Ink }
 import ./gates { Gate, route }
-import ./geometry { Pose }
+import ./geometry { Point, Pose }
+import ./pickup { bags_in_reach }
 import ./scenery { asphalt, badge_style, gate_color, idle_paint, wall_columns, wall_rows }
 import ./shift { Shift }
 import ./traffic { Truck }
@@ -53,6 +54,13 @@ pub fn draw(edit frame: Frame, shift: Shift, ghost: Shift?) {
 
   // A truck's name can be wider than the truck, and the ghost's letters mustn't break into it.
   for truck in shift.traffic.trucks { label_truck(edit dots, truck) }
+
+  // These come last, so that no other bag or letter hides them.
+  if not shift.is_over() {
+    for bag in bags_in_reach(shift.train.tractor, shift.loads) {
+      draw_bag(edit dots, bag.place, ready)
+    }
+  }
 
   picture = scenery.with_building(dots)
   frame.put_frame((frame.columns - picture.columns) / 2, (frame.rows - picture.rows) / 2, picture)
@@ -153,11 +161,12 @@ fn label_truck(edit dots: Dots, truck: Truck) {
 
 fn draw_spills(edit dots: Dots, shift: Shift) {
   for gate in route(shift.duty) {
-    style = Style { color: gate_color(gate), background: asphalt }
-    for place in shift.load_for(gate).spilled {
-      if not dots.is_solid_at(place) { dots.label(place, "▪", style) }
-    }
+    for place in shift.load_for(gate).spilled { draw_bag(edit dots, place, gate_color(gate)) }
   }
+}
+
+fn draw_bag(edit dots: Dots, place: Point, color: Color) {
+  if not dots.is_solid_at(place) { dots.label(place, "▪", Style { color, background: asphalt }) }
 }
 
 table hitch_color(fold: Fold) -> Color {

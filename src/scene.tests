@@ -1,7 +1,7 @@
+import random
 import ./controls { Command, Controls, Gear, Wheel }
 import ./driver { drive_red_eye, keys_for, plan_badc, plan_bacd, plan_cabd, swerve }
-import ./gates { Duty }
-import ./geometry { Point }
+import ./gates { Duty, duty_with }
 import ./ghost { Ghost }
 
 // Returns all that's drawn in one color.
@@ -187,4 +187,73 @@ test "a ghost's letter doesn't break into the name of a truck beside it" {
   var frame = Frame.new((80, 20))
   draw(edit frame, drive_red_eye(plan_cabd).shift, drive_red_eye(plan_bacd[..3]).shift)
   expect frame.text().contains("fuel")
+}
+
+fn jackknifed(turn: Command) -> Shift {
+  Shift.new(:learner).after(List.filled(6, turn) + [:gear_down], 80)
+}
+
+test "a bag in reach is white, even while the string rolls, until it's picked up or the shift ends" {
+  stopped = jackknifed(:right)
+  expect drawn_in(stopped, ready) == "▪" and drawn_in(stopped.after([:gear_up], 5), ready) == "▪"
+  expect drawn_in(stopped.after([:pick_up], 0), ready) == ""
+  expect drawn_in(stopped.after([], 900), ready) == ""
+}
+
+test "bags that are out of reach keep their cart's color" {
+  shift = jackknifed(:left)
+  expect drawn_in(shift, ready) == "" and drawn_in(shift, gate_color(:a)).contains("▪")
+}
+
+// The cells of an 80 by 24 screen that show a white bag.
+fn white_bags(shift: Shift, ghost: Shift?) -> Set<(Int, Int)> {
+  var frame = Frame.new((76, 20)), found = Set<(Int, Int)>()
+  draw(edit frame, shift, ghost)
+  for row, runs in frame.runs() {
+    cells = runs.flat_map(run => run.text.char_list().map(glyph => (glyph, run.style.color)))
+    for column, cell in cells {
+      if cell == ('▪', ready) { found.add((column - wall_columns, row - wall_rows)) }
+    }
+  }
+
+  found
+}
+
+// The cells of the bags that g takes if it's pressed over and over, unless they're under something.
+fn uncovered_pickups(take shift: Shift) -> Set<(Int, Int)> {
+  var solid = Dots.new(72, 18, 72.0 / yard.height), found = Set<(Int, Int)>()
+  for gate in Gate.all { scenery.draw_bay(edit solid, gate, idle_paint) }
+  scenery.draw_stacks(edit solid)
+  draw_delivery(edit solid, shift)
+  for truck in shift.traffic.trucks { solid.fill(truck.body(), truck_color) }
+  draw_train(edit solid, shift.train)
+
+  down = shift.loads.flat_map(load => load.spilled)
+  while shift.pick_up() is :back_on(_) {}
+  for place in down.filter(place => not shift.loads.any(load => load.spilled.has(place))) {
+    (column, row) = solid.cell_at(place)
+    if 0 <= column < 72 and 0 <= row < 18 and not solid.is_solid_at(place) {
+      found.add((column, row))
+    }
+  }
+
+  found
+}
+
+// The ghost is the same drive a leg behind, so its letters are often among the bags.
+test "wherever the string stops, the white bags are just those that g takes and nothing solid covers" {
+  var rng = random.new(5), seen = 0
+  for game in 0..80 {
+    var shift = Shift.new(duty_with(1 + game % 4))
+    while not shift.is_over() {
+      ghost = shift
+      keys = keys_for(Controls { wheel: rng.below(13) - 6, gear: Gear.all[rng.below(5)] })
+      shift = shift.after(keys, 1 + rng.below(50)).after([:brake], 11)
+      white = white_bags(shift, ghost)
+      expect white == uncovered_pickups(shift)
+      seen += white.size
+    }
+  }
+
+  expect seen > 500
 }
