@@ -4,6 +4,7 @@ import ./controls { Command, Controls, Gear, full_lock }
 import ./gates { Duty, Gate, duty_with, route }
 import ./geometry { Heading, Point, Pose, point }
 import ./ghost { Press, Recording }
+import ./pickup { bags_in_reach }
 import ./shift { Shift }
 import ./train { Cart, Train }
 import ./yard
@@ -111,6 +112,25 @@ fn Driver.deliver(edit self, gate: Gate) {
     @pull_out(gate)
     @back_in(gate)
   }
+}
+
+// A Learner run that folds until it spills, pulls out, loops back for every bag, and then delivers.
+pub fn drive_back_for_bags() -> Driver {
+  var driver = Driver.new(:learner)
+  while driver.shift.bags().spilled == 0 { driver.hold(:reverse, full_lock) }
+  while driver.shift.train.fold(0) is not :easy { driver.hold(:forward, -full_lock) }
+  driver.drive_to(point(44.0, 14.0))
+  while driver.shift.load_for(:a).spilled.first() is some(place) and not driver.shift.is_over() {
+    if bags_in_reach(driver.shift.train.tractor, driver.shift.loads).is_empty() {
+      driver.steer_toward(place)
+    } else {
+      driver.hold(:stop, driver.shift.controls.wheel)
+      driver.press(:pick_up)
+    }
+  }
+
+  driver.deliver(:a)
+  driver
 }
 
 // A run whose cart enters its bay crooked, and swings straight just before the belt stops it.

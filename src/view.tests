@@ -1,6 +1,8 @@
 // A Session runs the view with no terminal.
 import system { FakeDisk, FakeLog }
-import ./driver { Driver, Errand, drive_red_eye, drive_shift, plan_bacd, plan_badc, plan_cabd }
+import ./driver {
+  Driver, Errand, drive_back_for_bags, drive_red_eye, drive_shift, plan_bacd, plan_badc, plan_cabd,
+}
 import ./gates { Gate }
 import ./ghost { Press, Recording }
 import ./records { BagCount, Record, Tally }
@@ -580,4 +582,26 @@ test "g doesn't take a delivered cart off its belt" {
   after = game.play("g")
   expect before.contains("Cart B is on the Bogota belt!") and after.contains("No bag to pick up.")
   expect after.lines()[..22] == before.lines()[..22]
+}
+
+// The building's windows look like bags, so this leaves out its two rows.
+fn bags_on_ground(shift: Shift) -> Int {
+  var frame = tui.Frame.new((76, 20))
+  scene.draw(edit frame, shift, none)
+  frame.text().lines()[1..19].sum(line => line.count("▪"))
+}
+
+test "a driver who goes back for every spilled bag delivers all twelve, which is the saved score" {
+  driver = drive_back_for_bags()
+  var game = Game.new("1")
+  screen = game.follow(driver)
+  expect line_with(screen, "Bags") == "Bags 12 0 0" and bags_on_ground(game.shift()) == 0
+
+  // Without g, the same drive leaves two behind, and ends with a truck over one of them.
+  presses = driver.recording.presses.filter(press => press.command is not :pick_up)
+  without_g = Recording { duty: :learner, presses }.replay()
+  expect without_g.bags().delivered == 10 and bags_on_ground(without_g) == 1
+
+  game = game.started_again()
+  expect line_with(game.screen(), "Learner").ends_with("1 cart, 12 bags in 0:33.75")
 }
