@@ -4,7 +4,7 @@ import ./gates { CartCount, Duty, Gate, duty_with }
 import ./ghost { Ghost, Press, Recording }
 import ./pickup { Pickup }
 import ./records { Record, Records }
-import ./shift { Shift }
+import ./shift { Shift, has_tried_pickup }
 
 // A shift's clock waits until the driver first selects a gear.
 pub type Pace = waiting | running | paused
@@ -51,6 +51,15 @@ pub fn next_shift(shift: Shift) -> Duty? {
 }
 
 pub fn Race.press(edit self, command: Command) {
+  // Only g moves a bag, and only while the clock runs. At any other time it does nothing at all.
+  claim if command is not :pick_up {
+    identical(@shift.loads, old @shift.loads)
+  } else if (old self).is_running() {
+    has_tried_pickup(old @shift, @shift)
+  } else {
+    identical(self, old self)
+  }
+
   if @pace is :paused or @shift.is_over() { return }
   if command is :pick_up { return @pick_up() }
   before = @shift.controls

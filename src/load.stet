@@ -36,6 +36,8 @@ pub fn Load.spill(edit self, place: Point) {
 // Puts one of the spilled bags back aboard. The rest stay in the order that they fell.
 pub fn Load.pick_up(edit self, index: Size) {
   require @delivery_tick is none, index < @spilled.size
+  claim @aboard == old @aboard + 1 and @delivery_tick is none
+  claim identical(@spilled, (old @spilled)[..index] + (old @spilled)[index + 1..])
 
   @spilled.remove(index)
   @aboard += 1

@@ -3,7 +3,7 @@ import ./controls { Command, Controls, Gear, Speed, full_lock, meters_per_tick, 
 import ./gates { Duty, Gate }
 import ./load { Load }
 import ./movement { Obstacle, attempt, is_clear, obstacle_for }
-import ./pickup { Pickup, nearest_bag }
+import ./pickup { Pickup, can_take_any, is_nearest, nearest_bag }
 import ./traffic { Traffic }
 import ./train { Cart, Train, body, is_on_airfield }
 import ./yard
@@ -182,13 +182,48 @@ pub fn Shift.is_wedged(self) -> Bool {
 }
 
 pub fn Shift.apply(edit self, command: Command) {
-  claim command is :pick_up or identical(self, Shift { ..old self, controls: @controls })
+  claim if command is :pick_up {
+    has_tried_pickup(old self, self)
+  } else {
+    identical(self, Shift { ..old self, controls: @controls })
+  }
 
   if command is :pick_up { _ = @pick_up() } else { @controls.apply(command) }
 }
 
+// The string is stopped in reach of a bag whose cart is undelivered, and no flight is missed.
+spec fn is_pickup_due(shift: Shift) -> Bool {
+  shift.speed == 0 and are_flights_open(shift) and can_take_any(shift.train.tractor, shift.loads)
+}
+
+// One of this cart's own bags, the nearest of all in reach, has left the ground and is aboard it.
+// Nothing else has changed.
+spec fn has_picked_up(before: Shift, after: Shift, cart: Int) -> Bool {
+  identical(after, Shift { ..before, loads: after.loads })
+    and has_cart(before.train.carts, cart)
+    and after.loads[cart].aboard == before.loads[cart].aboard + 1
+    and (every i, load in after.loads { i == cart or identical(load, before.loads[i]) })
+    and any index in 0..before.loads[cart].spilled.size {
+      down = before.loads[cart].spilled
+      is_nearest(before.train.tractor, before.loads, cart, index)
+        and identical(after.loads[cart].spilled, down[..index] + down[index + 1..])
+    }
+}
+
+pub spec fn has_tried_pickup(before: Shift, after: Shift) -> Bool {
+  if is_pickup_due(before) {
+    any cart in 0..before.loads.size { has_picked_up(before, after, cart) }
+  } else {
+    identical(after, before)
+  }
+}
+
 // Puts the nearest bag in reach back on its own cart, if the string is standing still.
 pub fn Shift.pick_up(edit self) -> Pickup {
+  claim has_tried_pickup(old self, self)
+  claim (result is :back_on(_)) == is_pickup_due(old self)
+  claim if result is :back_on(gate) { has_picked_up(old self, self, Int(gate)) }
+
   if @is_over() { return :no_bag }
   if @speed != 0 { return :rolling }
   bag = nearest_bag(@train.tractor, @loads) else return :no_bag
@@ -303,6 +338,11 @@ pub fn Shift.advance(edit self) {
       and not is_delivery_due(old self)
       and not is_hitching_due(old self) {
     has_shaken_loads(old self, self)
+  }
+
+  // No bag gets back on a cart by itself.
+  claim every i, load in @loads {
+    load.aboard <= (old @loads)[i].aboard and load.spilled.size >= (old @loads)[i].spilled.size
   }
 
   // A speed of 0 means that the string really is standing still.
