@@ -1,6 +1,6 @@
 #!/usr/bin/env python3
 """Plays a whole shift of the built program, $PROGRAM, on a very large terminal, with a ghost file
-that has a key press on every tick. Checks that it keeps time, and that it saves the new ghost.
+that steers and presses g on every tick. Checks that it keeps time, and saves the new ghost.
 First it checks that the program refuses a missing folder, under its real limits."""
 import fcntl
 import json
@@ -19,6 +19,7 @@ assert (refused.returncode, refused.stdout) == (1, "") and not os.path.exists("s
 assert '"saves/ghosts.json": no such file or folder' in refused.stderr, refused
 
 presses = [{"tick": tick, "command": ["left", "right"][tick % 2]} for tick in range(6300)]
+presses = [each for press in presses for each in (press, {**press, "command": "pick_up"})]
 busy_ghosts = [{"cart_count": count, "presses": presses} for count in (2, 3, 4)]
 busy_ghosts.append({"shift": "red_eye", "presses": presses})
 with open("ghosts.json", "w") as file:

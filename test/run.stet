@@ -14,5 +14,10 @@ fn main() {
   _ = player.wait_for("Red-eye")
   player.press("5")
   _ = player.wait_for("4 carts still waiting")
+  player.press("m1" + "\x1b[C".repeat(6) + "\x1b[B")
+  _ = player.wait_for("Jackknifed!")
+  player.press("g")
+  _ = player.wait_for("A bag is back on cart A.")
+  _ = player.wait_for("g bag  p pause  r redo  m menu  q quit")
   player.quit()
 }
