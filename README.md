@@ -19,11 +19,16 @@ It needs a terminal of 80 by 24 or more, whose font has Braille. A larger one gi
 | ↑ ↓ | Move the lever through two reverse gears, stop and two forward gears. Tap, don't hold |
 | Space | Brake |
 | c | Center the wheel |
+| g | Pick up a spilled bag, while you're stopped |
 | p or Esc | Pause |
 | r, m, q | Restart the shift, go to the menu, quit |
 
 The faint marks show where each cart will go if you leave the wheel alone, and turn red where it
 would spill. The bay turns white when the cart is inside and lined up, and then you only have to stop.
+
+A spilled bag turns white within three meters of the tractor's middle. Stop there and press g, and the
+nearest goes back on the cart that it fell from, while the clock runs on. Fetch a cart's bags before
+you deliver it, since after that they stay down.
 
 In Red-eye, the fifth shift, you start with a bare tractor and hitch the four carts yourself, in any
 order. Back along a cart's dashed line toward its eye (○), and stop once the cart turns white. No belt
@@ -37,7 +42,8 @@ are still timed against it.
 
 A file from before results were saved still opens, but each of its ghosts takes the result that it now
 drives to, which may be worse than the one you got. The next save writes that, and from then on those
-earlier versions refuse the file. A version from before Red-eye refuses a file that has its ghost.
+earlier versions refuse the file. A version from before Red-eye refuses a file that has its ghost, and
+one from before g refuses a file with a ghost that picks up a bag.
 
 ## What's proved
 - **The string.** Each hitched cart's coupling is four meters from the one that pulls it, to within a
@@ -68,6 +74,11 @@ earlier versions refuse the file. A version from before Red-eye refuses a file t
   folded and a spill is due, or when it's last and the string is stopped short from above first gear's
   forward speed. The 60 degrees, the 0.6 seconds between spills and where the bags land are only
   tested.
+- **Picking up.** While the clock runs, g picks up a bag exactly when the string is standing still and
+  a bag of an undelivered cart lies within three meters of the tractor's middle, give or take a tenth
+  of a millimeter. It takes just one, the nearest, and puts it on its own cart, and nothing else in the
+  shift changes. No other driving key and no tick puts a bag back, and g does nothing before the clock
+  starts, in a pause or after the end. Which bag wins a tie, and which bags are white, are only tested.
 - **Records.** A run's score is its deliveries, their bags and the tick of the last one. Offering a run
   to the records keeps it if it's the first of its shift or has a better score, and otherwise changes
   nothing. So while the game runs, no best run is lost or swapped for a worse one. A run that comes with
@@ -86,12 +97,13 @@ earlier versions refuse the file. A version from before Red-eye refuses a file t
   every gear, if no hitch stopped them going forward.
 - That every shift can be won, by a scripted driver who makes two or three decisions a second, and
   Red-eye with no spills, in the orders B, A, D, C and B, A, C, D.
+- That a driver can go back for spilled bags in Learner, and still deliver all twelve in time.
 - That Red-eye's stands are outside the bays, with 1.5 meters free around each.
-- The screen, the keys and the ghost file. Scripts play the built program to a delivery and to a
-  missed flight.
+- The screen, the keys and the ghost file. Scripts play the built program to a delivery, to a
+  bag that's picked up and to a missed flight.
 
-The tests judge collisions with geometry of their own (src/referee.tests), and count spills against a
-plain model.
+The tests judge collisions with geometry of their own (src/referee.tests), and count spills and pickups
+against a plain model.
 
 ## What's checked at run time
 That coordinates and turns stay in the range that the proofs need, and that a shift's starting place
