@@ -46,46 +46,48 @@ earlier versions refuse the file. A version from before Red-eye refuses a file t
 one from before g refuses a file with a ghost that picks up a bag.
 
 ## What's proved
+The proofs cover what one tick (a twentieth of a second) or one driving key does to a shift, and how
+runs are scored. That the game passes each key and tick on to these rules, and draws what they say,
+is only tested. Within a tenth of a millimeter or a thirtieth of a degree of a limit, a hitching, a
+delivery or a pickup may go either way.
+
 - **The string.** Each hitched cart's coupling is four meters from the one that pulls it, to within a
   millimeter, and the carts are always in the order that they were hitched in. Except in Red-eye,
   that's A, B, C, D. Which way a cart swings is only tested.
-- **Hitching.** While the shift is on, a tick hitches a waiting cart exactly when the string is standing
-  still in reach of one that has room. In reach is within 1.5 meters of its eye and 30 degrees of its
-  way, give or take a tenth of a millimeter or a fiftieth of a degree. The cart goes last and keeps its
-  heading, the lever goes to stop, and no other vehicle of the string, waiting cart or bag moves. Until
-  then a waiting cart stays where it is, with all twelve bags.
+- **Hitching.** While the shift is on, a waiting cart is hitched exactly when it has room and the string
+  is standing still, with its tail within 1.5 meters of the cart's eye and facing the same way to within
+  30 degrees. The cart goes last and keeps its heading, the lever goes to stop, and no other cart or bag
+  moves, nor does the tractor. Until then a waiting cart stays where it is, with all twelve bags.
 - **Bags.** Each cart's twelve bags are always aboard, delivered or spilled, and a shift's totals add
   up. A cart is waiting or hitched until it's delivered, and none of its bags counts as delivered
   before that.
-- **Deliveries.** A tick delivers the last cart exactly when it's standing still, all four of its
-  corners are in its own bay, it's within 15 degrees of straight, tail first, no cart is waiting, and
-  every undelivered cart's flight is open. The shift ends as soon as one of those closes. The claims
-  give the bays' edges and the closing times as plain numbers. Within a tenth of a millimeter of an
-  edge, or a thirtieth of a degree of the limit, it may go either way. A delivery puts all that the
-  cart has aboard on the belt and the lever at stop, and leaves the rest of the string where it is.
+- **Deliveries.** The last cart is delivered exactly when it's standing still, all four of its corners
+  are in its own bay, it's within 15 degrees of straight, tail first, no cart is waiting, and every
+  undelivered cart's flight is open. The shift ends as soon as one of those flights closes. A delivery
+  puts all of the cart's bags that are aboard on the belt, puts the lever at stop, and leaves the rest
+  of the string where it is.
 - **Collisions.** After every tick, the tractor and the carts are inside the walls, and none of them
-  overlaps a stack, a truck, a waiting cart or another. No truck overlaps a waiting cart either. The
-  same goes for each place that the marks show, with the trucks where they'll be by then. This holds
-  because every move, of the string or of a truck, is checked before it's made, and that check is
-  proved to miss no point that's a millimeter inside both things. The drawbars don't count. The sizes
-  of the trucks and stacks, that an open way isn't refused, and that trucks keep clear of each other
-  and of the stacks are only tested.
-- **Spills.** A hitched cart that has bags loses one exactly when it rolls with its own hitch sharply
-  folded and a spill is due, or when it's last and the string is stopped short from above first gear's
-  forward speed. The 60 degrees, the 0.6 seconds between spills and where the bags land are only
-  tested.
+  overlaps a stack, a truck, a waiting cart or each other. No truck overlaps a waiting cart either. The
+  same goes for the drive that the marks predict. Every move is checked before it's made, and that check
+  is proved to find any overlap that reaches a millimeter into both things. Drawbars aren't solid. Only
+  tested: the sizes of the trucks and stacks, that an open way isn't refused, and that trucks keep clear
+  of each other and of the stacks.
+- **Spills.** A hitched cart that has bags loses one in just two cases: it's rolling in a sharp fold and
+  it's time for the next spill, or it's the last cart and the string is stopped short from above first
+  gear's forward speed. Only tested: that a sharp fold is one of over 60 degrees at the cart's own
+  hitch, that spills come 0.6 seconds apart, where the bags land, and that they stay there.
 - **Picking up.** While the clock runs, g picks up a bag exactly when the string is standing still and
-  a bag of an undelivered cart lies within three meters of the tractor's middle, give or take a tenth
-  of a millimeter. It takes just one, the nearest, and puts it on its own cart, and nothing else in the
-  shift changes. No other driving key and no tick puts a bag back, and g does nothing before the clock
-  starts, in a pause or after the end. Which bag wins a tie, and which bags are white, are only tested.
-- **Records.** A run's score is its deliveries, their bags and the tick of the last one. Offering a run
-  to the records keeps it if it's the first of its shift or has a better score, and otherwise changes
-  nothing. So while the game runs, no best run is lost or swapped for a worse one. A run that comes with
-  a saved result is scored by it, and has a ghost exactly when replaying its keys gives that result.
-  That each shift is offered when it ends, that its replay gets the result that you did, that the ghost
-  on the screen follows that replay, and that the file keeps the best runs with their results and
-  refuses impossible ones are only tested.
+  a bag of an undelivered cart lies within three meters of the tractor's middle. It takes just one, the
+  nearest, and puts it on its own cart, and nothing else in the shift changes. No other driving key and
+  no tick puts a bag back, and g does nothing while the clock isn't running. Only tested: when the clock
+  starts and pauses, and which bag wins a tie.
+- **Records.** When a run is compared with its shift's best, it takes that place exactly when it's the
+  first run or a better one: more carts delivered, then more bags, then an earlier last delivery. That
+  comparison never loses a best run or makes one worse. A run with a saved result is scored by it, and
+  has a ghost exactly when replaying its keys gives that result. Only tested: that each run is compared
+  when it ends, that nothing else in the game loses a best run, that a replay gets the result that you
+  did, that the ghost on the screen follows it, and that the file keeps the best runs and refuses
+  impossible results.
 
 ## What's only tested
 - How the string steers, that the marks show where it really goes, and when they turn red.
@@ -99,8 +101,8 @@ one from before g refuses a file with a ghost that picks up a bag.
   Red-eye with no spills, in the orders B, A, D, C and B, A, C, D.
 - That a driver can go back for spilled bags in Learner, and still deliver all twelve in time.
 - That Red-eye's stands are outside the bays, with 1.5 meters free around each.
-- The screen, the keys and the ghost file. Scripts play the built program to a delivery, to a
-  bag that's picked up and to a missed flight.
+- The screen, including which bags are white, the keys and the ghost file. Scripts play the built
+  program to a delivery, to a bag that's picked up and to a missed flight.
 
 The tests judge collisions with geometry of their own (src/referee.tests), and count spills and pickups
 against a plain model.
