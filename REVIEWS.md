@@ -41,3 +41,51 @@ NOTES.md or README.md gives or implies each of these, so I don't count them as b
 5. **Should an old file be backed up before it's converted?** Finishing any shift rewrites a file from
    before results were saved, with whatever its ghosts now score. The game doesn't say so, and earlier
    versions then refuse the file.
+
+## 2027-01-07, a second look: traffic, the marks and the terminal
+
+### What I tried
+- 240,000 random shifts of all five kinds, in tests that I didn't commit, with 0 to 4 carts hitched in
+  Red-eye. I looked for trucks that never clear, wedges on open ground, and overlaps after each leg.
+  Only the first turned up.
+- Whether the red marks can be seen at 80 by 24, in 12,000 short drives.
+- The built game, with a failed save followed by Ctrl-C, four signals or a closed terminal: each saved
+  the run on the way out. So did `kill -9` at the report, after a good save. A save that hit a limit on
+  file size was reported, and kept the old ghosts. Long and odd file names and a byte order mark work.
+- Ctrl-Z stops the clock. Learner's 45 seconds take 45, even at 480 by 130 with a key held. Resizing
+  from 0 by 0 to 2,000 by 500 and a burst of 1,000 keys did no harm.
+
+### Bug: a string that has trapped a truck is stuck for good, and isn't told to restart
+- **Input.** Start Tonight, and set the lever and the wheel at these times on the shift's clock:
+
+  | Second | Lever | Wheel |
+  |-|-|-|
+  | 0 | FWD 2 | centered |
+  | 1 | REV 2 | four left |
+  | 4 | REV 1 | two right |
+  | 6 | REV 2 | five right |
+  | 12 | FWD 1 | one left |
+
+  By second 14 the string is curled round the fuel truck, with 37 aboard and 11 spilled.
+- **Right answer.** Either the truck gets clear, or the dashboard says "Wedged! Press r to restart."
+  NOTES.md says that it does when the string "can't move either way", and README.md that you're told
+  "just when the string is wedged for good".
+- **What it did.** Neither the string nor the truck moves again. The truck honks on the spot, and all
+  13 notches in all four gears get "You hit a truck!" Left alone, the dashboard says "Sharp fold! Bags
+  will spill." Every other truck leaves if you wait, so the player waits, here for 36 seconds, until
+  Dublin closes.
+- **How often.** Rarely: 10 of the 240,000 shifts, in Tonight and Red-eye, against 472 that were rightly
+  called wedged. All ten stayed stuck until a flight closed, one for 88 seconds.
+
+### For the owner to decide
+The five questions above are still open. These three are new.
+1. **Should a bare tractor be able to wedge?** NOTES.md warns only of three or four carts, but 193 of
+   those 472 wedges had fewer. In Red-eye, drive four left in REV 1 for 4 seconds, four right in FWD 2
+   for 2, five left in FWD 2 for 3, six right in FWD 1 for 2, six right in REV 2 for 6, and then four
+   right in FWD 1. The tractor jams between cart B and the wall, and is rightly told to restart.
+2. **Should a red mark show through the string?** The warning of a hard bump is at the last cart's
+   mark, which going forward can lie under the vehicles ahead. At 80 by 24, start Day shift and press ↑
+   twice. A bag spills 15 ticks later, and red shows for only three of them. In the random drives, no red
+   showed for 1.6% of the time that a spill lay ahead.
+3. **Should Esc always pause?** If another key follows within about a twentieth of a second, as → did
+   at 40 ms, the game doesn't pause and the string rolls on.
