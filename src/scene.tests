@@ -2,7 +2,9 @@ import random
 import ./controls { Command, Controls, Gear, Wheel }
 import ./driver { drive_red_eye, keys_for, plan_badc, plan_bacd, plan_cabd, swerve }
 import ./gates { Duty, duty_with }
+import ./geometry { east, point }
 import ./ghost { Ghost }
+import ./shift { with_bag_at, with_tractor_at }
 
 // Returns all that's drawn in one color.
 fn drawn_in(shift: Shift, color: Color, ghost: Shift? = none) -> Text {
@@ -203,6 +205,18 @@ test "a bag in reach is white, even while the string rolls, until it's picked up
 test "bags that are out of reach keep their cart's color" {
   shift = jackknifed(:left)
   expect drawn_in(shift, ready) == "" and drawn_in(shift, gate_color(:a)).contains("▪")
+}
+
+test "a bag shows on a bay's line, and at the apron's edge if it fell inside the wall" {
+  (fallen, drawn) =
+    each((point(20.0, 22.0), point(20.0, 22.0)), (point(12.0, -0.5), point(12.0, 0.0)))
+  shift = with_bag_at(Shift.new(:learner), :a, fallen)
+  for (meters, color) in [(10.0, gate_color(:a)), (3.1, gate_color(:a)), (2.5, ready)] {
+    middle = fallen + point(0.0, if fallen.y < 0.0 { meters } else { -meters })
+    tractor = Pose { position: middle - point(1.6, 0.0), heading: east }
+    (glyph, style) = cell_showing(drawn, with_tractor_at(shift, tractor))
+    expect glyph == '▪' and style.color == color
+  }
 }
 
 // The cells of an 80 by 24 screen that show a white bag.

@@ -749,11 +749,21 @@ test "no bag is picked up once the flight has closed" {
   expect shift.pick_up() == :no_bag and shift == before
 }
 
+// Returns the shift with one of a cart's bags dropped at this place.
+pub fn with_bag_at(shift: Shift, gate: Gate, place: Point) -> Shift {
+  var loads = shift.loads
+  loads[Int(gate)].spill(place)
+  Shift { ..shift, loads }
+}
+
+// Returns the shift with a straight string behind a tractor that stands here.
+pub fn with_tractor_at(shift: Shift, tractor: Pose) -> Shift {
+  Shift { ..shift, train: Train.new(tractor, shift.train.carts.size) }
+}
+
 // Drops one of a cart's bags at this offset from the tractor's middle.
 fn Shift.drop(edit self, gate: Gate, x: F64, y: F64) {
-  var loads = @loads
-  loads[Int(gate)].spill(body(@train.tractor).center + point(x, y))
-  self = Shift { ..self, loads }
+  self = with_bag_at(self, gate, body(@train.tractor).center + point(x, y))
 }
 
 test "with B and then A hitched, B's bag goes on B from 2.99 meters any way round, but not 3.01" {

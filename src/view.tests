@@ -6,6 +6,7 @@ import ./driver {
 import ./gates { Gate }
 import ./ghost { Press, Recording }
 import ./records { BagCount, Record, Tally }
+import ./scenery { gate_color }
 import ./shift { Shift }
 import ./storage
 import ./yard
@@ -26,9 +27,11 @@ fn Game.new(keys: Str = "4") -> Game {
   game
 }
 
-fn Game.screen(edit self) -> Text {
-  @session.render((edit provider) => with ui.View = edit provider { show(edit @app) }).text()
+fn Game.frame(edit self) -> tui.Frame {
+  @session.render((edit provider) => with ui.View = edit provider { show(edit @app) })
 }
+
+fn Game.screen(edit self) -> Text { @frame().text() }
 
 // Types the keys, lets some ticks pass, and returns the screen.
 fn Game.play(edit self, keys: Str, ticks: Int = 0) -> Text {
@@ -604,4 +607,35 @@ test "a driver who goes back for every spilled bag delivers all twelve, which is
 
   game = game.started_again()
   expect line_with(game.screen(), "Learner").ends_with("1 cart, 12 bags in 0:33.75")
+}
+
+const white: tui.Color = :numbered(231)
+
+// Returns all that's on the screen in one color.
+fn Game.drawn_in(edit self, color: tui.Color) -> Text {
+  @frame()
+    .runs()
+    .flat_map(row => row.filter(run => run.style.color == color))
+    .map(run => run.text)
+    .join("")
+}
+
+fn Game.bags_in(edit self, color: tui.Color) -> Int { @drawn_in(color).count("▪") }
+
+test "a bag in reach is white beside the tractor, and a farther one has its cart's color" {
+  var game = Game.jackknifed("1" + right.repeat(4))
+  expect game.shift().bags().spilled == 2
+  expect game.bags_in(white) == 1 and game.bags_in(gate_color(:a)) == 1
+
+  _ = game.play("g")
+  expect game.bags_in(white) == 0 and game.bags_in(gate_color(:a)) == 1
+}
+
+test "bags in reach are white by a drawbar or under a cart, until g has taken them" {
+  var game = Game.jackknifed(each("2{left}{left}", "3{left}", "4{right}{right}"))
+  expect game.shift().bags().spilled == 3
+  for count in [2, 1, 0] {
+    expect game.bags_in(white) == count
+    _ = game.play("g")
+  }
 }
