@@ -4,7 +4,7 @@ import ./driver { drive_red_eye, keys_for, plan_badc, plan_bacd, plan_cabd, swer
 import ./gates { Duty, duty_with }
 import ./geometry { east, point }
 import ./ghost { Ghost }
-import ./shift { with_bag_at, with_tractor_at }
+import ./shift { stopped_dead, with_bag_at, with_tractor_at }
 
 // Returns all that's drawn in one color.
 fn drawn_in(shift: Shift, color: Color, ghost: Shift? = none) -> Text {
@@ -219,55 +219,104 @@ test "a bag shows on a bay's line, and at the apron's edge if it fell inside the
   }
 }
 
-// The cells of an 80 by 24 screen that show a white bag.
-fn white_bags(shift: Shift, ghost: Shift?) -> Set<(Int, Int)> {
-  var frame = Frame.new((76, 20)), found = Set<(Int, Int)>()
+// Draws an apron of this many rows, and returns the color of the bag in each cell that shows one.
+fn bags_shown(shift: Shift, rows: Size, ghost: Shift? = none) -> Map<(Int, Int), Color> {
+  var frame = Frame.new((4 * rows + 4, rows + 2)), found = Map<(Int, Int), Color>()
   draw(edit frame, shift, ghost)
-  for row, runs in frame.runs() {
+  for row, runs in frame.runs()[1..rows + 1] {
     cells = runs.flat_map(run => run.text.char_list().map(glyph => (glyph, run.style.color)))
-    for column, cell in cells {
-      if cell == ('▪', ready) { found.add((column - wall_columns, row - wall_rows)) }
+    for column, (glyph, color) in cells {
+      if glyph == '▪' { found[(column - 2, row)] = color }
     }
   }
 
   found
 }
 
-// The cells of the bags that g takes if it's pressed over and over, unless they're under something.
-fn uncovered_pickups(take shift: Shift) -> Set<(Int, Int)> {
-  var solid = Dots.new(72, 18, 72.0 / yard.height), found = Set<(Int, Int)>()
-  for gate in Gate.all { scenery.draw_bay(edit solid, gate, idle_paint) }
-  scenery.draw_stacks(edit solid)
-  draw_delivery(edit solid, shift)
-  for truck in shift.traffic.trucks { solid.fill(truck.body(), truck_color) }
-  draw_train(edit solid, shift.train)
+// The apron's cell that's nearest to a place.
+fn cell_for(place: Point, rows: Size) -> (Int, Int) {
+  (
+    (place.x / 52.0 * F64(4 * rows)).floor().to_int_clamped(0, 4 * rows - 1),
+    (place.y / 26.0 * F64(rows)).floor().to_int_clamped(0, rows - 1),
+  )
+}
 
-  down = shift.loads.flat_map(load => load.spilled)
-  while shift.pick_up() is :back_on(_) {}
-  for place in down.filter(place => not shift.loads.any(load => load.spilled.has(place))) {
-    (column, row) = solid.cell_at(place)
-    if 0 <= column < 72 and 0 <= row < 18 and not solid.is_solid_at(place) {
-      found.add((column, row))
+// Where the bags lie that g takes, if the string stops dead and g is pressed over and over.
+fn pickups(shift: Shift) -> List<Point> {
+  var stopped = stopped_dead(shift)
+  while stopped.pick_up() is :back_on(_) {}
+  shift.loads
+    .flat_map(load => load.spilled)
+    .filter(place => not stopped.loads.any(load => load.spilled.has(place)))
+}
+
+// The cells that have some of a vehicle, a truck's name, a drawbar or a stack.
+fn covered_cells(shift: Shift, rows: Size) -> Set<(Int, Int)> {
+  var dots = Dots.new(4 * rows, rows, F64(4 * rows) / 26.0), found = Set<(Int, Int)>()
+  scenery.draw_stacks(edit dots)
+  draw_delivery(edit dots, shift)
+  draw_train(edit dots, shift.train)
+  for cart in shift.waiting { draw_waiting(edit dots, cart, false) }
+  for truck in shift.traffic.trucks {
+    dots.fill(truck.body(), truck_color)
+    label_truck(edit dots, truck)
+  }
+
+  for row, line in dots.to_frame(asphalt).text().lines() {
+    for column, glyph in line.char_list() {
+      if glyph != ' ' { found.add((column, row)) }
     }
   }
 
   found
 }
 
-// The ghost is the same drive a leg behind, so its letters are often among the bags.
-test "wherever the string stops, the white bags are just those that g takes and nothing solid covers" {
-  var rng = random.new(5), seen = 0
-  for game in 0..80 {
-    var shift = Shift.new(duty_with(1 + game % 4))
+// Drives whole shifts at random. After each leg, `check` gets the shift, a ghost, and how many rows
+// the apron is to have, which at 80 by 24 is 18 or 19. The ghost is the same drive a leg behind, so
+// its letters are often in the way.
+fn after_random_legs(games: Int, check: fn(Shift, Shift, Size)) {
+  var rng = random.new(5)
+  for game in 0..games {
+    var shift = if game % 10 == 9 {
+      drive_red_eye(plan_badc[..1 + game / 10 % 5]).shift
+    } else {
+      Shift.new(duty_with(1 + game % 4))
+    }
+
     while not shift.is_over() {
       ghost = shift
       keys = keys_for(Controls { wheel: rng.below(13) - 6, gear: Gear.all[rng.below(5)] })
-      shift = shift.after(keys, 1 + rng.below(50)).after([:brake], 11)
-      white = white_bags(shift, ghost)
-      expect white == uncovered_pickups(shift)
-      seen += white.size
+      shift = shift.after(keys, 1 + rng.below(50))
+      if rng.below(2) == 0 { shift = shift.after([:brake], 11) }
+      check(shift, ghost, if rng.below(2) == 0 { 18 + rng.below(2) } else { 1 + rng.below(40) })
     }
   }
+}
+
+test "at any size, the white bags are just those that g would take if the string stopped" {
+  set_time_limit(120s)
+  var seen = 0
+  after_random_legs(100, (shift, ghost, rows) => {
+    white = Set.of(bags_shown(shift, rows, ghost)
+      .filter_map((cell, color) => if color == ready { some(cell) } else { none }))
+    expect white == Set.of(pickups(shift).map(place => cell_for(place, rows)))
+    seen += white.size
+  })
 
   expect seen > 500
+}
+
+test "at any size, every bag shows unless a vehicle, a drawbar or a stack is in its cell" {
+  set_time_limit(120s)
+  var in_walls = 0
+  after_random_legs(60, (shift, _, rows) => {
+    (shown, covered) = (bags_shown(shift, rows), covered_cells(shift, rows))
+    down = shift.loads.flat_map(load => load.spilled)
+    cells = down.map(place => cell_for(place, rows))
+    expect cells.all(cell => shown.has(cell) or covered.has(cell))
+    expect shown.all((cell, _) => cells.has(cell))
+    in_walls += down.count(place => not (0.0 <= place.x < 52.0 and 0.0 <= place.y < 26.0))
+  })
+
+  expect in_walls > 100
 }

@@ -761,6 +761,8 @@ pub fn with_tractor_at(shift: Shift, tractor: Pose) -> Shift {
   Shift { ..shift, train: Train.new(tractor, shift.train.carts.size) }
 }
 
+pub fn stopped_dead(shift: Shift) -> Shift { Shift { ..shift, speed: 0 } }
+
 // Drops one of a cart's bags at this offset from the tractor's middle.
 fn Shift.drop(edit self, gate: Gate, x: F64, y: F64) {
   self = with_bag_at(self, gate, body(@train.tractor).center + point(x, y))
