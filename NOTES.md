@@ -21,6 +21,7 @@ None.
     tractor.
 12. A bag never ends up on another cart than its own.
 13. A shift in which I never press g goes exactly as it did before there was a g.
+14. While the shift is on, every bag that I could pick up by stopping shows white, and no other does.
 
 ## Other rules
 - The string grows from shift to shift, from one cart to tonight's four, and shrinks within a shift.
@@ -74,8 +75,10 @@ None.
 - The dashboard's answer to g ranks with the news of a bump, and the later of the two is shown. So
   "Wedged!" and Red-eye's advice on hitching come before it, though the bag is still picked up.
 - Every bag in reach is white, even while the string rolls or the game is paused, but none is once the
-  shift is over. A white bag shows over other bags, a ghost's letter and a name that sticks out of its
-  truck. Like any bag, it's hidden by what's drawn solid, which includes drawbars and the bays' lines.
+  shift is over. A white bag shows over whatever shares its cell, and bags in one cell show as one.
+- Any other bag can be hidden by a vehicle, a drawbar, a stack, a truck's name or a ghost's letter, but
+  never by a bay's line. A bag that fell inside the wall is drawn at the nearest place on the apron, and
+  its reach is measured to where it fell.
 - A ghost picks up its own bags, never mine. A g that picks up nothing isn't saved with it.
 
 ## Red-eye

@@ -26,9 +26,9 @@ It needs a terminal of 80 by 24 or more, whose font has Braille. A larger one gi
 The faint marks show where each cart will go if you leave the wheel alone, and turn red where it
 would spill. The bay turns white when the cart is inside and lined up, and then you only have to stop.
 
-A spilled bag turns white within three meters of the tractor's middle. Stop there and press g, and the
-nearest goes back on the cart that it fell from, while the clock runs on. Fetch a cart's bags before
-you deliver it, since after that they stay down.
+A spilled bag turns white within three meters of the tractor's middle, and then shows even under a
+vehicle. Stop there and press g, and the nearest goes back on the cart that it fell from, while the
+clock runs on. Fetch a cart's bags before you deliver it, since after that they stay down.
 
 In Red-eye, the fifth shift, you start with a bare tractor and hitch the four carts yourself, in any
 order. Back along a cart's dashed line toward its eye (○), and stop once the cart turns white. No belt

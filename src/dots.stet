@@ -9,8 +9,8 @@ const blank_braille = 0x2800
 const dot_bits: [[u8; 2]; 4] = [[0x01, 0x08], [0x02, 0x10], [0x04, 0x20], [0x40, 0x80]]
 
 // Faint dots give way to solid ones, since they would otherwise take their color and blur the
-// shape.
-pub data Ink { color: Color, is_faint: Bool = false }
+// shape. Paint looks solid, but it's flat on the ground.
+pub data Ink { color: Color, is_faint: Bool = false, is_paint: Bool = false }
 
 type Cell { bits: u8 = 0, ink: Ink = Ink { color: :usual, is_faint: true } }
 
@@ -39,9 +39,15 @@ pub fn Dots.cell_at(self, place: Point) -> (Int, Int) {
   (x.floor_div(2), y.floor_div(4))
 }
 
-pub fn Dots.is_solid_at(self, place: Point) -> Bool {
+fn Dots.cell_near(self, place: Point) -> (Int, Int) {
   (column, row) = @cell_at(place)
-  0 <= column < @columns and 0 <= row < @rows and not @cells[row * @columns + column].ink.is_faint
+  (column.clamp(0, @columns - 1), row.clamp(0, @rows - 1))
+}
+
+// Returns the ink of the cell that's nearest to a place.
+pub fn Dots.ink_near(self, place: Point) -> Ink {
+  (column, row) = @cell_near(place)
+  @cells[row * @columns + column].ink
 }
 
 // A cell has one color, which is that of the last dot in it.
@@ -72,6 +78,12 @@ pub fn Dots.outline(edit self, shape: Rectangle, ink: Ink) {
 pub fn Dots.label(edit self, place: Point, text: Str, style: Style) {
   (column, row) = @cell_at(place)
   @labels.push(Label { column: column - text.char_count() / 2, row, text, style })
+}
+
+// Writes one character over the dots, in the cell that's nearest to a place.
+pub fn Dots.label_near(edit self, place: Point, glyph: Char, style: Style) {
+  (column, row) = @cell_near(place)
+  @labels.push(Label { column, row, text: "{glyph}", style })
 }
 
 pub fn Dots.fill(edit self, shape: Rectangle, color: Color) { @cover(shape, Ink { color }, 1) }

@@ -55,7 +55,7 @@ pub fn draw(edit frame: Frame, shift: Shift, ghost: Shift?) {
   // A truck's name can be wider than the truck, and the ghost's letters mustn't break into it.
   for truck in shift.traffic.trucks { label_truck(edit dots, truck) }
 
-  // These come last, so that no other bag or letter hides them.
+  // These come last, so that nothing hides them.
   if not shift.is_over() {
     for bag in bags_in_reach(shift.train.tractor, shift.loads) {
       draw_bag(edit dots, bag.place, ready)
@@ -146,7 +146,7 @@ fn draw_ghost(edit dots: Dots, train: Train) {
 
 fn label_ghost(edit dots: Dots, vehicle: Pose, letter: Str) {
   place = body(vehicle).center
-  if not dots.is_solid_at(place) {
+  if dots.ink_near(place).is_faint {
     dots.label(place, letter, Style { color: ghost_ink.color, background: asphalt })
   }
 }
@@ -161,12 +161,16 @@ fn label_truck(edit dots: Dots, truck: Truck) {
 
 fn draw_spills(edit dots: Dots, shift: Shift) {
   for gate in route(shift.duty) {
-    for place in shift.load_for(gate).spilled { draw_bag(edit dots, place, gate_color(gate)) }
+    for place in shift.load_for(gate).spilled {
+      ink = dots.ink_near(place)
+      if ink.is_faint or ink.is_paint { draw_bag(edit dots, place, gate_color(gate)) }
+    }
   }
 }
 
+// One that fell inside the wall is drawn at the edge of the apron.
 fn draw_bag(edit dots: Dots, place: Point, color: Color) {
-  if not dots.is_solid_at(place) { dots.label(place, "▪", Style { color, background: asphalt }) }
+  dots.label_near(place, '▪', Style { color, background: asphalt })
 }
 
 table hitch_color(fold: Fold) -> Color {

@@ -33,7 +33,7 @@ pub fn draw_stacks(edit dots: Dots) {
 pub fn draw_bay(edit dots: Dots, gate: Gate, color: Color) {
   belt = yard.belt(gate)
   for side in [-yard.bay_width / 2.0, yard.bay_width / 2.0] {
-    dots.line(belt.at(0.0, side), belt.at(yard.bay_depth, side), Ink { color })
+    dots.line(belt.at(0.0, side), belt.at(yard.bay_depth, side), Ink { color, is_paint: true })
   }
 }
 
