@@ -639,3 +639,15 @@ test "bags in reach are white by a drawbar or under a cart, until g has taken th
     _ = game.play("g")
   }
 }
+
+test "driving into the wall has a red mark in every frame, just if it's fast enough to spill" {
+  (keys, spills) = each((up, 0), (up + up, 1))
+  var game = Game.new("2{keys}")
+  while game.shift().news is none {
+    expect (game.drawn_in(:numbered(196)).trim() != "") == (spills > 0)
+    game.app.advance()
+  }
+
+  expect game.shift().news is some((at, :bumped(:wall))) and (spills == 0 or at == 14)
+  expect game.shift().loads.map(load => load.spilled.size) == [0, spills]
+}
