@@ -320,3 +320,61 @@ test "at any size, every bag shows unless a vehicle, a drawbar or a stack is in 
 
   expect in_walls > 100
 }
+
+fn cells_in(color: Color, frame: Frame, left: Int, top: Int) -> Map<(Int, Int), Char> {
+  var found = Map<(Int, Int), Char>()
+  for row, runs in frame.runs() {
+    cells = runs.flat_map(run => run.text.char_list().map(glyph => (glyph, run.style.color)))
+    for column, (glyph, ink) in cells {
+      if ink == color and glyph != ' ' { found[(column - left, row - top)] = glyph }
+    }
+  }
+
+  found
+}
+
+// A sharp fold and a last call are red too, so what they'd draw alone doesn't count.
+fn shows_red_mark(shift: Shift, rows: Size, ghost: Shift?) -> Bool {
+  var frame = Frame.new((4 * rows + 4, rows + 2))
+  var unmarked = Dots.new(4 * rows, rows, F64(4 * rows) / 26.0)
+  draw(edit frame, shift, ghost)
+  for gate in Gate.all {
+    scenery.draw_bay(edit unmarked, gate, bay_color(shift, gate))
+  }
+
+  draw_train(edit unmarked, shift.train)
+  other_red = cells_in(danger, unmarked.to_frame(asphalt), 0, 0)
+  cells_in(danger, frame, 2, 1).any((cell, glyph) => other_red.get(cell) != glyph)
+}
+
+// Where each cart that's going to spill or fold sharply has its corners at the end of the marks.
+fn warned_corners(shift: Shift) -> List<Point> {
+  forecast = shift.forecast()
+  var corners = List<Point>()
+  for i, cart in shift.train.carts {
+    spilled = shift.load_for(cart.gate).spilled.size
+    if forecast.any(
+      later => later.load_for(cart.gate).spilled.size > spilled or later.train.fold(i) is :sharp
+    ) {
+      corners.extend(body(forecast[forecast.size - 1].train.carts[i].pose).corners())
+    }
+  }
+
+  corners
+}
+
+test "at any size, some red mark shows just when a spill lies ahead, unless white bags cover it" {
+  set_time_limit(120s)
+  var warnings = 0
+  after_random_legs(100, (shift, ghost, rows) => {
+    (corners, bags) = (warned_corners(shift), bags_shown(shift, rows, ghost))
+    if corners.is_empty() {
+      expect not shows_red_mark(shift, rows, ghost)
+    } else if corners.any(corner => bags.get(cell_for(corner, rows)) != ready) {
+      expect shows_red_mark(shift, rows, ghost)
+      warnings += 1
+    }
+  })
+
+  expect warnings > 500
+}
