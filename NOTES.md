@@ -42,6 +42,9 @@ None.
 - The marks play the next seven meters in advance, trucks and all, and end early at a bump, a hitching,
   a delivery or a flight's closing. While the lever is at stop, they show what first reverse gear would
   do. The tractor has marks of its own only while it's bare.
+- When the marks foresee a spill, some of the red always shows, unless white bags cover it all. Only if
+  none would show is it drawn over what's solid. It spares letters and bags, unless they're all that it
+  lies under, and then takes one cell.
 - In reverse, the hitches between carts are sprung, so a gentle bend holds and a hard one buckles.
 - A hitch's stop is at about 93 degrees. In reverse that's a jackknife. Going forward, the hitch hauls
   its cart round, and only a wall, a stack, a truck, a waiting cart or two vehicles that aren't
@@ -76,9 +79,9 @@ None.
   "Wedged!" and Red-eye's advice on hitching come before it, though the bag is still picked up.
 - Every bag in reach is white, even while the string rolls or the game is paused, but none is once the
   shift is over. A white bag shows over whatever shares its cell, and bags in one cell show as one.
-- Any other bag can be hidden by a vehicle, a drawbar, a stack, a truck's name or a ghost's letter, but
-  never by a bay's line. A bag that fell inside the wall is drawn at the nearest place on the apron, and
-  its reach is measured to where it fell.
+- Any other bag can be hidden by a vehicle, a drawbar, a stack, a truck's name, a ghost's letter or the
+  only red cell of a warning, but never by a bay's line. A bag that fell inside the wall is drawn at the
+  nearest place on the apron, and its reach is measured to where it fell.
 - A ghost picks up its own bags, never mine. A g that picks up nothing isn't saved with it.
 
 ## Red-eye

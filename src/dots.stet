@@ -14,6 +14,11 @@ pub data Ink { color: Color, is_faint: Bool = false, is_paint: Bool = false }
 
 type Cell { bits: u8 = 0, ink: Ink = Ink { color: :usual, is_faint: true } }
 
+fn Cell.text(self) -> Text {
+  glyph = Char.of(blank_braille + u32(@bits)) else panic("Braille has all 256 patterns")
+  if @bits == 0 { " " } else { "{glyph}" }
+}
+
 type Label { column: Int, row: Int, text: Text, style: Style }
 
 pub type Dots {
@@ -103,12 +108,48 @@ fn Dots.cover(edit self, shape: Rectangle, ink: Ink, spacing: Int) {
   }
 }
 
+// Clears the cell that's nearest to a place.
+pub fn Dots.erase_near(edit self, place: Point) {
+  (column, row) = @cell_near(place)
+  @cells[row * @columns + column] = Cell {}
+}
+
+fn Dots.has_label_at(self, index: Size) -> Bool {
+  (column, row) = (index % @columns, index / @columns)
+  @labels.any(label => label.row == row and 0 <= column - label.column < label.text.char_count())
+}
+
+// Makes sure that some of a mark shows, given a picture of it alone. If it's all hidden, it goes
+// over the other dots, and over a label only if there's no other way.
+pub fn Dots.bring_out(edit self, mark: Dots, background: Color) {
+  require mark.columns == @columns, mark.rows == @rows
+
+  var marked = List<Size>()
+  for index, cell in mark.cells {
+    if cell.bits != 0 { marked.push(index) }
+  }
+
+  unlabeled = marked.filter(index => not @has_label_at(index))
+  if unlabeled.any(index => @cells[index].ink == mark.cells[index].ink) { return }
+  for index in if unlabeled.is_empty() { marked.first_items(1) } else { unlabeled } {
+    cell = mark.cells[index]
+    style = Style { color: cell.ink.color, background }
+    @labels.push(Label {
+      column: index % @columns,
+      row: index / @columns,
+      text: cell.text(),
+      style,
+    })
+  }
+}
+
 pub fn Dots.to_frame(self, background: Color) -> Frame {
   var frame = Frame.new((@columns, @rows))
   for index, cell in @cells {
-    glyph = Char.of(blank_braille + u32(cell.bits)) else panic("Braille has all 256 patterns")
-    text: Text = if cell.bits == 0 { " " } else { "{glyph}" }
-    frame.put(index % @columns, index / @columns, text, Style { color: cell.ink.color, background })
+    frame.put(index % @columns, index / @columns, cell.text(), Style {
+      color: cell.ink.color,
+      background,
+    })
   }
 
   for label in @labels { frame.put(label.column, label.row, label.text, label.style) }

@@ -35,3 +35,24 @@ test "shading sets every other dot" {
 
   expect dots.to_frame(:usual).text().trim_end() == "⢕⢕"
 }
+
+// The mark runs along the bottom of three cells, of which the first few are solid, or have a
+// letter.
+fn brought_out(solid_cells: Int, letters: Int) -> Text {
+  ink = Ink { color: :red, is_faint: true }
+  var dots = Dots.new(3, 1, 1.0), mark = Dots.new(3, 1, 1.0)
+  for column in 0..solid_cells { dots.plot(point(F64(2 * column), 0.5), Ink { color: :blue }) }
+  for column in 0..letters { dots.label_near(point(F64(2 * column), 0.5), 'a', Style {}) }
+  dots.line(point(0.5, 3.5), point(5.5, 3.5), ink)
+  mark.line(point(0.5, 3.5), point(5.5, 3.5), ink)
+  dots.bring_out(mark, :usual)
+  dots.to_frame(:usual).text().trim_end()
+}
+
+test brought_out {
+  2, 0 => "⠁⠁⣀"
+  2, 1 => "a⠁⣀"
+  3, 0 => "⣀⣀⣀"
+  3, 1 => "a⣀⣀"
+  0, 3 => "⣀aa"
+}

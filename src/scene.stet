@@ -26,12 +26,16 @@ const approach_meters = 12
 // The apron is twice as wide as it's deep, so it takes four columns for each row.
 const columns_per_row = 4
 
+fn blank_apron(rows: Size) -> Dots {
+  Dots.new(rows * columns_per_row, rows, F64(rows * 4) / yard.height)
+}
+
 // Draws the yard as large as the frame allows, in the middle of it.
 pub fn draw(edit frame: Frame, shift: Shift, ghost: Shift?) {
   rows = min(frame.rows - 2 * wall_rows, (frame.columns - 2 * wall_columns) / columns_per_row)
   if rows < 1 { return }
 
-  var dots = Dots.new(rows * columns_per_row, rows, F64(rows * 4) / yard.height)
+  var dots = blank_apron(rows), red_marks = blank_apron(rows)
   for gate in Gate.all { scenery.draw_bay(edit dots, gate, bay_color(shift, gate)) }
   scenery.draw_stacks(edit dots)
   draw_delivery(edit dots, shift)
@@ -49,17 +53,20 @@ pub fn draw(edit frame: Frame, shift: Shift, ghost: Shift?) {
 
     for cart in shift.waiting { draw_approach(edit dots, cart) }
     if ghost is some(other) and not other.is_over() { draw_ghost(edit dots, other.train) }
-    draw_marks(edit dots, shift)
+    draw_marks(edit dots, edit red_marks, shift)
   }
 
   // A truck's name can be wider than the truck, and the ghost's letters mustn't break into it.
   for truck in shift.traffic.trucks { label_truck(edit dots, truck) }
 
-  // These come last, so that nothing hides them.
+  // Nothing hides a white bag, and only a white bag can hide all the warning of a spill.
   if not shift.is_over() {
     for bag in bags_in_reach(shift.train.tractor, shift.loads) {
       draw_bag(edit dots, bag.place, ready)
+      red_marks.erase_near(bag.place)
     }
+
+    dots.bring_out(red_marks, asphalt)
   }
 
   picture = scenery.with_building(dots)
@@ -109,8 +116,8 @@ fn draw_approach(edit dots: Dots, cart: Cart) {
 }
 
 // Traces the path of each cart's tail, in red where it would spill, and outlines where it ends up.
-// A bare tractor gets the same.
-fn draw_marks(edit dots: Dots, shift: Shift) {
+// A bare tractor gets the same. What's red is drawn in `red_marks` too.
+fn draw_marks(edit dots: Dots, edit red_marks: Dots, shift: Shift) {
   forecast = shift.forecast()
   if shift.train.carts.is_empty() {
     ink = Ink { color: tractor_mark_color, is_faint: true }
@@ -128,11 +135,14 @@ fn draw_marks(edit dots: Dots, shift: Shift) {
     for later in forecast {
       has_spilled = later.load_for(cart.gate).aboard < shift.load_for(cart.gate).aboard
       if has_spilled or later.train.fold(i) is :sharp { ink.color = danger }
-      dots.line(pose.position, later.train.carts[i].pose.position, ink)
-      pose = later.train.carts[i].pose
+      next = later.train.carts[i].pose
+      dots.line(pose.position, next.position, ink)
+      if ink.color == danger { red_marks.line(pose.position, next.position, ink) }
+      pose = next
     }
 
     if not forecast.is_empty() { dots.outline(body(pose), ink) }
+    if ink.color == danger { red_marks.outline(body(pose), ink) }
   }
 }
 

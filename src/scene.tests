@@ -71,8 +71,8 @@ test "whatever is pressed, the marks are red just when a spill or a sharp fold l
   var shift = Shift.new(duty)
   for (gear, wheel, ticks) in legs {
     shift = shift.after(keys_for(Controls { gear, wheel }), Int(ticks) / 4)
-    var dots = Dots.new(104, 26, 4.0)
-    draw_marks(edit dots, shift)
+    var dots = Dots.new(104, 26, 4.0), red_marks = Dots.new(104, 26, 4.0)
+    draw_marks(edit dots, edit red_marks, shift)
     is_red = dots.to_frame(asphalt).runs().any(row => row.any(run => run.style.color == danger))
     forecast = shift.forecast()
     expect is_red == forecast.any(
@@ -252,7 +252,7 @@ fn pickups(shift: Shift) -> List<Point> {
 
 // The cells that have some of a vehicle, a truck's name, a drawbar or a stack.
 fn covered_cells(shift: Shift, rows: Size) -> Set<(Int, Int)> {
-  var dots = Dots.new(4 * rows, rows, F64(4 * rows) / 26.0), found = Set<(Int, Int)>()
+  var dots = blank_apron(rows), found = Set<(Int, Int)>()
   scenery.draw_stacks(edit dots)
   draw_delivery(edit dots, shift)
   draw_train(edit dots, shift.train)
@@ -313,7 +313,13 @@ test "at any size, every bag shows unless a vehicle, a drawbar or a stack is in 
     (shown, covered) = (bags_shown(shift, rows), covered_cells(shift, rows))
     down = shift.loads.flat_map(load => load.spilled)
     cells = down.map(place => cell_for(place, rows))
-    expect cells.all(cell => shown.has(cell) or covered.has(cell))
+
+    // On a tiny apron, a bag may have to give its cell to the only red of a warning.
+    expect cells.all(
+      cell => shown.has(cell)
+        or covered.has(cell)
+        or (rows < 18 and red_mark_cells(shift, rows, none) == [cell])
+    )
     expect shown.all((cell, _) => cells.has(cell))
     in_walls += down.count(place => not (0.0 <= place.x < 52.0 and 0.0 <= place.y < 26.0))
   })
@@ -321,30 +327,35 @@ test "at any size, every bag shows unless a vehicle, a drawbar or a stack is in 
   expect in_walls > 100
 }
 
-fn cells_in(color: Color, frame: Frame, left: Int, top: Int) -> Map<(Int, Int), Char> {
+fn red_cells(frame: Frame, left: Int = 0, top: Int = 0) -> Map<(Int, Int), Char> {
   var found = Map<(Int, Int), Char>()
   for row, runs in frame.runs() {
     cells = runs.flat_map(run => run.text.char_list().map(glyph => (glyph, run.style.color)))
-    for column, (glyph, ink) in cells {
-      if ink == color and glyph != ' ' { found[(column - left, row - top)] = glyph }
+    for column, (glyph, color) in cells {
+      if color == danger and glyph != ' ' { found[(column - left, row - top)] = glyph }
     }
   }
 
   found
 }
 
-// A sharp fold and a last call are red too, so what they'd draw alone doesn't count.
-fn shows_red_mark(shift: Shift, rows: Size, ghost: Shift?) -> Bool {
+// A sharp fold and a last call are red too, so what they'd draw alone doesn't count, unless the
+// mark has the very same dots there.
+fn red_mark_cells(shift: Shift, rows: Size, ghost: Shift?) -> List<(Int, Int)> {
   var frame = Frame.new((4 * rows + 4, rows + 2))
-  var unmarked = Dots.new(4 * rows, rows, F64(4 * rows) / 26.0)
   draw(edit frame, shift, ghost)
+
+  var unmarked = blank_apron(rows), marks = blank_apron(rows), red_marks = blank_apron(rows)
   for gate in Gate.all {
     scenery.draw_bay(edit unmarked, gate, bay_color(shift, gate))
   }
 
   draw_train(edit unmarked, shift.train)
-  other_red = cells_in(danger, unmarked.to_frame(asphalt), 0, 0)
-  cells_in(danger, frame, 2, 1).any((cell, glyph) => other_red.get(cell) != glyph)
+  draw_marks(edit marks, edit red_marks, shift)
+
+  red = red_cells(frame, 2, 1)
+  (other, own) = (red_cells(unmarked.to_frame(asphalt)), red_cells(red_marks.to_frame(asphalt)))
+  red.keys().filter(cell => red.get(cell) != other.get(cell) or red.get(cell) == own.get(cell))
 }
 
 // Where each cart that's going to spill or fold sharply has its corners at the end of the marks.
@@ -369,9 +380,9 @@ test "at any size, some red mark shows just when a spill lies ahead, unless whit
   after_random_legs(100, (shift, ghost, rows) => {
     (corners, bags) = (warned_corners(shift), bags_shown(shift, rows, ghost))
     if corners.is_empty() {
-      expect not shows_red_mark(shift, rows, ghost)
+      expect red_mark_cells(shift, rows, ghost) == []
     } else if corners.any(corner => bags.get(cell_for(corner, rows)) != ready) {
-      expect shows_red_mark(shift, rows, ghost)
+      expect red_mark_cells(shift, rows, ghost) != []
       warnings += 1
     }
   })
