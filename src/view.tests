@@ -1,7 +1,9 @@
 // A Session runs the view with no terminal.
 import system { FakeDisk, FakeLog }
+import ./controls { Controls, Gear, Wheel }
 import ./driver {
-  Driver, Errand, drive_back_for_bags, drive_red_eye, drive_shift, plan_bacd, plan_badc, plan_cabd,
+  Driver, Errand, drive_back_for_bags, drive_red_eye, drive_shift, keys_for, plan_bacd, plan_badc,
+  plan_cabd,
 }
 import ./gates { Gate }
 import ./ghost { Press, Recording }
@@ -650,4 +652,46 @@ test "driving into the wall has a red mark in every frame, just if it's fast eno
 
   expect game.shift().news is some((at, :bumped(:wall))) and (spills == 0 or at == 14)
   expect game.shift().loads.map(load => load.spilled.size) == [0, spills]
+}
+
+// Starts Tonight, and sets the lever and the wheel at each of these seconds.
+fn Game.tonight(moves: [(Size, Gear, Wheel)]) -> Game {
+  var game = Game.new("4")
+  for (second, gear, wheel) in moves {
+    game.wait_until(20 * second)
+    _ = game.play(keys_for(Controls { gear, wheel }).map(key => key_for(key)).join(""))
+  }
+
+  game
+}
+
+test "a string that has trapped a truck is called wedged, until its flight closes" {
+  var game = Game.tonight([
+    (0, :fast_forward, 0),
+    (1, :fast_reverse, -4),
+    (4, :reverse, 2),
+    (6, :fast_reverse, 5),
+    (12, :forward, -1),
+  ])
+  game.wait_until(260)
+  expect game.shift().news is some((252, :bumped(:truck)))
+  expect game.screen().contains("37 aboard  11 spilled")
+
+  for now in 360..1000 {
+    game.wait_until(now)
+    expect game.screen().contains("Wedged! Press r to restart.")
+  }
+
+  expect game.play("", ticks: 1).contains("The Dublin flight closed")
+  expect not game.play("r{up}", ticks: 1).contains("Wedged!")
+}
+
+test "a string that a truck holds only for a while is never called wedged" {
+  var game = Game.tonight([(0, :fast_reverse, -1), (1, :reverse, -4), (5, :fast_forward, 6)])
+  for now in 100..1000 {
+    game.wait_until(now)
+    expect not game.screen().contains("Wedged!")
+  }
+
+  expect game.shift().news is some((136, :bumped(:truck)))
 }
