@@ -1,8 +1,9 @@
 import random
+import ./app { App }
 import ./controls { Controls, Wheel }
 import ./driver { drive_red_eye, keys_for, plan_badc, swerve }
 import ./gates { duty_with }
-import ./ghost { Ghost }
+import ./ghost { Ghost, Recording }
 import ./train { Train }
 
 test "the advice follows the cart into its bay" {
@@ -121,10 +122,14 @@ fn Shift.can_go_on(self) -> Bool {
   false
 }
 
-fn Shift.has_truck_near(self) -> Bool {
-  @traffic.trucks.any(
-    truck => @train.bodies().any(body => (body.center - truck.pose.position).length() < 5.0)
-  )
+// Whether the string can go on, now or at any tick before the shift ends.
+fn Shift.is_freed_by_waiting(take self) -> Bool {
+  while not @is_over() {
+    if @can_go_on() { return true }
+    @drive_leg(Controls {}, 1)
+  }
+
+  false
 }
 
 // Few games end wedged, so this plays more and longer ones than a generated test would.
@@ -142,8 +147,10 @@ test "a player is told to restart just when the string will never move again" {
     while not shift.is_over() {
       if advice(shift).0.contains("restart") {
         wedged = wedged else shift.train
-      } else if shift.speed == 0 and not shift.has_truck_near() {
-        expect shift.can_go_on()
+      } else if shift.speed == 0 {
+        // The dashboard has five seconds to say so.
+        expect shift.is_freed_by_waiting()
+          or (shift.status() is :under_way(gate) and shift.ticks_left(gate) <= 100)
       }
 
       controls = Controls { wheel: rng.below(13) - 6, gear: Gear.all[rng.below(5)] }
@@ -157,6 +164,90 @@ test "a player is told to restart just when the string will never move again" {
   }
 
   expect wedged_games > 0
+}
+
+// Each of these drives ends with the string held by a truck. In the first it soon leaves, in the
+// next two it can only turn on the spot, and in the last, in Red-eye, it drives to and fro.
+const drives_into_trucks: List<List<(Wheel, Gear, Int)>> = [
+  [(-1, :fast_reverse, 20), (-4, :reverse, 80), (6, :fast_forward, 40)],
+  [
+    (0, :fast_forward, 20),
+    (-4, :fast_reverse, 60),
+    (2, :reverse, 40),
+    (5, :fast_reverse, 120),
+    (-1, :forward, 20),
+  ],
+  [
+    (0, :stop, 190),
+    (6, :fast_reverse, 50),
+    (-3, :fast_reverse, 40),
+    (-4, :fast_reverse, 80),
+    (5, :fast_reverse, 50),
+    (-4, :fast_reverse, 80),
+    (-2, :reverse, 30),
+    (6, :fast_forward, 20),
+  ],
+  [
+    (6, :forward, 70),
+    (-1, :stop, 10),
+    (-4, :fast_reverse, 50),
+    (1, :fast_reverse, 30),
+    (-6, :reverse, 30),
+    (5, :fast_reverse, 80),
+    (2, :fast_reverse, 80),
+    (5, :fast_forward, 70),
+    (6, :fast_forward, 40),
+    (-1, :forward, 40),
+  ],
+]
+
+// Leaves a stopped string alone, and checks the dashboard at every tick. Returns how many ticks it
+// was held for, or none if that was until the shift ended.
+fn checked_wait(shift: Shift) -> Int? {
+  race = Race { shift, recording: Recording { duty: shift.duty }, rival: none, pace: :running }
+  var app = App { race }, was_told = false
+  while app.race is some(now) and now.is_running() {
+    waited = now.shift.ticks - shift.ticks
+    is_told = advice(now.shift).0.contains("restart")
+    expect is_told or not was_told
+    if is_told and not was_told { expect waited <= 100 }
+    was_told = is_told
+
+    // Trying every gear and wheel is slow, so a string that's called wedged is tried less often.
+    if (not is_told or waited % 10 == 0) and now.shift.can_go_on() {
+      expect not is_told
+      return waited
+    }
+
+    app.advance()
+  }
+
+  expect was_told or (app.race?.shift.ticks else 0) - shift.ticks <= 100
+  none
+}
+
+// Hardly any random drive gets held by a truck, so these are known ones with their timing shaken.
+test "a string that a truck holds is told to restart just if no wait will free it" {
+  set_time_limit(120s)
+  var rng = random.new(2), waits = List<Int?>()
+  for i, legs in drives_into_trucks {
+    start = if i < 3 { Shift.new(:tonight) } else { drive_red_eye(plan_badc[..4]).shift }
+    for shake in 0..16 {
+      var shift = copy start
+      for (wheel, gear, ticks) in legs {
+        shift.drive_leg(
+          Controls { wheel, gear },
+          ticks + if shake > 0 { rng.below(3) - 1 } else { 0 },
+        )
+      }
+
+      while shift.speed != 0 { shift.drive_leg(Controls {}, 1) }
+      shift.drive_leg(Controls {}, 0)
+      waits.push(checked_wait(shift))
+    }
+  }
+
+  expect waits.count(wait => wait is none) >= 8 and waits.count(wait => (wait else 0) > 0) >= 8
 }
 
 test "the answer to g names its cart, and gives way to what a bump's news gives way to" {
