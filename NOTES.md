@@ -22,6 +22,7 @@ None.
 12. A bag never ends up on another cart than its own.
 13. A shift in which I never press g goes exactly as it did before there was a g.
 14. While the shift is on, every bag that I could pick up by stopping shows white, and no other does.
+15. I'm told to restart when the string can never move again, and never while it can.
 
 ## Other rules
 - The string grows from shift to shift, from one cart to tonight's four, and shrinks within a shift.
@@ -49,8 +50,11 @@ None.
 - A hitch's stop is at about 93 degrees. In reverse that's a jackknife. Going forward, the hitch hauls
   its cart round, and only a wall, a stack, a truck, a waiting cart or two vehicles that aren't
   hitched to each other stop the string. The bump is named for what the hauled string would hit.
-- A string of three or four carts can be wedged against an obstacle so that it can't move either way.
-  The dashboard then says to restart. It says nothing of a string that can still rock a little.
+- Any string, even a bare tractor, can be wedged so that it can't move either way, against an obstacle
+  or a truck that it has trapped. The dashboard then says to restart, at once and until the shift ends.
+  It says nothing of a string that can still rock a little, or that's going to hitch or deliver a cart.
+- A string is wedged by a truck if it would be held until a flight closes. But a truck that would let go
+  within five seconds is only passing, even if the flight closes first.
 - Trucks never hit the string or a waiting cart. They stop, honk for two seconds and turn back.
   Nothing is random.
 - Trucks come and go through the building, at the ends of their lanes.

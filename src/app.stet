@@ -21,6 +21,8 @@ pub data Race {
   // The last try at picking up a bag, and its tick. It's kept apart from the shift's news, which
   // also carries a delivered cart up its belt.
   last_pickup: (Size, Pickup)? = none,
+  // A wedge is for good, so once it's found it isn't looked for again.
+  is_wedged: Bool = false,
 }
 
 // Whether the records have changed since they were last saved.
@@ -99,6 +101,7 @@ pub fn App.advance(edit self) {
   edit race = @race else return
   if not race.is_running() { return }
   race.shift.advance()
+  race.is_wedged = race.is_wedged or race.shift.is_wedged()
   if edit race.rival is some(rival) and edit rival.ghost is some(ghost) { ghost.advance() }
   if race.shift.is_over() {
     @records.offer(Record.of(race.recording))

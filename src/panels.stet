@@ -77,7 +77,7 @@ pub fn dashboard(race: Race) {
   (message, style) = match race.pace {
     :waiting => ("Press ↓ to start reversing.", good)
     :paused => ("Paused. Press p to go on.", warning)
-    :running => advice(shift, race.last_pickup)
+    :running => advice(race)
   }
 
   if shift.duty is :red_eye { waiting_line(shift.waiting.size) }
@@ -98,16 +98,17 @@ fn waiting_line(count: Size) {
 }
 
 // Returns the most urgent thing to tell the driver.
-fn advice(shift: Shift, last_pickup: (Size, Pickup)? = none) -> (Text, Style) {
+fn advice(race: Race) -> (Text, Style) {
+  shift = race.shift
   gate = match shift.status() {
     :finished => return ("Every cart is in.", good)
     :missed(missed) => return ("The {missed.city} flight has closed.", alarm)
     :under_way(next) => next
   }
 
-  if shift.is_wedged() { return ("Wedged! Press r to restart.", alarm) }
+  if race.is_wedged { return ("Wedged! Press r to restart.", alarm) }
   if hitching_advice(shift) is some(message) { return message }
-  if recent_news(shift, last_pickup) is some(message) { return message }
+  if recent_news(shift, race.last_pickup) is some(message) { return message }
   if shift.train.has_fold(:sharp) { return ("Sharp fold! Bags will spill.", alarm) }
   last = shift.cart_to_deliver()
   match last.map(cart => yard.fit(cart)) else :outside {

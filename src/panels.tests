@@ -6,11 +6,19 @@ import ./gates { duty_with }
 import ./ghost { Ghost, Recording }
 import ./train { Train }
 
+fn race_at(shift: Shift) -> Race {
+  Race { shift, recording: Recording { duty: shift.duty }, rival: none, pace: :running }
+}
+
+fn advice_for(shift: Shift, last_pickup: (Size, Pickup)? = none) -> (Text, Style) {
+  advice(Race { ..race_at(shift), last_pickup, is_wedged: shift.is_wedged() })
+}
+
 test "the advice follows the cart into its bay" {
   var ghost = Ghost.new(swerve()), messages = List<Text>()
   while not ghost.shift.is_over() {
     ghost.advance()
-    messages.push(advice(ghost.shift).0)
+    messages.push(advice_for(ghost.shift).0)
   }
 
   messages.dedup()
@@ -27,7 +35,7 @@ test "the advice follows the tractor to a waiting cart" {
   var ghost = Ghost.new(drive_red_eye(plan_badc[..1]).recording), messages = List<Text>()
   for _ in 0..300 {
     ghost.advance()
-    messages.push(advice(ghost.shift).0)
+    messages.push(advice_for(ghost.shift).0)
   }
 
   messages.dedup()
@@ -53,10 +61,10 @@ test "a cart that a truck keeps from being hitched is said to wait, even just af
 
   shift.drive_leg(Controls {}, 10)
   expect shift.news is some((tick, :bumped(_))) and shift.ticks - tick < news_ticks
-  expect shift.waiting.size == 4 and advice(shift).0 == "Something is in cart B's way."
+  expect shift.waiting.size == 4 and advice_for(shift).0 == "Something is in cart B's way."
 
   shift.drive_leg(Controls {}, 25)
-  expect advice(shift).0 == "Cart B is hitched."
+  expect advice_for(shift).0 == "Cart B is hitched."
 }
 
 test "a string that's folded up in the middle of the apron pulls forward out of it" {
@@ -65,7 +73,7 @@ test "a string that's folded up in the middle of the apron pulls forward out of 
   shift.drive_leg(Controls { wheel: -6, gear: :reverse }, 120)
   shift.drive_leg(Controls { wheel: 6, gear: :reverse }, 60)
   expect shift.speed == 0 and shift.bags().aboard == 18 and shift.bags().spilled == 18
-  expect not advice(shift).0.contains("restart")
+  expect not advice_for(shift).0.contains("restart")
 
   shift.drive_leg(Controls { gear: :forward }, 0)
   folded = shift
@@ -105,7 +113,7 @@ test "a string that can't go either way is called wedged, and not sent the other
   before = shift.train
   shift.drive_leg(Controls { gear: each(Gear.forward, :reverse) }, each(5, 100))
   expect shift.train == before
-  expect advice(shift).0 == "Wedged! Press r to restart."
+  expect advice_for(shift).0 == "Wedged! Press r to restart."
 }
 
 // Whether any gear and wheel get the string moving, or a cart is about to be delivered or
@@ -145,7 +153,7 @@ test "a player is told to restart just when the string will never move again" {
 
     var wedged: Train? = none
     while not shift.is_over() {
-      if advice(shift).0.contains("restart") {
+      if advice_for(shift).0.contains("restart") {
         wedged = wedged else shift.train
       } else if shift.speed == 0 {
         // The dashboard has five seconds to say so.
@@ -204,11 +212,10 @@ const drives_into_trucks: List<List<(Wheel, Gear, Int)>> = [
 // Leaves a stopped string alone, and checks the dashboard at every tick. Returns how many ticks it
 // was held for, or none if that was until the shift ended.
 fn checked_wait(shift: Shift) -> Int? {
-  race = Race { shift, recording: Recording { duty: shift.duty }, rival: none, pace: :running }
-  var app = App { race }, was_told = false
+  var app = App { race: race_at(shift) }, was_told = false
   while app.race is some(now) and now.is_running() {
     waited = now.shift.ticks - shift.ticks
-    is_told = advice(now.shift).0.contains("restart")
+    is_told = advice(now).0.contains("restart")
     expect is_told or not was_told
     if is_told and not was_told { expect waited <= 100 }
     was_told = is_told
@@ -232,7 +239,7 @@ test "a string that a truck holds is told to restart just if no wait will free i
   var rng = random.new(2), waits = List<Int?>()
   for i, legs in drives_into_trucks {
     start = if i < 3 { Shift.new(:tonight) } else { drive_red_eye(plan_badc[..4]).shift }
-    for shake in 0..16 {
+    for shake in 0..30 {
       var shift = copy start
       for (wheel, gear, ticks) in legs {
         shift.drive_leg(
@@ -250,14 +257,28 @@ test "a string that a truck holds is told to restart just if no wait will free i
   expect waits.count(wait => wait is none) >= 8 and waits.count(wait => (wait else 0) > 0) >= 8
 }
 
+test "a bare tractor can be wedged too" {
+  var shift = Shift.new(:red_eye)
+  legs: List<(Wheel, Gear, Int)> = [
+    (-4, :reverse, 80),
+    (4, :fast_forward, 40),
+    (-5, :fast_forward, 60),
+    (6, :forward, 40),
+    (6, :fast_reverse, 120),
+    (4, :forward, 60),
+  ]
+  for (wheel, gear, ticks) in legs { shift.drive_leg(Controls { wheel, gear }, ticks) }
+  expect shift.train.carts.is_empty() and advice_for(shift).0 == "Wedged! Press r to restart."
+}
+
 test "the answer to g names its cart, and gives way to what a bump's news gives way to" {
   towing = drive_red_eye(plan_badc[..2]).shift
-  expect advice(towing, (towing.ticks, :back_on(:b))).0 == "A bag is back on cart B."
+  expect advice_for(towing, (towing.ticks, :back_on(:b))).0 == "A bag is back on cart B."
 
   var parked = drive_red_eye(plan_badc[..2])
   parked.park_in(:a)
-  expect advice(parked.shift, (parked.shift.ticks, :no_bag)).0 == "Hitch the rest first."
+  expect advice_for(parked.shift, (parked.shift.ticks, :no_bag)).0 == "Hitch the rest first."
 
   wedged = wedged_shift()
-  expect advice(wedged, (wedged.ticks, :no_bag)).0 == "Wedged! Press r to restart."
+  expect advice_for(wedged, (wedged.ticks, :no_bag)).0 == "Wedged! Press r to restart."
 }

@@ -839,3 +839,12 @@ test "in any order, g takes just the bag that the rules say, and the spills go o
 
   expect pickups > 500
 }
+
+test "a truck that's only passing doesn't wedge the string, even if the flight closes first" {
+  var shift = Shift.new(:tonight)
+  shift.play(keys_for(Controls { wheel: -1, gear: :fast_reverse }), 20)
+  shift.play(keys_for(Controls { wheel: -4, gear: :reverse }), 80)
+  shift.play(keys_for(Controls { wheel: 6, gear: :fast_forward }), 60)
+  expect not shift.has_way_on(shift.traffic)
+  expect not Shift { ..shift, ticks: each(160, 999) }.is_wedged()
+}
