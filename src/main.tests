@@ -2,6 +2,7 @@
 import sockets { FakeSignals }
 import system { FakeDisk, FakeEnv, FakeLog, FakeStdin, FakeStdout }
 import unix { FakeTerminal }
+import extra/tui
 
 with Env = FakeEnv.new(),
   Fs, Disk, FileInfo, FileControl = FakeDisk.new(),
@@ -96,4 +97,27 @@ test "a damaged file stops the game before it starts" {
   Fs.files["ghosts.json"] = copy contents.bytes
   expect main() == 1 and Log.lines.any(line => line.contains("can't read the ghosts"))
   expect Fs.files["ghosts.json"] == contents
+}
+
+// Types each of these at its time in milliseconds, and then Ctrl-C. Returns the exit code and the
+// last screen.
+fn played(typing: [(Int, Text)]) -> (u8, Text) {
+  run_as_written()
+  (Stdout.out, Stdin.scheduled) = ([], [])
+  for (at, keys) in typing { Stdin.after(Duration.from_ms(at), keys) }
+  Stdin.after(Duration.from_ms(typing[typing.size - 1].0 + 300), "\x03")
+  code = main()
+
+  var screen = tui.Pane.new(80, 24, 0)
+  _ = screen.push(Stdout.out.cut_bytes("\x1b[?1049l").0)
+  (code, screen.frame(0).text())
+}
+
+test "Esc pauses and goes on, even with an arrow right behind it, and an arrow alone doesn't" {
+  start: List<(Int, Text)> = [(100, "1\x1b[B")]
+  expect played(start + [(300, "\x1b[C")]).1.contains("REV 1 L──────┼●─────R  Back cart A")
+
+  paused = start + [(300, "\x1b\x1b[C")]
+  expect played(paused).1.contains("REV 1 L──────●──────R  Paused. Press p to go on.")
+  expect played(paused + [(600, "\x1b\x1b[C")]).1.contains("REV 1 L──────┼●─────R  Back cart A")
 }
