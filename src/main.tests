@@ -121,3 +121,27 @@ test "Esc pauses and goes on, even with an arrow right behind it, and an arrow a
   expect played(paused).1.contains("REV 1 L──────●──────R  Paused. Press p to go on.")
   expect played(paused + [(600, "\x1b\x1b[C")]).1.contains("REV 1 L──────┼●─────R  Back cart A")
 }
+
+// The exit code, and the dashboard or the menu's chosen row.
+fn outcome(typing: [(Int, Text)]) -> (u8, Text) {
+  (code, screen) = played(typing)
+  (code, screen.lines().filter(line => line.contains("aboard") or line.contains("▶")).join(""))
+}
+
+test "Esc does just what p does, however soon any of the game's keys follows" {
+  set_time_limit(120s)
+  keys: List<Text> = [
+    "\x1b[A", "\x1b[B", "\x1b[C", "\x1b[D", "\x1bOC", " ", "c", "g", "p", "\x1b", "r", "m", "q",
+    "\r", "2",
+  ]
+
+  // It starts at the menu, rolling, or paused.
+  start: Text = each("c", "1\x1b[D\x1b[B", "1\x1b[D\x1b[Bp")
+  for key in keys {
+    expected = outcome([(100, start), (200, "p"), (300, key)])
+    expect outcome([(100, start), (200, "\x1b" + key)]) == expected
+    for gap in [1, 40, 60] {
+      expect outcome([(100, start), (200, "\x1b"), (200 + gap, key)]) == expected
+    }
+  }
+}
