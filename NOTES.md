@@ -35,6 +35,8 @@ None.
 - The clock starts when a gear is first selected. The flights are 50 (D), 60 (C), 50 (B) and 45 (A)
   seconds apart, so time that's saved carries over. In Red-eye they close at 3:00 (C), 3:45 (D),
   4:30 (A) and 5:15 (B).
+- Esc does what p does, however soon another key follows, and that key counts too. So Alt with a key may
+  pause.
 - A cart that's folded past 60 degrees spills a bag every 0.6 seconds while the string rolls, and
   carts that are folded at once spill together. A bump or a jackknife at more than first gear's forward
   speed spills one from the last cart. An empty cart still has to be delivered.

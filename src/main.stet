@@ -32,7 +32,8 @@ fn run_on_screen(edit app: App, file: Path?) -> ui.Ending {
   (ending, received) = terminal.full_screen(time_to_stop, screen => with ScreenIo = screen.io() {
     ui.run(
       edit app,
-      ui.Options { uses_mouse: false },
+      // Otherwise Esc and a quick second key would be read as Alt with that key.
+      ui.Options { uses_mouse: false, uses_alt: false },
       (edit draft, edit provider) => with ui.View = edit provider {
         view.show(edit draft)
         if file is some(path) and draft.saving is :due { save_ghosts(edit draft, path) }

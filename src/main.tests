@@ -122,9 +122,10 @@ test "Esc pauses and goes on, even with an arrow right behind it, and an arrow a
   expect played(paused + [(600, "\x1b\x1b[C")]).1.contains("REV 1 L──────┼●─────R  Back cart A")
 }
 
-// The exit code, and the dashboard or the menu's chosen row.
+// The exit code, and the dashboard or the menu's chosen row, unless q has taken them away.
 fn outcome(typing: [(Int, Text)]) -> (u8, Text) {
   (code, screen) = played(typing)
+  if code == 0 { return (code, "") }
   (code, screen.lines().filter(line => line.contains("aboard") or line.contains("▶")).join(""))
 }
 
@@ -135,13 +136,14 @@ test "Esc does just what p does, however soon any of the game's keys follows" {
     "\r", "2",
   ]
 
-  // It starts at the menu, rolling, or paused.
-  start: Text = each("c", "1\x1b[D\x1b[B", "1\x1b[D\x1b[Bp")
+  // It starts at the menu, rolling, or paused while rolling.
+  rolling: List<(Int, Text)> = [(100, "1\x1b[D\x1b[B")]
+  start: List<(Int, Text)> = each([], rolling, rolling + [(300, "p")])
   for key in keys {
-    expected = outcome([(100, start), (200, "p"), (300, key)])
-    expect outcome([(100, start), (200, "\x1b" + key)]) == expected
+    expected = outcome(start + [(400, "p"), (500, key)])
+    expect outcome(start + [(400, "\x1b" + key)]) == expected
     for gap in [1, 40, 60] {
-      expect outcome([(100, start), (200, "\x1b"), (200 + gap, key)]) == expected
+      expect outcome(start + [(400, "\x1b"), (400 + gap, key)]) == expected
     }
   }
 }

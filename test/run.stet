@@ -10,6 +10,10 @@ fn main() {
   _ = player.wait_for("STOP")
   player.press("\x1b[B")
   _ = player.wait_for("REV 1")
+  player.press("\x1b\x1b[C")
+  _ = player.wait_for("L──────●──────R  Paused.")
+  player.press("\x1b\x1b[C")
+  _ = player.wait_for("REV 1 L──────┼●─────R")
   player.press("m")
   _ = player.wait_for("Red-eye")
   player.press("5")
