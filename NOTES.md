@@ -72,7 +72,8 @@ None.
   cart forward. No time is refused as too quick.
 - A ghost file that can't be read stops the game from starting, and is left alone. Games that share
   a file keep each other's better runs.
-- If the ghost file is a link, it's the folder of its target that has to exist.
+- If the ghost file is a link, it's the folder of its target that has to exist. If that's missing, the
+  reason given is "no such file or folder", at the start or at a save.
 
 ## Picking up bags
 - A bag is in reach within three meters of the middle of the tractor's body, whatever is in between.

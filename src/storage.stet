@@ -94,14 +94,16 @@ fn encode(records: Records) -> List<u8> {
   json.encode(GhostFile { ghosts }).into_bytes()
 }
 
-// A read that finds nothing doesn't say whether the folder is missing too. This fails if it is.
+// For a file that wasn't found, this fails if its folder is missing too.
 fn check_folder(path: Path) {
-  if path.display().ends_with("/") { fail io.error(path, :missing) }
-
-  // A save follows a link, so the folder that matters is its target's.
-  if FileInfo.open_parent(file_details.resolve_link(path), :read) is :failed(reason) {
-    fail io.error(path, reason)
+  // A save follows a link, so the folder that matters is its target's. The program's limits can't
+  // place a link into a missing folder, and so they deny it.
+  target = file_details.resolve_link(path) catch io.Error { reason: :denied, .. } {
+    fail io.error(path, :missing)
   }
+
+  if target.display().ends_with("/") { fail io.error(path, :missing) }
+  if FileInfo.open_parent(target, :read) is :failed(reason) { fail io.error(path, reason) }
 }
 
 pub fn load(path: Path) -> Records {
@@ -115,6 +117,7 @@ pub fn load(path: Path) -> Records {
 
 // Another game may have saved since this one loaded, so the file keeps whichever runs are better.
 pub fn save(path: Path, records: Records) {
+  if io.stat(path) is none { check_folder(path) }
   io.update(path, wait: longest_wait, f: contents => {
     var merged = decode(contents)
     for record in records.all() { merged.offer(record) }
