@@ -9,7 +9,7 @@ race.
     tmp/main                # ghosts last until you quit
     tmp/main ghosts.json    # ghosts are kept in this file
 
-The file may be new, but the game won't start if its folder is missing.
+The file may be new, but the game won't start if its folder is missing, or that of a link's target.
 
 It needs a terminal of 80 by 24 or more, whose font has Braille. A larger one gives a finer picture.
 
@@ -24,7 +24,10 @@ It needs a terminal of 80 by 24 or more, whose font has Braille. A larger one gi
 | r, m, q | Restart the shift, go to the menu, quit |
 
 The faint marks show where each cart will go if you leave the wheel alone, and turn red where it
-would spill. The bay turns white when the cart is inside and lined up, and then you only have to stop.
+would spill. If all the red is under the string, it's drawn on top. The bay turns white when the cart is
+inside and lined up, and then you only have to stop.
+
+A truck in your way will usually leave. If no wait would free you, the dashboard says to restart.
 
 A spilled bag turns white within three meters of the tractor's middle, and then shows even under a
 vehicle. Stop there and press g, and the nearest goes back on the cart that it fell from, while the
@@ -90,10 +93,12 @@ delivery or a pickup may go either way.
   impossible results.
 
 ## What's only tested
-- How the string steers, that the marks show where it really goes, and when they turn red.
+- How the string steers, that the marks show where it really goes, when they turn red, and that some
+  of the red shows.
 - That a hitch never stops the string going forward, so that it pulls out of any fold unless
   something is in its way.
-- That you're told to restart just when the string is wedged for good.
+- That you're told to restart just when the string is wedged for good, even by a truck that it has
+  trapped.
 - That the traffic closes in on the next flight's bay, by that flight's clock.
 - That a ghost repeats its run exactly, and that runs from an earlier version still end as they did, in
   every gear, if no hitch stopped them going forward.
@@ -101,8 +106,9 @@ delivery or a pickup may go either way.
   Red-eye with no spills, in the orders B, A, D, C and B, A, C, D.
 - That a driver can go back for spilled bags in Learner, and still deliver all twelve in time.
 - That Red-eye's stands are outside the bays, with 1.5 meters free around each.
-- The screen, including which bags are white, the keys and the ghost file. Scripts play the built
-  program to a delivery, to a bag that's picked up and to a missed flight.
+- The screen, including which bags show and which are white, the keys and the ghost file. Scripts play
+  the built program to a delivery, to a bag that's picked up and to a missed flight, and start it on
+  links that lead to missing folders.
 
 The tests judge collisions with geometry of their own (src/referee.tests), and count spills and pickups
 against a plain model.

@@ -1,5 +1,7 @@
 # Reviews
 
+Both bugs below are fixed, and the owner has answered all eight questions. NOTES.md has today's rules.
+
 ## 2027-01-07, after picking up bags was added
 
 ### What I tried
