@@ -110,7 +110,7 @@ delivery or a pickup may go either way.
   the built program to a delivery, to a bag that's picked up and to a missed flight, and start it on
   links that lead to missing folders.
 
-The tests judge collisions with geometry of their own (src/referee.tests), and count spills and pickups
+The tests judge collisions with geometry of their own (src/testing/referee.tests), and count spills and pickups
 against a plain model.
 
 ## What's checked at run time

@@ -1,4 +1,4 @@
-import ./driver { drive_shift }
+import ./testing/driver { drive_shift }
 import ./geometry { Pose }
 
 test "the ghost drives just as I did, whatever I press while it does" (

@@ -1,4 +1,4 @@
-import ./referee { meet, outline }
+import ./testing/referee { meet, outline }
 
 test "a right turn from east is toward the south" {
   turned = east.turned(1.0)

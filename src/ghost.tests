@@ -1,6 +1,6 @@
 import random
 import ./controls { Controls, Gear }
-import ./driver { keys_for }
+import ./testing/driver { keys_for }
 import ./gates { duty_with }
 
 // Replays a minute of random driving. Returns where the last cart ends, in millimeters, and what

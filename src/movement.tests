@@ -1,5 +1,5 @@
 import ./geometry { Heading, Pose, point }
-import ./referee { is_crash }
+import ./testing/referee { is_crash }
 
 fn string_at(x: F64, y: F64, heading: Heading) -> Train {
   Train.new(Pose { position: point(x, y), heading }, 2)

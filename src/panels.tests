@@ -1,7 +1,7 @@
 import random
 import ./app { App }
 import ./controls { Controls, Wheel }
-import ./driver { drive_red_eye, keys_for, plan_badc, swerve }
+import ./testing/driver { drive_red_eye, keys_for, plan_badc, swerve }
 import ./gates { duty_with }
 import ./ghost { Ghost, Recording }
 import ./train { Train }

@@ -1,4 +1,4 @@
-import ./driver { drive_shift }
+import ./testing/driver { drive_shift }
 
 test Score.beats {
   Score { carts: 2, bags: 9, tick: 900 }, Score { carts: 1, bags: 12, tick: 100 }  => true

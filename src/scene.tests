@@ -1,6 +1,6 @@
 import random
 import ./controls { Command, Controls, Gear, Wheel }
-import ./driver { drive_red_eye, keys_for, plan_badc, plan_bacd, plan_cabd, swerve }
+import ./testing/driver { drive_red_eye, keys_for, plan_badc, plan_bacd, plan_cabd, swerve }
 import ./gates { Duty, duty_with }
 import ./geometry { east, point }
 import ./ghost { Ghost }

@@ -1,8 +1,8 @@
 import random
-import ./driver { keys_for }
+import ./testing/driver { keys_for }
 import ./gates { CartCount, duty_with }
 import ./geometry { Point, Pose, east, point }
-import ./referee { is_crash, is_near }
+import ./testing/referee { is_crash, is_near }
 
 fn Shift.play(edit self, commands: [Command], ticks: Int) {
   for command in commands { @apply(command) }

@@ -2,7 +2,7 @@ import file_details
 import system { FakeDisk, FakeLog }
 import tasks
 import ./controls { Command }
-import ./driver { drive_shift }
+import ./testing/driver { drive_shift }
 import ./records { Score, result_of }
 
 with Fs, Disk, FileInfo, FileControl = FakeDisk.new(), Log = FakeLog.new()

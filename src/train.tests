@@ -1,7 +1,7 @@
 import ./gates { CartCount }
 import ./geometry { east, point }
 import ./movement { attempt }
-import ./referee { is_crash, is_near }
+import ./testing/referee { is_crash, is_near }
 import ./traffic { Traffic }
 
 fn straight(count: CartCount) -> Train {

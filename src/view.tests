@@ -1,7 +1,7 @@
 // A Session runs the view with no terminal.
 import system { FakeDisk, FakeLog }
 import ./controls { Controls, Gear, Wheel }
-import ./driver {
+import ./testing/driver {
   Driver, Errand, drive_back_for_bags, drive_red_eye, drive_shift, keys_for, plan_bacd, plan_badc,
   plan_cabd,
 }

@@ -1,4 +1,4 @@
-import ./referee { meet, outline }
+import ./testing/referee { meet, outline }
 
 test "every bay and every starting place is clear" {
   expect has_room_for(bay(each(Gate.all)))

@@ -1,9 +1,9 @@
 // Says whether things have run into each other. It has its own measurements and its own geometry,
 // so that it doesn't share a mistake with the game.
-import ./geometry { Point, Pose, east, point }
-import ./movement { Obstacle }
-import ./traffic { Traffic }
-import ./train { Cart, Train }
+import ../geometry { Point, Pose, east, point }
+import ../movement { Obstacle }
+import ../traffic { Traffic }
+import ../train { Cart, Train }
 
 pub type Outline = [Point; 4]
 

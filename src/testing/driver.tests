@@ -1,13 +1,13 @@
 // A driver for tests, who has only a player's means: the keys, and a couple of decisions a second.
 // It shows that the shifts can be won, and supplies whole games to replay.
-import ./controls { Command, Controls, Gear, full_lock }
-import ./gates { Duty, Gate, duty_with, route }
-import ./geometry { Heading, Point, Pose, point }
-import ./ghost { Press, Recording }
-import ./pickup { bags_in_reach }
-import ./shift { Shift }
-import ./train { Cart, Train }
-import ./yard
+import ../controls { Command, Controls, Gear, full_lock }
+import ../gates { Duty, Gate, duty_with, route }
+import ../geometry { Heading, Point, Pose, point }
+import ../ghost { Press, Recording }
+import ../pickup { bags_in_reach }
+import ../shift { Shift }
+import ../train { Cart, Train }
+import ../yard
 
 // `pace` is how many ticks pass between decisions.
 pub data Driver { shift: Shift, pace: Int, recording: Recording }
