@@ -1,5 +1,5 @@
-import ./testing/driver { drive_shift }
 import ./geometry { Pose }
+import ./testing/driver { drive_shift }
 
 test "the ghost drives just as I did, whatever I press while it does" (
   duty: Duty,

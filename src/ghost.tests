@@ -1,16 +1,15 @@
 import random
-import ./controls { Controls, Gear }
-import ./testing/driver { keys_for }
 import ./gates { duty_with }
+import ./testing/legs { keys_for, random_leg }
 
 // Replays a minute of random driving. Returns where the last cart ends, in millimeters, and what
 // each cart has spilled.
 fn end_of_random_run(seed: u8) -> (Int, Int, List<Int>) {
   var rng = random.new(seed), recording = Recording { duty: duty_with(1 + seed % 4) }, tick = 0
   while tick < 1200 {
-    controls = Controls { wheel: rng.below(13) - 6, gear: Gear.all[rng.below(5)] }
-    for command in keys_for(controls) { recording.presses.push(Press { tick, command }) }
-    tick += 1 + rng.below(50)
+    leg = random_leg(edit rng)
+    for command in keys_for(leg.controls) { recording.presses.push(Press { tick, command }) }
+    tick += leg.ticks
   }
 
   shift = recording.replay()

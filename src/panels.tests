@@ -1,9 +1,9 @@
 import random
 import ./app { App }
-import ./controls { Controls, Wheel }
-import ./testing/driver { drive_red_eye, keys_for, plan_badc, swerve }
 import ./gates { duty_with }
 import ./ghost { Ghost, Recording }
+import ./testing/driver { drive_red_eye, plan_badc, swerve }
+import ./testing/legs { Leg, after, after_legs, random_leg }
 import ./train { Train }
 
 fn race_at(shift: Shift) -> Race {
@@ -47,37 +47,29 @@ test "the advice follows the tractor to a waiting cart" {
   ]
 }
 
-fn Shift.drive_leg(edit self, controls: Controls, ticks: Int) {
-  for key in keys_for(controls) { @apply(key) }
-  for _ in 0..ticks { @advance() }
-}
-
 test "a cart that a truck keeps from being hitched is said to wait, even just after a bump" {
-  var shift = Shift.new(:red_eye)
-  shift.drive_leg(Controls {}, 50)
-  for (wheel, ticks) in [(5, 30), (1, 50), (0, 25)] {
-    shift.drive_leg(Controls { wheel, gear: :reverse }, ticks)
-  }
-
-  shift.drive_leg(Controls {}, 10)
+  var shift = after_legs(Shift.new(:red_eye), [
+    Leg(:stop, 0, 50),
+    Leg(:reverse, 5, 30),
+    Leg(:reverse, 1, 50),
+    Leg(:reverse, 0, 25),
+    Leg(:stop, 0, 10),
+  ])
   expect shift.news is some((tick, :bumped(_))) and shift.ticks - tick < news_ticks
   expect shift.waiting.size == 4 and advice_for(shift).0 == "Something is in cart B's way."
 
-  shift.drive_leg(Controls {}, 25)
+  shift = after(shift, [], 25)
   expect advice_for(shift).0 == "Cart B is hitched."
 }
 
 test "a string that's folded up in the middle of the apron pulls forward out of it" {
-  var shift = Shift.new(:evening_rush)
-  shift.drive_leg(Controls { wheel: -4, gear: :forward }, 160)
-  shift.drive_leg(Controls { wheel: -6, gear: :reverse }, 120)
-  shift.drive_leg(Controls { wheel: 6, gear: :reverse }, 60)
+  legs = [Leg(:forward, -4, 160), Leg(:reverse, -6, 120), Leg(:reverse, 6, 60)]
+  var shift = after_legs(Shift.new(:evening_rush), legs)
   expect shift.speed == 0 and shift.bags().aboard == 18 and shift.bags().spilled == 18
   expect not advice_for(shift).0.contains("restart")
 
-  shift.drive_leg(Controls { gear: :forward }, 0)
-  folded = shift
-  shift.drive_leg(Controls { gear: :forward }, 60)
+  folded = after_legs(shift, [Leg(:forward, 0, 0)])
+  shift = after(folded, [], 60)
   expect shift.news == folded.news and not shift.train.has_fold(:sharp)
   expect (shift.train.tractor.position - folded.train.tractor.at(9.25)).length() < 1e-9
 
@@ -88,30 +80,27 @@ test "a string that's folded up in the middle of the apron pulls forward out of 
 
 // Three carts, folded up against a stack.
 fn wedged_shift() -> Shift {
-  legs: List<(Wheel, Gear, Int)> = [
-    (5, :fast_reverse, 10),
-    (-6, :fast_forward, 30),
-    (-1, :fast_reverse, 60),
-    (6, :fast_reverse, 60),
-    (-2, :fast_forward, 10),
-    (5, :reverse, 60),
-    (-6, :forward, 60),
-    (1, :reverse, 60),
-    (-2, :reverse, 60),
-    (-5, :fast_forward, 60),
-    (5, :fast_forward, 60),
-    (-6, :fast_reverse, 40),
-    (1, :forward, 60),
-  ]
-  var shift = Shift.new(:evening_rush)
-  for (wheel, gear, ticks) in legs { shift.drive_leg(Controls { wheel, gear }, ticks) }
-  shift
+  after_legs(Shift.new(:evening_rush), [
+    Leg(:fast_reverse, 5, 10),
+    Leg(:fast_forward, -6, 30),
+    Leg(:fast_reverse, -1, 60),
+    Leg(:fast_reverse, 6, 60),
+    Leg(:fast_forward, -2, 10),
+    Leg(:reverse, 5, 60),
+    Leg(:forward, -6, 60),
+    Leg(:reverse, 1, 60),
+    Leg(:reverse, -2, 60),
+    Leg(:fast_forward, -5, 60),
+    Leg(:fast_forward, 5, 60),
+    Leg(:fast_reverse, -6, 40),
+    Leg(:forward, 1, 60),
+  ])
 }
 
 test "a string that can't go either way is called wedged, and not sent the other way" {
   var shift = wedged_shift()
   before = shift.train
-  shift.drive_leg(Controls { gear: each(Gear.forward, :reverse) }, each(5, 100))
+  shift = after_legs(shift, [Leg(each(Gear.forward, :reverse), 0, each(5, 100))])
   expect shift.train == before
   expect advice_for(shift).0 == "Wedged! Press r to restart."
 }
@@ -121,9 +110,7 @@ test "a string that can't go either way is called wedged, and not sent the other
 fn Shift.can_go_on(self) -> Bool {
   for gear in Gear.all {
     for wheel in -6..=6 {
-      var tried = copy self
-      tried.drive_leg(Controls { wheel, gear }, 1)
-      if tried.train != @train { return true }
+      if after_legs(self, [Leg(gear, wheel, 1)]).train != @train { return true }
     }
   }
 
@@ -134,7 +121,7 @@ fn Shift.can_go_on(self) -> Bool {
 fn Shift.is_freed_by_waiting(take self) -> Bool {
   while not @is_over() {
     if @can_go_on() { return true }
-    @drive_leg(Controls {}, 1)
+    self = after(self, [:brake], 1)
   }
 
   false
@@ -161,8 +148,7 @@ test "a player is told to restart just when the string will never move again" {
           or (shift.status() is :under_way(gate) and shift.ticks_left(gate) <= 100)
       }
 
-      controls = Controls { wheel: rng.below(13) - 6, gear: Gear.all[rng.below(5)] }
-      shift.drive_leg(controls, 1 + rng.below(50))
+      shift = after_legs(shift, [random_leg(edit rng)])
     }
 
     if wedged is some(train) {
@@ -176,36 +162,36 @@ test "a player is told to restart just when the string will never move again" {
 
 // Each of these drives ends with the string held by a truck. In the first it soon leaves, in the
 // next two it can only turn on the spot, and in the last, in Red-eye, it drives to and fro.
-const drives_into_trucks: List<List<(Wheel, Gear, Int)>> = [
-  [(-1, :fast_reverse, 20), (-4, :reverse, 80), (6, :fast_forward, 40)],
+const drives_into_trucks: List<List<Leg>> = [
+  [Leg(:fast_reverse, -1, 20), Leg(:reverse, -4, 80), Leg(:fast_forward, 6, 40)],
   [
-    (0, :fast_forward, 20),
-    (-4, :fast_reverse, 60),
-    (2, :reverse, 40),
-    (5, :fast_reverse, 120),
-    (-1, :forward, 20),
+    Leg(:fast_forward, 0, 20),
+    Leg(:fast_reverse, -4, 60),
+    Leg(:reverse, 2, 40),
+    Leg(:fast_reverse, 5, 120),
+    Leg(:forward, -1, 20),
   ],
   [
-    (0, :stop, 190),
-    (6, :fast_reverse, 50),
-    (-3, :fast_reverse, 40),
-    (-4, :fast_reverse, 80),
-    (5, :fast_reverse, 50),
-    (-4, :fast_reverse, 80),
-    (-2, :reverse, 30),
-    (6, :fast_forward, 20),
+    Leg(:stop, 0, 190),
+    Leg(:fast_reverse, 6, 50),
+    Leg(:fast_reverse, -3, 40),
+    Leg(:fast_reverse, -4, 80),
+    Leg(:fast_reverse, 5, 50),
+    Leg(:fast_reverse, -4, 80),
+    Leg(:reverse, -2, 30),
+    Leg(:fast_forward, 6, 20),
   ],
   [
-    (6, :forward, 70),
-    (-1, :stop, 10),
-    (-4, :fast_reverse, 50),
-    (1, :fast_reverse, 30),
-    (-6, :reverse, 30),
-    (5, :fast_reverse, 80),
-    (2, :fast_reverse, 80),
-    (5, :fast_forward, 70),
-    (6, :fast_forward, 40),
-    (-1, :forward, 40),
+    Leg(:forward, 6, 70),
+    Leg(:stop, -1, 10),
+    Leg(:fast_reverse, -4, 50),
+    Leg(:fast_reverse, 1, 30),
+    Leg(:reverse, -6, 30),
+    Leg(:fast_reverse, 5, 80),
+    Leg(:fast_reverse, 2, 80),
+    Leg(:fast_forward, 5, 70),
+    Leg(:fast_forward, 6, 40),
+    Leg(:forward, -1, 40),
   ],
 ]
 
@@ -240,16 +226,13 @@ test "a string that a truck holds is told to restart just if no wait will free i
   for i, legs in drives_into_trucks {
     start = if i < 3 { Shift.new(:tonight) } else { drive_red_eye(plan_badc[..4]).shift }
     for shake in 0..30 {
-      var shift = copy start
-      for (wheel, gear, ticks) in legs {
-        shift.drive_leg(
-          Controls { wheel, gear },
-          ticks + if shake > 0 { rng.below(3) - 1 } else { 0 },
-        )
-      }
+      shaken = legs.map(leg => Leg {
+        ..leg,
+        ticks: leg.ticks + if shake > 0 { rng.below(3) - 1 } else { 0 },
+      })
 
-      while shift.speed != 0 { shift.drive_leg(Controls {}, 1) }
-      shift.drive_leg(Controls {}, 0)
+      var shift = after_legs(start, shaken + [Leg(:stop, 0, 0)])
+      while shift.speed != 0 { shift.advance() }
       waits.push(checked_wait(shift))
     }
   }
@@ -258,16 +241,14 @@ test "a string that a truck holds is told to restart just if no wait will free i
 }
 
 test "a bare tractor can be wedged too" {
-  var shift = Shift.new(:red_eye)
-  legs: List<(Wheel, Gear, Int)> = [
-    (-4, :reverse, 80),
-    (4, :fast_forward, 40),
-    (-5, :fast_forward, 60),
-    (6, :forward, 40),
-    (6, :fast_reverse, 120),
-    (4, :forward, 60),
-  ]
-  for (wheel, gear, ticks) in legs { shift.drive_leg(Controls { wheel, gear }, ticks) }
+  shift = after_legs(Shift.new(:red_eye), [
+    Leg(:reverse, -4, 80),
+    Leg(:fast_forward, 4, 40),
+    Leg(:fast_forward, -5, 60),
+    Leg(:forward, 6, 40),
+    Leg(:fast_reverse, 6, 120),
+    Leg(:forward, 4, 60),
+  ])
   expect shift.train.carts.is_empty() and advice_for(shift).0 == "Wedged! Press r to restart."
 }
 

@@ -1,10 +1,11 @@
 import random
-import ./controls { Command, Controls, Gear, Wheel }
-import ./testing/driver { drive_red_eye, keys_for, plan_badc, plan_bacd, plan_cabd, swerve }
+import ./controls { Command }
 import ./gates { Duty, duty_with }
 import ./geometry { east, point }
 import ./ghost { Ghost }
 import ./shift { stopped_dead, with_bag_at, with_tractor_at }
+import ./testing/driver { drive_red_eye, plan_badc, plan_bacd, plan_cabd, swerve }
+import ./testing/legs { Leg, after, after_legs, keys_for, random_leg }
 
 // Returns all that's drawn in one color.
 fn drawn_in(shift: Shift, color: Color, ghost: Shift? = none) -> Text {
@@ -19,12 +20,6 @@ fn drawn_in(shift: Shift, color: Color, ghost: Shift? = none) -> Text {
   text
 }
 
-fn Shift.after(take self, commands: [Command], ticks: Int) -> Shift {
-  for command in commands { @apply(command) }
-  for _ in 0..ticks { @advance() }
-  self
-}
-
 test "every cart has its marks, which are red only if it's heading for a spill" {
   straight = Shift.new(:tonight)
   expect Gate.all.all(gate => drawn_in(straight, mark_color(gate)) != "")
@@ -32,45 +27,45 @@ test "every cart has its marks, which are red only if it's heading for a spill" 
 
   // In reverse it's the first hitch that will fold, and on a forward circle it's the second.
   folding = each(
-    straight.after(List.filled(6, Command.left), 0),
-    straight.after(List.filled(6, Command.left) + [:gear_up], 80),
+    after(straight, List.filled(6, Command.left), 0),
+    after(straight, List.filled(6, Command.left) + [:gear_up], 80),
   )
   expect not folding.train.has_fold(:sharp) and drawn_in(folding, danger) != ""
 }
 
 test "the marks warn of a spill that's beyond a passing truck" {
-  at_stack = Shift.new(:day_shift).after([:gear_up], 140)
-  backing = at_stack.after(List.filled(4, Command.left) + [:gear_down], 0)
+  at_stack = after(Shift.new(:day_shift), [:gear_up], 140)
+  backing = after(at_stack, List.filled(4, Command.left) + [:gear_down], 0)
 
   // Sixty ticks take it little more than five meters.
-  expect backing.bags().spilled == 0 and backing.after([], 60).bags().spilled > 0
+  expect backing.bags().spilled == 0 and after(backing, [], 60).bags().spilled > 0
   expect drawn_in(backing, danger) != ""
 }
 
 test "the marks warn of a spill that comes of a slight kink growing" {
-  backing =
-    Shift.new(:learner).after([:right, :right, :gear_up], 60).after([:center, :gear_down], 0)
+  kinked = after(Shift.new(:learner), [:right, :right, :gear_up], 60)
+  backing = after(kinked, [:center, :gear_down], 0)
 
   // Seventy-nine ticks take it seven meters.
-  expect backing.bags().spilled == 0 and backing.after([], 79).bags().spilled > 0
+  expect backing.bags().spilled == 0 and after(backing, [], 79).bags().spilled > 0
   expect drawn_in(backing, danger) != ""
 }
 
 test "the marks warn of the spill from backing hard into a stack, but a soft bump is no spill" {
   (taps, spills) = each((1, 0), (2, 1))
-  backing = Shift.new(:learner).after(List.filled(taps, Command.gear_down), 0).after([], 80 / taps)
-  expect backing.bags().spilled == 0 and backing.after([], 70).bags().spilled == spills
+  backing = after(Shift.new(:learner), List.filled(taps, Command.gear_down), 80 / taps)
+  expect backing.bags().spilled == 0 and after(backing, [], 70).bags().spilled == spills
   expect (drawn_in(backing, danger) != "") == (spills > 0)
 }
 
 // The marks are drawn alone here, so that nothing solid hides them.
 test "whatever is pressed, the marks are red just when a spill or a sharp fold lies ahead" (
   duty: Duty,
-  legs: List<(Gear, Wheel, u8)>,
+  legs: List<Leg>,
 ) {
   var shift = Shift.new(duty)
-  for (gear, wheel, ticks) in legs {
-    shift = shift.after(keys_for(Controls { gear, wheel }), Int(ticks) / 4)
+  for leg in legs {
+    shift = after(shift, keys_for(leg.controls), leg.ticks / 4)
     var dots = Dots.new(104, 26, 4.0), red_marks = Dots.new(104, 26, 4.0)
     draw_marks(edit dots, edit red_marks, shift)
     is_red = dots.to_frame(asphalt).runs().any(row => row.any(run => run.style.color == danger))
@@ -85,7 +80,7 @@ test "trucks and spilled bags are drawn" {
   start = Shift.new(:learner)
   expect drawn_in(start, truck_color) == "" and not drawn_in(start, gate_color(:a)).contains("▪")
 
-  later = start.after(List.filled(6, Command.left) + [:gear_down], 80).after([:gear_up], 20)
+  later = after_legs(start, [Leg(:reverse, -6, 80), Leg(:forward, -6, 20)])
   expect drawn_in(later, truck_color) != "" and drawn_in(later, gate_color(:a)).contains("▪")
 }
 
@@ -112,11 +107,11 @@ test "the ghost's carts have lower-case letters, over the marks but not under an
   expect ghost_letters(start, start) == ""
 
   // The ghost is two carts further back, so its last two are on the marks.
-  expect ghost_letters(start, start.after([:gear_down, :gear_down], 47)) == "cd"
+  expect ghost_letters(start, after(start, [:gear_down, :gear_down], 47)) == "cd"
 
   // The player drives off, and then the first truck crosses the ghost's cart C.
-  expect ghost_letters(start.after([:gear_up], 130), start) == "Gabd"
-  expect ghost_letters(start.after([:gear_up], 170), start) == "Gabcd"
+  expect ghost_letters(after(start, [:gear_up], 130), start) == "Gabd"
+  expect ghost_letters(after(start, [:gear_up], 170), start) == "Gabcd"
 }
 
 // Returns the text and the style in the cell that shows a place, on a screen of 80 by 24.
@@ -156,8 +151,8 @@ test "a waiting cart is white just while it's in reach, even if the tractor is r
 }
 
 test "the tractor has marks along its own path, just while it's bare" {
-  bare = Shift.new(:red_eye).after([:left, :left, :gear_down], 0)
-  (mark, style) = cell_showing(bare.after([], each(30, 50, 78)).train.tractor.position, bare)
+  bare = after(Shift.new(:red_eye), [:left, :left, :gear_down], 0)
+  (mark, style) = cell_showing(after(bare, [], each(30, 50, 78)).train.tractor.position, bare)
   expect mark != ' ' and style.color == tractor_mark_color
 
   towing = drive_red_eye(plan_badc[..1]).shift
@@ -173,7 +168,7 @@ test "no bay is lit until all are hitched, and then it's the last cart's, even i
   expect lit_bays(drive_red_eye(plan_badc[..4]).shift) == [:c]
 
   buried = drive_red_eye(plan_cabd).shift
-  last_call = buried.after([], 3400 - buried.ticks)
+  last_call = after(buried, [], 3400 - buried.ticks)
   expect lit_bays(last_call) == [:b] and bay_color(last_call, :b) == gate_color(:b)
 }
 
@@ -192,14 +187,14 @@ test "a ghost's letter doesn't break into the name of a truck beside it" {
 }
 
 fn jackknifed(turn: Command) -> Shift {
-  Shift.new(:learner).after(List.filled(6, turn) + [:gear_down], 80)
+  after(Shift.new(:learner), List.filled(6, turn) + [:gear_down], 80)
 }
 
 test "a bag in reach is white, even while the string rolls, until it's picked up or the shift ends" {
   stopped = jackknifed(:right)
-  expect drawn_in(stopped, ready) == "▪" and drawn_in(stopped.after([:gear_up], 5), ready) == "▪"
-  expect drawn_in(stopped.after([:pick_up], 0), ready) == ""
-  expect drawn_in(stopped.after([], 900), ready) == ""
+  expect drawn_in(stopped, ready) == "▪" and drawn_in(after(stopped, [:gear_up], 5), ready) == "▪"
+  expect drawn_in(after(stopped, [:pick_up], 0), ready) == ""
+  expect drawn_in(after(stopped, [], 900), ready) == ""
 }
 
 test "bags that are out of reach keep their cart's color" {
@@ -285,9 +280,8 @@ fn after_random_legs(games: Int, check: fn(Shift, Shift, Size)) {
 
     while not shift.is_over() {
       ghost = shift
-      keys = keys_for(Controls { wheel: rng.below(13) - 6, gear: Gear.all[rng.below(5)] })
-      shift = shift.after(keys, 1 + rng.below(50))
-      if rng.below(2) == 0 { shift = shift.after([:brake], 11) }
+      shift = after_legs(shift, [random_leg(edit rng)])
+      if rng.below(2) == 0 { shift = after(shift, [:brake], 11) }
       check(shift, ghost, if rng.below(2) == 0 { 18 + rng.below(2) } else { 1 + rng.below(40) })
     }
   }

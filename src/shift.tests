@@ -1,13 +1,8 @@
 import random
-import ./testing/driver { keys_for }
 import ./gates { CartCount, duty_with }
 import ./geometry { Point, Pose, east, point }
+import ./testing/legs { Leg, after, after_legs, keys_for, random_controls, random_leg }
 import ./testing/referee { is_crash, is_near }
-
-fn Shift.play(edit self, commands: [Command], ticks: Int) {
-  for command in commands { @apply(command) }
-  for _ in 0..ticks { @advance() }
-}
 
 test "a second in each gear takes the tractor its own distance, and up to its own speed" {
   (gear, meters, meters_per_second) = each(
@@ -18,29 +13,29 @@ test "a second in each gear takes the tractor its own distance, and up to its ow
   )
   var shift = Shift.new(:learner)
   start = shift.train.tractor
-  shift.play(keys_for(Controls { gear }), ticks_per_second)
+  shift = after(shift, keys_for(Controls { gear }), ticks_per_second)
   expect (shift.train.tractor.position - start.at(meters)).length() < 1e-9
   expect (meters_per_tick(shift.speed) * F64(ticks_per_second) - meters_per_second).abs() < 1e-9
 }
 
 test "a wall stops the tractor and knocks it out of gear, and it can back away" {
   var shift = Shift.new(:tonight)
-  shift.play([:gear_up], 200)
+  shift = after(shift, [:gear_up], 200)
   expect shift.speed == 0 and shift.controls.gear is :stop
   expect 51.8 < shift.train.tractor.at(3.0).x <= 52.0
 
-  shift.play([:gear_down], 20)
+  shift = after(shift, [:gear_down], 20)
   expect shift.train.tractor.at(3.0).x < 51.0
 }
 
 test "a jackknife stops the tractor, and pulling forward frees it" {
   var shift = Shift.new(:learner)
-  shift.play(List.filled(6, Command.left) + [:gear_down], 80)
+  shift = after(shift, List.filled(6, Command.left) + [:gear_down], 80)
   expect shift.speed == 0 and shift.news is some((_, :bumped(:own_string)))
   expect shift.train.tractor.heading.forward().dot(shift.train.carts[0].pose.heading.forward())
     < 0.0
 
-  shift.play([:center, :gear_up], 20)
+  shift = after(shift, [:center, :gear_up], 20)
   expect shift.speed > 0
 }
 
@@ -50,7 +45,7 @@ test "whatever is pressed, no vehicle is in a wall, a truck or another" (
 ) {
   var shift = Shift.new(duty)
   for (command, ticks) in turns {
-    shift.play([command], Int(ticks) / 4)
+    shift = after(shift, [command], Int(ticks) / 4)
     bodies = shift.train.bodies()
     for i, body in bodies {
       expect not shift.traffic.is_in_the_way(body)
@@ -72,8 +67,9 @@ test "going forward, the string is stopped only by something in its way, which t
   for game in 0..630 {
     var shift = Shift.new(if game < 600 { duty_with(1 + game % 4) } else { :red_eye })
     while not shift.is_over() {
-      shift.play(keys_for(Controls { wheel: rng.below(13) - 6, gear: Gear.all[rng.below(5)] }), 0)
-      for _ in 0..=rng.below(50) {
+      leg = random_leg(edit rng)
+      shift = after(shift, keys_for(leg.controls), 0)
+      for _ in 0..leg.ticks {
         (now, step) = (shift.ticks, meters_per_tick(shift.controls.gear.next_speed(shift.speed)))
         traffic = shift.traffic
         shift.advance()
@@ -94,10 +90,10 @@ fn lined_up_at(gate: Gate, count: CartCount, meters: F64) -> Shift {
 
 test "a cart is delivered once it stops in its bay, and not while it rolls" {
   var shift = lined_up_at(:d, 4, 3.0)
-  shift.play([:gear_down], 25)
+  shift = after(shift, [:gear_down], 25)
   expect yard.fit(shift.train.carts[3]) is :parked and shift.status() == :under_way(:d)
 
-  shift.play([:brake], 4)
+  shift = after(shift, [:brake], 4)
   expect shift.status() == :under_way(:c)
   expect shift.train.carts.map(cart => cart.gate) == [:a, :b, :c]
   expect shift.load_for(:d).delivered == 12 and shift.load_for(:d).delivery_tick == 28
@@ -107,21 +103,21 @@ test "a cart is delivered once it stops in its bay, and not while it rolls" {
 
 test "creeping back until the belt stops the cart delivers it too" {
   var shift = lined_up_at(:a, 1, 3.0)
-  shift.play([:gear_down], 60)
+  shift = after(shift, [:gear_down], 60)
   expect shift.status() is :finished and shift.load_for(:a).delivered == 12
 }
 
 test "a delivery puts the lever at stop, so the rest of the string stays where it is" {
   var shift = lined_up_at(:d, 4, 0.5)
   before = shift.train
-  shift.play([:left, each(Command.gear_up, Command.gear_down)], 20)
+  shift = after(shift, [:left, each(Command.gear_up, Command.gear_down)], 20)
   expect shift.controls == Controls { wheel: -1, gear: :stop }
   expect shift.train.tractor == before.tractor and shift.train.carts == before.carts[..3]
 }
 
 test "the wrong cart isn't delivered" {
   var shift = lined_up_at(:c, 4, 0.5)
-  shift.play([], 20)
+  shift = after(shift, [], 20)
   expect shift.train.carts.size == 4
 }
 
@@ -136,7 +132,7 @@ test "a delivery counts on the flight's last tick, and not on the next" {
 
 test "the shift stops when a flight closes" {
   var shift = Shift.new(:day_shift)
-  shift.play([], 5000)
+  shift = after(shift, [], 5000)
   expect shift.status() == :missed(:b) and shift.ticks == 1000
 }
 
@@ -175,17 +171,17 @@ test "after a delivery, the traffic starts on the next bay, by that flight's clo
 
 test "a sharp fold spills bags from that cart, but only while it rolls" {
   var shift = Shift.new(:day_shift)
-  shift.play(List.filled(6, Command.left) + [:gear_down], 0)
+  shift = after(shift, List.filled(6, Command.left) + [:gear_down], 0)
   while not shift.train.has_fold(:sharp) {
     expect shift.bags().spilled == 0
     shift.advance()
   }
 
   expect shift.load_for(:a).spilled.size == 1
-  shift.play([], 12)
+  shift = after(shift, [], 12)
   expect shift.bags() == Bags { aboard: 22, spilled: 2 } and shift.load_for(:b).aboard == 12
 
-  shift.play([:brake], 100)
+  shift = after(shift, [:brake], 100)
   expect shift.train.has_fold(:sharp) and shift.bags().spilled == 2
 }
 
@@ -281,10 +277,10 @@ test "every hitch spills from its own cart, going forward and in reverse" {
 
 test "a cart that's rocked in a fold runs out of bags" {
   var shift = Shift.new(:learner)
-  shift.play(List.filled(6, Command.left) + [:gear_down], 60)
+  shift = after(shift, List.filled(6, Command.left) + [:gear_down], 60)
   for _ in 0..30 {
-    shift.play([:brake, :gear_up], 6)
-    shift.play([:brake, :gear_down], 14)
+    shift = after(shift, [:brake, :gear_up], 6)
+    shift = after(shift, [:brake, :gear_down], 14)
   }
 
   expect shift.bags() == Bags { spilled: 12 }
@@ -292,7 +288,7 @@ test "a cart that's rocked in a fold runs out of bags" {
 
 test "a bump in second gear spills a bag, which is then not delivered" {
   var shift = lined_up_at(:a, 1, 3.0)
-  shift.play([:gear_down, :gear_down], 60)
+  shift = after(shift, [:gear_down, :gear_down], 60)
   expect shift.bags() == Bags { delivered: 11, spilled: 1 }
 }
 
@@ -300,7 +296,7 @@ test "a hard bump spills from the last cart, whichever way the string was going"
   count = each(1..=4)
   gear = each(Command.gear_up, Command.gear_down)
   var shift = Shift.new(duty_with(count))
-  shift.play([gear, gear], 0)
+  shift = after(shift, [gear, gear], 0)
   while shift.news is none { shift.advance() }
   expect shift.spills() == List.filled(count - 1, 0) + [1]
 }
@@ -308,20 +304,20 @@ test "a hard bump spills from the last cart, whichever way the string was going"
 test "after a delivery, a hard bump spills from the cart that's now last" {
   var shift = lined_up_at(:d, 4, 0.5)
   shift.advance()
-  shift.play([:gear_down, :gear_down], 60)
+  shift = after(shift, [:gear_down, :gear_down], 60)
   expect shift.news is some((_, :bumped(:wall))) and shift.spills() == [0, 0, 1, 0]
 }
 
 test "a bump in first gear spills nothing" {
   var shift = Shift.new(:tonight)
-  shift.play([:gear_up], 200)
+  shift = after(shift, [:gear_up], 200)
   expect shift.news is some((_, :bumped(:wall))) and shift.bags().spilled == 0
 }
 
 test "the marks show where every cart really goes" {
   var shift = Shift.new(:tonight)
   turn = List.filled(each(0..=3), each(Command.left, Command.right))
-  shift.play(turn + [each(Command.gear_up, Command.gear_down)], 0)
+  shift = after(shift, turn + [each(Command.gear_up, Command.gear_down)], 0)
   end = shift.last_mark()
 
   var centimeters = 0
@@ -351,20 +347,20 @@ fn Shift.played_on(self) -> List<Shift> {
 
 test "whatever is pressed, the marks are just where the string will go" (
   duty: Duty,
-  legs: List<(Controls, u8)>,
+  legs: List<Leg>,
 ) {
   var shift = Shift.new(duty)
-  for (controls, ticks) in legs {
-    shift.play(keys_for(controls), 0)
+  for leg in legs {
+    shift = after(shift, keys_for(leg.controls), 0)
     expect shift.forecast() == shift.played_on()
-    shift.play([], Int(ticks) / 4)
+    shift = after(shift, [], leg.ticks / 4)
   }
 }
 
 test "the marks go as far in both gears of a direction, and to nearly the same place" {
   var shift = Shift.new(:day_shift)
   gear = each(Command.gear_up, Command.gear_down)
-  shift.play([:left, gear], 0)
+  shift = after(shift, [:left, gear], 0)
   in_first_gear = shift.last_mark().train.tractor.position
   shift.apply(gear)
   expect (shift.last_mark().train.tractor.position - in_first_gear).length() < 0.32
@@ -378,8 +374,8 @@ test "the marks end at the belt" {
 
 test "the marks end in the bay if changing direction there will deliver the cart" {
   var shift = lined_up_at(:d, 4, 3.0)
-  shift.play([:gear_down], 25)
-  shift.play([:gear_up, :gear_up], 0)
+  shift = after(shift, [:gear_down], 25)
+  shift = after(shift, [:gear_up, :gear_up], 0)
   expect shift.forecast().map(later => later.speed) == [-6, -3, 0]
 }
 
@@ -406,7 +402,7 @@ test "the marks go on past a truck that will have gone by" {
 test "the string can't be driven through a truck" {
   var shift = lined_up_at(:d, 1, 8.5)
   shift = Shift { ..shift, traffic: traffic_crossing(:d, at: 17.5) }
-  shift.play([:gear_up], 12)
+  shift = after(shift, [:gear_up], 12)
   expect shift.news is some((_, :bumped(:truck))) and shift.speed == 0
   expect shift.controls.gear is :stop
 }
@@ -436,7 +432,7 @@ fn bare_at(gate: Gate, ahead: F64, right: F64 = 0.0, degrees: F64 = 0.0) -> Shif
 
 test "a waiting cart stops a bare tractor, and neither spills nor moves the cart" {
   var shift = bare_at(each(Gate.all), 3.0, right: each(-1.6, 1.6))
-  shift.play(List.filled(each(1, 2), Command.gear_down), 80)
+  shift = after(shift, List.filled(each(1, 2), Command.gear_down), 80)
   expect shift.news is some((_, :bumped(:waiting_cart))) and shift.controls.gear is :stop
   expect is_near(:waiting_cart, shift.train, shift.traffic, 0.18, shift.waiting)
   expect shift.waiting == yard.stands[..] and shift.bags() == Bags { aboard: 48 }
@@ -453,10 +449,10 @@ test "a truck whose lane meets a waiting cart stops, honks and turns back" {
   stopped = shift.traffic.trucks[0].pose
   expect stopped.position.x == 35.0 and 17.0 < stopped.position.y < 19.0
 
-  shift.play([], 39)
+  shift = after(shift, [], 39)
   expect shift.traffic.trucks[0].pose == stopped and shift.traffic.trucks[0].ticks_waited == 40
 
-  shift.play([], 2)
+  shift = after(shift, [], 2)
   expect shift.traffic.trucks[0].pose.position.y < stopped.position.y
   expect shift.waiting == yard.stands[..]
 }
@@ -475,7 +471,7 @@ test "a cart in reach slides to its place and keeps its heading, and nothing els
     each((1.4, 0.0, 0.0), (-1.1, 0.0, 0.0), (0.0, -1.4, 0.0), (0.0, 0.0, 29.0), (0.0, 0.0, -29.0))
   var shift = bare_at(gate, ahead, right, degrees)
   (tractor, stand) = (shift.train.tractor, yard.stands[Int(gate)].pose)
-  shift.play([:left, each(Command.gear_up, :gear_down, :brake)], 10)
+  shift = after(shift, [:left, each(Command.gear_up, :gear_down, :brake)], 10)
 
   expect shift.letters() == gate.letter and shift.hitching_order == [gate]
   expect (shift.train.carts[0].pose.position - stand.at(ahead, right)).length() < 1e-9
@@ -488,7 +484,7 @@ test "a cart in reach slides to its place and keeps its heading, and nothing els
 
 fn hitches_b(ahead: F64, right: F64, degrees: F64) -> Bool {
   var shift = bare_at(:b, ahead, right, degrees)
-  shift.play([], 10)
+  shift = after(shift, [], 10)
   shift.letters() == "B"
 }
 
@@ -506,14 +502,14 @@ test hitches_b {
 
 test "a cart isn't hitched while the tractor rolls in reach, and the marks end where it will be" {
   var shift = bare_at(:b, 2.0)
-  shift.play([:gear_down], 20)
+  shift = after(shift, [:gear_down], 20)
   expect shift.train.can_reach(yard.stands[1]) and shift.letters() == ""
 
   shift.apply(:gear_up)
   shift.apply(:gear_up)
   expect shift.forecast().map(later => later.speed) == [-6, -3, 0]
 
-  shift.play([], 4)
+  shift = after(shift, [], 4)
   expect shift.letters() == "B" and shift.controls.gear is :stop
 }
 
@@ -545,7 +541,7 @@ test "backing into a cart bumps it and then hitches it, and only my own last car
   var shift = hitched_in_order(string)
   stand = yard.stands[2].pose
   shift.put_at(stand, 7.0)
-  shift.play(List.filled(taps, Command.gear_down), 0)
+  shift = after(shift, List.filled(taps, Command.gear_down), 0)
   while shift.controls.gear is not :stop { shift.advance() }
   past_eye = (stand.at(4.0) - shift.train.tail().position).dot(stand.heading.forward())
   expect shift.news is some((_, :bumped(:waiting_cart)))
@@ -564,10 +560,10 @@ test "a cart that would slide into a truck waits, and is hitched once the truck 
   expect not is_crash(shift.train, shift.traffic, shift.waiting)
   expect shift.obstacle_to_hitching(yard.stands[1], shift.traffic) == :truck
 
-  shift.play([], 40)
+  shift = after(shift, [], 40)
   expect shift.letters() == "" and shift.waiting == yard.stands[..]
 
-  shift.play([], 10)
+  shift = after(shift, [], 10)
   expect shift.letters() == "B" and not is_crash(shift.train, shift.traffic, shift.waiting)
 }
 
@@ -643,7 +639,7 @@ test "near a waiting cart, it's hitched just when the tail is stopped in reach a
         refusals += in_reach.size - with_room.size
       }
 
-      shift.play(keys_for(Controls { wheel: rng.below(13) - 6, gear: Gear.all[rng.below(5)] }), 0)
+      shift = after(shift, keys_for(random_controls(edit rng)), 0)
     }
   }
 
@@ -651,11 +647,7 @@ test "near a waiting cart, it's hitched just when the tail is stopped in reach a
 }
 
 // Red-eye's traffic after this many ticks, if the string keeps out of its way.
-fn traffic_after(ticks: Int) -> Traffic {
-  var shift = Shift.new(:red_eye)
-  shift.play([], ticks)
-  shift.traffic
-}
+fn traffic_after(ticks: Int) -> Traffic { after(Shift.new(:red_eye), [], ticks).traffic }
 
 fn is_in_reach(train: Train, stand: Pose) -> Bool {
   tail = if train.carts.last() is some(last) { last.pose } else { train.tractor }
@@ -690,7 +682,7 @@ test "a string that's hitched backward spills from the same hitches as Tonight's
 // Turns the wheel by some notches, and reverses until the string jackknifes.
 fn jackknifed(duty: Duty, turn: Command, notches: Int) -> Shift {
   var shift = Shift.new(duty)
-  shift.play(List.filled(notches, turn) + [:gear_down], 0)
+  shift = after(shift, List.filled(notches, turn) + [:gear_down], 0)
   while shift.news is none { shift.advance() }
   expect shift.news is some((_, :bumped(:own_string)))
   shift
@@ -729,9 +721,9 @@ test "the nearest bag goes first, and one at a time" {
 
 test "no bag is picked up while the string rolls, even with the lever at stop" {
   var shift = jackknifed(:learner, :right, 6)
-  shift.play([:gear_up], 5)
+  shift = after(shift, [:gear_up], 5)
   expect shift.distances(:a) == "4.44 1.59"
-  if each(false, true) { shift.play([:brake], 4) }
+  if each(false, true) { shift = after(shift, [:brake], 4) }
 
   before = shift
   expect shift.pick_up() == :rolling and shift == before
@@ -807,7 +799,7 @@ test "a bag that was picked up can be spilled again, even from a cart that had r
   for _ in 0..10 { shift.drop(:a, 5.0, 0.0) }
   expect shift.pick_up() == :back_on(:a) and shift.bags() == Bags { aboard: 1, spilled: 11 }
 
-  shift.play([:gear_up], 15)
+  shift = after(shift, [:gear_up], 15)
   expect shift.bags() == Bags { spilled: 12 }
 }
 
@@ -825,15 +817,14 @@ test "in any order, g takes just the bag that the rules say, and the spills go o
 
     var turns = List<(Command, Int)>()
     for _ in 0..30 {
-      controls = Controls { wheel: rng.below(13) - 6, gear: Gear.all[rng.below(5)] }
-      turns += keys_for(controls).map(key => (key, 0))
+      turns += keys_for(random_controls(edit rng)).map(key => (key, 0))
       turns += [(:pick_up, rng.below(50)), (:brake, rng.below(8)), (:pick_up, rng.below(2))]
     }
 
     _ = checked_spills(shift, turns)
     for (command, ticks) in turns {
       if command is :pick_up and bag_to_take(shift) is not none { pickups += 1 }
-      shift.play([command], ticks)
+      shift = after(shift, [command], ticks)
     }
   }
 
@@ -841,10 +832,8 @@ test "in any order, g takes just the bag that the rules say, and the spills go o
 }
 
 test "a truck that's only passing doesn't wedge the string, even if the flight closes first" {
-  var shift = Shift.new(:tonight)
-  shift.play(keys_for(Controls { wheel: -1, gear: :fast_reverse }), 20)
-  shift.play(keys_for(Controls { wheel: -4, gear: :reverse }), 80)
-  shift.play(keys_for(Controls { wheel: 6, gear: :fast_forward }), 60)
+  legs = [Leg(:fast_reverse, -1, 20), Leg(:reverse, -4, 80), Leg(:fast_forward, 6, 60)]
+  shift = after_legs(Shift.new(:tonight), legs)
   expect not shift.has_way_on(shift.traffic)
   expect not Shift { ..shift, ticks: each(160, 999) }.is_wedged()
 }

@@ -2,8 +2,8 @@ import file_details
 import system { FakeDisk, FakeLog }
 import tasks
 import ./controls { Command }
-import ./testing/driver { drive_shift }
 import ./records { Score, result_of }
+import ./testing/driver { drive_shift }
 
 with Fs, Disk, FileInfo, FileControl = FakeDisk.new(), Log = FakeLog.new()
 

@@ -1,16 +1,15 @@
 // A Session runs the view with no terminal.
 import system { FakeDisk, FakeLog }
-import ./controls { Controls, Gear, Wheel }
-import ./testing/driver {
-  Driver, Errand, drive_back_for_bags, drive_red_eye, drive_shift, keys_for, plan_bacd, plan_badc,
-  plan_cabd,
-}
 import ./gates { Gate }
 import ./ghost { Press, Recording }
 import ./records { BagCount, Record, Tally }
 import ./scenery { gate_color }
 import ./shift { Shift }
 import ./storage
+import ./testing/driver {
+  Driver, Errand, drive_back_for_bags, drive_red_eye, drive_shift, plan_bacd, plan_badc, plan_cabd,
+}
+import ./testing/legs { Leg, keys_for }
 import ./yard
 
 with Fs, Disk, FileInfo, FileControl = FakeDisk.new(), Log = FakeLog.new()
@@ -654,26 +653,23 @@ test "driving into the wall has a red mark in every frame, just if it's fast eno
   expect game.shift().loads.map(load => load.spilled.size) == [0, spills]
 }
 
-// Starts Tonight, and sets the lever and the wheel at each of these seconds.
-fn Game.tonight(moves: [(Size, Gear, Wheel)]) -> Game {
-  var game = Game.new("4")
-  for (second, gear, wheel) in moves {
-    game.wait_until(20 * second)
-    _ = game.play(keys_for(Controls { gear, wheel }).map(key => key_for(key)).join(""))
+// Types each leg's keys, and waits for its ticks.
+fn Game.drive(edit self, legs: [Leg]) {
+  for leg in legs {
+    _ = @play(keys_for(leg.controls).map(key => key_for(key)).join(""))
+    @wait_until(@shift().ticks + leg.ticks)
   }
-
-  game
 }
 
 test "a string that has trapped a truck is called wedged, until its flight closes" {
-  var game = Game.tonight([
-    (0, :fast_forward, 0),
-    (1, :fast_reverse, -4),
-    (4, :reverse, 2),
-    (6, :fast_reverse, 5),
-    (12, :forward, -1),
+  var game = Game.new("4")
+  game.drive([
+    Leg(:fast_forward, 0, 20),
+    Leg(:fast_reverse, -4, 60),
+    Leg(:reverse, 2, 40),
+    Leg(:fast_reverse, 5, 120),
+    Leg(:forward, -1, 20),
   ])
-  game.wait_until(260)
   expect game.shift().news is some((252, :bumped(:truck)))
   expect game.screen().contains("37 aboard  11 spilled")
 
@@ -687,7 +683,8 @@ test "a string that has trapped a truck is called wedged, until its flight close
 }
 
 test "a string that a truck holds only for a while is never called wedged" {
-  var game = Game.tonight([(0, :fast_reverse, -1), (1, :reverse, -4), (5, :fast_forward, 6)])
+  var game = Game.new("4")
+  game.drive([Leg(:fast_reverse, -1, 20), Leg(:reverse, -4, 80), Leg(:fast_forward, 6, 0)])
   for now in 100..1000 {
     game.wait_until(now)
     expect not game.screen().contains("Wedged!")

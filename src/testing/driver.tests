@@ -139,25 +139,6 @@ pub fn swerve() -> Recording {
   Recording { duty: :learner, presses: start + List.filled(5, Press { tick: 35, command: :right }) }
 }
 
-// Returns the keys that set the wheel and the lever like this, wherever they were.
-pub fn keys_for(wanted: Controls) -> List<Command> {
-  var keys: List<Command> = [:brake, :center], controls = Controls {}
-  while controls != wanted {
-    key: Command = if controls.wheel != wanted.wheel {
-      if wanted.wheel < 0 { :left } else { :right }
-    } else if wanted.gear.speed < 0 {
-      :gear_down
-    } else {
-      :gear_up
-    }
-
-    controls.apply(key)
-    keys.push(key)
-  }
-
-  keys
-}
-
 fn Driver.press(edit self, command: Command) {
   @recording.presses.push(Press { tick: @shift.ticks, command })
   @shift.apply(command)
