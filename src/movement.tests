@@ -1,5 +1,6 @@
 import ./geometry { Heading, Pose, point }
 import ./testing/referee { is_crash }
+import ./traffic { traffic_crossing_at }
 
 fn string_at(x: F64, y: F64, heading: Heading) -> Train {
   Train.new(Pose { position: point(x, y), heading }, 2)
@@ -50,19 +51,8 @@ test "going forward, a hitch near its stop drags its cart and doesn't jam" {
   expect stopped_by(start, 6) is none
 }
 
-// Traffic whose only truck has come this far south, on the lane that's 17 meters from the west
-// wall.
-fn truck_at(y: F64) -> Traffic {
-  var traffic = Traffic.new()
-  while not traffic.trucks.any(truck => truck.pose.position.y >= y) {
-    traffic.advance(:d, 1200, [])
-  }
-
-  traffic
-}
-
 test "a string that's scraping along a wall doesn't skid into a truck" {
-  traffic = truck_at(24.5)
+  traffic = traffic_crossing_at(24.5)
   var train = string_at(9.0, 24.0, east.turned(0.3))
   while attempt(train, 0.1, 0, traffic) is :moved(next) {
     train = next
@@ -75,7 +65,7 @@ test "a string that's scraping along a wall doesn't skid into a truck" {
 }
 
 test "a folded cart isn't dragged into a truck" {
-  traffic = truck_at(11.0)
+  traffic = traffic_crossing_at(11.0)
   var train = string_at(19.0, 9.0, east), refused_drags = 0
 
   // The string circles as if the truck weren't there, and tries each move again with it.

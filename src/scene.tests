@@ -4,7 +4,9 @@ import ./gates { Duty, duty_with }
 import ./geometry { east, point }
 import ./ghost { Ghost }
 import ./shift { stopped_dead, with_bag_at, with_tractor_at }
-import ./testing/driver { drive_red_eye, plan_badc, plan_bacd, plan_cabd, swerve }
+import ./testing/driver {
+  drive_red_eye, drive_to_jackknife, plan_bacd, plan_badc, plan_cabd, swerve,
+}
 import ./testing/legs { Leg, after, after_legs, keys_for, random_leg }
 
 // Returns all that's drawn in one color.
@@ -186,19 +188,15 @@ test "a ghost's letter doesn't break into the name of a truck beside it" {
   expect frame.text().contains("fuel")
 }
 
-fn jackknifed(turn: Command) -> Shift {
-  after(Shift.new(:learner), List.filled(6, turn) + [:gear_down], 80)
-}
-
 test "a bag in reach is white, even while the string rolls, until it's picked up or the shift ends" {
-  stopped = jackknifed(:right)
+  stopped = drive_to_jackknife(:learner, 6).shift
   expect drawn_in(stopped, ready) == "▪" and drawn_in(after(stopped, [:gear_up], 5), ready) == "▪"
   expect drawn_in(after(stopped, [:pick_up], 0), ready) == ""
   expect drawn_in(after(stopped, [], 900), ready) == ""
 }
 
 test "bags that are out of reach keep their cart's color" {
-  shift = jackknifed(:left)
+  shift = drive_to_jackknife(:learner, -6).shift
   expect drawn_in(shift, ready) == "" and drawn_in(shift, gate_color(:a)).contains("▪")
 }
 

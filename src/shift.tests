@@ -1,8 +1,10 @@
 import random
 import ./gates { CartCount, duty_with }
 import ./geometry { Point, Pose, east, point }
+import ./testing/driver { drive_to_jackknife }
 import ./testing/legs { Leg, after, after_legs, keys_for, random_controls, random_leg }
 import ./testing/referee { is_crash, is_near }
+import ./traffic { traffic_crossing_at }
 
 test "a second in each gear takes the tractor its own distance, and up to its own speed" {
   (gear, meters, meters_per_second) = each(
@@ -386,7 +388,7 @@ test "the marks end when the flight closes" {
 test "the marks end at a truck that will be in the way, ahead of the string or behind it" {
   // Either way, the truck's side will be 1.4 meters from the string.
   (meters, command) = each((7.5, Command.gear_up), (19.3, Command.gear_down))
-  var shift = Shift { ..lined_up_at(:d, 1, meters), traffic: traffic_crossing(:d, at: 15.5) }
+  var shift = Shift { ..lined_up_at(:d, 1, meters), traffic: traffic_crossing_at(15.5) }
   shift.apply(command)
   end = shift.last_mark()
   expect end.news is some((_, :bumped(:truck)))
@@ -395,26 +397,16 @@ test "the marks end at a truck that will be in the way, ahead of the string or b
 }
 
 test "the marks go on past a truck that will have gone by" {
-  shift = Shift { ..lined_up_at(:d, 1, 19.3), traffic: traffic_crossing(:d, at: 19.0) }
+  shift = Shift { ..lined_up_at(:d, 1, 19.3), traffic: traffic_crossing_at(19.0) }
   expect shift.last_mark().news is none
 }
 
 test "the string can't be driven through a truck" {
   var shift = lined_up_at(:d, 1, 8.5)
-  shift = Shift { ..shift, traffic: traffic_crossing(:d, at: 17.5) }
+  shift = Shift { ..shift, traffic: traffic_crossing_at(17.5) }
   shift = after(shift, [:gear_up], 12)
   expect shift.news is some((_, :bumped(:truck))) and shift.speed == 0
   expect shift.controls.gear is :stop
-}
-
-// Traffic whose first truck has come this far south, on the outermost lane of a gate.
-fn traffic_crossing(gate: Gate, at: F64) -> Traffic {
-  var traffic = Traffic.new()
-  while not traffic.trucks.any(truck => truck.pose.position.y >= at) {
-    traffic.advance(gate, 1200, [])
-  }
-
-  traffic
 }
 
 // Red-eye, with the bare tractor's coupling this far ahead of a waiting cart's eye and to its
@@ -679,15 +671,6 @@ test "a string that's hitched backward spills from the same hitches as Tonight's
   expect checked_spills(shift, tighter) == [0, 2, 4, 0]
 }
 
-// Turns the wheel by some notches, and reverses until the string jackknifes.
-fn jackknifed(duty: Duty, turn: Command, notches: Int) -> Shift {
-  var shift = Shift.new(duty)
-  shift = after(shift, List.filled(notches, turn) + [:gear_down], 0)
-  while shift.news is none { shift.advance() }
-  expect shift.news is some((_, :bumped(:own_string)))
-  shift
-}
-
 fn Shift.meters_to(self, place: Point) -> F64 { (place - @train.tractor.at(1.6)).length() }
 
 // How far each of a cart's spilled bags is from the tractor's middle, in the order that they fell.
@@ -696,7 +679,7 @@ fn Shift.distances(self, gate: Gate) -> Text {
 }
 
 test "a bag in reach goes back on its cart, and nothing else changes" {
-  var shift = jackknifed(:learner, :right, 6)
+  var shift = drive_to_jackknife(:learner, 6).shift
   before = shift
   expect shift.distances(:a) == "4.00 1.47"
   expect shift.pick_up() == :back_on(:a) and shift.distances(:a) == "4.00"
@@ -705,14 +688,14 @@ test "a bag in reach goes back on its cart, and nothing else changes" {
 }
 
 test "bags that are out of reach stay down" {
-  var shift = jackknifed(:learner, :left, 6)
+  var shift = drive_to_jackknife(:learner, -6).shift
   before = shift
   expect shift.distances(:a) == "3.64 3.52"
   expect shift.pick_up() == :no_bag and shift == before
 }
 
 test "the nearest bag goes first, and one at a time" {
-  var shift = jackknifed(:day_shift, :left, 2)
+  var shift = drive_to_jackknife(:day_shift, -2).shift
   expect shift.distances(:a) == "3.82 2.65 2.37"
   expect shift.pick_up() == :back_on(:a) and shift.distances(:a) == "3.82 2.65"
   expect shift.pick_up() == :back_on(:a) and shift.distances(:a) == "3.82"
@@ -720,7 +703,7 @@ test "the nearest bag goes first, and one at a time" {
 }
 
 test "no bag is picked up while the string rolls, even with the lever at stop" {
-  var shift = jackknifed(:learner, :right, 6)
+  var shift = drive_to_jackknife(:learner, 6).shift
   shift = after(shift, [:gear_up], 5)
   expect shift.distances(:a) == "4.44 1.59"
   if each(false, true) { shift = after(shift, [:brake], 4) }
@@ -730,13 +713,13 @@ test "no bag is picked up while the string rolls, even with the lever at stop" {
 }
 
 test "a bag is picked up with the lever in gear, if the string hasn't started yet" {
-  var shift = jackknifed(:learner, :right, 6)
+  var shift = drive_to_jackknife(:learner, 6).shift
   shift.apply(:gear_up)
   expect shift.pick_up() == :back_on(:a) and shift.controls == Controls { wheel: 6, gear: :forward }
 }
 
 test "no bag is picked up once the flight has closed" {
-  var shift = Shift { ..jackknifed(:learner, :right, 6), ticks: 900 }
+  var shift = Shift { ..drive_to_jackknife(:learner, 6).shift, ticks: 900 }
   before = shift
   expect shift.pick_up() == :no_bag and shift == before
 }
@@ -795,7 +778,7 @@ test "a delivered cart's bag stays down, and doesn't keep a farther one from bei
 }
 
 test "a bag that was picked up can be spilled again, even from a cart that had run out" {
-  var shift = jackknifed(:learner, :right, 6)
+  var shift = drive_to_jackknife(:learner, 6).shift
   for _ in 0..10 { shift.drop(:a, 5.0, 0.0) }
   expect shift.pick_up() == :back_on(:a) and shift.bags() == Bags { aboard: 1, spilled: 11 }
 

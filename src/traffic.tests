@@ -1,3 +1,14 @@
+// Traffic whose only truck has come this far south, on gate D's outermost lane, which is 17 meters
+// from the west wall.
+pub fn traffic_crossing_at(y: F64) -> Traffic {
+  var traffic = Traffic.new()
+  while not traffic.trucks.any(truck => truck.pose.position.y >= y) {
+    traffic.advance(:d, 1200, [])
+  }
+
+  traffic
+}
+
 fn Traffic.run(edit self, gate: Gate, seconds: Int, string: [Rectangle]) {
   for _ in 0..seconds * ticks_per_second { @advance(gate, 1200, string) }
 }

@@ -1,13 +1,14 @@
 // A Session runs the view with no terminal.
 import system { FakeDisk, FakeLog }
-import ./gates { Gate }
+import ./gates { Duty, Gate }
 import ./ghost { Press, Recording }
 import ./records { BagCount, Record, Tally }
 import ./scenery { gate_color }
 import ./shift { Shift }
 import ./storage
 import ./testing/driver {
-  Driver, Errand, drive_back_for_bags, drive_red_eye, drive_shift, plan_bacd, plan_badc, plan_cabd,
+  Driver, Errand, drive_back_for_bags, drive_red_eye, drive_shift, drive_to_jackknife, plan_bacd,
+  plan_badc, plan_cabd,
 }
 import ./testing/legs { Leg, keys_for }
 import ./yard
@@ -97,6 +98,13 @@ fn Game.follow(edit self, driver: Driver) -> Text {
   }
 
   @play("", ticks: driver.shift.ticks - now)
+}
+
+// Returns a game in which a driver's shift has been started, and its keys typed.
+fn Game.driven_by(driver: Driver) -> Game {
+  var game = Game.new("{Int(driver.shift.duty) + 1}")
+  _ = game.follow(driver)
+  game
 }
 
 // Returns the first line that has `text`, with its borders and padding taken out.
@@ -476,17 +484,9 @@ test "Red-eye's ghost is saved with the other four, and hitches its own carts, n
   expect game.shift().hitching_order == [:a] and game.shift().waiting == yard.stands[1..]
 }
 
-// Starts a shift, turns the wheel with these keys, and reverses until the string jackknifes.
-fn Game.jackknifed(keys: Str = "1" + right.repeat(6)) -> Game {
-  var game = Game.new("{keys}{down}")
-  while game.shift().news is none { game.app.advance() }
-  expect game.screen().contains("Jackknifed!")
-  game
-}
-
 test "g picks up a bag in reach, which the report counts as aboard" {
-  var game = Game.jackknifed()
-  expect game.screen().contains("10 aboard  2 spilled")
+  var game = Game.driven_by(drive_to_jackknife(:learner, 6))
+  expect game.screen().contains("Jackknifed!") and game.screen().contains("10 aboard  2 spilled")
   screen = game.play("g")
   expect screen.contains("11 aboard  1 spilled") and screen.contains("STOP  L──────┼─────●R")
   expect screen.contains("A bag is back on cart A.")
@@ -500,13 +500,13 @@ test "g picks up a bag in reach, which the report counts as aboard" {
 
 test "each press of g picks up one bag, even if they come in the same tick" {
   (keys, aboard) = each(("g", 10), ("gg", 11), ("ggg", 11))
-  var game = Game.jackknifed("2{left}{left}")
+  var game = Game.driven_by(drive_to_jackknife(:day_shift, -2))
   _ = game.play(keys, ticks: 5)
   expect game.shift().loads.map(load => load.aboard) == [aboard, 12]
 }
 
 test "g picks up nothing while the string rolls, and doesn't stop it" {
-  var game = Game.jackknifed()
+  var game = Game.driven_by(drive_to_jackknife(:learner, 6))
   _ = game.play(up, ticks: 5)
   before = game.shift()
   screen = game.play("g")
@@ -521,7 +521,7 @@ test "g does nothing before the clock starts" {
 }
 
 test "g does nothing in a pause, or once the shift is over" {
-  var game = Game.jackknifed()
+  var game = Game.driven_by(drive_to_jackknife(:learner, 6))
   is_over = each(false, true)
   if is_over { game.wait_until(900) }
 
@@ -531,7 +531,7 @@ test "g does nothing in a pause, or once the shift is over" {
 }
 
 test "a saved ghost picks up its bag at the tick that I did, and leaves mine alone" {
-  var game = Game.jackknifed()
+  var game = Game.driven_by(drive_to_jackknife(:learner, 6))
   _ = game.play("", ticks: 10)
   _ = game.play("ggg")
   picked_at = game.shift().ticks
@@ -557,13 +557,13 @@ test "the line of keys shows them all at 80 by 24" {
 
 test "the answer to g stays for two seconds" {
   (keys, message) = each(("g", "A bag is back on cart A."), ("gg", "No bag to pick up."))
-  var game = Game.jackknifed()
+  var game = Game.driven_by(drive_to_jackknife(:learner, 6))
   expect game.play(keys, ticks: 39).contains(message)
   expect game.play("", ticks: 1).contains("Sharp fold!")
 }
 
 test "a bump replaces the answer to g, even in the same tick" {
-  var game = Game.jackknifed()
+  var game = Game.driven_by(drive_to_jackknife(:learner, 6))
   bump_tick = game.shift().ticks - 1
   _ = game.play("r" + right.repeat(6) + down)
   game.wait_until(bump_tick)
@@ -624,7 +624,7 @@ fn Game.drawn_in(edit self, color: tui.Color) -> Text {
 fn Game.bags_in(edit self, color: tui.Color) -> Int { @drawn_in(color).count("▪") }
 
 test "a bag in reach is white beside the tractor, and a farther one has its cart's color" {
-  var game = Game.jackknifed("1" + right.repeat(4))
+  var game = Game.driven_by(drive_to_jackknife(:learner, 4))
   expect game.shift().bags().spilled == 2
   expect game.bags_in(white) == 1 and game.bags_in(gate_color(:a)) == 1
 
@@ -633,8 +633,9 @@ test "a bag in reach is white beside the tractor, and a farther one has its cart
 }
 
 test "bags in reach are white by a drawbar or under a cart, until g has taken them" {
-  var game = Game.jackknifed(each("2{left}{left}", "3{left}", "4{right}{right}"))
-  expect game.shift().bags().spilled == 3
+  (duty, wheel) = each((Duty.day_shift, -2), (Duty.evening_rush, -1), (Duty.tonight, 2))
+  var game = Game.driven_by(drive_to_jackknife(duty, wheel))
+  expect game.screen().contains("Jackknifed!") and game.shift().bags().spilled == 3
   for count in [2, 1, 0] {
     expect game.bags_in(white) == count
     _ = game.play("g")

@@ -1,6 +1,6 @@
 // A driver for tests, who has only a player's means: the keys, and a couple of decisions a second.
 // It shows that the shifts can be won, and supplies whole games to replay.
-import ../controls { Command, Controls, Gear, full_lock }
+import ../controls { Command, Controls, Gear, Wheel, full_lock }
 import ../gates { Duty, Gate, duty_with, route }
 import ../geometry { Heading, Point, Pose, point }
 import ../ghost { Press, Recording }
@@ -8,6 +8,7 @@ import ../pickup { bags_in_reach }
 import ../shift { Shift }
 import ../train { Cart, Train }
 import ../yard
+import ./legs { keys_for }
 
 // `pace` is how many ticks pass between decisions.
 pub data Driver { shift: Shift, pace: Int, recording: Recording }
@@ -130,6 +131,15 @@ pub fn drive_back_for_bags() -> Driver {
   }
 
   driver.deliver(:a)
+  driver
+}
+
+// Turns the wheel to a notch, and reverses until the string jackknifes.
+pub fn drive_to_jackknife(duty: Duty, wheel: Wheel) -> Driver {
+  var driver = Driver.new(duty)
+  for key in keys_for(Controls { wheel, gear: :reverse }) { driver.press(key) }
+  while driver.shift.news is none { driver.shift.advance() }
+  expect driver.shift.news is some((_, :bumped(:own_string)))
   driver
 }
 
