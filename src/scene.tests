@@ -8,18 +8,11 @@ import ./testing/driver {
   drive_red_eye, drive_to_jackknife, plan_bacd, plan_badc, plan_cabd, swerve,
 }
 import ./testing/legs { Leg, after, after_legs, keys_for, random_leg }
+import ./testing/picture { Cell, Picture, Spot, red_eye_rows, spot_for, usual_rows }
 
-// Returns all that's drawn in one color.
+// Returns all that's drawn in one color, on a large apron.
 fn drawn_in(shift: Shift, color: Color, ghost: Shift? = none) -> Text {
-  var frame = Frame.new((160, 48)), text = ""
-  draw(edit frame, shift, ghost)
-  for row in frame.runs() {
-    for run in row {
-      if run.style.color == color { text.add(run.text.trim()) }
-    }
-  }
-
-  text
+  Picture.of_apron(shift, 39, ghost).in_color(color).text()
 }
 
 test "every cart has its marks, which are red only if it's heading for a spill" {
@@ -70,7 +63,7 @@ test "whatever is pressed, the marks are red just when a spill or a sharp fold l
     shift = after(shift, keys_for(leg.controls), leg.ticks / 4)
     var dots = Dots.new(104, 26, 4.0), red_marks = Dots.new(104, 26, 4.0)
     draw_marks(edit dots, edit red_marks, shift)
-    is_red = dots.to_frame(asphalt).runs().any(row => row.any(run => run.style.color == danger))
+    is_red = Picture.of(dots.to_frame(asphalt)).in_color(danger).text() != ""
     forecast = shift.forecast()
     expect is_red == forecast.any(
       later => later.bags().spilled > shift.bags().spilled or later.train.has_fold(:sharp)
@@ -116,32 +109,26 @@ test "the ghost's carts have lower-case letters, over the marks but not under an
   expect ghost_letters(after(start, [:gear_up], 170), start) == "Gabcd"
 }
 
-// Returns the text and the style in the cell that shows a place, on a screen of 80 by 24.
-fn cell_showing(place: Point, shift: Shift) -> (Char, Style) {
-  var frame = Frame.new((76, 20))
-  draw(edit frame, shift, none)
-  (column, row) = Dots.new(72, 18, 72.0 / yard.height).cell_at(place)
-  cells = frame.runs()[row + wall_rows]
-    .flat_map(run => run.text.char_list().map(glyph => (glyph, run.style)))
-  cells[column + wall_columns]
+// Returns the cell that shows a place, on an apron of this many rows.
+fn cell_showing(place: Point, shift: Shift, rows: Size) -> Cell {
+  Picture.of_apron(shift, rows).at(spot_for(place, rows)) else panic("the cell is blank")
 }
 
 test "a waiting cart shows its letter, its eye and a line to back along" {
   shift = Shift.new(:red_eye)
   cart = shift.waiting[each(0..4)]
-  (letter, badge) = cell_showing(body(cart.pose).center, shift)
-  expect "{letter}" == cart.gate.letter and badge == badge_style(cart.gate)
-  expect cell_showing(cart.eye(), shift).0 == '○'
-
-  (dash, paint) = cell_showing(cart.pose.at(pitch + 1.5), shift)
-  expect dash != ' ' and paint.color == idle_paint
+  badge = cell_showing(body(cart.pose).center, shift, red_eye_rows)
+  expect "{badge.glyph}" == cart.gate.letter and badge.style == badge_style(cart.gate)
+  expect cell_showing(cart.eye(), shift, red_eye_rows).glyph == '○'
+  expect cell_showing(cart.pose.at(pitch + 1.5), shift, red_eye_rows).style.color == idle_paint
 }
 
 test "a waiting cart is white just while it's in reach, even if the tractor is rolling" {
   var ghost = Ghost.new(drive_red_eye(plan_badc[..1]).recording), was_white_rolling = false
   while ghost.shift.train.carts.is_empty() {
     for cart in ghost.shift.waiting {
-      is_white = cell_showing(body(cart.pose).center, ghost.shift).1.background == ready
+      badge = cell_showing(body(cart.pose).center, ghost.shift, red_eye_rows)
+      is_white = badge.style.background == ready
       expect is_white == ghost.shift.train.can_reach(cart)
       if is_white and ghost.shift.speed != 0 { was_white_rolling = true }
     }
@@ -154,8 +141,8 @@ test "a waiting cart is white just while it's in reach, even if the tractor is r
 
 test "the tractor has marks along its own path, just while it's bare" {
   bare = after(Shift.new(:red_eye), [:left, :left, :gear_down], 0)
-  (mark, style) = cell_showing(after(bare, [], each(30, 50, 78)).train.tractor.position, bare)
-  expect mark != ' ' and style.color == tractor_mark_color
+  later = after(bare, [], each(30, 50, 78)).train.tractor.position
+  expect cell_showing(later, bare, red_eye_rows).style.color == tractor_mark_color
 
   towing = drive_red_eye(plan_badc[..1]).shift
   expect drawn_in(towing, tractor_mark_color) == "" and drawn_in(towing, mark_color(:b)) != ""
@@ -203,35 +190,13 @@ test "bags that are out of reach keep their cart's color" {
 test "a bag shows on a bay's line, and at the apron's edge if it fell inside the wall" {
   (fallen, drawn) =
     each((point(20.0, 22.0), point(20.0, 22.0)), (point(12.0, -0.5), point(12.0, 0.0)))
-  shift = with_bag_at(Shift.new(:learner), :a, fallen)
+  (shift, rows) = (with_bag_at(Shift.new(:learner), :a, fallen), each(usual_rows, red_eye_rows))
   for (meters, color) in [(10.0, gate_color(:a)), (3.1, gate_color(:a)), (2.5, ready)] {
     middle = fallen + point(0.0, if fallen.y < 0.0 { meters } else { -meters })
     tractor = Pose { position: middle - point(1.6, 0.0), heading: east }
-    (glyph, style) = cell_showing(drawn, with_tractor_at(shift, tractor))
-    expect glyph == '▪' and style.color == color
+    cell = cell_showing(drawn, with_tractor_at(shift, tractor), rows)
+    expect cell.glyph == '▪' and cell.style.color == color
   }
-}
-
-// Draws an apron of this many rows, and returns the color of the bag in each cell that shows one.
-fn bags_shown(shift: Shift, rows: Size, ghost: Shift? = none) -> Map<(Int, Int), Color> {
-  var frame = Frame.new((4 * rows + 4, rows + 2)), found = Map<(Int, Int), Color>()
-  draw(edit frame, shift, ghost)
-  for row, runs in frame.runs()[1..rows + 1] {
-    cells = runs.flat_map(run => run.text.char_list().map(glyph => (glyph, run.style.color)))
-    for column, (glyph, color) in cells {
-      if glyph == '▪' { found[(column - 2, row)] = color }
-    }
-  }
-
-  found
-}
-
-// The apron's cell that's nearest to a place.
-fn cell_for(place: Point, rows: Size) -> (Int, Int) {
-  (
-    (place.x / 52.0 * F64(4 * rows)).floor().to_int_clamped(0, 4 * rows - 1),
-    (place.y / 26.0 * F64(rows)).floor().to_int_clamped(0, rows - 1),
-  )
 }
 
 // Where the bags lie that g takes, if the string stops dead and g is pressed over and over.
@@ -244,8 +209,8 @@ fn pickups(shift: Shift) -> List<Point> {
 }
 
 // The cells that have some of a vehicle, a truck's name, a drawbar or a stack.
-fn covered_cells(shift: Shift, rows: Size) -> Set<(Int, Int)> {
-  var dots = blank_apron(rows), found = Set<(Int, Int)>()
+fn covered_cells(shift: Shift, rows: Size) -> Set<Spot> {
+  var dots = blank_apron(rows)
   scenery.draw_stacks(edit dots)
   draw_delivery(edit dots, shift)
   draw_train(edit dots, shift.train)
@@ -255,13 +220,7 @@ fn covered_cells(shift: Shift, rows: Size) -> Set<(Int, Int)> {
     label_truck(edit dots, truck)
   }
 
-  for row, line in dots.to_frame(asphalt).text().lines() {
-    for column, glyph in line.char_list() {
-      if glyph != ' ' { found.add((column, row)) }
-    }
-  }
-
-  found
+  Picture.of(dots.to_frame(asphalt)).spots()
 }
 
 // Drives whole shifts at random. After each leg, `check` gets the shift, a ghost, and how many rows
@@ -289,9 +248,8 @@ test "at any size, the white bags are just those that g would take if the string
   set_time_limit(120s)
   var seen = 0
   after_random_legs(100, (shift, ghost, rows) => {
-    white = Set.of(bags_shown(shift, rows, ghost)
-      .filter_map((cell, color) => if color == ready { some(cell) } else { none }))
-    expect white == Set.of(pickups(shift).map(place => cell_for(place, rows)))
+    white = Picture.of_apron(shift, rows, ghost).bags().in_color(ready).spots()
+    expect white == Set.of(pickups(shift).map(place => spot_for(place, rows)))
     seen += white.size
   })
 
@@ -302,9 +260,9 @@ test "at any size, every bag shows unless a vehicle, a drawbar or a stack is in 
   set_time_limit(120s)
   var in_walls = 0
   after_random_legs(60, (shift, _, rows) => {
-    (shown, covered) = (bags_shown(shift, rows), covered_cells(shift, rows))
+    (shown, covered) = (Picture.of_apron(shift, rows).bags().spots(), covered_cells(shift, rows))
     down = shift.loads.flat_map(load => load.spilled)
-    cells = down.map(place => cell_for(place, rows))
+    cells = down.map(place => spot_for(place, rows))
 
     // On a tiny apron, a bag may have to give its cell to the only red of a warning.
     expect cells.all(
@@ -312,31 +270,16 @@ test "at any size, every bag shows unless a vehicle, a drawbar or a stack is in 
         or covered.has(cell)
         or (rows < 18 and red_mark_cells(shift, rows, none) == [cell])
     )
-    expect shown.all((cell, _) => cells.has(cell))
+    expect shown.all(cell => cells.has(cell))
     in_walls += down.count(place => not (0.0 <= place.x < 52.0 and 0.0 <= place.y < 26.0))
   })
 
   expect in_walls > 100
 }
 
-fn red_cells(frame: Frame, left: Int = 0, top: Int = 0) -> Map<(Int, Int), Char> {
-  var found = Map<(Int, Int), Char>()
-  for row, runs in frame.runs() {
-    cells = runs.flat_map(run => run.text.char_list().map(glyph => (glyph, run.style.color)))
-    for column, (glyph, color) in cells {
-      if color == danger and glyph != ' ' { found[(column - left, row - top)] = glyph }
-    }
-  }
-
-  found
-}
-
 // A sharp fold and a last call are red too, so what they'd draw alone doesn't count, unless the
 // mark has the very same dots there.
-fn red_mark_cells(shift: Shift, rows: Size, ghost: Shift?) -> List<(Int, Int)> {
-  var frame = Frame.new((4 * rows + 4, rows + 2))
-  draw(edit frame, shift, ghost)
-
+fn red_mark_cells(shift: Shift, rows: Size, ghost: Shift?) -> List<Spot> {
   var unmarked = blank_apron(rows), marks = blank_apron(rows), red_marks = blank_apron(rows)
   for gate in Gate.all {
     scenery.draw_bay(edit unmarked, gate, bay_color(shift, gate))
@@ -345,9 +288,14 @@ fn red_mark_cells(shift: Shift, rows: Size, ghost: Shift?) -> List<(Int, Int)> {
   draw_train(edit unmarked, shift.train)
   draw_marks(edit marks, edit red_marks, shift)
 
-  red = red_cells(frame, 2, 1)
-  (other, own) = (red_cells(unmarked.to_frame(asphalt)), red_cells(red_marks.to_frame(asphalt)))
-  red.keys().filter(cell => red.get(cell) != other.get(cell) or red.get(cell) == own.get(cell))
+  other = Picture.of(unmarked.to_frame(asphalt)).in_color(danger)
+  own = Picture.of(red_marks.to_frame(asphalt)).in_color(danger)
+  Picture.of_apron(shift, rows, ghost)
+    .in_color(danger).cells
+    .filter(
+      cell => other.at(cell.spot)?.glyph != cell.glyph or own.at(cell.spot)?.glyph == cell.glyph
+    )
+    .map(cell => cell.spot)
 }
 
 // Where each cart that's going to spill or fold sharply has its corners at the end of the marks.
@@ -370,10 +318,11 @@ test "at any size, some red mark shows just when a spill lies ahead, unless whit
   set_time_limit(120s)
   var warnings = 0
   after_random_legs(100, (shift, ghost, rows) => {
-    (corners, bags) = (warned_corners(shift), bags_shown(shift, rows, ghost))
+    corners = warned_corners(shift)
+    white_bags = Picture.of_apron(shift, rows, ghost).bags().in_color(ready).spots()
     if corners.is_empty() {
       expect red_mark_cells(shift, rows, ghost) == []
-    } else if corners.any(corner => bags.get(cell_for(corner, rows)) != ready) {
+    } else if corners.any(corner => not white_bags.has(spot_for(corner, rows))) {
       expect red_mark_cells(shift, rows, ghost) != []
       warnings += 1
     }

@@ -11,6 +11,7 @@ import ./testing/driver {
   plan_badc, plan_cabd,
 }
 import ./testing/legs { Leg, keys_for }
+import ./testing/picture { Picture, red, white }
 import ./yard
 
 with Fs, Disk, FileInfo, FileControl = FakeDisk.new(), Log = FakeLog.new()
@@ -34,6 +35,8 @@ fn Game.frame(edit self) -> tui.Frame {
 }
 
 fn Game.screen(edit self) -> Text { @frame().text() }
+
+fn Game.picture(edit self) -> Picture { Picture.of(@frame()) }
 
 // Types the keys, lets some ticks pass, and returns the screen.
 fn Game.play(edit self, keys: Str, ticks: Int = 0) -> Text {
@@ -588,40 +591,23 @@ test "g doesn't take a delivered cart off its belt" {
   expect after.lines()[..22] == before.lines()[..22]
 }
 
-// The building's windows look like bags, so this leaves out its two rows.
-fn bags_on_ground(shift: Shift) -> Int {
-  var frame = tui.Frame.new((76, 20))
-  scene.draw(edit frame, shift, none)
-  frame.text().lines()[1..19].sum(line => line.count("▪"))
-}
-
 test "a driver who goes back for every spilled bag delivers all twelve, which is the saved score" {
   driver = drive_back_for_bags()
   var game = Game.new("1")
   screen = game.follow(driver)
-  expect line_with(screen, "Bags") == "Bags 12 0 0" and bags_on_ground(game.shift()) == 0
+  expect line_with(screen, "Bags") == "Bags 12 0 0"
+  expect Picture.of_apron(game.shift(), 18).bags().text() == ""
 
   // Without g, the same drive leaves two behind, and ends with a truck over one of them.
   presses = driver.recording.presses.filter(press => press.command is not :pick_up)
   without_g = Recording { duty: :learner, presses }.replay()
-  expect without_g.bags().delivered == 10 and bags_on_ground(without_g) == 1
+  expect without_g.bags().delivered == 10 and Picture.of_apron(without_g, 18).bags().text() == "▪"
 
   game = game.started_again()
   expect line_with(game.screen(), "Learner").ends_with("1 cart, 12 bags in 0:33.75")
 }
 
-const white: tui.Color = :numbered(231)
-
-// Returns all that's on the screen in one color.
-fn Game.drawn_in(edit self, color: tui.Color) -> Text {
-  @frame()
-    .runs()
-    .flat_map(row => row.filter(run => run.style.color == color))
-    .map(run => run.text)
-    .join("")
-}
-
-fn Game.bags_in(edit self, color: tui.Color) -> Int { @drawn_in(color).count("▪") }
+fn Game.bags_in(edit self, color: tui.Color) -> Int { @picture().bags().in_color(color).cells.size }
 
 test "a bag in reach is white beside the tractor, and a farther one has its cart's color" {
   var game = Game.driven_by(drive_to_jackknife(:learner, 4))
@@ -646,7 +632,7 @@ test "driving into the wall has a red mark in every frame, just if it's fast eno
   (keys, spills) = each((up, 0), (up + up, 1))
   var game = Game.new("2{keys}")
   while game.shift().news is none {
-    expect (game.drawn_in(:numbered(196)).trim() != "") == (spills > 0)
+    expect (game.picture().in_color(red).text() != "") == (spills > 0)
     game.app.advance()
   }
 

@@ -26,8 +26,8 @@ pub fn outline(pose: Pose, from: F64, to: F64, width: F64) -> Outline {
 }
 
 // In a game, things can just touch, and then rounding decides whether they overlap. So each is
-// drawn in by a micrometer.
-fn drawn_in(pose: Pose, from: F64, to: F64, width: F64) -> Outline {
+// shrunk by a micrometer.
+fn shrunk(pose: Pose, from: F64, to: F64, width: F64) -> Outline {
   outline(pose, from + 1e-6, to - 1e-6, width - 2e-6)
 }
 
@@ -55,7 +55,7 @@ pub fn meet(one: Outline, other: Outline) -> Bool {
 }
 
 fn stack_at(x: F64) -> Outline {
-  drawn_in(Pose { position: point(x, 1.4), heading: east }, -1.4, 1.4, 2.8)
+  shrunk(Pose { position: point(x, 1.4), heading: east }, -1.4, 1.4, 2.8)
 }
 
 fn poses(train: Train) -> List<Pose> { [train.tractor] + train.carts.map(cart => cart.pose) }
@@ -92,11 +92,11 @@ pub fn is_near(
 
 // Whether a vehicle of the string is off the apron, or any two things are in the same place.
 pub fn is_crash(train: Train, traffic: Traffic, waiting: [Cart] = []) -> Bool {
-  string = poses(train).map(pose => drawn_in(pose, 0.2, 3.0, 1.9))
+  string = poses(train).map(pose => shrunk(pose, 0.2, 3.0, 1.9))
   if not string.all(is_on_apron) { return true }
 
-  trucks = traffic.trucks.map(truck => drawn_in(truck.pose, -2.4, 2.4, 2.2))
-  standing = waiting.map(cart => drawn_in(cart.pose, 0.2, 3.0, 1.9))
+  trucks = traffic.trucks.map(truck => shrunk(truck.pose, -2.4, 2.4, 2.2))
+  standing = waiting.map(cart => shrunk(cart.pose, 0.2, 3.0, 1.9))
   things = string + trucks + standing + [stack_at(23.5), stack_at(32.5)]
   for i, thing in things {
     if things[..i].any(other => (other[0] - thing[0]).length() < 11.0 and meet(thing, other)) {
