@@ -1,63 +1,27 @@
-// A Session runs the view with no terminal.
 import system { FakeDisk, FakeLog }
 import ./gates { Duty, Gate }
 import ./ghost { Press, Recording }
 import ./records { BagCount, Record, Tally }
 import ./scenery { gate_color }
-import ./shift { Shift }
-import ./storage
 import ./testing/driver {
   Driver, Errand, drive_back_for_bags, drive_red_eye, drive_shift, drive_to_jackknife, plan_bacd,
   plan_badc, plan_cabd,
 }
+import ./testing/game { Game, board, down, left, line_with, right, up }
 import ./testing/legs { Leg, keys_for }
 import ./testing/picture { Picture, red, white }
 import ./yard
 
 with Fs, Disk, FileInfo, FileControl = FakeDisk.new(), Log = FakeLog.new()
 
-const up = "\x1b[A"
-const down = "\x1b[B"
-const left = "\x1b[D"
-const right = "\x1b[C"
-
-type Game { app: App, session: ui.Session }
-
-// Returns a game in which these keys have been typed at the menu.
-fn Game.new(keys: Str = "4") -> Game {
-  var game = Game { app: App {}, session: ui.Session.new((80, 24)) }
-  _ = game.play(keys)
-  game
-}
-
-fn Game.frame(edit self) -> tui.Frame {
-  @session.render((edit provider) => with ui.View = edit provider { show(edit @app) })
-}
-
-fn Game.screen(edit self) -> Text { @frame().text() }
-
-fn Game.picture(edit self) -> Picture { Picture.of(@frame()) }
-
-// Types the keys, lets some ticks pass, and returns the screen.
-fn Game.play(edit self, keys: Str, ticks: Int = 0) -> Text {
-  @session.send_keys(keys)
-  var screen = @screen()
-  for _ in 0..ticks {
-    @session.advance(tick)
-    screen = @screen()
-  }
-
-  screen
-}
-
 test "the dashboard shows the gear and the wheel" {
-  var game = Game.new()
+  var game = Game.new("4")
   expect game.play("{down}{left}{left}").contains("REV 1 L────●─┼──────R")
   expect game.play(" c").contains("STOP  L──────●──────R")
 }
 
 test "the tractor moves on the screen once it's in gear" {
-  var game = Game.new()
+  var game = Game.new("4")
   before = game.play(up)
   expect game.play("", ticks: 10) != before
 }
@@ -69,54 +33,16 @@ test "a screen of any size can be drawn" (columns: u8, rows: u8) {
 }
 
 test "the board counts down to each flight" {
-  var game = Game.new()
+  var game = Game.new("4")
   expect board(game.play(up, ticks: 21)) == "D Dublin 0:49 C Cairo 1:49 B Bogota 2:39 A Athens 3:24"
 }
 
 test "a fold is warned of, and then spills bags and jackknifes" {
-  var game = Game.new()
+  var game = Game.new("4")
   expect game.play(left.repeat(6) + down, ticks: 40).contains("Folding")
   expect game.play("", ticks: 10).contains("Sharp fold!")
   screen = game.play("", ticks: 30)
   expect screen.contains("Jackknifed!") and screen.contains("46 aboard  2 spilled")
-}
-
-table key_for(command: Command) -> Str {
-  :left      => left
-  :right     => right
-  :gear_up   => up
-  :gear_down => down
-  :brake     => " "
-  :center    => "c"
-  :pick_up   => "g"
-}
-
-// Types what a driver pressed, each key at its tick, and returns the last screen.
-fn Game.follow(edit self, driver: Driver) -> Text {
-  var now = 0
-  for press in driver.recording.presses {
-    _ = @play("", ticks: press.tick - now)
-    _ = @play(key_for(press.command))
-    now = press.tick
-  }
-
-  @play("", ticks: driver.shift.ticks - now)
-}
-
-// Returns a game in which a driver's shift has been started, and its keys typed.
-fn Game.driven_by(driver: Driver) -> Game {
-  var game = Game.new("{Int(driver.shift.duty) + 1}")
-  _ = game.follow(driver)
-  game
-}
-
-// Returns the first line that has `text`, with its borders and padding taken out.
-fn line_with(screen: Str, text: Str) -> Text {
-  line = screen.lines().first_where(each_line => each_line.contains(text)) else return ""
-  line.split_text("│")
-      .first_where(part => part.contains(text))
-      .map(part => part.words().list().join(" "))
-    else ""
 }
 
 test "the menu starts the shift that's chosen" {
@@ -129,7 +55,7 @@ test "the menu starts the shift that's chosen" {
 }
 
 test "the clock waits for a gear, stops in a pause, and goes back at a restart" {
-  var game = Game.new()
+  var game = Game.new("4")
   expect game.play("{left}p", ticks: 30).contains("Dublin 0:50")
   expect game.play(down, ticks: 20).contains("Dublin 0:49")
 
@@ -137,14 +63,14 @@ test "the clock waits for a gear, stops in a pause, and goes back at a restart" 
   expect paused.contains("Paused") and game.play("{left}{up}", ticks: 30) == paused
   expect game.play("p", ticks: 20).contains("Dublin 0:48")
   expect game.play("\x1b", ticks: 5).contains("Paused")
-  expect game.play("r") == Game.new().play("")
+  expect game.play("r") == Game.new("4").play("")
 }
 
 test "a finished shift shows its time and bags, and leads on to one with another cart" {
   var game = Game.new("1")
   driver = drive_shift(:learner)
   time = panels.stopwatch(driver.shift.load_for(:a).delivery_tick else panic("the driver won"))
-  screen = game.follow(driver)
+  screen = game.type_keys_of(driver)
   expect screen.contains("Every cart made its flight.")
   expect line_with(screen, "A Athens") == "A Athens {time} - 12 0 0"
   expect game.play(" {down}") == screen
@@ -211,31 +137,24 @@ test "a run becomes the ghost, which a quicker run beats and a tie doesn't" {
   (slow, quick) = (drive_shift(:learner, pace: 12), drive_shift(:learner))
   gap = panels.gap_text(quick.shift.ticks - slow.shift.ticks)
   var game = Game.new("1")
-  expect game.follow(slow).contains("This run is now the ghost")
+  expect game.type_keys_of(slow).contains("This run is now the ghost")
 
   _ = game.play("r")
-  screen = game.follow(quick)
+  screen = game.type_keys_of(quick)
   expect screen.contains("You beat the ghost") and gap.starts_with("-")
   expect screen.lines()[0].contains("Athens {gap}") and line_with(screen, "A Athens").contains(gap)
 
   _ = game.play("r")
-  expect game.follow(quick).contains("The ghost keeps its place, with 1 cart, 12 bags in 0:07.75.")
+  expect game.type_keys_of(quick)
+    .contains("The ghost keeps its place, with 1 cart, 12 bags in 0:07.75.")
   expect line_with(game.play("m"), "Learner").ends_with("1 cart, 12 bags in 0:07.75")
 }
 
 test "the ghost is seen driving off while the player stands still" {
   var game = Game.new("1")
-  _ = game.follow(drive_shift(:learner))
+  _ = game.type_keys_of(drive_shift(:learner))
   expect not game.play("r").contains("G")
   expect game.play("{up} ", ticks: 100).contains("G")
-}
-
-// Saves the ghosts, and returns a new game that has loaded them, at its menu.
-fn Game.started_again(self) -> Game {
-  storage.save("ghosts.json", @app.records)
-  var game = Game.new("")
-  game.app.records = storage.load("ghosts.json")
-  game
 }
 
 // A game whose saved Learner run delivered at 0:07.80, though its keys now just drive off.
@@ -266,7 +185,7 @@ test "a best run with old rules is raced without a ghost, and a slower run or a 
   expect not game.play("1{up} ", ticks: 100).contains("G")
 
   _ = game.play("r")
-  expect line_with(game.follow(delivering_at(delivery_tick)), "A Athens") == row
+  expect line_with(game.type_keys_of(delivering_at(delivery_tick)), "A Athens") == row
 
   game = game.started_again()
   expect game.screen() == first_menu and Fs.files["ghosts.json"] == file
@@ -275,7 +194,7 @@ test "a best run with old rules is raced without a ghost, and a slower run or a 
 test "a better run replaces one with old rules, and drives as the ghost" {
   var game = with_old_learner(11)
   _ = game.play("1")
-  expect game.follow(delivering_at(180)).contains("You beat the best run")
+  expect game.type_keys_of(delivering_at(180)).contains("You beat the best run")
 
   if each(false, true) { game = game.started_again() }
   expect line_with(game.play("m"), "Learner").ends_with("1 cart, 12 bags in 0:09.00")
@@ -289,7 +208,7 @@ test "with old rules, the report says best run, and never ghost" {
   )
   var game = with_old_learner(bags)
   _ = game.play("1")
-  _ = game.follow(delivering_at(180))
+  _ = game.type_keys_of(delivering_at(180))
   game.app.saving = :failed
   screen = game.screen()
   expect screen.contains(verdict) and not screen.contains("ghost")
@@ -320,9 +239,7 @@ test "the menu and the report have room for the longest score with old rules" {
 const saved_tonight: [u8] = embed "golden/tonight.json"
 
 test "a ghost that was saved with no result doesn't have old rules, and drives" {
-  Fs.files["ghosts.json"] = copy saved_tonight
-  var game = Game.new("")
-  game.app.records = storage.load("ghosts.json")
+  var game = Game.with_ghost_file(saved_tonight)
   expect line_with(game.screen(), "Tonight").ends_with("4 carts, 46 bags in 1:34.55")
   expect game.play("4{up} ", ticks: 400).contains("G")
 }
@@ -330,15 +247,8 @@ test "a ghost that was saved with no result doesn't have old rules, and drives" 
 // The last version before Red-eye saved this.
 const saved_four_shifts: [u8] = embed "golden/four_shifts.json"
 
-fn with_four_ghosts() -> Game {
-  Fs.files["ghosts.json"] = copy saved_four_shifts
-  var game = Game.new("")
-  game.app.records = storage.load("ghosts.json")
-  game
-}
-
 test "an earlier version's four ghosts open with their scores, and none has old rules" {
-  var game = with_four_ghosts()
+  var game = Game.with_ghost_file(saved_four_shifts)
   screen = game.screen()
   expect line_with(screen, "Learner").ends_with("1 cart, 12 bags in 0:14.15")
   expect line_with(screen, "Day shift").ends_with("2 carts, 21 bags in 1:01.65")
@@ -353,9 +263,6 @@ test "the last fifteen seconds are a last call" {
   expect not game.screen().contains("Last call")
   expect game.play("", ticks: 1).contains("Last call for Athens!")
 }
-
-// Returns the top line, without its padding.
-fn board(screen: Str) -> Text { screen.lines()[0].words().list().join(" ") }
 
 test "Red-eye starts on key 5, and ends with Cairo if nothing is hitched" {
   var game = Game.new("")
@@ -384,28 +291,10 @@ test "Red-eye starts on key 5, and ends with Cairo if nothing is hitched" {
   expect not line_with(last_menu, "Tonight").contains("deliveries")
 }
 
-// Presses what a driver did from now on, each key at its tick, and only draws the last screen.
-fn Game.catch_up(edit self, driver: Driver) -> Text {
-  start = @shift().ticks
-  for press in driver.recording.presses.filter(press => press.tick >= start) {
-    @wait_until(press.tick)
-    if edit @app.race is some(race) { race.press(press.command) }
-  }
-
-  @wait_until(driver.shift.ticks)
-  @screen()
-}
-
-fn Game.shift(self) -> Shift { @app.race?.shift else panic("a race has been started") }
-
-fn Game.wait_until(edit self, until: Size) {
-  for _ in @shift().ticks..until { @app.advance() }
-}
-
 test "a cart that's parked early isn't delivered, and the dashboard says to hitch the rest" {
   var driver = drive_red_eye(plan_badc[..2]), game = Game.new("5")
   driver.park_in(each(Gate.a, :d))
-  screen = game.catch_up(driver)
+  screen = game.press_without_keyboard(driver)
   expect game.shift().speed == 0 and screen.contains("Hitch the rest first.")
   expect screen.contains("2 carts still waiting.") and screen.contains("48 aboard")
 }
@@ -413,10 +302,10 @@ test "a cart that's parked early isn't delivered, and the dashboard says to hitc
 test "a win at Red-eye lists its flights as they close, and gives the hitching order" {
   (plan, order) = each((plan_badc, "B, A, D, C"), (plan_bacd, "B, A, C, D"))
   var game = Game.new("5")
-  expect game.catch_up(drive_red_eye(plan[..3])).contains("1 cart still waiting.")
-  expect game.catch_up(drive_red_eye(plan[..4])).contains("No cart is waiting.")
+  expect game.press_without_keyboard(drive_red_eye(plan[..3])).contains("1 cart still waiting.")
+  expect game.press_without_keyboard(drive_red_eye(plan[..4])).contains("No cart is waiting.")
 
-  screen = game.catch_up(drive_red_eye(plan))
+  screen = game.press_without_keyboard(drive_red_eye(plan))
   expect screen.contains("Every cart made its flight.")
   expect line_with(screen, "Hitching order") == "Hitching order: {order}"
   rows = screen.lines()[1..]
@@ -440,7 +329,7 @@ fn ending_at(plan: [Errand], delivery_tick: Size) -> Driver {
 
 test "with cart C buried in the string, the last call is for Cairo, and its closing ends the shift" {
   var game = Game.new("5")
-  _ = game.catch_up(ending_at(plan_cabd, 2600))
+  _ = game.press_without_keyboard(ending_at(plan_cabd, 2600))
   game.wait_until(3299)
   expect game.screen().contains("Back cart B into bay B.")
   expect game.play("", ticks: 1).contains("Last call for Cairo!")
@@ -455,14 +344,13 @@ test "each Red-eye delivery is timed against the same cart's in a best run of an
   carts = [4200, 3600, 3000, 2400].map(
     at => "\{\"delivery_tick\":{at},\"delivered\":12,\"spilled\":0,\"aboard\":0}"
   )
-  Fs.files["ghosts.json"] =
-    concat([`{"ghosts":[{"shift":"red_eye","result":[`, carts.join(","), "]}]}"])
-  var game = Game.new("")
-  game.app.records = storage.load("ghosts.json")
+  file = concat([`{"ghosts":[{"shift":"red_eye","result":[`, carts.join(","), "]}]}"])
+  var game = Game.with_ghost_file(file)
   expect line_with(game.screen(), "Red-eye").ends_with("4 carts, 48 bags in 3:30.00 old rules")
 
   _ = game.play("5")
-  expect board(game.catch_up(ending_at(plan_badc[..5], 2400))).starts_with("C Cairo -30.00 D")
+  expect board(game.press_without_keyboard(ending_at(plan_badc[..5], 2400)))
+    .starts_with("C Cairo -30.00 D")
 
   game.wait_until(4500)
   screen = game.screen()
@@ -472,15 +360,15 @@ test "each Red-eye delivery is timed against the same cart's in a best run of an
 }
 
 test "Red-eye's ghost is saved with the other four, and hitches its own carts, never mine" {
-  var game = with_four_ghosts()
+  var game = Game.with_ghost_file(saved_four_shifts)
   (four, won) = (game.app.records.all(), drive_red_eye(plan_badc))
   _ = game.play("5")
-  _ = game.catch_up(won)
+  _ = game.press_without_keyboard(won)
   game = game.started_again()
   expect game.app.records.all() == four + [Record.of(won.recording)]
 
   _ = game.play("5")
-  _ = game.catch_up(drive_red_eye([(:a, [(30, 13)])]))
+  _ = game.press_without_keyboard(drive_red_eye([(:a, [(30, 13)])]))
   game.wait_until(won.shift.ticks)
   ghost = game.app.race?.rival?.ghost?.shift else panic("the ghost drives")
   expect ghost.hitching_order == [:b, :a, :d, :c] and ghost.loads == won.shift.loads
@@ -575,16 +463,7 @@ test "a bump replaces the answer to g, even in the same tick" {
 }
 
 test "g doesn't take a delivered cart off its belt" {
-  driver = drive_shift(:day_shift)
-  delivered_at = driver.shift.load_for(:b).delivery_tick else panic("the driver won")
-  presses = driver.recording.presses.filter(press => press.tick <= delivered_at)
-  var game = Game.new("2")
-  for press in presses {
-    game.wait_until(press.tick)
-    _ = game.play(key_for(press.command))
-  }
-
-  game.wait_until(delivered_at + 1)
+  var game = Game.driven_by(drive_shift(:day_shift).until_delivered(:b))
   before = game.screen()
   after = game.play("g")
   expect before.contains("Cart B is on the Bogota belt!") and after.contains("No bag to pick up.")
@@ -594,7 +473,7 @@ test "g doesn't take a delivered cart off its belt" {
 test "a driver who goes back for every spilled bag delivers all twelve, which is the saved score" {
   driver = drive_back_for_bags()
   var game = Game.new("1")
-  screen = game.follow(driver)
+  screen = game.type_keys_of(driver)
   expect line_with(screen, "Bags") == "Bags 12 0 0"
   expect Picture.of_apron(game.shift(), 18).bags().text() == ""
 
@@ -640,17 +519,9 @@ test "driving into the wall has a red mark in every frame, just if it's fast eno
   expect game.shift().loads.map(load => load.spilled.size) == [0, spills]
 }
 
-// Types each leg's keys, and waits for its ticks.
-fn Game.drive(edit self, legs: [Leg]) {
-  for leg in legs {
-    _ = @play(keys_for(leg.controls).map(key => key_for(key)).join(""))
-    @wait_until(@shift().ticks + leg.ticks)
-  }
-}
-
 test "a string that has trapped a truck is called wedged, until its flight closes" {
   var game = Game.new("4")
-  game.drive([
+  game.type_legs([
     Leg(:fast_forward, 0, 20),
     Leg(:fast_reverse, -4, 60),
     Leg(:reverse, 2, 40),
@@ -671,7 +542,7 @@ test "a string that has trapped a truck is called wedged, until its flight close
 
 test "a string that a truck holds only for a while is never called wedged" {
   var game = Game.new("4")
-  game.drive([Leg(:fast_reverse, -1, 20), Leg(:reverse, -4, 80), Leg(:fast_forward, 6, 0)])
+  game.type_legs([Leg(:fast_reverse, -1, 20), Leg(:reverse, -4, 80), Leg(:fast_forward, 6, 0)])
   for now in 100..1000 {
     game.wait_until(now)
     expect not game.screen().contains("Wedged!")

@@ -3,7 +3,7 @@
 import ../controls { Command, Controls, Gear, Wheel, full_lock }
 import ../gates { Duty, Gate, duty_with, route }
 import ../geometry { Heading, Point, Pose, point }
-import ../ghost { Press, Recording }
+import ../ghost { Ghost, Press, Recording }
 import ../pickup { bags_in_reach }
 import ../shift { Shift }
 import ../train { Cart, Train }
@@ -106,6 +106,16 @@ pub fn Driver.park_in(edit self, gate: Gate) {
 pub fn Driver.wait_until(edit self, tick: Size) {
   @press(:brake)
   while @shift.ticks < tick { @shift.advance() }
+}
+
+// The same drive, as far as the tick after this cart's delivery.
+pub fn Driver.until_delivered(self, gate: Gate) -> Driver {
+  delivered_at = @shift.load_for(gate).delivery_tick else panic("the driver delivered it")
+  presses = @recording.presses.filter(press => press.tick <= delivered_at)
+  recording = Recording { ..@recording, presses }
+  var ghost = Ghost.new(recording)
+  while ghost.shift.ticks <= delivered_at { ghost.advance() }
+  Driver { ..self, shift: ghost.shift, recording }
 }
 
 fn Driver.deliver(edit self, gate: Gate) {
