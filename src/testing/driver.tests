@@ -83,6 +83,19 @@ pub fn drive_red_eye(plan: [Errand], pace: Int = 8) -> Driver {
   driver
 }
 
+// Drives a plan's errands, and waits before the last so that its delivery comes at this tick.
+pub fn ending_at(plan: [Errand], delivery_tick: Size) -> Driver {
+  (ready, last) = (drive_red_eye(plan[..plan.size - 1]), plan[plan.size - 1])
+  for start in reverse ready.shift.ticks..delivery_tick - 200 {
+    var driver = copy ready
+    driver.wait_until(start)
+    driver.run(last)
+    if driver.shift.load_for(last.0).delivery_tick == delivery_tick { return driver }
+  }
+
+  panic("the plan is too slow")
+}
+
 pub fn Driver.run(edit self, errand: Errand) {
   (gate, way) = errand
   for (x, y) in way { @drive_to(point(F64(x), F64(y))) }
