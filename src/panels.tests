@@ -2,7 +2,10 @@ import random
 import ./app { App }
 import ./gates { duty_with }
 import ./ghost { Ghost, Recording }
-import ./testing/driver { drive_red_eye, plan_badc, swerve }
+import ./testing/driver {
+  drive_red_eye, drive_to_jackknife, ending_at, plan_badc, plan_cabd, swerve,
+}
+import ./testing/game { Game, board, down, left, line_with, right, up }
 import ./testing/legs { Leg, after, after_legs, random_leg }
 import ./train { Train }
 
@@ -10,8 +13,19 @@ fn race_at(shift: Shift) -> Race {
   Race { shift, recording: Recording { duty: shift.duty }, rival: none, pace: :running }
 }
 
-fn advice_for(shift: Shift, last_pickup: (Size, Pickup)? = none) -> (Text, Style) {
+pub fn advice_for(shift: Shift, last_pickup: (Size, Pickup)? = none) -> (Text, Style) {
   advice(Race { ..race_at(shift), last_pickup, is_wedged: shift.is_wedged() })
+}
+
+test "the board counts down to each flight" {
+  var game = Game.new("4")
+  expect board(game.play(up, ticks: 21)) == "D Dublin 0:49 C Cairo 1:49 B Bogota 2:39 A Athens 3:24"
+}
+
+test "the dashboard shows the gear and the wheel" {
+  var game = Game.new("4")
+  expect game.play("{down}{left}{left}").contains("REV 1 L────●─┼──────R")
+  expect game.play(" c").contains("STOP  L──────●──────R")
 }
 
 test "the advice follows the cart into its bay" {
@@ -62,20 +76,41 @@ test "a cart that a truck keeps from being hitched is said to wait, even just af
   expect advice_for(shift).0 == "Cart B is hitched."
 }
 
-test "a string that's folded up in the middle of the apron pulls forward out of it" {
-  legs = [Leg(:forward, -4, 160), Leg(:reverse, -6, 120), Leg(:reverse, 6, 60)]
-  var shift = after_legs(Shift.new(:evening_rush), legs)
-  expect shift.speed == 0 and shift.bags().aboard == 18 and shift.bags().spilled == 18
-  expect not advice_for(shift).0.contains("restart")
+test "a cart that's parked early isn't delivered, and the dashboard says to hitch the rest" {
+  var driver = drive_red_eye(plan_badc[..2]), game = Game.new("5")
+  driver.park_in(each(Gate.a, :d))
+  screen = game.press_without_keyboard(driver)
+  expect game.shift().speed == 0 and screen.contains("Hitch the rest first.")
+  expect screen.contains("2 carts still waiting.") and screen.contains("48 aboard")
+}
 
-  folded = after_legs(shift, [Leg(:forward, 0, 0)])
-  shift = after(folded, [], 60)
-  expect shift.news == folded.news and not shift.train.has_fold(:sharp)
-  expect (shift.train.tractor.position - folded.train.tractor.at(9.25)).length() < 1e-9
+test "a fold is warned of, and then spills bags and jackknifes" {
+  var game = Game.new("4")
+  expect game.play(left.repeat(6) + down, ticks: 40).contains("Folding")
+  expect game.play("", ticks: 10).contains("Sharp fold!")
+  screen = game.play("", ticks: 30)
+  expect screen.contains("Jackknifed!") and screen.contains("46 aboard  2 spilled")
+}
 
-  // It spills on the way out, and the marks show that, for their whole seven meters.
-  marks = folded.forecast()
-  expect shift.bags().spilled > 18 and marks.size == 46 and marks[45].bags().spilled > 18
+test "the last fifteen seconds are a last call" {
+  var game = Game.new("1")
+  _ = game.play("{up} ")
+  for _ in 0..599 { game.app.advance() }
+  expect not game.screen().contains("Last call")
+  expect game.play("", ticks: 1).contains("Last call for Athens!")
+}
+
+test "with cart C buried in the string, the last call is for Cairo, and its closing ends the shift" {
+  var game = Game.new("5")
+  _ = game.press_without_keyboard(ending_at(plan_cabd, 2600))
+  game.wait_until(3299)
+  expect game.screen().contains("Back cart B into bay B.")
+  expect game.play("", ticks: 1).contains("Last call for Cairo!")
+
+  game.wait_until(3600)
+  screen = game.screen()
+  expect screen.contains("The Cairo flight closed") and line_with(screen, "Bags") == "Bags 12 0 36"
+  expect line_with(game.play("m"), "Red-eye").ends_with("1 cart, 12 bags in 2:10.00")
 }
 
 // Three carts, folded up against a stack.
@@ -250,6 +285,54 @@ test "a bare tractor can be wedged too" {
     Leg(:forward, 4, 60),
   ])
   expect shift.train.carts.is_empty() and advice_for(shift).0 == "Wedged! Press r to restart."
+}
+
+test "a string that has trapped a truck is called wedged, until its flight closes" {
+  var game = Game.new("4")
+  game.type_legs([
+    Leg(:fast_forward, 0, 20),
+    Leg(:fast_reverse, -4, 60),
+    Leg(:reverse, 2, 40),
+    Leg(:fast_reverse, 5, 120),
+    Leg(:forward, -1, 20),
+  ])
+  expect game.shift().news is some((252, :bumped(:truck)))
+  expect game.screen().contains("37 aboard  11 spilled")
+
+  for now in 360..1000 {
+    game.wait_until(now)
+    expect game.screen().contains("Wedged! Press r to restart.")
+  }
+
+  expect game.play("", ticks: 1).contains("The Dublin flight closed")
+  expect not game.play("r{up}", ticks: 1).contains("Wedged!")
+}
+
+test "a string that a truck holds only for a while is never called wedged" {
+  var game = Game.new("4")
+  game.type_legs([Leg(:fast_reverse, -1, 20), Leg(:reverse, -4, 80), Leg(:fast_forward, 6, 0)])
+  for now in 100..1000 {
+    game.wait_until(now)
+    expect not game.screen().contains("Wedged!")
+  }
+
+  expect game.shift().news is some((136, :bumped(:truck)))
+}
+
+test "the answer to g stays for two seconds" {
+  (keys, message) = each(("g", "A bag is back on cart A."), ("gg", "No bag to pick up."))
+  var game = Game.driven_by(drive_to_jackknife(:learner, 6))
+  expect game.play(keys, ticks: 39).contains(message)
+  expect game.play("", ticks: 1).contains("Sharp fold!")
+}
+
+test "a bump replaces the answer to g, even in the same tick" {
+  var game = Game.driven_by(drive_to_jackknife(:learner, 6))
+  bump_tick = game.shift().ticks - 1
+  _ = game.play("r" + right.repeat(6) + down)
+  game.wait_until(bump_tick)
+  expect game.play("g").contains("Stop before picking up a bag.")
+  expect game.play("", ticks: 1).contains("Jackknifed!")
 }
 
 test "the answer to g names its cart, and gives way to what a bump's news gives way to" {

@@ -5,10 +5,11 @@ import ./geometry { east, point }
 import ./ghost { Ghost }
 import ./shift { stopped_dead, with_bag_at, with_tractor_at }
 import ./testing/driver {
-  drive_red_eye, drive_to_jackknife, plan_bacd, plan_badc, plan_cabd, swerve,
+  drive_red_eye, drive_shift, drive_to_jackknife, plan_bacd, plan_badc, plan_cabd, swerve,
 }
+import ./testing/game { Game, up }
 import ./testing/legs { Leg, after, after_legs, keys_for, random_leg }
-import ./testing/picture { Cell, Picture, Spot, red_eye_rows, spot_for, usual_rows }
+import ./testing/picture { Cell, Picture, Spot, red, red_eye_rows, spot_for, usual_rows, white }
 
 // Returns all that's drawn in one color, on a large apron.
 fn drawn_in(shift: Shift, color: Color, ghost: Shift? = none) -> Text {
@@ -53,6 +54,18 @@ test "the marks warn of the spill from backing hard into a stack, but a soft bum
   expect (drawn_in(backing, danger) != "") == (spills > 0)
 }
 
+test "driving into the wall has a red mark in every frame, just if it's fast enough to spill" {
+  (keys, spills) = each((up, 0), (up + up, 1))
+  var game = Game.new("2{keys}")
+  while game.shift().news is none {
+    expect (game.picture().in_color(red).text() != "") == (spills > 0)
+    game.app.advance()
+  }
+
+  expect game.shift().news is some((at, :bumped(:wall))) and (spills == 0 or at == 14)
+  expect game.shift().loads.map(load => load.spilled.size) == [0, spills]
+}
+
 // The marks are drawn alone here, so that nothing solid hides them.
 test "whatever is pressed, the marks are red just when a spill or a sharp fold lies ahead" (
   duty: Duty,
@@ -89,6 +102,14 @@ test "the bay is white just while the cart is inside it and lined up" {
   }
 
   expect fits == [:outside, :crooked, :parked]
+}
+
+test "g doesn't take a delivered cart off its belt" {
+  var game = Game.driven_by(drive_shift(:day_shift).until_delivered(:b))
+  before = game.screen()
+  after = game.play("g")
+  expect before.contains("Cart B is on the Bogota belt!") and after.contains("No bag to pick up.")
+  expect after.lines()[..22] == before.lines()[..22]
 }
 
 // Returns the letters on the ghost, in alphabetical order.
@@ -187,6 +208,27 @@ test "bags that are out of reach keep their cart's color" {
   expect drawn_in(shift, ready) == "" and drawn_in(shift, gate_color(:a)).contains("▪")
 }
 
+fn Game.bags_in(edit self, color: tui.Color) -> Int { @picture().bags().in_color(color).cells.size }
+
+test "a bag in reach is white beside the tractor, and a farther one has its cart's color" {
+  var game = Game.driven_by(drive_to_jackknife(:learner, 4))
+  expect game.shift().bags().spilled == 2
+  expect game.bags_in(white) == 1 and game.bags_in(gate_color(:a)) == 1
+
+  _ = game.play("g")
+  expect game.bags_in(white) == 0 and game.bags_in(gate_color(:a)) == 1
+}
+
+test "bags in reach are white by a drawbar or under a cart, until g has taken them" {
+  (duty, wheel) = each((Duty.day_shift, -2), (Duty.evening_rush, -1), (Duty.tonight, 2))
+  var game = Game.driven_by(drive_to_jackknife(duty, wheel))
+  expect game.screen().contains("Jackknifed!") and game.shift().bags().spilled == 3
+  for count in [2, 1, 0] {
+    expect game.bags_in(white) == count
+    _ = game.play("g")
+  }
+}
+
 test "a bag shows on a bay's line, and at the apron's edge if it fell inside the wall" {
   (fallen, drawn) =
     each((point(20.0, 22.0), point(20.0, 22.0)), (point(12.0, -0.5), point(12.0, 0.0)))
@@ -248,9 +290,9 @@ test "at any size, the white bags are just those that g would take if the string
   set_time_limit(120s)
   var seen = 0
   after_random_legs(100, (shift, ghost, rows) => {
-    white = Picture.of_apron(shift, rows, ghost).bags().in_color(ready).spots()
-    expect white == Set.of(pickups(shift).map(place => spot_for(place, rows)))
-    seen += white.size
+    shown = Picture.of_apron(shift, rows, ghost).bags().in_color(ready).spots()
+    expect shown == Set.of(pickups(shift).map(place => spot_for(place, rows)))
+    seen += shown.size
   })
 
   expect seen > 500

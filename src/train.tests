@@ -1,6 +1,9 @@
 import ./gates { CartCount }
 import ./geometry { east, point }
 import ./movement { attempt }
+import ./panels { advice_for }
+import ./shift { Shift }
+import ./testing/legs { Leg, after, after_legs }
 import ./testing/referee { is_crash, is_near }
 import ./traffic { Traffic }
 
@@ -129,6 +132,22 @@ fn expect_to_pull_out(take train: Train, step: Step, wheel: Wheel) {
   }
 
   expect not train.has_fold(:sharp) and not train.has_fold(:tight)
+}
+
+test "a string that's folded up in the middle of the apron pulls forward out of it" {
+  legs = [Leg(:forward, -4, 160), Leg(:reverse, -6, 120), Leg(:reverse, 6, 60)]
+  var shift = after_legs(Shift.new(:evening_rush), legs)
+  expect shift.speed == 0 and shift.bags().aboard == 18 and shift.bags().spilled == 18
+  expect not advice_for(shift).0.contains("restart")
+
+  folded = after_legs(shift, [Leg(:forward, 0, 0)])
+  shift = after(folded, [], 60)
+  expect shift.news == folded.news and not shift.train.has_fold(:sharp)
+  expect (shift.train.tractor.position - folded.train.tractor.at(9.25)).length() < 1e-9
+
+  // It spills on the way out, and the marks show that, for their whole seven meters.
+  marks = folded.forecast()
+  expect shift.bags().spilled > 18 and marks.size == 46 and marks[45].bags().spilled > 18
 }
 
 test "a folded string scrapes along a wall while its hitches haul" {
