@@ -1,8 +1,10 @@
 // These tests run the real main on a fake terminal. Time is simulated, so waiting takes no time.
 import sockets { FakeSignals }
 import system { FakeDisk, FakeEnv, FakeLog, FakeStdin, FakeStdout }
+import tasks
 import unix { FakeTerminal }
 import extra/tui
+import ./records { Tally }
 
 with Env = FakeEnv.new(),
   Fs, Disk, FileInfo, FileControl = FakeDisk.new(),
@@ -69,6 +71,24 @@ test "a save that fails is reported, on the screen and at the end" {
   Stdin.after(50s, "q")
   expect main() == 1 and Stdout.out.contains("couldn't be saved")
   expect Log.lines.any(line => line.contains("can't save the ghosts"))
+}
+
+test "a save that failed for a missing folder is made on the way out, if the folder is back" {
+  Env.arguments = ["saves/ghosts.json"]
+  io.make_folders("saves")
+  miss_a_flight()
+  Stdin.after(55s, "q")
+  (code, _) = tasks.all(main, () => {
+    _ = tasks.sleep(2s)
+    io.remove("saves")
+    _ = tasks.sleep(50s)
+    expect Stdout.out.contains("The ghosts couldn't be saved.")
+    io.make_folders("saves")
+  })
+
+  expect code == 0 and Log.lines.is_empty()
+  expect storage.load("saves/ghosts.json").best(:learner)?.result
+    == [Tally { delivery_tick: none, delivered: 0, spilled: 0, aboard: 12 }]
 }
 
 test "a missing folder stops the game before it starts, and once it's made the ghosts go there" {

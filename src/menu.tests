@@ -12,6 +12,19 @@ test "the menu starts the shift that's chosen" {
   expect game.play("{down}{down}").contains("▶ 5 Red-eye")
 }
 
+test "Space starts Tonight too, and once it's missed Enter starts it again" {
+  var game = Game.new("{down}{down}{down} ")
+  expect board(game.screen()).starts_with("D Dublin 0:50")
+  expect game.screen().contains("Press ↓ to start reversing.")
+
+  _ = game.play("{up} ")
+  game.wait_until(1000)
+  screen = game.screen()
+  expect board(screen).starts_with("D Dublin CLOSED C Cairo 1:00")
+  expect screen.contains("Enter race the ghost  m menu  q quit")
+  expect board(game.play("\r")).starts_with("D Dublin 0:50")
+}
+
 test "Red-eye starts on key 5, and ends with Cairo if nothing is hitched" {
   var game = Game.new("")
   first_menu = game.screen()

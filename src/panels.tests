@@ -2,8 +2,9 @@ import random
 import ./app { App }
 import ./gates { duty_with }
 import ./ghost { Ghost, Recording }
+import ./shift { curled_round_cart_b }
 import ./testing/driver {
-  drive_red_eye, drive_to_jackknife, ending_at, plan_badc, plan_cabd, swerve,
+  drive_red_eye, drive_shift, drive_to_jackknife, ending_at, plan_badc, plan_cabd, swerve,
 }
 import ./testing/game { Game, board, down, left, line_with, right, up }
 import ./testing/legs { Leg, after, after_legs, random_leg }
@@ -20,6 +21,16 @@ pub fn advice_for(shift: Shift, last_pickup: (Size, Pickup)? = none) -> (Text, S
 test "the board counts down to each flight" {
   var game = Game.new("4")
   expect board(game.play(up, ticks: 21)) == "D Dublin 0:49 C Cairo 1:49 B Bogota 2:39 A Athens 3:24"
+}
+
+test "the board says loaded for a delivered flight, while the next counts down and then closes" {
+  var game = Game.driven_by(drive_shift(:day_shift).until_delivered(:b))
+  for (second, athens) in [(30, "1:05"), (60, "0:35"), (94, "0:01"), (95, "CLOSED")] {
+    game.wait_until(20 * second)
+    expect board(game.screen()) == "B Bogota loaded A Athens {athens}"
+  }
+
+  expect game.screen().contains("The Athens flight has closed.")
 }
 
 test "the dashboard shows the gear and the wheel" {
@@ -74,6 +85,13 @@ test "a cart that a truck keeps from being hitched is said to wait, even just af
 
   shift = after(shift, [], 25)
   expect advice_for(shift).0 == "Cart B is hitched."
+}
+
+test "a cart that the string itself leaves no room for goes on waiting, and the dashboard says why" {
+  var game = Game.new("")
+  game.app.race = race_at(curled_round_cart_b())
+  expect game.play("", ticks: 20).contains("Your string is in cart B's way.")
+  expect game.shift().waiting == [yard.stands[1]] and game.shift().hitching_order == [:a, :c, :d]
 }
 
 test "a cart that's parked early isn't delivered, and the dashboard says to hitch the rest" {
@@ -317,6 +335,19 @@ test "a string that a truck holds only for a while is never called wedged" {
   }
 
   expect game.shift().news is some((136, :bumped(:truck)))
+}
+
+test "hitting a truck is news for two seconds, and then the sharp fold is warned of again" {
+  var game = Game.new("4")
+  game.type_legs([Leg(:fast_reverse, -1, 20), Leg(:reverse, -4, 80), Leg(:fast_forward, 6, 0)])
+  for (until, message) in [
+    (140, "You hit a truck!"),
+    (170, "You hit a truck!"),
+    (180, "Sharp fold! Bags will spill."),
+  ] {
+    game.wait_until(until)
+    expect game.screen().contains(message)
+  }
 }
 
 test "the answer to g stays for two seconds" {

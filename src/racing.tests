@@ -1,5 +1,6 @@
 // Racing the best run, in the whole game: its ghost, its times, and what's kept of it on disk.
 import system { FakeDisk, FakeLog }
+import ./controls { Command }
 import ./ghost { Press, Recording }
 import ./panels
 import ./records { BagCount, Record, Tally }
@@ -34,6 +35,12 @@ fn delivering_at(delivery_tick: Size) -> Driver {
     + quick.recording.presses.map(press => Press { ..press, tick: press.tick + wait })
   recording = Recording { duty: :learner, presses }
   Driver { ..quick, recording, shift: recording.replay() }
+}
+
+// A Learner ghost with no result, as a file has it.
+fn learner_json(presses: [(Int, Command)]) -> Text {
+  entries = presses.map(((tick, command)) => "\{\"tick\":{tick},\"command\":\"{command.name}\"}")
+  "\{\"cart_count\":1,\"presses\":[{entries.join(",")}]}"
 }
 
 test "a run becomes the ghost, which a quicker run beats and a tie doesn't" {
@@ -124,6 +131,20 @@ test "an earlier version's four ghosts open with their scores, and none has old 
   expect line_with(screen, "Day shift").ends_with("2 carts, 21 bags in 1:01.65")
   expect line_with(screen, "Evening rush").ends_with("3 carts, 36 bags in 1:07.15")
   expect line_with(screen, "Tonight").ends_with("4 carts, 48 bags in 1:45.65")
+}
+
+test "a saved press that's out of order waits for the one before it" {
+  presses: List<(Int, Command)> =
+    [(0, :left), (0, :left), (0, :gear_down), (35, :right)] + List.filled(4, (0, Command.right))
+  (unsorted, idle) = (learner_json(presses), learner_json([]))
+  (ghosts, summary) = each(
+    (unsorted, "1 cart, 12 bags in 0:07.35"),
+    ("{idle},{unsorted}", "1 cart, 12 bags in 0:07.35"),
+    ("{unsorted},{idle}", "1 cart, 12 bags in 0:07.35"),
+    (learner_json(presses.sorted_by(press => press.0)), "no deliveries"),
+  )
+  var game = Game.with_ghost_file("\{\"ghosts\":[{ghosts}]}")
+  expect line_with(game.screen(), "Learner").ends_with(summary)
 }
 
 test "a best run with old rules is raced without a ghost, and a slower run or a tie leaves it" {

@@ -92,6 +92,23 @@ test "trucks and spilled bags are drawn" {
   expect drawn_in(later, truck_color) != "" and drawn_in(later, gate_color(:a)).contains("▪")
 }
 
+test "a truck that's stopped by a waiting cart shows HONK and its name in turn" {
+  var game = Game.new("5{up} ")
+  for (tenths, is_honking) in [
+    (71, false),
+    (75, true),
+    (78, false),
+    (82, true),
+    (85, false),
+    (88, true),
+    (92, false),
+  ] {
+    game.wait_until(2 * tenths)
+    screen = game.screen()
+    expect screen.contains("HONK") == is_honking and screen.contains("fuel") == not is_honking
+  }
+}
+
 test "the bay is white just while the cart is inside it and lined up" {
   var ghost = Ghost.new(swerve()), fits = List<yard.Fit>()
   while not ghost.shift.is_over() {
@@ -102,6 +119,20 @@ test "the bay is white just while the cart is inside it and lined up" {
   }
 
   expect fits == [:outside, :crooked, :parked]
+}
+
+test "in the last call, the bay's lines are red for the first half of each second" {
+  var game = Game.new("1{up} ")
+  for now in 0..900 {
+    game.wait_until(now)
+    picture = game.picture()
+    color = if now >= 600 and now % 20 < 10 { red } else { gate_color(:a) }
+    for x in [26.01, 30.0] {
+      // The top line and the building are above the apron, and the building is to its left.
+      (column, row) = spot_for(point(x, 4.0), usual_rows)
+      expect picture.at((column + 2, row + 2))?.style.color == color
+    }
+  }
 }
 
 test "g doesn't take a delivered cart off its belt" {

@@ -523,6 +523,28 @@ fn hitched_in_order(gates: [Gate]) -> Shift {
   shift
 }
 
+// Red-eye with A, C and D hitched. D's coupling is a meter out from B's eye, D faces 20 degrees to
+// the right of B's way, and each vehicle ahead of it faces a right angle further right.
+pub fn curled_round_cart_b() -> Shift {
+  stand = yard.stands[1].pose
+  var pose = Pose {
+    position: stand.at(5.0),
+    heading: stand.heading.turned(F64(20).to_radians().tan()),
+  }
+
+  var carts = List<Cart>()
+  for gate in [Gate.d, :c, :a] {
+    carts.insert(0, Cart { gate, pose })
+    pose = Pose { position: pose.at(4.0), heading: pose.heading.turned(1.0).turned(1.0) }
+  }
+
+  var train = Train.new(pose, 0)
+  for cart in carts { train = train.with_cart(cart) }
+  shift = Shift { ..hitched_in_order([:a, :c, :d]), train }
+  expect not is_crash(shift.train, shift.traffic, shift.waiting)
+  shift
+}
+
 test "backing into a cart bumps it and then hitches it, and only my own last cart spills" {
   (string, taps, spills): (List<Gate>, Int, List<Int>) = each(
     ([:a], 1, [0, 0, 0, 0]),
