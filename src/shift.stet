@@ -8,15 +8,12 @@ import ./traffic { Traffic }
 import ./train { Cart, Train, body, is_on_airfield }
 import ./yard
 
-part shift/spec
+part shift/spec, shift/wedge
 
 // While the string rolls, each sharply folded cart loses a bag this often.
 const ticks_between_spills = 12
 
 const last_call_ticks = 15 * ticks_per_second
-
-// A truck that holds the string for less than this is only passing, even if a flight closes first.
-const shortest_wedge_ticks = 5 * ticks_per_second
 
 // How far ahead the marks look.
 const forecast_centimeters = 700
@@ -147,37 +144,6 @@ fn Shift.cart_to_hitch(self, traffic: Traffic) -> Cart? {
 }
 
 pub fn Shift.is_over(self) -> Bool { @status() is not :under_way(_) }
-
-// Whether, in this traffic, some gear and wheel would start the standing string, or a delivery or a
-// hitching would change it.
-fn Shift.has_way_on(self, traffic: Traffic) -> Bool {
-  if @is_lined_up() or @cart_to_hitch(traffic) is not none { return true }
-  for gear in [Gear.forward, :reverse] {
-    step = meters_per_tick(gear.next_speed(0))
-    for wheel in -full_lock..=full_lock {
-      if attempt(@train, step, wheel, traffic, @waiting) is :moved(_) { return true }
-    }
-  }
-
-  false
-}
-
-// Whether the string is stuck for good, however long the driver waits. A truck can be trapped too,
-// so this may play the traffic to the end of the shift, which is too slow to do for every frame.
-pub fn Shift.is_wedged(self) -> Bool {
-  :under_way(gate) = @status() else return false
-  if @speed != 0 { return false }
-  if not @has_way_on(Traffic.new()) { return true }
-
-  var later = self
-  for _ in 0..max(@ticks_left(gate), shortest_wedge_ticks) {
-    if @has_way_on(later.traffic) { return false }
-    later.move_traffic(gate)
-    later.ticks += 1
-  }
-
-  true
-}
 
 pub fn Shift.apply(edit self, command: Command) {
   claim if command is :pick_up {

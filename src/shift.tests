@@ -2,7 +2,7 @@ import random
 import ./gates { CartCount, duty_with }
 import ./geometry { Point, Pose, east, point }
 import ./testing/driver { drive_to_jackknife }
-import ./testing/legs { Leg, after, after_legs, keys_for, random_controls, random_leg }
+import ./testing/legs { Leg, after, keys_for, random_controls, random_leg }
 import ./testing/referee { is_crash, is_near }
 import ./traffic { traffic_crossing_at }
 
@@ -834,11 +834,4 @@ test "in any order, g takes just the bag that the rules say, and the spills go o
   }
 
   expect pickups > 500
-}
-
-test "a truck that's only passing doesn't wedge the string, even if the flight closes first" {
-  legs = [Leg(:fast_reverse, -1, 20), Leg(:reverse, -4, 80), Leg(:fast_forward, 6, 60)]
-  shift = after_legs(Shift.new(:tonight), legs)
-  expect not shift.has_way_on(shift.traffic)
-  expect not Shift { ..shift, ticks: each(160, 999) }.is_wedged()
 }

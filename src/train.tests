@@ -138,7 +138,7 @@ test "a string that's folded up in the middle of the apron pulls forward out of 
   legs = [Leg(:forward, -4, 160), Leg(:reverse, -6, 120), Leg(:reverse, 6, 60)]
   var shift = after_legs(Shift.new(:evening_rush), legs)
   expect shift.speed == 0 and shift.bags().aboard == 18 and shift.bags().spilled == 18
-  expect not advice_for(shift).0.contains("restart")
+  expect not advice_for(shift).contains("restart")
 
   folded = after_legs(shift, [Leg(:forward, 0, 0)])
   shift = after(folded, [], 60)
