@@ -1,10 +1,87 @@
 import random
 import ./gates { CartCount, duty_with }
 import ./geometry { Point, Pose, east, point }
+import ./testing/bag_model { bag_to_take, checked_spills, meters_to, spill_counts }
 import ./testing/driver { drive_to_jackknife }
 import ./testing/legs { Leg, after, keys_for, random_controls, random_leg }
-import ./testing/referee { is_crash, is_near }
+import ./testing/referee { fold_angles, is_crash, is_near }
 import ./traffic { traffic_crossing_at }
+
+// Returns the shift with one of a cart's bags dropped at this place.
+pub fn with_bag_at(shift: Shift, gate: Gate, place: Point) -> Shift {
+  var loads = shift.loads
+  loads[Int(gate)].spill(place)
+  Shift { ..shift, loads }
+}
+
+// Returns the shift with a straight string behind a tractor that stands here.
+pub fn with_tractor_at(shift: Shift, tractor: Pose) -> Shift {
+  Shift { ..shift, train: Train.new(tractor, shift.train.carts.size) }
+}
+
+pub fn stopped_dead(shift: Shift) -> Shift { Shift { ..shift, speed: 0 } }
+
+// Red-eye with A, C and D hitched. D's coupling is a meter out from B's eye, D faces 20 degrees to
+// the right of B's way, and each vehicle ahead of it faces a right angle further right.
+pub fn curled_round_cart_b() -> Shift {
+  stand = yard.stands[1].pose
+  var pose = Pose {
+    position: stand.at(5.0),
+    heading: stand.heading.turned(F64(20).to_radians().tan()),
+  }
+
+  var carts = List<Cart>()
+  for gate in [Gate.d, :c, :a] {
+    carts.insert(0, Cart { gate, pose })
+    pose = Pose { position: pose.at(4.0), heading: pose.heading.turned(1.0).turned(1.0) }
+  }
+
+  var train = Train.new(pose, 0)
+  for cart in carts { train = train.with_cart(cart) }
+  shift = Shift { ..hitched_in_order([:a, :c, :d]), train }
+  expect not is_crash(shift.train, shift.traffic, shift.waiting)
+  shift
+}
+
+// A shift whose last cart is straight out from a gate's belt, this many meters away.
+fn lined_up_at(gate: Gate, count: CartCount, meters: F64) -> Shift {
+  belt = yard.belt(gate)
+  tractor = Pose { ..belt, position: belt.at(meters + 4.0 * F64(count)) }
+  Shift { ..Shift.new(duty_with(count)), train: Train.new(tractor, count) }
+}
+
+// Red-eye, with the bare tractor's coupling this far ahead of a waiting cart's eye and to its
+// right.
+fn bare_at(gate: Gate, ahead: F64, right: F64 = 0.0, degrees: F64 = 0.0) -> Shift {
+  stand = yard.stands[Int(gate)].pose
+  half = (degrees / 2.0).to_radians().tan()
+  tractor = Pose {
+    position: stand.at(4.0 + ahead, right),
+    heading: stand.heading.turned(half).turned(half),
+  }
+
+  Shift { ..Shift.new(:red_eye), train: Train.new(tractor, 0) }
+}
+
+// Puts the string down straight, with its last coupling this far ahead of a place.
+fn Shift.put_at(edit self, place: Pose, meters: F64) {
+  var train =
+    Train.new(Pose { ..place, position: place.at(meters + 4.0 * F64(@train.carts.size)) }, 0)
+  for cart in @train.carts { train = train.with_cart(Cart { ..cart, pose: place }) }
+  self = Shift { ..self, train, traffic: Traffic.new() }
+}
+
+fn hitched_in_order(gates: [Gate]) -> Shift {
+  var shift = Shift.new(:red_eye)
+  for gate in gates {
+    shift.put_at(yard.stands[Int(gate)].pose, 4.0)
+    shift.advance()
+  }
+
+  shift
+}
+
+fn Shift.letters(self) -> Text { @train.carts.map(cart => cart.gate.letter).join("") }
 
 test "a second in each gear takes the tractor its own distance, and up to its own speed" {
   (gear, meters, meters_per_second) = each(
@@ -81,13 +158,6 @@ test "going forward, the string is stopped only by something in its way, which t
       }
     }
   }
-}
-
-// A shift whose last cart is straight out from a gate's belt, this many meters away.
-fn lined_up_at(gate: Gate, count: CartCount, meters: F64) -> Shift {
-  belt = yard.belt(gate)
-  tractor = Pose { ..belt, position: belt.at(meters + 4.0 * F64(count)) }
-  Shift { ..Shift.new(duty_with(count)), train: Train.new(tractor, count) }
 }
 
 test "a cart is delivered once it stops in its bay, and not while it rolls" {
@@ -187,77 +257,6 @@ test "a sharp fold spills bags from that cart, but only while it rolls" {
   expect shift.train.has_fold(:sharp) and shift.bags().spilled == 2
 }
 
-// The angle at the hitch in front of each cart, in degrees.
-fn fold_angles(train: Train) -> List<F64> {
-  headings =
-    [train.tractor.heading.forward()] + train.carts.map(cart => cart.pose.heading.forward())
-  List.filled_by(train.carts.size, i => {
-    headings[i].cross(headings[i + 1]).atan2(headings[i].dot(headings[i + 1])).abs().to_degrees()
-  })
-}
-
-// Plays each command for its number of ticks, and returns what each cart has spilled. After every
-// tick, it checks that against the rules in NOTES.md, and that each bag fell beside its own cart.
-// After every command, it checks which bags are still down.
-fn checked_spills(take shift: Shift, turns: [(Command, Int)]) -> List<Int> {
-  var spilled = List.filled(shift.loads.size, 0), last_fold_tick = -100
-  for (command, ticks) in turns {
-    var on_the_ground = shift.loads.map(load => load.spilled)
-    if command is :pick_up and bag_to_take(shift) is some((cart, index)) {
-      on_the_ground[cart].remove(index)
-      spilled[cart] = on_the_ground[cart].size
-    }
-
-    shift.apply(command)
-    expect shift.loads.map(load => load.spilled) == on_the_ground
-    for _ in 0..ticks {
-      (now, was_at, speed) =
-        (shift.ticks, shift.train.tractor, shift.controls.gear.next_speed(shift.speed))
-      had_spilled = shift.spills()
-      shift.advance()
-      if shift.train.tractor != was_at and now - last_fold_tick >= 12 {
-        for i, angle in fold_angles(shift.train) {
-          if angle > 60.0 {
-            spilled[Int(shift.train.carts[i].gate)] += 1
-            last_fold_tick = now
-          }
-        }
-      }
-
-      if shift.news is some((tick, :bumped(_)))
-          and tick == now
-          and speed.abs() > 16
-          and shift.train.carts.last() is some(last) {
-        spilled[Int(last.gate)] += 1
-      }
-
-      expect shift.spills() == spilled.map(bags => min(bags, 12))
-      for cart in shift.train.carts {
-        fallen = shift.load_for(cart.gate).spilled[had_spilled[Int(cart.gate)]..]
-        expect fallen.all(place => (place - cart.pose.at(1.6)).length() < 2.2)
-      }
-    }
-  }
-
-  shift.spills()
-}
-
-// The cart and the spill that a press of g should take, as the rules say it.
-fn bag_to_take(shift: Shift) -> (Int, Int)? {
-  if shift.speed != 0 or shift.is_over() { return none }
-  var bags = List<(F64, Int, Int)>()
-  for cart in shift.train.carts {
-    for index, place in shift.load_for(cart.gate).spilled {
-      bags.push((shift.meters_to(place), Int(cart.gate), index))
-    }
-  }
-
-  (meters, cart, index) = try bags.min_by(bag => bag)
-  if meters <= 3.0 { (cart, index) } else { none }
-}
-
-fn Shift.spills(self) -> List<Int> { @loads.map(load => load.spilled.size) }
-
 test "whatever is pressed, each cart spills just what its folds and the bumps call for" (
   duty: Duty,
   turns: List<(Command, u8)>,
@@ -300,14 +299,14 @@ test "a hard bump spills from the last cart, whichever way the string was going"
   var shift = Shift.new(duty_with(count))
   shift = after(shift, [gear, gear], 0)
   while shift.news is none { shift.advance() }
-  expect shift.spills() == List.filled(count - 1, 0) + [1]
+  expect spill_counts(shift) == List.filled(count - 1, 0) + [1]
 }
 
 test "after a delivery, a hard bump spills from the cart that's now last" {
   var shift = lined_up_at(:d, 4, 0.5)
   shift.advance()
   shift = after(shift, [:gear_down, :gear_down], 60)
-  expect shift.news is some((_, :bumped(:wall))) and shift.spills() == [0, 0, 1, 0]
+  expect shift.news is some((_, :bumped(:wall))) and spill_counts(shift) == [0, 0, 1, 0]
 }
 
 test "a bump in first gear spills nothing" {
@@ -409,19 +408,6 @@ test "the string can't be driven through a truck" {
   expect shift.controls.gear is :stop
 }
 
-// Red-eye, with the bare tractor's coupling this far ahead of a waiting cart's eye and to its
-// right.
-fn bare_at(gate: Gate, ahead: F64, right: F64 = 0.0, degrees: F64 = 0.0) -> Shift {
-  stand = yard.stands[Int(gate)].pose
-  half = (degrees / 2.0).to_radians().tan()
-  tractor = Pose {
-    position: stand.at(4.0 + ahead, right),
-    heading: stand.heading.turned(half).turned(half),
-  }
-
-  Shift { ..Shift.new(:red_eye), train: Train.new(tractor, 0) }
-}
-
 test "a waiting cart stops a bare tractor, and neither spills nor moves the cart" {
   var shift = bare_at(each(Gate.all), 3.0, right: each(-1.6, 1.6))
   shift = after(shift, List.filled(each(1, 2), Command.gear_down), 80)
@@ -454,8 +440,6 @@ test "with every cart still waiting, the traffic closes in on Cairo, which ends 
   shift.expect_traffic_to_close_in(:c)
   expect shift.ticks == 3600 and shift.bags() == Bags { aboard: 48 }
 }
-
-fn Shift.letters(self) -> Text { @train.carts.map(cart => cart.gate.letter).join("") }
 
 test "a cart in reach slides to its place and keeps its heading, and nothing else moves" {
   gate = each(Gate.all)
@@ -505,46 +489,6 @@ test "a cart isn't hitched while the tractor rolls in reach, and the marks end w
   expect shift.letters() == "B" and shift.controls.gear is :stop
 }
 
-// Puts the string down straight, with its last coupling this far ahead of a place.
-fn Shift.put_at(edit self, place: Pose, meters: F64) {
-  var train =
-    Train.new(Pose { ..place, position: place.at(meters + 4.0 * F64(@train.carts.size)) }, 0)
-  for cart in @train.carts { train = train.with_cart(Cart { ..cart, pose: place }) }
-  self = Shift { ..self, train, traffic: Traffic.new() }
-}
-
-fn hitched_in_order(gates: [Gate]) -> Shift {
-  var shift = Shift.new(:red_eye)
-  for gate in gates {
-    shift.put_at(yard.stands[Int(gate)].pose, 4.0)
-    shift.advance()
-  }
-
-  shift
-}
-
-// Red-eye with A, C and D hitched. D's coupling is a meter out from B's eye, D faces 20 degrees to
-// the right of B's way, and each vehicle ahead of it faces a right angle further right.
-pub fn curled_round_cart_b() -> Shift {
-  stand = yard.stands[1].pose
-  var pose = Pose {
-    position: stand.at(5.0),
-    heading: stand.heading.turned(F64(20).to_radians().tan()),
-  }
-
-  var carts = List<Cart>()
-  for gate in [Gate.d, :c, :a] {
-    carts.insert(0, Cart { gate, pose })
-    pose = Pose { position: pose.at(4.0), heading: pose.heading.turned(1.0).turned(1.0) }
-  }
-
-  var train = Train.new(pose, 0)
-  for cart in carts { train = train.with_cart(cart) }
-  shift = Shift { ..hitched_in_order([:a, :c, :d]), train }
-  expect not is_crash(shift.train, shift.traffic, shift.waiting)
-  shift
-}
-
 test "backing into a cart bumps it and then hitches it, and only my own last cart spills" {
   (string, taps, spills): (List<Gate>, Int, List<Int>) = each(
     ([:a], 1, [0, 0, 0, 0]),
@@ -562,7 +506,7 @@ test "backing into a cart bumps it and then hitches it, and only my own last car
   expect (if taps == 1 { 1.1 } else { 1.02 }) < past_eye <= 1.2
 
   shift.advance()
-  expect shift.hitching_order == string + [:c] and shift.spills() == spills
+  expect shift.hitching_order == string + [:c] and spill_counts(shift) == spills
   expect (shift.train.tail().position - stand.at(-past_eye)).length() < 1e-9
   expect shift.load_for(:c).aboard == 12 and shift.bags().aboard == 48 - spills.sum()
 }
@@ -693,11 +637,9 @@ test "a string that's hitched backward spills from the same hitches as Tonight's
   expect checked_spills(shift, tighter) == [0, 2, 4, 0]
 }
 
-fn Shift.meters_to(self, place: Point) -> F64 { (place - @train.tractor.at(1.6)).length() }
-
 // How far each of a cart's spilled bags is from the tractor's middle, in the order that they fell.
 fn Shift.distances(self, gate: Gate) -> Text {
-  @load_for(gate).spilled.map(place => @meters_to(place).to_fixed(2)).join(" ")
+  @load_for(gate).spilled.map(place => meters_to(self, place).to_fixed(2)).join(" ")
 }
 
 test "a bag in reach goes back on its cart, and nothing else changes" {
@@ -745,20 +687,6 @@ test "no bag is picked up once the flight has closed" {
   before = shift
   expect shift.pick_up() == :no_bag and shift == before
 }
-
-// Returns the shift with one of a cart's bags dropped at this place.
-pub fn with_bag_at(shift: Shift, gate: Gate, place: Point) -> Shift {
-  var loads = shift.loads
-  loads[Int(gate)].spill(place)
-  Shift { ..shift, loads }
-}
-
-// Returns the shift with a straight string behind a tractor that stands here.
-pub fn with_tractor_at(shift: Shift, tractor: Pose) -> Shift {
-  Shift { ..shift, train: Train.new(tractor, shift.train.carts.size) }
-}
-
-pub fn stopped_dead(shift: Shift) -> Shift { Shift { ..shift, speed: 0 } }
 
 // Drops one of a cart's bags at this offset from the tractor's middle.
 fn Shift.drop(edit self, gate: Gate, x: F64, y: F64) {

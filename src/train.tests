@@ -4,7 +4,7 @@ import ./movement { attempt }
 import ./panels { advice_for }
 import ./shift { Shift }
 import ./testing/legs { Leg, after, after_legs }
-import ./testing/referee { is_crash, is_near }
+import ./testing/referee { fold_angles, is_crash, is_near }
 import ./traffic { Traffic }
 
 fn straight(count: CartCount) -> Train {
@@ -17,12 +17,7 @@ fn Train.driven(self, meters: Int, wheel: Wheel) -> Train {
   train
 }
 
-// The angle at the hitch in front of a cart, in degrees.
-fn Train.angle_at(self, index: Size) -> F64 {
-  bodies = @bodies()
-  (leader, cart) = (bodies[index].heading.forward(), bodies[index + 1].heading.forward())
-  leader.cross(cart).atan2(leader.dot(cart)).abs().to_degrees()
-}
+fn Train.angle_at(self, index: Size) -> F64 { fold_angles(self)[index] }
 
 test "full right lock drives a circle of five meters" {
   for meters in 0..32 {
@@ -77,7 +72,7 @@ test "a fold is tight past 45 degrees and sharp past 60" {
 
 test "a fold is found at any hitch" {
   train = straight(4).driven(each(0..=40), 5)
-  angles = List.filled_by(4, i => train.angle_at(i))
+  angles = fold_angles(train)
   expect train.has_fold(:sharp) == angles.any(angle => angle > 60.0)
   expect train.has_fold(:tight) == angles.any(angle => 45.0 < angle <= 60.0)
 }

@@ -60,6 +60,14 @@ fn stack_at(x: F64) -> Outline {
 
 fn poses(train: Train) -> List<Pose> { [train.tractor] + train.carts.map(cart => cart.pose) }
 
+// The angle at the hitch in front of each cart, in degrees.
+pub fn fold_angles(train: Train) -> List<F64> {
+  headings = poses(train).map(pose => pose.heading.forward())
+  List.filled_by(train.carts.size, i => {
+    headings[i].cross(headings[i + 1]).atan2(headings[i].dot(headings[i + 1])).abs().to_degrees()
+  })
+}
+
 fn is_on_apron(shape: Outline) -> Bool {
   shape.all(corner => 0.0 <= corner.x <= 52.0 and 0.0 <= corner.y <= 26.0)
 }
