@@ -1,5 +1,3 @@
-import ./app
-import ./gates
 import ./ghost { Ghost, Recording }
 import ./shift { curled_round_cart_b }
 import ./testing/driver {

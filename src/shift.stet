@@ -8,15 +8,12 @@ import ./traffic { Traffic }
 import ./train { Cart, Train, body, is_on_airfield }
 import ./yard
 
-part shift/spec, shift/wedge
+part shift/forecast, shift/spec, shift/wedge
 
 // While the string rolls, each sharply folded cart loses a bag this often.
 const ticks_between_spills = 12
 
 const last_call_ticks = 15 * ticks_per_second
-
-// How far ahead the marks look.
-const forecast_centimeters = 700
 
 pub type News = hitched(Gate) | delivered(Cart) | bumped(Obstacle)
 
@@ -331,23 +328,4 @@ fn Shift.spill_at_folds(edit self) {
 fn spill(edit load: Load, cart: Cart) {
   side = if load.aboard % 2 == 0 { 1.8 } else { -1.8 }
   load.spill(cart.pose.at(0.6 + F64(load.aboard % 3), side))
-}
-
-// Returns the shift as it will be after each tick if the controls stay as they are, as far as a
-// bump, a hitching, a delivery or a closing. A lever that's at stop counts as being in reverse.
-pub fn Shift.forecast(self) -> List<Shift> {
-  claim every later in result { later.train.carts.size == @train.carts.size }
-
-  var future = self, forecast = List<Shift>(), centimeters = 0
-  if future.controls.gear is :stop { future.apply(:gear_down) }
-  while centimeters < forecast_centimeters
-      and future.controls.gear is not :stop
-      and not future.is_over() {
-    future.advance()
-    if future.train.carts.size != @train.carts.size { break }
-    forecast.push(future)
-    centimeters += future.speed.abs()
-  }
-
-  forecast
 }
