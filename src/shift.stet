@@ -8,7 +8,7 @@ import ./traffic { Traffic }
 import ./train { Cart, Train, body, is_on_airfield }
 import ./yard
 
-part shift/forecast, shift/spec, shift/wedge
+part shift/forecast, shift/pickups, shift/spec, shift/wedge
 
 // While the string rolls, each sharply folded cart loses a bag this often.
 const ticks_between_spills = 12
@@ -150,19 +150,6 @@ pub fn Shift.apply(edit self, command: Command) {
   }
 
   if command is :pick_up { _ = @pick_up() } else { @controls.apply(command) }
-}
-
-// Puts the nearest bag in reach back on its own cart, if the string is standing still.
-pub fn Shift.pick_up(edit self) -> Pickup {
-  claim has_tried_pickup(old self, self)
-  claim (result is :back_on(_)) == is_pickup_due(old self)
-  claim if result is :back_on(gate) { has_picked_up(old self, self, Int(gate)) }
-
-  if @is_over() { return :no_bag }
-  if @speed != 0 { return :rolling }
-  bag = nearest_bag(@train.tractor, @loads) else return :no_bag
-  @loads[Int(bag.gate)].pick_up(bag.index)
-  :back_on(bag.gate)
 }
 
 pub fn Shift.advance(edit self) {
