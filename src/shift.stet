@@ -8,10 +8,7 @@ import ./traffic { Traffic }
 import ./train { Cart, Train, body, is_on_airfield }
 import ./yard
 
-part shift/forecast, shift/pickups, shift/spec, shift/wedge
-
-// While the string rolls, each sharply folded cart loses a bag this often.
-const ticks_between_spills = 12
+part shift/forecast, shift/pickups, shift/spec, shift/spills, shift/wedge
 
 const last_call_ticks = 15 * ticks_per_second
 
@@ -270,49 +267,4 @@ fn Shift.drive(edit self) {
       @spill_at_folds()
     }
   }
-}
-
-fn Shift.bump(edit self, obstacle: Obstacle) {
-  is_hard = @speed.abs() > Gear.forward.speed
-  if is_hard and @train.carts.last() is some(last) { spill(edit @loads[Int(last.gate)], last) }
-  @news = (@ticks, :bumped(obstacle))
-  @speed = 0
-  @controls.apply(:brake)
-}
-
-fn Shift.spill_at_folds(edit self) {
-  claim identical(self, Shift { ..old self, loads: @loads, next_spill_tick: @next_spill_tick })
-  claim every i, cart in @train.carts {
-    has_spilled(
-      (old @loads)[Int(cart.gate)],
-      @loads[Int(cart.gate)],
-      @ticks >= old @next_spill_tick and @train.fold(i) is :sharp,
-    )
-  }
-
-  claim every i, load in @loads {
-    has_cart(@train.carts, i) or identical(load, (old @loads)[i])
-  }
-
-  if @ticks < @next_spill_tick { return }
-  for i, cart in @train.carts {
-    invariant every j, other in @train.carts {
-      has_spilled(
-        (old @loads)[Int(other.gate)],
-        @loads[Int(other.gate)],
-        j < i and @train.fold(j) is :sharp,
-      )
-    }
-
-    if @train.fold(i) is :sharp {
-      spill(edit @loads[Int(cart.gate)], cart)
-      @next_spill_tick = @ticks + ticks_between_spills
-    }
-  }
-}
-
-// The bags fall to either side in turn, and from different places along the cart.
-fn spill(edit load: Load, cart: Cart) {
-  side = if load.aboard % 2 == 0 { 1.8 } else { -1.8 }
-  load.spill(cart.pose.at(0.6 + F64(load.aboard % 3), side))
 }
