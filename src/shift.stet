@@ -8,7 +8,7 @@ import ./traffic { Traffic }
 import ./train { Cart, Train, body, is_on_airfield }
 import ./yard
 
-part shift/forecast, shift/pickups, shift/spec, shift/spills, shift/wedge
+part shift/forecast, shift/hitching, shift/pickups, shift/spec, shift/spills, shift/wedge
 
 const last_call_ticks = 15 * ticks_per_second
 
@@ -124,19 +124,6 @@ pub fn Shift.is_lined_up(self) -> Bool {
   @cart_to_deliver() is some(last) and yard.fit(last) is :parked
 }
 
-fn without(carts: [Cart], gate: Gate) -> List<Cart> { carts.filter(cart => cart.gate != gate) }
-
-// Returns what a waiting cart would overlap if it were hitched now, in this traffic.
-pub fn Shift.obstacle_to_hitching(self, cart: Cart, traffic: Traffic) -> Obstacle? {
-  obstacle_for(@train.with_cart(cart), traffic, without(@waiting, cart.gate))
-}
-
-fn Shift.cart_to_hitch(self, traffic: Traffic) -> Cart? {
-  @waiting.first_where(
-    cart => @train.can_reach(cart) and @obstacle_to_hitching(cart, traffic) is none
-  )
-}
-
 pub fn Shift.is_over(self) -> Bool { @status() is not :under_way(_) }
 
 pub fn Shift.apply(edit self, command: Command) {
@@ -224,19 +211,6 @@ fn Shift.move_traffic(edit self, gate: Gate) {
 
   prove @traffic.is_clear_of(vehicles)
   @traffic.advance(gate, @ticks_left(gate), vehicles)
-}
-
-fn Shift.hitch(edit self, cart: Cart) {
-  proved require @speed == 0
-  proved require any other in @waiting { identical(other, cart) }
-  proved require is_clear(@train.with_cart(cart), @traffic, without(@waiting, cart.gate))
-  claim has_hitched(old self, self, cart) and @ticks == old @ticks
-
-  @train = @train.with_cart(cart)
-  @waiting = without(@waiting, cart.gate)
-  @hitching_order.push(cart.gate)
-  @news = (@ticks, :hitched(cart.gate))
-  @controls.apply(:brake)
 }
 
 fn Shift.deliver(edit self) {
