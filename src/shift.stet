@@ -8,14 +8,16 @@ import ./traffic { Traffic }
 import ./train { Cart, Train, body, is_on_airfield }
 import ./yard
 
-part shift/forecast, shift/hitching, shift/pickups, shift/spec, shift/spills, shift/wedge
-
-const last_call_ticks = 15 * ticks_per_second
+part shift/deliveries
+part shift/flights
+part shift/forecast
+part shift/hitching
+part shift/pickups
+part shift/spec
+part shift/spills
+part shift/wedge
 
 pub type News = hitched(Gate) | delivered(Cart) | bumped(Obstacle)
-
-// `next` has the undelivered flight that closes first.
-pub type Status = under_way(next: Gate) | finished | missed(Gate)
 
 pub data Bags { delivered: Size = 0, aboard: Size = 0, spilled: Size = 0 }
 
@@ -97,34 +99,6 @@ pub fn Shift.bags(self) -> Bags {
 
   bags
 }
-
-pub fn Shift.ticks_left(self, gate: Gate) -> Int { gate.closing_tick(@duty) - @ticks }
-
-pub fn Shift.is_last_call(self, gate: Gate) -> Bool { @ticks_left(gate) <= last_call_ticks }
-
-pub fn Shift.status(self) -> Status {
-  // The shift is missed as soon as any undelivered cart's flight closes, wherever that cart is.
-  claim match result {
-    :under_way(gate) => closes_first(self, gate) and are_flights_open(self)
-    :missed(gate) => closes_first(self, gate) and @ticks >= gate.closing_tick(@duty)
-    :finished => every gate: Gate { not is_undelivered(self, gate) }
-  }
-
-  undelivered = Gate.all[..@loads.size].filter(gate => @loads[Int(gate)].delivery_tick is none)
-  next = undelivered.min_by(gate => gate.closing_tick(@duty)) else return :finished
-  if @ticks_left(next) > 0 { :under_way(next) } else { :missed(next) }
-}
-
-// The last cart, unless another is still waiting.
-pub fn Shift.cart_to_deliver(self) -> Cart? {
-  if @waiting.is_empty() { @train.carts.last() } else { none }
-}
-
-pub fn Shift.is_lined_up(self) -> Bool {
-  @cart_to_deliver() is some(last) and yard.fit(last) is :parked
-}
-
-pub fn Shift.is_over(self) -> Bool { @status() is not :under_way(_) }
 
 pub fn Shift.apply(edit self, command: Command) {
   claim if command is :pick_up {
@@ -211,18 +185,6 @@ fn Shift.move_traffic(edit self, gate: Gate) {
 
   prove @traffic.is_clear_of(vehicles)
   @traffic.advance(gate, @ticks_left(gate), vehicles)
-}
-
-fn Shift.deliver(edit self) {
-  require @train.carts.size > 0, @waiting.is_empty()
-
-  last = @train.carts[@train.carts.size - 1]
-  @loads[Int(last.gate)].deliver(@ticks)
-  @news = (@ticks, :delivered(last))
-  @train.unhook()
-
-  // Otherwise the rest of the string might carry on backing into the belt.
-  @controls.apply(:brake)
 }
 
 fn Shift.drive(edit self) {

@@ -116,6 +116,36 @@ test "a jackknife stops the tractor, and pulling forward frees it" {
   expect shift.speed > 0
 }
 
+test "the string can't be driven through a truck" {
+  var shift = lined_up_at(:d, 1, 8.5)
+  shift = Shift { ..shift, traffic: traffic_crossing_at(17.5) }
+  shift = after(shift, [:gear_up], 12)
+  expect shift.news is some((_, :bumped(:truck))) and shift.speed == 0
+  expect shift.controls.gear is :stop
+}
+
+test "a waiting cart stops a bare tractor, and neither spills nor moves the cart" {
+  var shift = bare_at(each(Gate.all), 3.0, right: each(-1.6, 1.6))
+  shift = after(shift, List.filled(each(1, 2), Command.gear_down), 80)
+  expect shift.news is some((_, :bumped(:waiting_cart))) and shift.controls.gear is :stop
+  expect is_near(:waiting_cart, shift.train, shift.traffic, 0.18, shift.waiting)
+  expect shift.waiting == yard.stands[..] and shift.bags() == Bags { aboard: 48 }
+}
+
+test "a truck whose lane meets a waiting cart stops, honks and turns back" {
+  var shift = Shift.new(:red_eye)
+  while not shift.traffic.trucks.any(truck => truck.ticks_waited > 0) { shift.advance() }
+  stopped = shift.traffic.trucks[0].pose
+  expect stopped.position.x == 35.0 and 17.0 < stopped.position.y < 19.0
+
+  shift = after(shift, [], 39)
+  expect shift.traffic.trucks[0].pose == stopped and shift.traffic.trucks[0].ticks_waited == 40
+
+  shift = after(shift, [], 2)
+  expect shift.traffic.trucks[0].pose.position.y < stopped.position.y
+  expect shift.waiting == yard.stands[..]
+}
+
 test "whatever is pressed, no vehicle is in a wall, a truck or another" (
   duty: Duty,
   turns: List<(Command, u8)>,
@@ -156,160 +186,4 @@ test "going forward, the string is stopped only by something in its way, which t
       }
     }
   }
-}
-
-test "a cart is delivered once it stops in its bay, and not while it rolls" {
-  var shift = lined_up_at(:d, 4, 3.0)
-  shift = after(shift, [:gear_down], 25)
-  expect yard.fit(shift.train.carts[3]) is :parked and shift.status() == :under_way(:d)
-
-  shift = after(shift, [:brake], 4)
-  expect shift.status() == :under_way(:c)
-  expect shift.train.carts.map(cart => cart.gate) == [:a, :b, :c]
-  expect shift.load_for(:d).delivered == 12 and shift.load_for(:d).delivery_tick == 28
-  expect shift.load_for(:c).aboard == 12
-  expect shift.news is some((28, :delivered(cart))) and cart.gate is :d
-}
-
-test "creeping back until the belt stops the cart delivers it too" {
-  var shift = lined_up_at(:a, 1, 3.0)
-  shift = after(shift, [:gear_down], 60)
-  expect shift.status() is :finished and shift.load_for(:a).delivered == 12
-}
-
-test "a delivery puts the lever at stop, so the rest of the string stays where it is" {
-  var shift = lined_up_at(:d, 4, 0.5)
-  before = shift.train
-  shift = after(shift, [:left, each(Command.gear_up, Command.gear_down)], 20)
-  expect shift.controls == Controls { wheel: -1, gear: :stop }
-  expect shift.train.tractor == before.tractor and shift.train.carts == before.carts[..3]
-}
-
-test "the wrong cart isn't delivered" {
-  var shift = lined_up_at(:c, 4, 0.5)
-  shift = after(shift, [], 20)
-  expect shift.train.carts.size == 4
-}
-
-test "a delivery counts on the flight's last tick, and not on the next" {
-  parked = lined_up_at(:a, 1, 0.5)
-  var just_in = Shift { ..parked, ticks: 899 }, too_late = Shift { ..parked, ticks: 900 }
-  just_in.advance()
-  too_late.advance()
-  expect just_in.status() is :finished
-  expect too_late.status() == :missed(:a) and too_late.load_for(:a).aboard == 12
-}
-
-test "the shift stops when a flight closes" {
-  var shift = Shift.new(:day_shift)
-  shift = after(shift, [], 5000)
-  expect shift.status() == :missed(:b) and shift.ticks == 1000
-}
-
-// Stands still until a flight closes, and expects the trucks to pass its belt ever more closely.
-fn Shift.expect_traffic_to_close_in(edit self, gate: Gate) {
-  belt = yard.belt(gate)
-  var lanes = List<F64>(), seconds_left = List<Int>()
-  while not @is_over() {
-    @advance()
-    expect not is_crash(@train, @traffic, @waiting)
-    for truck in @traffic.trucks {
-      expect truck.pose.heading.forward().dot(belt.heading.forward()) == 0.0
-      lane = (truck.pose.position - belt.position).dot(belt.heading.forward())
-      if not lanes.has(lane) {
-        lanes.push(lane)
-        seconds_left.push(@ticks_left(gate) / 20)
-      }
-    }
-  }
-
-  expect @status() == :missed(gate) and lanes == [17.0, 13.5, 10.0, 7.0]
-  expect seconds_left[0] >= 45 and seconds_left[1..].map(seconds => seconds / 15) == [2, 1, 0]
-}
-
-test "the traffic closes in on the first bay as its time runs out" {
-  (duty, gate) = each((Duty.day_shift, Gate.b), (Duty.evening_rush, Gate.c), (Duty.tonight, Gate.d))
-  var shift = Shift.new(duty)
-  shift.expect_traffic_to_close_in(gate)
-}
-
-test "after a delivery, the traffic starts on the next bay, by that flight's clock" {
-  count = each(2..=4)
-  var shift = lined_up_at(Gate.all[count - 1], count, 0.5)
-  shift.expect_traffic_to_close_in(Gate.all[count - 2])
-}
-
-test "the string can't be driven through a truck" {
-  var shift = lined_up_at(:d, 1, 8.5)
-  shift = Shift { ..shift, traffic: traffic_crossing_at(17.5) }
-  shift = after(shift, [:gear_up], 12)
-  expect shift.news is some((_, :bumped(:truck))) and shift.speed == 0
-  expect shift.controls.gear is :stop
-}
-
-test "a waiting cart stops a bare tractor, and neither spills nor moves the cart" {
-  var shift = bare_at(each(Gate.all), 3.0, right: each(-1.6, 1.6))
-  shift = after(shift, List.filled(each(1, 2), Command.gear_down), 80)
-  expect shift.news is some((_, :bumped(:waiting_cart))) and shift.controls.gear is :stop
-  expect is_near(:waiting_cart, shift.train, shift.traffic, 0.18, shift.waiting)
-  expect shift.waiting == yard.stands[..] and shift.bags() == Bags { aboard: 48 }
-}
-
-test "a truck whose lane meets a waiting cart stops, honks and turns back" {
-  var shift = Shift.new(:red_eye)
-  while not shift.traffic.trucks.any(truck => truck.ticks_waited > 0) { shift.advance() }
-  stopped = shift.traffic.trucks[0].pose
-  expect stopped.position.x == 35.0 and 17.0 < stopped.position.y < 19.0
-
-  shift = after(shift, [], 39)
-  expect shift.traffic.trucks[0].pose == stopped and shift.traffic.trucks[0].ticks_waited == 40
-
-  shift = after(shift, [], 2)
-  expect shift.traffic.trucks[0].pose.position.y < stopped.position.y
-  expect shift.waiting == yard.stands[..]
-}
-
-test "with every cart still waiting, the traffic closes in on Cairo, which ends Red-eye" {
-  var shift = Shift.new(:red_eye)
-  shift.expect_traffic_to_close_in(:c)
-  expect shift.ticks == 3600 and shift.bags() == Bags { aboard: 48 }
-}
-
-// Stops the last cart lined up in a bay for a tick.
-fn Shift.park_in(edit self, gate: Gate) {
-  @put_at(yard.belt(gate), 0.5)
-  @advance()
-}
-
-test "no belt takes a cart while another is waiting" {
-  var shift = hitched_in_order([:b, :a])
-  shift.park_in(:a)
-  expect yard.fit(shift.train.carts[1]) is :parked
-  expect shift.letters() == "BA" and shift.bags() == Bags { aboard: 48 }
-}
-
-test "once all are hitched, the last hitched goes first, and only to its own bay" {
-  var shift = hitched_in_order([:b, :a, :d, :c])
-  shift.park_in(:d)
-  expect shift.letters() == "BADC"
-
-  for (gate, left) in [(Gate.c, "BAD"), (:d, "BA"), (:a, "B"), (:b, "")] {
-    shift.park_in(gate)
-    expect shift.letters() == left and shift.load_for(gate).delivered == 12
-  }
-
-  expect shift.status() is :finished and shift.hitching_order == [:b, :a, :d, :c]
-}
-
-test "Cairo's closing ends the shift and draws the traffic, wherever cart C is in the string" {
-  var shift = hitched_in_order([:c, :a, :b, :d])
-  shift.put_at(yard.belt(:d), 0.5)
-  var too_late = Shift { ..shift, ticks: 3600 }
-  too_late.advance()
-  expect too_late.status() == :missed(:c) and too_late.bags() == Bags { aboard: 48 }
-
-  shift = Shift { ..shift, ticks: 2600 }
-  shift.expect_traffic_to_close_in(:c)
-  expect shift.ticks == 3600 and shift.load_for(:d).delivery_tick == 2600
-  expect shift.bags() == Bags { delivered: 12, aboard: 36 }
 }
