@@ -4,7 +4,7 @@ import ./gates { CartCount, Duty, Gate, duty_with }
 import ./ghost { Ghost, Press, Recording }
 import ./pickup { Pickup }
 import ./records { Record, Records }
-import ./shift { Shift, has_tried_pickup }
+import ./shift { Event, Shift, has_tried_pickup }
 
 // A shift's clock waits until the driver first selects a gear.
 pub type Pace = waiting | running | paused
@@ -13,14 +13,15 @@ pub type Pace = waiting | running | paused
 // unless it has old rules.
 pub data Rival { record: Record, ghost: Ghost? }
 
+pub type News = event(Event) | pickup(Pickup)
+
 pub data Race {
   shift: Shift,
   recording: Recording,
   rival: Rival?,
   pace: Pace = :waiting,
-  // The last try at picking up a bag, and its tick. It's kept apart from the shift's news, which
-  // also carries a delivered cart up its belt.
-  last_pickup: (Size, Pickup)? = none,
+  // The last thing worth telling the driver, and its tick.
+  news: (Size, News)? = none,
   // A wedge is for good, so once it's found it isn't looked for again.
   is_wedged: Bool = false,
 }
@@ -79,7 +80,7 @@ pub fn Race.press(edit self, command: Command) {
 fn Race.pick_up(edit self) {
   if not @is_running() { return }
   pickup = @shift.pick_up()
-  @last_pickup = (@shift.ticks, pickup)
+  @news = (@shift.ticks, :pickup(pickup))
   if pickup is :back_on(_) {
     @recording.presses.push(Press { tick: @shift.ticks, command: :pick_up })
   }
@@ -97,12 +98,18 @@ pub fn Race.is_running(self) -> Bool { @pace is :running and not @shift.is_over(
 
 pub fn Race.has_old_rules(self) -> Bool { @rival is some(rival) and rival.record.has_old_rules }
 
+fn Race.advance(edit self) {
+  now = @shift.ticks
+  @shift.advance()
+  if @shift.last_event is some((tick, event)) and tick == now { @news = (now, :event(event)) }
+  @is_wedged = @is_wedged or @shift.is_wedged()
+  if edit @rival is some(rival) and edit rival.ghost is some(ghost) { ghost.advance() }
+}
+
 pub fn App.advance(edit self) {
   edit race = @race else return
   if not race.is_running() { return }
-  race.shift.advance()
-  race.is_wedged = race.is_wedged or race.shift.is_wedged()
-  if edit race.rival is some(rival) and edit rival.ghost is some(ghost) { ghost.advance() }
+  race.advance()
   if race.shift.is_over() {
     @records.offer(Record.of(race.recording))
     @saving = :due

@@ -1,12 +1,11 @@
 // The lines of text above and below the yard.
 import extra/term_ui as ui
 import extra/tui { Style }
-import ./app { Race }
+import ./app { News, Race }
 import ./controls { Gear, full_lock, ticks_per_second }
 import ./gates { Gate, route }
-import ./pickup { Pickup }
 import ./scenery { badge_style, gate_color }
-import ./shift { News, Shift }
+import ./shift { Shift }
 import ./train { Cart }
 import ./yard
 
@@ -108,7 +107,7 @@ fn advice(race: Race) -> (Text, Style) {
 
   if race.is_wedged { return ("Wedged! Press r to restart.", alarm) }
   if hitching_advice(shift) is some(message) { return message }
-  if recent_news(shift, race.last_pickup) is some(message) { return message }
+  if race.news is some((tick, news)) and shift.ticks - tick < news_ticks { return headline(news) }
   if shift.train.has_fold(:sharp) { return ("Sharp fold! Bags will spill.", alarm) }
   last = shift.cart_to_deliver()
   match last.map(cart => yard.fit(cart)) else :outside {
@@ -140,33 +139,16 @@ fn hitching_advice(shift: Shift) -> (Text, Style)? {
   if is_in_a_bay { ("Hitch the rest first.", warning) } else { none }
 }
 
-// Returns the later of the two. A key is pressed before its tick is played, so a tie goes to the
-// shift's news.
-fn recent_news(shift: Shift, last_pickup: (Size, Pickup)?) -> (Text, Style)? {
-  var latest = shift.news.map(((tick, news)) => (tick, headline(news)))
-  if last_pickup is some((tick, pickup)) and (latest is not some((other, _)) or tick > other) {
-    latest = (tick, answer(pickup))
-  }
-
-  (since, message) = try latest
-  if shift.ticks - since < news_ticks { message } else { none }
-}
-
-fn answer(pickup: Pickup) -> (Text, Style) {
-  match pickup {
-    :back_on(gate) => ("A bag is back on cart {gate.letter}.", good)
-    :rolling => ("Stop before picking up a bag.", warning)
-    :no_bag => ("No bag to pick up.", warning)
-  }
-}
-
 fn headline(news: News) -> (Text, Style) {
   match news {
-    :hitched(gate) => ("Cart {gate.letter} is hitched.", good)
-    :delivered(cart) => ("Cart {cart.gate.letter} is on the {cart.gate.city} belt!", good)
-    :bumped(:wall | :waiting_cart) => ("Bump!", warning)
-    :bumped(:truck) => ("You hit a truck!", alarm)
-    :bumped(:own_string) => ("Jackknifed! Go the other way.", alarm)
+    :event(:hitched(gate)) => ("Cart {gate.letter} is hitched.", good)
+    :event(:delivered(cart)) => ("Cart {cart.gate.letter} is on the {cart.gate.city} belt!", good)
+    :event(:bumped(:wall | :waiting_cart)) => ("Bump!", warning)
+    :event(:bumped(:truck)) => ("You hit a truck!", alarm)
+    :event(:bumped(:own_string)) => ("Jackknifed! Go the other way.", alarm)
+    :pickup(:back_on(gate)) => ("A bag is back on cart {gate.letter}.", good)
+    :pickup(:rolling) => ("Stop before picking up a bag.", warning)
+    :pickup(:no_bag) => ("No bag to pick up.", warning)
   }
 }
 

@@ -1,4 +1,5 @@
 import ./ghost { Ghost, Recording }
+import ./pickup { Pickup }
 import ./shift { curled_round_cart_b }
 import ./testing/driver {
   drive_red_eye, drive_shift, drive_to_jackknife, ending_at, plan_badc, plan_cabd, swerve,
@@ -6,14 +7,19 @@ import ./testing/driver {
 import ./testing/game { Game, board, down, left, line_with, right, up }
 import ./testing/legs { Leg, after, after_legs }
 
+// A race that has come this far, with no press of g.
 pub fn race_at(shift: Shift) -> Race {
-  Race { shift, recording: Recording { duty: shift.duty }, rival: none, pace: :running }
+  news = shift.last_event.map(((tick, event)) => (tick, News.event(event)))
+  Race { shift, recording: Recording { duty: shift.duty }, rival: none, pace: :running, news }
 }
 
 pub fn advice_in(race: Race) -> Text { advice(race).0 }
 
-pub fn advice_for(shift: Shift, last_pickup: (Size, Pickup)? = none) -> Text {
-  advice_in(Race { ..race_at(shift), last_pickup, is_wedged: shift.is_wedged() })
+// With an `answer`, it's as if g had just got it.
+pub fn advice_for(shift: Shift, answer: Pickup? = none) -> Text {
+  var race = Race { ..race_at(shift), is_wedged: shift.is_wedged() }
+  if answer is some(pickup) { race.news = (shift.ticks, :pickup(pickup)) }
+  advice_in(race)
 }
 
 test "the board counts down to each flight" {
@@ -78,7 +84,7 @@ test "a cart that a truck keeps from being hitched is said to wait, even just af
     Leg(:reverse, 0, 25),
     Leg(:stop, 0, 10),
   ])
-  expect shift.news is some((tick, :bumped(_))) and shift.ticks - tick < news_ticks
+  expect shift.last_event is some((tick, :bumped(_))) and shift.ticks - tick < news_ticks
   expect shift.waiting.size == 4 and advice_for(shift) == "Something is in cart B's way."
 
   shift = after(shift, [], 25)
@@ -160,9 +166,9 @@ test "a bump replaces the answer to g, even in the same tick" {
 
 test "the answer to g names its cart, and gives way to the advice on hitching" {
   towing = drive_red_eye(plan_badc[..2]).shift
-  expect advice_for(towing, (towing.ticks, :back_on(:b))) == "A bag is back on cart B."
+  expect advice_for(towing, :back_on(:b)) == "A bag is back on cart B."
 
   var parked = drive_red_eye(plan_badc[..2])
   parked.park_in(:a)
-  expect advice_for(parked.shift, (parked.shift.ticks, :no_bag)) == "Hitch the rest first."
+  expect advice_for(parked.shift, :no_bag) == "Hitch the rest first."
 }

@@ -83,7 +83,7 @@ fn bay_color(shift: Shift, gate: Gate) -> Color {
 
 // A cart that has just been unhooked is drawn up its belt, into the building.
 fn draw_delivery(edit dots: Dots, shift: Shift) {
-  if shift.news is some((tick, :delivered(cart))) {
+  if shift.last_event is some((tick, :delivered(cart))) {
     travel =
       yard.belt(cart.gate).heading.forward() * (F64(shift.ticks - tick) * belt_meters_per_tick)
     dots.fill(

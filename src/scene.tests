@@ -57,12 +57,12 @@ test "the marks warn of the spill from backing hard into a stack, but a soft bum
 test "driving into the wall has a red mark in every frame, just if it's fast enough to spill" {
   (keys, spills) = each((up, 0), (up + up, 1))
   var game = Game.new("2{keys}")
-  while game.shift().news is none {
+  while game.shift().last_event is none {
     expect (game.picture().in_color(red).text() != "") == (spills > 0)
     game.app.advance()
   }
 
-  expect game.shift().news is some((at, :bumped(:wall))) and (spills == 0 or at == 14)
+  expect game.shift().last_event is some((at, :bumped(:wall))) and (spills == 0 or at == 14)
   expect game.shift().loads.map(load => load.spilled.size) == [0, spills]
 }
 

@@ -17,7 +17,7 @@ part shift/spec
 part shift/spills
 part shift/wedge
 
-pub type News = hitched(Gate) | delivered(Cart) | bumped(Obstacle)
+pub type Event = hitched(Gate) | delivered(Cart) | bumped(Obstacle)
 
 pub data Bags { delivered: Size = 0, aboard: Size = 0, spilled: Size = 0 }
 
@@ -33,8 +33,8 @@ pub type Shift {
   pub readonly controls: Controls = Controls {},
   pub readonly speed: Speed = 0,
   pub readonly ticks: Size = 0,
-  // The last thing worth telling the driver, and its tick.
-  pub readonly news: (Size, News)? = none,
+  // The last thing that put the lever at stop by itself, and its tick.
+  pub readonly last_event: (Size, Event)? = none,
   next_spill_tick: Size = 0,
 }
   claim @loads.size == @duty.cart_count

@@ -108,7 +108,7 @@ test "a wall stops the tractor and knocks it out of gear, and it can back away" 
 test "a jackknife stops the tractor, and pulling forward frees it" {
   var shift = Shift.new(:learner)
   shift = after(shift, List.filled(6, Command.left) + [:gear_down], 80)
-  expect shift.speed == 0 and shift.news is some((_, :bumped(:own_string)))
+  expect shift.speed == 0 and shift.last_event is some((_, :bumped(:own_string)))
   expect shift.train.tractor.heading.forward().dot(shift.train.carts[0].pose.heading.forward())
     < 0.0
 
@@ -120,14 +120,14 @@ test "the string can't be driven through a truck" {
   var shift = lined_up_at(:d, 1, 8.5)
   shift = Shift { ..shift, traffic: traffic_crossing_at(17.5) }
   shift = after(shift, [:gear_up], 12)
-  expect shift.news is some((_, :bumped(:truck))) and shift.speed == 0
+  expect shift.last_event is some((_, :bumped(:truck))) and shift.speed == 0
   expect shift.controls.gear is :stop
 }
 
 test "a waiting cart stops a bare tractor, and neither spills nor moves the cart" {
   var shift = bare_at(each(Gate.all), 3.0, right: each(-1.6, 1.6))
   shift = after(shift, List.filled(each(1, 2), Command.gear_down), 80)
-  expect shift.news is some((_, :bumped(:waiting_cart))) and shift.controls.gear is :stop
+  expect shift.last_event is some((_, :bumped(:waiting_cart))) and shift.controls.gear is :stop
   expect is_near(:waiting_cart, shift.train, shift.traffic, 0.18, shift.waiting)
   expect shift.waiting == yard.stands[..] and shift.bags() == Bags { aboard: 48 }
 }
@@ -180,7 +180,7 @@ test "going forward, the string is stopped only by something in its way, which t
         (now, step) = (shift.ticks, meters_per_tick(shift.controls.gear.next_speed(shift.speed)))
         traffic = shift.traffic
         shift.advance()
-        if step > 0.0 and shift.news is some((tick, :bumped(obstacle))) and tick == now {
+        if step > 0.0 and shift.last_event is some((tick, :bumped(obstacle))) and tick == now {
           expect is_near(obstacle, shift.train, traffic, 3.0 * step, shift.waiting)
         }
       }

@@ -137,7 +137,7 @@ test "a string that's folded up in the middle of the apron pulls forward out of 
 
   folded = after_legs(shift, [Leg(:forward, 0, 0)])
   shift = after(folded, [], 60)
-  expect shift.news == folded.news and not shift.train.has_fold(:sharp)
+  expect shift.last_event == folded.last_event and not shift.train.has_fold(:sharp)
   expect (shift.train.tractor.position - folded.train.tractor.at(9.25)).length() < 1e-9
 
   // It spills on the way out, and the marks show that, for their whole seven meters.

@@ -15,7 +15,7 @@ fn Shift.deliver(edit self) {
 
   last = @train.carts[@train.carts.size - 1]
   @loads[Int(last.gate)].deliver(@ticks)
-  @news = (@ticks, :delivered(last))
+  @last_event = (@ticks, :delivered(last))
   @train.unhook()
 
   // Otherwise the rest of the string might carry on backing into the belt.

@@ -16,7 +16,7 @@ test "a cart is delivered once it stops in its bay, and not while it rolls" {
   expect shift.train.carts.map(cart => cart.gate) == [:a, :b, :c]
   expect shift.load_for(:d).delivered == 12 and shift.load_for(:d).delivery_tick == 28
   expect shift.load_for(:c).aboard == 12
-  expect shift.news is some((28, :delivered(cart))) and cart.gate is :d
+  expect shift.last_event is some((28, :delivered(cart))) and cart.gate is :d
 }
 
 test "creeping back until the belt stops the cart delivers it too" {

@@ -56,7 +56,7 @@ test "the marks go as far in both gears of a direction, and to nearly the same p
 
 test "the marks end at the belt" {
   end = lined_up_at(:b, 2, 2.1).last_mark()
-  expect end.news is some((_, :bumped(:wall)))
+  expect end.last_event is some((_, :bumped(:wall)))
   expect 25.9 < end.train.carts[1].pose.at(0.2).y <= 26.0
 }
 
@@ -77,17 +77,17 @@ test "the marks end at a truck that will be in the way, ahead of the string or b
   var shift = Shift { ..lined_up_at(:d, 1, meters), traffic: traffic_crossing_at(15.5) }
   shift.apply(command)
   end = shift.last_mark()
-  expect end.news is some((_, :bumped(:truck)))
+  expect end.last_event is some((_, :bumped(:truck)))
   expect 1.24 < (end.train.tractor.position - shift.train.tractor.position).length() <= 1.4
   expect not shift.forecast().any(later => is_crash(later.train, later.traffic))
 }
 
 test "the marks go on past a truck that will have gone by" {
   shift = Shift { ..lined_up_at(:d, 1, 19.3), traffic: traffic_crossing_at(19.0) }
-  expect shift.last_mark().news is none
+  expect shift.last_mark().last_event is none
 }
 
 test "the marks stop at a waiting cart" {
   end = bare_at(:d, 3.0, right: 1.6).last_mark()
-  expect end.news is some((_, :bumped(:waiting_cart)))
+  expect end.last_event is some((_, :bumped(:waiting_cart)))
 }

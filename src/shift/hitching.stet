@@ -23,6 +23,6 @@ fn Shift.hitch(edit self, cart: Cart) {
   @train = @train.with_cart(cart)
   @waiting = without(@waiting, cart.gate)
   @hitching_order.push(cart.gate)
-  @news = (@ticks, :hitched(cart.gate))
+  @last_event = (@ticks, :hitched(cart.gate))
   @controls.apply(:brake)
 }

@@ -65,7 +65,7 @@ test "backing into a cart bumps it and then hitches it, and only my own last car
   shift = after(shift, List.filled(taps, Command.gear_down), 0)
   while shift.controls.gear is not :stop { shift.advance() }
   past_eye = (stand.at(4.0) - shift.train.tail().position).dot(stand.heading.forward())
-  expect shift.news is some((_, :bumped(:waiting_cart)))
+  expect shift.last_event is some((_, :bumped(:waiting_cart)))
   expect (if taps == 1 { 1.1 } else { 1.02 }) < past_eye <= 1.2
 
   shift.advance()

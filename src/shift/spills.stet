@@ -38,7 +38,7 @@ fn Shift.spill_at_folds(edit self) {
 fn Shift.bump(edit self, obstacle: Obstacle) {
   is_hard = @speed.abs() > Gear.forward.speed
   if is_hard and @train.carts.last() is some(last) { spill(edit @loads[Int(last.gate)], last) }
-  @news = (@ticks, :bumped(obstacle))
+  @last_event = (@ticks, :bumped(obstacle))
   @speed = 0
   @controls.apply(:brake)
 }

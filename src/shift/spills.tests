@@ -52,7 +52,7 @@ test "a cart that's rocked in a fold runs out of bags" {
 test "a bump in first gear spills nothing" {
   var shift = Shift.new(:tonight)
   shift = after(shift, [:gear_up], 200)
-  expect shift.news is some((_, :bumped(:wall))) and shift.bags().spilled == 0
+  expect shift.last_event is some((_, :bumped(:wall))) and shift.bags().spilled == 0
 }
 
 test "a bump in second gear spills a bag, which is then not delivered" {
@@ -66,7 +66,7 @@ test "a hard bump spills from the last cart, whichever way the string was going"
   gear = each(Command.gear_up, Command.gear_down)
   var shift = Shift.new(duty_with(count))
   shift = after(shift, [gear, gear], 0)
-  while shift.news is none { shift.advance() }
+  while shift.last_event is none { shift.advance() }
   expect spill_counts(shift) == List.filled(count - 1, 0) + [1]
 }
 
@@ -74,7 +74,7 @@ test "after a delivery, a hard bump spills from the cart that's now last" {
   var shift = lined_up_at(:d, 4, 0.5)
   shift.advance()
   shift = after(shift, [:gear_down, :gear_down], 60)
-  expect shift.news is some((_, :bumped(:wall))) and spill_counts(shift) == [0, 0, 1, 0]
+  expect shift.last_event is some((_, :bumped(:wall))) and spill_counts(shift) == [0, 0, 1, 0]
 }
 
 test "whatever is pressed, each cart spills just what its folds and the bumps call for" (

@@ -134,13 +134,13 @@ test "a bare tractor can be wedged too" {
 
 test "the advice to restart comes before the answer to g" {
   wedged = wedged_shift()
-  expect advice_for(wedged, (wedged.ticks, :no_bag)) == "Wedged! Press r to restart."
+  expect advice_for(wedged, :no_bag) == "Wedged! Press r to restart."
 }
 
 test "a string that has trapped a truck is called wedged, until its flight closes" {
   var game = Game.new("4")
   game.type_legs(round_first_truck)
-  expect game.shift().news is some((252, :bumped(:truck)))
+  expect game.shift().last_event is some((252, :bumped(:truck)))
   expect game.screen().contains("37 aboard  11 spilled")
 
   for now in 360..1000 {
@@ -160,7 +160,7 @@ test "a string that a truck holds only for a while is never called wedged" {
     expect not game.screen().contains("Wedged!")
   }
 
-  expect game.shift().news is some((136, :bumped(:truck)))
+  expect game.shift().last_event is some((136, :bumped(:truck)))
 }
 
 test "a truck that's only passing doesn't wedge the string, even if the flight closes first" {

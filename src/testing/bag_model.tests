@@ -55,7 +55,7 @@ pub fn checked_spills(take shift: Shift, turns: [(Command, Int)]) -> List<Int> {
         }
       }
 
-      if shift.news is some((tick, :bumped(_)))
+      if shift.last_event is some((tick, :bumped(_)))
           and tick == now
           and speed.abs() > 16
           and shift.train.carts.last() is some(last) {

@@ -161,8 +161,8 @@ pub fn drive_back_for_bags() -> Driver {
 pub fn drive_to_jackknife(duty: Duty, wheel: Wheel) -> Driver {
   var driver = Driver.new(duty)
   for key in keys_for(Controls { wheel, gear: :reverse }) { driver.press(key) }
-  while driver.shift.news is none { driver.shift.advance() }
-  expect driver.shift.news is some((_, :bumped(:own_string)))
+  while driver.shift.last_event is none { driver.shift.advance() }
+  expect driver.shift.last_event is some((_, :bumped(:own_string)))
   driver
 }
 
@@ -196,7 +196,7 @@ fn Driver.is_delivering(self, gate: Gate) -> Bool {
 }
 
 fn Driver.is_blocked(self) -> Bool {
-  @shift.controls.gear is :stop and @shift.news is not some((_, :bumped(:truck)))
+  @shift.controls.gear is :stop and @shift.last_event is not some((_, :bumped(:truck)))
 }
 
 // In radians, to the right.
