@@ -63,8 +63,12 @@ pub fn Race.press(edit self, command: Command) {
     identical(self, old self)
   }
 
+  // Unlike the wheel and the lever, g has to wait for the clock, and it gets an answer.
+  if command is :pick_up { @pick_up() } else { @work_controls(command) }
+}
+
+fn Race.work_controls(edit self, command: Command) {
   if @pace is :paused or @shift.is_over() { return }
-  if command is :pick_up { return @pick_up() }
   before = @shift.controls
   @shift.apply(command)
 

@@ -24,22 +24,15 @@ pub table Gear | speed: Speed | faster: Gear  | slower: Gear {
   fast_forward | 32           | :fast_forward | :forward
 }
 
+// What a driving key does. Ghost files have these names.
 pub type Command = left | right | center | gear_up | gear_down | brake | pick_up
 
 pub Command is Json
 
 pub data Controls { wheel: Wheel = 0, gear: Gear = :stop }
 
-pub fn Controls.apply(edit self, command: Command) {
-  match command {
-    :left => @wheel = max(@wheel - 1, -full_lock)
-    :right => @wheel = min(@wheel + 1, full_lock)
-    :center => @wheel = 0
-    :gear_up => @gear = @gear.faster
-    :gear_down => @gear = @gear.slower
-    :brake => @gear = :stop
-    :pick_up => {}  // The wheel and the lever stay as they are.
-  }
+pub fn Controls.turn(edit self, notches: Int) {
+  @wheel = (@wheel + notches).clamp(-full_lock, full_lock)
 }
 
 // Returns the speed one tick later, which is closer to the gear's.

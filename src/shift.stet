@@ -107,7 +107,15 @@ pub fn Shift.apply(edit self, command: Command) {
     identical(self, Shift { ..old self, controls: @controls })
   }
 
-  if command is :pick_up { _ = @pick_up() } else { @controls.apply(command) }
+  match command {
+    :left => @controls.turn(-1)
+    :right => @controls.turn(1)
+    :center => @controls.wheel = 0
+    :gear_up => @controls.gear = @controls.gear.faster
+    :gear_down => @controls.gear = @controls.gear.slower
+    :brake => @controls.gear = :stop
+    :pick_up => _ = @pick_up()
+  }
 }
 
 pub fn Shift.advance(edit self) {

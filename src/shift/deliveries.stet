@@ -19,5 +19,5 @@ fn Shift.deliver(edit self) {
   @train.unhook()
 
   // Otherwise the rest of the string might carry on backing into the belt.
-  @controls.apply(:brake)
+  @controls.gear = :stop
 }

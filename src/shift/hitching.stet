@@ -24,5 +24,5 @@ fn Shift.hitch(edit self, cart: Cart) {
   @waiting = without(@waiting, cart.gate)
   @hitching_order.push(cart.gate)
   @last_event = (@ticks, :hitched(cart.gate))
-  @controls.apply(:brake)
+  @controls.gear = :stop
 }

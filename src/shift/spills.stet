@@ -40,7 +40,7 @@ fn Shift.bump(edit self, obstacle: Obstacle) {
   if is_hard and @train.carts.last() is some(last) { spill(edit @loads[Int(last.gate)], last) }
   @last_event = (@ticks, :bumped(obstacle))
   @speed = 0
-  @controls.apply(:brake)
+  @controls.gear = :stop
 }
 
 // The bags fall to either side in turn, and from different places along the cart.
