@@ -2,41 +2,50 @@
 import json { Json }
 import ./controls { ticks_per_second }
 
-// Each cart is bound for one gate, and is known by that gate's letter. Except in Red-eye, the
-// carts are hitched in this order, so A is next to the tractor and is delivered last.
-//
-// A flight closes `seconds` after the one before it, so time that's saved carries over. In Red-eye
-// it closes at `red_eye_second` of the shift.
-pub table Gate | letter: Str | city: Str | seconds: u8 | red_eye_second: u16 {
-  a            | "A"         | "Athens"  | 45          | 270
-  b            | "B"         | "Bogota"  | 50          | 315
-  c            | "C"         | "Cairo"   | 60          | 180
-  d            | "D"         | "Dublin"  | 50          | 225
+// Each cart is bound for one gate, and is known by that gate's letter.
+pub table Gate | letter: Str | city: Str {
+  a            | "A"         | "Athens"
+  b            | "B"         | "Bogota"
+  c            | "C"         | "Cairo"
+  d            | "D"         | "Dublin"
 }
 
 // How many carts a shift has.
 pub type CartCount = Int where 1 <= it <= 4
 
-// Which of the game's shifts is being worked.
-pub table Duty | title: Str     | cart_count: CartCount {
-  learner      | "Learner"      | 1
-  day_shift    | "Day shift"    | 2
-  evening_rush | "Evening rush" | 3
-  tonight      | "Tonight"      | 4
-  red_eye      | "Red-eye"      | 4
+// How a shift's carts start out. If they're hitched, A is next to the tractor, and so is delivered
+// last. If they're waiting, the driver chooses their order.
+pub type Start = hitched | waiting
+
+// Which of the game's shifts is being worked. `closings` has the second on the shift's clock at
+// which each flight closes, from gate A on.
+pub table Duty | title: Str     | cart_count: CartCount | start: Start | closings: [u16] {
+  learner      | "Learner"      | 1                     | :hitched     | [45]
+  day_shift    | "Day shift"    | 2                     | :hitched     | [95, 50]
+  evening_rush | "Evening rush" | 3                     | :hitched     | [155, 110, 60]
+  tonight      | "Tonight"      | 4                     | :hitched     | [205, 160, 110, 50]
+  red_eye      | "Red-eye"      | 4                     | :waiting     | [270, 315, 180, 225]
 }
+
+claim every duty: Duty { (duty.start is :waiting) == (duty is :red_eye) }
 
 pub Duty is Json
 
 // The shift that starts with this many carts hitched.
-pub fn duty_with(count: CartCount) -> Duty { Duty.all[count - 1] }
+pub table duty_with(count: CartCount) -> Duty {
+  1 => :learner
+  2 => :day_shift
+  3 => :evening_rush
+  4 => :tonight
+}
 
 // The gates that a shift serves, in the order that their flights close.
 pub fn route(duty: Duty) -> List<Gate> {
   Gate.all[..duty.cart_count].sorted_by(gate => gate.closing_tick(duty))
 }
 
-// The second at which each flight of a shift closes, from gate A on.
+// The second at which each flight of a shift closes, from gate A on. It's written out afresh, so
+// that a slip in the table of shifts can't move a flight.
 spec fn timetable(duty: Duty) -> [Int] {
   match duty {
     :learner => [45]
@@ -49,14 +58,10 @@ spec fn timetable(duty: Duty) -> [Int] {
 
 // The first tick of the shift at which this gate's flight is closed.
 pub fn Gate.closing_tick(self, duty: Duty) -> Size {
-  claim if Int(self) < duty.cart_count { result == 20 * timetable(duty)[Int(self)] }
+  require Int(self) < duty.cart_count
+  claim result == 20 * timetable(duty)[Int(self)]
 
-  if duty is :red_eye { return Int(@red_eye_second) * ticks_per_second }
-  Gate.all[..duty.cart_count].sum(gate => if Int(gate) >= Int(self) {
-    Int(gate.seconds)
-  } else {
-    0
-  }) * ticks_per_second
+  Int(duty.closings[Int(self)]) * ticks_per_second
 }
 
 test "the flights close one after another, starting with the last cart's" {

@@ -53,7 +53,7 @@ fn shift_row(app: App, duty: Duty) {
 
   for gate in route(duty) {
     runs.push(Run { text: " {gate.letter} ", style: badge_style(gate) })
-    runs.push(Run { text: if duty is :red_eye { " " } else { "─" } })
+    runs.push(Run { text: if duty.start is :waiting { " " } else { "─" } })
   }
 
   runs.push(Run { text: "▟█▄", style: Style { color: tractor_color } })

@@ -79,7 +79,7 @@ pub fn dashboard(race: Race) {
     :running => advice(race)
   }
 
-  if shift.duty is :red_eye { waiting_line(shift.waiting.size) }
+  if shift.duty.start is :waiting { waiting_line(shift.waiting.size) }
   ui.row(gap: 2, () => {
     ui.label(" {gear_label(shift.controls.gear)} L{gauge}R", style: Style { bold: true })
     ui.label(message, style: style, width: :fill)

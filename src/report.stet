@@ -51,7 +51,7 @@ pub fn show(race: Race) {
     ui.label(table_row("Bags", totals, gap_width), style: Style { bold: true })
   })
 
-  if shift.duty is :red_eye { ui.label(order_text(shift.hitching_order)) }
+  if shift.duty.start is :waiting { ui.label(order_text(shift.hitching_order)) }
   ui.label(verdict(race))
 }
 

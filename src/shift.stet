@@ -47,8 +47,8 @@ pub type Shift {
   claim every i, cart in @train.carts {
     every j in 0..i { @train.carts[j].gate != cart.gate }
   }
-  // Except in Red-eye, that order is A, B, C and D, and no cart waits.
-  claim @duty is :red_eye
+  // If the carts start out hitched, that order is A, B, C and D, and no cart waits.
+  claim @duty.start is :waiting
     or (@waiting.is_empty() and every i, cart in @train.carts { Int(cart.gate) == i })
   // A waiting cart isn't in the string, and has all its bags.
   claim every cart in @waiting {
@@ -71,7 +71,7 @@ pub type Shift {
 
 pub fn Shift.new(duty: Duty) -> Shift {
   train = yard.starting_train(duty)
-  waiting: List<Cart> = if duty is :red_eye { copy yard.stands[..] } else { [] }
+  waiting: List<Cart> = if duty.start is :waiting { copy yard.stands[..] } else { [] }
   if obstacle_for(train, Traffic.new(), waiting) is not none {
     panic("the starting places are clear")
   }

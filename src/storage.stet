@@ -7,9 +7,7 @@ import ./ghost { Press, Recording }
 import ./load { bags_per_cart }
 import ./records { Record, Records, Tally }
 
-// Red-eye is saved by name, and the other shifts by their carts. So a version without Red-eye
-// refuses a file that has it, and can't take its ghost for Tonight's. Earlier versions saved no
-// result.
+// A ghost has either its count of carts or the name of its shift. Earlier versions saved no result.
 data SavedGhost {
   cart_count: CartCount?,
   shift: Duty?,
@@ -31,6 +29,10 @@ GhostFile is Json { is_saved = true }
 
 // The screen stands still while a save waits for another game's to finish.
 const longest_wait = 2s
+
+// A shift is saved by its count of carts, unless that count means another shift. So a version
+// without Red-eye refuses a file that has it, and can't take its ghost for Tonight's.
+fn is_saved_by_name(duty: Duty) -> Bool { duty_with(duty.cart_count) != duty }
 
 fn duty_of(cart_count: CartCount?, shift: Duty?) -> Duty? {
   count = cart_count else return shift
@@ -60,7 +62,7 @@ fn is_in_turn(gate: Gate, tick: Size, tallies: [Tally], duty: Duty) -> Bool {
     if other_tick is some(earlier) and earlier < tick { continue }
 
     is_at_once = other != gate and other_tick == tick
-    is_behind = duty is not :red_eye and Int(other) > Int(gate)
+    is_behind = duty.start is :hitched and Int(other) > Int(gate)
     if is_at_once or is_behind or tick >= other.closing_tick(duty) { return false }
   }
 
@@ -84,8 +86,8 @@ fn encode(records: Records) -> List<u8> {
   ghosts = records.all().map(record => {
     duty = record.recording.duty
     SavedGhost {
-      cart_count: if duty is :red_eye { none } else { duty.cart_count },
-      shift: if duty is :red_eye { duty } else { none },
+      cart_count: if is_saved_by_name(duty) { none } else { duty.cart_count },
+      shift: if is_saved_by_name(duty) { duty } else { none },
       presses: record.recording.presses,
       result: record.result,
     }

@@ -45,10 +45,10 @@ pub const stands = [
 // A shift starts with its last cart facing away from its bay, but too far to one side to back
 // straight in. Red-eye's bare tractor is likewise off to one side of cart B.
 pub fn starting_train(duty: Duty) -> Train {
-  claim result.carts.size == if duty is :red_eye { 0 } else { duty.cart_count }
+  claim result.carts.size == if duty.start is :waiting { 0 } else { duty.cart_count }
   claim every i, cart in result.carts { Int(cart.gate) == i }
 
-  if duty is :red_eye { return Train.new(pose(44.0, 16.0, east), 0) }
+  if duty.start is :waiting { return Train.new(pose(44.0, 16.0, east), 0) }
   count = duty.cart_count
   first_belt = belt(Gate.all[count - 1])
   position = first_belt.at(12.0 + F64(count) * pitch, right: -2.5)
