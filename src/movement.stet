@@ -22,7 +22,7 @@ pub spec fn is_clear(train: Train, traffic: Traffic, waiting: [Cart]) -> Bool {
 }
 
 // Returns what keeps the train from standing here, if anything does.
-pub fn obstacle_for(train: Train, traffic: Traffic, waiting: [Cart] = []) -> Obstacle? {
+pub fn obstacle_for(train: Train, traffic: Traffic, waiting: [Cart]) -> Obstacle? {
   claim (result is none) == is_clear(train, traffic, waiting)
 
   bodies = train.bodies()
@@ -32,7 +32,7 @@ pub fn obstacle_for(train: Train, traffic: Traffic, waiting: [Cart] = []) -> Obs
     return :waiting_cart
   }
 
-  if train.is_jackknifed() { return :own_string }
+  if train.overlaps_itself() { return :own_string }
   none
 }
 
@@ -54,7 +54,7 @@ pub fn attempt(
   step: Step,
   wheel: Wheel,
   traffic: Traffic,
-  waiting: [Cart] = [],
+  waiting: [Cart],
 ) -> Attempt {
   claim if result is :moved(after) { after.has_order_of(train) }
 

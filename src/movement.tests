@@ -10,7 +10,7 @@ fn string_at(x: F64, y: F64, heading: Heading) -> Train {
 fn stopped_by(start: Train, wheel: Wheel) -> Obstacle? {
   var train = start
   for _ in 0..300 {
-    match attempt(train, 0.1, wheel, Traffic.new()) {
+    match attempt(train, 0.1, wheel, Traffic.new(), []) {
       :moved(next) => train = next
       :blocked(obstacle) => return obstacle
     }
@@ -29,39 +29,39 @@ test "a string scrapes along each of the four walls" {
     each((10.0, 25.0, east), (1.0, 10.0, south), (12.0, 1.0, west), (51.0, 16.0, north))
   var train = string_at(x, y, along)
   for _ in 0..60 {
-    :moved(next) = attempt(train, 0.1, 1, Traffic.new()) else panic("it was stopped")
+    :moved(next) = attempt(train, 0.1, 1, Traffic.new(), []) else panic("it was stopped")
     train = next
     expect not is_crash(train, Traffic.new())
   }
 
-  expect obstacle_for(train.moved(0.1, 1), Traffic.new()) == :wall
+  expect obstacle_for(train.moved(0.1, 1), Traffic.new(), []) == :wall
 }
 
 test "a string that's flat against a wall can steer away from it" {
   flat = string_at(10.0, 25.04, east)
   expect stopped_by(flat, -1) is none
-  expect attempt(flat, -0.1, -6, Traffic.new()) is :moved(_)
+  expect attempt(flat, -0.1, -6, Traffic.new(), []) is :moved(_)
 }
 
 test "going forward, a hitch near its stop drags its cart and doesn't jam" {
   start = string_at(26.0, 9.0, east)
   var rolled = start
   for _ in 0..300 { rolled = rolled.moved(0.1, 6) }
-  expect rolled.is_jackknifed()
+  expect rolled.overlaps_itself()
   expect stopped_by(start, 6) is none
 }
 
 test "a string that's scraping along a wall doesn't skid into a truck" {
   traffic = traffic_crossing_at(24.5)
   var train = string_at(9.0, 24.0, east.turned(0.3))
-  while attempt(train, 0.1, 0, traffic) is :moved(next) {
+  while attempt(train, 0.1, 0, traffic, []) is :moved(next) {
     train = next
     expect not is_crash(train, traffic)
   }
 
   // With no truck there, the next move would have been a skid.
-  expect obstacle_for(train.moved(0.1, 0), traffic) == :wall
-  expect attempt(train, 0.1, 0, Traffic.new()) is :moved(_)
+  expect obstacle_for(train.moved(0.1, 0), traffic, []) == :wall
+  expect attempt(train, 0.1, 0, Traffic.new(), []) is :moved(_)
 }
 
 test "a folded cart isn't dragged into a truck" {
@@ -70,19 +70,19 @@ test "a folded cart isn't dragged into a truck" {
 
   // The string circles as if the truck weren't there, and tries each move again with it.
   for _ in 0..600 {
-    if obstacle_for(train, traffic) is none {
-      match attempt(train, 0.1, 6, traffic) {
+    if obstacle_for(train, traffic, []) is none {
+      match attempt(train, 0.1, 6, traffic, []) {
         :moved(next) => expect not is_crash(next, traffic)
         :blocked(obstacle) => expect obstacle is :truck
       }
 
-      if obstacle_for(train.moved(0.1, 6), traffic) == :own_string
-          and obstacle_for(train.moved(0.1, 6, :drag), traffic) == :truck {
+      if obstacle_for(train.moved(0.1, 6), traffic, []) == :own_string
+          and obstacle_for(train.moved(0.1, 6, :drag), traffic, []) == :truck {
         refused_drags += 1
       }
     }
 
-    :moved(next) = attempt(train, 0.1, 6, Traffic.new()) else panic("the circle is clear")
+    :moved(next) = attempt(train, 0.1, 6, Traffic.new(), []) else panic("the circle is clear")
     train = next
   }
 

@@ -4,7 +4,7 @@ import ./geometry { Point, Pose }
 import ./load { Load }
 import ./train { body, is_on_airfield }
 
-const reach_meters = 3.0
+const pickup_reach_meters = 3.0
 
 // A bag on the ground. `index` is its position in the `spilled` of its own cart's load.
 pub data Bag { gate: Gate, index: Size, place: Point }
@@ -25,7 +25,7 @@ spec fn is_within_three_meters(tractor: Pose, place: Point, slack: F64) -> Bool 
   dx * dx + dy * dy <= 9.0 + slack
 }
 
-fn is_in_reach(tractor: Pose, place: Point) -> Bool {
+fn is_in_pickup_reach(tractor: Pose, place: Point) -> Bool {
   claim if is_on_airfield(tractor) {
     if result {
       is_within_three_meters(tractor, place, 1e-4)
@@ -34,7 +34,7 @@ fn is_in_reach(tractor: Pose, place: Point) -> Bool {
     }
   }
 
-  squared_distance(tractor, place) <= reach_meters * reach_meters
+  squared_distance(tractor, place) <= pickup_reach_meters * pickup_reach_meters
 }
 
 // Returns them by letter, and then in the order that they fell. A delivered cart's bags have no
@@ -58,7 +58,7 @@ pub fn bags_in_reach(tractor: Pose, loads: [Load]) -> List<Bag> {
   for i, load in loads {
     if load.delivery_tick is not none { continue }
     for index, place in load.spilled {
-      if is_in_reach(tractor, place) { bags.push(Bag { gate: Gate.all[i], index, place }) }
+      if is_in_pickup_reach(tractor, place) { bags.push(Bag { gate: Gate.all[i], index, place }) }
     }
   }
 
@@ -70,7 +70,7 @@ spec fn can_take(tractor: Pose, loads: [Load], cart: Int, index: Int) -> Bool {
   0 <= cart < loads.size
     and loads[cart].delivery_tick is none
     and 0 <= index < loads[cart].spilled.size
-    and is_in_reach(tractor, loads[cart].spilled[index])
+    and is_in_pickup_reach(tractor, loads[cart].spilled[index])
 }
 
 pub spec fn can_take_any(tractor: Pose, loads: [Load]) -> Bool {

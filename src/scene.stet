@@ -100,8 +100,8 @@ table mark_color(gate: Gate) -> Color {
   :d => :numbered(130)
 }
 
-fn draw_waiting(edit dots: Dots, cart: Cart, is_in_reach: Bool) {
-  color = if is_in_reach { ready } else { gate_color(cart.gate) }
+fn draw_waiting(edit dots: Dots, cart: Cart, is_in_hitching_reach: Bool) {
+  color = if is_in_hitching_reach { ready } else { gate_color(cart.gate) }
   dots.line(cart.pose.at(pitch / 2.0), cart.eye(), Ink { color })
   dots.fill(body(cart.pose), color)
   dots.label(cart.eye(), "○", Style { color, background: asphalt, bold: true })

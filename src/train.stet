@@ -7,8 +7,8 @@ import ./geometry { Heading, Point, Pose, Rectangle, point }
 pub const pitch = 4.0
 
 // How near the string's tail has to be to a cart's eye, and the cosine of 30 degrees.
-const reach_meters = 1.5
-const reach_cosine = 0.866025
+const hitching_reach_meters = 1.5
+const hitching_reach_cosine = 0.866025
 
 const tightest_turn_radius = 5.0
 
@@ -162,7 +162,7 @@ pub fn Train.tail(self) -> Pose { @carts.last()?.pose else @tractor }
 
 // The tail's coupling is within 1.5 meters of the point four meters ahead of the cart's, and the
 // two face within 30 degrees of each other. `slack` allows for rounding, as in a bay.
-spec fn is_in_reach(tail: Pose, cart: Pose, slack: F64) -> Bool {
+spec fn is_in_hitching_reach(tail: Pose, cart: Pose, slack: F64) -> Bool {
   dx = tail.position.x - (cart.position.x + 4.0 * cart.heading.x)
   dy = tail.position.y - (cart.position.y + 4.0 * cart.heading.y)
   dx * dx + dy * dy <= 2.25 + slack
@@ -172,16 +172,16 @@ spec fn is_in_reach(tail: Pose, cart: Pose, slack: F64) -> Bool {
 pub fn Train.can_reach(self, cart: Cart) -> Bool {
   claim if is_on_airfield(@tail()) and is_on_airfield(cart.pose) {
     if result {
-      is_in_reach(@tail(), cart.pose, 1e-4)
+      is_in_hitching_reach(@tail(), cart.pose, 1e-4)
     } else {
-      not is_in_reach(@tail(), cart.pose, -1e-4)
+      not is_in_hitching_reach(@tail(), cart.pose, -1e-4)
     }
   }
 
   tail = @tail()
   gap = tail.position - cart.eye()
-  gap.dot(gap) <= reach_meters * reach_meters
-    and tail.heading.forward().dot(cart.pose.heading.forward()) >= reach_cosine
+  gap.dot(gap) <= hitching_reach_meters * hitching_reach_meters
+    and tail.heading.forward().dot(cart.pose.heading.forward()) >= hitching_reach_cosine
 }
 
 // Returns the string with one more cart, which slides to its place and keeps its heading.
@@ -242,8 +242,9 @@ pub fn Train.bodies(self) -> List<Rectangle> {
   [body(@tractor)] + @carts.map(cart => body(cart.pose))
 }
 
-// Neighbors touch when their hitch folds a little past a right angle.
-pub fn Train.is_jackknifed(self) -> Bool {
+// Whether any two vehicles overlap. Neighbors do so in a jackknife, when their hitch folds a little
+// past a right angle, and others when the string curls round on itself.
+pub fn Train.overlaps_itself(self) -> Bool {
   claim result == not @is_untangled()
 
   bodies = @bodies()

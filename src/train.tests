@@ -112,7 +112,7 @@ fn expect_to_pull_out(take train: Train, step: Step, wheel: Wheel) {
       expect (cart.pose.position - train.carts[i].pose.position).length() < F64(i + 2) * step
     }
 
-    match attempt(train, step, notch, Traffic.new()) {
+    match attempt(train, step, notch, Traffic.new(), []) {
       :blocked(obstacle) => {
         expect is_near(obstacle, train, Traffic.new(), 2.0 * step)
         return
@@ -148,7 +148,7 @@ test "a string that's folded up in the middle of the apron pulls forward out of 
 test "a folded string scrapes along a wall while its hitches haul" {
   var train = folded([92.93, 92.93, -92.93], y: 25.049)
   for _ in 0..20 {
-    :moved(next) = attempt(train, 0.16, 1, Traffic.new()) else panic("it was stopped")
+    :moved(next) = attempt(train, 0.16, 1, Traffic.new(), []) else panic("it was stopped")
     expect not is_crash(next, Traffic.new())
     train = next
   }

@@ -91,7 +91,7 @@ test "a cart that would slide into a truck waits, and is hitched once the truck 
 // Red-eye's traffic after this many ticks, if the string keeps out of its way.
 fn traffic_after(ticks: Int) -> Traffic { after(Shift.new(:red_eye), [], ticks).traffic }
 
-fn is_in_reach(train: Train, stand: Pose) -> Bool {
+fn is_in_hitching_reach(train: Train, stand: Pose) -> Bool {
   tail = if train.carts.last() is some(last) { last.pose } else { train.tractor }
   (own, other) = (tail.heading.forward(), stand.heading.forward())
   (tail.position - stand.at(4.0)).length() <= 1.5
@@ -124,8 +124,9 @@ test "near a waiting cart, it's hitched just when the tail is stopped in reach a
       for _ in 0..rng.below(20) {
         before = shift
         shift.advance()
-        in_reach =
-          before.waiting.filter(cart => before.speed == 0 and is_in_reach(before.train, cart.pose))
+        in_reach = before.waiting.filter(
+          cart => before.speed == 0 and is_in_hitching_reach(before.train, cart.pose)
+        )
         with_room = in_reach.filter(cart => has_room_to_slide(before, cart))
         expect shift.hitching_order == before.hitching_order + with_room.map(cart => cart.gate)
         expect shift.train.carts.map(cart => cart.gate) == shift.hitching_order
