@@ -3,10 +3,8 @@ import extra/term_ui as ui
 import extra/tui { Run, Style }
 import ./app { App }
 import ./gates { Duty, route }
-import ./panels { muted, warning }
 import ./report
-import ./scene { tractor_color }
-import ./scenery { badge_style }
+import ./styles { badge_style, muted, tractor_color, warning }
 
 const title = [
   "█▀▄ ▄▀▄ ▄▀▀ █ █   █ █ █▀▄   ▀█▀ █ █ █▀▀   █▀▄ ▄▀▄ ▄▀▀ ▄▀▀ ▄▀▄ ▄▀▀ █▀▀",

@@ -4,33 +4,13 @@ import extra/tui { Style }
 import ./app { News, Race }
 import ./controls { Gear, full_lock, ticks_per_second }
 import ./gates { Gate, route }
-import ./scenery { badge_style, gate_color }
 import ./shift { Shift }
+import ./styles { alarm, badge_style, gate_color, good, muted, warning }
+import ./times { countdown, gap_text }
 import ./train { Cart }
 import ./yard
 
-pub const muted = Style { dim: true }
-pub const alarm = Style { color: :red, bold: true }
-pub const warning = Style { color: :yellow }
-pub const good = Style { color: :green, bold: true }
-
 const news_ticks = 2 * ticks_per_second
-
-// A countdown is rounded up, so that it shows 0:00 only once the flight has closed.
-fn countdown(ticks: Int) -> Text {
-  seconds = max(ticks, 0).ceil_div(ticks_per_second)
-  "{seconds / 60}:{(seconds % 60).zero_pad(2)}"
-}
-
-// A tick is a twentieth of a second, so this is exact.
-pub fn stopwatch(ticks: Size) -> Text {
-  hundredths = ticks * 100 / ticks_per_second
-  "{hundredths / 6000}:{(hundredths / 100 % 60).zero_pad(2)}.{(hundredths % 100).zero_pad(2)}"
-}
-
-pub fn gap_text(ticks: Int) -> Text {
-  "{if ticks < 0 { "-" } else { "+" }}{(F64(ticks.abs()) / F64(ticks_per_second)).to_fixed(2)}"
-}
 
 pub fn departures(race: Race) {
   ui.row(
@@ -150,10 +130,4 @@ fn headline(news: News) -> (Text, Style) {
     :pickup(:rolling) => ("Stop before picking up a bag.", warning)
     :pickup(:no_bag) => ("No bag to pick up.", warning)
   }
-}
-
-test stopwatch {
-  0    => "0:00.00"
-  155  => "0:07.75"
-  1201 => "1:00.05"
 }

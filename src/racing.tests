@@ -2,13 +2,13 @@
 import system { FakeDisk, FakeLog }
 import ./controls { Command }
 import ./ghost { Press, Recording }
-import ./panels
 import ./records { BagCount, Record, Tally }
 import ./testing/driver {
   Driver, drive_back_for_bags, drive_red_eye, drive_shift, drive_to_jackknife, ending_at, plan_badc,
 }
 import ./testing/game { Game, board, down, line_with, right, up }
 import ./testing/picture { Picture }
+import ./times
 import ./yard
 
 with Fs, Disk, FileInfo, FileControl = FakeDisk.new(), Log = FakeLog.new()
@@ -45,7 +45,7 @@ fn learner_json(presses: [(Int, Command)]) -> Text {
 
 test "a run becomes the ghost, which a quicker run beats and a tie doesn't" {
   (slow, quick) = (drive_shift(:learner, pace: 12), drive_shift(:learner))
-  gap = panels.gap_text(quick.shift.ticks - slow.shift.ticks)
+  gap = times.gap_text(quick.shift.ticks - slow.shift.ticks)
   var game = Game.new("1")
   expect game.type_keys_of(slow).contains("This run is now the ghost")
 

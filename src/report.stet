@@ -3,9 +3,9 @@ import extra/term_ui as ui
 import extra/tui { Style }
 import ./app { Race }
 import ./gates { Gate, route }
-import ./panels { alarm, gap_text, good, muted, stopwatch }
 import ./records { Score, result_of, score }
-import ./scenery { gate_color }
+import ./styles { alarm, gate_color, good, muted }
+import ./times { gap_text, stopwatch }
 
 // With old rules there's no ghost to speak of.
 pub fn rival_name(race: Race) -> Str {

@@ -1,13 +1,12 @@
 import ./app { Race }
 import ./gates { Gate }
-import ./panels
 import ./testing/driver { drive_red_eye, drive_shift, plan_bacd, plan_badc }
 import ./testing/game { Game, board, down, line_with, up }
 
 test "a finished shift shows its time and bags, and leads on to one with another cart" {
   var game = Game.new("1")
   driver = drive_shift(:learner)
-  time = panels.stopwatch(driver.shift.load_for(:a).delivery_tick else panic("the driver won"))
+  time = stopwatch(driver.shift.load_for(:a).delivery_tick else panic("the driver won"))
   screen = game.type_keys_of(driver)
   expect screen.contains("Every cart made its flight.")
   expect line_with(screen, "A Athens") == "A Athens {time} - 12 0 0"

@@ -4,13 +4,13 @@ import ./dots { Dots, Ink }
 import ./gates { Gate, route }
 import ./geometry { Point, Pose }
 import ./pickup { bags_in_reach }
-import ./scenery { asphalt, badge_style, gate_color, idle_paint, wall_columns, wall_rows }
+import ./scenery { asphalt, idle_paint, wall_columns, wall_rows }
 import ./shift { Shift }
+import ./styles { badge_style, gate_color, tractor_color }
 import ./traffic { Truck }
 import ./train { Cart, Fold, Train, body, pitch }
 import ./yard
 
-pub const tractor_color: Color = :numbered(220)
 const danger: Color = :numbered(196)
 const ready: Color = :numbered(231)
 const tractor_mark_color: Color = :numbered(136)

@@ -3,6 +3,7 @@ import extra/tui { Color, Frame, Style }
 import ./dots { Dots, Ink }
 import ./gates { Gate }
 import ./geometry { Pose }
+import ./styles { badge_style }
 import ./yard
 
 pub const asphalt: Color = :numbered(233)
@@ -13,17 +14,6 @@ const container_color: Color = :numbered(66)
 // The building's thickness. A cell is about twice as tall as it's wide.
 pub const wall_columns = 2
 pub const wall_rows = 1
-
-pub table gate_color(gate: Gate) -> Color {
-  :a => :numbered(45)
-  :b => :numbered(213)
-  :c => :numbered(83)
-  :d => :numbered(208)
-}
-
-pub fn badge_style(gate: Gate) -> Style {
-  Style { color: :numbered(16), background: gate_color(gate), bold: true }
-}
 
 pub fn draw_stacks(edit dots: Dots) {
   for stack in yard.stacks { dots.fill(stack, container_color) }

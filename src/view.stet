@@ -4,9 +4,10 @@ import extra/tui { Key }
 import ./app { App, Race, next_shift }
 import ./controls { Command, tick }
 import ./menu
-import ./panels { muted }
+import ./panels
 import ./report
 import ./scene
+import ./styles { alarm, muted }
 
 const driving_keys: List<(Key, Command)> = [
   (:left, :left),
@@ -57,9 +58,7 @@ fn end_of_shift(edit app: App, race: Race) {
   rival = report.rival_name(race)
   ui.dialog("report", "End of shift", width: :fixed(61 + rival.size), gap: 1, () => {
     report.show(race)
-    if app.saving is :failed {
-      ui.label("The {rival}s couldn't be saved.", style: panels.alarm)
-    }
+    if app.saving is :failed { ui.label("The {rival}s couldn't be saved.", style: alarm) }
 
     if next_shift(race.shift) is some(next) {
       ui.label("Enter add a cart  r race the {rival}  m menu  q quit", style: muted)
