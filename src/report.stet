@@ -12,19 +12,40 @@ pub fn rival_name(race: Race) -> Str {
   if race.has_old_rules() { "best run" } else { "ghost" }
 }
 
-fn table_row(flight: Str, cells: [Text], gap_width: Size) -> Text {
-  var row = flight.pad_end(10)
-  for i, cell in cells {
-    row.add(cell.pad_start(if i == 1 { gap_width } else { 10 }))
-  }
+const flight_width = 10
+const figure_width = 10
 
+// What the dialog adds around the table: its border, its padding and a little to spare.
+const margin = 6
+
+// These follow the flight's name, and are aligned to the right.
+data Column { heading: Text, width: Size = figure_width }
+
+fn columns_for(race: Race) -> List<Column> {
+  gap_heading = "vs {rival_name(race)}"
+  [
+    Column { heading: "Time" },
+    Column { heading: gap_heading, width: gap_heading.size + 2 },
+    Column { heading: "Delivered" },
+    Column { heading: "Spilled" },
+    Column { heading: "Aboard" },
+  ]
+}
+
+// How wide a dialog the report needs.
+pub fn width(race: Race) -> Size {
+  flight_width + columns_for(race).sum(column => column.width) + margin
+}
+
+fn table_row(flight: Str, cells: [Text], columns: [Column]) -> Text {
+  var row = flight.pad_end(flight_width)
+  for i, cell in cells { row.add(cell.pad_start(columns[i].width)) }
   row
 }
 
 pub fn show(race: Race) {
   shift = race.shift
-  gap_heading = "vs {rival_name(race)}"
-  gap_width = gap_heading.size + 2
+  columns = columns_for(race)
   if shift.status() is :missed(gate) {
     ui.label("The {gate.city} flight closed without its bags.", style: alarm)
   } else {
@@ -32,23 +53,20 @@ pub fn show(race: Race) {
   }
 
   ui.column(() => {
-    ui.label(
-      table_row("Flight", ["Time", gap_heading, "Delivered", "Spilled", "Aboard"], gap_width),
-      style: muted,
-    )
+    ui.label(table_row("Flight", columns.map(column => column.heading), columns), style: muted)
     for gate in route(shift.duty) {
       load = shift.load_for(gate)
       time: Text = if load.delivery_tick is some(tick) { stopwatch(tick) } else { "-" }
       gap = race.gap(gate).map(ticks => gap_text(ticks)) else "-"
       cells = [time, gap, "{load.delivered}", "{load.spilled.size}", "{load.aboard}"]
-      ui.label(table_row("{gate.letter} {gate.city}", cells, gap_width), style: Style {
+      ui.label(table_row("{gate.letter} {gate.city}", cells, columns), style: Style {
         color: gate_color(gate),
       })
     }
 
     bags = shift.bags()
     totals = ["", "", "{bags.delivered}", "{bags.spilled}", "{bags.aboard}"]
-    ui.label(table_row("Bags", totals, gap_width), style: Style { bold: true })
+    ui.label(table_row("Bags", totals, columns), style: Style { bold: true })
   })
 
   if shift.duty.start is :waiting { ui.label(order_text(shift.hitching_order)) }

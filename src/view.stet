@@ -56,7 +56,7 @@ fn show_race(edit race: Race) {
 // No driving key closes this, since the driver may still be pressing them when it opens.
 fn end_of_shift(edit app: App, race: Race) {
   rival = report.rival_name(race)
-  ui.dialog("report", "End of shift", width: :fixed(61 + rival.size), gap: 1, () => {
+  ui.dialog("report", "End of shift", width: :fixed(report.width(race)), gap: 1, () => {
     report.show(race)
     if app.saving is :failed { ui.label("The {rival}s couldn't be saved.", style: alarm) }
 
