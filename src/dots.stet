@@ -8,11 +8,12 @@ const blank_braille = 0x2800
 // Each dot's bit in a Braille character, by row and column.
 const dot_bits: [[u8; 2]; 4] = [[0x01, 0x08], [0x02, 0x10], [0x04, 0x20], [0x40, 0x80]]
 
-// Faint dots give way to solid ones, since they would otherwise take their color and blur the
-// shape. Paint looks solid, but it's flat on the ground.
-pub data Ink { color: Color, is_faint: Bool = false, is_paint: Bool = false }
+// Faint ink is for guides and the ghost. Paint looks solid, but it's flat on the ground.
+pub type InkKind = faint | paint | solid
 
-type Cell { bits: u8 = 0, ink: Ink = Ink { color: :usual, is_faint: true } }
+pub data Ink { color: Color, kind: InkKind = :solid }
+
+type Cell { bits: u8 = 0, ink: Ink = Ink { color: :usual, kind: :faint } }
 
 fn Cell.text(self) -> Text {
   glyph = Char.of(blank_braille + u32(@bits)) else panic("Braille has all 256 patterns")
@@ -55,12 +56,14 @@ pub fn Dots.ink_near(self, place: Point) -> Ink {
   @cells[row * @columns + column].ink
 }
 
-// A cell has one color, which is that of the last dot in it.
+// A cell has one ink, which is that of the last dot in it. So a faint dot never shares a cell with
+// another kind, since it would take that one's color and blur its shape.
 fn Dots.set(edit self, x: Int, y: Int, ink: Ink) {
   if not (0 <= x < @columns * 2 and 0 <= y < @rows * 4) { return }
   edit cell = @cells[y / 4 * @columns + x / 2]
-  if ink.is_faint and not cell.ink.is_faint { return }
-  kept = if ink.is_faint == cell.ink.is_faint { cell.bits } else { 0 }
+  (is_faint, was_faint) = (ink.kind is :faint, cell.ink.kind is :faint)
+  if is_faint and not was_faint { return }
+  kept = if is_faint == was_faint { cell.bits } else { 0 }
   cell = Cell { bits: kept | dot_bits[y % 4][x % 2], ink }
 }
 

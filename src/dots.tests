@@ -22,7 +22,7 @@ test "a line has no gaps, and a label covers it" {
 test "a faint dot never shares a cell with a solid one" {
   var dots = Dots.new(3, 1, 1.0)
   dots.plot(point(0.5, 0.5), Ink { color: :red })
-  dots.line(point(0.5, 3.5), point(5.5, 3.5), Ink { color: :blue, is_faint: true })
+  dots.line(point(0.5, 3.5), point(5.5, 3.5), Ink { color: :blue, kind: :faint })
   dots.plot(point(4.5, 0.5), Ink { color: :red })
   expect dots.to_frame(:usual).text().trim_end() == "⠁⣀⠁"
 }
@@ -39,7 +39,7 @@ test "shading sets every other dot" {
 // The mark runs along the bottom of three cells, of which the first few are solid, or have a
 // letter.
 fn brought_out(solid_cells: Int, letters: Int) -> Text {
-  ink = Ink { color: :red, is_faint: true }
+  ink = Ink { color: :red, kind: :faint }
   var dots = Dots.new(3, 1, 1.0), mark = Dots.new(3, 1, 1.0)
   for column in 0..solid_cells { dots.plot(point(F64(2 * column), 0.5), Ink { color: :blue }) }
   for column in 0..letters { dots.label_near(point(F64(2 * column), 0.5), 'a', Style {}) }

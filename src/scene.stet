@@ -14,7 +14,7 @@ import ./yard
 const danger: Color = :numbered(196)
 const ready: Color = :numbered(231)
 const tractor_mark_color: Color = :numbered(136)
-const ghost_ink = Ink { color: :numbered(103), is_faint: true }
+const ghost_ink = Ink { color: :numbered(103), kind: :faint }
 const truck_color: Color = :numbered(252)
 
 const belt_meters_per_tick = 0.12
@@ -120,7 +120,7 @@ fn draw_approach(edit dots: Dots, cart: Cart) {
 fn draw_marks(edit dots: Dots, edit red_marks: Dots, shift: Shift) {
   forecast = shift.forecast()
   if shift.train.carts.is_empty() {
-    ink = Ink { color: tractor_mark_color, is_faint: true }
+    ink = Ink { color: tractor_mark_color, kind: :faint }
     var pose = shift.train.tractor
     for later in forecast {
       dots.line(pose.position, later.train.tractor.position, ink)
@@ -131,7 +131,7 @@ fn draw_marks(edit dots: Dots, edit red_marks: Dots, shift: Shift) {
   }
 
   for i, cart in shift.train.carts {
-    var pose = cart.pose, ink = Ink { color: mark_color(cart.gate), is_faint: true }
+    var pose = cart.pose, ink = Ink { color: mark_color(cart.gate), kind: :faint }
     for later in forecast {
       has_spilled = later.load_for(cart.gate).aboard < shift.load_for(cart.gate).aboard
       if has_spilled or later.train.fold(i) is :sharp { ink.color = danger }
@@ -156,7 +156,7 @@ fn draw_ghost(edit dots: Dots, train: Train) {
 
 fn label_ghost(edit dots: Dots, vehicle: Pose, letter: Str) {
   place = body(vehicle).center
-  if dots.ink_near(place).is_faint {
+  if dots.ink_near(place).kind is :faint {
     dots.label(place, letter, Style { color: ghost_ink.color, background: asphalt })
   }
 }
@@ -172,8 +172,7 @@ fn label_truck(edit dots: Dots, truck: Truck) {
 fn draw_spills(edit dots: Dots, shift: Shift) {
   for gate in route(shift.duty) {
     for place in shift.load_for(gate).spilled {
-      ink = dots.ink_near(place)
-      if ink.is_faint or ink.is_paint { draw_bag(edit dots, place, gate_color(gate)) }
+      if dots.ink_near(place).kind is not :solid { draw_bag(edit dots, place, gate_color(gate)) }
     }
   }
 }

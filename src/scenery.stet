@@ -23,7 +23,7 @@ pub fn draw_stacks(edit dots: Dots) {
 pub fn draw_bay(edit dots: Dots, gate: Gate, color: Color) {
   belt = yard.belt(gate)
   for side in [-yard.bay_width / 2.0, yard.bay_width / 2.0] {
-    dots.line(belt.at(0.0, side), belt.at(yard.bay_depth, side), Ink { color, is_paint: true })
+    dots.line(belt.at(0.0, side), belt.at(yard.bay_depth, side), Ink { color, kind: :paint })
   }
 }
 
@@ -32,7 +32,7 @@ pub fn draw_lead_in(edit dots: Dots, from: Pose, length: Int) {
   for meters in 1..length by 3 {
     dots.line(from.at(F64(meters)), from.at(F64(meters + 1)), Ink {
       color: idle_paint,
-      is_faint: true,
+      kind: :faint,
     })
   }
 }
