@@ -3,17 +3,16 @@ import extra/tui { Color, Frame, Style }
 import ./dots { Dots, Ink }
 import ./gates { Gate, route }
 import ./geometry { Point, Pose }
+import ./marks { marks_for }
 import ./pickup { bags_in_reach }
 import ./scenery { asphalt, idle_paint, wall_columns, wall_rows }
 import ./shift { Shift }
-import ./styles { badge_style, gate_color, tractor_color }
+import ./styles { badge_style, danger, gate_color, tractor_color }
 import ./traffic { Truck }
 import ./train { Cart, Fold, Train, body, pitch }
 import ./yard
 
-const danger: Color = :numbered(196)
 const ready: Color = :numbered(231)
-const tractor_mark_color: Color = :numbered(136)
 const ghost_ink = Ink { color: :numbered(103), kind: :faint }
 const truck_color: Color = :numbered(252)
 
@@ -53,7 +52,10 @@ pub fn draw(edit frame: Frame, shift: Shift, ghost: Shift?) {
 
     for cart in shift.waiting { draw_approach(edit dots, cart) }
     if ghost is some(other) and not other.is_over() { draw_ghost(edit dots, other.train) }
-    draw_marks(edit dots, edit red_marks, shift)
+    for mark in marks_for(shift) {
+      mark.draw(edit dots)
+      mark.draw_warning(edit red_marks)
+    }
   }
 
   // A truck's name can be wider than the truck, and the ghost's letters mustn't break into it.
@@ -93,13 +95,6 @@ fn draw_delivery(edit dots: Dots, shift: Shift) {
   }
 }
 
-table mark_color(gate: Gate) -> Color {
-  :a => :numbered(31)
-  :b => :numbered(133)
-  :c => :numbered(28)
-  :d => :numbered(130)
-}
-
 fn draw_waiting(edit dots: Dots, cart: Cart, is_in_hitching_reach: Bool) {
   color = if is_in_hitching_reach { ready } else { gate_color(cart.gate) }
   dots.line(cart.pose.at(pitch / 2.0), cart.eye(), Ink { color })
@@ -113,37 +108,6 @@ fn draw_waiting(edit dots: Dots, cart: Cart, is_in_hitching_reach: Bool) {
 
 fn draw_approach(edit dots: Dots, cart: Cart) {
   scenery.draw_lead_in(edit dots, Pose { ..cart.pose, position: cart.eye() }, approach_meters)
-}
-
-// Traces the path of each cart's tail, in red where it would spill, and outlines where it ends up.
-// A bare tractor gets the same. What's red is drawn in `red_marks` too.
-fn draw_marks(edit dots: Dots, edit red_marks: Dots, shift: Shift) {
-  forecast = shift.forecast()
-  if shift.train.carts.is_empty() {
-    ink = Ink { color: tractor_mark_color, kind: :faint }
-    var pose = shift.train.tractor
-    for later in forecast {
-      dots.line(pose.position, later.train.tractor.position, ink)
-      pose = later.train.tractor
-    }
-
-    if not forecast.is_empty() { dots.outline(body(pose), ink) }
-  }
-
-  for i, cart in shift.train.carts {
-    var pose = cart.pose, ink = Ink { color: mark_color(cart.gate), kind: :faint }
-    for later in forecast {
-      has_spilled = later.load_for(cart.gate).aboard < shift.load_for(cart.gate).aboard
-      if has_spilled or later.train.fold(i) is :sharp { ink.color = danger }
-      next = later.train.carts[i].pose
-      dots.line(pose.position, next.position, ink)
-      if ink.color == danger { red_marks.line(pose.position, next.position, ink) }
-      pose = next
-    }
-
-    if not forecast.is_empty() { dots.outline(body(pose), ink) }
-    if ink.color == danger { red_marks.outline(body(pose), ink) }
-  }
 }
 
 fn draw_ghost(edit dots: Dots, train: Train) {

@@ -1,5 +1,4 @@
 import random
-import ./controls { Command }
 import ./gates { Duty, duty_with }
 import ./geometry { east, point }
 import ./ghost { Ghost }
@@ -8,80 +7,9 @@ import ./testing/driver {
   drive_red_eye, drive_shift, drive_to_jackknife, plan_bacd, plan_badc, plan_cabd, swerve,
 }
 import ./testing/game { Game, up }
-import ./testing/legs { Leg, after, after_legs, keys_for, random_leg }
-import ./testing/picture { Cell, Picture, Spot, red, red_eye_rows, spot_for, usual_rows, white }
-
-// Returns all that's drawn in one color, on a large apron.
-fn drawn_in(shift: Shift, color: Color, ghost: Shift? = none) -> Text {
-  Picture.of_apron(shift, 39, ghost).in_color(color).text()
-}
-
-test "every cart has its marks, which are red only if it's heading for a spill" {
-  straight = Shift.new(:tonight)
-  expect Gate.all.all(gate => drawn_in(straight, mark_color(gate)) != "")
-  expect drawn_in(straight, danger) == ""
-
-  // In reverse it's the first hitch that will fold, and on a forward circle it's the second.
-  folding = each(
-    after(straight, List.filled(6, Command.left), 0),
-    after(straight, List.filled(6, Command.left) + [:gear_up], 80),
-  )
-  expect not folding.train.has_fold(:sharp) and drawn_in(folding, danger) != ""
-}
-
-test "the marks warn of a spill that's beyond a passing truck" {
-  at_stack = after(Shift.new(:day_shift), [:gear_up], 140)
-  backing = after(at_stack, List.filled(4, Command.left) + [:gear_down], 0)
-
-  // Sixty ticks take it little more than five meters.
-  expect backing.bags().spilled == 0 and after(backing, [], 60).bags().spilled > 0
-  expect drawn_in(backing, danger) != ""
-}
-
-test "the marks warn of a spill that comes of a slight kink growing" {
-  kinked = after(Shift.new(:learner), [:right, :right, :gear_up], 60)
-  backing = after(kinked, [:center, :gear_down], 0)
-
-  // Seventy-nine ticks take it seven meters.
-  expect backing.bags().spilled == 0 and after(backing, [], 79).bags().spilled > 0
-  expect drawn_in(backing, danger) != ""
-}
-
-test "the marks warn of the spill from backing hard into a stack, but a soft bump is no spill" {
-  (taps, spills) = each((1, 0), (2, 1))
-  backing = after(Shift.new(:learner), List.filled(taps, Command.gear_down), 80 / taps)
-  expect backing.bags().spilled == 0 and after(backing, [], 70).bags().spilled == spills
-  expect (drawn_in(backing, danger) != "") == (spills > 0)
-}
-
-test "driving into the wall has a red mark in every frame, just if it's fast enough to spill" {
-  (keys, spills) = each((up, 0), (up + up, 1))
-  var game = Game.new("2{keys}")
-  while game.shift().last_event is none {
-    expect (game.picture().in_color(red).text() != "") == (spills > 0)
-    game.app.advance()
-  }
-
-  expect game.shift().last_event is some((at, :bumped(:wall))) and (spills == 0 or at == 14)
-  expect game.shift().loads.map(load => load.spilled.size) == [0, spills]
-}
-
-// The marks are drawn alone here, so that nothing solid hides them.
-test "whatever is pressed, the marks are red just when a spill or a sharp fold lies ahead" (
-  duty: Duty,
-  legs: List<Leg>,
-) {
-  var shift = Shift.new(duty)
-  for leg in legs {
-    shift = after(shift, keys_for(leg.controls), leg.ticks / 4)
-    var dots = Dots.new(104, 26, 4.0), red_marks = Dots.new(104, 26, 4.0)
-    draw_marks(edit dots, edit red_marks, shift)
-    is_red = Picture.of(dots.to_frame(asphalt)).in_color(danger).text() != ""
-    forecast = shift.forecast()
-    expect is_red == forecast.any(
-      later => later.bags().spilled > shift.bags().spilled or later.train.has_fold(:sharp)
-    )
-  }
+import ./testing/legs { Leg, after, after_legs, random_leg }
+import ./testing/picture {
+  Picture, Spot, cell_showing, drawn_in, red, red_eye_rows, spot_for, usual_rows, white,
 }
 
 test "trucks and spilled bags are drawn" {
@@ -161,11 +89,6 @@ test "the ghost's carts have lower-case letters, over the marks but not under an
   expect ghost_letters(after(start, [:gear_up], 170), start) == "Gabcd"
 }
 
-// Returns the cell that shows a place, on an apron of this many rows.
-fn cell_showing(place: Point, shift: Shift, rows: Size) -> Cell {
-  Picture.of_apron(shift, rows).at(spot_for(place, rows)) else panic("the cell is blank")
-}
-
 test "a waiting cart shows its letter, its eye and a line to back along" {
   shift = Shift.new(:red_eye)
   cart = shift.waiting[each(0..4)]
@@ -189,15 +112,6 @@ test "a waiting cart is white just while it's in reach, even if the tractor is r
   }
 
   expect was_white_rolling and drawn_in(ghost.shift, ready) == ""
-}
-
-test "the tractor has marks along its own path, just while it's bare" {
-  bare = after(Shift.new(:red_eye), [:left, :left, :gear_down], 0)
-  later = after(bare, [], each(30, 50, 78)).train.tractor.position
-  expect cell_showing(later, bare, red_eye_rows).style.color == tractor_mark_color
-
-  towing = drive_red_eye(plan_badc[..1]).shift
-  expect drawn_in(towing, tractor_mark_color) == "" and drawn_in(towing, mark_color(:b)) != ""
 }
 
 fn lit_bays(shift: Shift) -> List<Gate> {
@@ -353,13 +267,13 @@ test "at any size, every bag shows unless a vehicle, a drawbar or a stack is in 
 // A sharp fold and a last call are red too, so what they'd draw alone doesn't count, unless the
 // mark has the very same dots there.
 fn red_mark_cells(shift: Shift, rows: Size, ghost: Shift?) -> List<Spot> {
-  var unmarked = blank_apron(rows), marks = blank_apron(rows), red_marks = blank_apron(rows)
+  var unmarked = blank_apron(rows), red_marks = blank_apron(rows)
   for gate in Gate.all {
     scenery.draw_bay(edit unmarked, gate, bay_color(shift, gate))
   }
 
   draw_train(edit unmarked, shift.train)
-  draw_marks(edit marks, edit red_marks, shift)
+  for mark in marks_for(shift) { mark.draw_warning(edit red_marks) }
 
   other = Picture.of(unmarked.to_frame(asphalt)).in_color(danger)
   own = Picture.of(red_marks.to_frame(asphalt)).in_color(danger)

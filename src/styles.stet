@@ -8,6 +8,7 @@ pub const warning = Style { color: :yellow }
 pub const good = Style { color: :green, bold: true }
 
 pub const tractor_color: Color = :numbered(220)
+pub const danger: Color = :numbered(196)
 
 pub table gate_color(gate: Gate) -> Color {
   :a => :numbered(45)

@@ -64,3 +64,13 @@ pub fn Picture.bags(self) -> Picture { Picture { cells: @cells.filter(cell => ce
 pub fn Picture.spots(self) -> Set<Spot> { Set.of(@cells.map(cell => cell.spot)) }
 
 pub fn Picture.text(self) -> Text { @cells.map(cell => "{cell.glyph}").join("") }
+
+// Returns all that's drawn in one color, on a large apron.
+pub fn drawn_in(shift: Shift, color: Color, ghost: Shift? = none) -> Text {
+  Picture.of_apron(shift, 39, ghost).in_color(color).text()
+}
+
+// Returns the cell that shows a place, on an apron of this many rows.
+pub fn cell_showing(place: Point, shift: Shift, rows: Size) -> Cell {
+  Picture.of_apron(shift, rows).at(spot_for(place, rows)) else panic("the cell is blank")
+}
