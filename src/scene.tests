@@ -201,7 +201,8 @@ fn covered_cells(shift: Shift, rows: Size) -> Set<Spot> {
   scenery.draw_stacks(edit dots)
   draw_delivery(edit dots, shift)
   draw_train(edit dots, shift.train)
-  for cart in shift.waiting { draw_waiting(edit dots, cart, false) }
+  draw_waiting(edit dots, shift)
+  label_carts(edit dots, shift)
   for truck in shift.traffic.trucks {
     dots.fill(truck.body(), truck_color)
     label_truck(edit dots, truck)
@@ -273,6 +274,7 @@ fn red_mark_cells(shift: Shift, rows: Size, ghost: Shift?) -> List<Spot> {
   }
 
   draw_train(edit unmarked, shift.train)
+  label_carts(edit unmarked, shift)
   for mark in marks_for(shift) { mark.draw_warning(edit red_marks) }
 
   other = Picture.of(unmarked.to_frame(asphalt)).in_color(danger)
