@@ -12,29 +12,38 @@ import ./testing/picture {
   Picture, Spot, cell_showing, drawn_in, red, red_eye_rows, spot_for, usual_rows, white,
 }
 
-test "trucks and spilled bags are drawn" {
-  start = Shift.new(:learner)
-  expect drawn_in(start, truck_color) == "" and not drawn_in(start, gate_color(:a)).contains("▪")
+// Drives whole shifts at random. After each leg, `check` gets the shift, a ghost, and how many rows
+// the apron is to have, which at 80 by 24 is 18 or 19. The ghost is the same drive a leg behind, so
+// its letters are often in the way.
+fn after_random_legs(games: Int, check: fn(Shift, Shift, Size)) {
+  var rng = random.new(5)
+  for game in 0..games {
+    var shift = if game % 10 == 9 {
+      drive_red_eye(plan_badc[..1 + game / 10 % 5]).shift
+    } else {
+      Shift.new(duty_with(1 + game % 4))
+    }
 
-  later = after_legs(start, [Leg(:reverse, -6, 80), Leg(:forward, -6, 20)])
-  expect drawn_in(later, truck_color) != "" and drawn_in(later, gate_color(:a)).contains("▪")
+    while not shift.is_over() {
+      ghost = shift
+      shift = after_legs(shift, [random_leg(edit rng)])
+      if rng.below(2) == 0 { shift = after(shift, [:brake], 11) }
+      check(shift, ghost, if rng.below(2) == 0 { 18 + rng.below(2) } else { 1 + rng.below(40) })
+    }
+  }
 }
 
-test "a truck that's stopped by a waiting cart shows HONK and its name in turn" {
-  var game = Game.new("5{up} ")
-  for (tenths, is_honking) in [
-    (71, false),
-    (75, true),
-    (78, false),
-    (82, true),
-    (85, false),
-    (88, true),
-    (92, false),
-  ] {
-    game.wait_until(2 * tenths)
-    screen = game.screen()
-    expect screen.contains("HONK") == is_honking and screen.contains("fuel") == not is_honking
-  }
+fn lit_bays(shift: Shift) -> List<Gate> {
+  Gate.all.filter(gate => bay_color(shift, gate) != idle_paint)
+}
+
+test "no bay is lit until all are hitched, and then it's the last cart's, even in another's last call" {
+  expect lit_bays(drive_red_eye(plan_badc[..each(0..4)]).shift) == []
+  expect lit_bays(drive_red_eye(plan_badc[..4]).shift) == [:c]
+
+  buried = drive_red_eye(plan_cabd).shift
+  last_call = after(buried, [], 3400 - buried.ticks)
+  expect lit_bays(last_call) == [:b] and bay_color(last_call, :b) == gate_color(:b)
 }
 
 test "the bay is white just while the cart is inside it and lined up" {
@@ -71,24 +80,6 @@ test "g doesn't take a delivered cart off its belt" {
   expect after.lines()[..22] == before.lines()[..22]
 }
 
-// Returns the letters on the ghost, in alphabetical order.
-fn ghost_letters(shift: Shift, ghost: Shift) -> Text {
-  drawn = drawn_in(shift, ghost_ink.color, ghost)
-  ["G", "a", "b", "c", "d"].filter(letter => drawn.contains(letter)).join("")
-}
-
-test "the ghost's carts have lower-case letters, over the marks but not under anything solid" {
-  start = Shift.new(:tonight)
-  expect ghost_letters(start, start) == ""
-
-  // The ghost is two carts further back, so its last two are on the marks.
-  expect ghost_letters(start, after(start, [:gear_down, :gear_down], 47)) == "cd"
-
-  // The player drives off, and then the first truck crosses the ghost's cart C.
-  expect ghost_letters(after(start, [:gear_up], 130), start) == "Gabd"
-  expect ghost_letters(after(start, [:gear_up], 170), start) == "Gabcd"
-}
-
 test "a waiting cart shows its letter, its eye and a line to back along" {
   shift = Shift.new(:red_eye)
   cart = shift.waiting[each(0..4)]
@@ -114,17 +105,47 @@ test "a waiting cart is white just while it's in reach, even if the tractor is r
   expect was_white_rolling and drawn_in(ghost.shift, ready) == ""
 }
 
-fn lit_bays(shift: Shift) -> List<Gate> {
-  Gate.all.filter(gate => bay_color(shift, gate) != idle_paint)
+test "trucks and spilled bags are drawn" {
+  start = Shift.new(:learner)
+  expect drawn_in(start, truck_color) == "" and not drawn_in(start, gate_color(:a)).contains("▪")
+
+  later = after_legs(start, [Leg(:reverse, -6, 80), Leg(:forward, -6, 20)])
+  expect drawn_in(later, truck_color) != "" and drawn_in(later, gate_color(:a)).contains("▪")
 }
 
-test "no bay is lit until all are hitched, and then it's the last cart's, even in another's last call" {
-  expect lit_bays(drive_red_eye(plan_badc[..each(0..4)]).shift) == []
-  expect lit_bays(drive_red_eye(plan_badc[..4]).shift) == [:c]
+test "a truck that's stopped by a waiting cart shows HONK and its name in turn" {
+  var game = Game.new("5{up} ")
+  for (tenths, is_honking) in [
+    (71, false),
+    (75, true),
+    (78, false),
+    (82, true),
+    (85, false),
+    (88, true),
+    (92, false),
+  ] {
+    game.wait_until(2 * tenths)
+    screen = game.screen()
+    expect screen.contains("HONK") == is_honking and screen.contains("fuel") == not is_honking
+  }
+}
 
-  buried = drive_red_eye(plan_cabd).shift
-  last_call = after(buried, [], 3400 - buried.ticks)
-  expect lit_bays(last_call) == [:b] and bay_color(last_call, :b) == gate_color(:b)
+// Returns the letters on the ghost, in alphabetical order.
+fn ghost_letters(shift: Shift, ghost: Shift) -> Text {
+  drawn = drawn_in(shift, ghost_ink.color, ghost)
+  ["G", "a", "b", "c", "d"].filter(letter => drawn.contains(letter)).join("")
+}
+
+test "the ghost's carts have lower-case letters, over the marks but not under anything solid" {
+  start = Shift.new(:tonight)
+  expect ghost_letters(start, start) == ""
+
+  // The ghost is two carts further back, so its last two are on the marks.
+  expect ghost_letters(start, after(start, [:gear_down, :gear_down], 47)) == "cd"
+
+  // The player drives off, and then the first truck crosses the ghost's cart C.
+  expect ghost_letters(after(start, [:gear_up], 130), start) == "Gabd"
+  expect ghost_letters(after(start, [:gear_up], 170), start) == "Gabcd"
 }
 
 test "the ghost's carts are drawn only while they're hitched" {
@@ -209,27 +230,6 @@ fn covered_cells(shift: Shift, rows: Size) -> Set<Spot> {
   }
 
   Picture.of(dots.to_frame(asphalt)).spots()
-}
-
-// Drives whole shifts at random. After each leg, `check` gets the shift, a ghost, and how many rows
-// the apron is to have, which at 80 by 24 is 18 or 19. The ghost is the same drive a leg behind, so
-// its letters are often in the way.
-fn after_random_legs(games: Int, check: fn(Shift, Shift, Size)) {
-  var rng = random.new(5)
-  for game in 0..games {
-    var shift = if game % 10 == 9 {
-      drive_red_eye(plan_badc[..1 + game / 10 % 5]).shift
-    } else {
-      Shift.new(duty_with(1 + game % 4))
-    }
-
-    while not shift.is_over() {
-      ghost = shift
-      shift = after_legs(shift, [random_leg(edit rng)])
-      if rng.below(2) == 0 { shift = after(shift, [:brake], 11) }
-      check(shift, ghost, if rng.below(2) == 0 { 18 + rng.below(2) } else { 1 + rng.below(40) })
-    }
-  }
 }
 
 test "at any size, the white bags are just those that g would take if the string stopped" {

@@ -96,8 +96,7 @@ test "a second in each gear takes the tractor its own distance, and up to its ow
 }
 
 test "a wall stops the tractor and knocks it out of gear, and it can back away" {
-  var shift = Shift.new(:tonight)
-  shift = after(shift, [:gear_up], 200)
+  var shift = after(Shift.new(:tonight), [:gear_up], 200)
   expect shift.speed == 0 and shift.controls.gear is :stop
   expect 51.8 < shift.train.tractor.at(3.0).x <= 52.0
 
@@ -106,8 +105,7 @@ test "a wall stops the tractor and knocks it out of gear, and it can back away" 
 }
 
 test "a jackknife stops the tractor, and pulling forward frees it" {
-  var shift = Shift.new(:learner)
-  shift = after(shift, List.filled(6, Command.left) + [:gear_down], 80)
+  var shift = after(Shift.new(:learner), List.filled(6, Command.left) + [:gear_down], 80)
   expect shift.speed == 0 and shift.last_event is some((_, :bumped(:own_string)))
   expect shift.train.tractor.heading.forward().dot(shift.train.carts[0].pose.heading.forward())
     < 0.0

@@ -7,8 +7,7 @@ fn Shift.park_in(edit self, gate: Gate) {
 }
 
 test "a cart is delivered once it stops in its bay, and not while it rolls" {
-  var shift = lined_up_at(:d, 4, 3.0)
-  shift = after(shift, [:gear_down], 25)
+  var shift = after(lined_up_at(:d, 4, 3.0), [:gear_down], 25)
   expect yard.fit(shift.train.carts[3]) is :parked and shift.status() == :under_way(:d)
 
   shift = after(shift, [:brake], 4)
@@ -20,8 +19,7 @@ test "a cart is delivered once it stops in its bay, and not while it rolls" {
 }
 
 test "creeping back until the belt stops the cart delivers it too" {
-  var shift = lined_up_at(:a, 1, 3.0)
-  shift = after(shift, [:gear_down], 60)
+  shift = after(lined_up_at(:a, 1, 3.0), [:gear_down], 60)
   expect shift.status() is :finished and shift.load_for(:a).delivered == 12
 }
 
@@ -34,8 +32,7 @@ test "a delivery puts the lever at stop, so the rest of the string stays where i
 }
 
 test "the wrong cart isn't delivered" {
-  var shift = lined_up_at(:c, 4, 0.5)
-  shift = after(shift, [], 20)
+  shift = after(lined_up_at(:c, 4, 0.5), [], 20)
   expect shift.train.carts.size == 4
 }
 

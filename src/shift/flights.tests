@@ -23,8 +23,7 @@ fn Shift.expect_traffic_to_close_in(edit self, gate: Gate) {
 }
 
 test "the shift stops when a flight closes" {
-  var shift = Shift.new(:day_shift)
-  shift = after(shift, [], 5000)
+  shift = after(Shift.new(:day_shift), [], 5000)
   expect shift.status() == :missed(:b) and shift.ticks == 1000
 }
 

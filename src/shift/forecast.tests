@@ -61,8 +61,7 @@ test "the marks end at the belt" {
 }
 
 test "the marks end in the bay if changing direction there will deliver the cart" {
-  var shift = lined_up_at(:d, 4, 3.0)
-  shift = after(shift, [:gear_down], 25)
+  var shift = after(lined_up_at(:d, 4, 3.0), [:gear_down], 25)
   shift = after(shift, [:gear_up, :gear_up], 0)
   expect shift.forecast().map(later => later.speed) == [-6, -3, 0]
 }

@@ -22,8 +22,7 @@ test "a cart in reach slides to its place and keeps its heading, and nothing els
 }
 
 fn hitches_b(ahead: F64, right: F64, degrees: F64) -> Bool {
-  var shift = bare_at(:b, ahead, right, degrees)
-  shift = after(shift, [], 10)
+  shift = after(bare_at(:b, ahead, right, degrees), [], 10)
   shift.letters() == "B"
 }
 
@@ -40,8 +39,7 @@ test hitches_b {
 }
 
 test "a cart isn't hitched while the tractor rolls in reach, and the marks end where it will be" {
-  var shift = bare_at(:b, 2.0)
-  shift = after(shift, [:gear_down], 20)
+  var shift = after(bare_at(:b, 2.0), [:gear_down], 20)
   expect shift.train.can_reach(yard.stands[1]) and shift.letters() == ""
 
   shift.apply(:gear_up)

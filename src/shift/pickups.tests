@@ -74,8 +74,7 @@ test "a delivered cart's bag stays down, and doesn't keep a farther one from bei
 }
 
 test "no bag is picked up while the string rolls, even with the lever at stop" {
-  var shift = drive_to_jackknife(:learner, 6).shift
-  shift = after(shift, [:gear_up], 5)
+  var shift = after(drive_to_jackknife(:learner, 6).shift, [:gear_up], 5)
   expect shift.distances(:a) == "4.44 1.59"
   if each(false, true) { shift = after(shift, [:brake], 4) }
 

@@ -4,8 +4,7 @@ import ../testing/bag_model { checked_spills, spill_counts }
 import ../testing/legs { after }
 
 test "a sharp fold spills bags from that cart, but only while it rolls" {
-  var shift = Shift.new(:day_shift)
-  shift = after(shift, List.filled(6, Command.left) + [:gear_down], 0)
+  var shift = after(Shift.new(:day_shift), List.filled(6, Command.left) + [:gear_down], 0)
   while not shift.train.has_fold(:sharp) {
     expect shift.bags().spilled == 0
     shift.advance()
@@ -39,8 +38,7 @@ test "a string that's hitched backward spills from the same hitches as Tonight's
 }
 
 test "a cart that's rocked in a fold runs out of bags" {
-  var shift = Shift.new(:learner)
-  shift = after(shift, List.filled(6, Command.left) + [:gear_down], 60)
+  var shift = after(Shift.new(:learner), List.filled(6, Command.left) + [:gear_down], 60)
   for _ in 0..30 {
     shift = after(shift, [:brake, :gear_up], 6)
     shift = after(shift, [:brake, :gear_down], 14)
@@ -50,22 +48,19 @@ test "a cart that's rocked in a fold runs out of bags" {
 }
 
 test "a bump in first gear spills nothing" {
-  var shift = Shift.new(:tonight)
-  shift = after(shift, [:gear_up], 200)
+  shift = after(Shift.new(:tonight), [:gear_up], 200)
   expect shift.last_event is some((_, :bumped(:wall))) and shift.bags().spilled == 0
 }
 
 test "a bump in second gear spills a bag, which is then not delivered" {
-  var shift = lined_up_at(:a, 1, 3.0)
-  shift = after(shift, [:gear_down, :gear_down], 60)
+  shift = after(lined_up_at(:a, 1, 3.0), [:gear_down, :gear_down], 60)
   expect shift.bags() == Bags { delivered: 11, spilled: 1 }
 }
 
 test "a hard bump spills from the last cart, whichever way the string was going" {
   count = each(1..=4)
   gear = each(Command.gear_up, Command.gear_down)
-  var shift = Shift.new(duty_with(count))
-  shift = after(shift, [gear, gear], 0)
+  var shift = after(Shift.new(duty_with(count)), [gear, gear], 0)
   while shift.last_event is none { shift.advance() }
   expect spill_counts(shift) == List.filled(count - 1, 0) + [1]
 }
