@@ -1,6 +1,6 @@
 // What the keys do during a shift.
 import ./testing/driver { drive_to_jackknife }
-import ./testing/game { Game, down, left, line_with, up }
+import ./testing/game { Game, down, left, line_with, right, up }
 
 test "the line of keys shows them all at 80 by 24" {
   var game = Game.new("{each(1..=5)}")
@@ -24,23 +24,6 @@ test "the clock waits for a gear, stops in a pause, and goes back at a restart" 
   expect game.play("p", ticks: 20).contains("Dublin 0:48")
   expect game.play("\x1b", ticks: 5).contains("Paused")
   expect game.play("r") == Game.new("4").play("")
-}
-
-// If a change to the handling breaks this, test/delivery.stet needs new legs too.
-test "the legs that test/delivery.stet drives end in a delivery, even if each starts late" {
-  late_ticks = each(0, 1, 5, 35)
-  var game = Game.new("1")
-  for keys in [up, left.repeat(5) + down, "c{left}{up}", "c\x1b[C\x1b[C{down}"] {
-    for _ in 0..late_ticks { game.app.advance() }
-    _ = game.play(keys)
-    while game.app.race is some(race)
-        and race.is_running()
-        and race.shift.controls.gear is not :stop {
-      game.app.advance()
-    }
-  }
-
-  expect game.play("", ticks: 1).contains("Every cart made its flight.")
 }
 
 test "g picks up a bag in reach, which the report counts as aboard" {
@@ -106,4 +89,46 @@ test "no keys break the screen" (steps: List<(u8, Bool)>) {
 
     expect not game.screen().is_blank()
   }
+}
+
+// README.md's first delivery, which test/delivery.stet drives too. If a change to the handling
+// breaks the next two tests, both of those need new legs.
+const first_delivery: List<(Text, Text)> = [
+  ("", up),
+  (left.repeat(5), down),
+  ("c{left}", up),
+  ("c{right}{right}", down),
+]
+
+// Types a leg's keys after a delay, and waits until the lever is back at stop.
+fn Game.drive_until_stopped(edit self, keys: Str, late_ticks: Int) {
+  for _ in 0..late_ticks { @app.advance() }
+  _ = @play(keys)
+  while not @shift().is_over() and @shift().controls.gear is not :stop { @app.advance() }
+}
+
+test "the first delivery's legs end in a delivery, even if each starts a little late" {
+  late_ticks = each(0, 1, 5, 35)
+  var game = Game.new("1")
+  for (wheel, gear) in first_delivery { game.drive_until_stopped(wheel + gear, late_ticks) }
+  expect game.play("", ticks: 1).contains("Every cart made its flight.")
+}
+
+test "a slow reader makes the first delivery too, by driving on after hitting a truck" {
+  var trucks_hit = 0
+  for late_ticks in 40..=140 by 5 {
+    var game = Game.new("1")
+    for (wheel, gear) in first_delivery {
+      game.drive_until_stopped(wheel + gear, late_ticks)
+      while game.screen().contains("You hit a truck!") {
+        trucks_hit += 1
+        game.drive_until_stopped(gear, 50)
+      }
+    }
+
+    expect game.play("", ticks: 1).contains("Every cart made its flight.")
+    expect 3 <= game.shift().bags().spilled <= 4
+  }
+
+  expect trucks_hit > 0
 }
