@@ -72,8 +72,7 @@ None.
   g. "Wedged!" and Red-eye's advice on hitching come before it, though g still picks up its bag.
 
 ### Red-eye
-- The four carts wait on fixed stands outside the bays, with 1.5 meters free around each. Backing
-  straight from the start reaches none.
+- The four carts wait on fixed stands. Backing straight from the start reaches none.
 - A cart's eye is four meters ahead of its own coupling. A cart that's hitched slides to its distance,
   and needs room only where it ends up.
 - The dashboard has a second line, for how many carts are waiting. Its advice on hitching speaks of a

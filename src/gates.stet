@@ -27,6 +27,7 @@ pub table Duty | title: Str     | cart_count: CartCount | start: Start | closing
   red_eye      | "Red-eye"      | 4                     | :waiting     | [270, 315, 180, 225]
 }
 
+// Other claims ask how the carts start, so this keeps a slip in the table from weakening them.
 claim every duty: Duty { (duty.start is :waiting) == (duty is :red_eye) }
 
 pub Duty is Json
